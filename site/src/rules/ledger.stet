@@ -1,14 +1,11 @@
 // Where every unit of charge is. Other modules can only change a Ledger through these methods, so
 // the rules here hold whatever they do.
-import ./materials { Material }
+import ./sites { Moisture, Site, passage_between }
 
 // The most units of either sign that one site can hold.
 pub const capacity = 12
 
 pub type Charge = Int where -capacity <= it <= capacity
-
-// A spot on a piece of laundry, about as large as a thumbprint.
-pub data Site { material: Material }
 
 pub type Ledger {
   pub readonly sites: List<Site>,
@@ -52,6 +49,68 @@ pub fn Ledger.rub(edit self, a: Size, b: Size) -> Int {
   @charges[a] = on_a
   @charges[b] = on_b
   gain
+}
+
+// Lets charge run from the more positive of two touching sites to the other, and returns the charge
+// that `b` gained from `a`. Metal levels them at once, and damp cloth passes a single unit.
+pub fn Ledger.flow(edit self, a: Size, b: Size) -> Int {
+  require a < @sites.size and b < @sites.size
+  spec passage = passage_between(old @sites[a], old @sites[b])
+  spec before = old @charges[a] - old @charges[b]
+  claim is_transfer(old self, self, a, b, result)
+  claim if @sites[a].is_dry_cloth() or @sites[b].is_dry_cloth() { result == 0 }
+  claim if passage == :damp { result == before.clamp(-1, 1) }
+  claim if passage == :metal { (@charges[a] - @charges[b]).abs() <= 1 }
+
+  // Charge never runs uphill, and never piles up by flowing.
+  claim min(before, 0) <= result <= max(before, 0)
+
+  difference = @charges[a] - @charges[b]
+  units = match passage_between(@sites[a], @sites[b]) {
+    :blocked => 0
+    :damp => difference.clamp(-1, 1)
+    :metal => difference - difference / 2
+  }
+
+  @charges[a] -= units
+  @charges[b] += units
+  units
+}
+
+// Whether the only change is that `units` went from a site to the ground.
+spec fn is_grounding(before: Ledger, after: Ledger, from: Int, units: Int) -> Bool {
+  after.sites == before.sites
+    and after.ground == before.ground + units
+    and every site in 0..before.charges.size {
+      after.charges[site] == before.charges[site] - (if site == from { units } else { 0 })
+    }
+}
+
+// Lets one unit seep from a damp site into the table, and returns what the ground gained.
+pub fn Ledger.leak(edit self, site: Size) -> Int {
+  require site < @sites.size
+  claim result == (if @sites[site].moisture > 0 { (old @charges[site]).clamp(-1, 1) } else { 0 })
+  claim is_grounding(old self, self, site, result)
+
+  if not @sites[site].is_damp() { return 0 }
+  units = @charges[site].clamp(-1, 1)
+  @charges[site] -= units
+  @ground += units
+  units
+}
+
+pub fn Ledger.set_moisture(edit self, site: Size, moisture: Moisture) {
+  require site < @sites.size
+  claim @charges == old @charges
+
+  @sites[site].moisture = moisture
+}
+
+pub fn Ledger.add_thread(edit self, site: Size) {
+  require site < @sites.size
+  claim @charges == old @charges
+
+  @sites[site].has_thread = true
 }
 
 // The totals that the visitor is shown.

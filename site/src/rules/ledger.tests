@@ -1,3 +1,9 @@
+import ./materials { Material }
+
+const cloth = Site { material: :wool }
+const damp = Site { material: :wool, moisture: 1 }
+const thread = Site { material: :wool, has_thread: true }
+
 fn dry(materials: [Material]) -> Ledger { Ledger(materials.map(material => Site { material })) }
 
 test "wool turns positive against rubber, whichever is rubbed on the other" {
@@ -19,4 +25,34 @@ test "a full site takes no more, even from a fresh partner" {
   for _ in 0..20 { _ = ledger.rub(0, 1) }
   expect ledger.rub(0, 2) == 0
   expect ledger.charges == [12, -12, 0]
+}
+
+// Two sites, the first of which has been rubbed to nine units against a third.
+fn charged_pair(first: Site, second: Site) -> Ledger {
+  var ledger = Ledger([first, second, Site { material: :rubber }])
+  for _ in 0..9 { _ = ledger.rub(0, 2) }
+  ledger
+}
+
+fn after_flow(first: Site, second: Site) -> List<Charge> {
+  var ledger = charged_pair(first, second)
+  _ = ledger.flow(0, 1)
+  ledger.charges
+}
+
+test "charge stays on dry cloth, creeps through damp and is leveled by metal" {
+  expect after_flow(cloth, cloth) == [9, 0, -9]
+  expect after_flow(cloth, thread) == [9, 0, -9]
+  expect after_flow(damp, cloth) == [9, 0, -9]
+  expect after_flow(damp, damp) == [8, 1, -9]
+  expect after_flow(thread, damp) == [8, 1, -9]
+  expect after_flow(thread, thread) == [4, 5, -9]
+}
+
+test "only a damp site leaks, and the ground keeps the count" {
+  var ledger = charged_pair(thread, cloth)
+  expect ledger.leak(0) == 0
+  ledger.set_moisture(0, 1)
+  for _ in 0..20 { _ = ledger.leak(0) }
+  expect ledger.tally() == Tally { positive: 0, negative: -9, ground: 9 }
 }
