@@ -1,5 +1,6 @@
 // Where every unit of charge is. Other modules can only change a Ledger through these methods, so
 // the rules here hold whatever they do.
+import ./air { Gap, Spark, spark_across, threshold }
 import ./sites { Moisture, Site, passage_between }
 
 // The most units of either sign that one site can hold.
@@ -97,6 +98,48 @@ pub fn Ledger.leak(edit self, site: Size) -> Int {
   @charges[site] -= units
   @ground += units
   units
+}
+
+// The spark that would cross a gap between two sites. It takes opposite charges to draw one.
+pub fn Ledger.spark_between(self, a: Size, b: Size, gap: Gap) -> Spark? {
+  require a < @sites.size and b < @sites.size
+
+  (low, high) = (min(@charges[a], @charges[b]), max(@charges[a], @charges[b]))
+  if low < 0 < high { spark_across(gap, high - low) } else { none }
+}
+
+// Sends a spark between two sites if one can cross, which leaves them level.
+pub fn Ledger.discharge(edit self, a: Size, b: Size, gap: Gap) -> Spark? {
+  require a < @sites.size and b < @sites.size
+  spec before = old @charges[a] - old @charges[b]
+  spec are_opposite = old @charges[a] * old @charges[b] < 0
+  claim (result is not none) == (are_opposite and before.abs() > threshold(gap))
+  claim if result is some(spark) { spark.gap == gap and spark.difference == before.abs() }
+  claim is_transfer(old self, self, a, b, if result is none { 0 } else { before / 2 })
+
+  // Every spark uses up some of the charge that was separated, so sparks can't go on by themselves.
+  claim if result is not none { @charges[a].abs() + @charges[b].abs() < before.abs() }
+
+  crossing = try @spark_between(a, b, gap)
+  units = (@charges[a] - @charges[b]) / 2
+  @charges[a] -= units
+  @charges[b] += units
+  crossing
+}
+
+// Sends a spark from a site to something that's earthed if one can cross, which empties the site.
+// The earth is so large that it stays neutral, however much it has taken.
+pub fn Ledger.discharge_to_ground(edit self, site: Size, gap: Gap) -> Spark? {
+  require site < @sites.size
+  spec before = old @charges[site]
+  claim (result is not none) == (before.abs() > threshold(gap))
+  claim if result is some(spark) { spark.gap == gap and spark.difference == before.abs() }
+  claim is_grounding(old self, self, site, if result is none { 0 } else { before })
+
+  crossing = try spark_across(gap, @charges[site].abs())
+  @ground += @charges[site]
+  @charges[site] = 0
+  crossing
 }
 
 pub fn Ledger.set_moisture(edit self, site: Size, moisture: Moisture) {

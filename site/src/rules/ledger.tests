@@ -56,3 +56,25 @@ test "only a damp site leaks, and the ground keeps the count" {
   for _ in 0..20 { _ = ledger.leak(0) }
   expect ledger.tally() == Tally { positive: 0, negative: -9, ground: 9 }
 }
+
+test "a difference of 18 crosses 299 millimeters, but not 300" {
+  var ledger = charged_pair(cloth, cloth)
+  expect ledger.discharge(0, 2, 300) is none
+  expect ledger.charges == [9, 0, -9]
+  expect ledger.discharge(2, 0, 299)?.difference == 18
+  expect ledger.charges == [0, 0, 0]
+}
+
+test "no spark leaps to neutral cloth" {
+  var ledger = charged_pair(cloth, cloth)
+  expect ledger.discharge(0, 1, 1) is none
+}
+
+test "a spark to the ground takes all of a site's charge, of either sign" {
+  var ledger = charged_pair(cloth, cloth)
+  expect ledger.discharge_to_ground(2, 75) is none
+  expect ledger.discharge_to_ground(2, 74) is not none
+  expect ledger.tally() == Tally { positive: 9, negative: 0, ground: -9 }
+  expect ledger.discharge_to_ground(0, 74) is not none
+  expect ledger.tally() == Tally {}
+}
