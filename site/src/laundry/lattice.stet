@@ -1,0 +1,102 @@
+// A square mesh that's cut to a shape. It serves three jobs: its nodes move, its inner nodes hold
+// charge, and its squares are drawn.
+import shading { Vec2, vec2 }
+import ./shapes { Shape }
+
+pub const spacing: F32 = 2
+
+// The mesh reaches past the outline, which leaves room to draw a soft edge.
+const margin: F32 = 2.2
+
+// The nodes at a square's top left, top right, bottom left and bottom right.
+pub type Square = [Size; 4]
+
+// `rest` is where each node is when the piece lies flat. The first `site_count` nodes are inside
+// the outline, and are the sites that hold charge. `links` joins the sites that are side by side.
+pub data Lattice {
+  rest: List<Vec2>,
+  site_count: Size,
+  squares: List<Square>,
+  links: List<(Size, Size)>,
+}
+
+data Point { column: Int, row: Int }
+
+fn Point.place(self) -> Vec2 { vec2(F32(@column), F32(@row)) * spacing }
+fn Point.right(self) -> Point { Point { column: @column + 1, row: @row } }
+fn Point.below(self) -> Point { Point { column: @column, row: @row + 1 } }
+fn Point.corners(self) -> [Point; 4] { [self, @right(), @below(), @right().below()] }
+fn Point.is_site(self, shape: Shape) -> Bool { shape.distance(@place()) < -0.5 }
+
+pub fn Lattice.new(shape: Shape) -> Lattice {
+  top_lefts = covering_squares(shape)
+  points = corners_of(top_lefts).sorted_by(point => not point.is_site(shape))
+
+  var nodes = Map<Point, Size>()
+  for node, point in points { nodes[point] = node }
+
+  var links = List<(Size, Size)>()
+  for node, point in points {
+    for neighbor in [point.right(), point.below()] {
+      if point.is_site(shape) and neighbor.is_site(shape) {
+        links.push((node, node_at(nodes, neighbor)))
+      }
+    }
+  }
+
+  Lattice {
+    rest: points.map(point => point.place()),
+    site_count: points.count(point => point.is_site(shape)),
+    squares: top_lefts.map(point => square_at(nodes, point)),
+    links,
+  }
+}
+
+// The top left corner of each square that the shape needs.
+fn covering_squares(shape: Shape) -> List<Point> {
+  reach = shape.size() / (2 * spacing)
+  (columns, rows) = (reach.x.to_int_clamped(0, 100), reach.y.to_int_clamped(0, 100))
+  var found = List<Point>()
+  for column in -columns..columns {
+    for row in -rows..rows {
+      point = Point { column, row }
+      if shape.distance(point.place() + spacing / 2) < margin { found.push(point) }
+    }
+  }
+
+  found
+}
+
+fn corners_of(top_lefts: [Point]) -> List<Point> {
+  var seen = Set<Point>(), found = List<Point>()
+  for top_left in top_lefts {
+    for corner in top_left.corners() {
+      if not seen.has(corner) { found.push(corner) }
+      seen.add(corner)
+    }
+  }
+
+  found
+}
+
+fn node_at(nodes: Map<Point, Size>, point: Point) -> Size {
+  nodes.get(point) else panic("the mesh should cover the whole shape")
+}
+
+fn square_at(nodes: Map<Point, Size>, top_left: Point) -> Square {
+  [a, b, c, d] = top_left.corners()
+  [node_at(nodes, a), node_at(nodes, b), node_at(nodes, c), node_at(nodes, d)]
+}
+
+// The site that's nearest to a place on the flat piece.
+pub fn Lattice.site_near(self, place: Vec2) -> Size { nearest(@rest[..@site_count], place) }
+
+// Which of the places is nearest to `goal`.
+pub fn nearest(places: [Vec2], goal: Vec2) -> Size {
+  var best: Size = 0
+  for index, place in places {
+    if (place - goal).length_squared() < (places[best] - goal).length_squared() { best = index }
+  }
+
+  best
+}
