@@ -1,0 +1,29 @@
+import test_tabs { TestColor, open_tab }
+import ./visitor { arrive }
+
+with test_tabs
+
+fn is_dark(color: TestColor) -> Bool { max(color.r, max(color.g, color.b)) < 45 }
+fn is_yellow(color: TestColor) -> Bool { color.r > color.g > color.b + 25 }
+fn is_green(color: TestColor) -> Bool { color.g > color.r + 10 and color.g > color.b }
+fn is_white(color: TestColor) -> Bool { color.b > 70 and (color.r - color.b).abs() < 12 }
+fn is_tan(color: TestColor) -> Bool { color.r > color.g > color.b > 35 }
+
+test "a browser with no GPU is told so" {
+  expect open_tab("/").is_visible("This exhibit needs a browser with WebGPU.")
+}
+
+test "each piece lies in its place on a dark table, in a wide window or a tall one" {
+  set_time_limit(3m)
+  (width, height) = each((960, 640), (400, 860))
+  guest = arrive(width: width, height: height)
+  guest.look()
+  expect is_dark(guest.color(-15, -30))
+  expect is_yellow(guest.color(-2, 0))     // The balloon.
+  expect is_yellow(guest.color(-77, -33))  // The wool sock's cuff.
+  expect is_yellow(guest.color(-44, 27))   // The middle of the wool scarf.
+  expect is_green(guest.color(45, 29))     // The silk scarf.
+  expect is_green(guest.color(-41, -22))   // A diamond on the polyester sock.
+  expect is_tan(guest.color(30, -18))      // The nylon sock.
+  expect is_white(guest.color(64, -20))    // The cotton sock.
+}

@@ -1,0 +1,8 @@
+// The table that the laundry lies on. Places on it are in centimeters from its center.
+import shading { Vec2, vec2 }
+
+pub const size = vec2(180, 92)
+
+// `uv` runs from (0, 0) at the table's top left corner to (1, 1).
+pub fn to_uv(place: Vec2) -> Vec2 { place / size + 0.5 }
+pub fn from_uv(uv: Vec2) -> Vec2 { (uv - 0.5) * size }

@@ -1,0 +1,33 @@
+// What a visitor does and sees in the page's tests. Places are in centimeters from the table's
+// center, and are turned into pixels here without the help of the page's own Framing.
+import test_tabs { BrowserTab, TestColor, css, open_blank_tab, wait }
+
+pub data Visitor { tab: BrowserTab, width: F64, height: F64 }
+
+// The test's GPU is slow, so nothing is drawn until the visitor looks.
+pub fn arrive(width: Int = 960, height: Int = 640) -> Visitor {
+  tab = open_blank_tab()
+  tab.add_gpu()
+  tab.resize(width, height)
+  tab.visit("/")
+  wait(20ms)
+  tab.set_gpu_drawing(false)
+  box = tab.bounding_box(css("canvas"))
+  Visitor { tab, width: box.width, height: box.height }
+}
+
+pub fn Visitor.pixel(self, x: F64, y: F64) -> (F64, F64) {
+  scale = min(max(@width, @height) / 183, min(@width, @height) / 95)
+  (right, down) = if @height > @width { (-y, x) } else { (x, y) }
+  (@width / 2 + right * scale, @height / 2 + down * scale)
+}
+
+pub fn Visitor.look(self) {
+  @tab.set_gpu_drawing(true)
+  wait(35ms)
+}
+
+pub fn Visitor.color(self, x: F64, y: F64) -> TestColor {
+  (left, top) = @pixel(x, y)
+  @tab.color_at(css("canvas"), left, top)
+}
