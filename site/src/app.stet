@@ -2,13 +2,27 @@
 import browser
 import gpu
 import graphics
+import shading { vec2 }
+import ./drawing/framing { Framing }
 import ./drawing/scene { Scene }
+import ./hand { Hand }
 import ./world { World }
 
 const step_seconds = 1.0 / 60.0
 
 var screen: HTMLCanvasElement? = none
 var has_gpu: Bool? = none
+var laundry = World()
+var pointer_id = 0
+
+// The table has one hand, so a second finger is ignored.
+fn follow(event: PointerEvent, is_pressed: Bool) {
+  if @laundry.hand.is_pressed and event.id != @pointer_id { return }
+  @pointer_id = event.id
+  size = vec2(F32(event.width), F32(event.height)).max(vec2(1, 1))
+  at = Framing(size.x, size.y).to_table(vec2(F32(event.x), F32(event.y)) / size)
+  @laundry.move_hand(Hand { at, is_pressed })
+}
 
 // A browser may take its GPU away, as after a long sleep, and then have none for a while.
 task find_gpu {
@@ -26,7 +40,6 @@ task find_gpu {
 task play {
   run while @has_gpu == true and @screen is some(canvas)
 
-  var laundry = World()
   picture = Scene()
   var last_frame = await Window.next_frame(), unspent = step_seconds / 4.0
   loop {
@@ -36,12 +49,12 @@ task play {
     unspent = min(unspent + (now - last_frame) / 1000.0, 4.25 * step_seconds)
     last_frame = now
     while unspent >= step_seconds {
-      laundry.step()
+      @laundry.step()
       unspent -= step_seconds
     }
 
     graphics.resize_to_display(canvas)
-    picture.draw(canvas, laundry)
+    picture.draw(canvas, @laundry)
   }
 }
 
@@ -52,6 +65,10 @@ view Page() {
         role="img"
         aria-label="Socks, scarves and a balloon on a dark table."
         on.mount={@screen = element}
+        on.pointerdown={follow(event, event.button == 0)}
+        on.pointermove={follow(event, @laundry.hand.is_pressed)}
+        on.pointerup={follow(event, false)}
+        on.pointercancel={follow(event, false)}
       ></canvas>
       if @has_gpu == false {
         <p class="alert">"This exhibit needs a browser with WebGPU."</p>

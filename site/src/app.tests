@@ -27,3 +27,17 @@ test "each piece lies in its place on a dark table, in a wide window or a tall o
   expect is_tan(guest.color(30, -18))      // The nylon sock.
   expect is_white(guest.color(64, -20))    // The cotton sock.
 }
+
+test "a piece that's dragged goes with the pointer, and lies on top of the others" {
+  set_time_limit(3m)
+  (width, height) = each((960, 640), (400, 860))
+  guest = arrive(width: width, height: height)
+  guest.press(64, -20)
+  guest.drag(20, -10)
+  guest.drag(-2, 0)
+  guest.tab.pointer_up()
+  guest.drag(60, 0)
+  guest.look()
+  expect is_white(guest.color(-2, 0))
+  expect is_dark(guest.color(64, -20))
+}

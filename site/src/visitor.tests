@@ -11,6 +11,7 @@ pub fn arrive(width: Int = 960, height: Int = 640) -> Visitor {
   tab.resize(width, height)
   tab.visit("/")
   wait(20ms)
+  tab.set_frame_rate(15)
   tab.set_gpu_drawing(false)
   box = tab.bounding_box(css("canvas"))
   Visitor { tab, width: box.width, height: box.height }
@@ -24,10 +25,27 @@ pub fn Visitor.pixel(self, x: F64, y: F64) -> (F64, F64) {
 
 pub fn Visitor.look(self) {
   @tab.set_gpu_drawing(true)
-  wait(35ms)
+  wait(135ms)
 }
 
 pub fn Visitor.color(self, x: F64, y: F64) -> TestColor {
   (left, top) = @pixel(x, y)
   @tab.color_at(css("canvas"), left, top)
+}
+
+pub fn Visitor.point(self, x: F64, y: F64) {
+  @tab.set_gpu_drawing(false)
+  (left, top) = @pixel(x, y)
+  @tab.point_at(css("canvas"), left, top)
+}
+
+pub fn Visitor.press(self, x: F64, y: F64) {
+  @point(x, y)
+  @tab.pointer_down()
+}
+
+// Moves the pointer, and gives whatever it's holding the time to catch up.
+pub fn Visitor.drag(self, x: F64, y: F64) {
+  @point(x, y)
+  wait(300ms)
 }

@@ -2,7 +2,8 @@
 import gpu
 import graphics { Fragment, Mesh, PipelineOptions, RenderPass, Texture }
 import shading {
-  Camera2d, Rgb, Rgba, Vec2, Vec3, Vertex, black, gray, saturate, smoothstep, sqrt, vec2, vec3,
+  Camera2d, Rgb, Rgba, Vec2, Vec3, Vertex, black, gray, noise, saturate, sin, smoothstep, sqrt,
+  vec2, vec3, vec4,
 }
 import /site/src/laundry/garments { Garment }
 import /site/src/laundry/lattice { Lattice }
@@ -44,18 +45,24 @@ pub fn Swatch.new(garment: Garment) -> Swatch {
   Swatch { fabric, triangles: gpu.Buffer.of(corners) }
 }
 
-data Node { at: Vec2, uv: Vec2 }
+data Node { at: Vec2, uv: Vec2, bunching: Vec2 }
 
 fn nodes_of(piece: Piece) -> List<Node> {
   size = piece.garment.shape.size()
   List.filled_by(piece.cloth.places.size, node => Node {
     at: piece.cloth.places[node],
     uv: piece.cloth.mesh.rest[node] / size + 0.5,
+    bunching: piece.cloth.bunching[node],
   })
 }
 
 fn Node.vertex(self, camera: Camera2d, offset: Vec2) -> Vertex {
-  Vertex { clip_position: camera.project(@at + offset), uv: @uv, position: Vec3.of(@at, 0) }
+  Vertex {
+    clip_position: camera.project(@at + offset),
+    uv: @uv,
+    position: Vec3.of(@at, 0),
+    extra: vec4(@bunching.x, @bunching.y, 0, 0),
+  }
 }
 
 pub fn draw(edit pass: RenderPass, piece: Piece, swatch: Swatch) {
@@ -81,8 +88,25 @@ pub fn draw(edit pass: RenderPass, piece: Piece, swatch: Swatch) {
 }
 
 fn color_at(pixel: Fragment, dye: Rgba, shape: Shape, center: Vec2) -> Rgba {
-  lit = if shape == :balloon { shade_balloon(pixel, dye.rgb(), center) } else { dye.rgb() }
+  lit = if shape == :balloon {
+    shade_balloon(pixel, dye.rgb(), center)
+  } else {
+    shade_cloth(pixel, dye.rgb(), shape)
+  }
+
   (lit * (lamplight(pixel.position.xy()) * 0.42)).with_alpha(dye.a)
+}
+
+// Cloth that's bunched up rises in folds across the direction of the squeeze. It also has a few
+// soft creases, which shift as it slides, and darkens where it rolls over at the edge.
+fn shade_cloth(pixel: Fragment, dye: Rgb, shape: Shape) -> Rgb {
+  flat = (pixel.uv - 0.5) * shape.size()
+  wander = noise(flat * 0.17 + pixel.position.xy() * 0.025) * 7
+  depth = (pixel.extra.xy() * 3.5).map(saturate)
+  folds = sin(flat.x * 1.3 + wander) * depth.x + sin(flat.y * 1.3 + wander) * depth.y
+  creases = sin(flat.x * 0.45 + flat.y * 0.6 + wander) * 0.2
+  roll = 0.45 + 0.55 * smoothstep(0.3, -2, shape.distance(flat))
+  dye * (max(1 + folds * 0.7 + creases, 0.15) * roll)
 }
 
 fn shade_balloon(pixel: Fragment, dye: Rgb, center: Vec2) -> Rgb {

@@ -1,14 +1,49 @@
-// How a piece lies on the table.
-import shading { Vec2, direction }
-import ./lattice { Lattice }
+// How a piece lies on the table, and how it drapes, stretches and bunches as it's dragged.
+import shading { Vec2, direction, vec2 }
+import ./bench
+import ./lattice { Lattice, Square, brace_squares, spacing }
 import ./shapes { Shape }
 
-// `places` has the place of each of the lattice's nodes.
-pub type Cloth { pub readonly mesh: Lattice, pub readonly places: List<Vec2> }
+const passes = 2
+
+// The table holds on to a node that would move less than this in a step, so cloth keeps its curves.
+const friction: F32 = 0.03
+
+// How far cloth can stretch away from a hand.
+const most_stretch: F32 = 1.04
+
+// A node that a hand is holding at a place.
+pub data Grip { node: Size, at: Vec2 }
+
+// `places` has the place of each of the lattice's nodes, and `moves` how far it went in the last
+// step.
+// `bunching` is how much it's squeezed along the flat piece's x and y, where zero is not at all.
+pub type Cloth {
+  shape: Shape,
+  pub readonly mesh: Lattice,
+  pub readonly places: List<Vec2>,
+  pub readonly moves: List<Vec2>,
+  pub readonly bunching: List<Vec2>,
+  pub readonly is_still: Bool = true,
+}
 
 pub fn Cloth.new(shape: Shape, center: Vec2, angle: F32) -> Cloth {
   mesh = Lattice(shape)
-  Cloth { places: mesh.rest.map(place => center + place.rotate(direction(angle))), mesh }
+  places = mesh.rest.map(place => center + drape(shape, place).rotate(direction(angle)))
+  Cloth {
+    shape,
+    moves: List.filled(places.size, Vec2.zero()),
+    bunching: bunching_of(mesh, places),
+    places,
+    mesh,
+  }
+}
+
+// Nobody lays a scarf down straight.
+fn drape(shape: Shape, place: Vec2) -> Vec2 {
+  if shape != :scarf { return place }
+  wave = direction(place.x * 0.1)
+  vec2(place.x, wave.y * 2.2) + vec2(0, place.y).rotate(direction(wave.x * 0.22))
 }
 
 pub fn Cloth.center(self) -> Vec2 { mean(@places) }
@@ -17,4 +52,88 @@ fn mean(places: [Vec2]) -> Vec2 {
   var total = Vec2.zero()
   for place in places { total += place }
   total / F32(places.size)
+}
+
+pub fn Cloth.step(edit self, grip: Grip?) {
+  if @is_still and grip is none { return }
+
+  before = copy @places
+  for node, move in @moves { @places[node] += move * @shape.glide }
+  for _ in 0..passes {
+    if grip is some(held) { @follow(held) }
+    for brace in @mesh.braces {
+      keep_square(edit @places, brace, spacing * brace_squares, 0.22)
+    }
+
+    for square in reverse @mesh.squares { keep_square(edit @places, square, spacing, 0.6) }
+    for edit place in @places { place = bench.keep_on(place) }
+    @keep_shape()
+  }
+
+  @settle(before)
+  @bunching = bunching_of(@mesh, @places)
+}
+
+// Drags along every node that would otherwise be left too far behind the hand.
+fn Cloth.follow(edit self, grip: Grip) {
+  for node, rest in @mesh.rest {
+    reach = (rest - @mesh.rest[grip.node]).length() * most_stretch
+    offset = @places[node] - grip.at
+    if offset.length_squared() > reach * reach {
+      @places[node] = grip.at + offset.normalize_or_zero() * reach
+    }
+  }
+}
+
+// Moves four corners toward the true square that fits them best. That's never a mirror image, so
+// cloth that gets folded over turns itself back.
+fn keep_square(edit places: List<Vec2>, square: Square, side: F32, firmness: F32) {
+  [a, b, c, d] = square
+  center = (places[a] + places[b] + places[c] + places[d]) * 0.25
+  diagonal = places[d] - places[a] + (places[b] - places[c]).perpendicular()
+  corner = diagonal * (side * 0.7071 / max(diagonal.length(), 0.001))
+  places[a] = places[a].mix(center - corner, firmness)
+  places[b] = places[b].mix(center - corner.perpendicular(), firmness)
+  places[c] = places[c].mix(center + corner.perpendicular(), firmness)
+  places[d] = places[d].mix(center + corner, firmness)
+}
+
+// Moves the whole piece toward its flat shape, turned whichever way fits it best.
+fn Cloth.keep_shape(edit self) {
+  (center, rest_center) = (@center(), mean(@mesh.rest))
+  var fit = Vec2.zero()
+  for node, rest in @mesh.rest {
+    offset = @places[node] - center
+    fit += vec2(rest.dot(offset), rest.cross(offset))
+  }
+
+  turn = fit.normalize() else vec2(1, 0)
+  for node, rest in @mesh.rest {
+    @places[node] = @places[node].mix(center + (rest - rest_center).rotate(turn), @shape.stiffness)
+  }
+}
+
+fn Cloth.settle(edit self, before: [Vec2]) {
+  @is_still = true
+  for node, start in before {
+    move = @places[node] - start
+    distance = move.length()
+    @moves[node] = if distance > friction { move * (1 - friction / distance) } else { Vec2.zero() }
+    @places[node] = start + @moves[node]
+    if distance > friction * 1.1 { @is_still = false }
+  }
+
+  if @is_still { @moves.fill(Vec2.zero()) }
+}
+
+fn bunching_of(mesh: Lattice, places: [Vec2]) -> List<Vec2> {
+  var found = List.filled(places.size, Vec2.zero())
+  for square in mesh.squares {
+    [a, b, c, _] = square
+    sides = vec2((places[b] - places[a]).length(), (places[c] - places[a]).length())
+    share = (vec2(1, 1) - sides / spacing) / 4
+    for node in square { found[node] += share }
+  }
+
+  found
 }

@@ -8,25 +8,33 @@ pub const spacing: F32 = 2
 // The mesh reaches past the outline, which leaves room to draw a soft edge.
 const margin: F32 = 2.2
 
+// The side of a brace, in squares.
+pub const brace_squares = 4
+
 // The nodes at a square's top left, top right, bottom left and bottom right.
 pub type Square = [Size; 4]
 
 // `rest` is where each node is when the piece lies flat. The first `site_count` nodes are inside
 // the outline, and are the sites that hold charge. `links` joins the sites that are side by side.
+// `braces` are larger squares that overlap, and keep the cloth from being pinched into a knot.
 pub data Lattice {
   rest: List<Vec2>,
   site_count: Size,
   squares: List<Square>,
+  braces: List<Square>,
   links: List<(Size, Size)>,
 }
 
 data Point { column: Int, row: Int }
 
 fn Point.place(self) -> Vec2 { vec2(F32(@column), F32(@row)) * spacing }
-fn Point.right(self) -> Point { Point { column: @column + 1, row: @row } }
-fn Point.below(self) -> Point { Point { column: @column, row: @row + 1 } }
-fn Point.corners(self) -> [Point; 4] { [self, @right(), @below(), @right().below()] }
+fn Point.right(self, steps: Int) -> Point { Point { column: @column + steps, row: @row } }
+fn Point.down(self, steps: Int) -> Point { Point { column: @column, row: @row + steps } }
 fn Point.is_site(self, shape: Shape) -> Bool { shape.distance(@place()) < -0.5 }
+
+fn Point.corners(self, side: Int) -> [Point; 4] {
+  [self, @right(side), @down(side), @right(side).down(side)]
+}
 
 pub fn Lattice.new(shape: Shape) -> Lattice {
   top_lefts = covering_squares(shape)
@@ -37,9 +45,9 @@ pub fn Lattice.new(shape: Shape) -> Lattice {
 
   var links = List<(Size, Size)>()
   for node, point in points {
-    for neighbor in [point.right(), point.below()] {
-      if point.is_site(shape) and neighbor.is_site(shape) {
-        links.push((node, node_at(nodes, neighbor)))
+    for neighbor in [point.right(1), point.down(1)] {
+      if point.is_site(shape) and neighbor.is_site(shape) and nodes.get(neighbor) is some(other) {
+        links.push((node, other))
       }
     }
   }
@@ -47,7 +55,8 @@ pub fn Lattice.new(shape: Shape) -> Lattice {
   Lattice {
     rest: points.map(point => point.place()),
     site_count: points.count(point => point.is_site(shape)),
-    squares: top_lefts.map(point => square_at(nodes, point)),
+    squares: top_lefts.filter_map(point => square_at(nodes, point, 1)),
+    braces: points.filter_map(point => square_at(nodes, point, brace_squares)),
     links,
   }
 }
@@ -70,7 +79,7 @@ fn covering_squares(shape: Shape) -> List<Point> {
 fn corners_of(top_lefts: [Point]) -> List<Point> {
   var seen = Set<Point>(), found = List<Point>()
   for top_left in top_lefts {
-    for corner in top_left.corners() {
+    for corner in top_left.corners(1) {
       if not seen.has(corner) { found.push(corner) }
       seen.add(corner)
     }
@@ -79,13 +88,9 @@ fn corners_of(top_lefts: [Point]) -> List<Point> {
   found
 }
 
-fn node_at(nodes: Map<Point, Size>, point: Point) -> Size {
-  nodes.get(point) else panic("the mesh should cover the whole shape")
-}
-
-fn square_at(nodes: Map<Point, Size>, top_left: Point) -> Square {
-  [a, b, c, d] = top_left.corners()
-  [node_at(nodes, a), node_at(nodes, b), node_at(nodes, c), node_at(nodes, d)]
+fn square_at(nodes: Map<Point, Size>, top_left: Point, side: Int) -> Square? {
+  [a, b, c, d] = top_left.corners(side)
+  [try nodes.get(a), try nodes.get(b), try nodes.get(c), try nodes.get(d)]
 }
 
 // The site that's nearest to a place on the flat piece.
