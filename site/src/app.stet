@@ -12,7 +12,7 @@ const step_seconds = 1.0 / 60.0
 
 var screen: HTMLCanvasElement? = none
 var has_gpu: Bool? = none
-var laundry = World()
+var laundry = World(u32(Random.below(1_000_000)))
 var pointer_id = 0
 
 // The table has one hand, so a second finger is ignored.

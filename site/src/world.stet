@@ -1,17 +1,33 @@
 // Everything that happens on the table. None of it is on the GPU, which only draws it.
+import ./charge/rubbing
+import ./dice { Dice }
 import ./hand { Hand }
+import ./laundry/contacts { Contact }
+import ./laundry/garments { Garment }
 import ./laundry/pile { Pile }
+import ./rules/ledger { Ledger }
+import ./rules/sites { Site }
 
 pub type World {
   pub readonly pile: Pile,
+  pub readonly ledger: Ledger,
   pub readonly hand: Hand = Hand {},
   pub readonly ticks: Int = 0,
+  contacts: List<Contact> = [],
+  dice: Dice,
 }
 
-pub fn World.new() -> World { World { pile: Pile() } }
+pub fn World.new(seed: u32) -> World {
+  pile = Pile()
+  ledger = Ledger(pile.owners.map(garment => Site { material: garment.material }))
+  World { pile, ledger, dice: Dice(seed) }
+}
 
 pub fn World.move_hand(edit self, moved: Hand) {
-  if moved.is_pressed and not @hand.is_pressed { @pile.pick_up(moved.at) }
+  if moved.is_pressed and not @hand.is_pressed and @pile.site_at(moved.at) is some(site) {
+    @pile.pick_up(site)
+  }
+
   if not moved.is_pressed { @pile.let_go() }
   @hand = moved
 }
@@ -21,4 +37,12 @@ pub fn World.step(edit self) {
   @ticks += 1
   @pile.pull_toward(@hand.at)
   @pile.step()
+  if not @pile.is_still() { @contacts = contacts.find(@pile) }
+
+  rubbing.step(edit @ledger, @pile, @contacts, edit @dice)
+}
+
+pub fn World.charge_on(self, garment: Garment) -> Int {
+  piece = @pile.piece(garment)
+  @ledger.charges[piece.first_site..piece.end_site()].sum()
 }

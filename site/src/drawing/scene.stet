@@ -15,7 +15,7 @@ pub fn Scene.new() -> Scene {
   Scene { swatches: Garment.all.map(garment => Swatch(garment)) }
 }
 
-pub fn Scene.draw(self, canvas: HTMLCanvasElement, shown: World) {
+pub fn Scene.draw(self, canvas: HTMLCanvasElement, world: World) {
   var frame = Frame.new(canvas)
   fitted = Framing(F32(frame.width), F32(frame.height))
   (long, short) = (max(frame.width, frame.height), min(frame.width, frame.height))
@@ -23,7 +23,9 @@ pub fn Scene.draw(self, canvas: HTMLCanvasElement, shown: World) {
   picture = frame.render_to_texture(long, short, black.opaque(), (edit pass) => {
     pass.camera = fitted.camera()
     pass.fill(pixel => tabletop.color_at(pixel.position_2d()))
-    for piece in shown.pile.pieces { pieces.draw(edit pass, piece, @swatches[Int(piece.garment)]) }
+    for garment in world.pile.stack {
+      pieces.draw(edit pass, world.pile.piece(garment), @swatches[Int(garment)])
+    }
   })
 
   frame.render_to_screen(black, (edit pass) => {

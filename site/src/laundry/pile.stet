@@ -1,4 +1,4 @@
-// All the pieces on the table, from the lowest to the highest, and the one that's in the hand.
+// All the pieces on the table, how they're stacked, and the one that's in the hand.
 import shading { Vec2, vec2 }
 import ./bench
 import ./cloth { Cloth, Grip }
@@ -11,33 +11,65 @@ const reach: F32 = 3
 // The farthest that a held piece moves in a step, so that a flick can't tear through the cloth.
 const top_speed: F32 = 5
 
-pub data Piece { garment: Garment, cloth: Cloth }
+// Sites are numbered across the whole table, as in the Ledger. A piece's begin at `first_site`.
+pub data Piece { garment: Garment, first_site: Size, cloth: Cloth }
 
-// The node of the site that a touch lands on.
-pub fn Piece.node_at(self, place: Vec2) -> Size? {
-  node = lattice.nearest(@cloth.places[..@cloth.mesh.site_count], place)
-  if (@cloth.places[node] - place).length() < reach { node } else { none }
+pub fn Piece.site_count(self) -> Size { @cloth.mesh.site_count }
+pub fn Piece.end_site(self) -> Size { @first_site + @site_count() }
+
+// `stack` runs from the lowest piece to the highest. A piece is lifted to the top when it's picked
+// up, so `grip` is always on the last one. `owners` says which piece each site is on.
+pub type Pile {
+  pub readonly pieces: List<Piece>,
+  pub readonly stack: List<Garment>,
+  pub readonly owners: List<Garment>,
+  grip: Grip? = none,
 }
-
-// A piece is lifted to the top when it's picked up, so `grip` is always on the last one.
-pub type Pile { pub readonly pieces: List<Piece>, pub readonly grip: Grip? = none }
 
 pub fn Pile.new() -> Pile {
-  var pieces = List<Piece>()
+  var pieces = List<Piece>(), owners = List<Garment>()
   for garment in Garment.all {
     flat = Cloth(garment.shape, vec2(garment.x, garment.y), garment.angle)
-    pieces.push(Piece { garment, cloth: flat })
+    pieces.push(Piece { garment, first_site: owners.size, cloth: flat })
+    owners.grow_by(flat.mesh.site_count, garment)
   }
 
-  Pile { pieces }
+  Pile { stack: pieces.map(piece => piece.garment), pieces, owners }
 }
 
-// Picks up the highest piece at a place, if there is one.
-pub fn Pile.pick_up(edit self, place: Vec2) {
-  layer = @pieces.find_last_where(piece => piece.node_at(place) is not none) else return
-  lifted = @pieces.remove(layer)
-  @grip = lifted.node_at(place).map(node => Grip { node, at: lifted.cloth.places[node] })
-  @pieces.push(lifted)
+pub fn Pile.piece(self, garment: Garment) -> read Piece { @pieces[Int(garment)] }
+
+pub fn Pile.place_of(self, site: Size) -> Vec2 {
+  owner = @piece(@owners[site])
+  owner.cloth.places[site - owner.first_site]
+}
+
+// How far a site went in the last step.
+pub fn Pile.move_of(self, site: Size) -> Vec2 {
+  owner = @piece(@owners[site])
+  owner.cloth.moves[site - owner.first_site]
+}
+
+// The site that a touch lands on, which is on the highest piece there.
+pub fn Pile.site_at(self, place: Vec2) -> Size? {
+  for garment in reverse @stack {
+    piece = @piece(garment)
+    site = piece.first_site + lattice.nearest(piece.cloth.places[..piece.site_count()], place)
+    if (@place_of(site) - place).length() < reach { return site }
+  }
+
+  none
+}
+
+pub fn Pile.held(self) -> Garment? {
+  if @grip is none { none } else { @stack[@stack.size - 1] }
+}
+
+pub fn Pile.pick_up(edit self, site: Size) {
+  lifted = @owners[site]
+  @grip = Grip { node: site - @piece(lifted).first_site, at: @place_of(site) }
+  @stack.retain(garment => garment != lifted)
+  @stack.push(lifted)
 }
 
 pub fn Pile.pull_toward(edit self, place: Vec2) {
@@ -50,8 +82,10 @@ pub fn Pile.pull_toward(edit self, place: Vec2) {
 pub fn Pile.let_go(edit self) { @grip = none }
 
 pub fn Pile.step(edit self) {
-  for layer in 0..@pieces.size {
-    grip = if layer == @pieces.size - 1 { @grip } else { none }
-    @pieces[layer].cloth.step(grip)
+  (held, grip) = (@held(), @grip)
+  for edit piece in @pieces {
+    piece.cloth.step(if held == piece.garment { grip } else { none })
   }
 }
+
+pub fn Pile.is_still(self) -> Bool { @pieces.all(piece => piece.cloth.is_still) }

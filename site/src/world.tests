@@ -1,0 +1,58 @@
+import shading { vec2 }
+import ./playing { grab, let_go, middle_of, pass_time, rub_at, slide }
+
+test "the pieces are laid out apart, and neutral" {
+  world = World(1)
+  expect contacts.find(world.pile).is_empty()
+  expect world.ledger.charges.all(charge => charge == 0)
+}
+
+test "wool turns positive and rubber negative, whichever is in the hand" {
+  (held, other) = each((Garment.balloon, Garment.wool_scarf), (Garment.wool_scarf, Garment.balloon))
+  var world = World(1)
+  rub_at(edit world, held, middle_of(world, other))
+  expect world.charge_on(:wool_scarf) > 300
+  expect world.charge_on(:balloon) < -300
+}
+
+test "the same balloon turns positive against polyester" {
+  var world = World(1)
+  rub_at(edit world, :balloon, vec2(-35, -22))
+  expect world.charge_on(:balloon) > 300
+  expect world.charge_on(:polyester_sock) == -world.charge_on(:balloon)
+}
+
+test "sliding on the bare table makes no charge" {
+  var world = World(1)
+  rub_at(edit world, :balloon, vec2(0, -15))
+  expect world.ledger.charges.all(charge => charge == 0)
+}
+
+test "charge stays where it was rubbed on dry cloth, however long the pieces lie together" {
+  var world = World(1)
+  rub_at(edit world, :balloon, vec2(-35, 30))
+  let_go(edit world)
+  pass_time(edit world, 120)
+  rubbed = world.ledger.charges
+  pass_time(edit world, 600)
+  expect world.ledger.charges == rubbed
+  expect world.charge_on(:wool_scarf) > 300
+  for site, charge in rubbed { expect charge == 0 or world.pile.place_of(site).x > -64 }
+}
+
+test "two pieces don't touch through a third" {
+  var world = World(1)
+  for garment in [Garment.balloon, Garment.nylon_sock] {
+    grab(edit world, garment)
+    slide(edit world, vec2(45, 29), 60)
+  }
+
+  under_hand = world.contacts.filter(
+    contact => (world.pile.place_of(contact.upper) - world.hand.at).length() < 5
+  )
+  pairs = Set.of(
+    under_hand.map(contact => (world.pile.owners[contact.upper], world.pile.owners[contact.lower]))
+  )
+  expect pairs
+    == Set.of([(Garment.balloon, Garment.silk_scarf), (Garment.nylon_sock, Garment.balloon)])
+}
