@@ -9,6 +9,12 @@ fn is_green(color: TestColor) -> Bool { color.g > color.r + 10 and color.g > col
 fn is_white(color: TestColor) -> Bool { color.b > 70 and (color.r - color.b).abs() < 12 }
 fn is_tan(color: TestColor) -> Bool { color.r > color.g > color.b > 35 }
 
+fn is_red(color: TestColor) -> Bool {
+  color.r > 110 and color.r > 2 * color.g and color.r > 2 * color.b
+}
+
+fn is_blue(color: TestColor) -> Bool { color.b > 110 and color.b > color.g > color.r }
+
 test "a browser with no GPU is told so" {
   expect open_tab("/").is_visible("This exhibit needs a browser with WebGPU.")
 }
@@ -40,4 +46,14 @@ test "a piece that's dragged goes with the pointer, and lies on top of the other
   guest.look()
   expect is_white(guest.color(-2, 0))
   expect is_dark(guest.color(64, -20))
+}
+
+test "a rubbed balloon glows blue, and the wool glows red only where it was rubbed" {
+  set_time_limit(3m)
+  guest = arrive()
+  guest.rub((-2, 0), (-45, 27))
+  guest.look()
+  expect is_blue(guest.color(-35, 27))
+  expect is_red(guest.color(-53, 26))
+  expect not is_red(guest.color(-75, 24))
 }

@@ -9,9 +9,9 @@ pub fn arrive(width: Int = 960, height: Int = 640) -> Visitor {
   tab = open_blank_tab()
   tab.add_gpu()
   tab.resize(width, height)
-  tab.visit("/")
-  wait(20ms)
   tab.set_frame_rate(15)
+  tab.visit("/")
+  wait(70ms)
   tab.set_gpu_drawing(false)
   box = tab.bounding_box(css("canvas"))
   Visitor { tab, width: box.width, height: box.height }
@@ -48,4 +48,13 @@ pub fn Visitor.press(self, x: F64, y: F64) {
 pub fn Visitor.drag(self, x: F64, y: F64) {
   @point(x, y)
   wait(300ms)
+}
+
+// Picks up whatever is at one place, and rubs it from side to side at another.
+pub fn Visitor.rub(self, from: (F64, F64), on: (F64, F64)) {
+  @press(from.0, from.1)
+  for _ in 0..4 {
+    @drag(on.0 - 10, on.1)
+    @drag(on.0 + 10, on.1)
+  }
 }

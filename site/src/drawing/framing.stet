@@ -21,6 +21,11 @@ pub fn Framing.unturn(self, uv: Vec2) -> Vec2 {
   if @is_turned { vec2(uv.y, 1 - uv.x) } else { uv }
 }
 
+// The direction on the table that runs across the screen.
+pub fn Framing.right(self) -> Vec2 {
+  if @is_turned { vec2(0, -1) } else { vec2(1, 0) }
+}
+
 pub fn Framing.to_table(self, uv: Vec2) -> Vec2 { (@unturn(uv) - 0.5) * @extent }
 
 pub fn Framing.to_canvas(self, place: Vec2) -> Vec2 {

@@ -9,7 +9,9 @@ import /site/src/laundry/garments { Garment }
 import /site/src/laundry/lattice { Lattice }
 import /site/src/laundry/pile { Piece }
 import /site/src/laundry/shapes { Shape, balloon_radius }
+import /site/src/rules/ledger { Ledger, capacity }
 import ./fabrics
+import ./specks
 import ./tabletop { lamplight }
 
 const texels_per_centimeter: F32 = 16
@@ -45,14 +47,15 @@ pub fn Swatch.new(garment: Garment) -> Swatch {
   Swatch { fabric, triangles: gpu.Buffer.of(corners) }
 }
 
-data Node { at: Vec2, uv: Vec2, bunching: Vec2 }
+data Node { at: Vec2, uv: Vec2, bunching: Vec2, charge: F32 }
 
-fn nodes_of(piece: Piece) -> List<Node> {
+fn nodes_of(piece: Piece, ledger: Ledger) -> List<Node> {
   size = piece.garment.shape.size()
   List.filled_by(piece.cloth.places.size, node => Node {
     at: piece.cloth.places[node],
     uv: piece.cloth.mesh.rest[node] / size + 0.5,
     bunching: piece.cloth.bunching[node],
+    charge: F32(ledger.charges[piece.first_site + piece.cloth.mesh.nearest_sites[node]]) / capacity,
   })
 }
 
@@ -61,13 +64,13 @@ fn Node.vertex(self, camera: Camera2d, offset: Vec2) -> Vertex {
     clip_position: camera.project(@at + offset),
     uv: @uv,
     position: Vec3.of(@at, 0),
-    extra: vec4(@bunching.x, @bunching.y, 0, 0),
+    extra: vec4(@bunching.x, @bunching.y, @charge, 0),
   }
 }
 
-pub fn draw(edit pass: RenderPass, piece: Piece, swatch: Swatch) {
+pub fn draw(edit pass: RenderPass, piece: Piece, swatch: Swatch, ledger: Ledger) {
   (camera, shape, fabric) = (pass.camera, piece.garment.shape, swatch.fabric)
-  mesh = Mesh { vertices: gpu.Buffer.of(nodes_of(piece)), indices: swatch.triangles }
+  mesh = Mesh { vertices: gpu.Buffer.of(nodes_of(piece, ledger)), indices: swatch.triangles }
   centers = gpu.Buffer.of([piece.cloth.center()])
   shadow_offset = if shape == :balloon { vec2(2, 2.8) } else { vec2(0.4, 0.6) }
 
@@ -94,7 +97,11 @@ fn color_at(pixel: Fragment, dye: Rgba, shape: Shape, center: Vec2) -> Rgba {
     shade_cloth(pixel, dye.rgb(), shape)
   }
 
-  (lit * (lamplight(pixel.position.xy()) * 0.42)).with_alpha(dye.a)
+  // The dye is dimmed where there's charge, so that the glow keeps its own color.
+  charge = pixel.extra.z
+  dimming = 1 - 0.88 * smoothstep(0, 0.4, charge.abs())
+  glow = specks.color_of(charge) * (sqrt(charge.abs()) * (0.012 + lit.g * 0.5))
+  (lit * (lamplight(pixel.position.xy()) * 0.5 * dimming) + glow).with_alpha(dye.a)
 }
 
 // Cloth that's bunched up rises in folds across the direction of the squeeze. It also has a few

@@ -20,6 +20,7 @@ pub type Square = [Size; 4]
 pub data Lattice {
   rest: List<Vec2>,
   site_count: Size,
+  nearest_sites: List<Size>,
   squares: List<Square>,
   braces: List<Square>,
   links: List<(Size, Size)>,
@@ -52,9 +53,12 @@ pub fn Lattice.new(shape: Shape) -> Lattice {
     }
   }
 
+  rest = points.map(point => point.place())
+  site_count = points.count(point => point.is_site(shape))
   Lattice {
-    rest: points.map(point => point.place()),
-    site_count: points.count(point => point.is_site(shape)),
+    nearest_sites: rest.map(place => nearest(rest[..site_count], place)),
+    rest,
+    site_count,
     squares: top_lefts.filter_map(point => square_at(nodes, point, 1)),
     braces: points.filter_map(point => square_at(nodes, point, brace_squares)),
     links,
