@@ -1,10 +1,12 @@
 // Everything that happens on the table. None of it is on the GPU, which only draws it.
 import ./charge/rubbing
+import ./charge/sparking
 import ./dice { Dice }
 import ./hand { Hand }
-import ./laundry/contacts { Contact }
 import ./laundry/garments { Garment }
+import ./laundry/overlaps { Overlaps }
 import ./laundry/pile { Pile }
+import ./photograph { Photograph }
 import ./rules/ledger { Ledger }
 import ./rules/sites { Site }
 
@@ -13,14 +15,15 @@ pub type World {
   pub readonly ledger: Ledger,
   pub readonly hand: Hand = Hand {},
   pub readonly ticks: Int = 0,
-  contacts: List<Contact> = [],
+  pub readonly photograph: Photograph = Photograph(),
+  overlaps: Overlaps,
   dice: Dice,
 }
 
 pub fn World.new(seed: u32) -> World {
   pile = Pile()
   ledger = Ledger(pile.owners.map(garment => Site { material: garment.material }))
-  World { pile, ledger, dice: Dice(seed) }
+  World { overlaps: Overlaps(pile), pile, ledger, dice: Dice(seed) }
 }
 
 pub fn World.move_hand(edit self, moved: Hand) {
@@ -37,9 +40,12 @@ pub fn World.step(edit self) {
   @ticks += 1
   @pile.pull_toward(@hand.at)
   @pile.step()
-  if not @pile.is_still() { @contacts = contacts.find(@pile) }
+  if not @pile.is_still() { @overlaps = Overlaps(@pile) }
 
-  rubbing.step(edit @ledger, @pile, @contacts, edit @dice)
+  rubbing.step(edit @ledger, @pile, @overlaps.contacts, edit @dice)
+  if sparking.step(edit @ledger, @pile, @overlaps, edit @dice) is some(strike) {
+    @photograph.add(strike, @ticks)
+  }
 }
 
 pub fn World.charge_on(self, garment: Garment) -> Int {

@@ -3,7 +3,7 @@ import ./playing { grab, let_go, middle_of, pass_time, rub_at, slide }
 
 test "the pieces are laid out apart, and neutral" {
   world = World(1)
-  expect contacts.find(world.pile).is_empty()
+  expect world.overlaps.contacts.is_empty()
   expect world.ledger.charges.all(charge => charge == 0)
 }
 
@@ -47,7 +47,7 @@ test "two pieces don't touch through a third" {
     slide(edit world, vec2(45, 29), 60)
   }
 
-  under_hand = world.contacts.filter(
+  under_hand = world.overlaps.contacts.filter(
     contact => (world.pile.place_of(contact.upper) - world.hand.at).length() < 5
   )
   pairs = Set.of(
@@ -55,4 +55,30 @@ test "two pieces don't touch through a third" {
   )
   expect pairs
     == Set.of([(Garment.balloon, Garment.silk_scarf), (Garment.nylon_sock, Garment.balloon)])
+}
+
+test "sparks wait until the pieces are parted, and then use up most of the charge" {
+  var world = World(u32(each(1..=5)))
+  rub_at(edit world, :balloon, vec2(-22, 30))
+  pass_time(edit world, 60)
+  rubbed = world.charge_on(:wool_scarf)
+  expect world.photograph.count == 0
+
+  slide(edit world, vec2(-8, 3), 60)
+  pass_time(edit world, 240)
+  expect world.photograph.count >= 8
+  expect world.charge_on(:wool_scarf) < rubbed / 2
+  expect 100 < world.photograph.longest < 450
+}
+
+test "every spark and branch on the photograph had the difference that its length calls for" {
+  var world = World(u32(each(1..=5)))
+  rub_at(edit world, :balloon, vec2(-22, 30))
+  slide(edit world, vec2(-5, -8), 90)
+  expect world.photograph.tracks.any(track => track.strike.branches.size >= 4)
+  for track in world.photograph.tracks {
+    for channel in track.strike.branches + [track.strike.trunk] {
+      expect F32(channel.spark.difference) > 6 + (channel.to - channel.from).length() / 2.5
+    }
+  }
 }

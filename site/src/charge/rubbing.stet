@@ -1,6 +1,6 @@
 // Decides which sites are rubbed, and leaves what comes of it to the Ledger.
 import /site/src/dice { Dice }
-import /site/src/laundry/contacts { Contact }
+import /site/src/laundry/overlaps { Contact }
 import /site/src/laundry/pile { Pile }
 import /site/src/rules/ledger { Ledger }
 

@@ -1,0 +1,76 @@
+// Looks for gaps that a spark might cross. It only proposes them, and the Ledger decides.
+import shading { Vec2 }
+import /site/src/dice { Dice }
+import /site/src/laundry/overlaps { Overlaps }
+import /site/src/laundry/pile { Pile }
+import /site/src/rules/air { Gap, Spark }
+import /site/src/rules/ledger { Ledger }
+
+// Air takes a moment to break down. That spreads a discharge into a volley, whose sparks get longer
+// as the gap opens.
+const breakdown_chance: F32 = 0.2
+const gaps_tried = 120
+
+// A spark draws on the sites within this many centimeters of its ends.
+const branch_reach: F32 = 8
+const most_branches = 7
+
+// One spark, and the places that it joined.
+pub data Channel { from: Vec2, to: Vec2, spark: Spark }
+
+// Sparks that go off together. The trunk opens a way through the air, and the branches share it.
+pub data Strike { trunk: Channel, branches: List<Channel> }
+
+pub fn step(edit ledger: Ledger, pile: Pile, overlaps: Overlaps, edit dice: Dice) -> Strike? {
+  if not dice.chance(breakdown_chance) { return none }
+
+  var charged = List<Size>()
+  for site, charge in ledger.charges {
+    if charge != 0 and overlaps.is_exposed(pile, site) { charged.push(site) }
+  }
+
+  if charged.is_empty() { return none }
+  for _ in 0..gaps_tried {
+    (a, b) = (dice.pick(charged), dice.pick(charged))
+    if is_air_between(pile, overlaps, a, b) and cross(edit ledger, pile, a, b) is some(trunk) {
+      (near_a, near_b) = (around(pile, charged, a), around(pile, charged, b))
+      var branches = List<Channel>()
+      for _ in 0..most_branches {
+        if cross(edit ledger, pile, dice.pick(near_a), dice.pick(near_b)) is some(branch) {
+          branches.push(branch)
+        }
+      }
+
+      return Strike { trunk, branches }
+    }
+  }
+
+  none
+}
+
+// Pieces that still touch have no gap between them, so they only spark once they've been parted.
+fn is_air_between(pile: Pile, overlaps: Overlaps, a: Size, b: Size) -> Bool {
+  overlaps.is_bare(pile.place_of(a).mix(pile.place_of(b), 0.5))
+    and not overlaps.are_touching(pile.owners[a], pile.owners[b])
+}
+
+// Those of the sites that are near `center`, on the same piece.
+fn around(pile: Pile, sites: [Size], center: Size) -> List<Size> {
+  sites.filter(
+    site => pile.owners[site] == pile.owners[center]
+      and (pile.place_of(site) - pile.place_of(center)).length() < branch_reach
+  )
+}
+
+fn cross(edit ledger: Ledger, pile: Pile, a: Size, b: Size) -> Channel? {
+  (from, to) = (pile.place_of(a), pile.place_of(b))
+  Channel { from, to, spark: try ledger.discharge(a, b, gap_between(from, to)) }
+}
+
+// This rounds up, so that no gap is taken for narrower than it is.
+fn gap_between(a: Vec2, b: Vec2) -> Gap {
+  u16(((a - b).length() * 10).ceil().to_int_clamped(0, 65_535))
+}
+
+expect gap_between(shading.vec2(1, 1), shading.vec2(4, 5)) == 50
+expect gap_between(shading.vec2(0, 0), shading.vec2(0, 0.01)) == 1

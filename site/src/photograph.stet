@@ -1,0 +1,26 @@
+// The record of the strikes since the film was loaded.
+import ./charge/sparking { Strike }
+
+// A track dims a little with each later strike, and is too faint to see after this many.
+const most_kept = 800
+
+// `number` counts the strikes on this film from 1, and `tick` is the step in which this one went
+// off.
+pub data Track { strike: Strike, number: Int, tick: Int }
+
+// `longest` is the widest gap that any of the sparks crossed, in millimeters.
+pub type Photograph {
+  pub readonly tracks: List<Track> = [],
+  pub readonly count: Int = 0,
+  pub readonly longest: Int = 0,
+}
+
+pub fn Photograph.new() -> Photograph { Photograph {} }
+
+pub fn Photograph.add(edit self, take strike: Strike, tick: Int) {
+  @count += 1
+  @longest = max(@longest, strike.trunk.spark.gap)
+  for branch in strike.branches { @longest = max(@longest, branch.spark.gap) }
+  @tracks.push(Track { strike, number: @count, tick })
+  if @tracks.size > most_kept { _ = @tracks.remove(0) }
+}
