@@ -40,7 +40,7 @@ task find_gpu {
 task play {
   run while @has_gpu == true and @screen is some(canvas)
 
-  picture = Scene()
+  var scene = Scene()
   var last_frame = await Window.next_frame(), unspent = step_seconds / 4.0
   loop {
     now = await Window.next_frame()
@@ -54,7 +54,7 @@ task play {
     }
 
     graphics.resize_to_display(canvas)
-    picture.draw(canvas, @laundry)
+    scene.draw(canvas, @laundry)
   }
 }
 

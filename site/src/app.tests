@@ -1,4 +1,4 @@
-import test_tabs { TestColor, open_tab }
+import test_tabs { TestColor, open_tab, wait }
 import ./visitor { arrive }
 
 with test_tabs
@@ -38,14 +38,16 @@ test "a piece that's dragged goes with the pointer, and lies on top of the other
   set_time_limit(3m)
   (width, height) = each((960, 640), (400, 860))
   guest = arrive(width: width, height: height)
-  guest.press(64, -20)
-  guest.drag(20, -10)
-  guest.drag(-2, 0)
+
+  // Wool on wool makes no charge, so the sock's toe keeps its own color.
+  guest.press(-59, -3)
+  guest.drag(-62, 15)
+  guest.drag(-65, 23)
   guest.tab.pointer_up()
   guest.drag(60, 0)
   guest.look()
-  expect is_white(guest.color(-2, 0))
-  expect is_dark(guest.color(64, -20))
+  expect is_yellow(guest.color(-65, 23))
+  expect is_dark(guest.color(-77, -33))
 }
 
 test "a rubbed balloon glows blue, and the wool glows red only where it was rubbed" {
@@ -56,4 +58,32 @@ test "a rubbed balloon glows blue, and the wool glows red only where it was rubb
   expect is_blue(guest.color(-35, 27))
   expect is_red(guest.color(-53, 26))
   expect not is_red(guest.color(-75, 24))
+}
+
+fn is_violet(color: TestColor) -> Bool { color.b > color.r > color.g + 10 and color.g > 60 }
+fn is_dazzling(color: TestColor) -> Bool { color.g > 200 and color.b > 230 }
+
+test "parting the pieces flashes in the gap, and the tracks outlast the flash and even the GPU" {
+  set_time_limit(4m)
+  guest = arrive()
+  guest.rub((-2, 0), (-25, 30))
+  guest.point(-8, 0)
+  guest.look()
+  var frames = 0
+  while not guest.scan(-24, -10, 19).any(is_dazzling) {
+    expect frames < 12
+    wait(67ms)
+    frames += 1
+  }
+
+  guest.drag(-8, -22)
+  wait(1s)
+  guest.look()
+  tracks = guest.scan(-24, -10, 19)
+  expect tracks.any(is_violet) and not tracks.any(is_dazzling)
+  expect not guest.scan(8, 14, 10).any(is_violet)
+
+  guest.tab.lose_gpu(missing_for: 1s)
+  wait(2200ms)
+  expect guest.scan(-24, -10, 19).any(is_violet)
 }

@@ -58,3 +58,8 @@ pub fn Visitor.rub(self, from: (F64, F64), on: (F64, F64)) {
     @drag(on.0 + 10, on.1)
   }
 }
+
+// The colors along a level line, at every quarter of a centimeter.
+pub fn Visitor.scan(self, left: Int, right: Int, y: F64) -> List<TestColor> {
+  List.filled_by((right - left) * 4, step => @color(F64(left) + F64(step) / 4, y))
+}

@@ -51,12 +51,28 @@ data Node { at: Vec2, uv: Vec2, bunching: Vec2, charge: F32 }
 
 fn nodes_of(piece: Piece, ledger: Ledger) -> List<Node> {
   size = piece.garment.shape.size()
+  glow = glow_of(piece, ledger)
   List.filled_by(piece.cloth.places.size, node => Node {
     at: piece.cloth.places[node],
     uv: piece.cloth.mesh.rest[node] / size + 0.5,
     bunching: piece.cloth.bunching[node],
-    charge: F32(ledger.charges[piece.first_site + piece.cloth.mesh.nearest_sites[node]]) / capacity,
+    charge: glow[piece.cloth.mesh.nearest_sites[node]],
   })
+}
+
+// Each site's charge as a share of its capacity, blurred as light is by the fibers around it.
+fn glow_of(piece: Piece, ledger: Ledger) -> List<F32> {
+  var glow =
+    ledger.charges[piece.first_site..piece.end_site()].map(charge => F32(charge) / capacity)
+  for _ in 0..4 {
+    for (a, b) in piece.cloth.mesh.links {
+      share = (glow[a] - glow[b]) * 0.25
+      glow[a] -= share
+      glow[b] += share
+    }
+  }
+
+  glow
 }
 
 fn Node.vertex(self, camera: Camera2d, offset: Vec2) -> Vertex {
@@ -99,8 +115,8 @@ fn color_at(pixel: Fragment, dye: Rgba, shape: Shape, center: Vec2) -> Rgba {
 
   // The dye is dimmed where there's charge, so that the glow keeps its own color.
   charge = pixel.extra.z
-  dimming = 1 - 0.88 * smoothstep(0, 0.4, charge.abs())
-  glow = specks.color_of(charge) * (sqrt(charge.abs()) * (0.012 + lit.g * 0.5))
+  dimming = 1 - 0.88 * sqrt(saturate(charge.abs() * 2.5))
+  glow = specks.color_of(charge) * (charge.abs() * (0.02 + lit.g * 0.65))
   (lit * (lamplight(pixel.position.xy()) * 0.5 * dimming) + glow).with_alpha(dye.a)
 }
 

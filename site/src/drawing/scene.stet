@@ -1,9 +1,12 @@
 // Draws the world, from the table upward.
 import browser
+import gpu
 import graphics { Frame, Mesh, RenderPass }
-import shading { black }
+import shading { Quad, Vec2, black }
+import /site/src/laundry/bench
 import /site/src/laundry/garments { Garment }
 import /site/src/world { World }
+import ./film { Film }
 import ./framing { Framing }
 import ./lens { Halo }
 import ./pieces { Swatch }
@@ -11,13 +14,19 @@ import ./specks
 import ./tabletop
 
 // All that's kept on the GPU from one frame to the next.
-pub type Scene { swatches: List<Swatch>, speck_squares: Mesh<specks.Corner> }
+pub type Scene { swatches: List<Swatch>, speck_squares: Mesh<specks.Corner>, film: Film }
 
 pub fn Scene.new() -> Scene {
-  Scene { swatches: Garment.all.map(garment => Swatch(garment)), speck_squares: specks.squares() }
+  Scene {
+    swatches: Garment.all.map(garment => Swatch(garment)),
+    speck_squares: specks.squares(),
+    film: Film(),
+  }
 }
 
-pub fn Scene.draw(self, canvas: HTMLCanvasElement, world: World) {
+pub fn Scene.draw(edit self, canvas: HTMLCanvasElement, world: World) {
+  @film.catch_up(world.photograph, world.ticks)
+
   var frame = Frame.new(canvas)
   framing = Framing(F32(frame.width), F32(frame.height))
   (long, short) = (max(frame.width, frame.height), min(frame.width, frame.height))
@@ -25,13 +34,30 @@ pub fn Scene.draw(self, canvas: HTMLCanvasElement, world: World) {
   picture = frame.render_to_texture(long, short, black.opaque(), (edit pass) => {
     pass.camera = framing.camera()
     pass.fill(pixel => tabletop.color_at(pixel.position_2d()))
+    @draw_tracks(edit pass, 0.8)
     @draw_laundry(edit pass, world, framing)
+
+    // The tracks show only faintly over the cloth, or they would hide its charge.
+    @draw_tracks(edit pass, 0.06)
+    @film.draw_flashes(edit pass, world.ticks)
   })
 
   halo = Halo(edit frame, picture)
   frame.render_to_screen(black, (edit pass) => {
     pass.fill(pixel => lens.develop(picture, halo, framing.unturn(pixel.uv)))
   })
+}
+
+fn Scene.draw_tracks(self, edit pass: RenderPass, strength: F32) {
+  tracks = @film.texture
+  pass.draw_quads(
+    gpu.Buffer.of([strength]),
+    :add,
+    _ => Quad.rectangle(Vec2.zero(), bench.size, 0),
+    (pixel, share) => (
+      pixel.sample(tracks, pixel.uv) + tracks.sample(pixel.uv, mip_level: 4) * 0.35
+    ).rgb().with_alpha(share),
+  )
 }
 
 fn Scene.draw_laundry(self, edit pass: RenderPass, world: World, framing: Framing) {
