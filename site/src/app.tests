@@ -58,6 +58,11 @@ test "a rubbed balloon glows blue, and the wool glows red only where it was rubb
   expect is_blue(guest.color(-35, 27))
   expect is_red(guest.color(-53, 26))
   expect not is_red(guest.color(-75, 24))
+
+  // The glow falls on the table, and picks out the lint against it.
+  reds = guest.scan(-62, -54, 38).map(color => color.r).sorted()
+  expect reds[0] > guest.color(10, -10).r
+  expect reds[reds.size - 1] > reds[0] + 20
 }
 
 fn is_violet(color: TestColor) -> Bool { color.b > color.r > color.g + 10 and color.g > 60 }

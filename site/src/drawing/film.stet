@@ -8,7 +8,7 @@ import /site/src/photograph { Photograph }
 import ./bolts { Stroke, strokes_of }
 
 const texels_per_centimeter: F32 = 14
-const flash_ticks = 30
+pub const flash_ticks = 30
 const violet = rgb(0.4, 0.2, 1.1)
 
 // What each strike leaves of the tracks before it. They age from violet through rose to amber, so

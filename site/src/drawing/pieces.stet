@@ -11,6 +11,7 @@ import /site/src/laundry/pile { Piece }
 import /site/src/laundry/shapes { Shape, balloon_radius }
 import /site/src/rules/ledger { Ledger, capacity }
 import ./fabrics
+import ./field { Field }
 import ./specks
 import ./tabletop { lamplight }
 
@@ -84,7 +85,7 @@ fn Node.vertex(self, camera: Camera2d, offset: Vec2) -> Vertex {
   }
 }
 
-pub fn draw(edit pass: RenderPass, piece: Piece, swatch: Swatch, ledger: Ledger) {
+pub fn draw(edit pass: RenderPass, piece: Piece, swatch: Swatch, ledger: Ledger, field: Field) {
   (camera, shape, fabric) = (pass.camera, piece.garment.shape, swatch.fabric)
   mesh = Mesh { vertices: gpu.Buffer.of(nodes_of(piece, ledger)), indices: swatch.triangles }
   centers = gpu.Buffer.of([piece.cloth.center()])
@@ -102,11 +103,11 @@ pub fn draw(edit pass: RenderPass, piece: Piece, swatch: Swatch, ledger: Ledger)
     centers,
     layered,
     (node, _) => node.vertex(camera, Vec2.zero()),
-    (pixel, center) => color_at(pixel, pixel.sample(fabric, pixel.uv), shape, center),
+    (pixel, center) => color_at(pixel, pixel.sample(fabric, pixel.uv), shape, center, field),
   )
 }
 
-fn color_at(pixel: Fragment, dye: Rgba, shape: Shape, center: Vec2) -> Rgba {
+fn color_at(pixel: Fragment, dye: Rgba, shape: Shape, center: Vec2, field: Field) -> Rgba {
   lit = if shape == :balloon {
     shade_balloon(pixel, dye.rgb(), center)
   } else {
@@ -115,9 +116,11 @@ fn color_at(pixel: Fragment, dye: Rgba, shape: Shape, center: Vec2) -> Rgba {
 
   // The dye is dimmed where there's charge, so that the glow keeps its own color.
   charge = pixel.extra.z
-  dimming = 1 - 0.88 * sqrt(saturate(charge.abs() * 2.5))
+  dimming = 1 - 0.94 * sqrt(saturate(charge.abs() * 4))
   glow = specks.color_of(charge) * (charge.abs() * (0.02 + lit.g * 0.65))
-  (lit * (lamplight(pixel.position.xy()) * 0.5 * dimming) + glow).with_alpha(dye.a)
+  light =
+    field.flash_at(pixel.position.xy()) * 0.5 + lamplight(pixel.position.xy()) * 0.55 * dimming
+  (lit * light + glow).with_alpha(dye.a)
 }
 
 // Cloth that's bunched up rises in folds across the direction of the squeeze. It also has a few

@@ -6,20 +6,28 @@ import shading { Quad, Vec2, black }
 import /site/src/laundry/bench
 import /site/src/laundry/garments { Garment }
 import /site/src/world { World }
+import ./field { Field }
 import ./film { Film }
 import ./framing { Framing }
 import ./lens { Halo }
+import ./lint
 import ./pieces { Swatch }
 import ./specks
 import ./tabletop
 
 // All that's kept on the GPU from one frame to the next.
-pub type Scene { swatches: List<Swatch>, speck_squares: Mesh<specks.Corner>, film: Film }
+pub type Scene {
+  swatches: List<Swatch>,
+  speck_squares: Mesh<specks.Corner>,
+  fibers: gpu.Buffer<lint.Fiber>,
+  film: Film,
+}
 
 pub fn Scene.new() -> Scene {
   Scene {
     swatches: Garment.all.map(garment => Swatch(garment)),
     speck_squares: specks.squares(),
+    fibers: lint.scatter(),
     film: Film(),
   }
 }
@@ -31,11 +39,13 @@ pub fn Scene.draw(edit self, canvas: HTMLCanvasElement, world: World) {
   framing = Framing(F32(frame.width), F32(frame.height))
   (long, short) = (max(frame.width, frame.height), min(frame.width, frame.height))
 
+  field = Field(edit frame, world)
   picture = frame.render_to_texture(long, short, black.opaque(), (edit pass) => {
     pass.camera = framing.camera()
-    pass.fill(pixel => tabletop.color_at(pixel.position_2d()))
+    pass.fill(pixel => tabletop.color_at(pixel.position_2d(), field))
+    lint.draw(edit pass, @fibers, field)
     @draw_tracks(edit pass, 0.8)
-    @draw_laundry(edit pass, world, framing)
+    @draw_laundry(edit pass, world, framing, field)
 
     // The tracks show only faintly over the cloth, or they would hide its charge.
     @draw_tracks(edit pass, 0.06)
@@ -60,12 +70,12 @@ fn Scene.draw_tracks(self, edit pass: RenderPass, strength: F32) {
   )
 }
 
-fn Scene.draw_laundry(self, edit pass: RenderPass, world: World, framing: Framing) {
+fn Scene.draw_laundry(self, edit pass: RenderPass, world: World, framing: Framing, field: Field) {
   // The clock starts again every ten minutes, since an F32 would lose its precision over a day.
   time = F32(world.ticks % 36_000) / 60
   for garment in world.pile.stack {
     piece = world.pile.piece(garment)
-    pieces.draw(edit pass, piece, @swatches[Int(garment)], world.ledger)
+    pieces.draw(edit pass, piece, @swatches[Int(garment)], world.ledger, field)
     specks.draw(edit pass, @speck_squares, piece, world.ledger, time, framing.right())
   }
 }

@@ -2,6 +2,7 @@
 import shading { Rgb, Vec2, abs, noise, rgb, smoothstep, vec2 }
 import /site/src/laundry/bench
 import /site/src/laundry/shapes { box_distance }
+import ./field { Field }
 
 // This is the page's own background, so that the canvas has no visible edge.
 const room = rgb(0.0015, 0.0018, 0.003)
@@ -15,10 +16,10 @@ pub fn lamplight(at: Vec2) -> F32 {
 
 fn edge_distance(at: Vec2) -> F32 { box_distance(at, bench.size / 2 - 3) - 3 }
 
-pub fn color_at(at: Vec2) -> Rgb {
+pub fn color_at(at: Vec2, field: Field) -> Rgb {
   grain = 0.7 + noise(at * vec2(0.06, 0.5)) * 0.25 + noise(at.rotate(vec2(2.4, 1.7))) * 0.35
   outside = edge_distance(at)
-  surface = slate * (grain * lamplight(at))
+  surface = slate * (field.glow_at(at) * 0.45 + field.flash_at(at) * 7 + lamplight(at)) * grain
   inlay = brass * (smoothstep(0.22, 0.04, abs(outside)) * lamplight(at) * 0.12)
   surface.mix(room, smoothstep(-0.1, 0.1, outside)) + inlay
 }
