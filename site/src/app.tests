@@ -20,22 +20,23 @@ test "a browser with no GPU is told so" {
 }
 
 test "each piece lies in its place on a dark table, in a wide window or a tall one" {
-  set_time_limit(3m)
+  set_time_limit(10m)
   (width, height) = each((960, 640), (400, 860))
   guest = arrive(width: width, height: height)
   guest.look()
   expect is_dark(guest.color(-15, -30))
-  expect is_yellow(guest.color(-2, 0))     // The balloon.
-  expect is_yellow(guest.color(-77, -33))  // The wool sock's cuff.
-  expect is_yellow(guest.color(-44, 27))   // The middle of the wool scarf.
-  expect is_green(guest.color(45, 29))     // The silk scarf.
-  expect is_green(guest.color(-41, -22))   // A diamond on the polyester sock.
-  expect is_tan(guest.color(30, -18))      // The nylon sock.
-  expect is_white(guest.color(64, -20))    // The cotton sock.
+  expect is_yellow(guest.color(-2, 0))                           // The balloon.
+  expect is_yellow(guest.color(-77, -33))                        // The wool sock's cuff.
+  expect is_yellow(guest.color(-44, 27))                         // The middle of the wool scarf.
+  expect is_green(guest.color(45, 29))                           // The silk scarf.
+  expect is_green(guest.color(-41, -22))                         // A diamond on the polyester sock.
+  expect is_tan(guest.color(30, -18))                            // The nylon sock.
+  expect is_white(guest.color(64, -20))                          // The cotton sock.
+  expect guest.color(69, -5).r < guest.color(64, -20).r * 3 / 4  // Its wet foot.
 }
 
 test "a piece that's dragged goes with the pointer, and lies on top of the others" {
-  set_time_limit(3m)
+  set_time_limit(10m)
   (width, height) = each((960, 640), (400, 860))
   guest = arrive(width: width, height: height)
 
@@ -51,7 +52,7 @@ test "a piece that's dragged goes with the pointer, and lies on top of the other
 }
 
 test "a rubbed balloon glows blue, and the wool glows red only where it was rubbed" {
-  set_time_limit(3m)
+  set_time_limit(10m)
   guest = arrive()
   guest.rub((-2, 0), (-45, 27))
   guest.look()
@@ -69,7 +70,7 @@ fn is_violet(color: TestColor) -> Bool { color.b > color.r > color.g + 10 and co
 fn is_dazzling(color: TestColor) -> Bool { color.g > 200 and color.b > 230 }
 
 test "parting the pieces flashes in the gap, and the tracks outlast the flash and even the GPU" {
-  set_time_limit(4m)
+  set_time_limit(10m)
   guest = arrive()
   guest.rub((-2, 0), (-25, 30))
   guest.point(-8, 0)

@@ -1,4 +1,5 @@
 // Everything that happens on the table. None of it is on the GPU, which only draws it.
+import ./charge/damp { Seepage }
 import ./charge/rubbing
 import ./charge/sparking
 import ./dice { Dice }
@@ -16,13 +17,15 @@ pub type World {
   pub readonly hand: Hand = Hand {},
   pub readonly ticks: Int = 0,
   pub readonly photograph: Photograph = Photograph(),
+  pub readonly seepage: Seepage = Seepage(),
   overlaps: Overlaps,
   dice: Dice,
 }
 
 pub fn World.new(seed: u32) -> World {
   pile = Pile()
-  ledger = Ledger(pile.owners.map(garment => Site { material: garment.material }))
+  var ledger = Ledger(pile.owners.map(garment => Site { material: garment.material }))
+  damp.wet_the_cotton(edit ledger, pile)
   World { overlaps: Overlaps(pile), pile, ledger, dice: Dice(seed) }
 }
 
@@ -43,6 +46,7 @@ pub fn World.step(edit self) {
   if not @pile.is_still() { @overlaps = Overlaps(@pile) }
 
   rubbing.step(edit @ledger, @pile, @overlaps.contacts, edit @dice)
+  @seepage.step(edit @ledger, @pile, @overlaps.contacts, edit @dice)
   if sparking.step(edit @ledger, @pile, @overlaps, edit @dice) is some(strike) {
     @photograph.add(strike, @ticks)
   }

@@ -82,3 +82,36 @@ test "every spark and branch on the photograph had the difference that its lengt
     }
   }
 }
+
+test "charge creeps along the wet foot of the cotton sock and leaks away, but stays on its dry leg" {
+  var world = World(1)
+  sock = world.pile.piece(:cotton_sock)
+  site_near = [vec2(-6, -12), vec2(-2, 8), vec2(4, 12)].map(
+    flat => sock.first_site + sock.cloth.mesh.site_near(flat)
+  )
+  [leg, instep, toe] = site_near else panic("there are three")
+  for wool in 0..12 {
+    for site in [leg, instep, instep + 1, instep + 2] { _ = world.ledger.rub(site, wool) }
+  }
+
+  var has_reached_toe = false
+  for step in 0..3600 {
+    world.step()
+    if world.ledger.charges[toe] < 0 { has_reached_toe = true }
+    if step == 10 {
+      expect not has_reached_toe and world.ledger.charges[instep] < -6
+    }
+  }
+
+  expect has_reached_toe
+  expect world.ledger.charges[leg] == -12
+  expect world.ledger.ground == -36
+}
+
+test "wet cloth dries in about two minutes" {
+  var world = World(1)
+  pass_time(edit world, 60 * 60)
+  expect world.ledger.sites.count(site => site.is_damp()) > 30
+  pass_time(edit world, 2 * 60 * 60)
+  expect world.ledger.sites.all(site => not site.is_damp())
+}

@@ -1,22 +1,18 @@
 // Draws a piece of laundry and its shadow.
 import gpu
 import graphics { Fragment, Mesh, PipelineOptions, RenderPass, Texture }
-import shading {
-  Camera2d, Rgb, Rgba, Vec2, Vec3, Vertex, black, gray, noise, saturate, sin, smoothstep, sqrt,
-  vec2, vec3, vec4,
-}
+import shading { Camera2d, Vec2, Vec3, Vertex, black, vec2, vec4 }
 import /site/src/laundry/garments { Garment }
 import /site/src/laundry/lattice { Lattice }
 import /site/src/laundry/pile { Piece }
-import /site/src/laundry/shapes { Shape, balloon_radius }
+import /site/src/laundry/shapes { Shape }
 import /site/src/rules/ledger { Ledger, capacity }
+import /site/src/rules/sites { soaked }
 import ./fabrics
 import ./field { Field }
-import ./specks
-import ./tabletop { lamplight }
+import ./surfaces { Surface }
 
 const texels_per_centimeter: F32 = 16
-const toward_lamp = vec3(-0.42, -0.55, 0.72)
 
 const layered = PipelineOptions {
   blend: :alpha,
@@ -48,7 +44,7 @@ pub fn Swatch.new(garment: Garment) -> Swatch {
   Swatch { fabric, triangles: gpu.Buffer.of(corners) }
 }
 
-data Node { at: Vec2, uv: Vec2, bunching: Vec2, charge: F32 }
+data Node { at: Vec2, uv: Vec2, bunching: Vec2, charge: F32, wetness: F32 }
 
 fn nodes_of(piece: Piece, ledger: Ledger) -> List<Node> {
   size = piece.garment.shape.size()
@@ -58,6 +54,8 @@ fn nodes_of(piece: Piece, ledger: Ledger) -> List<Node> {
     uv: piece.cloth.mesh.rest[node] / size + 0.5,
     bunching: piece.cloth.bunching[node],
     charge: glow[piece.cloth.mesh.nearest_sites[node]],
+    wetness: F32(ledger.sites[piece.first_site + piece.cloth.mesh.nearest_sites[node]].moisture)
+      / soaked,
   })
 }
 
@@ -81,7 +79,7 @@ fn Node.vertex(self, camera: Camera2d, offset: Vec2) -> Vertex {
     clip_position: camera.project(@at + offset),
     uv: @uv,
     position: Vec3.of(@at, 0),
-    extra: vec4(@bunching.x, @bunching.y, @charge, 0),
+    extra: vec4(@bunching.x, @bunching.y, @charge, @wetness),
   }
 }
 
@@ -103,45 +101,19 @@ pub fn draw(edit pass: RenderPass, piece: Piece, swatch: Swatch, ledger: Ledger,
     centers,
     layered,
     (node, _) => node.vertex(camera, Vec2.zero()),
-    (pixel, center) => color_at(pixel, pixel.sample(fabric, pixel.uv), shape, center, field),
+    (pixel, center) => {
+      dye = pixel.sample(fabric, pixel.uv)
+      surface_at(pixel, shape).color(dye.rgb(), shape, center, field).with_alpha(dye.a)
+    },
   )
 }
 
-fn color_at(pixel: Fragment, dye: Rgba, shape: Shape, center: Vec2, field: Field) -> Rgba {
-  lit = if shape == :balloon {
-    shade_balloon(pixel, dye.rgb(), center)
-  } else {
-    shade_cloth(pixel, dye.rgb(), shape)
+fn surface_at(pixel: Fragment, shape: Shape) -> Surface {
+  Surface {
+    at: pixel.position.xy(),
+    flat: (pixel.uv - 0.5) * shape.size(),
+    bunching: pixel.extra.xy(),
+    charge: pixel.extra.z,
+    wetness: pixel.extra.w,
   }
-
-  // The dye is dimmed where there's charge, so that the glow keeps its own color.
-  charge = pixel.extra.z
-  dimming = 1 - 0.94 * sqrt(saturate(charge.abs() * 4))
-  glow = specks.color_of(charge) * (charge.abs() * (0.02 + lit.g * 0.65))
-  light =
-    field.flash_at(pixel.position.xy()) * 0.5 + lamplight(pixel.position.xy()) * 0.55 * dimming
-  (lit * light + glow).with_alpha(dye.a)
-}
-
-// Cloth that's bunched up rises in folds across the direction of the squeeze. It also has a few
-// soft creases, which shift as it slides, and darkens where it rolls over at the edge.
-fn shade_cloth(pixel: Fragment, dye: Rgb, shape: Shape) -> Rgb {
-  flat = (pixel.uv - 0.5) * shape.size()
-  wander = noise(flat * 0.17 + pixel.position.xy() * 0.025) * 7
-  depth = (pixel.extra.xy() * 3.5).map(saturate)
-  folds = sin(flat.x * 1.3 + wander) * depth.x + sin(flat.y * 1.3 + wander) * depth.y
-  creases = sin(flat.x * 0.45 + flat.y * 0.6 + wander) * 0.2
-  roll = 0.45 + 0.55 * smoothstep(0.3, -2, shape.distance(flat))
-  dye * (max(1 + folds * 0.7 + creases, 0.15) * roll)
-}
-
-fn shade_balloon(pixel: Fragment, dye: Rgb, center: Vec2) -> Rgb {
-  flat = (pixel.uv - 0.5) * Shape.balloon.size()
-  rim = saturate(1 + Shape.balloon.distance(flat) / balloon_radius)
-  offset = (pixel.position.xy() - center) / balloon_radius
-  slope = offset.mix(offset.normalize_or_zero() * rim, smoothstep(0.2, 0.9, rim))
-  normal = Vec3.of(slope, sqrt(saturate(1 - slope.length_squared())))
-  facing = saturate(normal.dot(toward_lamp))
-  gleam = smoothstep(0.982, 0.992, facing) * 1.1 + facing.powi(14) * 0.22
-  dye * (0.16 + facing * 0.75 + rim.powi(9) * 0.3) + gray(gleam)
 }

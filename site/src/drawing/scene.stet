@@ -11,6 +11,7 @@ import ./film { Film }
 import ./framing { Framing }
 import ./lens { Halo }
 import ./lint
+import ./motes
 import ./pieces { Swatch }
 import ./specks
 import ./tabletop
@@ -77,5 +78,6 @@ fn Scene.draw_laundry(self, edit pass: RenderPass, world: World, framing: Framin
     piece = world.pile.piece(garment)
     pieces.draw(edit pass, piece, @swatches[Int(garment)], world.ledger, field)
     specks.draw(edit pass, @speck_squares, piece, world.ledger, time, framing.right())
+    motes.draw(edit pass, world.seepage, world.pile, garment)
   }
 }

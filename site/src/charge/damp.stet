@@ -1,0 +1,83 @@
+// Damp cloth, through which charge creeps and leaks to the ground until it dries.
+import /site/src/dice { Dice }
+import /site/src/laundry/overlaps { Contact }
+import /site/src/laundry/pile { Pile }
+import /site/src/rules/ledger { Ledger }
+import /site/src/rules/sites { soaked }
+
+// Creeping is slow, so each site and link only has a turn once in this many steps.
+const turn_ticks = 10
+const creep_chance: F32 = 0.12
+const leak_chance: F32 = 0.015
+const drying_chance: F32 = 0.15
+
+pub const hop_ticks = 36
+
+// A unit that has just moved, kept so that it can be shown on its way. If `to` is none, it leaked.
+pub data Hop { from: Size, to: Size?, sign: Int, tick: Int }
+
+pub type Seepage { pub readonly hops: List<Hop> = [], tick: Int = 0 }
+
+pub fn Seepage.new() -> Seepage { Seepage {} }
+
+// How far along its way a hop is, from 0 to 1.
+pub fn Seepage.progress(self, hop: Hop) -> F32 { F32(@tick - hop.tick) / hop_ticks }
+
+// Every site and link gets its turn, damp or not. The Ledger refuses the dry ones.
+pub fn Seepage.step(
+  edit self,
+  edit ledger: Ledger,
+  pile: Pile,
+  contacts: [Contact],
+  edit dice: Dice,
+) {
+  @tick += 1
+  now = @tick
+  @hops.retain(hop => now - hop.tick < hop_ticks)
+
+  turn = now % turn_ticks
+  for piece in pile.pieces {
+    for index in turn..piece.cloth.mesh.links.size by turn_ticks {
+      (a, b) = piece.cloth.mesh.links[index]
+      @creep(edit ledger, piece.first_site + a, piece.first_site + b, edit dice)
+    }
+  }
+
+  for index in turn..contacts.size by turn_ticks {
+    @creep(edit ledger, contacts[index].upper, contacts[index].lower, edit dice)
+  }
+
+  for site in turn..ledger.sites.size by turn_ticks {
+    @leak(edit ledger, site, edit dice)
+    if dice.chance(drying_chance) { wet(edit ledger, site, -1) }
+  }
+}
+
+fn Seepage.creep(edit self, edit ledger: Ledger, a: Size, b: Size, edit dice: Dice) {
+  difference = (ledger.charges[a] - ledger.charges[b]).abs()
+  if difference == 0 or not dice.chance(creep_chance * F32(difference)) { return }
+
+  // A unit is shown leaving the fuller site, whichever its sign.
+  (from, to) = if ledger.charges[a].abs() > ledger.charges[b].abs() { (a, b) } else { (b, a) }
+  sign = ledger.flow(from, to).clamp(-1, 1)
+  if sign != 0 { @hops.push(Hop { from, to, sign, tick: @tick }) }
+}
+
+fn Seepage.leak(edit self, edit ledger: Ledger, site: Size, edit dice: Dice) {
+  if not dice.chance(leak_chance * F32(ledger.charges[site].abs())) { return }
+  sign = ledger.leak(site)
+  if sign != 0 { @hops.push(Hop { from: site, to: none, sign, tick: @tick }) }
+}
+
+// Adds water to a site, or takes it away if the amount is negative.
+pub fn wet(edit ledger: Ledger, site: Size, amount: Int) {
+  ledger.set_moisture(site, (ledger.sites[site].moisture + amount).clamp(0, soaked))
+}
+
+// The cotton sock came out of the dryer too soon, and its foot is still wet.
+pub fn wet_the_cotton(edit ledger: Ledger, pile: Pile) {
+  sock = pile.piece(:cotton_sock)
+  for node, flat in sock.cloth.mesh.rest[..sock.site_count()] {
+    wet(edit ledger, sock.first_site + node, (flat.y * 14).to_int_clamped(0, soaked))
+  }
+}
