@@ -93,3 +93,18 @@ test "parting the pieces flashes in the gap, and the tracks outlast the flash an
   wait(2200ms)
   expect guest.scan(-24, -10, 19).any(is_violet)
 }
+
+test "silver thread turns red beyond the rubbing, while the silk around it stays green" {
+  set_time_limit(10m)
+  guest = arrive()
+  guest.look()
+  expect guest.scan(46, 52, 29).any(is_white)
+
+  guest.press(-2, 0)
+  guest.drag(25, 30)
+  guest.drag(8, 30)
+  guest.point(25, 30)
+  guest.look()
+  expect guest.scan(46, 52, 29).any(color => color.r > 220 and color.g < 170)
+  expect is_green(guest.color(54, 35))
+}

@@ -2,6 +2,7 @@
 import ./charge/damp { Seepage }
 import ./charge/rubbing
 import ./charge/sparking
+import ./charge/thread { Embroidery }
 import ./dice { Dice }
 import ./hand { Hand }
 import ./laundry/garments { Garment }
@@ -18,6 +19,7 @@ pub type World {
   pub readonly ticks: Int = 0,
   pub readonly photograph: Photograph = Photograph(),
   pub readonly seepage: Seepage = Seepage(),
+  pub readonly embroidery: Embroidery,
   overlaps: Overlaps,
   dice: Dice,
 }
@@ -26,7 +28,9 @@ pub fn World.new(seed: u32) -> World {
   pile = Pile()
   var ledger = Ledger(pile.owners.map(garment => Site { material: garment.material }))
   damp.wet_the_cotton(edit ledger, pile)
-  World { overlaps: Overlaps(pile), pile, ledger, dice: Dice(seed) }
+  var embroidery = Embroidery()
+  embroidery.sew_zigzag(edit ledger, pile.piece(:silk_scarf))
+  World { overlaps: Overlaps(pile), pile, ledger, embroidery, dice: Dice(seed) }
 }
 
 pub fn World.move_hand(edit self, moved: Hand) {
@@ -47,6 +51,7 @@ pub fn World.step(edit self) {
 
   rubbing.step(edit @ledger, @pile, @overlaps.contacts, edit @dice)
   @seepage.step(edit @ledger, @pile, @overlaps.contacts, edit @dice)
+  @embroidery.step(edit @ledger, edit @dice)
   if sparking.step(edit @ledger, @pile, @overlaps, edit @dice) is some(strike) {
     @photograph.add(strike, @ticks)
   }

@@ -115,3 +115,15 @@ test "wet cloth dries in about two minutes" {
   pass_time(edit world, 2 * 60 * 60)
   expect world.ledger.sites.all(site => not site.is_damp())
 }
+
+test "charge races to the far end of the silk scarf, along its thread and nowhere else" {
+  var world = World(1)
+  rub_at(edit world, :balloon, vec2(16, 30))
+  far_end = List
+    .filled_by(world.ledger.sites.size, site => site)
+    .filter(site => world.pile.owners[site] == :silk_scarf and world.pile.place_of(site).x > 60)
+  expect far_end.count(site => world.ledger.charges[site] > 0) >= 6
+  for site in far_end {
+    expect world.ledger.sites[site].has_thread or world.ledger.charges[site] == 0
+  }
+}

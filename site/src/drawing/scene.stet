@@ -14,6 +14,7 @@ import ./lint
 import ./motes
 import ./pieces { Swatch }
 import ./specks
+import ./stitches
 import ./tabletop
 
 // All that's kept on the GPU from one frame to the next.
@@ -77,6 +78,7 @@ fn Scene.draw_laundry(self, edit pass: RenderPass, world: World, framing: Framin
   for garment in world.pile.stack {
     piece = world.pile.piece(garment)
     pieces.draw(edit pass, piece, @swatches[Int(garment)], world.ledger, field)
+    stitches.draw(edit pass, world.embroidery, world.pile, garment)
     specks.draw(edit pass, @speck_squares, piece, world.ledger, time, framing.right())
     motes.draw(edit pass, world.seepage, world.pile, garment)
   }

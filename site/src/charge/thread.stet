@@ -1,0 +1,66 @@
+// Metal thread, along which charge races.
+import shading { Vec2, vec2 }
+import /site/src/dice { Dice }
+import /site/src/laundry/lattice { spacing }
+import /site/src/laundry/pile { Piece }
+import /site/src/rules/ledger { Ledger }
+
+// Once a thread is nearly level, its odd units only wander now and then.
+const wandering_chance: F32 = 0.25
+
+// The share of a stitch's `current` that's left after a step.
+const afterglow: F32 = 0.88
+
+// A stitch joins two neighboring sites. `current` is how much charge it has carried lately, and has
+// that charge's sign.
+pub data Stitch { a: Size, b: Size, current: F32 = 0 }
+
+pub type Embroidery { pub readonly stitches: List<Stitch> = [] }
+
+pub fn Embroidery.new() -> Embroidery { Embroidery {} }
+
+// Sews a line of stitches between two places on the flat piece.
+pub fn Embroidery.sew(edit self, edit ledger: Ledger, piece: Piece, from: Vec2, to: Vec2) {
+  steps = ((to - from).length() * 2).to_int_clamped(1, 1000)
+  var last = piece.cloth.mesh.site_near(from)
+  for step in 1..=steps {
+    next = piece.cloth.mesh.site_near(from.mix(to, F32(step) / F32(steps)))
+
+    // A line that leaves the piece and comes back mustn't be stitched across the air.
+    if 0 < (piece.cloth.mesh.rest[next] - piece.cloth.mesh.rest[last]).length() < spacing * 1.5 {
+      @add(edit ledger, piece.first_site + min(last, next), piece.first_site + max(last, next))
+    }
+
+    last = next
+  }
+}
+
+fn Embroidery.add(edit self, edit ledger: Ledger, a: Size, b: Size) {
+  if @stitches.any(stitch => stitch.a == a and stitch.b == b) { return }
+  @stitches.push(Stitch { a, b })
+  ledger.add_thread(a)
+  ledger.add_thread(b)
+}
+
+// Sews a zigzag from one end of a scarf to the other.
+pub fn Embroidery.sew_zigzag(edit self, edit ledger: Ledger, scarf: Piece) {
+  for turn in -4..4 {
+    side: F32 = if turn % 2 == 0 { 4 } else { -4 }
+    @sew(edit ledger, scarf, vec2(F32(turn) * 8, side), vec2(F32(turn + 1) * 8, -side))
+  }
+}
+
+pub fn Embroidery.step(edit self, edit ledger: Ledger, edit dice: Dice) {
+  for edit stitch in @stitches { stitch.current *= afterglow }
+
+  // Going there and back lets charge run equally fast both ways.
+  for index in 0..@stitches.size { @stitches[index].conduct(edit ledger, edit dice) }
+  for index in reverse 0..@stitches.size { @stitches[index].conduct(edit ledger, edit dice) }
+}
+
+fn Stitch.conduct(edit self, edit ledger: Ledger, edit dice: Dice) {
+  (on_a, on_b) = (ledger.charges[@a], ledger.charges[@b])
+  if on_a == on_b or ((on_a - on_b).abs() == 1 and not dice.chance(wandering_chance)) { return }
+  units = ledger.flow(@a, @b).abs()
+  @current += F32(if on_a + on_b < 0 { -units } else { units })
+}
