@@ -25,6 +25,7 @@ test "each piece lies in its place on a dark table, in a wide window or a tall o
   guest = arrive(width: width, height: height)
   guest.look()
   expect is_dark(guest.color(-15, -30))
+  expect is_white(guest.color(0.9, -34.4))                       // The gleam on the earthed ball.
   expect is_yellow(guest.color(-2, 0))                           // The balloon.
   expect is_yellow(guest.color(-77, -33))                        // The wool sock's cuff.
   expect is_yellow(guest.color(-44, 27))                         // The middle of the wool scarf.

@@ -127,3 +127,21 @@ test "charge races to the far end of the silk scarf, along its thread and nowher
     expect world.ledger.sites[site].has_thread or world.ledger.charges[site] == 0
   }
 }
+
+test "even a sharp tug gives a volley" {
+  var world = World(u32(each(1..=5)))
+  rub_at(edit world, :balloon, vec2(-22, 30))
+  slide(edit world, vec2(5, -12), 10)
+  expect world.photograph.count >= 3
+}
+
+test "a charged balloon sparks to the earthed ball, and the ground takes its charge" {
+  var world = World(1)
+  rub_at(edit world, :balloon, vec2(-22, 30))
+  slide(edit world, vec2(0, -15), 10)
+  pass_time(edit world, 120)
+  expect world.ledger.ground < -50
+  expect world.photograph.tracks.any(
+    track => (track.strike.trunk.to - vec2(2, -33)).length().is_near(3.6, 0.01)
+  )
+}

@@ -1,17 +1,16 @@
 // Looks for gaps that a spark might cross. It only proposes them, and the Ledger decides.
 import shading { Vec2 }
 import /site/src/dice { Dice }
+import /site/src/laundry/bench { ball, ball_radius }
 import /site/src/laundry/overlaps { Overlaps }
 import /site/src/laundry/pile { Pile }
 import /site/src/rules/air { Gap, Spark }
 import /site/src/rules/ledger { Ledger }
 
-// Air takes a moment to break down. That spreads a discharge into a volley, whose sparks get longer
-// as the gap opens.
-const breakdown_chance: F32 = 0.2
-const gaps_tried = 120
+const gaps_tried = 200
+const gaps_tried_to_ball = 20
 
-// A spark draws on the sites within this many centimeters of its ends.
+// A strike draws on the sites within this many centimeters of its ends.
 const branch_reach: F32 = 8
 const most_branches = 7
 
@@ -22,7 +21,7 @@ pub data Channel { from: Vec2, to: Vec2, spark: Spark }
 pub data Strike { trunk: Channel, branches: List<Channel> }
 
 pub fn step(edit ledger: Ledger, pile: Pile, overlaps: Overlaps, edit dice: Dice) -> Strike? {
-  if not dice.chance(breakdown_chance) { return none }
+  if not dice.chance(breakdown_chance(pile)) { return none }
 
   var charged = List<Size>()
   for site, charge in ledger.charges {
@@ -32,26 +31,50 @@ pub fn step(edit ledger: Ledger, pile: Pile, overlaps: Overlaps, edit dice: Dice
   if charged.is_empty() { return none }
   for _ in 0..gaps_tried {
     (a, b) = (dice.pick(charged), dice.pick(charged))
-    if is_air_between(pile, overlaps, a, b) and cross(edit ledger, pile, a, b) is some(trunk) {
-      (near_a, near_b) = (around(pile, charged, a), around(pile, charged, b))
-      var branches = List<Channel>()
-      for _ in 0..most_branches {
-        if cross(edit ledger, pile, dice.pick(near_a), dice.pick(near_b)) is some(branch) {
-          branches.push(branch)
-        }
-      }
-
-      return Strike { trunk, branches }
+    if is_air_between(pile, overlaps, a, b)
+        and strike(edit ledger, pile, charged, a, b, edit dice) is some(found) {
+      return found
     }
+  }
+
+  for _ in 0..gaps_tried_to_ball {
+    site = dice.pick(charged)
+    if strike(edit ledger, pile, charged, site, none, edit dice) is some(found) { return found }
   }
 
   none
 }
 
+// Air takes a moment to break down, which spreads a discharge into a volley. It keeps pace with the
+// hand, so that a slow peel ticks and a sharp tug crackles.
+fn breakdown_chance(pile: Pile) -> F32 { 0.16 + pile.held_speed() * 0.35 }
+
 // Pieces that still touch have no gap between them, so they only spark once they've been parted.
 fn is_air_between(pile: Pile, overlaps: Overlaps, a: Size, b: Size) -> Bool {
   overlaps.is_bare(pile.place_of(a).mix(pile.place_of(b), 0.5))
     and not overlaps.are_touching(pile.owners[a], pile.owners[b])
+}
+
+// Tries for a strike from site `a` to site `b`, or to the earthed ball if `b` is none.
+fn strike(
+  edit ledger: Ledger,
+  pile: Pile,
+  charged: [Size],
+  a: Size,
+  b: Size?,
+  edit dice: Dice,
+) -> Strike? {
+  trunk = try cross(edit ledger, pile, a, b)
+  (near_a, near_b) = (around(pile, charged, a), b.map(site => around(pile, charged, site)))
+  var branches = List<Channel>()
+  for _ in 0..most_branches {
+    far_end = if near_b is some(sites) { dice.pick(sites) } else { none }
+    if cross(edit ledger, pile, dice.pick(near_a), far_end) is some(branch) {
+      branches.push(branch)
+    }
+  }
+
+  Strike { trunk, branches }
 }
 
 // Those of the sites that are near `center`, on the same piece.
@@ -62,9 +85,15 @@ fn around(pile: Pile, sites: [Size], center: Size) -> List<Size> {
   )
 }
 
-fn cross(edit ledger: Ledger, pile: Pile, a: Size, b: Size) -> Channel? {
-  (from, to) = (pile.place_of(a), pile.place_of(b))
-  Channel { from, to, spark: try ledger.discharge(a, b, gap_between(from, to)) }
+fn cross(edit ledger: Ledger, pile: Pile, a: Size, b: Size?) -> Channel? {
+  from = pile.place_of(a)
+  if b is some(site) {
+    to = pile.place_of(site)
+    Channel { from, to, spark: try ledger.discharge(a, site, gap_between(from, to)) }
+  } else {
+    to = ball + (from - ball).normalize_or_zero() * ball_radius
+    Channel { from, to, spark: try ledger.discharge_to_ground(a, gap_between(from, to)) }
+  }
 }
 
 // This rounds up, so that no gap is taken for narrower than it is.

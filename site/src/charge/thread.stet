@@ -5,14 +5,16 @@ import /site/src/laundry/lattice { spacing }
 import /site/src/laundry/pile { Piece }
 import /site/src/rules/ledger { Ledger }
 
-// Once a thread is nearly level, its odd units only wander now and then.
-const wandering_chance: F32 = 0.25
+const round_trips = 4
+
+// A lone unit would be swept to the end of the thread on each trip, unless it sometimes stayed put.
+const wandering_chance: F32 = 0.6
 
 // The share of a stitch's `current` that's left after a step.
 const afterglow: F32 = 0.88
 
-// A stitch joins two neighboring sites. `current` is how much charge it has carried lately, and has
-// that charge's sign.
+// A stitch joins two neighboring sites. `current` is how much charge it has lately carried from `a`
+// to `b`.
 pub data Stitch { a: Size, b: Size, current: F32 = 0 }
 
 pub type Embroidery { pub readonly stitches: List<Stitch> = [] }
@@ -54,13 +56,14 @@ pub fn Embroidery.step(edit self, edit ledger: Ledger, edit dice: Dice) {
   for edit stitch in @stitches { stitch.current *= afterglow }
 
   // Going there and back lets charge run equally fast both ways.
-  for index in 0..@stitches.size { @stitches[index].conduct(edit ledger, edit dice) }
-  for index in reverse 0..@stitches.size { @stitches[index].conduct(edit ledger, edit dice) }
+  for _ in 0..round_trips {
+    for index in 0..@stitches.size { @stitches[index].conduct(edit ledger, edit dice) }
+    for index in reverse 0..@stitches.size { @stitches[index].conduct(edit ledger, edit dice) }
+  }
 }
 
 fn Stitch.conduct(edit self, edit ledger: Ledger, edit dice: Dice) {
   (on_a, on_b) = (ledger.charges[@a], ledger.charges[@b])
   if on_a == on_b or ((on_a - on_b).abs() == 1 and not dice.chance(wandering_chance)) { return }
-  units = ledger.flow(@a, @b).abs()
-  @current += F32(if on_a + on_b < 0 { -units } else { units })
+  @current += F32(ledger.flow(@a, @b))
 }

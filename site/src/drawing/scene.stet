@@ -6,6 +6,7 @@ import shading { Quad, Vec2, black }
 import /site/src/laundry/bench
 import /site/src/laundry/garments { Garment }
 import /site/src/world { World }
+import ./earthed_ball
 import ./field { Field }
 import ./film { Film }
 import ./framing { Framing }
@@ -51,6 +52,7 @@ pub fn Scene.draw(edit self, canvas: HTMLCanvasElement, world: World) {
 
     // The tracks show only faintly over the cloth, or they would hide its charge.
     @draw_tracks(edit pass, 0.06)
+    earthed_ball.draw(edit pass, field)
     @film.draw_flashes(edit pass, world.ticks)
   })
 
@@ -78,7 +80,7 @@ fn Scene.draw_laundry(self, edit pass: RenderPass, world: World, framing: Framin
   for garment in world.pile.stack {
     piece = world.pile.piece(garment)
     pieces.draw(edit pass, piece, @swatches[Int(garment)], world.ledger, field)
-    stitches.draw(edit pass, world.embroidery, world.pile, garment)
+    stitches.draw(edit pass, world.embroidery, world.ledger, world.pile, garment)
     specks.draw(edit pass, @speck_squares, piece, world.ledger, time, framing.right())
     motes.draw(edit pass, world.seepage, world.pile, garment)
   }

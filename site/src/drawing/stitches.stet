@@ -6,19 +6,27 @@ import /site/src/charge/thread { Embroidery }
 import /site/src/laundry/garments { Garment }
 import /site/src/laundry/pile { Pile }
 import /site/src/laundry/shapes { line_distance }
+import /site/src/rules/ledger { Ledger }
 import ./specks
 
 const silver = rgb(0.42, 0.41, 0.38)
 
-data Wire { from: Vec2, to: Vec2, current: F32 }
+data Wire { from: Vec2, to: Vec2, charge: F32, current: F32 }
 
-pub fn draw(edit pass: RenderPass, embroidery: Embroidery, pile: Pile, garment: Garment) {
+pub fn draw(
+  edit pass: RenderPass,
+  embroidery: Embroidery,
+  ledger: Ledger,
+  pile: Pile,
+  garment: Garment,
+) {
   var wires = List<Wire>()
   for stitch in embroidery.stitches {
     if pile.owners[stitch.a] == garment {
       wires.push(Wire {
         from: pile.place_of(stitch.a),
         to: pile.place_of(stitch.b),
+        charge: F32(ledger.charges[stitch.a] + ledger.charges[stitch.b]),
         current: stitch.current,
       })
     }
@@ -37,6 +45,6 @@ fn Wire.color_at(self, at: Vec2) -> Rgba {
   distance = line_distance(at, @from, @to)
   coverage = smoothstep(0.28, 0.1, distance)
   twist = 0.75 + 0.35 * sin((at - @from).length() * 9)
-  heat = specks.color_of(@current) * (smoothstep(0, 9, @current.abs()) * 5)
+  heat = specks.color_of(@charge) * (min(@charge.abs(), 1) * smoothstep(0, 9, @current.abs()) * 5)
   (silver * (twist * coverage) + heat * exp(distance * distance * -7)).with_alpha(coverage)
 }

@@ -65,6 +65,12 @@ pub fn Pile.held(self) -> Garment? {
   if @grip is none { none } else { @stack[@stack.size - 1] }
 }
 
+// How far the held piece went in the last step, where the hand has it.
+pub fn Pile.held_speed(self) -> F32 {
+  (some(garment), some(grip)) = (@held(), @grip) else return 0
+  @piece(garment).cloth.moves[grip.node].length()
+}
+
 pub fn Pile.pick_up(edit self, site: Size) {
   lifted = @owners[site]
   @grip = Grip { node: site - @piece(lifted).first_site, at: @place_of(site) }
