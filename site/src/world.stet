@@ -1,4 +1,5 @@
 // Everything that happens on the table. None of it is on the GPU, which only draws it.
+import ./charge/cling
 import ./charge/damp { Seepage }
 import ./charge/rubbing
 import ./charge/sparking
@@ -46,6 +47,7 @@ pub fn World.move_hand(edit self, moved: Hand) {
 pub fn World.step(edit self) {
   @ticks += 1
   @pile.pull_toward(@hand.at)
+  cling.step(edit @pile, @ledger, @overlaps)
   @pile.step()
   if not @pile.is_still() { @overlaps = Overlaps(@pile) }
 
@@ -58,6 +60,5 @@ pub fn World.step(edit self) {
 }
 
 pub fn World.charge_on(self, garment: Garment) -> Int {
-  piece = @pile.piece(garment)
-  @ledger.charges[piece.first_site..piece.end_site()].sum()
+  @pile.piece(garment).charges(@ledger).sum()
 }

@@ -145,3 +145,23 @@ test "a charged balloon sparks to the earthed ball, and the ground takes its cha
     track => (track.strike.trunk.to - vec2(2, -33)).length().is_near(3.6, 0.01)
   )
 }
+
+test "a scarf clings to the balloon that charged it, and is tugged along before they part" {
+  var world = World(1)
+  rub_at(edit world, :balloon, vec2(-22, 30))
+  before = middle_of(world, :wool_scarf)
+  slide(edit world, vec2(-5, -10), 40)
+  expect 1.5 < before.y - middle_of(world, :wool_scarf).y < 15
+  expect not world.overlaps.are_touching(:balloon, :wool_scarf)
+}
+
+test "a charged balloon that's let go drifts back to the opposite charge" {
+  var world = World(1)
+  rub_at(edit world, :balloon, vec2(-25, 30))
+  slide(edit world, vec2(-8, -6), 8)
+  pass_time(edit world, 15)
+  let_go(edit world)
+  before = middle_of(world, :balloon)
+  pass_time(edit world, 120)
+  expect middle_of(world, :balloon).y > before.y + 3
+}

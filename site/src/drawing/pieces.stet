@@ -61,8 +61,7 @@ fn nodes_of(piece: Piece, ledger: Ledger) -> List<Node> {
 
 // Each site's charge as a share of its capacity, blurred as light is by the fibers around it.
 fn glow_of(piece: Piece, ledger: Ledger) -> List<F32> {
-  var glow =
-    ledger.charges[piece.first_site..piece.end_site()].map(charge => F32(charge) / capacity)
+  var glow = piece.charges(ledger).map(charge => F32(charge) / capacity)
   for _ in 0..4 {
     for (a, b) in piece.cloth.mesh.links {
       share = (glow[a] - glow[b]) * 0.25

@@ -45,7 +45,7 @@ pub fn draw(
   right: Vec2,
 ) {
   var clusters = List<Cluster>()
-  for node, charge in ledger.charges[piece.first_site..piece.end_site()] {
+  for node, charge in piece.charges(ledger) {
     if charge == 0 { continue }
     seed = fract(piece.cloth.mesh.rest[node].dot(vec2(0.3774, 0.2849)))
     clusters.push(Cluster { at: piece.cloth.places[node], charge: F32(charge), seed })

@@ -54,6 +54,12 @@ fn mean(places: [Vec2]) -> Vec2 {
   total / F32(places.size)
 }
 
+// Adds to a node's speed.
+pub fn Cloth.nudge(edit self, node: Size, by: Vec2) {
+  @moves[node] += by
+  @is_still = false
+}
+
 pub fn Cloth.step(edit self, grip: Grip?) {
   if @is_still and grip is none { return }
 

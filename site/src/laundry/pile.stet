@@ -1,5 +1,6 @@
 // All the pieces on the table, how they're stacked, and the one that's in the hand.
 import shading { Vec2, vec2 }
+import /site/src/rules/ledger { Charge, Ledger }
 import ./bench
 import ./cloth { Cloth, Grip }
 import ./garments { Garment }
@@ -16,6 +17,8 @@ pub data Piece { garment: Garment, first_site: Size, cloth: Cloth }
 
 pub fn Piece.site_count(self) -> Size { @cloth.mesh.site_count }
 pub fn Piece.end_site(self) -> Size { @first_site + @site_count() }
+
+pub fn Piece.charges(self, ledger: Ledger) -> [Charge] { ledger.charges[@first_site..@end_site()] }
 
 // `stack` runs from the lowest piece to the highest. A piece is lifted to the top when it's picked
 // up, so `grip` is always on the last one. `owners` says which piece each site is on.
@@ -66,9 +69,9 @@ pub fn Pile.held(self) -> Garment? {
 }
 
 // How far the held piece went in the last step, where the hand has it.
-pub fn Pile.held_speed(self) -> F32 {
-  (some(garment), some(grip)) = (@held(), @grip) else return 0
-  @piece(garment).cloth.moves[grip.node].length()
+pub fn Pile.held_move(self) -> Vec2 {
+  (some(garment), some(grip)) = (@held(), @grip) else return Vec2.zero()
+  @piece(garment).cloth.moves[grip.node]
 }
 
 pub fn Pile.pick_up(edit self, site: Size) {
@@ -86,6 +89,18 @@ pub fn Pile.pull_toward(edit self, place: Vec2) {
 }
 
 pub fn Pile.let_go(edit self) { @grip = none }
+
+// Adds to the speed of one site.
+pub fn Pile.nudge(edit self, site: Size, by: Vec2) {
+  edit owner = @pieces[Int(@owners[site])]
+  owner.cloth.nudge(site - owner.first_site, by)
+}
+
+// Adds to the speed of a whole piece.
+pub fn Pile.push(edit self, garment: Garment, by: Vec2) {
+  edit cloth = @pieces[Int(garment)].cloth
+  for node in 0..cloth.places.size { cloth.nudge(node, by) }
+}
 
 pub fn Pile.step(edit self) {
   (held, grip) = (@held(), @grip)
