@@ -1,4 +1,4 @@
-import test_tabs { TestColor, open_tab, wait }
+import test_tabs { TestColor, css, open_tab, wait }
 import ./visitor { arrive }
 
 with test_tabs
@@ -7,6 +7,7 @@ fn is_dark(color: TestColor) -> Bool { max(color.r, max(color.g, color.b)) < 45 
 fn is_yellow(color: TestColor) -> Bool { color.r > color.g > color.b + 25 }
 fn is_green(color: TestColor) -> Bool { color.g > color.r + 10 and color.g > color.b }
 fn is_white(color: TestColor) -> Bool { color.b > 70 and (color.r - color.b).abs() < 12 }
+fn is_silver(color: TestColor) -> Bool { color.b > 125 and is_white(color) }
 fn is_tan(color: TestColor) -> Bool { color.r > color.g > color.b > 35 }
 
 fn is_red(color: TestColor) -> Bool {
@@ -74,25 +75,26 @@ test "parting the pieces flashes in the gap, and the tracks outlast the flash an
   set_time_limit(10m)
   guest = arrive()
   guest.rub((-2, 0), (-25, 30))
-  guest.point(-8, 0)
+  guest.point(-8, -4)
   guest.look()
-  var frames = 0
-  while not guest.scan(-24, -10, 19).any(is_dazzling) {
-    expect frames < 12
+  var has_flashed = false
+  for _ in 0..8 {
+    has_flashed = has_flashed or guest.scan(-24, -10, 14).any(is_dazzling)
     wait(67ms)
-    frames += 1
   }
 
-  guest.drag(-8, -22)
+  expect has_flashed
+
+  guest.drag(8, -30)
   wait(1s)
   guest.look()
-  tracks = guest.scan(-24, -10, 19)
+  tracks = guest.scan(-24, -10, 14)
   expect tracks.any(is_violet) and not tracks.any(is_dazzling)
   expect not guest.scan(8, 14, 10).any(is_violet)
 
   guest.tab.lose_gpu(missing_for: 1s)
   wait(2200ms)
-  expect guest.scan(-24, -10, 19).any(is_violet)
+  expect guest.scan(-24, -10, 14).any(is_violet)
 }
 
 test "silver thread turns red beyond the rubbing, while the silk around it stays green" {
@@ -108,4 +110,27 @@ test "silver thread turns red beyond the rubbing, while the silk around it stays
   guest.look()
   expect guest.scan(46, 52, 29).any(color => color.r > 220 and color.g < 170)
   expect is_green(guest.color(54, 35))
+}
+
+test "the spray shows as mist and leaves a dark patch, and the needle leaves silver thread" {
+  set_time_limit(10m)
+  guest = arrive()
+  guest.look()
+  dry = guest.color(64, -20)
+  expect not guest.scan(26, 34, -18).any(is_silver)
+
+  guest.tab.click("Sew")
+  expect guest.tab.has_text(css(".caption"), "sew metal thread")
+  guest.press(29, -24)
+  guest.drag(31, -10)
+  guest.tab.pointer_up()
+
+  guest.tab.click("Spray")
+  guest.press(64, -20)
+  guest.drag(64, -20)
+  guest.drag(-15, -30)
+  guest.look()
+  expect guest.color(64, -20).r < dry.r * 3 / 4
+  expect not guest.scan(-18, -12, -30).all(is_dark)
+  expect guest.scan(26, 34, -18).any(is_silver)
 }

@@ -35,11 +35,13 @@ pub fn World.new(seed: u32) -> World {
 }
 
 pub fn World.move_hand(edit self, moved: Hand) {
-  if moved.is_pressed and not @hand.is_pressed and @pile.site_at(moved.at) is some(site) {
+  touched = if moved.is_pressed and @pile.held() is none { @pile.site_at(moved.at) } else { none }
+  if moved.is_using(:fingers) and not @hand.is_pressed and touched is some(site) {
     @pile.pick_up(site)
   }
 
-  if not moved.is_pressed { @pile.let_go() }
+  if not moved.is_using(:fingers) { @pile.let_go() }
+  @embroidery.move_needle(edit @ledger, @pile, if moved.is_using(:needle) { touched } else { none })
   @hand = moved
 }
 
@@ -51,6 +53,7 @@ pub fn World.step(edit self) {
   @pile.step()
   if not @pile.is_still() { @overlaps = Overlaps(@pile) }
 
+  if @hand.is_using(:spray) { damp.spray(edit @ledger, @pile, @overlaps, @hand.at) }
   rubbing.step(edit @ledger, @pile, @overlaps.contacts, edit @dice)
   @seepage.step(edit @ledger, @pile, @overlaps.contacts, edit @dice)
   @embroidery.step(edit @ledger, edit @dice)

@@ -165,3 +165,47 @@ test "a charged balloon that's let go drifts back to the opposite charge" {
   pass_time(edit world, 120)
   expect middle_of(world, :balloon).y > before.y + 3
 }
+
+fn draw_with(edit world: World, tool: hand.Tool, from: shading.Vec2, to: shading.Vec2, steps: Int) {
+  let_go(edit world)
+  world.move_hand(Hand { at: from, is_pressed: true, tool })
+  slide(edit world, to, steps)
+  let_go(edit world)
+}
+
+test "spraying a charged scarf lets its charge leak to the ground, but not through a piece on top" {
+  var world = World(1)
+  rub_at(edit world, :balloon, vec2(-22, 30))
+  pass_time(edit world, 30)
+  draw_with(edit world, :spray, vec2(-30, 30), vec2(-30, 30), 20)
+  expect world.ledger.sites.all(site => site.material != :wool or not site.is_damp())
+
+  grab(edit world, :balloon)
+  slide(edit world, vec2(5, -12), 10)
+  pass_time(edit world, 30)
+  before = world.charge_on(:wool_scarf)
+  draw_with(edit world, :spray, vec2(-50, 25), vec2(-10, 25), 120)
+  pass_time(edit world, 30 * 60)
+  expect world.charge_on(:wool_scarf) < before / 3
+}
+
+test "a quick stroke of the needle sews an unbroken thread, and leaves the piece where it is" {
+  var world = World(1)
+  (before, center) = (world.embroidery.stitches.size, middle_of(world, :wool_sock))
+  for _ in 0..2 {
+    draw_with(edit world, :needle, vec2(-77.5, -32.3), vec2(-75.5, -12.4), 1)
+  }
+
+  sewn = world.embroidery.stitches[before..]
+  expect sewn.size == 10
+  for index in 1..sewn.size { expect sewn[index].a == sewn[index - 1].b }
+  expect middle_of(world, :wool_sock) == center
+}
+
+test "the needle won't sew the balloon, or join two pieces" {
+  var world = World(1)
+  before = world.embroidery.stitches.size
+  draw_with(edit world, :needle, vec2(-6, 0), vec2(6, 0), 10)
+  draw_with(edit world, :needle, vec2(-76, -20), vec2(-44, -20), 1)
+  expect world.embroidery.stitches.size == before
+}

@@ -1,6 +1,7 @@
 // Damp cloth, through which charge creeps and leaks to the ground until it dries.
+import shading { Vec2 }
 import /site/src/dice { Dice }
-import /site/src/laundry/overlaps { Contact }
+import /site/src/laundry/overlaps { Contact, Overlaps }
 import /site/src/laundry/pile { Pile }
 import /site/src/rules/ledger { Ledger }
 import /site/src/rules/sites { soaked }
@@ -11,7 +12,8 @@ const creep_chance: F32 = 0.12
 const leak_chance: F32 = 0.015
 const drying_chance: F32 = 0.15
 
-pub const hop_ticks = 36
+pub const spray_radius: F32 = 7
+const hop_ticks = 36
 
 // A unit that has just moved, kept so that it can be shown on its way. If `to` is none, it leaked.
 pub data Hop { from: Size, to: Size?, sign: Int, tick: Int }
@@ -70,8 +72,18 @@ fn Seepage.leak(edit self, edit ledger: Ledger, site: Size, edit dice: Dice) {
 }
 
 // Adds water to a site, or takes it away if the amount is negative.
-pub fn wet(edit ledger: Ledger, site: Size, amount: Int) {
+fn wet(edit ledger: Ledger, site: Size, amount: Int) {
   ledger.set_moisture(site, (ledger.sites[site].moisture + amount).clamp(0, soaked))
+}
+
+// Mists whatever lies on top around a place, most heavily in the middle.
+pub fn spray(edit ledger: Ledger, pile: Pile, overlaps: Overlaps, place: Vec2) {
+  for site in 0..ledger.sites.size {
+    depth = spray_radius - (pile.place_of(site) - place).length()
+    if depth > 0 and overlaps.is_exposed(pile, site) {
+      wet(edit ledger, site, depth.to_int_clamped(1, 3))
+    }
+  }
 }
 
 // The cotton sock came out of the dryer too soon, and its foot is still wet.

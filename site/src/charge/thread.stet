@@ -2,7 +2,7 @@
 import shading { Vec2, vec2 }
 import /site/src/dice { Dice }
 import /site/src/laundry/lattice { spacing }
-import /site/src/laundry/pile { Piece }
+import /site/src/laundry/pile { Piece, Pile }
 import /site/src/rules/ledger { Ledger }
 
 const round_trips = 4
@@ -17,12 +17,22 @@ const afterglow: F32 = 0.88
 // to `b`.
 pub data Stitch { a: Size, b: Size, current: F32 = 0 }
 
-pub type Embroidery { pub readonly stitches: List<Stitch> = [] }
+// `needle` is the site that the needle last went through.
+pub type Embroidery { pub readonly stitches: List<Stitch> = [], needle: Size? = none }
 
 pub fn Embroidery.new() -> Embroidery { Embroidery {} }
 
+// Sews on to a site, or cuts the thread if there's none. A needle would burst the balloon.
+pub fn Embroidery.move_needle(edit self, edit ledger: Ledger, pile: Pile, site: Size?) {
+  (some(from), some(to)) = (replace(edit @needle, site), site) else return
+  piece = pile.piece(pile.owners[to])
+  if pile.owners[from] != piece.garment or piece.garment == :balloon { return }
+  flat = piece.cloth.mesh.rest
+  @sew(edit ledger, piece, flat[from - piece.first_site], flat[to - piece.first_site])
+}
+
 // Sews a line of stitches between two places on the flat piece.
-pub fn Embroidery.sew(edit self, edit ledger: Ledger, piece: Piece, from: Vec2, to: Vec2) {
+fn Embroidery.sew(edit self, edit ledger: Ledger, piece: Piece, from: Vec2, to: Vec2) {
   steps = ((to - from).length() * 2).to_int_clamped(1, 1000)
   var last = piece.cloth.mesh.site_near(from)
   for step in 1..=steps {

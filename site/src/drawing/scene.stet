@@ -12,6 +12,7 @@ import ./film { Film }
 import ./framing { Framing }
 import ./lens { Halo }
 import ./lint
+import ./mist
 import ./motes
 import ./pieces { Swatch }
 import ./specks
@@ -84,4 +85,6 @@ fn Scene.draw_laundry(self, edit pass: RenderPass, world: World, framing: Framin
     specks.draw(edit pass, @speck_squares, piece, world.ledger, time, framing.right())
     motes.draw(edit pass, world.seepage, world.pile, garment)
   }
+
+  if world.hand.is_using(:spray) { mist.draw(edit pass, world.hand.at, time) }
 }

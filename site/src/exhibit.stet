@@ -1,0 +1,65 @@
+// The page's state. It passes input to the world, steps it 60 times a second, and draws it.
+import browser
+import gpu
+import graphics
+import shading { vec2 }
+import ./drawing/framing { Framing }
+import ./drawing/scene { Scene }
+import ./hand { Hand, Tool }
+import ./world { World }
+
+const step_seconds = 1.0 / 60.0
+
+var screen: HTMLCanvasElement? = none
+pub var has_gpu: Bool? = none
+var world = World(u32(Random.below(1_000_000)))
+pub var tool = Tool.fingers
+
+// The id of the pointer that's pressed on the table.
+pub var pressing: Int? = none
+
+pub fn show_on(canvas: HTMLCanvasElement) { @screen = canvas }
+pub fn take_up(chosen: Tool) { @tool = chosen }
+
+// The table has one hand, so a second finger is ignored.
+pub fn follow(event: PointerEvent, is_pressed: Bool) {
+  if @pressing is some(id) and id != event.id { return }
+  @pressing = if is_pressed { event.id } else { none }
+  size = vec2(F32(event.width), F32(event.height)).max(vec2(1, 1))
+  at = Framing(size.x, size.y).to_table(vec2(F32(event.x), F32(event.y)) / size)
+  @world.move_hand(Hand { at, is_pressed, tool: @tool })
+}
+
+// A browser may take its GPU away, as after a long sleep, and then have none for a while.
+task find_gpu {
+  loop {
+    @has_gpu = await gpu.start()
+    if @has_gpu == true {
+      await gpu.lost()
+      @has_gpu = none
+    }
+
+    await sleep(2s)
+  }
+}
+
+task play {
+  run while @has_gpu == true and @screen is some(canvas)
+
+  var scene = Scene()
+  var last_frame = await Window.next_frame(), unspent = step_seconds / 4.0
+  loop {
+    now = await Window.next_frame()
+
+    // Steps are all the same length. A hidden tab gets no frames, so the gap is limited.
+    unspent = min(unspent + (now - last_frame) / 1000.0, 4.25 * step_seconds)
+    last_frame = now
+    while unspent >= step_seconds {
+      @world.step()
+      unspent -= step_seconds
+    }
+
+    graphics.resize_to_display(canvas)
+    scene.draw(canvas, @world)
+  }
+}
