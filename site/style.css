@@ -20,14 +20,36 @@ h1 { margin: 0; font-size: 1.6rem; font-style: italic; font-weight: 400; white-s
 .stage canvas.tool-fingers:active { cursor: grabbing; }
 .stage .alert { position: absolute; top: 45%; left: 50%; translate: -50% -50%; }
 
+.positive { color: #ff7a68; }
+.negative { color: #74abff; }
+
+.tag { position: absolute; translate: -50% -50%; padding: 0 0.5em; border-radius: 1em; font-size: 0.8rem; white-space: nowrap; color: #b5b2aa; background: #05070bb0; pointer-events: none; }
+.tag b, .balance dd { font-weight: 600; font-variant-numeric: tabular-nums; }
+
+.series, .series ol { display: flex; align-items: center; gap: 0.7em; margin: 0; padding: 0; list-style: none; white-space: nowrap; color: var(--faint); }
+.series ol { padding: 0.3em 0; background: linear-gradient(to right, #ff7a68, #74abff) bottom / 100% 1px no-repeat; }
+.series li { margin: 0; transition: color 0.3s; }
+.series li:is(.positive, .negative) { text-shadow: 0 0 0.8em; }
+
+.balance { display: flex; gap: 0; margin: 0; }
+.balance div { display: flex; flex-direction: column-reverse; width: 4.4rem; text-align: center; }
+.balance div:last-child { width: 3.4rem; border-left: 1px solid #34343c; color: var(--brass); }
+.balance dt { font-size: 0.7rem; color: var(--faint); }
+.balance dd { margin: 0; font-size: 1.1rem; line-height: 1.1; }
+
 /* The caption's height is fixed, so that the table doesn't jump when its words change. */
 .caption { display: flex; align-items: center; height: 2.6em; margin: 0; font: 1.05rem/1.25 var(--font-heading); }
 .controls { display: flex; flex: none; align-items: center; gap: 0.3rem; }
 .controls [aria-pressed="true"] { color: var(--brass); }
 
-@media (max-width: 760px) and (orientation: portrait) {
-  main > header, main > footer { flex-direction: column; padding: 0.5rem; text-align: center; }
+@media (max-width: 1020px) {
   h1 { font-size: 1.25rem; }
+  .series { font-size: 0.72rem; }
+  .tag { font-size: 0.68rem; }
   .caption { font-size: 0.9rem; }
+}
+
+@media (max-width: 900px) and (orientation: portrait) {
+  main > header, main > footer { flex-direction: column; padding: 0.5rem; text-align: center; }
   .controls { flex-wrap: wrap; justify-content: center; }
 }

@@ -2,15 +2,19 @@
 import browser
 import ./controls { Controls }
 import ./exhibit { follow }
+import ./laundry/garments { Garment }
+import ./readouts { Balance, Caption, Series, Tag }
 
 view Page() {
   <main class="dark">
     <header>
       <h1>"Static in the Laundry"</h1>
+      <Series/>
+      <Balance/>
     </header>
     <Stage/>
     <footer>
-      <p class="caption">{exhibit.tool.hint}</p>
+      <Caption/>
       <Controls/>
     </footer>
   </main>
@@ -28,6 +32,11 @@ view Stage() {
       on.pointerup={follow(event, false)}
       on.pointercancel={follow(event, false)}
     ></canvas>
+    if exhibit.has_gpu == true {
+      for garment in Garment.all {
+        <Tag garment={garment}/>
+      }
+    }
     if exhibit.has_gpu == false {
       <p class="alert">"This exhibit needs a browser with WebGPU."</p>
     }

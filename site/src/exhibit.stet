@@ -12,7 +12,8 @@ const step_seconds = 1.0 / 60.0
 
 var screen: HTMLCanvasElement? = none
 pub var has_gpu: Bool? = none
-var world = World(u32(Random.below(1_000_000)))
+pub var framing = Framing(1, 1)
+pub var world = World(u32(Random.below(1_000_000)))
 pub var tool = Tool.fingers
 
 // The id of the pointer that's pressed on the table.
@@ -60,6 +61,7 @@ task play {
     }
 
     graphics.resize_to_display(canvas)
+    @framing = Framing(F32(canvas.width), F32(canvas.height))
     scene.draw(canvas, @world)
   }
 }

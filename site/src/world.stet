@@ -9,6 +9,7 @@ import ./hand { Hand }
 import ./laundry/garments { Garment }
 import ./laundry/overlaps { Overlaps }
 import ./laundry/pile { Pile }
+import ./news { News }
 import ./photograph { Photograph }
 import ./rules/ledger { Ledger }
 import ./rules/sites { Site }
@@ -21,6 +22,7 @@ pub type World {
   pub readonly photograph: Photograph = Photograph(),
   pub readonly seepage: Seepage = Seepage(),
   pub readonly embroidery: Embroidery,
+  pub readonly news: News = News(),
   overlaps: Overlaps,
   dice: Dice,
 }
@@ -48,16 +50,28 @@ pub fn World.move_hand(edit self, moved: Hand) {
 // The page calls this 60 times for each second that passes.
 pub fn World.step(edit self) {
   @ticks += 1
+  @news.step()
+  @move_laundry()
+  @move_charge()
+}
+
+fn World.move_laundry(edit self) {
   @pile.pull_toward(@hand.at)
   cling.step(edit @pile, @ledger, @overlaps)
   @pile.step()
   if not @pile.is_still() { @overlaps = Overlaps(@pile) }
+}
 
+fn World.move_charge(edit self) {
   if @hand.is_using(:spray) { damp.spray(edit @ledger, @pile, @overlaps, @hand.at) }
-  rubbing.step(edit @ledger, @pile, @overlaps.contacts, edit @dice)
+  if rubbing.step(edit @ledger, @pile, @overlaps.contacts, edit @dice) is some(trade) {
+    @news.report(:traded(trade))
+  }
+
   @seepage.step(edit @ledger, @pile, @overlaps.contacts, edit @dice)
   @embroidery.step(edit @ledger, edit @dice)
   if sparking.step(edit @ledger, @pile, @overlaps, edit @dice) is some(strike) {
+    @news.report(:sparked(strike.trunk.spark))
     @photograph.add(strike, @ticks)
   }
 }

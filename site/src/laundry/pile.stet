@@ -20,6 +20,14 @@ pub fn Piece.end_site(self) -> Size { @first_site + @site_count() }
 
 pub fn Piece.charges(self, ledger: Ledger) -> [Charge] { ledger.charges[@first_site..@end_site()] }
 
+// Where the piece's tag hangs, just beyond its edge.
+pub fn Piece.tag_place(self) -> Vec2 {
+  (edge, inside) = @garment.shape.tag_seam()
+  place =
+    @cloth.places[@cloth.mesh.site_near(edge)] * 2 - @cloth.places[@cloth.mesh.site_near(inside)]
+  bench.keep_on(place * 1.05) / 1.05
+}
+
 // `stack` runs from the lowest piece to the highest. A piece is lifted to the top when it's picked
 // up, so `grip` is always on the last one. `owners` says which piece each site is on.
 pub type Pile {

@@ -13,6 +13,15 @@ pub table Shape | width: F32 | height: F32 | stiffness: F32 | glide: F32 {
 
 pub fn Shape.size(self) -> Vec2 { vec2(@width, @height) }
 
+// Where the tag is sewn on, and a place a little way in from there.
+pub fn Shape.tag_seam(self) -> (Vec2, Vec2) {
+  match self {
+    :sock => (vec2(-6, -18), vec2(-6, -14))
+    :scarf => (vec2(-24, 6), vec2(-24, 2))
+    :balloon => (vec2(0, 14), vec2(0, 10))
+  }
+}
+
 // The distance to the outline, which is negative inside it.
 pub fn Shape.distance(self, at: Vec2) -> F32 {
   match self {

@@ -1,0 +1,69 @@
+// The words and numbers around the table.
+import ./exhibit
+import ./laundry/garments { Garment }
+import ./rules/materials { Material }
+
+live trade = if exhibit.world.news.latest is some(:traded(latest)) { latest } else { none }
+
+// The triboelectric series, with the two materials that are being rubbed picked out.
+pub view Series() {
+  <div class="series">
+    <small class="positive">"turns +"</small>
+    <ol aria-label="The triboelectric series">
+      for material in Material.all {
+        <li
+          class.positive={@trade?.positive.material == material}
+          class.negative={@trade?.negative.material == material}
+        >
+          {material.name}
+        </li>
+      }
+    </ol>
+    <small class="negative">"turns −"</small>
+  </div>
+}
+
+pub view Balance() {
+  live tally = exhibit.world.ledger.tally()
+
+  <dl class="balance">
+    <div><dt>"positive"</dt><dd class="positive">{signed(@tally.positive)}</dd></div>
+    <div><dt>"negative"</dt><dd class="negative">{signed(@tally.negative)}</dd></div>
+    <div><dt>"ground"</dt><dd>{signed(@tally.ground)}</dd></div>
+    <div><dt>"sum"</dt><dd>{signed(@tally.positive + @tally.negative + @tally.ground)}</dd></div>
+  </dl>
+}
+
+// A laundry tag that follows a piece, and gives its material and its charge.
+pub view Tag(garment: Garment) {
+  live charge = exhibit.world.charge_on(garment)
+  live uv = exhibit.framing.to_canvas(exhibit.world.pile.piece(garment).tag_place())
+
+  <span class="tag" style.left="{@uv.x * 100}%" style.top="{@uv.y * 100}%">
+    {garment.material.name}
+    if @charge != 0 {
+      <b class={if @charge > 0 { "positive" } else { "negative" }}>
+        " {signed(@charge)}"
+      </b>
+    }
+  </span>
+}
+
+pub view Caption() {
+  live happening = exhibit.world.news.latest
+
+  <p class="caption">
+    if exhibit.tool == :fingers and @happening is some(latest) {
+      {latest.sentence()}
+    } else {
+      {exhibit.tool.hint}
+    }
+  </p>
+}
+
+fn signed(charge: Int) -> Text {
+  sign = if charge > 0 { "+" } else if charge < 0 { "−" } else { "" }
+  "{sign}{charge.abs().with_commas()}"
+}
+
+expect [1200, -7, 0].map(signed) == ["+1,200", "−7", "0"]

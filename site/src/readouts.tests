@@ -1,0 +1,37 @@
+import test_tabs { css }
+import ./visitor { arrive }
+
+fn number_in(text: Str) -> Int {
+  text.replace("−", "-").replace(",", "").to_int() else panic("{text} should be a number")
+}
+
+test "the balance, the tags, the series and the caption all tell of the same rub" with test_tabs {
+  set_time_limit(10m)
+  guest = arrive()
+  expect guest.tab.texts(css(".balance dt")) == ["positive", "negative", "ground", "sum"]
+  expect guest.tab.texts(css(".balance dd")) == ["0", "0", "0", "0"]
+  tag = guest.tab.bounding_box(css(".tag", text: "cotton"))
+  (cuff_x, cuff_y) = guest.pixel(66.4, -38.6)
+  expect tag.x < cuff_x < tag.x + tag.width
+  expect tag.y < guest.tab.bounding_box(css("canvas")).y + cuff_y < tag.y + tag.height
+
+  guest.press(-2, 0)
+  guest.drag(-20, 30)
+  guest.drag(-30, 30)
+  [positive, negative, ground, sum] = guest.tab.texts(css(".balance dd")) else panic("four figures")
+  expect number_in(positive) > 50 and number_in(negative) == -number_in(positive)
+  expect (ground, sum) == ("0", "0")
+  expect guest.tab.texts(css(".tag"))
+    == ["wool {positive}", "silk", "cotton", "wool", "polyester", "nylon", "rubber {negative}"]
+  expect guest.tab.texts(css(".series li.positive")) == ["wool"]
+  expect guest.tab.texts(css(".series li.negative")) == ["rubber"]
+  expect guest.tab.texts(css(".caption")) == ["The balloon takes electrons from the wool scarf."]
+
+  // Wetting the balloon lets some of its charge leak away, and the sum is still zero.
+  guest.tab.pointer_up()
+  guest.tab.click("Spray")
+  guest.press(-30, 30)
+  for _ in 0..4 { guest.drag(-30, 30) }
+  figures = guest.tab.texts(css(".balance dd")).map(text => number_in(text))
+  expect figures[2] < 0 and figures[3] == 0 and figures.sum() == 0
+}
