@@ -24,6 +24,8 @@ h1 { margin: 0; font-size: 1.6rem; font-style: italic; font-weight: 400; white-s
 .negative { color: #74abff; }
 
 .tag { position: absolute; translate: -50% -50%; padding: 0 0.5em; border-radius: 1em; font-size: 0.8rem; white-space: nowrap; color: #b5b2aa; background: #05070bb0; pointer-events: none; }
+.ghost-hand { position: absolute; translate: -50% -50%; line-height: 0; color: white; filter: drop-shadow(0 0 3px black); pointer-events: none; }
+.ghost-hand svg { width: 2.4rem; height: 2.4rem; stroke-width: 1.4; }
 .tag b, .balance dd { font-weight: 600; font-variant-numeric: tabular-nums; }
 
 .series, .series ol { display: flex; align-items: center; gap: 0.7em; margin: 0; padding: 0; list-style: none; white-space: nowrap; color: var(--faint); }
@@ -38,7 +40,9 @@ h1 { margin: 0; font-size: 1.6rem; font-style: italic; font-weight: 400; white-s
 .balance dd { margin: 0; font-size: 1.1rem; line-height: 1.1; }
 
 /* The caption's height is fixed, so that the table doesn't jump when its words change. */
-.caption { display: flex; align-items: center; height: 2.6em; margin: 0; font: 1.05rem/1.25 var(--font-heading); }
+.caption { height: 2.6em; font: 1.05rem/1.3 var(--font-heading); }
+.caption p { margin: 0; }
+.news { font-style: italic; color: #b4a4e0; }
 .controls { display: flex; flex: none; align-items: center; gap: 0.3rem; }
 .controls [aria-pressed="true"] { color: var(--brass); }
 
@@ -46,7 +50,7 @@ h1 { margin: 0; font-size: 1.6rem; font-style: italic; font-weight: 400; white-s
   h1 { font-size: 1.25rem; }
   .series { font-size: 0.72rem; }
   .tag { font-size: 0.68rem; }
-  .caption { font-size: 0.9rem; }
+  .caption { height: 3.9em; font-size: 0.85rem; }
 }
 
 @media (max-width: 900px) and (orientation: portrait) {

@@ -1,6 +1,8 @@
 // The page: the table, with a placard above it and the controls below.
 import browser
-import ./controls { Controls }
+import icons { Icon }
+import widgets/tooltips { Tooltips }
+import ./controls { Controls, icon_of }
 import ./exhibit { follow }
 import ./laundry/garments { Garment }
 import ./readouts { Balance, Caption, Series, Tag }
@@ -17,7 +19,17 @@ view Page() {
       <Caption/>
       <Controls/>
     </footer>
+    <Tooltips/>
   </main>
+}
+
+view GhostHand() {
+  live hand = exhibit.world.hand
+  live uv = exhibit.framing.to_canvas(@hand.at)
+
+  <span class="ghost-hand" style.left="{@uv.x * 100}%" style.top="{@uv.y * 100}%">
+    <Icon name={if @hand.is_using(:fingers) { icons.hand_grab } else { icon_of(@hand.tool) }}/>
+  </span>
 }
 
 view Stage() {
@@ -36,6 +48,7 @@ view Stage() {
       for garment in Garment.all {
         <Tag garment={garment}/>
       }
+      if exhibit.ghost.is_performing() { <GhostHand/> }
     }
     if exhibit.has_gpu == false {
       <p class="alert">"This exhibit needs a browser with WebGPU."</p>

@@ -13,6 +13,15 @@ pub view Controls() {
         </button>
       }
     </div>
+    <button
+      class="ghost"
+      aria-pressed={exhibit.has_demo}
+      data-tip="A hand plays while you don't"
+      on.click={exhibit.toggle_demo()}
+    >
+      <Icon name={icons.sparkles}/>
+      "Demo"
+    </button>
   </div>
 }
 

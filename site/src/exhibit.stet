@@ -3,6 +3,7 @@ import browser
 import gpu
 import graphics
 import shading { vec2 }
+import ./demonstrator { Demonstrator }
 import ./drawing/framing { Framing }
 import ./drawing/scene { Scene }
 import ./hand { Hand, Tool }
@@ -13,19 +14,33 @@ const step_seconds = 1.0 / 60.0
 var screen: HTMLCanvasElement? = none
 pub var has_gpu: Bool? = none
 pub var framing = Framing(1, 1)
-pub var world = World(u32(Random.below(1_000_000)))
+pub var world = World(new_seed())
+pub var ghost = Demonstrator(new_seed())
+pub var has_demo = true
 pub var tool = Tool.fingers
 
 // The id of the pointer that's pressed on the table.
 pub var pressing: Int? = none
 
+fn new_seed() -> u32 { u32(Random.below(1_000_000)) }
+
 pub fn show_on(canvas: HTMLCanvasElement) { @screen = canvas }
 pub fn take_up(chosen: Tool) { @tool = chosen }
+
+pub fn toggle_demo() {
+  @has_demo = not @has_demo
+  if @has_demo { @ghost.resume() } else { @ghost.stand_back(edit @world) }
+}
 
 // The table has one hand, so a second finger is ignored.
 pub fn follow(event: PointerEvent, is_pressed: Bool) {
   if @pressing is some(id) and id != event.id { return }
   @pressing = if is_pressed { event.id } else { none }
+
+  // A press takes the table from the demonstrator, but a pointer that's only passing doesn't.
+  if @ghost.is_performing() and not is_pressed { return }
+  @ghost.stand_back(edit @world)
+
   size = vec2(F32(event.width), F32(event.height)).max(vec2(1, 1))
   at = Framing(size.x, size.y).to_table(vec2(F32(event.x), F32(event.y)) / size)
   @world.move_hand(Hand { at, is_pressed, tool: @tool })
@@ -56,6 +71,7 @@ task play {
     unspent = min(unspent + (now - last_frame) / 1000.0, 4.25 * step_seconds)
     last_frame = now
     while unspent >= step_seconds {
+      if @has_demo and @pressing is none { @ghost.step(edit @world) }
       @world.step()
       unspent -= step_seconds
     }

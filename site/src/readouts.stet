@@ -52,13 +52,10 @@ pub view Tag(garment: Garment) {
 pub view Caption() {
   live happening = exhibit.world.news.latest
 
-  <p class="caption">
-    if exhibit.tool == :fingers and @happening is some(latest) {
-      {latest.sentence()}
-    } else {
-      {exhibit.tool.hint}
-    }
-  </p>
+  <div class="caption">
+    <p class="hint">{exhibit.tool.hint}</p>
+    if @happening is some(latest) { <p class="news">{latest.sentence()}</p> }
+  </div>
 }
 
 fn signed(charge: Int) -> Text {

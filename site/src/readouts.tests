@@ -1,5 +1,5 @@
-import test_tabs { css }
-import ./visitor { arrive }
+import test_tabs { css, wait }
+import ./visitor { arrive, watch }
 
 fn number_in(text: Str) -> Int {
   text.replace("−", "-").replace(",", "").to_int() else panic("{text} should be a number")
@@ -25,7 +25,7 @@ test "the balance, the tags, the series and the caption all tell of the same rub
     == ["wool {positive}", "silk", "cotton", "wool", "polyester", "nylon", "rubber {negative}"]
   expect guest.tab.texts(css(".series li.positive")) == ["wool"]
   expect guest.tab.texts(css(".series li.negative")) == ["rubber"]
-  expect guest.tab.texts(css(".caption")) == ["The balloon takes electrons from the wool scarf."]
+  expect guest.tab.texts(css(".news")) == ["The balloon takes electrons from the wool scarf."]
 
   // Wetting the balloon lets some of its charge leak away, and the sum is still zero.
   guest.tab.pointer_up()
@@ -34,4 +34,15 @@ test "the balance, the tags, the series and the caption all tell of the same rub
   for _ in 0..4 { guest.drag(-30, 30) }
   figures = guest.tab.texts(css(".balance dd")).map(text => number_in(text))
   expect figures[2] < 0 and figures[3] == 0 and figures.sum() == 0
+}
+
+test "the demonstration plays by itself until the table is pressed" with test_tabs {
+  set_time_limit(10m)
+  guest = watch()
+  guest.point(-15, -30)
+  wait(3s)
+  expect guest.tab.is_visible(css(".ghost-hand"))
+  expect guest.tab.texts(css(".series li.negative")) == ["rubber"]
+  guest.tab.pointer_down()
+  expect not guest.tab.is_visible(css(".ghost-hand"))
 }

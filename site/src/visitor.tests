@@ -4,8 +4,15 @@ import test_tabs { BrowserTab, TestColor, css, open_blank_tab, wait }
 
 pub data Visitor { tab: BrowserTab, width: F64, height: F64 }
 
-// The test's GPU is slow, so nothing is drawn until the visitor looks.
+// Opens the page and turns the demonstration off, before it has touched anything.
 pub fn arrive(width: Int = 960, height: Int = 640) -> Visitor {
+  guest = watch(width: width, height: height)
+  guest.tab.click("Demo")
+  guest
+}
+
+// The test's GPU is slow, so nothing is drawn until the visitor looks.
+pub fn watch(width: Int = 960, height: Int = 640) -> Visitor {
   tab = open_blank_tab()
   tab.add_gpu()
   tab.resize(width, height)

@@ -1,0 +1,55 @@
+// A ghostly hand that plays with the laundry while nobody else does. It can do only what a visitor
+// can.
+import shading { Vec2, smoothstep }
+import ./acts { Gesture }
+import ./dice { Dice }
+import ./hand { Hand }
+import ./world { World }
+
+// How long it leaves the table to a visitor who has stopped.
+const patience_ticks = 30 * 60
+
+// It's `ticks` into the first of its gestures, which began at `start`.
+pub type Demonstrator {
+  gestures: List<Gesture> = [],
+  start: Vec2 = Vec2.zero(),
+  ticks: Int = 0,
+  acts_begun: Int = 0,
+  waiting_ticks: Int = 0,
+  dice: Dice,
+}
+
+pub fn Demonstrator.new(seed: u32) -> Demonstrator { Demonstrator { dice: Dice(seed) } }
+
+pub fn Demonstrator.is_performing(self) -> Bool { @waiting_ticks == 0 }
+
+// Drops whatever it's holding, and starts its wait again.
+pub fn Demonstrator.stand_back(edit self, edit world: World) {
+  if @is_performing() { world.move_hand(Hand { at: world.hand.at }) }
+  @gestures.clear()
+  (@ticks, @waiting_ticks) = (0, patience_ticks)
+}
+
+pub fn Demonstrator.resume(edit self) { @waiting_ticks = 0 }
+
+pub fn Demonstrator.step(edit self, edit world: World) {
+  if not @is_performing() {
+    @waiting_ticks -= 1
+    return
+  }
+
+  if @gestures.is_empty() {
+    @gestures = acts.choose(@acts_begun, world, edit @dice)
+    @acts_begun += 1
+  }
+
+  if @ticks == 0 { @start = world.hand.at }
+  @ticks += 1
+  gesture = @gestures[0]
+  at = @start.mix(gesture.goal.place(world), smoothstep(0, F32(gesture.ticks), F32(@ticks)))
+  world.move_hand(Hand { at, is_pressed: gesture.is_pressed, tool: gesture.tool })
+  if @ticks >= gesture.ticks {
+    _ = @gestures.remove(0)
+    @ticks = 0
+  }
+}
