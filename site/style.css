@@ -44,6 +44,7 @@ h1 { margin: 0; font-size: 1.6rem; font-style: italic; font-weight: 400; white-s
 .caption p { margin: 0; }
 .news { font-style: italic; color: #b4a4e0; }
 .controls { display: flex; flex: none; align-items: center; gap: 0.3rem; }
+.controls.film { position: absolute; bottom: 1.2rem; left: 50%; translate: -50%; }
 .controls [aria-pressed="true"] { color: var(--brass); }
 
 @media (max-width: 1020px) {

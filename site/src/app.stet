@@ -2,7 +2,7 @@
 import browser
 import icons { Icon }
 import widgets/tooltips { Tooltips }
-import ./controls { Controls, icon_of }
+import ./controls { Controls, FilmControls, icon_of }
 import ./exhibit { follow }
 import ./laundry/garments { Garment }
 import ./readouts { Balance, Caption, Series, Tag }
@@ -44,12 +44,13 @@ view Stage() {
       on.pointerup={follow(event, false)}
       on.pointercancel={follow(event, false)}
     ></canvas>
-    if exhibit.has_gpu == true {
+    if exhibit.has_gpu == true and not exhibit.shows_photograph {
       for garment in Garment.all {
         <Tag garment={garment}/>
       }
       if exhibit.ghost.is_performing() { <GhostHand/> }
     }
+    if exhibit.shows_photograph { <FilmControls/> }
     if exhibit.has_gpu == false {
       <p class="alert">"This exhibit needs a browser with WebGPU."</p>
     }

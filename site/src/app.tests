@@ -134,3 +134,34 @@ test "the spray shows as mist and leaves a dark patch, and the needle leaves sil
   expect not guest.scan(-18, -12, -30).all(is_dark)
   expect guest.scan(26, 34, -18).any(is_silver)
 }
+
+test "the photograph has the tracks and no laundry, and can be saved or begun again" {
+  set_time_limit(10m)
+  guest = arrive()
+  guest.rub((-2, 0), (-25, 30))
+  guest.point(-8, -4)
+  guest.look()
+  wait(400ms)
+  guest.drag(-8, -26)
+  guest.tab.pointer_up()
+  wait(2s)
+
+  guest.tab.click("Photograph")
+  guest.look()
+  expect guest.scan(-24, -10, 14).any(is_violet)
+  expect is_dark(guest.color(64, -20))
+  expect guest.tab.has_text(css(".hint"), "A long exposure of")
+  guest.tab.click("Save")
+  expect guest.tab.downloads().map(file => file.name) == ["static-in-the-laundry.png"]
+
+  guest.tab.click("New film")
+  guest.look()
+  expect guest.scan(-24, -10, 14).all(is_dark)
+  expect guest.tab.is_visible("The film is blank. Make some sparks.")
+  expect guest.tab.texts(css(".balance dd"))[0] != "0"
+
+  guest.tab.click("Start over")
+  guest.look()
+  expect is_yellow(guest.color(-2, 0))
+  expect guest.tab.texts(css(".balance dd")) == ["0", "0", "0", "0"]
+}

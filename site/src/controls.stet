@@ -15,14 +15,32 @@ pub view Controls() {
     </div>
     <button
       class="ghost"
-      aria-pressed={exhibit.has_demo}
-      data-tip="A hand plays while you don't"
-      on.click={exhibit.toggle_demo()}
+      aria-pressed={exhibit.shows_photograph}
+      data-tip="See the sparks' tracks by themselves"
+      on.click={exhibit.toggle_photograph()}
     >
-      <Icon name={icons.sparkles}/>
-      "Demo"
+      <Icon name={icons.camera}/>
+      "Photograph"
     </button>
+    <IconButton
+      label="Demo"
+      icon={icons.sparkles}
+      aria-pressed={exhibit.has_demo}
+      on.click={exhibit.toggle_demo()}
+    />
+    <IconButton label="Start over" icon={icons.rotate_ccw} on.click={exhibit.start_over()}/>
   </div>
+}
+
+pub view FilmControls() {
+  <div class="controls film">
+    <button on.click={await exhibit.save_photograph()}><Icon name={icons.download}/>"Save"</button>
+    <button on.click={exhibit.load_film()}><Icon name={icons.film}/>"New film"</button>
+  </div>
+}
+
+view IconButton(label: Str, icon: icons.Drawing, ...button) {
+  <button class="ghost icon" aria-label={label} data-tip={label} ...><Icon name={icon}/></button>
 }
 
 pub fn icon_of(tool: Tool) -> icons.Drawing {

@@ -17,6 +17,8 @@ pub var framing = Framing(1, 1)
 pub var world = World(new_seed())
 pub var ghost = Demonstrator(new_seed())
 pub var has_demo = true
+pub var shows_photograph = false
+var films_loaded = 0
 pub var tool = Tool.fingers
 
 // The id of the pointer that's pressed on the table.
@@ -25,7 +27,30 @@ pub var pressing: Int? = none
 fn new_seed() -> u32 { u32(Random.below(1_000_000)) }
 
 pub fn show_on(canvas: HTMLCanvasElement) { @screen = canvas }
-pub fn take_up(chosen: Tool) { @tool = chosen }
+pub fn toggle_photograph() { @shows_photograph = not @shows_photograph }
+
+pub fn take_up(chosen: Tool) {
+  @tool = chosen
+  @shows_photograph = false
+  @ghost.stand_back(edit @world)
+}
+
+pub fn load_film() {
+  @world.load_film()
+  @films_loaded += 1
+}
+
+pub fn save_photograph() {
+  canvas = @screen else return
+  picture = await canvas.blob("image/png") else return
+  Files.download(File([picture], "static-in-the-laundry.png", type: "image/png"))
+}
+
+pub fn start_over() {
+  @world = World(new_seed())
+  @films_loaded += 1
+  take_up(:fingers)
+}
 
 pub fn toggle_demo() {
   @has_demo = not @has_demo
@@ -40,6 +65,7 @@ pub fn follow(event: PointerEvent, is_pressed: Bool) {
   // A press takes the table from the demonstrator, but a pointer that's only passing doesn't.
   if @ghost.is_performing() and not is_pressed { return }
   @ghost.stand_back(edit @world)
+  if is_pressed { @shows_photograph = false }
 
   size = vec2(F32(event.width), F32(event.height)).max(vec2(1, 1))
   at = Framing(size.x, size.y).to_table(vec2(F32(event.x), F32(event.y)) / size)
@@ -59,8 +85,16 @@ task find_gpu {
   }
 }
 
+fn step() {
+  // The demonstrator doesn't come back to spoil a photograph that the visitor is looking at.
+  is_admiring = @shows_photograph and not @ghost.is_performing()
+  if @has_demo and @pressing is none and not is_admiring { @ghost.step(edit @world) }
+  @world.step()
+}
+
 task play {
   run while @has_gpu == true and @screen is some(canvas)
+  restart on @films_loaded
 
   var scene = Scene()
   var last_frame = await Window.next_frame(), unspent = step_seconds / 4.0
@@ -71,13 +105,12 @@ task play {
     unspent = min(unspent + (now - last_frame) / 1000.0, 4.25 * step_seconds)
     last_frame = now
     while unspent >= step_seconds {
-      if @has_demo and @pressing is none { @ghost.step(edit @world) }
-      @world.step()
+      step()
       unspent -= step_seconds
     }
 
     graphics.resize_to_display(canvas)
     @framing = Framing(F32(canvas.width), F32(canvas.height))
-    scene.draw(canvas, @world)
+    scene.draw(canvas, @world, @shows_photograph)
   }
 }

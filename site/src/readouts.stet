@@ -53,7 +53,13 @@ pub view Caption() {
   live happening = exhibit.world.news.latest
 
   <div class="caption">
-    <p class="hint">{exhibit.tool.hint}</p>
+    <p class="hint">
+      if exhibit.shows_photograph {
+        {exhibit.world.photograph.title()}
+      } else {
+        {exhibit.tool.hint}
+      }
+    </p>
     if @happening is some(latest) { <p class="news">{latest.sentence()}</p> }
   </div>
 }

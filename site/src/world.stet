@@ -47,6 +47,8 @@ pub fn World.move_hand(edit self, moved: Hand) {
   @hand = moved
 }
 
+pub fn World.load_film(edit self) { @photograph = Photograph() }
+
 // The page calls this 60 times for each second that passes.
 pub fn World.step(edit self) {
   @ticks += 1

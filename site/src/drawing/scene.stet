@@ -36,7 +36,8 @@ pub fn Scene.new() -> Scene {
   }
 }
 
-pub fn Scene.draw(edit self, canvas: HTMLCanvasElement, world: World) {
+// With `is_photograph`, only the sparks and their tracks are shown.
+pub fn Scene.draw(edit self, canvas: HTMLCanvasElement, world: World, is_photograph: Bool) {
   @film.catch_up(world.photograph, world.ticks)
 
   var frame = Frame.new(canvas)
@@ -46,14 +47,12 @@ pub fn Scene.draw(edit self, canvas: HTMLCanvasElement, world: World) {
   field = Field(edit frame, world)
   picture = frame.render_to_texture(long, short, black.opaque(), (edit pass) => {
     pass.camera = framing.camera()
-    pass.fill(pixel => tabletop.color_at(pixel.position_2d(), field))
-    lint.draw(edit pass, @fibers, field)
-    @draw_tracks(edit pass, 0.8)
-    @draw_laundry(edit pass, world, framing, field)
+    if is_photograph {
+      @draw_photograph(edit pass)
+    } else {
+      @draw_table(edit pass, world, framing, field)
+    }
 
-    // The tracks show only faintly over the cloth, or they would hide its charge.
-    @draw_tracks(edit pass, 0.06)
-    earthed_ball.draw(edit pass, field)
     @film.draw_flashes(edit pass, world.ticks)
   })
 
@@ -61,6 +60,22 @@ pub fn Scene.draw(edit self, canvas: HTMLCanvasElement, world: World) {
   frame.render_to_screen(black, (edit pass) => {
     pass.fill(pixel => lens.develop(picture, halo, framing.unturn(pixel.uv)))
   })
+}
+
+fn Scene.draw_table(self, edit pass: RenderPass, world: World, framing: Framing, field: Field) {
+  pass.fill(pixel => tabletop.color_at(pixel.position_2d(), field))
+  lint.draw(edit pass, @fibers, field)
+  @draw_tracks(edit pass, 0.8)
+  @draw_laundry(edit pass, world, framing, field)
+
+  // The tracks show only faintly over the cloth, or they would hide its charge.
+  @draw_tracks(edit pass, 0.06)
+  earthed_ball.draw(edit pass, field)
+}
+
+fn Scene.draw_photograph(self, edit pass: RenderPass) {
+  pass.fill(pixel => tabletop.mount_at(pixel.position_2d()))
+  @draw_tracks(edit pass, 2.6)
 }
 
 fn Scene.draw_tracks(self, edit pass: RenderPass, strength: F32) {

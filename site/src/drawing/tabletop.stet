@@ -18,8 +18,15 @@ fn edge_distance(at: Vec2) -> F32 { box_distance(at, bench.size / 2 - 3) - 3 }
 
 pub fn color_at(at: Vec2, field: Field) -> Rgb {
   grain = 0.7 + noise(at * vec2(0.06, 0.5)) * 0.25 + noise(at.rotate(vec2(2.4, 1.7))) * 0.35
-  outside = edge_distance(at)
   surface = slate * (field.glow_at(at) * 0.45 + field.flash_at(at) * 7 + lamplight(at)) * grain
+  in_frame(surface, at)
+}
+
+// The black paper that the photograph is printed on.
+pub fn mount_at(at: Vec2) -> Rgb { in_frame(shading.black, at) }
+
+fn in_frame(surface: Rgb, at: Vec2) -> Rgb {
+  outside = edge_distance(at)
   inlay = brass * (smoothstep(0.22, 0.04, abs(outside)) * lamplight(at) * 0.12)
   surface.mix(room, smoothstep(-0.1, 0.1, outside)) + inlay
 }
