@@ -48,7 +48,7 @@ view Stage() {
       for garment in Garment.all {
         <Tag garment={garment}/>
       }
-      if exhibit.ghost.is_performing() { <GhostHand/> }
+      if exhibit.is_demonstrating { <GhostHand/> }
     }
     if exhibit.shows_photograph { <FilmControls/> }
     if exhibit.has_gpu == false {

@@ -68,7 +68,7 @@ test "a rubbed balloon glows blue, and the wool glows red only where it was rubb
   expect reds[reds.size - 1] > reds[0] + 20
 }
 
-fn is_violet(color: TestColor) -> Bool { color.b > color.r > color.g + 10 and color.g > 60 }
+fn is_gold(color: TestColor) -> Bool { color.r > color.g > color.b and color.g > 70 }
 fn is_dazzling(color: TestColor) -> Bool { color.g > 200 and color.b > 230 }
 
 test "parting the pieces flashes in the gap, and the tracks outlast the flash and even the GPU" {
@@ -89,12 +89,12 @@ test "parting the pieces flashes in the gap, and the tracks outlast the flash an
   wait(1s)
   guest.look()
   tracks = guest.scan(-24, -10, 14)
-  expect tracks.any(is_violet) and not tracks.any(is_dazzling)
-  expect not guest.scan(8, 14, 10).any(is_violet)
+  expect tracks.any(is_gold) and not tracks.any(is_dazzling)
+  expect not guest.scan(8, 14, 10).any(is_gold)
 
   guest.tab.lose_gpu(missing_for: 1s)
   wait(2200ms)
-  expect guest.scan(-24, -10, 14).any(is_violet)
+  expect guest.scan(-24, -10, 14).any(is_gold)
 }
 
 test "silver thread turns red beyond the rubbing, while the silk around it stays green" {
@@ -148,7 +148,7 @@ test "the photograph has the tracks and no laundry, and can be saved or begun ag
 
   guest.tab.click("Photograph")
   guest.look()
-  expect guest.scan(-24, -10, 14).any(is_violet)
+  expect guest.scan(-24, -10, 14).any(is_gold)
   expect is_dark(guest.color(64, -20))
   expect guest.tab.has_text(css(".hint"), "A long exposure of")
   guest.tab.click("Save")

@@ -15,7 +15,7 @@ var screen: HTMLCanvasElement? = none
 pub var has_gpu: Bool? = none
 pub var framing = Framing(1, 1)
 pub var world = World(new_seed())
-pub var ghost = Demonstrator(new_seed())
+var ghost = Demonstrator(new_seed())
 pub var has_demo = true
 pub var shows_photograph = false
 var films_loaded = 0
@@ -23,6 +23,8 @@ pub var tool = Tool.fingers
 
 // The id of the pointer that's pressed on the table.
 pub var pressing: Int? = none
+
+pub live is_demonstrating = @ghost.is_performing()
 
 fn new_seed() -> u32 { u32(Random.below(1_000_000)) }
 

@@ -138,7 +138,7 @@ test "even a sharp tug gives a volley" {
 test "a charged balloon sparks to the earthed ball, and the ground takes its charge" {
   var world = World(1)
   rub_at(edit world, :balloon, vec2(-22, 30))
-  slide(edit world, vec2(0, -15), 10)
+  slide(edit world, vec2(14, -22), 10)
   pass_time(edit world, 120)
   expect world.ledger.ground < -50
   expect world.photograph.tracks.any(
@@ -208,4 +208,12 @@ test "the needle won't sew the balloon, or join two pieces" {
   draw_with(edit world, :needle, vec2(-6, 0), vec2(6, 0), 10)
   draw_with(edit world, :needle, vec2(-76, -20), vec2(-44, -20), 1)
   expect world.embroidery.stitches.size == before
+}
+
+test "the balloon doesn't shoot out from under a sock that's rubbed on it" {
+  var world = World(1)
+  before = middle_of(world, :balloon)
+  rub_at(edit world, :nylon_sock, before)
+  slide(edit world, vec2(35, -10), 40)
+  expect (middle_of(world, :balloon) - before).length() < 15
 }

@@ -7,7 +7,7 @@ import /site/src/rules/ledger { Ledger, capacity }
 
 // How hard a fully charged site is tugged, for each centimeter that the held piece moves. The table
 // takes most of that, so the pieces can still be rubbed, and always peeled apart.
-const strongest_cling: F32 = 0.8
+const strongest_cling: F32 = 0.75
 
 // A held piece with this much charge clings as hard as any can.
 const clingiest_charge: F32 = 600
@@ -34,8 +34,11 @@ pub fn step(edit pile: Pile, ledger: Ledger, overlaps: Overlaps) {
 // The held piece draws the other's opposite charges along with it.
 fn tug(edit pile: Pile, ledger: Ledger, held: Garment, other: Garment) {
   grasp = (F32(pile.piece(held).charges(ledger).sum()) / clingiest_charge).clamp(-1, 1)
-  (pull, first_site) = (pile.held_move() * strongest_cling, pile.piece(other).first_site)
-  for site in first_site..pile.piece(other).end_site() {
+
+  // A piece that glides keeps its speed for longer, so it needs less of a tug or it would outrun
+  // the hand.
+  pull = pile.held_move() * (strongest_cling * (1 - other.shape.glide) / other.shape.glide)
+  for site in pile.piece(other).first_site..pile.piece(other).end_site() {
     attraction = -grasp * F32(ledger.charges[site]) / capacity
     if attraction > 0 { pile.nudge(site, pull * attraction) }
   }

@@ -32,7 +32,7 @@ pub fn strokes_of(track: Track) -> List<Stroke> {
         edit strokes,
         point,
         onward.rotate(direction(dice.between(-1, 1))),
-        weight * 0.45,
+        0.16 + weight * 0.3,
         edit dice,
       )
     }

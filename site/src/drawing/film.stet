@@ -11,9 +11,10 @@ const texels_per_centimeter: F32 = 14
 pub const flash_ticks = 30
 const violet = rgb(0.4, 0.2, 1.1)
 
-// What each strike leaves of the tracks before it. They age from violet through rose to amber, so
-// the newest always stand out and the film never turns white.
-const aging = rgb(0.9945, 0.992, 0.975)
+// The film sees a violet spark as gold. Each later strike leaves this share of it, so tracks cool
+// through rose to indigo, the newest always stand out, and the film never turns white.
+const sensitivity = rgb(2, 1.9, 0.36)
+const aging = rgb(0.989, 0.98, 0.995)
 
 type Flash { strokes: gpu.Buffer<Stroke>, tick: Int }
 
@@ -54,7 +55,7 @@ pub fn Film.catch_up(edit self, photograph: Photograph, now: Int) {
   @exposed = photograph.count
 }
 
-fn aged_by(strikes: Int) -> Rgb { aging.map(share => share.pow(F32(strikes))) }
+fn aged_by(strikes: Int) -> Rgb { sensitivity * aging.map(share => share.pow(F32(strikes))) }
 
 fn Film.expose(self, marks: [Mark], kept: Rgb) {
   @texture.redraw(none, (edit pass) => {
@@ -64,7 +65,7 @@ fn Film.expose(self, marks: [Mark], kept: Rgb) {
       gpu.Buffer.of(marks),
       :max,
       mark => quad_of(mark.stroke),
-      (pixel, mark) => (light_of(mark.stroke, pixel.position_2d(), 0.6) * mark.tint).opaque(),
+      (pixel, mark) => (light_of(mark.stroke, pixel.position_2d(), 0.5) * mark.tint).opaque(),
     )
   })
 }
@@ -92,5 +93,5 @@ fn quad_of(stroke: Stroke) -> Quad {
 fn light_of(stroke: Stroke, at: Vec2, thickness: F32) -> Rgb {
   across = line_distance(at, stroke.from, stroke.to) / ((0.07 + stroke.weight * 0.14) * thickness)
   ((violet + 0.2) * exp(-across * across) + violet * (0.12 * exp(across * -0.9)))
-    * stroke.weight.powi(2)
+    * stroke.weight.pow(1.6)
 }

@@ -2,7 +2,7 @@
 import browser
 import gpu
 import graphics { Frame, Mesh, RenderPass }
-import shading { Quad, Vec2, black }
+import shading { Quad, Rgb, Vec2, black, gray, rgb }
 import /site/src/laundry/bench
 import /site/src/laundry/garments { Garment }
 import /site/src/world { World }
@@ -18,6 +18,11 @@ import ./pieces { Swatch }
 import ./specks
 import ./stitches
 import ./tabletop
+
+// How strongly the tracks show. On the table the old, blue ones are held back, or they would bury
+// it.
+const on_table = rgb(0.75, 0.75, 0.55)
+const on_paper = gray(2.6)
 
 // All that's kept on the GPU from one frame to the next.
 pub type Scene {
@@ -65,28 +70,29 @@ pub fn Scene.draw(edit self, canvas: HTMLCanvasElement, world: World, is_photogr
 fn Scene.draw_table(self, edit pass: RenderPass, world: World, framing: Framing, field: Field) {
   pass.fill(pixel => tabletop.color_at(pixel.position_2d(), field))
   lint.draw(edit pass, @fibers, field)
-  @draw_tracks(edit pass, 0.8)
+  @draw_tracks(edit pass, on_table)
   @draw_laundry(edit pass, world, framing, field)
 
   // The tracks show only faintly over the cloth, or they would hide its charge.
-  @draw_tracks(edit pass, 0.06)
+  @draw_tracks(edit pass, on_table * 0.06)
   earthed_ball.draw(edit pass, field)
 }
 
 fn Scene.draw_photograph(self, edit pass: RenderPass) {
   pass.fill(pixel => tabletop.mount_at(pixel.position_2d()))
-  @draw_tracks(edit pass, 2.6)
+  @draw_tracks(edit pass, on_paper)
 }
 
-fn Scene.draw_tracks(self, edit pass: RenderPass, strength: F32) {
+fn Scene.draw_tracks(self, edit pass: RenderPass, strength: Rgb) {
   tracks = @film.texture
   pass.draw_quads(
     gpu.Buffer.of([strength]),
     :add,
     _ => Quad.rectangle(Vec2.zero(), bench.size, 0),
-    (pixel, share) => (
-      pixel.sample(tracks, pixel.uv) + tracks.sample(pixel.uv, mip_level: 4) * 0.35
-    ).rgb().with_alpha(share),
+    (pixel, tint) => {
+      light = pixel.sample(tracks, pixel.uv) + tracks.sample(pixel.uv, mip_level: 4) * 0.12
+      (light.rgb() * tint).opaque()
+    },
   )
 }
 

@@ -18,9 +18,12 @@ pub fn Surface.color(self, dye: Rgb, shape: Shape, center: Vec2, field: Field) -
   shaded = @add_water(dry)
 
   // The lamp is dimmed where there's charge, so that the glow keeps its own color.
-  dimming = 1 - 0.94 * sqrt(saturate(@charge.abs() * 4))
-  glow = specks.color_of(@charge) * (@charge.abs() * (0.02 + shaded.g * 0.65))
-  shaded * (field.flash_at(@at) * 0.5 + lamplight(@at) * 0.55 * dimming) + glow
+  dimming = 1 - 0.92 * smoothstep(-0.03, 0.26, @charge.abs())
+  glow = specks.color_of(@charge) * (@charge.abs() * (0.03 + sqrt(shaded.g) * 0.33))
+
+  // A thread of light along the edge keeps a dark piece from melting into the table.
+  rim = (glow * 2 + (1 - dimming) * 0.012) * smoothstep(-0.7, 0, shape.distance(@flat))
+  shaded * (field.flash_at(@at) * 0.5 + lamplight(@at) * 0.55 * dimming) + glow + rim
 }
 
 // Water darkens the cloth, and stands on it in drops that shrink as it dries.

@@ -6,8 +6,8 @@ import ./shapes { Shape }
 
 const passes = 2
 
-// The table holds on to a node that would move less than this in a step, so cloth keeps its curves.
-const friction: F32 = 0.03
+// A piece that's dropped in a tangle is this stiff until it has shaken itself out.
+const untangling: F32 = 0.1
 
 // How far cloth can stretch away from a hand.
 const most_stretch: F32 = 1.04
@@ -63,6 +63,7 @@ pub fn Cloth.nudge(edit self, node: Size, by: Vec2) {
 pub fn Cloth.step(edit self, grip: Grip?) {
   if @is_still and grip is none { return }
 
+  stiffness = max(@shape.stiffness, if grip is none and @is_tangled() { untangling } else { 0 })
   before = copy @places
   for node, move in @moves { @places[node] += move * @shape.glide }
   for _ in 0..passes {
@@ -73,11 +74,18 @@ pub fn Cloth.step(edit self, grip: Grip?) {
 
     for square in reverse @mesh.squares { keep_square(edit @places, square, spacing, 0.6) }
     for edit place in @places { place = bench.keep_on(place) }
-    @keep_shape()
+    @keep_shape(stiffness)
   }
 
   @settle(before)
   @bunching = bunching_of(@mesh, @places)
+}
+
+fn Cloth.is_tangled(self) -> Bool {
+  @mesh.squares.any(square => {
+    [a, b, c, _] = square
+    (@places[b] - @places[a]).cross(@places[c] - @places[a]) < spacing * spacing * 0.2
+  })
 }
 
 // Drags along every node that would otherwise be left too far behind the hand.
@@ -105,7 +113,7 @@ fn keep_square(edit places: List<Vec2>, square: Square, side: F32, firmness: F32
 }
 
 // Moves the whole piece toward its flat shape, turned whichever way fits it best.
-fn Cloth.keep_shape(edit self) {
+fn Cloth.keep_shape(edit self, stiffness: F32) {
   (center, rest_center) = (@center(), mean(@mesh.rest))
   var fit = Vec2.zero()
   for node, rest in @mesh.rest {
@@ -115,7 +123,7 @@ fn Cloth.keep_shape(edit self) {
 
   turn = fit.normalize() else vec2(1, 0)
   for node, rest in @mesh.rest {
-    @places[node] = @places[node].mix(center + (rest - rest_center).rotate(turn), @shape.stiffness)
+    @places[node] = @places[node].mix(center + (rest - rest_center).rotate(turn), stiffness)
   }
 }
 
@@ -124,9 +132,14 @@ fn Cloth.settle(edit self, before: [Vec2]) {
   for node, start in before {
     move = @places[node] - start
     distance = move.length()
-    @moves[node] = if distance > friction { move * (1 - friction / distance) } else { Vec2.zero() }
+    @moves[node] = if distance > @shape.friction {
+      move * (1 - @shape.friction / distance)
+    } else {
+      Vec2.zero()
+    }
+
     @places[node] = start + @moves[node]
-    if distance > friction * 1.1 { @is_still = false }
+    if distance > @shape.friction * 1.1 { @is_still = false }
   }
 
   if @is_still { @moves.fill(Vec2.zero()) }

@@ -28,8 +28,9 @@ test "a scarf that's pulled by its middle trails its ends, and bunches behind th
 test "however a piece is thrown about, it ends up on the table and right side out" {
   set_time_limit(2m)
   var piece = Cloth(each(Shape.sock, Shape.scarf, Shape.balloon), Vec2.zero(), 0)
+  seed = each(0..30) * 100
   for throw in 0..12 {
-    to = vec2(shading.random(throw) - 0.5, shading.random(throw + 50) - 0.5) * 300
+    to = vec2(shading.random(seed + throw) - 0.5, shading.random(seed + throw + 50) - 0.5) * 300
     piece.drag(throw * 7, bench.keep_on(to), 20)
   }
 

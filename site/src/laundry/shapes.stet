@@ -4,11 +4,12 @@ import shading { Vec2, abs, mix, saturate, smoothstep, vec2 }
 
 // A shape fits in a box of this size around the origin, with a margin to spare. `stiffness` is how
 // strongly the whole piece springs back to its shape, and `glide` is the share of its speed that it
-// keeps from one step to the next.
-pub table Shape | width: F32 | height: F32 | stiffness: F32 | glide: F32 {
-  sock          | 36         | 48          | 0.012          | 0.45
-  scarf         | 80         | 24          | 0.0015         | 0.45
-  balloon       | 32         | 40          | 0.9            | 0.9
+// keeps from one step to the next. The table holds on to a node that would move less than
+// `friction` in a step, which is how cloth keeps its curves.
+pub table Shape | width: F32 | height: F32 | stiffness: F32 | glide: F32 | friction: F32 {
+  sock          | 36         | 48          | 0.012          | 0.45       | 0.04
+  scarf         | 80         | 24          | 0.0015         | 0.45       | 0.06
+  balloon       | 32         | 40          | 0.9            | 0.9        | 0.03
 }
 
 pub fn Shape.size(self) -> Vec2 { vec2(@width, @height) }
