@@ -138,6 +138,10 @@ test "the spray shows as mist and leaves a dark patch, and the needle leaves sil
 test "the photograph has the tracks and no laundry, and can be saved or begun again" {
   set_time_limit(10m)
   guest = arrive()
+
+  // Nothing can be heard here, but with the sound on, each strike at least runs its code.
+  guest.tab.click("Sound")
+  expect guest.tab.attribute("Sound", "aria-pressed") == "true"
   guest.rub((-2, 0), (-25, 30))
   guest.point(-8, -4)
   guest.look()

@@ -1,5 +1,6 @@
 // The buttons below the table.
 import icons { Icon }
+import ./crackle
 import ./exhibit
 import ./hand { Tool }
 
@@ -27,6 +28,12 @@ pub view Controls() {
       icon={icons.sparkles}
       aria-pressed={exhibit.has_demo}
       on.click={exhibit.toggle_demo()}
+    />
+    <IconButton
+      label="Sound"
+      icon={if crackle.is_on { icons.volume_2 } else { icons.volume_x }}
+      aria-pressed={crackle.is_on}
+      on.click={crackle.toggle()}
     />
     <IconButton label="Start over" icon={icons.rotate_ccw} on.click={exhibit.start_over()}/>
   </div>

@@ -3,6 +3,7 @@ import browser
 import gpu
 import graphics
 import shading { vec2 }
+import ./crackle
 import ./demonstrator { Demonstrator }
 import ./drawing/framing { Framing }
 import ./drawing/scene { Scene }
@@ -92,6 +93,9 @@ fn step() {
   is_admiring = @shows_photograph and not @ghost.is_performing()
   if @has_demo and @pressing is none and not is_admiring { @ghost.step(edit @world) }
   @world.step()
+  if @world.photograph.tracks.last() is some(track) and track.tick == @world.ticks {
+    crackle.snap(track.strike.branches.size)
+  }
 }
 
 task play {
