@@ -48,13 +48,17 @@ h1 { margin: 0; font-size: 1.6rem; font-style: italic; font-weight: 400; white-s
 .controls [aria-pressed="true"] { color: var(--brass); }
 
 @media (max-width: 1020px) {
+  main > header, main > footer { gap: 0.3rem 0.6rem; padding: 0.4rem 0.75rem; }
+  main > header { flex-wrap: wrap; }
   h1 { font-size: 1.25rem; }
-  .series { font-size: 0.72rem; }
+  .balance div { width: 3.9rem; }
+  .controls .segmented button { padding-inline: 0.45rem; }
+  .series, .series small { font-size: 0.72rem; }
   .tag { font-size: 0.68rem; }
   .caption { height: 3.9em; font-size: 0.85rem; }
 }
 
 @media (max-width: 900px) and (orientation: portrait) {
   main > header, main > footer { flex-direction: column; padding: 0.5rem; text-align: center; }
-  .controls { flex-wrap: wrap; justify-content: center; }
+  .controls { flex-wrap: wrap; justify-content: center; gap: 0.15rem; }
 }

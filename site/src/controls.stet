@@ -16,12 +16,13 @@ pub view Controls() {
     </div>
     <button
       class="ghost"
+      aria-label="Photograph"
       aria-pressed={exhibit.shows_photograph}
       data-tip="See the sparks' tracks by themselves"
       on.click={exhibit.toggle_photograph()}
     >
       <Icon name={icons.camera}/>
-      "Photograph"
+      <span class="wide-only">"Photograph"</span>
     </button>
     <IconButton
       label="Demo"

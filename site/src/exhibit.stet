@@ -17,15 +17,19 @@ pub var has_gpu: Bool? = none
 pub var framing = Framing(1, 1)
 pub var world = World(new_seed())
 var ghost = Demonstrator(new_seed())
-pub var has_demo = true
 pub var shows_photograph = false
-var films_loaded = 0
 pub var tool = Tool.fingers
+
+// Nothing flashes unasked at someone who prefers less motion.
+pub var has_demo = not Window.matches_media("(prefers-reduced-motion: reduce)")
+
+// The Scene holds the exposed film, so it's made again whenever this changes.
+var films_loaded = 0
 
 // The id of the pointer that's pressed on the table.
 pub var pressing: Int? = none
 
-pub live is_demonstrating = @ghost.is_performing()
+pub live is_demonstrating = @has_demo and @ghost.is_performing()
 
 fn new_seed() -> u32 { u32(Random.below(1_000_000)) }
 
@@ -66,7 +70,7 @@ pub fn follow(event: PointerEvent, is_pressed: Bool) {
   @pressing = if is_pressed { event.id } else { none }
 
   // A press takes the table from the demonstrator, but a pointer that's only passing doesn't.
-  if @ghost.is_performing() and not is_pressed { return }
+  if @is_demonstrating and not is_pressed { return }
   @ghost.stand_back(edit @world)
   if is_pressed { @shows_photograph = false }
 
