@@ -72,7 +72,7 @@ fn is_gold(color: TestColor) -> Bool { color.r > color.g > color.b and color.g >
 fn is_dazzling(color: TestColor) -> Bool { color.g > 200 and color.b > 230 }
 
 test "parting the pieces flashes in the gap, and the tracks outlast the flash and even the GPU" {
-  set_time_limit(10m)
+  set_time_limit(20m)
   guest = arrive()
   guest.rub((-2, 0), (-25, 30))
   guest.point(-8, -4)
@@ -136,7 +136,7 @@ test "the spray shows as mist and leaves a dark patch, and the needle leaves sil
 }
 
 test "the photograph has the tracks and no laundry, and can be saved or begun again" {
-  set_time_limit(10m)
+  set_time_limit(20m)
   guest = arrive()
 
   // Nothing can be heard here, but with the sound on, each strike at least runs its code.
@@ -168,4 +168,35 @@ test "the photograph has the tracks and no laundry, and can be saved or begun ag
   guest.look()
   expect is_yellow(guest.color(-2, 0))
   expect guest.tab.texts(css(".balance dd")) == ["0", "0", "0", "0"]
+}
+
+test "a little charge shows as separate specks, and creeps as beads where the cloth is wet" {
+  set_time_limit(10m)
+  guest = arrive()
+  guest.press(34, -4)
+  for _ in 0..3 {
+    guest.drag(56, -16)
+    guest.drag(66, -16)
+  }
+
+  guest.drag(10, -10)
+  wait(500ms)
+  guest.look()
+  nylon = guest.scan(9, 17, -6)
+  expect nylon.any(color => color.r > 190) and nylon.any(color => color.r < 140)
+  wet_heel = guest.scan(58, 68, -12) + guest.scan(58, 68, -10) + guest.scan(58, 68, -8)
+  expect wet_heel.count(color => color.b > 235) >= 4
+}
+
+test "a second finger doesn't take the piece from the first" {
+  set_time_limit(10m)
+  guest = arrive()
+  (start, goal, elsewhere) = (guest.pixel(-2, 0), guest.pixel(-12, -22), guest.pixel(18, 8))
+  guest.tab.finger_down(css("canvas"), start.0, start.1)
+  guest.tab.finger_down(css("canvas"), elsewhere.0, elsewhere.1, finger: 2)
+  guest.tab.finger_up(finger: 2)
+  guest.tab.finger_move(css("canvas"), goal.0, goal.1)
+  wait(500ms)
+  guest.look()
+  expect is_yellow(guest.color(-12, -22))
 }

@@ -10,6 +10,8 @@ test "the balance, the tags, the series and the caption all tell of the same rub
   guest = arrive()
   expect guest.tab.texts(css(".balance dt")) == ["positive", "negative", "ground", "sum"]
   expect guest.tab.texts(css(".balance dd")) == ["0", "0", "0", "0"]
+  expect guest.tab.texts(css(".series li"))
+    == ["nylon", "wool", "silk", "cotton", "rubber", "polyester"]
   tag = guest.tab.bounding_box(css(".tag", text: "cotton"))
   (cuff_x, cuff_y) = guest.pixel(66.4, -38.6)
   expect tag.x < cuff_x < tag.x + tag.width
