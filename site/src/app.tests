@@ -90,6 +90,7 @@ test "parting the pieces flashes in the gap, and the tracks outlast the flash an
   guest.look()
   tracks = guest.scan(-24, -10, 14)
   expect tracks.any(is_gold) and not tracks.any(is_dazzling)
+  expect tracks.all(color => color.r < 220)  // Later strikes never brighten a track.
   expect not guest.scan(8, 14, 10).any(is_gold)
 
   guest.tab.lose_gpu(missing_for: 1s)

@@ -44,7 +44,7 @@ pub fn Film.catch_up(edit self, photograph: Photograph, now: Int) {
   var marks = List<Mark>()
   for track in photograph.tracks {
     if track.number <= @exposed { continue }
-    (strokes, tint) = (strokes_of(track), aged_by(photograph.count - track.number))
+    (strokes, tint) = (strokes_of(track), sensitivity * aged_by(photograph.count - track.number))
     for stroke in strokes { marks.push(Mark { stroke, tint }) }
     if now - track.tick < flash_ticks {
       @flashes.push(Flash { strokes: gpu.Buffer.of(strokes), tick: track.tick })
@@ -55,7 +55,7 @@ pub fn Film.catch_up(edit self, photograph: Photograph, now: Int) {
   @exposed = photograph.count
 }
 
-fn aged_by(strikes: Int) -> Rgb { sensitivity * aging.map(share => share.pow(F32(strikes))) }
+fn aged_by(strikes: Int) -> Rgb { aging.map(share => share.pow(F32(strikes))) }
 
 fn Film.expose(self, marks: [Mark], kept: Rgb) {
   @texture.redraw(none, (edit pass) => {
