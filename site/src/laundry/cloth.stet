@@ -16,8 +16,7 @@ const most_stretch: F32 = 1.04
 pub data Grip { node: Size, at: Vec2 }
 
 // `places` has the place of each of the lattice's nodes, and `moves` how far it went in the last
-// step.
-// `bunching` is how much it's squeezed along the flat piece's x and y, where zero is not at all.
+// step. `bunching` is how much it's squeezed along the flat piece's x and y, from 0 to 1.
 pub type Cloth {
   shape: Shape,
   pub readonly mesh: Lattice,

@@ -17,6 +17,7 @@ pub type Square = [Size; 4]
 // `rest` is where each node is when the piece lies flat. The first `site_count` nodes are inside
 // the outline, and are the sites that hold charge. `links` joins the sites that are side by side.
 // `braces` are larger squares that overlap, and keep the cloth from being pinched into a knot.
+// `nearest_sites` gives each node a site to take its glow and its dampness from.
 pub data Lattice {
   rest: List<Vec2>,
   site_count: Size,
