@@ -7,7 +7,12 @@ const least_threshold = 6
 const millimeters_per_unit = 25
 
 // The greatest difference in charge that a gap can hold off.
-pub fn threshold(gap: Gap) -> Int { least_threshold + Int(gap) / millimeters_per_unit }
+pub fn threshold(gap: Gap) -> Int {
+  // It's 6 units, and one more for each whole 2.5 centimeters.
+  claim (result - 6) * 25 <= gap < (result - 5) * 25
+
+  least_threshold + Int(gap) / millimeters_per_unit
+}
 
 pub proof fn a_wider_gap_is_never_easier(narrow: Gap, wide: Gap) {
   claim if narrow <= wide { 0 < threshold(narrow) <= threshold(wide) }

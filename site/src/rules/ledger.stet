@@ -17,6 +17,7 @@ pub type Ledger {
   claim @charges.sum() + @ground == 0
 
 pub fn Ledger.new(take sites: List<Site>) -> Ledger {
+  claim result.sites == sites
   claim every charge in result.charges { charge == 0 }
 
   Ledger { charges: List.filled(sites.size, 0), sites }
@@ -142,9 +143,17 @@ pub fn Ledger.discharge_to_ground(edit self, site: Size, gap: Gap) -> Spark? {
   crossing
 }
 
+// Whether the only change to the sites is that one of them has become `changed`.
+spec fn is_treatment(before: Ledger, after: Ledger, treated: Int, changed: Site) -> Bool {
+  after.sites.size == before.sites.size and every site in 0..before.sites.size {
+    after.sites[site] == (if site == treated { changed } else { before.sites[site] })
+  }
+}
+
 pub fn Ledger.set_moisture(edit self, site: Size, moisture: Moisture) {
   require site < @sites.size
   claim @charges == old @charges
+  claim is_treatment(old self, self, site, Site { ..old @sites[site], moisture })
 
   @sites[site].moisture = moisture
 }
@@ -152,6 +161,7 @@ pub fn Ledger.set_moisture(edit self, site: Size, moisture: Moisture) {
 pub fn Ledger.add_thread(edit self, site: Size) {
   require site < @sites.size
   claim @charges == old @charges
+  claim is_treatment(old self, self, site, Site { ..old @sites[site], has_thread: true })
 
   @sites[site].has_thread = true
 }

@@ -25,6 +25,12 @@ claim every a: Material {
 }
 
 // The page shows the materials in this order, and calls it the series.
+claim Material.all == [:nylon, :wool, :silk, :cotton, :rubber, :polyester]
+
+claim every a: Material {
+  every b: Material { (a.gain_against(b) == 1) == (Int(a) < Int(b)) }
+}
+
 expect Material.all.map(material => material.grip) == [1, 2, 3, 4, 5, 6]
 
 expect Material.wool.gain_against(:rubber) == 1

@@ -9,6 +9,11 @@ pub data Site { material: Material, moisture: Moisture = 0, has_thread: Bool = f
 pub fn Site.is_damp(self) -> Bool { @moisture > 0 }
 pub fn Site.is_dry_cloth(self) -> Bool { @moisture == 0 and not @has_thread }
 
+// Many claims speak of dry cloth, and would say less if this left some of it out.
+claim every site: Site {
+  site.is_dry_cloth() == (site == Site { material: site.material })
+}
+
 // What charge has to pass through, to get from a site to one that it touches.
 pub type Passage = blocked | damp | metal
 
