@@ -40,6 +40,9 @@ pub fn World.move_hand(edit self, moved: Hand) {
   touched = if moved.is_pressed and @pile.held() is none { @pile.site_at(moved.at) } else { none }
   if moved.is_using(:fingers) and not @hand.is_pressed and touched is some(site) {
     @pile.pick_up(site)
+
+    // The piece is now on top, even if it's let go before it has moved.
+    @overlaps = Overlaps(@pile)
   }
 
   if not moved.is_using(:fingers) { @pile.let_go() }

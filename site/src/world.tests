@@ -189,6 +189,25 @@ test "spraying a charged scarf lets its charge leak to the ground, but not throu
   expect world.charge_on(:wool_scarf) < before / 3
 }
 
+test "a piece that's only tapped comes to the top, and shields the one below from the spray" {
+  var world = World(1)
+  grab(edit world, :wool_sock)
+  slide(edit world, vec2(-44, 27), 60)
+  let_go(edit world)
+  pass_time(edit world, 300)
+
+  // A tap can begin and end between two steps, so that nothing moves.
+  world.move_hand(Hand { at: vec2(-15, 30), is_pressed: true })
+  draw_with(edit world, :spray, vec2(-44, 27), vec2(-44, 27), 20)
+  aimed_at = List
+    .filled_by(world.ledger.sites.size, site => site)
+    .filter(site => (world.pile.place_of(site) - vec2(-44, 27)).length() < 4)
+  expect aimed_at.any(site => world.pile.owners[site] == :wool_sock)
+  for site in aimed_at {
+    expect world.ledger.sites[site].is_damp() == (world.pile.owners[site] == :wool_scarf)
+  }
+}
+
 test "a quick stroke of the needle sews an unbroken thread, and leaves the piece where it is" {
   var world = World(1)
   (before, center) = (world.embroidery.stitches.size, middle_of(world, :wool_sock))
