@@ -21,6 +21,7 @@ pub fn Dice.heading(edit self) -> Vec2 { direction(@roll() * tau) }
 
 pub fn Dice.pick<T: Copy>(edit self, choices: [T]) -> T {
   require choices.size > 0
+  claim any choice in choices { identical(choice, result) }
 
   choices[(@roll() * F32(choices.size)).to_int_clamped(0, choices.size - 1)]
 }

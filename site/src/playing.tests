@@ -2,6 +2,8 @@
 import shading { Vec2, vec2 }
 import ./hand { Hand }
 import ./laundry/garments { Garment }
+import ./laundry/pile { Pile }
+import ./rules/ledger { Ledger }
 import ./world { World }
 
 pub fn pass_time(edit world: World, steps: Int) {
@@ -35,4 +37,36 @@ pub fn rub_at(edit world: World, garment: Garment, place: Vec2) {
     slide(edit world, place + vec2(8, 0), 10)
     slide(edit world, place - vec2(8, 0), 10)
   }
+}
+
+// Carries a piece to a place, and leaves it there to settle.
+pub fn put_down(edit world: World, garment: Garment, place: Vec2) {
+  grab(edit world, garment)
+  slide(edit world, place, 60)
+  pass_time(edit world, 30)
+  let_go(edit world)
+  pass_time(edit world, 200)
+}
+
+pub fn sites_of(pile: Pile, garment: Garment) -> List<Size> {
+  piece = pile.piece(garment)
+  List.filled_by(piece.site_count(), node => Size(piece.first_site + node))
+}
+
+// The site of a piece that's nearest to a place on the table.
+pub fn site_by(pile: Pile, garment: Garment, place: Vec2) -> Size {
+  sites_of(pile, garment).min_by(site => (pile.place_of(site) - place).length()) else panic("a piece has sites")
+}
+
+// Charges just one site, by rubbing it on a sock from the end of the series and draining that.
+pub fn give_charge(edit ledger: Ledger, site: Size, units: Int) {
+  donor = ledger.sites.find_where(other => other.material == (if units > 0 { :polyester } else { :nylon })) else panic("both socks are on the table")
+  ledger.set_moisture(donor, 1)
+  for _ in 0..units.abs() {
+    _ = ledger.rub(site, donor)
+    _ = ledger.leak(donor)
+  }
+
+  ledger.set_moisture(donor, 0)
+  expect ledger.charges[site] == units
 }

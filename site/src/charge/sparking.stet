@@ -15,16 +15,41 @@ const branch_reach: F32 = 8
 const most_branches = 7
 
 // One spark, and the places that it joined.
-pub data Channel { from: Vec2, to: Vec2, spark: Spark }
+pub type Channel { pub readonly from: Vec2, pub readonly to: Vec2, pub readonly spark: Spark }
+  // The gap whose threshold the spark passed is the distance that it crossed.
+  claim @spark.gap == gap_between(@from, @to)
 
 // Sparks that go off together. The trunk opens a way through the air, and the branches share it.
 pub data Strike { trunk: Channel, branches: List<Channel> }
 
+spec fn is_on_top(pile: Pile, overlaps: Overlaps, site: Size) -> Bool {
+  opaque
+  if overlaps.is_exposed(pile, site) returns is_exposed { is_exposed }
+}
+
 pub fn step(edit ledger: Ledger, pile: Pile, overlaps: Overlaps, edit dice: Dice) -> Strike? {
+  // No spark starts or ends under another piece, or joins two pieces that touch.
+  claim before Ledger.discharge(_, a, b, _) {
+    is_on_top(pile, overlaps, a)
+      and is_on_top(pile, overlaps, b)
+      and not overlaps.are_touching(pile.owners[a], pile.owners[b])
+  }
+
+  claim before Ledger.discharge_to_ground(_, site, _) { is_on_top(pile, overlaps, site) }
+
+  // A trunk between two pieces has bare table halfway along it.
+  claim before strike(_, _, _, a, b, _) {
+    if b is some(far) {
+      overlaps.is_bare(pile.place_of(a).mix(pile.place_of(far), 0.5))
+    }
+  }
+
   if not dice.chance(breakdown_chance(pile)) { return none }
 
   var charged = List<Size>()
   for site, charge in ledger.charges {
+    invariant every found in charged { is_on_top(pile, overlaps, found) }
+
     if charge != 0 and overlaps.is_exposed(pile, site) { charged.push(site) }
   }
 
@@ -79,6 +104,10 @@ fn strike(
 
 // Those of the sites that are near `center`, on the same piece.
 fn around(pile: Pile, sites: [Size], center: Size) -> List<Size> {
+  claim every site in result {
+    sites.has(site) and pile.owners.get(site) == pile.owners.get(center)
+  }
+
   sites.filter(
     site => pile.owners[site] == pile.owners[center]
       and (pile.place_of(site) - pile.place_of(center)).length() < branch_reach
@@ -98,6 +127,9 @@ fn cross(edit ledger: Ledger, pile: Pile, a: Size, b: Size?) -> Channel? {
 
 // This rounds up, so that no gap is taken for narrower than it is.
 fn gap_between(a: Vec2, b: Vec2) -> Gap {
+  spec millimeters = (a - b).length() * 10
+  claim if 0 <= millimeters <= 65_535 { millimeters <= F32(result) <= millimeters + 1.01 }
+
   u16(((a - b).length() * 10).ceil().to_int_clamped(0, 65_535))
 }
 

@@ -1,11 +1,9 @@
 import shading { vec2 }
-import /site/src/charge/sparking { Channel, Strike }
-import /site/src/rules/air
+import /site/src/charge/sparking { Strike, full_spark }
 
 test "a bolt is all in one piece, and reaches both ends of every spark" (tick: u16) {
-  spark = air.spark_across(300, 24) else panic("24 units should cross 30 centimeters")
-  trunk = Channel { from: vec2(0, 0), to: vec2(20, 5), spark }
-  branch = Channel { from: vec2(-3, 4), to: vec2(24, 1), spark }
+  trunk = full_spark(vec2(0, 0), vec2(20, 5))
+  branch = full_spark(vec2(-3, 4), vec2(24, 1))
   strokes = strokes_of(Track { strike: Strike { trunk, branches: [branch] }, number: 1, tick })
 
   var reached: List<Vec2> = [trunk.from]
