@@ -17,7 +17,28 @@ pub type Photograph {
 
 pub fn Photograph.new() -> Photograph { Photograph {} }
 
+// Whether it has one more strike, after the earlier tracks as they were. Only the oldest of 800
+// makes way for it.
+pub spec fn Photograph.is_one_later_than(self, earlier: Photograph) -> Bool {
+  kept = earlier.tracks[(if earlier.tracks.size < 800 { 0 } else { 1 })..]
+  @count == earlier.count + 1
+    and @tracks.size == kept.size + 1
+    and identical(@tracks[..kept.size], kept)
+}
+
+// The latest strike, if there has been one since `earlier`.
+pub spec fn Photograph.strike_since(self, earlier: Photograph) -> Strike? {
+  if @count > earlier.count and @tracks.last() is some(track) { track.strike } else { none }
+}
+
 pub fn Photograph.add(edit self, take strike: Strike, tick: Int) {
+  claim @is_one_later_than(old self)
+  claim identical(@tracks.last(), Track { strike, number: @count, tick })
+  claim @longest >= old @longest
+    and every channel in strike.channels() { @longest >= channel.spark.gap }
+  claim @longest == old @longest
+    or any channel in strike.channels() { @longest == channel.spark.gap }
+
   @count += 1
   @longest = max(@longest, strike.trunk.spark.gap)
   for branch in strike.branches { @longest = max(@longest, branch.spark.gap) }

@@ -55,12 +55,15 @@ pub fn sites_of(pile: Pile, garment: Garment) -> List<Size> {
 
 // The site of a piece that's nearest to a place on the table.
 pub fn site_by(pile: Pile, garment: Garment, place: Vec2) -> Size {
-  sites_of(pile, garment).min_by(site => (pile.place_of(site) - place).length()) else panic("a piece has sites")
+  sites_of(pile, garment).min_by(site => (pile.place_of(site) - place).length())
+    else panic("a piece has sites")
 }
 
 // Charges just one site, by rubbing it on a sock from the end of the series and draining that.
 pub fn give_charge(edit ledger: Ledger, site: Size, units: Int) {
-  donor = ledger.sites.find_where(other => other.material == (if units > 0 { :polyester } else { :nylon })) else panic("both socks are on the table")
+  donor = ledger.sites.find_where(
+    other => other.material == (if units > 0 { :polyester } else { :nylon })
+  ) else panic("both socks are on the table")
   ledger.set_moisture(donor, 1)
   for _ in 0..units.abs() {
     _ = ledger.rub(site, donor)

@@ -50,10 +50,27 @@ pub fn World.move_hand(edit self, moved: Hand) {
   @hand = moved
 }
 
-pub fn World.load_film(edit self) { @photograph = Photograph() }
+pub fn World.load_film(edit self) {
+  claim @photograph.tracks.is_empty() and @photograph.count == 0
+  claim identical(self, World { ..old self, photograph: @photograph })
+
+  @photograph = Photograph()
+}
 
 // The page calls this 60 times for each second that passes.
 pub fn World.step(edit self) {
+  // The photograph gains every spark that moved charge, at the places that it joined, and no
+  // others.
+  claim if succeeds {
+    sparking.has_every_spark(@photograph.strike_since(old @photograph), @pile)
+  }
+
+  claim if succeeds {
+    sparking.spark_count() == (@photograph.strike_since(old @photograph)?.channels().size else 0)
+  }
+
+  claim identical(@photograph, old @photograph) or @photograph.is_one_later_than(old @photograph)
+
   @ticks += 1
   @news.step()
   @move_laundry()

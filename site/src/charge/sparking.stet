@@ -22,12 +22,52 @@ pub type Channel { pub readonly from: Vec2, pub readonly to: Vec2, pub readonly 
 // Sparks that go off together. The trunk opens a way through the air, and the branches share it.
 pub data Strike { trunk: Channel, branches: List<Channel> }
 
+pub spec fn Strike.channels(self) -> [Channel] { [@trunk] + @branches }
+
+// Whether a site lies at a place.
+pub spec fn is_at(pile: Pile, site: Size, place: Vec2) -> Bool {
+  opaque
+  pile.place_of(site) returns _ and identical(pile.place_of(site), place)
+}
+
+// Whether a strike has this spark, from where site `a` lies, and to site `b` if there is one.
+pub spec fn Strike.shows(self, pile: Pile, spark: Spark, a: Size, b: Size?) -> Bool {
+  any channel in @channels() {
+    channel.spark == spark
+      and is_at(pile, a, channel.from)
+      and if b is some(far) { is_at(pile, far, channel.to) }
+  }
+}
+
+// Whether a strike has every spark that the Ledger has let cross so far.
+pub spec fn has_every_spark(found: Strike?, pile: Pile) -> Bool {
+  (every Ledger.discharge(_, a, b, _) returned crossing {
+    if crossing is some(spark) { found is some(whole) and whole.shows(pile, spark, a, b) }
+  })
+    and (every Ledger.discharge_to_ground(_, site, _) returned crossing {
+      if crossing is some(spark) {
+        found is some(whole) and whole.shows(pile, spark, site, none)
+      }
+    })
+}
+
+// How many sparks the Ledger has let cross so far.
+pub spec fn spark_count() -> Int {
+  Ledger.discharge.calls.count(call => call.result is some(some(_)))
+    + Ledger.discharge_to_ground.calls.count(call => call.result is some(some(_)))
+}
+
 spec fn is_on_top(pile: Pile, overlaps: Overlaps, site: Size) -> Bool {
   opaque
   if overlaps.is_exposed(pile, site) returns is_exposed { is_exposed }
 }
 
 pub fn step(edit ledger: Ledger, pile: Pile, overlaps: Overlaps, edit dice: Dice) -> Strike? {
+  claim if succeeds { has_every_spark(result, pile) }
+  claim if succeeds {
+    spark_count() == (if result is some(found) { found.channels().size } else { 0 })
+  }
+
   // No spark starts or ends under another piece, or joins two pieces that touch.
   claim before Ledger.discharge(_, a, b, _) {
     is_on_top(pile, overlaps, a)
@@ -89,10 +129,18 @@ fn strike(
   b: Size?,
   edit dice: Dice,
 ) -> Strike? {
+  claim if succeeds { has_every_spark(result, pile) }
+  claim if succeeds {
+    spark_count() == (if result is some(found) { found.channels().size } else { 0 })
+  }
+
   trunk = try cross(edit ledger, pile, a, b)
   (near_a, near_b) = (around(pile, charged, a), b.map(site => around(pile, charged, site)))
   var branches = List<Channel>()
   for _ in 0..most_branches {
+    invariant has_every_spark(Strike { trunk, branches }, pile)
+    invariant spark_count() == 1 + branches.size
+
     far_end = if near_b is some(sites) { dice.pick(sites) } else { none }
     if cross(edit ledger, pile, dice.pick(near_a), far_end) is some(branch) {
       branches.push(branch)
