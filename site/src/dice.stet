@@ -9,6 +9,8 @@ pub fn Dice.new(seed: u32) -> Dice { Dice { state: seed } }
 
 // A number that's at least 0 and less than 1. This is the Mulberry32 generator.
 pub fn Dice.roll(edit self) -> F32 {
+  claim 0 <= result < 1
+
   @state = @state +% 0x6d2b79f5
   var bits = (@state ^ (@state >> 15)) *% (@state | 1)
   bits = bits ^ (bits +% ((bits ^ (bits >> 7)) *% (bits | 61)))

@@ -57,8 +57,40 @@ pub fn World.load_film(edit self) {
   @photograph = Photograph()
 }
 
+spec fn World.is_sprayed(self, site: Size) -> Bool {
+  @hand.is_pressed and @hand.tool == :spray and damp.is_misted(@pile, @overlaps, site, @hand.at)
+}
+
+spec fn World.is_struck(self, site: Size, since: Photograph) -> Bool {
+  @photograph.strike_since(since) is some(strike) and strike.touches(@pile, site)
+}
+
 // The page calls this 60 times for each second that passes.
 pub fn World.step(edit self) {
+  // No site's material or thread changes, and only the spray makes one wetter.
+  claim @ledger.has_same_weave(old @ledger)
+  claim every site in 0..@ledger.sites.size {
+    @ledger.sites[site].moisture <= old @ledger.sites[site].moisture or @is_sprayed(site)
+  }
+
+  // Dry cloth that isn't sprayed or struck keeps its charge, unless it slides on another piece.
+  // Then the two materials decide which way it changes.
+  claim every site in 0..@ledger.sites.size {
+    change = @ledger.charges[site] - old @ledger.charges[site]
+    if old @ledger.sites[site].is_dry_cloth()
+        and not @is_sprayed(site)
+        and not @is_struck(site, old @photograph) {
+      change == 0
+        or rubbing.is_rubbed(@ledger.sites, @pile, @overlaps.contacts, site, change.clamp(-1, 1))
+    }
+  }
+
+  // Charge reaches the ground only through damp, or by a spark to the ball.
+  claim @ledger.ground == old @ledger.ground
+    or (old @ledger).has_damp()
+    or @hand.is_using(:spray)
+    or Ledger.discharge_to_ground returned some(_)
+
   // The photograph gains every spark that moved charge, at the places that it joined, and no
   // others.
   claim if succeeds {

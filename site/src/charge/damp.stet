@@ -25,6 +25,12 @@ pub fn Seepage.new() -> Seepage { Seepage {} }
 // How far along its way a hop is, from 0 to 1.
 pub fn Seepage.progress(self, hop: Hop) -> F32 { F32(@tick - hop.tick) / hop_ticks }
 
+spec fn is_no_wetter(ledger: Ledger, earlier: Ledger) -> Bool {
+  ledger.sites.size == earlier.sites.size and every site in 0..ledger.sites.size {
+    ledger.sites[site].moisture <= earlier.sites[site].moisture
+  }
+}
+
 // Every site and link gets its turn, damp or not. The Ledger refuses the dry ones.
 pub fn Seepage.step(
   edit self,
@@ -33,6 +39,10 @@ pub fn Seepage.step(
   contacts: [Contact],
   edit dice: Dice,
 ) {
+  claim ledger.has_same_weave(old ledger) and ledger.keeps_dry_cloth(old ledger)
+  claim is_no_wetter(ledger, old ledger)
+  claim ledger.ground == old ledger.ground or (old ledger).has_damp()
+
   @tick += 1
   now = @tick
   @hops.retain(hop => now - hop.tick < hop_ticks)
@@ -50,6 +60,10 @@ pub fn Seepage.step(
   }
 
   for site in turn..ledger.sites.size by turn_ticks {
+    invariant ledger.has_same_weave(old ledger) and ledger.keeps_dry_cloth(old ledger)
+    invariant is_no_wetter(ledger, old ledger)
+    invariant ledger.ground == old ledger.ground or (old ledger).has_damp()
+
     @leak(edit ledger, site, edit dice)
     if dice.chance(drying_chance) { wet(edit ledger, site, -1) }
   }
@@ -76,8 +90,21 @@ fn wet(edit ledger: Ledger, site: Size, amount: Int) {
   ledger.set_moisture(site, (ledger.sites[site].moisture + amount).clamp(0, soaked))
 }
 
+// Whether a spray that's aimed at a place reaches a site.
+pub spec fn is_misted(pile: Pile, overlaps: Overlaps, site: Size, place: Vec2) -> Bool {
+  opaque
+  pile.place_of(site) returns _
+    and (pile.place_of(site) - place).length() < 7
+    and overlaps.is_on_top(pile, site)
+}
+
 // Mists whatever lies on top around a place, most heavily in the middle.
 pub fn spray(edit ledger: Ledger, pile: Pile, overlaps: Overlaps, place: Vec2) {
+  claim ledger.has_same_weave(old ledger) and ledger.charges == old ledger.charges
+  claim every site in 0..ledger.sites.size {
+    ledger.keeps(old ledger, site) or is_misted(pile, overlaps, site, place)
+  }
+
   for site in 0..ledger.sites.size {
     depth = spray_radius - (pile.place_of(site) - place).length()
     if depth > 0 and overlaps.is_exposed(pile, site) {

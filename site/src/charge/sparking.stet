@@ -30,6 +30,13 @@ pub spec fn is_at(pile: Pile, site: Size, place: Vec2) -> Bool {
   pile.place_of(site) returns _ and identical(pile.place_of(site), place)
 }
 
+// Whether one of a strike's sparks starts or ends where a site lies.
+pub spec fn Strike.touches(self, pile: Pile, site: Size) -> Bool {
+  any channel in @channels() {
+    is_at(pile, site, channel.from) or is_at(pile, site, channel.to)
+  }
+}
+
 // Whether a strike has this spark, from where site `a` lies, and to site `b` if there is one.
 pub spec fn Strike.shows(self, pile: Pile, spark: Spark, a: Size, b: Size?) -> Bool {
   any channel in @channels() {
@@ -57,25 +64,26 @@ pub spec fn spark_count() -> Int {
     + Ledger.discharge_to_ground.calls.count(call => call.result is some(some(_)))
 }
 
-spec fn is_on_top(pile: Pile, overlaps: Overlaps, site: Size) -> Bool {
-  opaque
-  if overlaps.is_exposed(pile, site) returns is_exposed { is_exposed }
-}
-
 pub fn step(edit ledger: Ledger, pile: Pile, overlaps: Overlaps, edit dice: Dice) -> Strike? {
   claim if succeeds { has_every_spark(result, pile) }
   claim if succeeds {
     spark_count() == (if result is some(found) { found.channels().size } else { 0 })
   }
 
+  claim ledger.sites == old ledger.sites
+  claim ledger.ground == old ledger.ground or Ledger.discharge_to_ground returned some(_)
+  claim every site in 0..ledger.sites.size {
+    ledger.keeps(old ledger, site) or (result is some(found) and found.touches(pile, site))
+  }
+
   // No spark starts or ends under another piece, or joins two pieces that touch.
   claim before Ledger.discharge(_, a, b, _) {
-    is_on_top(pile, overlaps, a)
-      and is_on_top(pile, overlaps, b)
+    overlaps.is_on_top(pile, a)
+      and overlaps.is_on_top(pile, b)
       and not overlaps.are_touching(pile.owners[a], pile.owners[b])
   }
 
-  claim before Ledger.discharge_to_ground(_, site, _) { is_on_top(pile, overlaps, site) }
+  claim before Ledger.discharge_to_ground(_, site, _) { overlaps.is_on_top(pile, site) }
 
   // A trunk between two pieces has bare table halfway along it.
   claim before strike(_, _, _, a, b, _) {
@@ -88,7 +96,7 @@ pub fn step(edit ledger: Ledger, pile: Pile, overlaps: Overlaps, edit dice: Dice
 
   var charged = List<Size>()
   for site, charge in ledger.charges {
-    invariant every found in charged { is_on_top(pile, overlaps, found) }
+    invariant every found in charged { overlaps.is_on_top(pile, found) }
 
     if charge != 0 and overlaps.is_exposed(pile, site) { charged.push(site) }
   }
@@ -132,6 +140,12 @@ fn strike(
   claim if succeeds { has_every_spark(result, pile) }
   claim if succeeds {
     spark_count() == (if result is some(found) { found.channels().size } else { 0 })
+  }
+
+  claim ledger.sites == old ledger.sites
+  claim ledger.ground == old ledger.ground or Ledger.discharge_to_ground returned some(_)
+  claim every site in 0..ledger.sites.size {
+    ledger.keeps(old ledger, site) or (result is some(found) and found.touches(pile, site))
   }
 
   trunk = try cross(edit ledger, pile, a, b)

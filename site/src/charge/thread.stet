@@ -63,6 +63,9 @@ pub fn Embroidery.sew_zigzag(edit self, edit ledger: Ledger, scarf: Piece) {
 }
 
 pub fn Embroidery.step(edit self, edit ledger: Ledger, edit dice: Dice) {
+  claim ledger.sites == old ledger.sites and ledger.ground == old ledger.ground
+  claim ledger.keeps_dry_cloth(old ledger)
+
   for edit stitch in @stitches { stitch.current *= afterglow }
 
   // Going there and back lets charge run equally fast both ways.

@@ -49,6 +49,12 @@ pub fn Overlaps.is_exposed(self, pile: Pile, site: Size) -> Bool {
   top == bare or pile.owners[top] == pile.owners[site]
 }
 
+// The same, in a form that claims can use of any site.
+pub spec fn Overlaps.is_on_top(self, pile: Pile, site: Size) -> Bool {
+  opaque
+  @is_exposed(pile, site) returns _ and @is_exposed(pile, site)
+}
+
 fn cell_at(place: Vec2) -> Int {
   column = (place.x + columns / 2).to_int_clamped(1, columns - 2)
   row = (place.y + rows / 2).to_int_clamped(1, rows - 2)

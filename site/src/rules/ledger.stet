@@ -166,6 +166,29 @@ pub fn Ledger.add_thread(edit self, site: Size) {
   @sites[site].has_thread = true
 }
 
+// Whether a site is as it was, in its charge too.
+pub spec fn Ledger.keeps(self, earlier: Ledger, site: Int) -> Bool {
+  @sites.get(site) == earlier.sites.get(site) and @charges.get(site) == earlier.charges.get(site)
+}
+
+pub spec fn Ledger.keeps_dry_cloth(self, earlier: Ledger) -> Bool {
+  every site in 0..earlier.sites.size {
+    if earlier.sites[site].is_dry_cloth() { @keeps(earlier, site) }
+  }
+}
+
+// Whether the sites differ at most in how wet they are.
+pub spec fn Ledger.has_same_weave(self, earlier: Ledger) -> Bool {
+  @sites.size == earlier.sites.size and every site in 0..@sites.size {
+    @sites[site].material == earlier.sites[site].material
+      and @sites[site].has_thread == earlier.sites[site].has_thread
+  }
+}
+
+pub spec fn Ledger.has_damp(self) -> Bool {
+  any site in @sites { site.moisture > 0 }
+}
+
 // The totals that the visitor is shown.
 pub data Tally { positive: Int = 0, negative: Int = 0, ground: Int = 0 }
 
