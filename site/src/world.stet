@@ -7,7 +7,7 @@ import ./charge/thread { Embroidery }
 import ./dice { Dice }
 import ./hand { Hand }
 import ./laundry/garments { Garment }
-import ./laundry/overlaps { Overlaps }
+import ./laundry/overlaps { Overlaps, are_joined }
 import ./laundry/pile { Pile }
 import ./news { News }
 import ./photograph { Photograph }
@@ -26,8 +26,18 @@ pub type World {
   overlaps: Overlaps,
   dice: Dice,
 }
+  // Each site is of its piece's material, and the balloon has no thread.
+  claim @ledger.sites.size == @pile.owners.size
+  claim every site, owner in @pile.owners { @ledger.sites[site].material == owner.material }
+  claim every site, owner in @pile.owners {
+    owner != :balloon or not @ledger.sites[site].has_thread
+  }
+  claim @embroidery.joins_no_pieces(@pile.owners)
 
 pub fn World.new(seed: u32) -> World {
+  claim every charge in result.ledger.charges { charge == 0 }
+  claim result.photograph.tracks.is_empty()
+
   pile = Pile()
   var ledger = Ledger(pile.owners.map(garment => Site { material: garment.material }))
   damp.wet_the_cotton(edit ledger, pile)
@@ -37,6 +47,17 @@ pub fn World.new(seed: u32) -> World {
 }
 
 pub fn World.move_hand(edit self, moved: Hand) {
+  // The hand itself moves no charge, wets nothing and leaves the photograph alone.
+  claim @ledger.charges == old @ledger.charges
+  claim identical(@photograph, old @photograph)
+  claim every site in 0..@ledger.sites.size {
+    was = old @ledger.sites[site]
+    @ledger.sites[site] == was
+      or (moved.is_pressed
+        and moved.tool == :needle
+        and @ledger.sites[site] == Site { ..was, has_thread: true })
+  }
+
   touched = if moved.is_pressed and @pile.held() is none { @pile.site_at(moved.at) } else { none }
   if moved.is_using(:fingers) and not @hand.is_pressed and touched is some(site) {
     @pile.pick_up(site)
@@ -84,6 +105,9 @@ pub fn World.step(edit self) {
         or rubbing.is_rubbed(@ledger.sites, @pile, @overlaps.contacts, site, change.clamp(-1, 1))
     }
   }
+
+  // Charge flows only within a piece, or where two of them touch.
+  claim every Ledger.flow(_, a, b) returned _ { are_joined(@pile, @overlaps.contacts, a, b) }
 
   // Charge reaches the ground only through damp, or by a spark to the ball.
   claim @ledger.ground == old @ledger.ground

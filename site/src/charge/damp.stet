@@ -1,7 +1,7 @@
 // Damp cloth, through which charge creeps and leaks to the ground until it dries.
 import shading { Vec2 }
 import /site/src/dice { Dice }
-import /site/src/laundry/overlaps { Contact, Overlaps }
+import /site/src/laundry/overlaps { Contact, Overlaps, are_joined }
 import /site/src/laundry/pile { Pile }
 import /site/src/rules/ledger { Ledger }
 import /site/src/rules/sites { soaked }
@@ -40,6 +40,7 @@ pub fn Seepage.step(
   edit dice: Dice,
 ) {
   claim ledger.has_same_weave(old ledger) and ledger.keeps_dry_cloth(old ledger)
+  claim every Ledger.flow(_, a, b) returned _ { are_joined(pile, contacts, a, b) }
   claim is_no_wetter(ledger, old ledger)
   claim ledger.ground == old ledger.ground or (old ledger).has_damp()
 

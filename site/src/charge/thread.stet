@@ -1,9 +1,11 @@
 // Metal thread, along which charge races.
 import shading { Vec2, vec2 }
 import /site/src/dice { Dice }
+import /site/src/laundry/garments { Garment }
 import /site/src/laundry/lattice { spacing }
 import /site/src/laundry/pile { Piece, Pile }
 import /site/src/rules/ledger { Ledger }
+import /site/src/rules/sites { Site }
 
 const round_trips = 4
 
@@ -22,6 +24,24 @@ pub type Embroidery { pub readonly stitches: List<Stitch> = [], needle: Size? = 
 
 pub fn Embroidery.new() -> Embroidery { Embroidery {} }
 
+// Whether each stitch stays on one piece.
+pub spec fn Embroidery.joins_no_pieces(self, owners: [Garment]) -> Bool {
+  every stitch in @stitches { owners.get(stitch.a) == owners.get(stitch.b) }
+}
+
+spec fn is_on(piece: Piece, site: Int) -> Bool {
+  piece.first_site <= site < piece.first_site + piece.cloth.mesh.site_count
+}
+
+// Whether the only change is that some of a piece's sites have gained thread.
+spec fn is_sewing(before: Ledger, after: Ledger, piece: Piece) -> Bool {
+  after.charges == before.charges and every site in 0..before.sites.size {
+    after.sites[site] == before.sites[site]
+      or (is_on(piece, site)
+        and after.sites[site] == Site { ..before.sites[site], has_thread: true })
+  }
+}
+
 // Sews on to a site, or cuts the thread if there's none. A needle would burst the balloon.
 pub fn Embroidery.move_needle(edit self, edit ledger: Ledger, pile: Pile, site: Size?) {
   (some(from), some(to)) = (replace(edit @needle, site), site) else return
@@ -33,6 +53,12 @@ pub fn Embroidery.move_needle(edit self, edit ledger: Ledger, pile: Pile, site: 
 
 // Sews a line of stitches between two places on the flat piece.
 fn Embroidery.sew(edit self, edit ledger: Ledger, piece: Piece, from: Vec2, to: Vec2) {
+  claim is_sewing(old ledger, ledger, piece)
+  claim every stitch in @stitches {
+    (is_on(piece, stitch.a) and is_on(piece, stitch.b))
+      or any earlier in old @stitches { identical(stitch, earlier) }
+  }
+
   steps = ((to - from).length() * 2).to_int_clamped(1, 1000)
   var last = piece.cloth.mesh.site_near(from)
   for step in 1..=steps {
@@ -65,6 +91,9 @@ pub fn Embroidery.sew_zigzag(edit self, edit ledger: Ledger, scarf: Piece) {
 pub fn Embroidery.step(edit self, edit ledger: Ledger, edit dice: Dice) {
   claim ledger.sites == old ledger.sites and ledger.ground == old ledger.ground
   claim ledger.keeps_dry_cloth(old ledger)
+  claim every Ledger.flow(_, a, b) returned _ {
+    any stitch in old @stitches { stitch.a == a and stitch.b == b }
+  }
 
   for edit stitch in @stitches { stitch.current *= afterglow }
 

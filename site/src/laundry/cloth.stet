@@ -60,6 +60,8 @@ pub fn Cloth.nudge(edit self, node: Size, by: Vec2) {
 }
 
 pub fn Cloth.step(edit self, grip: Grip?) {
+  claim identical(@mesh, old @mesh)
+
   if @is_still and grip is none { return }
 
   stiffness = max(@shape.stiffness, if grip is none and @is_tangled() { untangling } else { 0 })

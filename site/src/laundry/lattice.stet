@@ -25,7 +25,7 @@ pub data Lattice {
   squares: List<Square>,
   braces: List<Square>,
   links: List<(Size, Size)>,
-}
+} where site_count > 0 and links.all(((a, b)) => a < site_count and b < site_count)
 
 data Point { column: Int, row: Int }
 
@@ -103,6 +103,8 @@ pub fn Lattice.site_near(self, place: Vec2) -> Size { nearest(@rest[..@site_coun
 
 // Which of the places is nearest to `goal`.
 pub fn nearest(places: [Vec2], goal: Vec2) -> Size {
+  claim result < places.size or places.is_empty()
+
   var best: Size = 0
   for index, place in places {
     if (place - goal).length_squared() < (places[best] - goal).length_squared() { best = index }

@@ -10,6 +10,13 @@ const bare = -1
 
 pub data Contact { upper: Size, lower: Size }
 
+// Whether two sites are on the same piece, or one lies on the other.
+pub spec fn are_joined(pile: Pile, contacts: [Contact], a: Size, b: Size) -> Bool {
+  pile.owners.get(a) == pile.owners.get(b)
+    or contacts.has(Contact { upper: a, lower: b })
+    or contacts.has(Contact { upper: b, lower: a })
+}
+
 // `highest` has the site that's on top in each cell.
 pub type Overlaps {
   pub readonly contacts: List<Contact>,

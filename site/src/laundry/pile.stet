@@ -36,6 +36,12 @@ pub type Pile {
   pub readonly owners: List<Garment>,
   grip: Grip? = none,
 }
+  claim every piece in @pieces { piece.is_listed_in(@owners) }
+
+// Whether `owners` gives each of the piece's sites to it.
+pub spec fn Piece.is_listed_in(self, owners: [Garment]) -> Bool {
+  every site in @first_site..@first_site + @cloth.mesh.site_count { owners.get(site) == @garment }
+}
 
 pub fn Pile.new() -> Pile {
   var pieces = List<Piece>(), owners = List<Garment>()
