@@ -1,5 +1,7 @@
 import shading { vec2 }
-import ./playing { grab, let_go, middle_of, pass_time, rub_at, slide }
+import ./playing {
+  give_charge, grab, let_go, middle_of, pass_time, put_down, rub_at, sites_of, slide,
+}
 
 test "the pieces are laid out apart, and neutral" {
   world = World(1)
@@ -235,4 +237,90 @@ test "the balloon doesn't shoot out from under a sock that's rubbed on it" {
   rub_at(edit world, :nylon_sock, before)
   slide(edit world, vec2(35, -10), 40)
   expect (middle_of(world, :balloon) - before).length() < 15
+}
+
+type Treatment = dry | wet | sewn
+
+fn treat(edit world: World, garment: Garment, treatment: Treatment) {
+  for site in sites_of(world.pile, garment) {
+    if treatment == :wet { world.ledger.set_moisture(site, 100) }
+    if treatment == :sewn { world.ledger.add_thread(site) }
+  }
+}
+
+test "charge passes between two pieces just when they touch, and each is damp or has thread" {
+  is_touching = each(true, false)
+  (charged, neutral) =
+    each((Garment.wool_sock, Garment.wool_scarf), (Garment.wool_scarf, Garment.wool_sock))
+  (first, second) = (each(Treatment.dry, :wet, :sewn), each(Treatment.dry, :wet, :sewn))
+
+  // Wool on wool makes no charge of its own.
+  var world = World(1)
+  if is_touching { put_down(edit world, :wool_sock, vec2(-62, 24)) }
+  for site in sites_of(world.pile, charged) { give_charge(edit world.ledger, site, 6) }
+  treat(edit world, charged, first)
+  treat(edit world, neutral, second)
+  pass_time(edit world, 30)
+  if is_touching and first != :dry and second != :dry {
+    expect world.charge_on(neutral) > 30
+  } else {
+    expect world.charge_on(neutral) == 0
+  }
+}
+
+test "wet cloth loses half of its charge in about eight seconds, of either sign" {
+  units = each(12, -4)
+  var world = World(1)
+  for site in sites_of(world.pile, :wool_scarf) { give_charge(edit world.ledger, site, units) }
+  before = world.charge_on(:wool_scarf)
+  treat(edit world, :wool_scarf, :wet)
+  pass_time(edit world, 8 * 60)
+  expect 43 <= world.charge_on(:wool_scarf) * 100 / before <= 55
+}
+
+// How many steps a full end of the wool scarf takes to send charge 20 centimeters along it.
+fn steps_to_travel(edit world: World) -> Int {
+  scarf = sites_of(world.pile, :wool_scarf)
+  for site in scarf {
+    if world.pile.place_of(site).x < -70 { give_charge(edit world.ledger, site, 12) }
+  }
+
+  goal = scarf.filter(site => world.pile.place_of(site).x > -50)
+  for step in 1..=1000 {
+    world.step()
+    if goal.any(site => world.ledger.charges[site] != 0) { return step }
+  }
+
+  panic("the charge never arrived")
+}
+
+test "charge takes seconds to creep as far as it races in two steps along a visitor's thread" {
+  var wet = World(1), sewn = World(1)
+  treat(edit wet, :wool_scarf, :wet)
+  expect 120 < steps_to_travel(edit wet) < 900
+
+  ends = [vec2(-76, 24), vec2(-40, 28)]
+  start = each(0, 1)
+  draw_with(edit sewn, :needle, ends[start], ends[1 - start], 20)
+  expect steps_to_travel(edit sewn) <= 2
+}
+
+test "a piece that's pressed on another makes no charge until it slides" {
+  var world = World(1)
+  put_down(edit world, :polyester_sock, vec2(-44, 27))
+  grab(edit world, :polyester_sock)
+  pass_time(edit world, 120)
+  before = world.ledger.charges
+  pass_time(edit world, 600)
+  expect world.ledger.charges == before
+  slide(edit world, world.hand.at + vec2(3, 0), 10)
+  expect world.ledger.charges != before
+}
+
+test "no tool does anything until it's pressed" {
+  var world = World(1), untouched = World(1)
+  world.move_hand(Hand { at: vec2(-70, 25), tool: each(hand.Tool.fingers, :spray, :needle) })
+  slide(edit world, vec2(-20, 30), 30)
+  pass_time(edit untouched, 30)
+  expect world.ledger == untouched.ledger and world.pile == untouched.pile
 }
