@@ -1,4 +1,5 @@
 import shading { vec2 }
+import ./laundry/geometry { expect_true_map }
 import ./playing {
   give_charge, grab, let_go, middle_of, pass_time, put_down, rub_at, sites_of, slide,
 }
@@ -323,4 +324,37 @@ test "no tool does anything until it's pressed" {
   slide(edit world, vec2(-20, 30), 30)
   pass_time(edit untouched, 30)
   expect world.ledger == untouched.ledger and world.pile == untouched.pile
+}
+
+// The pointer can go well beyond the table, and can move or be lifted between two steps.
+data Stroke { from: Garment, node: u8, x: i8, y: i8, steps: Steps, tool: hand.Tool? }
+type Steps = Int where 0 <= it <= 40
+type Strokes = List<Stroke> where it.size <= 10
+
+test "however a visitor plays, the world knows which pieces touch and which lie on top" (
+  strokes: Strokes,
+  is_still_pressed: Bool,
+  rest: u8,
+) {
+  set_time_limit(5m)
+  var world = World(1)
+  for stroke in strokes {
+    handles = sites_of(world.pile, stroke.from)
+    at = world.pile.place_of(handles[stroke.node % handles.size])
+    let_go(edit world)
+    world.move_hand(Hand { at, is_pressed: true, tool: stroke.tool else :fingers })
+    slide(edit world, vec2(F32(stroke.x), F32(stroke.y)), stroke.steps)
+  }
+
+  if not is_still_pressed { let_go(edit world) }
+  pass_time(edit world, rest)
+  expect world.pile.stack.size == 7 and Set.of(world.pile.stack).size == 7
+  expect_true_map(world.overlaps, world.pile)
+}
+
+test "in a heap of all seven pieces, each touches only what's just above and below it" {
+  var world = World(1)
+  for garment in Garment.all.reversed() { put_down(edit world, garment, vec2(0, -5)) }
+  expect world.pile.stack == Garment.all.reversed() and world.overlaps.contacts.size > 500
+  expect_true_map(world.overlaps, world.pile)
 }
