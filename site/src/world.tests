@@ -16,6 +16,7 @@ test "wool turns positive and rubber negative, whichever is in the hand" {
   rub_at(edit world, held, middle_of(world, other))
   expect world.charge_on(:wool_scarf) > 300
   expect world.charge_on(:balloon) < -300
+  expect world.news.latest?.sentence() == "The balloon takes electrons from the wool scarf."
 }
 
 test "the same balloon turns positive against polyester" {
@@ -82,6 +83,19 @@ test "every spark and branch on the photograph had the difference that its lengt
   for track in world.photograph.tracks {
     for channel in track.strike.branches + [track.strike.trunk] {
       expect F32(channel.spark.difference) > 6 + (channel.to - channel.from).length() / 2.5
+    }
+  }
+}
+
+test "a strike's branches start and end within 8 centimeters of its trunk's ends" {
+  var world = World(1)
+  rub_at(edit world, :balloon, vec2(-22, 30))
+  slide(edit world, vec2(-5, -8), 90)
+  expect world.photograph.tracks.sum(track => track.strike.branches.size) > 20
+  for track in world.photograph.tracks {
+    for branch in track.strike.branches {
+      expect (branch.from - track.strike.trunk.from).length() < 8
+      expect (branch.to - track.strike.trunk.to).length() < 8
     }
   }
 }
@@ -192,6 +206,15 @@ test "spraying a charged scarf lets its charge leak to the ground, but not throu
   expect world.charge_on(:wool_scarf) < before / 3
 }
 
+test "the spray wets all that's within 7 centimeters" {
+  var world = World(1)
+  draw_with(edit world, :spray, vec2(-30, 30), vec2(-30, 30), 5)
+  for site in sites_of(world.pile, :wool_scarf) {
+    expect world.ledger.sites[site].is_damp()
+      == ((world.pile.place_of(site) - vec2(-30, 30)).length() < 7)
+  }
+}
+
 test "a piece that's only tapped comes to the top, and shields the one below from the spray" {
   var world = World(1)
   grab(edit world, :wool_sock)
@@ -222,6 +245,23 @@ test "a quick stroke of the needle sews an unbroken thread, and leaves the piece
   expect sewn.size == 10
   for index in 1..sewn.size { expect sewn[index].a == sewn[index - 1].b }
   expect middle_of(world, :wool_sock) == center
+}
+
+test "a stroke from a sock's cuff to its toe sews both, but not the air between them" {
+  var world = World(1)
+  before = world.embroidery.stitches.size
+  draw_with(edit world, :needle, vec2(-76, -34), vec2(-58, -4), 1)
+  expect world.embroidery.stitches.size > before + 5
+
+  // The thread that's drawn is just the thread that conducts.
+  var stitched = Set<Size>()
+  for stitch in world.embroidery.stitches {
+    expect (world.pile.place_of(stitch.a) - world.pile.place_of(stitch.b)).length() < 3.2
+    stitched.add(stitch.a)
+    stitched.add(stitch.b)
+  }
+
+  for index, site in world.ledger.sites { expect site.has_thread == stitched.has(index) }
 }
 
 test "the needle won't sew the balloon, or join two pieces" {
@@ -277,6 +317,31 @@ test "wet cloth loses half of its charge in about eight seconds, of either sign"
   treat(edit world, :wool_scarf, :wet)
   pass_time(edit world, 8 * 60)
   expect 43 <= world.charge_on(:wool_scarf) * 100 / before <= 55
+}
+
+test "each unit that creeps or leaks is shown on its way, in its own color, for 36 steps" {
+  sign = each(1, -1)
+  var world = World(1), shown = List<Int>()
+  for site in sites_of(world.pile, :wool_scarf)[..30] {
+    give_charge(edit world.ledger, site, sign * 12)
+  }
+
+  treat(edit world, :wool_scarf, :wet)
+  var replayed = world.ledger.charges.map(charge => Int(charge))
+  for _ in 0..120 {
+    world.step()
+    hops = world.seepage.hops.filter(hop => world.seepage.progress(hop) == 0)
+    for hop in hops {
+      expect hop.sign == sign
+      replayed[hop.from] -= hop.sign
+      if hop.to is some(site) { replayed[site] += hop.sign }
+    }
+
+    expect replayed == world.ledger.charges.map(charge => Int(charge))
+    shown.push(hops.size)
+  }
+
+  expect 0 < world.seepage.hops.size and world.seepage.hops.size == shown[120 - 36..].sum()
 }
 
 // How many steps a full end of the wool scarf takes to send charge 20 centimeters along it.
