@@ -1,7 +1,7 @@
 import shading { vec2 }
 import ./laundry/geometry { expect_true_map }
 import ./playing {
-  give_charge, grab, let_go, middle_of, pass_time, put_down, rub_at, sites_of, slide,
+  give_charge, grab, let_go, middle_of, pass_time, put_down, rub_at, site_by, sites_of, slide,
 }
 
 test "the pieces are laid out apart, and neutral" {
@@ -181,6 +181,52 @@ test "a charged balloon that's let go drifts back to the opposite charge" {
   before = middle_of(world, :balloon)
   pass_time(edit world, 120)
   expect middle_of(world, :balloon).y > before.y + 3
+}
+
+test "a charged balloon that's let go drifts away from its own kind of charge" {
+  var world = World(1)
+  units = each(12, -12)
+  for site in sites_of(world.pile, :balloon) + sites_of(world.pile, :wool_scarf) {
+    give_charge(edit world.ledger, site, units)
+  }
+
+  before = middle_of(world, :balloon)
+  pass_time(edit world, 30)
+  expect middle_of(world, :balloon).x > before.x + 1 and middle_of(world, :balloon).y < before.y - 1
+}
+
+test "a scarf clings only to a piece that touches it, and has the opposite charge" {
+  (is_touching, on_scarf) = (each(true, false), each(-3, 3))
+  var world = World(1)
+  if is_touching { put_down(edit world, :wool_sock, vec2(-62, 24)) }
+  for site in sites_of(world.pile, :wool_sock) { give_charge(edit world.ledger, site, 3) }
+  for site in sites_of(world.pile, :wool_scarf) { give_charge(edit world.ledger, site, on_scarf) }
+  before = middle_of(world, :wool_scarf)
+  grab(edit world, :wool_sock)
+  slide(edit world, world.hand.at - vec2(10, 0), 5)
+  expect (middle_of(world, :wool_scarf) != before) == (is_touching and on_scarf < 0)
+}
+
+test "a strike flashes and makes the news in its own step, and its track outlasts the news" {
+  var world = World(1)
+  give_charge(edit world.ledger, site_by(world.pile, :wool_scarf, vec2(-10, 24)), 12)
+  give_charge(edit world.ledger, site_by(world.pile, :balloon, vec2(-10, 24)), -12)
+  for _ in 0..100 {
+    if world.photograph.count == 0 { world.step() }
+  }
+
+  tracks = world.photograph.tracks
+  expect tracks.size == 1 and tracks[0].tick == world.ticks
+  expect world.news.latest == :sparked(tracks[0].strike.trunk.spark)
+  pass_time(edit world, 5 * 60)
+  expect world.news.latest is none and world.photograph.tracks == tracks
+}
+
+test "a press on the bare table picks up nothing that it then passes over" {
+  var world = World(1)
+  world.move_hand(Hand { at: vec2(-15, -30), is_pressed: true })
+  slide(edit world, middle_of(world, :balloon), 20)
+  expect world.pile.held() is none
 }
 
 fn draw_with(edit world: World, tool: hand.Tool, from: shading.Vec2, to: shading.Vec2, steps: Int) {
@@ -381,6 +427,19 @@ test "a piece that's pressed on another makes no charge until it slides" {
   expect world.ledger.charges == before
   slide(edit world, world.hand.at + vec2(3, 0), 10)
   expect world.ledger.charges != before
+}
+
+test "each touching site trades about one unit for every 9 centimeters that it slides" {
+  steps = each(15, 60)
+  var world = World(1)
+  grab(edit world, :balloon)
+  slide(edit world, vec2(-55, 27), 30)
+  pass_time(edit world, 60)
+  world.ledger = World(1).ledger
+  touching = world.overlaps.contacts.size
+  slide(edit world, vec2(-28, 29), steps)
+  pass_time(edit world, 10)
+  expect touching * 5 / 2 < world.charge_on(:wool_scarf) < touching * 7 / 2
 }
 
 test "no tool does anything until it's pressed" {
