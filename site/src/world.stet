@@ -115,6 +115,13 @@ pub fn World.step(edit self) {
     or @hand.is_using(:spray)
     or Ledger.discharge_to_ground returned some(_)
 
+  // Sparks keep the rules of sparking.step, for the table as this step leaves it.
+  claim never uses Ledger.discharge except [sparking.step]
+  claim never uses Ledger.discharge_to_ground except [sparking.step]
+  claim every sparking.step(_, laundry, map, _) returned _ {
+    identical(laundry, @pile) and identical(map, @overlaps)
+  }
+
   // The photograph gains every spark that moved charge, at the places that it joined, and no
   // others.
   claim if succeeds {

@@ -48,7 +48,9 @@ pub fn expect_true_map(map: Overlaps, pile: Pile) {
   }
 
   for a in Garment.all {
-    for b in Garment.all { expect map.are_touching(a, b) == (a == b or touching.has((a, b))) }
+    for b in Garment.all {
+      expect map.are_touching(a, b) == (a == b or touching.has((a, b)))
+    }
   }
 
   for x in -90..=90 by 6 {
