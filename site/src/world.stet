@@ -88,6 +88,8 @@ spec fn World.is_struck(self, site: Size, since: Photograph) -> Bool {
 
 // The page calls this 60 times for each second that passes.
 pub fn World.step(edit self) {
+  claim identical(@hand, old @hand)
+
   // No site's material or thread changes, and only the spray makes one wetter.
   claim @ledger.has_same_weave(old @ledger)
   claim every site in 0..@ledger.sites.size {
@@ -109,7 +111,7 @@ pub fn World.step(edit self) {
   // Charge flows only within a piece, or where two of them touch.
   claim every Ledger.flow(_, a, b) returned _ { are_joined(@pile, @overlaps.contacts, a, b) }
 
-  // Charge reaches the ground only through damp, or by a spark to the ball.
+  // While nothing is damp or being sprayed, only a spark to the ball reaches the ground.
   claim @ledger.ground == old @ledger.ground
     or (old @ledger).has_damp()
     or @hand.is_using(:spray)

@@ -65,6 +65,7 @@ pub spec fn spark_count() -> Int {
 }
 
 pub fn step(edit ledger: Ledger, pile: Pile, overlaps: Overlaps, edit dice: Dice) -> Strike? {
+  // The strike has every spark that crossed, and only the sites at its ends change.
   claim if succeeds { has_every_spark(result, pile) }
   claim if succeeds {
     spark_count() == (if result is some(found) { found.channels().size } else { 0 })
