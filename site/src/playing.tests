@@ -1,6 +1,6 @@
 // What a visitor's hand does, for tests of the world that need no page.
 import shading { Vec2, vec2 }
-import ./hand { Hand }
+import ./hand { Hand, Tool }
 import ./laundry/garments { Garment }
 import ./laundry/pile { Pile }
 import ./rules/ledger { Ledger }
@@ -27,6 +27,13 @@ pub fn slide(edit world: World, to: Vec2, steps: Int) {
     world.move_hand(Hand { ..world.hand, at: from.mix(to, F32(step) / F32(steps)) })
     world.step()
   }
+}
+
+pub fn draw_with(edit world: World, tool: Tool, from: Vec2, to: Vec2, steps: Int) {
+  let_go(edit world)
+  world.move_hand(Hand { at: from, is_pressed: true, tool })
+  slide(edit world, to, steps)
+  let_go(edit world)
 }
 
 // Picks a piece up, and rubs it from side to side at a place.

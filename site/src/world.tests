@@ -1,7 +1,12 @@
 import shading { vec2 }
 import ./laundry/geometry { expect_true_map }
 import ./playing {
-  give_charge, grab, let_go, middle_of, pass_time, put_down, rub_at, site_by, sites_of, slide,
+  draw_with, give_charge, grab, let_go, middle_of, pass_time, put_down, rub_at, site_by, sites_of, slide,
+}
+
+// For the tests of other modules, which can't write a World's ledger.
+pub fn charge_sites(edit world: World, sites: [Size], units: Int) {
+  for site in sites { give_charge(edit world.ledger, site, units) }
 }
 
 test "the pieces are laid out apart, and neutral" {
@@ -227,13 +232,6 @@ test "a press on the bare table picks up nothing that it then passes over" {
   world.move_hand(Hand { at: vec2(-15, -30), is_pressed: true })
   slide(edit world, middle_of(world, :balloon), 20)
   expect world.pile.held() is none
-}
-
-fn draw_with(edit world: World, tool: hand.Tool, from: shading.Vec2, to: shading.Vec2, steps: Int) {
-  let_go(edit world)
-  world.move_hand(Hand { at: from, is_pressed: true, tool })
-  slide(edit world, to, steps)
-  let_go(edit world)
 }
 
 test "spraying a charged scarf lets its charge leak to the ground, but not through a piece on top" {
