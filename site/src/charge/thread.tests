@@ -1,3 +1,4 @@
+import /site/src/laundry/overlaps { Contact, Overlaps }
 import /site/src/playing { draw_with, pass_time, put_down, sites_of }
 import /site/src/world { World, charge_sites }
 
@@ -35,4 +36,46 @@ test "charge races from a scarf's thread into the thread of a sock that lies acr
 
   // The sock has 13 of the 29 sites that share the 96 units.
   expect 13 * 3 <= world.charge_on(:wool_sock) <= 13 * 4
+}
+
+// Sews 12 centimeters through a place on the flat piece, turned by some eighths of a half turn.
+// Returns the stitches that this takes on bare cloth.
+fn sew_seam(edit world: World, garment: Garment, middle: Vec2, eighths: Int) -> List<Stitch> {
+  half = shading.direction(F32(eighths) * 0.3927) * 6
+  var alone = World(1)
+  sew_on(edit alone, garment, middle - half, middle + half)
+  sew_on(edit world, garment, middle - half, middle + half)
+  alone.embroidery.stitches.filter(stitch => alone.pile.owners[stitch.a] == garment)
+}
+
+fn ends_of(seam: [Stitch]) -> List<Size> {
+  Set.of(seam.flat_map(stitch => [stitch.a, stitch.b])).keys()
+}
+
+// Whether two stitches share an end, cross in the middle, or lie one on the other.
+fn do_meet(pile: Pile, contacts: [Contact], upper: Stitch, lower: Stitch) -> Bool {
+  middles = [upper, lower].map(stitch => pile.place_of(stitch.a).mix(pile.place_of(stitch.b), 0.5))
+  if pile.owners[upper.a] == pile.owners[lower.a] {
+    return ends_of([upper, lower]).size < 4 or (middles[0] - middles[1]).length() < 0.5
+  }
+
+  contacts.any(at => [upper.a, upper.b].has(at.upper) and [lower.a, lower.b].has(at.lower))
+}
+
+test "two threads that meet at any angle are level within a sixth of a second" {
+  set_time_limit(2m)
+  var world = World(1)
+  first = sew_seam(edit world, :wool_scarf, vec2(-22, 0), each(0..8))
+  (garment, middle) = each((Garment.wool_scarf, vec2(-22, 0)), (Garment.wool_sock, vec2(-6, -8)))
+  second = sew_seam(edit world, garment, middle + vec2(0, each(0, 2, 4)), each(0..8))
+  if garment == :wool_sock { put_down(edit world, garment, vec2(-62, 30)) }
+
+  contacts = Overlaps(world.pile).contacts
+  are_met = first.any(lower => second.any(upper => do_meet(world.pile, contacts, upper, lower)))
+  charge_sites(edit world, ends_of(first), 12)
+  pass_time(edit world, 10)
+  if are_met {
+    levels = ends_of(first + second).map(site => world.ledger.charges[site]).sorted()
+    expect levels[levels.size - 1] - levels[0] <= 2
+  }
 }
