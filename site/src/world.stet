@@ -156,7 +156,7 @@ fn World.move_charge(edit self) {
   }
 
   @seepage.step(edit @ledger, @pile, @overlaps.contacts, edit @dice)
-  @embroidery.step(edit @ledger, edit @dice)
+  @embroidery.step(edit @ledger, @overlaps.contacts, edit @dice)
   if sparking.step(edit @ledger, @pile, @overlaps, edit @dice) is some(strike) {
     @news.report(:sparked(strike.trunk.spark))
     @photograph.add(strike, @ticks)

@@ -3,6 +3,7 @@ import shading { Vec2, vec2 }
 import /site/src/dice { Dice }
 import /site/src/laundry/garments { Garment }
 import /site/src/laundry/lattice { spacing }
+import /site/src/laundry/overlaps { Contact }
 import /site/src/laundry/pile { Piece, Pile }
 import /site/src/rules/ledger { Ledger }
 import /site/src/rules/sites { Site }
@@ -42,6 +43,14 @@ spec fn is_sewing(before: Ledger, after: Ledger, piece: Piece) -> Bool {
   }
 }
 
+// Whether every new stitch is on a piece.
+spec fn are_added_on(piece: Piece, before: [Stitch], after: [Stitch]) -> Bool {
+  every stitch in after {
+    (is_on(piece, stitch.a) and is_on(piece, stitch.b))
+      or any earlier in before { identical(stitch, earlier) }
+  }
+}
+
 // Sews on to a site, or cuts the thread if there's none. A needle would burst the balloon.
 pub fn Embroidery.move_needle(edit self, edit ledger: Ledger, pile: Pile, site: Size?) {
   (some(from), some(to)) = (replace(edit @needle, site), site) else return
@@ -54,30 +63,54 @@ pub fn Embroidery.move_needle(edit self, edit ledger: Ledger, pile: Pile, site: 
 // Sews a line of stitches between two places on the flat piece.
 fn Embroidery.sew(edit self, edit ledger: Ledger, piece: Piece, from: Vec2, to: Vec2) {
   claim is_sewing(old ledger, ledger, piece)
-  claim every stitch in @stitches {
-    (is_on(piece, stitch.a) and is_on(piece, stitch.b))
-      or any earlier in old @stitches { identical(stitch, earlier) }
-  }
+  claim are_added_on(piece, old @stitches, @stitches)
 
   steps = ((to - from).length() * 2).to_int_clamped(1, 1000)
   var last = piece.cloth.mesh.site_near(from)
   for step in 1..=steps {
+    invariant is_sewing(old ledger, ledger, piece) and are_added_on(piece, old @stitches, @stitches)
+    invariant last < piece.site_count()
+
     next = piece.cloth.mesh.site_near(from.mix(to, F32(step) / F32(steps)))
 
     // A line that leaves the piece and comes back mustn't be stitched across the air.
     if 0 < (piece.cloth.mesh.rest[next] - piece.cloth.mesh.rest[last]).length() < spacing * 1.5 {
-      @add(edit ledger, piece.first_site + min(last, next), piece.first_site + max(last, next))
+      @add(edit ledger, stitch_on(piece, last, next))
+      if @crossed_by(piece, last, next) is some(other) {
+        @add(edit ledger, stitch_on(piece, last, other))
+      }
     }
 
     last = next
   }
 }
 
-fn Embroidery.add(edit self, edit ledger: Ledger, a: Size, b: Size) {
-  if @stitches.any(stitch => stitch.a == a and stitch.b == b) { return }
-  @stitches.push(Stitch { a, b })
-  ledger.add_thread(a)
-  ledger.add_thread(b)
+// Two slanting stitches can cross without sharing a site, and then have to be tied together. This
+// finds an end of the one that lies across the way between two of a piece's nodes.
+fn Embroidery.crossed_by(self, piece: Piece, from: Size, to: Size) -> Size? {
+  claim if result is some(node) { node < piece.site_count() }
+
+  mesh = piece.cloth.mesh
+  (start, end) = (mesh.rest[from], mesh.rest[to])
+  if start.x == end.x or start.y == end.y { return none }
+  corners = [vec2(start.x, end.y), vec2(end.x, start.y)]
+  [a, b] = [mesh.site_near(corners[0]), mesh.site_near(corners[1])]
+  if [mesh.rest[a], mesh.rest[b]] == corners and @has(stitch_on(piece, a, b)) { a } else { none }
+}
+
+fn stitch_on(piece: Piece, from: Size, to: Size) -> Stitch {
+  Stitch { a: piece.first_site + min(from, to), b: piece.first_site + max(from, to) }
+}
+
+fn Embroidery.has(self, wanted: Stitch) -> Bool {
+  @stitches.any(stitch => stitch.a == wanted.a and stitch.b == wanted.b)
+}
+
+fn Embroidery.add(edit self, edit ledger: Ledger, stitch: Stitch) {
+  if @has(stitch) { return }
+  @stitches.push(stitch)
+  ledger.add_thread(stitch.a)
+  ledger.add_thread(stitch.b)
 }
 
 // Sews a zigzag from one end of a scarf to the other.
@@ -88,24 +121,43 @@ pub fn Embroidery.sew_zigzag(edit self, edit ledger: Ledger, scarf: Piece) {
   }
 }
 
-pub fn Embroidery.step(edit self, edit ledger: Ledger, edit dice: Dice) {
+pub fn Embroidery.step(edit self, edit ledger: Ledger, contacts: [Contact], edit dice: Dice) {
   claim ledger.sites == old ledger.sites and ledger.ground == old ledger.ground
   claim ledger.keeps_dry_cloth(old ledger)
   claim every Ledger.flow(_, a, b) returned _ {
-    any stitch in old @stitches { stitch.a == a and stitch.b == b }
+    contacts.has(Contact { upper: a, lower: b })
+      or any stitch in old @stitches { stitch.a == a and stitch.b == b }
   }
 
   for edit stitch in @stitches { stitch.current *= afterglow }
 
+  // Thread that lies on another piece's thread is as good as sewn to it.
+  junctions = contacts.filter(
+    contact => ledger.sites[contact.upper].has_thread and ledger.sites[contact.lower].has_thread
+  )
+
   // Going there and back lets charge run equally fast both ways.
   for _ in 0..round_trips {
     for index in 0..@stitches.size { @stitches[index].conduct(edit ledger, edit dice) }
+    conduct_across(edit ledger, junctions, edit dice)
     for index in reverse 0..@stitches.size { @stitches[index].conduct(edit ledger, edit dice) }
+    conduct_across(edit ledger, junctions, edit dice)
   }
 }
 
 fn Stitch.conduct(edit self, edit ledger: Ledger, edit dice: Dice) {
-  (on_a, on_b) = (ledger.charges[@a], ledger.charges[@b])
-  if on_a == on_b or ((on_a - on_b).abs() == 1 and not dice.chance(wandering_chance)) { return }
-  @current += F32(ledger.flow(@a, @b))
+  @current += F32(race(edit ledger, @a, @b, edit dice))
+}
+
+fn conduct_across(edit ledger: Ledger, junctions: [Contact], edit dice: Dice) {
+  for junction in junctions {
+    _ = race(edit ledger, junction.upper, junction.lower, edit dice)
+  }
+}
+
+// Returns the charge that `b` gained from `a`.
+fn race(edit ledger: Ledger, a: Size, b: Size, edit dice: Dice) -> Int {
+  difference = (ledger.charges[a] - ledger.charges[b]).abs()
+  if difference == 0 or (difference == 1 and not dice.chance(wandering_chance)) { return 0 }
+  ledger.flow(a, b)
 }

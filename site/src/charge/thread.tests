@@ -1,4 +1,4 @@
-import /site/src/laundry/overlaps { Contact, Overlaps }
+import /site/src/laundry/overlaps { Overlaps }
 import /site/src/playing { draw_with, pass_time, put_down, sites_of }
 import /site/src/world { World, charge_sites }
 
@@ -32,7 +32,7 @@ test "charge races from a scarf's thread into the thread of a sock that lies acr
   sew_on(edit world, :wool_sock, vec2(-6, -18), vec2(-6, 6))
   put_down(edit world, :wool_sock, vec2(-62, 30))
   charge_sites(edit world, thread_on(world, :wool_scarf), 6)
-  pass_time(edit world, 10)
+  pass_time(edit world, 30)
 
   // The sock has 13 of the 29 sites that share the 96 units.
   expect 13 * 3 <= world.charge_on(:wool_sock) <= 13 * 4
