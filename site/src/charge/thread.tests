@@ -79,3 +79,17 @@ test "two threads that meet at any angle are level within a sixth of a second" {
     expect levels[levels.size - 1] - levels[0] <= 2
   }
 }
+
+test "a thread keeps its charge from another that runs beside it, across dry cloth" {
+  var world = World(1)
+  sew_on(edit world, :wool_scarf, vec2(-30, 0), vec2(0, 0))
+  first = thread_on(world, :wool_scarf)
+  sew_on(edit world, :wool_scarf, vec2(-30, 2), vec2(0, 2))
+  charge_sites(edit world, first, 6)
+  pass_time(edit world, 300)
+  expect charge_at(world, first) == 96
+
+  // Water between them lets it over.
+  draw_with(edit world, :spray, vec2(-60, 24), vec2(-60, 24), 60)
+  expect world.charge_on(:wool_scarf) - charge_at(world, first) > 10
+}
