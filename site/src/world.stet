@@ -111,6 +111,13 @@ pub fn World.step(edit self) {
   // Charge flows only within a piece, or where two of them touch.
   claim every Ledger.flow(_, a, b) returned _ { are_joined(@pile, @overlaps.contacts, a, b) }
 
+  // Within a piece, it takes a stitch or water to carry it.
+  claim before Ledger.flow(ledger, a, b) {
+    if (old @pile).owners.get(a) == (old @pile).owners.get(b) {
+      (old @embroidery).joins(a, b) or ledger.is_damp_at(a) or ledger.is_damp_at(b)
+    }
+  }
+
   // While nothing is damp or being sprayed, only a spark to the ball reaches the ground.
   claim @ledger.ground == old @ledger.ground
     or (old @ledger).has_damp()

@@ -30,6 +30,10 @@ pub spec fn Embroidery.joins_no_pieces(self, owners: [Garment]) -> Bool {
   every stitch in @stitches { owners.get(stitch.a) == owners.get(stitch.b) }
 }
 
+pub spec fn Embroidery.joins(self, a: Int, b: Int) -> Bool {
+  any stitch in @stitches { stitch.a == a and stitch.b == b }
+}
+
 spec fn is_on(piece: Piece, site: Int) -> Bool {
   piece.first_site <= site < piece.first_site + piece.cloth.mesh.site_count
 }
@@ -125,8 +129,7 @@ pub fn Embroidery.step(edit self, edit ledger: Ledger, contacts: [Contact], edit
   claim ledger.sites == old ledger.sites and ledger.ground == old ledger.ground
   claim ledger.keeps_dry_cloth(old ledger)
   claim every Ledger.flow(_, a, b) returned _ {
-    contacts.has(Contact { upper: a, lower: b })
-      or any stitch in old @stitches { stitch.a == a and stitch.b == b }
+    contacts.has(Contact { upper: a, lower: b }) or (old self).joins(a, b)
   }
 
   for edit stitch in @stitches { stitch.current *= afterglow }

@@ -62,7 +62,7 @@ fn do_meet(pile: Pile, contacts: [Contact], upper: Stitch, lower: Stitch) -> Boo
   contacts.any(at => [upper.a, upper.b].has(at.upper) and [lower.a, lower.b].has(at.lower))
 }
 
-test "two threads that meet at any angle are level within a sixth of a second" {
+test "two threads at any angle are level in a sixth of a second if they meet, or else share nothing" {
   set_time_limit(2m)
   var world = World(1)
   first = sew_seam(edit world, :wool_scarf, vec2(-22, 0), each(0..8))
@@ -77,6 +77,8 @@ test "two threads that meet at any angle are level within a sixth of a second" {
   if are_met {
     levels = ends_of(first + second).map(site => world.ledger.charges[site]).sorted()
     expect levels[levels.size - 1] - levels[0] <= 2
+  } else {
+    expect charge_at(world, ends_of(first)) == 12 * ends_of(first).size
   }
 }
 

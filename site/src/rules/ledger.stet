@@ -185,6 +185,10 @@ pub spec fn Ledger.has_same_weave(self, earlier: Ledger) -> Bool {
   }
 }
 
+pub spec fn Ledger.is_damp_at(self, site: Int) -> Bool {
+  @sites.get(site) is some(found) and found.moisture > 0
+}
+
 pub spec fn Ledger.has_damp(self) -> Bool {
   any site in @sites { site.moisture > 0 }
 }
