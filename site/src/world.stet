@@ -7,7 +7,7 @@ import ./charge/thread { Embroidery }
 import ./dice { Dice }
 import ./hand { Hand }
 import ./laundry/garments { Garment }
-import ./laundry/overlaps { Overlaps, are_joined }
+import ./laundry/overlaps { Overlaps, are_in_contact, are_joined }
 import ./laundry/pile { Pile }
 import ./news { News }
 import ./photograph { Photograph }
@@ -111,11 +111,11 @@ pub fn World.step(edit self) {
   // Charge flows only within a piece, or where two of them touch.
   claim every Ledger.flow(_, a, b) returned _ { are_joined(@pile, @overlaps.contacts, a, b) }
 
-  // Within a piece, it takes a stitch or water to carry it.
-  claim before Ledger.flow(ledger, a, b) {
-    if (old @pile).owners.get(a) == (old @pile).owners.get(b) {
-      (old @embroidery).joins(a, b) or ledger.is_damp_at(a) or ledger.is_damp_at(b)
-    }
+  // Where they don't, it takes a stitch to carry it, or water between two neighboring sites.
+  claim every Ledger.flow(ledger, a, b) returned _ {
+    are_in_contact(@overlaps.contacts, a, b)
+      or (old @embroidery).joins(a, b)
+      or damp.is_wet_link(ledger, @pile, a, b)
   }
 
   // While nothing is damp or being sprayed, only a spark to the ball reaches the ground.

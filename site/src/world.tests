@@ -1,7 +1,8 @@
 import shading { vec2 }
 import ./laundry/geometry { expect_true_map }
 import ./playing {
-  draw_with, give_charge, grab, let_go, middle_of, pass_time, put_down, rub_at, site_by, sites_of, slide,
+  draw_with, give_charge, grab, let_go, middle_of, pass_time, put_down, rub_at, site_by, sites_of,
+  slide,
 }
 
 // For the tests of other modules, which can't write a World's ledger.

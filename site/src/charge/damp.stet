@@ -1,7 +1,7 @@
 // Damp cloth, through which charge creeps and leaks to the ground until it dries.
 import shading { Vec2 }
 import /site/src/dice { Dice }
-import /site/src/laundry/overlaps { Contact, Overlaps, are_joined }
+import /site/src/laundry/overlaps { Contact, Overlaps, are_in_contact, are_joined }
 import /site/src/laundry/pile { Pile }
 import /site/src/rules/ledger { Ledger }
 import /site/src/rules/sites { soaked }
@@ -31,7 +31,12 @@ spec fn is_no_wetter(ledger: Ledger, earlier: Ledger) -> Bool {
   }
 }
 
-// Every site and link gets its turn, damp or not. The Ledger refuses the dry ones.
+// Whether two sites are side by side on a piece, and at least one of them is damp.
+pub spec fn is_wet_link(ledger: Ledger, pile: Pile, a: Size, b: Size) -> Bool {
+  (pile.has_link(a, b) or pile.has_link(b, a)) and (ledger.is_damp_at(a) or ledger.is_damp_at(b))
+}
+
+// Every site and link gets its turn, and nothing comes of it unless there's water.
 pub fn Seepage.step(
   edit self,
   edit ledger: Ledger,
@@ -41,6 +46,10 @@ pub fn Seepage.step(
 ) {
   claim ledger.has_same_weave(old ledger) and ledger.keeps_dry_cloth(old ledger)
   claim every Ledger.flow(_, a, b) returned _ { are_joined(pile, contacts, a, b) }
+  claim every Ledger.flow(then, a, b) returned _ {
+    are_in_contact(contacts, a, b) or is_wet_link(then, pile, a, b)
+  }
+
   claim is_no_wetter(ledger, old ledger)
   claim ledger.ground == old ledger.ground or (old ledger).has_damp()
 
@@ -72,6 +81,10 @@ pub fn Seepage.step(
 fn Seepage.creep(edit self, edit ledger: Ledger, a: Size, b: Size, edit dice: Dice) {
   difference = (ledger.charges[a] - ledger.charges[b]).abs()
   if difference == 0 or not dice.chance(creep_chance * F32(difference)) { return }
+
+  // The Ledger takes any two sites with thread to be wired together, but these may only be
+  // neighbors.
+  if not ledger.sites[a].is_damp() and not ledger.sites[b].is_damp() { return }
 
   // A unit is shown leaving the fuller site, whichever its sign.
   (from, to) = if ledger.charges[a].abs() > ledger.charges[b].abs() { (a, b) } else { (b, a) }

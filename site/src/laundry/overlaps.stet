@@ -10,11 +10,14 @@ const bare = -1
 
 pub data Contact { upper: Size, lower: Size }
 
+// Whether one of two sites lies on the other.
+pub spec fn are_in_contact(contacts: [Contact], a: Size, b: Size) -> Bool {
+  contacts.has(Contact { upper: a, lower: b }) or contacts.has(Contact { upper: b, lower: a })
+}
+
 // Whether two sites are on the same piece, or one lies on the other.
 pub spec fn are_joined(pile: Pile, contacts: [Contact], a: Size, b: Size) -> Bool {
-  pile.owners.get(a) == pile.owners.get(b)
-    or contacts.has(Contact { upper: a, lower: b })
-    or contacts.has(Contact { upper: b, lower: a })
+  pile.owners.get(a) == pile.owners.get(b) or are_in_contact(contacts, a, b)
 }
 
 // `highest` has the site that's on top in each cell.

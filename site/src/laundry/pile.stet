@@ -43,6 +43,15 @@ pub spec fn Piece.is_listed_in(self, owners: [Garment]) -> Bool {
   every site in @first_site..@first_site + @cloth.mesh.site_count { owners.get(site) == @garment }
 }
 
+// Whether a piece's mesh has a link from one site to another.
+pub spec fn Pile.has_link(self, from: Int, to: Int) -> Bool {
+  any piece in @pieces {
+    any link in piece.cloth.mesh.links {
+      from == piece.first_site + link.0 and to == piece.first_site + link.1
+    }
+  }
+}
+
 pub fn Pile.new() -> Pile {
   var pieces = List<Piece>(), owners = List<Garment>()
   for garment in Garment.all {
