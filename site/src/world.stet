@@ -7,7 +7,7 @@ import ./charge/thread { Embroidery }
 import ./dice { Dice }
 import ./hand { Hand }
 import ./laundry/garments { Garment }
-import ./laundry/overlaps { Overlaps, are_in_contact, are_joined }
+import ./laundry/overlaps { Contact, Overlaps, are_in_contact, are_joined }
 import ./laundry/pile { Pile }
 import ./news { News }
 import ./photograph { Photograph }
@@ -106,6 +106,12 @@ pub fn World.step(edit self) {
       change == 0
         or rubbing.is_rubbed(@ledger.sites, @pile, @overlaps.contacts, site, change.clamp(-1, 1))
     }
+  }
+
+  // Damp and sewn sites, too, are only rubbed where one slides on the other.
+  claim every Ledger.rub(_, upper, lower) returned _ {
+    contact = Contact { upper, lower }
+    @overlaps.contacts.has(contact) and rubbing.is_sliding(@pile, contact)
   }
 
   // Charge flows only within a piece, or where two of them touch.

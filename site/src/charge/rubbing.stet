@@ -29,7 +29,7 @@ pub spec fn is_rubbed(
   }
 }
 
-spec fn is_sliding(pile: Pile, contact: Contact) -> Bool {
+pub spec fn is_sliding(pile: Pile, contact: Contact) -> Bool {
   opaque
   pile.move_of(contact.upper) returns _
     and pile.move_of(contact.lower) returns _
@@ -42,6 +42,10 @@ pub fn step(edit ledger: Ledger, pile: Pile, contacts: [Contact], edit dice: Dic
   claim every site in 0..ledger.charges.size {
     change = ledger.charges[site] - old ledger.charges[site]
     change == 0 or is_rubbed(old ledger.sites, pile, contacts, site, change.clamp(-1, 1))
+  }
+
+  claim every Ledger.rub(_, upper, lower) returned _ {
+    contacts.has(Contact { upper, lower }) and is_sliding(pile, Contact { upper, lower })
   }
 
   var trade: Trade? = none
