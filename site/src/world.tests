@@ -235,6 +235,22 @@ test "a press on the bare table picks up nothing that it then passes over" {
   expect world.pile.held() is none
 }
 
+// The picture has 1.5 centimeters to spare around the table.
+fn is_in_view(place: shading.Vec2) -> Bool { place.x.abs() < 91.5 and place.y.abs() < 47.5 }
+
+test "a piece that's held against the table's edge lies on the table once it's let go" {
+  set_time_limit(2m)
+  var world = World(1)
+  garment = each(Garment.wool_scarf, :nylon_sock, :balloon)
+  grab(edit world, garment)
+  slide(edit world, vec2(each(-200, 0, 200), each(-200, 200)), 60)
+  pass_time(edit world, 120)
+  expect world.pile.held() == garment and is_in_view(middle_of(world, garment))
+  let_go(edit world)
+  pass_time(edit world, 300)
+  expect sites_of(world.pile, garment).all(site => is_in_view(world.pile.place_of(site)))
+}
+
 test "spraying a charged scarf lets its charge leak to the ground, but not through a piece on top" {
   var world = World(1)
   rub_at(edit world, :balloon, vec2(-22, 30))
