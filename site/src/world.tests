@@ -470,12 +470,7 @@ data Stroke { from: Garment, node: u8, x: i8, y: i8, steps: Steps, tool: hand.To
 type Steps = Int where 0 <= it <= 40
 type Strokes = List<Stroke> where it.size <= 10
 
-test "however a visitor plays, the world knows which pieces touch and which lie on top" (
-  strokes: Strokes,
-  is_still_pressed: Bool,
-  rest: u8,
-) {
-  set_time_limit(5m)
+fn play(strokes: [Stroke]) -> World {
   var world = World(1)
   for stroke in strokes {
     handles = sites_of(world.pile, stroke.from)
@@ -485,6 +480,35 @@ test "however a visitor plays, the world knows which pieces touch and which lie 
     slide(edit world, vec2(F32(stroke.x), F32(stroke.y)), stroke.steps)
   }
 
+  world
+}
+
+test "however a visitor plays and pauses, each piece comes to rest on the table, right side out" (
+  strokes: Strokes,
+  pause: u8,
+) {
+  set_time_limit(5m)
+  var world = play(strokes)
+  pass_time(edit world, pause)
+  let_go(edit world)
+  pass_time(edit world, 900)
+  expect world.pile.is_still()
+  for piece in world.pile.pieces {
+    places = piece.cloth.places
+    expect places[..piece.site_count()].all(is_in_view)
+    for [a, b, c, _] in piece.cloth.mesh.squares {
+      expect (places[b] - places[a]).cross(places[c] - places[a]) > 0
+    }
+  }
+}
+
+test "however a visitor plays, the world knows which pieces touch and which lie on top" (
+  strokes: Strokes,
+  is_still_pressed: Bool,
+  rest: u8,
+) {
+  set_time_limit(5m)
+  var world = play(strokes)
   if not is_still_pressed { let_go(edit world) }
   pass_time(edit world, rest)
   expect world.pile.stack.size == 7 and Set.of(world.pile.stack).size == 7
