@@ -53,10 +53,13 @@ fn mean(places: [Vec2]) -> Vec2 {
   total / F32(places.size)
 }
 
+// Still cloth isn't stepped until it's held or woken.
+pub fn Cloth.wake(edit self) { @is_still = false }
+
 // Adds to a node's speed.
 pub fn Cloth.nudge(edit self, node: Size, by: Vec2) {
   @moves[node] += by
-  @is_still = false
+  @wake()
 }
 
 pub fn Cloth.step(edit self, grip: Grip?) {

@@ -111,7 +111,11 @@ pub fn Pile.pull_toward(edit self, place: Vec2) {
   }
 }
 
-pub fn Pile.let_go(edit self) { @grip = none }
+// A piece that was still in the hand may not be at rest without it.
+pub fn Pile.let_go(edit self) {
+  if @held() is some(garment) { @pieces[Int(garment)].cloth.wake() }
+  @grip = none
+}
 
 // Adds to the speed of one site.
 pub fn Pile.nudge(edit self, site: Size, by: Vec2) {
