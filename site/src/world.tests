@@ -502,6 +502,13 @@ test "however a visitor plays and pauses, each piece comes to rest on the table,
   }
 }
 
+test "a scarf that's dropped with a twist in it doesn't tremble for ever" {
+  var world = play([Stroke { from: :wool_scarf, node: 15, x: 22, y: 0, steps: 30, tool: none }])
+  let_go(edit world)
+  pass_time(edit world, 300)
+  expect world.pile.is_still()
+}
+
 test "however a visitor plays, the world knows which pieces touch and which lie on top" (
   strokes: Strokes,
   is_still_pressed: Bool,
