@@ -9,6 +9,11 @@ const passes = 2
 // A piece that's dropped in a tangle is this stiff until it has shaken itself out.
 const untangling: F32 = 0.1
 
+// A square that's squeezed to the first share of its area is a tangle, until it has opened to the
+// second. If they were the same, a twist could open and close for ever.
+const tangled_area: F32 = 0.2
+const untangled_area: F32 = 0.6
+
 // How far cloth can stretch away from a hand.
 const most_stretch: F32 = 1.04
 
@@ -24,6 +29,7 @@ pub type Cloth {
   pub readonly moves: List<Vec2>,
   pub readonly bunching: List<Vec2>,
   pub readonly is_still: Bool = true,
+  is_untangling: Bool = false,
 }
 
 pub fn Cloth.new(shape: Shape, center: Vec2, angle: F32) -> Cloth {
@@ -67,7 +73,8 @@ pub fn Cloth.step(edit self, grip: Grip?) {
 
   if @is_still and grip is none { return }
 
-  stiffness = max(@shape.stiffness, if grip is none and @is_tangled() { untangling } else { 0 })
+  @is_untangling = grip is none and @is_tangled()
+  stiffness = max(@shape.stiffness, if @is_untangling { untangling } else { 0 })
   before = copy @places
   for node, move in @moves { @places[node] += move * @shape.glide }
   for _ in 0..passes {
@@ -86,9 +93,10 @@ pub fn Cloth.step(edit self, grip: Grip?) {
 }
 
 fn Cloth.is_tangled(self) -> Bool {
+  least_area = spacing * spacing * (if @is_untangling { untangled_area } else { tangled_area })
   @mesh.squares.any(square => {
     [a, b, c, _] = square
-    (@places[b] - @places[a]).cross(@places[c] - @places[a]) < spacing * spacing * 0.2
+    (@places[b] - @places[a]).cross(@places[c] - @places[a]) < least_area
   })
 }
 
