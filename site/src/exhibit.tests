@@ -12,7 +12,11 @@ fn take_photograph() -> Visitor {
   guest.tab.pointer_up()
   wait(2s)
   guest.tab.click("Photograph")
+
+  // The test's GPU wasn't drawing when they struck, but a new one lays every track again.
+  guest.tab.lose_gpu(missing_for: 1s)
   guest.look()
+  wait(2200ms)
   guest.tab.click("Save")
   guest
 }
@@ -23,4 +27,33 @@ test "the photograph can't be saved as a blank while the GPU is gone" {
   guest.tab.lose_gpu()
   wait(500ms)
   expect guest.tab.is_disabled("Save")
+}
+
+type Upset = gpu_lost | table_shown
+
+test "whenever Save can be pressed, it gives the photograph itself" {
+  set_time_limit(10m)
+  guest = take_photograph()
+  upset = each(Upset.gpu_lost, :table_shown)
+  match upset {
+    :gpu_lost => guest.tab.lose_gpu(missing_for: 1s)
+    :table_shown => {
+      guest.tab.click("Photograph")
+      guest.look()
+      guest.tab.click("Photograph")
+    }
+  }
+
+  // The visitor presses it at the first moment that they can.
+  for _ in 0..150 {
+    if guest.tab.is_disabled("Save") { wait(20ms) }
+  }
+
+  guest.tab.click("Save")
+  guest.tab.click("New film")
+  guest.look()
+  guest.tab.click("Save")
+  [first, second, blank] = guest.tab.downloads() else panic("it was saved three times")
+  expect second.body == first.body
+  expect first.body.size > blank.body.size * 3 / 2
 }
