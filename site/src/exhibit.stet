@@ -26,6 +26,9 @@ pub var has_demo = not Window.matches_media("(prefers-reduced-motion: reduce)")
 // The Scene holds the exposed film, so it's made again whenever this changes.
 var films_loaded = 0
 
+// Saving copies the canvas, so it has to wait until the photograph has been drawn there.
+pub var can_save = false
+
 // The id of the pointer that's pressed on the table.
 pub var pressing: Int? = none
 
@@ -86,6 +89,7 @@ task find_gpu {
     if @has_gpu == true {
       await gpu.lost()
       @has_gpu = none
+      @can_save = false
     }
 
     await sleep(2s)
@@ -122,5 +126,6 @@ task play {
     graphics.resize_to_display(canvas)
     @framing = Framing(F32(canvas.width), F32(canvas.height))
     scene.draw(canvas, @world, @shows_photograph)
+    @can_save = @shows_photograph
   }
 }

@@ -3,12 +3,13 @@ import ./visitor { Visitor, arrive }
 
 with test_tabs
 
-// Makes some sparks, lets their flashes fade, and saves the photograph.
+// Makes some sparks, lays the pieces together so that no more fly, and saves the photograph.
 fn take_photograph() -> Visitor {
   guest = arrive(width: 700, height: 400)
   guest.rub((-2, 0), (-25, 30))
   guest.drag(-8, -4)
-  guest.drag(85, 5)
+  wait(1s)
+  guest.drag(-30, 30)
   guest.tab.pointer_up()
   wait(2s)
   guest.tab.click("Photograph")
