@@ -58,3 +58,15 @@ test "whenever Save can be pressed, it gives the photograph itself" {
   expect second.body == first.body
   expect first.body.size > blank.body.size * 3 / 2
 }
+
+test "the spray stops when another tool is chosen in the middle of a press" {
+  set_time_limit(10m)
+  guest = arrive(width: 700, height: 400)
+  guest.rub((-2, 0), (-25, 30))
+  guest.tab.pointer_up()
+  guest.tab.click("Spray")
+  guest.press(-15, 30)
+  guest.tab.press_in("Drag", "enter")
+  wait(2s)
+  expect guest.tab.texts(css(".balance dd"))[2] == "0"
+}
