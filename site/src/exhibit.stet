@@ -34,6 +34,14 @@ pub var pressing: Int? = none
 
 pub live is_demonstrating = @has_demo and @ghost.is_performing()
 
+// A visitor only ever uses the tool that's shown as chosen, on a table that they can see.
+tested claim if @world.hand.is_pressed and not @is_demonstrating {
+  @world.hand.tool == @tool and not @shows_photograph
+}
+
+// A press that the world has forgotten would begin again wherever the pointer had got to.
+tested claim @pressing is none or @world.hand.is_pressed
+
 fn new_seed() -> u32 { u32(Random.below(1_000_000)) }
 
 pub fn show_on(canvas: HTMLCanvasElement) { @screen = canvas }

@@ -70,3 +70,19 @@ test "the spray stops when another tool is chosen in the middle of a press" {
   wait(2s)
   expect guest.tab.texts(css(".balance dd"))[2] == "0"
 }
+
+// This tries exhibit.stet's claims about the hand.
+test "any button can be pressed while any tool is in use" {
+  set_time_limit(10m)
+  guest = arrive(width: 700, height: 400)
+  for held in ["Drag", "Spray", "Sew"] {
+    for button in ["Drag", "Spray", "Sew", "Photograph", "Demo", "Demo", "Sound", "Start over"] {
+      guest.tab.click(held)
+      guest.press(-2, 0)
+      guest.tab.press_in(button, "enter")
+      guest.drag(-4, 0)
+      guest.tab.pointer_up()
+      expect guest.tab.attribute("Photograph", "aria-pressed") == "{button == "Photograph"}"
+    }
+  }
+}
