@@ -45,9 +45,21 @@ tested claim @pressing is none or @world.hand.is_pressed
 fn new_seed() -> u32 { u32(Random.below(1_000_000)) }
 
 pub fn show_on(canvas: HTMLCanvasElement) { @screen = canvas }
-pub fn toggle_photograph() { @shows_photograph = not @shows_photograph }
+
+// A key or a second finger can work a button while the table is being pressed.
+fn end_press() {
+  if @pressing is none { return }
+  @pressing = none
+  @world.move_hand(Hand { ..@world.hand, is_pressed: false })
+}
+
+pub fn toggle_photograph() {
+  end_press()
+  @shows_photograph = not @shows_photograph
+}
 
 pub fn take_up(chosen: Tool) {
+  end_press()
   @tool = chosen
   @shows_photograph = false
   @ghost.stand_back(edit @world)
@@ -71,6 +83,7 @@ pub fn start_over() {
 }
 
 pub fn toggle_demo() {
+  end_press()
   @has_demo = not @has_demo
   if @has_demo { @ghost.resume() } else { @ghost.stand_back(edit @world) }
 }
