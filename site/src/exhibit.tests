@@ -86,3 +86,29 @@ test "any button can be pressed while any tool is in use" {
     }
   }
 }
+
+// Makes the canvas about square, and drags the balloon 14 centimeters up the screen from the middle
+// and back. The table may be turned either way.
+fn does_balloon_follow(guest: Visitor, extra_height: Int, pixel_ratio: F64) -> Bool {
+  (tab, canvas) = (guest.tab, css("canvas"))
+  margins = (700 - guest.height).to_int_clamped(0, 700)
+  tab.resize(450, 450 + margins + extra_height, pixel_ratio: pixel_ratio)
+  wait(200ms)
+  tab.point_at(canvas, 225, 225)
+  tab.pointer_down()
+  tab.point_at(canvas, 225, 190)
+  wait(300ms)
+  guest.look()
+  color = tab.color_at(canvas, 225, 190)
+
+  tab.set_gpu_drawing(false)
+  tab.point_at(canvas, 225, 225)
+  wait(300ms)
+  tab.pointer_up()
+  color.r > color.g > color.b + 25
+}
+
+test "a piece goes with the pointer when the canvas is a shade taller than it's wide" {
+  set_time_limit(10m)
+  expect does_balloon_follow(arrive(width: 450, height: 700), 1, 1.0)
+}
