@@ -112,3 +112,11 @@ test "a piece goes with the pointer when the canvas is a shade taller than it's 
   set_time_limit(10m)
   expect does_balloon_follow(arrive(width: 450, height: 700), 1, 1.0)
 }
+
+test "the pointer and the picture agree at each size around the table's turn, at any zoom" {
+  set_time_limit(10m)
+  guest = arrive(width: 450, height: 700)
+  for pixel_ratio in [0.33, 0.5, 1.25] {
+    for extra_height in -1..=2 { expect does_balloon_follow(guest, extra_height, pixel_ratio) }
+  }
+}
