@@ -42,7 +42,9 @@ pub view Controls() {
 
 pub view FilmControls() {
   <div class="controls film">
-    <button disabled={not exhibit.can_save} on.click={await exhibit.save_photograph()}><Icon name={icons.download}/>"Save"</button>
+    <button disabled={not exhibit.can_save} on.click={await exhibit.save_photograph()}>
+      <Icon name={icons.download}/>"Save"
+    </button>
     <button on.click={exhibit.load_film()}><Icon name={icons.film}/>"New film"</button>
   </div>
 }

@@ -14,11 +14,14 @@ const step_seconds = 1.0 / 60.0
 
 var screen: HTMLCanvasElement? = none
 pub var has_gpu: Bool? = none
-pub var framing = Framing(1, 1)
 pub var world = World(new_seed())
 var ghost = Demonstrator(new_seed())
 pub var shows_photograph = false
 pub var tool = Tool.fingers
+
+// The picture, the tags and the pointer all go by this one, so they agree on which way the table
+// lies.
+pub var framing = Framing(1, 1)
 
 // Nothing flashes unasked at someone who prefers less motion.
 pub var has_demo = not Window.matches_media("(prefers-reduced-motion: reduce)")
@@ -99,7 +102,7 @@ pub fn follow(event: PointerEvent, is_pressed: Bool) {
   if is_pressed { @shows_photograph = false }
 
   size = vec2(F32(event.width), F32(event.height)).max(vec2(1, 1))
-  at = Framing(size.x, size.y).to_table(vec2(F32(event.x), F32(event.y)) / size)
+  at = @framing.to_table(vec2(F32(event.x), F32(event.y)) / size)
   @world.move_hand(Hand { at, is_pressed, tool: @tool })
 }
 
@@ -146,7 +149,7 @@ task play {
 
     graphics.resize_to_display(canvas)
     @framing = Framing(F32(canvas.width), F32(canvas.height))
-    scene.draw(canvas, @world, @shows_photograph)
+    scene.draw(canvas, @framing, @world, @shows_photograph)
     @can_save = @shows_photograph
   }
 }

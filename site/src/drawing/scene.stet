@@ -42,11 +42,16 @@ pub fn Scene.new() -> Scene {
 }
 
 // With `is_photograph`, only the sparks and their tracks are shown.
-pub fn Scene.draw(edit self, canvas: HTMLCanvasElement, world: World, is_photograph: Bool) {
+pub fn Scene.draw(
+  edit self,
+  canvas: HTMLCanvasElement,
+  framing: Framing,
+  world: World,
+  is_photograph: Bool,
+) {
   @film.catch_up(world.photograph, world.ticks)
 
   var frame = Frame.new(canvas)
-  framing = Framing(F32(frame.width), F32(frame.height))
   (long, short) = (max(frame.width, frame.height), min(frame.width, frame.height))
 
   field = Field(edit frame, world)
