@@ -1,5 +1,5 @@
 import test_tabs { css, wait }
-import ./visitor { arrive, watch }
+import ./visitor { Visitor, arrive, watch }
 
 fn number_in(text: Str) -> Int {
   text.replace("−", "-").replace(",", "").to_int() else panic("{text} should be a number")
@@ -47,4 +47,22 @@ test "the demonstration plays by itself until the table is pressed" with test_ta
   expect guest.tab.texts(css(".series li.negative")) == ["rubber"]
   guest.tab.pointer_down()
   expect not guest.tab.is_visible(css(".ghost-hand"))
+}
+
+// Brings up the longest hint and the news of a spark.
+fn fill_caption(guest: Visitor) {
+  guest.rub((-2, 0), (-25, 30))
+  guest.drag(-8, -4)
+  wait(1500ms)
+  guest.tab.pointer_up()
+  guest.tab.click("Spray")
+  expect guest.tab.has_text(css(".news"), "hold off only")
+}
+
+test "the news of a spark isn't cut off on a tablet" with test_tabs {
+  set_time_limit(10m)
+  guest = arrive(width: 1024, height: 768)
+  fill_caption(guest)
+  news = guest.tab.bounding_box(css(".news"))
+  expect news.y + news.height <= 768
 }
