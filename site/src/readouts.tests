@@ -1,4 +1,4 @@
-import test_tabs { css, wait }
+import test_tabs { BoundingBox, css, wait }
 import ./visitor { Visitor, arrive, watch }
 
 fn number_in(text: Str) -> Int {
@@ -65,4 +65,34 @@ test "the news of a spark isn't cut off on a tablet" with test_tabs {
   fill_caption(guest)
   news = guest.tab.bounding_box(css(".news"))
   expect news.y + news.height <= 768
+}
+
+const windows = [
+  (320, 568), (360, 740), (412, 915), (667, 375), (800, 390), (768, 1024), (912, 1368), (1024, 768),
+  (1024, 1366), (1280, 800), (1920, 1080),
+]
+
+fn is_inside(box: BoundingBox, frame: BoundingBox) -> Bool {
+  frame.x - 0.5 <= box.x <= frame.x + frame.width - box.width + 0.5
+    and frame.y - 0.5 <= box.y <= frame.y + frame.height - box.height + 0.5
+}
+
+test "in any window, the placard, the caption and the buttons are whole and apart" with test_tabs {
+  set_time_limit(10m)
+  guest = arrive()
+  fill_caption(guest)
+  for (width, height) in windows {
+    guest.tab.resize(width, height)
+    boxes = guest.tab.bounding_boxes(css("h1, .series, .balance, canvas, .hint, .news, .controls"))
+    for index, box in boxes {
+      expect is_inside(box, BoundingBox { x: 0, y: 0, width: F64(width), height: F64(height) })
+      expect not boxes[..index].any(other => other.overlaps(box))
+    }
+
+    // The table doesn't jump when the words change.
+    table = guest.tab.bounding_box(css("canvas"))
+    guest.tab.click("Drag")
+    expect guest.tab.bounding_box(css("canvas")) == table
+    guest.tab.click("Spray")
+  }
 }
