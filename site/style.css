@@ -39,8 +39,9 @@ h1 { margin: 0; font-size: 1.6rem; font-style: italic; font-weight: 400; white-s
 .balance dt { font-size: 0.7rem; color: var(--faint); }
 .balance dd { margin: 0; font-size: 1.1rem; line-height: 1.1; }
 
-/* The caption's height is fixed, so that the table doesn't jump when its words change. */
-.caption { height: 2.6em; font: 1.05rem/1.3 var(--font-heading); }
+.caption { display: grid; font: 1.05rem/1.3 var(--font-heading); }
+.caption > div { grid-area: 1 / 1; }
+.caption .room { visibility: hidden; }
 .caption p { margin: 0; }
 .news { font-style: italic; color: #b4a4e0; }
 .controls { display: flex; flex: none; align-items: center; gap: 0.3rem; }
@@ -55,10 +56,15 @@ h1 { margin: 0; font-size: 1.6rem; font-style: italic; font-weight: 400; white-s
   .controls .segmented button { padding-inline: 0.45rem; }
   .series, .series small { font-size: 0.72rem; }
   .tag { font-size: 0.68rem; }
-  .caption { height: 3.9em; font-size: 0.85rem; }
+  .caption { font-size: 0.85rem; }
 }
 
 @media (max-width: 900px) and (orientation: portrait) {
   main > header, main > footer { flex-direction: column; padding: 0.5rem; text-align: center; }
   .controls { flex-wrap: wrap; justify-content: center; gap: 0.15rem; }
+}
+
+@media (max-width: 780px) and (orientation: landscape) {
+  main > header { display: grid; grid-template-columns: auto auto; row-gap: 0; }
+  .balance { grid-area: 1 / 2 / span 2; }
 }

@@ -26,6 +26,11 @@ pub fn Happening.sentence(self) -> Text {
   }
 }
 
+pub fn longest_sentence() -> Text {
+  spark = air.spark_across(449, 24) else panic("two full sites can spark that far")
+  Happening.sparked(spark).sentence()
+}
+
 test "a report stays long enough to be read, and then gives way or fades" {
   spark = air.spark_across(283, 21) else panic("21 units should cross 28 centimeters")
   var news = News()

@@ -1,6 +1,8 @@
 // The words and numbers around the table.
 import ./exhibit
+import ./hand { Tool }
 import ./laundry/garments { Garment }
+import ./news
 import ./rules/materials { Material }
 
 live trade = if exhibit.world.news.latest is some(:traded(latest)) { latest } else { none }
@@ -53,14 +55,22 @@ pub view Caption() {
   live happening = exhibit.world.news.latest
 
   <div class="caption">
-    <p class="hint">
-      if exhibit.shows_photograph {
-        {exhibit.world.photograph.title()}
-      } else {
-        {exhibit.tool.hint}
-      }
-    </p>
-    if @happening is some(latest) { <p class="news">{latest.sentence()}</p> }
+    <div>
+      <p class="hint">
+        if exhibit.shows_photograph {
+          {exhibit.world.photograph.title()}
+        } else {
+          {exhibit.tool.hint}
+        }
+      </p>
+      if @happening is some(latest) { <p class="news">{latest.sentence()}</p> }
+    </div>
+    // The longest words keep their room unseen, so that the table doesn't jump when the words
+    // change.
+    <div class="room">
+      <p>{Tool.spray.hint}</p>
+      <p><i>{news.longest_sentence()}</i></p>
+    </div>
   </div>
 }
 
