@@ -96,3 +96,20 @@ test "in any window, the placard, the caption and the buttons are whole and apar
     guest.tab.click("Spray")
   }
 }
+
+// Charges the polyester sock, whose tag is the widest, and picks it up by the cuff.
+fn hold_widest_tag(guest: Visitor) {
+  guest.rub((-2, 0), (-35, -12))
+  guest.tab.pointer_up()
+  guest.press(-40, -34)
+}
+
+test "a tag's figure isn't cut short at the end of the table" with test_tabs {
+  set_time_limit(10m)
+  guest = arrive()
+  hold_widest_tag(guest)
+  guest.drag(90, -40)
+  wait(1s)
+  tag = guest.tab.bounding_box(css(".tag", showing: "polyester −"))
+  expect tag.x + tag.width <= 960
+}
