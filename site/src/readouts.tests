@@ -113,3 +113,16 @@ test "a tag's figure isn't cut short at the end of the table" with test_tabs {
   tag = guest.tab.bounding_box(css(".tag", showing: "polyester −"))
   expect tag.x + tag.width <= 960
 }
+
+test "every tag is whole, whichever corner its piece is taken to" with test_tabs {
+  set_time_limit(10m)
+  (width, height) = each((360, 900), (667, 375))
+  guest = arrive(width: width, height: height)
+  hold_widest_tag(guest)
+  for (x, y) in [(-90.0, -46.0), (-90.0, 46.0), (90.0, 46.0), (90.0, -46.0)] {
+    guest.drag(x, y)
+    wait(600ms)
+    table = guest.tab.bounding_box(css("canvas"))
+    for tag in guest.tab.bounding_boxes(css(".tag")) { expect is_inside(tag, table) }
+  }
+}
