@@ -14,7 +14,7 @@ main { height: 100dvh; display: flex; flex-direction: column; color: var(--chalk
 main > header, main > footer { display: flex; align-items: center; justify-content: space-between; gap: 0.4rem 1.5rem; padding: 0.6rem 1.5rem; }
 h1 { margin: 0; font-size: 1.6rem; font-style: italic; font-weight: 400; white-space: nowrap; color: var(--brass); }
 
-.stage { position: relative; flex: 1; min-height: 0; overflow: hidden; }
+.stage { position: relative; flex: 1; min-height: 0; overflow: hidden; container-type: size; }
 .stage canvas { position: absolute; inset: 0; width: 100%; height: 100%; touch-action: none; cursor: crosshair; }
 .stage canvas.tool-fingers { cursor: grab; }
 .stage canvas.tool-fingers:active { cursor: grabbing; }
@@ -23,7 +23,9 @@ h1 { margin: 0; font-size: 1.6rem; font-style: italic; font-weight: 400; white-s
 .positive { color: #ff7a68; }
 .negative { color: #74abff; }
 
-.tag { position: absolute; translate: -50% -50%; padding: 0 0.5em; border-radius: 1em; font-size: 0.8rem; white-space: nowrap; color: #b5b2aa; background: #05070bb0; pointer-events: none; }
+/* A tag is centered on its place, unless that would take part of it off the stage. */
+.tag { position: absolute; top: 0; left: 0; translate: clamp(0px, var(--x) - 50%, 100cqw - 100%) clamp(0px, var(--y) - 50%, 100cqh - 100%); }
+.tag { padding: 0 0.5em; border-radius: 1em; font-size: 0.8rem; white-space: nowrap; color: #b5b2aa; background: #05070bb0; pointer-events: none; }
 .ghost-hand { position: absolute; translate: -50% -50%; line-height: 0; color: white; filter: drop-shadow(0 0 3px black); pointer-events: none; }
 .ghost-hand svg { width: 2.4rem; height: 2.4rem; stroke-width: 1.4; }
 .tag b, .balance dd { font-weight: 600; font-variant-numeric: tabular-nums; }

@@ -41,7 +41,7 @@ pub view Tag(garment: Garment) {
   live charge = exhibit.world.charge_on(garment)
   live uv = exhibit.framing.to_canvas(exhibit.world.pile.piece(garment).tag_place())
 
-  <span class="tag" style.left="{@uv.x * 100}%" style.top="{@uv.y * 100}%">
+  <span class="tag" style.--x="{@uv.x * 100}cqw" style.--y="{@uv.y * 100}cqh">
     {garment.material.name}
     if @charge != 0 {
       <b class={if @charge > 0 { "positive" } else { "negative" }}>
