@@ -1,5 +1,6 @@
 import test_tabs { css, wait }
-import ./visitor { Visitor, watch }
+import ./hand { Tool }
+import ./visitor { Visitor, arrive, watch }
 
 with test_tabs
 
@@ -20,4 +21,38 @@ test "a visitor with only a keyboard can rub the balloon on a scarf, and peel of
   hold(guest, "up", 700ms)
   guest.tab.press_in("Photograph", "enter")
   expect guest.tab.has_text(css(".hint"), "A long exposure of")
+}
+
+// Moves the hand some centimeters across the table, by the arrows that point that way on the
+// screen.
+fn steer(guest: Visitor, x: Int, y: Int) {
+  guest.tab.set_gpu_drawing(false)
+  (right, down) = if guest.height > guest.width { (-y, x) } else { (x, y) }
+  hold(guest, if right < 0 { "left" } else { "right" }, 1s * right.abs() / 45)
+  hold(guest, if down < 0 { "up" } else { "down" }, 1s * down.abs() / 45)
+}
+
+test "every tool works from the keyboard, whichever way the table is turned" {
+  set_time_limit(20m)
+  (width, height) = each((960, 640), (480, 1060))
+  guest = arrive(width: width, height: height)
+  guest.look()
+  dry = guest.color(33, -18)
+  guest.tab.focus(css("canvas"))
+  steer(guest, 30, -15)
+
+  // Each one is drawn along the leg of the nylon sock, and off its cuff. The sock is dragged last.
+  for tool in Tool.all.reversed() {
+    guest.tab.press_in(tool.title, "enter")
+    guest.tab.press_in(css("canvas"), "enter")
+    steer(guest, 0, -21)
+    guest.tab.press("enter")
+    steer(guest, 0, 21)
+    guest.look()
+    expect match tool {
+      :needle => guest.scan(26, 34, -18).any(color => color.b > 125)
+      :spray => guest.color(33, -18).r < dry.r * 9 / 10
+      :fingers => guest.scan(44, 48, 0).all(color => color.r < 45)
+    }
+  }
 }
