@@ -18,6 +18,9 @@ h1 { margin: 0; font-size: 1.6rem; font-style: italic; font-weight: 400; white-s
 .stage canvas { position: absolute; inset: 0; width: 100%; height: 100%; touch-action: none; cursor: crosshair; }
 .stage canvas.tool-fingers { cursor: grab; }
 .stage canvas.tool-fingers:active { cursor: grabbing; }
+.stage canvas:focus-visible { outline: 1px solid var(--brass); outline-offset: -1px; }
+#keys { display: none; position: absolute; inset: auto 0 0.3rem; width: fit-content; margin: auto; padding: 0 0.6em; border-radius: 1em; text-align: center; color: var(--brass); background: #05070bd0; pointer-events: none; }
+canvas:focus-visible ~ #keys { display: block; }
 .stage .alert { position: absolute; top: 45%; left: 50%; translate: -50% -50%; }
 
 .positive { color: #ff7a68; }

@@ -23,6 +23,7 @@ view Page() {
   </main>
 }
 
+// Shows the hand when there's no pointer to stand for it.
 view GhostHand() {
   live hand = exhibit.world.hand
   live uv = exhibit.framing.to_canvas(@hand.at)
@@ -35,21 +36,27 @@ view GhostHand() {
 view Stage() {
   <div class="stage">
     <canvas
-      role="img"
+      role="application"
+      tabindex="0"
       aria-label="Socks, scarves and a balloon on a dark table."
+      aria-describedby="keys"
       class="tool-{exhibit.tool.name}"
       on.mount={exhibit.show_on(element)}
       on.pointerdown={follow(event, event.button == 0)}
-      on.pointermove={follow(event, exhibit.pressing is not none)}
+      on.pointermove={follow(event, exhibit.is_pointer_down)}
       on.pointerup={follow(event, false)}
       on.pointercancel={follow(event, false)}
+      on.keydown={exhibit.press_key(event)}
+      on.keyup={exhibit.release_key(event)}
+      on.blur={exhibit.stop_steering()}
     ></canvas>
     if exhibit.has_gpu == true and not exhibit.shows_photograph {
       for garment in Garment.all {
         <Tag garment={garment}/>
       }
-      if exhibit.is_demonstrating { <GhostHand/> }
+      if exhibit.is_demonstrating or exhibit.is_steering { <GhostHand/> }
     }
+    <p id="keys">"The arrow keys move the hand. Space presses it, and then lifts it."</p>
     if exhibit.shows_photograph { <FilmControls/> }
     if exhibit.has_gpu == false {
       <p class="alert">"This exhibit needs a browser with WebGPU."</p>

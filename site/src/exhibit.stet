@@ -3,11 +3,13 @@ import browser
 import gpu
 import graphics
 import shading { vec2 }
+import ./arrows { Arrow, arrow_for, stride }
 import ./crackle
 import ./demonstrator { Demonstrator }
 import ./drawing/framing { Framing }
 import ./drawing/scene { Scene }
 import ./hand { Hand, Tool }
+import ./laundry/bench
 import ./world { World }
 
 const step_seconds = 1.0 / 60.0
@@ -32,9 +34,14 @@ var films_loaded = 0
 // Saving copies the canvas, so it has to wait until the photograph has been drawn there.
 pub var can_save = false
 
-// The id of the pointer that's pressed on the table.
-pub var pressing: Int? = none
+// What has the table's hand: a pointer that's pressed, or the keyboard with the arrows that are
+// down.
+type Control = free | pointer(id: Int) | keyboard(held: Set<Arrow>)
 
+var control = Control.free
+
+pub live is_pointer_down = @control is :pointer(_)
+pub live is_steering = @control is :keyboard(_)
 pub live is_demonstrating = @has_demo and @ghost.is_performing()
 
 // A visitor only ever uses the tool that's shown as chosen, on a table that they can see.
@@ -43,7 +50,7 @@ tested claim if @world.hand.is_pressed and not @is_demonstrating {
 }
 
 // A press that the world has forgotten would begin again wherever the pointer had got to.
-tested claim @pressing is none or @world.hand.is_pressed
+tested claim not @is_pointer_down or @world.hand.is_pressed
 
 fn new_seed() -> u32 { u32(Random.below(1_000_000)) }
 
@@ -51,8 +58,8 @@ pub fn show_on(canvas: HTMLCanvasElement) { @screen = canvas }
 
 // A key or a second finger can work a button while the table is being pressed.
 fn end_press() {
-  if @pressing is none { return }
-  @pressing = none
+  if @control == :free { return }
+  @control = :free
   @world.move_hand(Hand { ..@world.hand, is_pressed: false })
 }
 
@@ -93,17 +100,53 @@ pub fn toggle_demo() {
 
 // The table has one hand, so a second finger is ignored.
 pub fn follow(event: PointerEvent, is_pressed: Bool) {
-  if @pressing is some(id) and id != event.id { return }
-  @pressing = if is_pressed { event.id } else { none }
+  if @control is :pointer(id) and id != event.id { return }
 
-  // A press takes the table from the demonstrator, but a pointer that's only passing doesn't.
-  if @is_demonstrating and not is_pressed { return }
+  // A press takes the table from the demonstrator or the keyboard, but a pointer that's only
+  // passing doesn't.
+  if (@is_demonstrating or @is_steering) and not is_pressed { return }
+  stop_steering()
+  @control = if is_pressed { :pointer(event.id) } else { :free }
   @ghost.stand_back(edit @world)
   if is_pressed { @shows_photograph = false }
 
   size = vec2(F32(event.width), F32(event.height)).max(vec2(1, 1))
   at = @framing.to_table(vec2(F32(event.x), F32(event.y)) / size)
   @world.move_hand(Hand { at, is_pressed, tool: @tool })
+}
+
+// Space or Enter presses the hand until it's hit again, so that nobody has to hold two keys at
+// once.
+pub fn press_key(event: KeyEvent) {
+  (arrow, is_button) = (arrow_for(event.key), event.key == " " or event.key == "Enter")
+  if (arrow is none and not is_button) or event.ctrl or event.alt or event.meta { return }
+  event.prevent_default()
+  if @is_pointer_down or event.repeat { return }
+
+  if not @is_steering { @control = :keyboard(Set()) }
+  if arrow is some(pressed) and edit @control is :keyboard(held) { held.add(pressed) }
+  @ghost.stand_back(edit @world)
+  @shows_photograph = false
+  is_pressed = if is_button { not @world.hand.is_pressed } else { @world.hand.is_pressed }
+  @world.move_hand(Hand { at: bench.keep_on(@world.hand.at), is_pressed, tool: @tool })
+}
+
+pub fn release_key(event: KeyEvent) {
+  arrow = arrow_for(event.key) else return
+  if edit @control is :keyboard(held) { _ = held.swap_remove(arrow) }
+}
+
+// A key that's let go after the table has lost the focus is never reported.
+pub fn stop_steering() {
+  if @is_steering { end_press() }
+}
+
+fn steer() {
+  :keyboard(held) = @control else return
+  if held.is_empty() { return }
+  at = bench.keep_on(@world.hand.at + stride(held).rotate(@framing.right()))
+  @ghost.stand_back(edit @world)
+  @world.move_hand(Hand { ..@world.hand, at })
 }
 
 // A browser may take its GPU away, as after a long sleep, and then have none for a while.
@@ -121,9 +164,12 @@ task find_gpu {
 }
 
 fn step() {
+  steer()
+
   // The demonstrator doesn't come back to spoil a photograph that the visitor is looking at.
   is_admiring = @shows_photograph and not @ghost.is_performing()
-  if @has_demo and @pressing is none and not is_admiring { @ghost.step(edit @world) }
+  if @has_demo and not @is_pointer_down and not is_admiring { @ghost.step(edit @world) }
+  if @is_demonstrating { stop_steering() }
   @world.step()
   if @world.photograph.tracks.last() is some(track) and track.tick == @world.ticks {
     crackle.snap(track.strike.branches.size)

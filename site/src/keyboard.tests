@@ -56,3 +56,34 @@ test "every tool works from the keyboard, whichever way the table is turned" {
     }
   }
 }
+
+test "the keyboard keeps its piece from a passing pointer, and drops it when the focus leaves" {
+  set_time_limit(10m)
+  guest = arrive(width: 700, height: 400)
+  (tab, tag) = (guest.tab, css(".tag", showing: "rubber"))
+  start = tab.bounding_box(tag)
+  expect not tab.is_visible(css("#keys, .ghost-hand"))
+  tab.press_in(css("canvas"), "space")
+  guest.point(60, 0)
+  hold(guest, "up", 400ms)
+  wait(2s)
+  held = tab.bounding_box(tag)
+  expect held.y < start.y - 20
+    and tab.is_visible(css("#keys"))
+    and tab.is_visible(css(".ghost-hand"))
+
+  tab.key_down("left")
+  tab.press("tab")
+  wait(1s)
+  expect (tab.bounding_box(tag).x - held.x).abs() < 1 and not tab.is_visible(css(".ghost-hand"))
+}
+
+test "the demonstration comes back half a minute after the last key" {
+  set_time_limit(10m)
+  guest = watch(width: 700, height: 400)
+  guest.tab.press_in(css("canvas"), "space")
+  wait(29s)
+  expect guest.tab.texts(css(".balance dd"))[0] == "0"
+  wait(4s)
+  expect guest.tab.texts(css(".series li.positive")) == ["nylon"]
+}
