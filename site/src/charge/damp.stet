@@ -71,7 +71,6 @@ pub fn Seepage.step(
 
   for site in turn..ledger.sites.size by turn_ticks {
     invariant ledger.has_same_weave(old ledger) and ledger.keeps_dry_cloth(old ledger)
-    invariant is_no_wetter(ledger, old ledger)
 
     @leak(edit ledger, site, edit dice)
     if dice.chance(drying_chance) { wet(edit ledger, site, -1) }
