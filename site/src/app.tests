@@ -148,6 +148,9 @@ test "the photograph has the tracks and no laundry, and can be saved or begun ag
   guest.look()
   wait(400ms)
   guest.drag(-8, -26)
+
+  // The pieces are left touching, so that no late spark marks the new film.
+  guest.drag(-30, 30)
   guest.tab.pointer_up()
   wait(2s)
 
@@ -185,8 +188,8 @@ test "a little charge shows as separate specks, and creeps as beads where the cl
   guest.look()
   nylon = guest.scan(9, 17, -6)
   expect nylon.any(color => color.r > 190) and nylon.any(color => color.r < 140)
-  wet_heel = guest.scan(58, 68, -12) + guest.scan(58, 68, -10) + guest.scan(58, 68, -8)
-  expect wet_heel.count(color => color.b > 235) >= 4
+  wet_heel = List.filled_by(11, row => F64(row) / 2 - 12).flat_map(y => guest.scan(58, 68, y))
+  expect wet_heel.count(color => color.b > 235) >= 9  // The specks alone give about 3.
 }
 
 test "a second finger doesn't take the piece from the first" {
