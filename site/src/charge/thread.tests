@@ -38,6 +38,17 @@ test "charge races from a scarf's thread into the thread of a sock that lies acr
   expect 13 * 3 <= world.charge_on(:wool_sock) <= 13 * 4
 }
 
+test "charge races into the thread of a sock that crosses the scarf's between two sites" {
+  var world = World(1)
+  sew_on(edit world, :wool_scarf, vec2(-30, 0), vec2(0, 0))
+  sew_on(edit world, :wool_sock, vec2(-2, -12), vec2(-10, -4))
+  put_down(edit world, :wool_sock, vec2(-64, each(31, 30)))
+  expect (thread_on(world, :wool_scarf).size, thread_on(world, :wool_sock).size) == (16, 5)
+  charge_sites(edit world, thread_on(world, :wool_scarf), 6)
+  pass_time(edit world, 60)
+  expect 18 <= charge_at(world, thread_on(world, :wool_sock)) <= 28
+}
+
 // Sews 12 centimeters through a place on the flat piece, turned by some eighths of a half turn.
 // Returns the stitches that this takes on bare cloth.
 fn sew_seam(edit world: World, garment: Garment, middle: Vec2, eighths: Int) -> List<Stitch> {
