@@ -10,6 +10,8 @@ pub fn charge_sites(edit world: World, sites: [Size], units: Int) {
   for site in sites { give_charge(edit world.ledger, site, units) }
 }
 
+pub fn neutralize(edit world: World) { world.ledger = Ledger(world.ledger.sites) }
+
 test "the pieces are laid out apart, and neutral" {
   world = World(1)
   expect world.overlaps.contacts.is_empty()

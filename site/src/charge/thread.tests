@@ -1,6 +1,6 @@
 import /site/src/laundry/overlaps { Overlaps }
 import /site/src/playing { draw_with, pass_time, put_down, sites_of }
-import /site/src/world { World, charge_sites }
+import /site/src/world { World, charge_sites, neutralize }
 
 // Draws the needle between two places on the flat piece.
 fn sew_on(edit world: World, garment: Garment, from: Vec2, to: Vec2) {
@@ -91,6 +91,86 @@ test "two threads at any angle are level in a sixth of a second if they meet, or
   } else {
     expect charge_at(world, ends_of(first)) == 12 * ends_of(first).size
   }
+}
+
+// Where two stitches cross, by solving for the point that's on both of their lines.
+fn place_of_crossing(pile: Pile, first: Stitch, second: Stitch) -> Vec2? {
+  [a, b, c, d] = [first.a, first.b, second.a, second.b].map(site => pile.place_of(site))
+    else panic("there are four ends")
+  slant = (b - a).cross(d - c)
+  if slant == 0 { return none }
+  (along_first, along_second) = ((c - a).cross(d - c) / slant, (c - a).cross(b - a) / slant)
+  if 0 < along_first < 1 and 0 < along_second < 1 { a.mix(b, along_first) } else { none }
+}
+
+// How far a place is outside the balloon, which keeps its shape.
+fn distance_from_balloon(pile: Pile, place: Vec2) -> F32 {
+  cloth = pile.piece(:balloon).cloth
+  [middle, side] = [cloth.mesh.site_near(vec2(0, 0)), cloth.mesh.site_near(vec2(10, 0))]
+  (right, offset) = ((cloth.places[side] - cloth.places[middle]) / 10, place - cloth.places[middle])
+  Garment.balloon.shape.distance(vec2(right.dot(offset), right.cross(offset)))
+}
+
+// Two threads either cross with nothing between them, are kept apart by the balloon or by some
+// 3 centimeters of cloth, or narrowly miss.
+type Meeting = crossed | shielded | far_apart | near_miss
+
+fn meeting_of(pile: Pile, upper: [Stitch], lower: [Stitch]) -> Meeting {
+  crossings = upper.flat_map(top => lower.filter_map(below => place_of_crossing(pile, top, below)))
+  if crossings.any(place => distance_from_balloon(pile, place) > 0.2) { return :crossed }
+
+  below = ends_of(lower).map(site => pile.place_of(site))
+  close = ends_of(upper)
+    .map(site => pile.place_of(site))
+    .filter(place => below.any(other => (other - place).length() < 2.9))
+  if close.is_empty() { return :far_apart }
+  if close.all(place => distance_from_balloon(pile, place) < -3) { :shielded } else { :near_miss }
+}
+
+// Lays a piece down with a place of its flat shape at about a place on the table.
+fn lay(edit world: World, garment: Garment, flat: Vec2, place: Vec2) {
+  cloth = world.pile.piece(garment).cloth
+  draw_with(edit world, :fingers, cloth.places[cloth.mesh.site_near(flat)], place, 40)
+  while not world.pile.is_still() { world.step() }
+  expect world.pile.stack[6] == garment
+}
+
+fn middle_of_seam(garment: Garment) -> Vec2 {
+  if garment == :wool_scarf { vec2(0, 0) } else { vec2(-6, -6) }
+}
+
+test "threads on two pieces are level at once wherever they cross, unless a third is between" {
+  set_time_limit(5m)
+  (lower, upper) = each(
+    (Garment.wool_scarf, Garment.wool_sock),
+    (Garment.wool_sock, Garment.wool_scarf),
+    (Garment.nylon_sock, Garment.wool_sock),
+  )
+  var dice = Dice(1), meetings = List<Meeting>()
+  for angles in 0..64 {
+    var world = World(1)
+    below = sew_seam(edit world, lower, middle_of_seam(lower), angles / 8)
+    above = sew_seam(edit world, upper, middle_of_seam(upper), angles % 8)
+    lay(edit world, lower, middle_of_seam(lower), vec2(-45, 12))
+
+    // The balloon's rim often passes close to the crossing.
+    lay(edit world, :balloon, vec2(0, -2), vec2(-45, 12) + dice.heading() * dice.between(4, 24))
+    for trial in 0..8 {
+      lay(edit world, upper, middle_of_seam(upper), vec2(-45, 12) + dice.heading() * F32(trial))
+      neutralize(edit world)
+      charged = ends_of(if trial % 2 == 0 { below } else { above })
+      charge_sites(edit world, charged, 12)
+      pass_time(edit world, 10)
+      meeting = meeting_of(world.pile, above, below)
+      levels = ends_of(below + above).map(site => world.ledger.charges[site]).sorted()
+      if meeting == :crossed { expect levels[levels.size - 1] - levels[0] <= 2 }
+      if meeting is :shielded | :far_apart { expect charge_at(world, charged) == 12 * charged.size }
+
+      meetings.push(meeting)
+    }
+  }
+
+  for kind in Meeting.all { expect meetings.count(meeting => meeting == kind) >= 10 }
 }
 
 test "a thread keeps its charge from another that runs beside it, across dry cloth" {
