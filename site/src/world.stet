@@ -63,11 +63,15 @@ pub fn World.move_hand(edit self, moved: Hand) {
     @pile.pick_up(site)
 
     // The piece is now on top, even if it's let go before it has moved.
-    @overlaps = Overlaps(@pile)
+    @map_overlaps()
   }
 
   if not moved.is_using(:fingers) { @pile.let_go() }
+  stitch_count = @embroidery.stitches.size
   @embroidery.move_needle(edit @ledger, @pile, if moved.is_using(:needle) { touched } else { none })
+
+  // New thread may cross another piece's, though nothing has moved.
+  if @embroidery.stitches.size > stitch_count { @map_overlaps() }
   @hand = moved
 }
 
@@ -114,12 +118,15 @@ pub fn World.step(edit self) {
     @overlaps.contacts.has(contact) and rubbing.is_sliding(@pile, contact)
   }
 
-  // Charge flows only within a piece, or where two of them touch.
-  claim every Ledger.flow(_, a, b) returned _ { are_joined(@pile, @overlaps.contacts, a, b) }
+  // Charge flows only within a piece, or where two of them touch, at sites or crossed threads.
+  claim every Ledger.flow(_, a, b) returned _ {
+    are_joined(@pile, @overlaps.contacts, a, b) or are_in_contact(@overlaps.crossings, a, b)
+  }
 
   // Where they don't, it takes a stitch to carry it, or water between two neighboring sites.
   claim every Ledger.flow(ledger, a, b) returned _ {
     are_in_contact(@overlaps.contacts, a, b)
+      or are_in_contact(@overlaps.crossings, a, b)
       or (old @embroidery).joins(a, b)
       or damp.is_wet_link(ledger, @pile, a, b)
   }
@@ -159,8 +166,10 @@ fn World.move_laundry(edit self) {
   @pile.pull_toward(@hand.at)
   cling.step(edit @pile, @ledger, @overlaps)
   @pile.step()
-  if not @pile.is_still() { @overlaps = Overlaps(@pile) }
+  if not @pile.is_still() { @map_overlaps() }
 }
+
+fn World.map_overlaps(edit self) { @overlaps = Overlaps(@pile, stitches: @embroidery.stitches) }
 
 fn World.move_charge(edit self) {
   if @hand.is_using(:spray) { damp.spray(edit @ledger, @pile, @overlaps, @hand.at) }
@@ -169,7 +178,7 @@ fn World.move_charge(edit self) {
   }
 
   @seepage.step(edit @ledger, @pile, @overlaps.contacts, edit @dice)
-  @embroidery.step(edit @ledger, @overlaps.contacts, edit @dice)
+  @embroidery.step(edit @ledger, @overlaps, edit @dice)
   if sparking.step(edit @ledger, @pile, @overlaps, edit @dice) is some(strike) {
     @news.report(:sparked(strike.trunk.spark))
     @photograph.add(strike, @ticks)

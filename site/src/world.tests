@@ -10,6 +10,12 @@ pub fn charge_sites(edit world: World, sites: [Size], units: Int) {
   for site in sites { give_charge(edit world.ledger, site, units) }
 }
 
+// Takes hold of a site, even one that's under another piece.
+pub fn take_hold(edit world: World, site: Size) {
+  world.pile.pick_up(site)
+  world.hand = Hand { at: world.pile.place_of(site), is_pressed: true }
+}
+
 pub fn neutralize(edit world: World) { world.ledger = Ledger(world.ledger.sites) }
 
 test "the pieces are laid out apart, and neutral" {
@@ -529,4 +535,31 @@ test "in a heap of all seven pieces, each touches only what's just above and bel
   for garment in Garment.all.reversed() { put_down(edit world, garment, vec2(0, -5)) }
   expect world.pile.stack == Garment.all.reversed() and world.overlaps.contacts.size > 500
   expect_true_map(world.overlaps, world.pile)
+}
+
+// Sews each site of every piece but the balloon to all eight of its neighbors.
+fn sew_everything(edit world: World) {
+  for garment in Garment.all {
+    places = sites_of(world.pile, garment).map(site => world.pile.place_of(site))
+    for index, from in places {
+      for to in places[..index] {
+        if (to - from).length() < 3.3 { draw_with(edit world, :needle, from, to, 1) }
+      }
+    }
+  }
+}
+
+test "a heap that's sewn all over is one conductor, and the world knows what touches in it" {
+  set_time_limit(2m)
+  var world = World(1)
+  sew_everything(edit world)
+  sewn = Garment.all.filter(garment => garment != :balloon)
+  for garment in sewn { put_down(edit world, garment, vec2(-20, 0)) }
+  expect world.embroidery.stitches.size > 3000 and world.overlaps.crossings.size > 1000
+  expect_true_map(world.overlaps, world.pile)
+
+  neutralize(edit world)
+  charge_sites(edit world, sites_of(world.pile, :wool_scarf), 6)
+  pass_time(edit world, 60)
+  expect sewn.all(garment => world.charge_on(garment) > sites_of(world.pile, garment).size)
 }

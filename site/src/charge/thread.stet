@@ -3,7 +3,7 @@ import shading { Vec2, vec2 }
 import /site/src/dice { Dice }
 import /site/src/laundry/garments { Garment }
 import /site/src/laundry/lattice { spacing }
-import /site/src/laundry/overlaps { Contact }
+import /site/src/laundry/overlaps { Contact, Overlaps }
 import /site/src/laundry/pile { Piece, Pile }
 import /site/src/rules/ledger { Ledger }
 import /site/src/rules/sites { Site }
@@ -125,17 +125,18 @@ pub fn Embroidery.sew_zigzag(edit self, edit ledger: Ledger, scarf: Piece) {
   }
 }
 
-pub fn Embroidery.step(edit self, edit ledger: Ledger, contacts: [Contact], edit dice: Dice) {
+pub fn Embroidery.step(edit self, edit ledger: Ledger, overlaps: Overlaps, edit dice: Dice) {
   claim ledger.sites == old ledger.sites and ledger.ground == old ledger.ground
   claim ledger.keeps_dry_cloth(old ledger)
   claim every Ledger.flow(_, a, b) returned _ {
-    contacts.has(Contact { upper: a, lower: b }) or (old self).joins(a, b)
+    contact = Contact { upper: a, lower: b }
+    overlaps.contacts.has(contact) or overlaps.crossings.has(contact) or (old self).joins(a, b)
   }
 
   for edit stitch in @stitches { stitch.current *= afterglow }
 
-  // Thread that lies on another piece's thread is as good as sewn to it.
-  junctions = contacts.filter(
+  // Thread that lies on or across another piece's thread is as good as sewn to it.
+  junctions = overlaps.crossings + overlaps.contacts.filter(
     contact => ledger.sites[contact.upper].has_thread and ledger.sites[contact.lower].has_thread
   )
 

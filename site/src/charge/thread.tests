@@ -1,6 +1,6 @@
 import /site/src/laundry/overlaps { Overlaps }
-import /site/src/playing { draw_with, pass_time, put_down, sites_of }
-import /site/src/world { World, charge_sites, neutralize }
+import /site/src/playing { draw_with, let_go, pass_time, put_down, sites_of, slide }
+import /site/src/world { World, charge_sites, neutralize, take_hold }
 
 // Draws the needle between two places on the flat piece.
 fn sew_on(edit world: World, garment: Garment, from: Vec2, to: Vec2) {
@@ -49,6 +49,16 @@ test "charge races into the thread of a sock that crosses the scarf's between tw
   expect 18 <= charge_at(world, thread_on(world, :wool_sock)) <= 28
 }
 
+test "a thread that's sewn across another piece's shares its charge, though nothing moves" {
+  var world = World(1)
+  sew_on(edit world, :wool_scarf, vec2(-30, 0), vec2(0, 0))
+  put_down(edit world, :wool_sock, vec2(-64, 31))
+  sew_on(edit world, :wool_sock, vec2(-2, -12), vec2(-10, -4))
+  charge_sites(edit world, thread_on(world, :wool_scarf), 6)
+  pass_time(edit world, 60)
+  expect 18 <= charge_at(world, thread_on(world, :wool_sock)) <= 28
+}
+
 // Sews 12 centimeters through a place on the flat piece, turned by some eighths of a half turn.
 // Returns the stitches that this takes on bare cloth.
 fn sew_seam(edit world: World, garment: Garment, middle: Vec2, eighths: Int) -> List<Stitch> {
@@ -63,14 +73,15 @@ fn ends_of(seam: [Stitch]) -> List<Size> {
   Set.of(seam.flat_map(stitch => [stitch.a, stitch.b])).keys()
 }
 
-// Whether two stitches share an end, cross in the middle, or lie one on the other.
+// Whether two stitches share an end, cross, or lie one on the other.
 fn do_meet(pile: Pile, contacts: [Contact], upper: Stitch, lower: Stitch) -> Bool {
   middles = [upper, lower].map(stitch => pile.place_of(stitch.a).mix(pile.place_of(stitch.b), 0.5))
   if pile.owners[upper.a] == pile.owners[lower.a] {
     return ends_of([upper, lower]).size < 4 or (middles[0] - middles[1]).length() < 0.5
   }
 
-  contacts.any(at => [upper.a, upper.b].has(at.upper) and [lower.a, lower.b].has(at.lower))
+  place_of_crossing(pile, upper, lower) is not none
+    or contacts.any(at => [upper.a, upper.b].has(at.upper) and [lower.a, lower.b].has(at.lower))
 }
 
 test "two threads at any angle are level in a sixth of a second if they meet, or else share nothing" {
@@ -129,10 +140,12 @@ fn meeting_of(pile: Pile, upper: [Stitch], lower: [Stitch]) -> Meeting {
 
 // Lays a piece down with a place of its flat shape at about a place on the table.
 fn lay(edit world: World, garment: Garment, flat: Vec2, place: Vec2) {
-  cloth = world.pile.piece(garment).cloth
-  draw_with(edit world, :fingers, cloth.places[cloth.mesh.site_near(flat)], place, 40)
+  piece = world.pile.piece(garment)
+  take_hold(edit world, piece.first_site + piece.cloth.mesh.site_near(flat))
+  slide(edit world, place, 30)
+  pass_time(edit world, 15)
+  let_go(edit world)
   while not world.pile.is_still() { world.step() }
-  expect world.pile.stack[6] == garment
 }
 
 fn middle_of_seam(garment: Garment) -> Vec2 {
@@ -156,7 +169,8 @@ test "threads on two pieces are level at once wherever they cross, unless a thir
     // The balloon's rim often passes close to the crossing.
     lay(edit world, :balloon, vec2(0, -2), vec2(-45, 12) + dice.heading() * dice.between(4, 24))
     for trial in 0..8 {
-      lay(edit world, upper, middle_of_seam(upper), vec2(-45, 12) + dice.heading() * F32(trial))
+      aside = dice.heading() * (F32(trial * trial) / 4)
+      lay(edit world, upper, middle_of_seam(upper), vec2(-45, 12) + aside)
       neutralize(edit world)
       charged = ends_of(if trial % 2 == 0 { below } else { above })
       charge_sites(edit world, charged, 12)

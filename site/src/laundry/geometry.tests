@@ -47,6 +47,15 @@ pub fn expect_true_map(map: Overlaps, pile: Pile) {
     touching.add((pile.stack[high], pile.stack[low]))
   }
 
+  // Crossed threads touch somewhere between their sites.
+  for crossing in map.crossings {
+    (low, high) = (level_of(pile, crossing.lower), level_of(pile, crossing.upper))
+    expect low < high
+    expect (pile.place_of(crossing.lower) - pile.place_of(crossing.upper)).length() < far
+    touching.add((pile.stack[low], pile.stack[high]))
+    touching.add((pile.stack[high], pile.stack[low]))
+  }
+
   for a in Garment.all {
     for b in Garment.all {
       expect map.are_touching(a, b) == (a == b or touching.has((a, b)))

@@ -1,5 +1,7 @@
 // Finds where one piece lies on another, and where the table is bare.
 import shading { Vec2 }
+import /site/src/charge/thread { Stitch }
+import ./crossings
 import ./garments { Garment }
 import ./pile { Pile }
 
@@ -20,16 +22,18 @@ pub spec fn are_joined(pile: Pile, contacts: [Contact], a: Size, b: Size) -> Boo
   pile.owners.get(a) == pile.owners.get(b) or are_in_contact(contacts, a, b)
 }
 
-// `highest` has the site that's on top in each cell.
+// `crossings` are where thread lies across thread, and `highest` has the site that's on top in each
+// cell.
 pub type Overlaps {
   pub readonly contacts: List<Contact>,
+  pub readonly crossings: List<Contact>,
   touching: Set<(Garment, Garment)>,
   highest: List<i16>,
 }
 
 // Lays the pieces on the map, from the lowest up. Each site touches the one that was last laid in
 // its cell, so two pieces don't touch through a third.
-pub fn Overlaps.new(pile: Pile) -> Overlaps {
+pub fn Overlaps.new(pile: Pile, stitches: [Stitch] = []) -> Overlaps {
   var highest = List.filled(columns * rows, i16(bare)), contacts = List<Contact>()
   for garment in pile.stack {
     piece = pile.piece(garment)
@@ -43,8 +47,10 @@ pub fn Overlaps.new(pile: Pile) -> Overlaps {
     for node, cell in cells { cover(edit highest, cell, i16(piece.first_site + node)) }
   }
 
-  pairs = contacts.map(contact => (pile.owners[contact.upper], pile.owners[contact.lower]))
-  Overlaps { contacts, touching: Set.of(pairs), highest }
+  crossed = crossings.find(pile, stitches)
+  pairs =
+    (contacts + crossed).map(contact => (pile.owners[contact.upper], pile.owners[contact.lower]))
+  Overlaps { contacts, crossings: crossed, touching: Set.of(pairs), highest }
 }
 
 pub fn Overlaps.are_touching(self, a: Garment, b: Garment) -> Bool {

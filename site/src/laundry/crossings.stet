@@ -1,0 +1,134 @@
+// Finds where one piece's thread crosses another's, which is seldom right at a site.
+import shading { Vec2, vec2 }
+import /site/src/charge/thread { Stitch }
+import ./cloth { Cloth }
+import ./lattice { spacing }
+import ./overlaps { Contact }
+import ./pile { Pile }
+import ./shapes { Shape }
+
+// The table is divided into plots this wide, so that only neighboring stitches are compared.
+const plot_size: F32 = 2
+const plots_in_row = 128
+
+// A stitch as it lies on the table. `level` is its piece's place in the stack.
+data Wire { a: Size, b: Size, from: Vec2, to: Vec2, level: Int }
+
+// A square of a piece's mesh as it lies on the table. `flat` is its top left on the flat piece.
+data Patch { corners: [Vec2; 4], flat: Vec2, shape: Shape, level: Int }
+
+// The stitches that reach into a plot, and the cloth that lies over them, from the lowest up.
+data Plot { wires: List<Wire> = [], patches: List<Patch> = [] }
+
+// For each crossing that has no third piece in between, gives the nearer end of each stitch.
+pub fn find(pile: Pile, stitches: [Stitch]) -> List<Contact> {
+  sewn = pile.stack.map(garment => stitches.filter(stitch => pile.owners[stitch.a] == garment))
+  lowest = sewn.find_where(own => not own.is_empty()) else return []
+  highest = sewn.find_last_where(own => not own.is_empty()) else return []
+  if lowest == highest { return [] }
+
+  var plots = Map<Int, Plot>(), found = Set<Contact>()
+  for level in lowest..=highest {
+    for stitch in sewn[level] {
+      (from, to) = (pile.place_of(stitch.a), pile.place_of(stitch.b))
+      lay_wire(edit plots, Wire { a: stitch.a, b: stitch.b, from, to, level }, edit found)
+    }
+
+    piece = pile.piece(pile.stack[level])
+    if lowest < level < highest {
+      lay_cloth(edit plots, piece.cloth, piece.garment.shape, level)
+    }
+  }
+
+  found.keys()
+}
+
+fn lay_wire(edit plots: Map<Int, Plot>, upper: Wire, edit found: Set<Contact>) {
+  for key in plots_around([upper.from, upper.to]) {
+    edit plot = plots.get_or_insert(key, Plot {})
+    for lower in plot.wires {
+      if lower.level == upper.level { break }
+      along_upper = upper.share_before(lower) else continue
+      along_lower = lower.share_before(upper) else continue
+
+      // Two wires may share several plots, but they cross in just one.
+      place = upper.from.mix(upper.to, along_upper)
+      if line_of(place.y) * plots_in_row + line_of(place.x) != key { continue }
+      if plot.is_covered(lower.level, place) { continue }
+      found.add(Contact { upper: upper.end_by(along_upper), lower: lower.end_by(along_lower) })
+    }
+
+    plot.wires.push(upper)
+  }
+}
+
+fn lay_cloth(edit plots: Map<Int, Plot>, cloth: Cloth, shape: Shape, level: Int) {
+  for [a, b, c, d] in cloth.mesh.squares {
+    corners = [cloth.places[a], cloth.places[b], cloth.places[c], cloth.places[d]]
+    patch = Patch { corners, flat: cloth.mesh.rest[a], shape, level }
+    for key in plots_around(corners) {
+      if edit plots.get(key) is some(plot) { plot.patches.push(patch) }
+    }
+  }
+
+  // Thread that's buried can't meet any that's laid later, and in a heap that's most of it.
+  for key, edit plot in plots {
+    corner = (vec2(F32(key % plots_in_row), F32(key / plots_in_row)) - plots_in_row / 2) * plot_size
+    shares = [vec2(0, 0), vec2(1, 0), vec2(0, 1), vec2(1, 1)]
+    if shares.all(share => plot.is_covered(level - 1, corner + share * plot_size)) {
+      plot = Plot { wires: plot.wires.filter(wire => wire.level == level) }
+    }
+  }
+}
+
+fn Plot.is_covered(self, level: Int, place: Vec2) -> Bool {
+  @patches.any(patch => patch.level > level and patch.covers(place))
+}
+
+// The plots that a box around some places reaches into, with a hair to spare for rounding.
+fn plots_around(places: [Vec2]) -> List<Int> {
+  var low = places[0], high = places[0], keys = List<Int>()
+  for place in places { (low, high) = (low.min(place), high.max(place)) }
+  for row in line_of(low.y - 0.01)..=line_of(high.y + 0.01) {
+    for column in line_of(low.x - 0.01)..=line_of(high.x + 0.01) {
+      keys.push(row * plots_in_row + column)
+    }
+  }
+
+  keys
+}
+
+// The row of plots for a y, or the column for an x.
+fn line_of(at: F32) -> Int {
+  (at / plot_size + plots_in_row / 2).to_int_clamped(0, plots_in_row - 1)
+}
+
+// How far along a wire the other's line cuts it, from 0 to 1, if it does.
+fn Wire.share_before(self, other: Wire) -> F32? {
+  (start, end) = (side_of(other.from, other.to, @from), side_of(other.from, other.to, @to))
+  if (start < 0) == (end < 0) { none } else { start / (start - end) }
+}
+
+fn Wire.end_by(self, share: F32) -> Size {
+  if share < 0.5 { @a } else { @b }
+}
+
+// Whether a place is in one of the square's two triangles, and inside the piece's outline.
+fn Patch.covers(self, place: Vec2) -> Bool {
+  [a, b, c, d] = @corners
+  shares = shares_in(a, b, c, place) else (shares_in(d, c, b, place).map(back => back * -1 + 1))
+  shares is some(across) and @shape.distance(@flat + across * spacing) < 0
+}
+
+// How far a place is from a triangle's first corner toward each of the others, if it's inside.
+fn shares_in(a: Vec2, b: Vec2, c: Vec2, place: Vec2) -> Vec2? {
+  area = side_of(a, b, c)
+  (to_b, to_c) = (side_of(a, place, c) / area, side_of(a, b, place) / area)
+  if to_b >= 0 and to_c >= 0 and to_b + to_c <= 1 { vec2(to_b, to_c) } else { none }
+}
+
+// Twice a triangle's area, whose sign says which side of a line a place is on. It's written without
+// vectors, which a browser would have to allocate.
+fn side_of(from: Vec2, to: Vec2, place: Vec2) -> F32 {
+  (to.x - from.x) * (place.y - from.y) - (to.y - from.y) * (place.x - from.x)
+}
