@@ -259,6 +259,27 @@ test "a piece that's held against the table's edge lies on the table once it's l
   expect sites_of(world.pile, garment).all(site => is_in_view(world.pile.place_of(site)))
 }
 
+// Expects a piece to lie just where it is for the next ten seconds.
+fn expect_at_rest(edit world: World, garment: Garment) {
+  places = copy world.pile.piece(garment).cloth.places
+  for _ in 0..600 {
+    world.step()
+    cloth = world.pile.piece(garment).cloth
+    expect cloth.is_still and cloth.places == places
+  }
+}
+
+test "a scarf that's held still at the table's edge stops in five seconds, and rubs up no more" {
+  (garment, edge) = each((Garment.wool_scarf, vec2(-90, 10)), (Garment.silk_scarf, vec2(-40, 46)))
+  var world = World(1)
+  grab(edit world, garment)
+  slide(edit world, edge, 60)
+  pass_time(edit world, 300)
+  positive = world.ledger.tally().positive
+  expect_at_rest(edit world, garment)
+  expect world.ledger.tally().positive <= positive
+}
+
 test "spraying a charged scarf lets its charge leak to the ground, but not through a piece on top" {
   var world = World(1)
   rub_at(edit world, :balloon, vec2(-22, 30))
