@@ -531,6 +531,33 @@ test "however a visitor plays and pauses, each piece comes to rest on the table,
   }
 }
 
+// The charge is taken away once the piece has caught up with the hand, so that none pulls on it.
+fn expect_rest_in_hand(edit world: World) {
+  held = world.pile.held() else return
+  pass_time(edit world, 60)
+  neutralize(edit world)
+  pass_time(edit world, 240)
+  expect_at_rest(edit world, held)
+}
+
+test "a piece in a still hand is at rest in five seconds, anywhere on the table" {
+  set_time_limit(5m)
+  var world = World(1)
+  grab(edit world, each(Garment.wool_scarf, :silk_scarf, :nylon_sock, :balloon))
+  slide(edit world, vec2(each(-90, -40, 0, 60, 90), each(-46, -20, 10, 46)), each(1, 60))
+  expect world.pile.held() is not none
+  expect_rest_in_hand(edit world)
+}
+
+test "however a visitor plays, the piece in their hand is at rest five seconds after they stop" (
+  strokes: Strokes,
+  last: Stroke,
+) {
+  set_time_limit(5m)
+  var world = play(strokes + [Stroke { ..last, tool: :fingers }])
+  expect_rest_in_hand(edit world)
+}
+
 test "a scarf that's dropped with a twist in it doesn't tremble for ever" {
   var world = play([Stroke { from: :wool_scarf, node: 15, x: 22, y: 0, steps: 30, tool: none }])
   let_go(edit world)
