@@ -1,5 +1,5 @@
 // How a piece lies on the table, and how it drapes, stretches and bunches as it's dragged.
-import shading { Vec2, direction, vec2 }
+import shading { Vec2, direction, smoothstep, vec2 }
 import ./bench
 import ./lattice { Lattice, Square, brace_squares, spacing }
 import ./shapes { Shape }
@@ -17,11 +17,17 @@ const untangled_area: F32 = 0.6
 // How far cloth can stretch away from a hand.
 const most_stretch: F32 = 1.04
 
+// Cloth that's bent, or pressed to the table's edge, can go on pushing itself along. So in a hand
+// that has stopped, it swings freely for the first of these steps, and has died down by the second.
+const swinging_ticks = 45
+const resting_ticks = 120
+
 // A node that a hand is holding at a place.
 pub data Grip { node: Size, at: Vec2 }
 
 // `places` has the place of each of the lattice's nodes, and `moves` how far it went in the last
-// step. `bunching` is how much it's squeezed along the flat piece's x and y, from 0 to 1.
+// step. `bunching` is how much it's squeezed along the flat piece's x and y, from 0 to 1. A hand
+// has held it at `held_at` for `held_ticks` steps.
 pub type Cloth {
   shape: Shape,
   pub readonly mesh: Lattice,
@@ -30,6 +36,8 @@ pub type Cloth {
   pub readonly bunching: List<Vec2>,
   pub readonly is_still: Bool = true,
   is_untangling: Bool = false,
+  held_at: Vec2 = Vec2.zero(),
+  held_ticks: Int = 0,
 }
 
 pub fn Cloth.new(shape: Shape, center: Vec2, angle: F32) -> Cloth {
@@ -60,7 +68,7 @@ fn mean(places: [Vec2]) -> Vec2 {
 }
 
 // Still cloth isn't stepped until it's held or woken.
-pub fn Cloth.wake(edit self) { @is_still = false }
+pub fn Cloth.wake(edit self) { (@is_still, @held_ticks) = (false, 0) }
 
 // Adds to a node's speed.
 pub fn Cloth.nudge(edit self, node: Size, by: Vec2) {
@@ -73,6 +81,7 @@ pub fn Cloth.step(edit self, grip: Grip?) {
 
   if @is_still and grip is none { return }
 
+  if grip is some(held) { @time_hold(held.at) }
   @is_untangling = grip is none and @is_tangled()
   stiffness = max(@shape.stiffness, if @is_untangling { untangling } else { 0 })
   before = copy @places
@@ -90,6 +99,12 @@ pub fn Cloth.step(edit self, grip: Grip?) {
 
   @settle(before)
   @bunching = bunching_of(@mesh, @places)
+}
+
+// A hand that has moved less than the friction hasn't moved the cloth, so it counts as still.
+fn Cloth.time_hold(edit self, at: Vec2) {
+  @held_ticks += 1
+  if (at - @held_at).length() > @shape.friction { (@held_at, @held_ticks) = (at, 0) }
 }
 
 fn Cloth.is_tangled(self) -> Bool {
@@ -140,9 +155,10 @@ fn Cloth.keep_shape(edit self, stiffness: F32) {
 }
 
 fn Cloth.settle(edit self, before: [Vec2]) {
+  liveliness = 1 - smoothstep(swinging_ticks, resting_ticks, F32(@held_ticks))
   @is_still = true
   for node, start in before {
-    move = @places[node] - start
+    move = (@places[node] - start) * liveliness
     distance = move.length()
     @moves[node] = if distance > @shape.friction {
       move * (1 - @shape.friction / distance)
@@ -154,7 +170,10 @@ fn Cloth.settle(edit self, before: [Vec2]) {
     if distance > @shape.friction * 1.1 { @is_still = false }
   }
 
-  if @is_still { @moves.fill(Vec2.zero()) }
+  if @is_still {
+    @moves.fill(Vec2.zero())
+    @places = before
+  }
 }
 
 fn bunching_of(mesh: Lattice, places: [Vec2]) -> List<Vec2> {

@@ -25,6 +25,18 @@ test "a scarf that's pulled by its middle trails its ends, and bunches behind th
   expect scarf.bunching[scarf.mesh.site_near(vec2(0, 6))].x > 0.1
 }
 
+test "a scarf that has come to rest in the hand follows it again, however slowly it goes" {
+  var scarf = Cloth(:scarf, vec2(0, 20), 0)
+  middle = scarf.mesh.site_near(vec2(0, 0))
+  scarf.drag(middle, vec2(0, -10), 30)
+  for _ in 0..300 { scarf.step(Grip { node: middle, at: vec2(0, -10) }) }
+  expect scarf.is_still
+
+  // As in any drag, the cloth's pull holds the node a little way back from the hand.
+  scarf.drag(middle, vec2(0, -20), each(20, 2400))
+  expect (scarf.places[middle] - vec2(0, -20)).length() < 3
+}
+
 test "however a piece is thrown about, it ends up on the table and right side out" {
   set_time_limit(2m)
   var piece = Cloth(each(Shape.sock, Shape.scarf, Shape.balloon), Vec2.zero(), 0)
