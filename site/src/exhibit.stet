@@ -8,6 +8,7 @@ import ./crackle
 import ./demonstrator { Demonstrator }
 import ./drawing/framing { Framing }
 import ./drawing/scene { Scene }
+import ./flares { Flares }
 import ./hand { Hand, Tool }
 import ./laundry/bench
 import ./world { World }
@@ -18,6 +19,9 @@ var screen: HTMLCanvasElement? = none
 pub var has_gpu: Bool? = none
 pub var world = World(new_seed())
 var ghost = Demonstrator(new_seed())
+
+// This outlasts the world, so that not even Start over can hurry a flare.
+var flares = Flares()
 pub var shows_photograph = false
 pub var tool = Tool.fingers
 
@@ -26,7 +30,7 @@ pub var tool = Tool.fingers
 pub var framing = Framing(1, 1)
 
 // Nothing flashes unasked at someone who prefers less motion.
-pub var has_demo = not Window.matches_media("(prefers-reduced-motion: reduce)")
+pub var has_demo = not prefers_less_motion()
 
 // The Scene holds the exposed film, so it's made again whenever this changes.
 var films_loaded = 0
@@ -53,6 +57,8 @@ tested claim if @world.hand.is_pressed and not @is_demonstrating {
 tested claim not @is_pointer_down or @world.hand.is_pressed
 
 fn new_seed() -> u32 { u32(Random.below(1_000_000)) }
+
+fn prefers_less_motion() -> Bool { Window.matches_media("(prefers-reduced-motion: reduce)") }
 
 pub fn show_on(canvas: HTMLCanvasElement) { @screen = canvas }
 
@@ -171,15 +177,17 @@ fn step() {
   if @has_demo and not @is_pointer_down and not is_admiring { @ghost.step(edit @world) }
   if @is_demonstrating { stop_steering() }
   @world.step()
-  if @world.photograph.tracks.last() is some(track) and track.tick == @world.ticks {
-    crackle.snap(track.strike.branches.size)
-  }
+  struck = @world.new_track()
+  if struck is some(track) { crackle.snap(track.strike.branches.size) }
+  @flares.step(if struck is none or prefers_less_motion() { none } else { struck })
 }
 
 task play {
   run while @has_gpu == true and @screen is some(canvas)
   restart on @films_loaded
 
+  // A new scene begins dark, or an old flare would be seen to come up again.
+  @flares.put_out()
   var scene = Scene()
   var last_frame = await Window.next_frame(), unspent = step_seconds / 4.0
   loop {
@@ -195,7 +203,7 @@ task play {
 
     graphics.resize_to_display(canvas)
     @framing = Framing(F32(canvas.width), F32(canvas.height))
-    scene.draw(canvas, @framing, @world, @shows_photograph)
+    scene.draw(canvas, @framing, @world, @flares, @shows_photograph)
     @can_save = @shows_photograph
   }
 }

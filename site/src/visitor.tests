@@ -12,11 +12,12 @@ pub fn arrive(width: Int = 960, height: Int = 640) -> Visitor {
 }
 
 // The test's GPU is slow, so nothing is drawn until the visitor looks.
-pub fn watch(width: Int = 960, height: Int = 640) -> Visitor {
+pub fn watch(width: Int = 960, height: Int = 640, prefers_less_motion: Bool = false) -> Visitor {
   tab = open_blank_tab()
   tab.add_gpu()
   tab.resize(width, height)
   tab.set_frame_rate(15)
+  if prefers_less_motion { tab.set_reduced_motion(true) }
   tab.visit("/")
   wait(70ms)
   tab.set_gpu_drawing(false)
@@ -69,4 +70,12 @@ pub fn Visitor.rub(self, from: (F64, F64), on: (F64, F64)) {
 // The colors along a level line, at every quarter of a centimeter.
 pub fn Visitor.scan(self, left: Int, right: Int, y: F64) -> List<TestColor> {
   List.filled_by((right - left) * 4, step => @color(F64(left) + F64(step) / 4, y))
+}
+
+// The number of strikes that the open photograph's caption gives.
+pub fn Visitor.strike_count(self) -> Int {
+  caption = @tab.texts(css(".hint"))[0]
+  if caption == "The film is blank. Make some sparks." { return 0 }
+  count = caption.strip_prefix("A long exposure of ") else panic("the photograph should be open")
+  count.cut(' ').0.to_int() else panic("the caption should give a count")
 }

@@ -10,7 +10,7 @@ import ./laundry/garments { Garment }
 import ./laundry/overlaps { Contact, Overlaps, are_in_contact, are_joined }
 import ./laundry/pile { Pile }
 import ./news { News }
-import ./photograph { Photograph }
+import ./photograph { Photograph, Track }
 import ./rules/ledger { Ledger }
 import ./rules/sites { Site }
 
@@ -183,6 +183,11 @@ fn World.move_charge(edit self) {
     @news.report(:sparked(strike.trunk.spark))
     @photograph.add(strike, @ticks)
   }
+}
+
+// The track of the strike that went off in the latest step, if one did.
+pub fn World.new_track(self) -> Track? {
+  if @photograph.tracks.last() is some(track) and track.tick == @ticks { track } else { none }
 }
 
 pub fn World.charge_on(self, garment: Garment) -> Int {

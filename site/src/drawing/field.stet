@@ -2,9 +2,9 @@
 import gpu
 import graphics { Frame, Texture }
 import shading { Rgb, Rgba, Vec2, rgb, rgba, sqrt, transparent }
+import /site/src/flares { Flares }
 import /site/src/laundry/bench
 import /site/src/world { World }
-import ./film
 import ./specks
 
 const flash_color = rgb(0.55, 0.42, 1)
@@ -14,8 +14,8 @@ pub type Field { map: Texture }
 
 data Source { at: Vec2, charge: F32 = 0, flash: F32 = 0 }
 
-pub fn Field.new(edit frame: Frame, world: World) -> Field {
-  sources = gpu.Buffer.of(sources_in(world))
+pub fn Field.new(edit frame: Frame, world: World, flares: Flares) -> Field {
+  sources = gpu.Buffer.of(sources_in(world, flares))
   map = frame.render_to_texture(90, 46, transparent, (edit pass) => {
     pass.fill_with_alpha(:replace, pixel => {
       var total = transparent
@@ -27,7 +27,7 @@ pub fn Field.new(edit frame: Frame, world: World) -> Field {
   Field { map }
 }
 
-fn sources_in(world: World) -> List<Source> {
+fn sources_in(world: World, flares: Flares) -> List<Source> {
   var sources = List<Source>()
   for site, charge in world.ledger.charges {
     if charge != 0 {
@@ -35,15 +35,12 @@ fn sources_in(world: World) -> List<Source> {
     }
   }
 
-  for track in reverse world.photograph.tracks {
-    age = world.ticks - track.tick
-    if age >= film.flash_ticks { break }
+  // A shared flare is only a little brighter than a lone strike's.
+  flash = flares.brightness() / sqrt(F32(max(flares.lit.size, 1)))
+  for track in flares.lit {
     trunk = track.strike.trunk
     for quarter in 0..=4 {
-      sources.push(Source {
-        at: trunk.from.mix(trunk.to, F32(quarter) / 4),
-        flash: film.fading(age),
-      })
+      sources.push(Source { at: trunk.from.mix(trunk.to, F32(quarter) / 4), flash })
     }
   }
 

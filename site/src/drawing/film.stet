@@ -1,6 +1,6 @@
-// The flash of each strike, and the long exposure that keeps its track.
+// The long exposure that keeps each strike's track.
 import gpu
-import graphics { RenderPass, Sampler, Texture }
+import graphics { Sampler, Texture }
 import shading { Camera2d, Quad, Rgb, Vec2, black, exp, rgb }
 import /site/src/laundry/bench
 import /site/src/laundry/shapes { line_distance }
@@ -8,7 +8,6 @@ import /site/src/photograph { Photograph }
 import ./bolts { Stroke, strokes_of }
 
 const texels_per_centimeter: F32 = 14
-pub const flash_ticks = 30
 const violet = rgb(0.4, 0.2, 1.1)
 
 // The film sees a violet spark as gold. Each later strike leaves this share of it, so tracks cool
@@ -16,10 +15,8 @@ const violet = rgb(0.4, 0.2, 1.1)
 const sensitivity = rgb(2, 1.9, 0.36)
 const aging = rgb(0.989, 0.98, 0.995)
 
-type Flash { strokes: gpu.Buffer<Stroke>, tick: Int }
-
 // `exposed` counts the tracks that are already on the texture.
-pub type Film { pub readonly texture: Texture, exposed: Int = 0, flashes: List<Flash> = [] }
+pub type Film { pub readonly texture: Texture, exposed: Int = 0 }
 
 pub fn Film.new() -> Film {
   size = bench.size * texels_per_centimeter
@@ -37,18 +34,14 @@ pub fn Film.new() -> Film {
 data Mark { stroke: Stroke, tint: Rgb }
 
 // Adds the tracks that are new since the last frame. After a GPU is lost, that's all of them.
-pub fn Film.catch_up(edit self, photograph: Photograph, now: Int) {
-  @flashes.retain(flash => now - flash.tick < flash_ticks)
+pub fn Film.catch_up(edit self, photograph: Photograph) {
   if photograph.count == @exposed { return }
 
   var marks = List<Mark>()
   for track in photograph.tracks {
     if track.number <= @exposed { continue }
-    (strokes, tint) = (strokes_of(track), sensitivity * aged_by(photograph.count - track.number))
-    for stroke in strokes { marks.push(Mark { stroke, tint }) }
-    if now - track.tick < flash_ticks {
-      @flashes.push(Flash { strokes: gpu.Buffer.of(strokes), tick: track.tick })
-    }
+    tint = sensitivity * aged_by(photograph.count - track.number)
+    for stroke in strokes_of(track) { marks.push(Mark { stroke, tint }) }
   }
 
   @expose(marks, aged_by(photograph.count - @exposed))
@@ -70,27 +63,12 @@ fn Film.expose(self, marks: [Mark], kept: Rgb) {
   })
 }
 
-pub fn Film.draw_flashes(self, edit pass: RenderPass, now: Int) {
-  for flash in @flashes {
-    brightness = 30 * fading(now - flash.tick)
-    pass.draw_quads(
-      flash.strokes,
-      :max,
-      stroke => quad_of(stroke),
-      (pixel, stroke) => (light_of(stroke, pixel.position_2d(), 1) * brightness).opaque(),
-    )
-  }
-}
-
-// How much of a flash is left after some steps.
-pub fn fading(ticks: Int) -> F32 { exp(F32(ticks) * -0.19) }
-
-fn quad_of(stroke: Stroke) -> Quad {
+pub fn quad_of(stroke: Stroke) -> Quad {
   Quad.stroke(stroke.from, stroke.to, 0.4 + stroke.weight * 1.4)
 }
 
 // A hot thread in a violet sheath.
-fn light_of(stroke: Stroke, at: Vec2, thickness: F32) -> Rgb {
+pub fn light_of(stroke: Stroke, at: Vec2, thickness: F32) -> Rgb {
   across = line_distance(at, stroke.from, stroke.to) / ((0.07 + stroke.weight * 0.14) * thickness)
   ((violet + 0.2) * exp(-across * across) + violet * (0.12 * exp(across * -0.9)))
     * stroke.weight.pow(1.6)

@@ -3,12 +3,14 @@ import browser
 import gpu
 import graphics { Frame, Mesh, RenderPass }
 import shading { Quad, Rgb, Vec2, black, gray, rgb }
+import /site/src/flares { Flares }
 import /site/src/laundry/bench
 import /site/src/laundry/garments { Garment }
 import /site/src/world { World }
 import ./earthed_ball
 import ./field { Field }
 import ./film { Film }
+import ./flash { Flash }
 import ./framing { Framing }
 import ./lens { Halo }
 import ./lint
@@ -30,6 +32,7 @@ pub type Scene {
   speck_squares: Mesh<specks.Corner>,
   fibers: gpu.Buffer<lint.Fiber>,
   film: Film,
+  flash: Flash,
 }
 
 pub fn Scene.new() -> Scene {
@@ -38,6 +41,7 @@ pub fn Scene.new() -> Scene {
     speck_squares: specks.squares(),
     fibers: lint.scatter(),
     film: Film(),
+    flash: Flash(Flares()),
   }
 }
 
@@ -47,14 +51,16 @@ pub fn Scene.draw(
   canvas: HTMLCanvasElement,
   framing: Framing,
   world: World,
+  flares: Flares,
   is_photograph: Bool,
 ) {
-  @film.catch_up(world.photograph, world.ticks)
+  @film.catch_up(world.photograph)
+  @flash.catch_up(flares)
 
   var frame = Frame.new(canvas)
   (long, short) = (max(frame.width, frame.height), min(frame.width, frame.height))
 
-  field = Field(edit frame, world)
+  field = Field(edit frame, world, flares)
   picture = frame.render_to_texture(long, short, black.opaque(), (edit pass) => {
     pass.camera = framing.camera()
     if is_photograph {
@@ -63,7 +69,7 @@ pub fn Scene.draw(
       @draw_table(edit pass, world, framing, field)
     }
 
-    @film.draw_flashes(edit pass, world.ticks)
+    @flash.draw(edit pass, flares)
   })
 
   halo = Halo(edit frame, picture)
