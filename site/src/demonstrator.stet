@@ -23,21 +23,37 @@ pub fn Demonstrator.new(seed: u32) -> Demonstrator { Demonstrator { dice: Dice(s
 
 pub fn Demonstrator.is_performing(self) -> Bool { @waiting_ticks == 0 }
 
-// Drops whatever it's holding, and starts its wait again.
+// Drops whatever it's holding, gives the visitor's film back, and starts its wait again.
 pub fn Demonstrator.stand_back(edit self, edit world: World) {
+  claim not @is_performing() and world.set_aside is none
+  claim identical(world.photograph, (old world).visitors_film())
+
   if @is_performing() { world.move_hand(Hand { at: world.hand.at }) }
+  world.drop_demo_film()
   @gestures.clear()
   (@ticks, @waiting_ticks) = (0, patience_ticks)
 }
 
-pub fn Demonstrator.resume(edit self) { @waiting_ticks = 0 }
+pub fn Demonstrator.resume(edit self, edit world: World) {
+  claim @is_performing() and identical(world.set_aside, (old world).visitors_film())
+
+  @waiting_ticks = 0
+  world.load_demo_film()
+}
 
 pub fn Demonstrator.step(edit self, edit world: World) {
+  // The visitor's film is out of the sparks' way whenever it plays, and it never changes that film.
+  claim if @is_performing() { world.set_aside is not none } else { identical(world, old world) }
+  claim identical(world.visitors_film(), (old world).visitors_film())
+
   if not @is_performing() {
     @waiting_ticks -= 1
+    if @is_performing() { @resume(edit world) }
     return
   }
 
+  // A new demonstrator begins without waiting.
+  world.load_demo_film()
   if @gestures.is_empty() {
     @gestures = acts.choose(@acts_begun, world, edit @dice)
     @acts_begun += 1

@@ -1,3 +1,8 @@
+import shading { vec2 }
+import ./photograph { Photograph }
+import ./playing { middle_of, put_down, rub_at, sites_of, slide }
+import ./world { charge_sites }
+
 fn Demonstrator.run(edit self, edit world: World, seconds: Int) {
   for _ in 0..seconds * 60 {
     @step(edit world)
@@ -21,6 +26,46 @@ test "it drops its piece for a visitor, and comes back half a minute later" {
   expect world.pile.held() is none
   ghost.run(edit world, 3)
   expect world.pile.held() == :nylon_sock
+}
+
+test "it plays on a blank film each time, and gives the visitor's back as it was" {
+  set_time_limit(5m)
+  var world = World(1), ghost = Demonstrator(1)
+  ghost.stand_back(edit world)
+  rub_at(edit world, :balloon, vec2(-22, 30))
+  slide(edit world, vec2(-2, -2), 30)
+  put_down(edit world, :balloon, vec2(-30, 30))
+  noted = copy world.photograph
+  expect noted.count > 5
+
+  for seconds in [5 * 60, 20] {
+    ghost.resume(edit world)
+    began = world.ticks
+    expect world.photograph == Photograph()
+    ghost.run(edit world, seconds)
+    expect world.photograph.count > seconds / 3
+    expect world.photograph.tracks.all(track => track.tick > began)
+    ghost.stand_back(edit world)
+    expect world.photograph == noted
+  }
+}
+
+test "a spark goes on the visitor's film up to the step in which it comes back, and none after" {
+  var world = World(1), ghost = Demonstrator(1), before = 0
+  ghost.stand_back(edit world)
+  ghost.run(edit world, 29)
+  charge_sites(edit world, sites_of(world.pile, :wool_scarf), 12)
+  charge_sites(edit world, sites_of(world.pile, :balloon), -12)
+  world.move_hand(Hand { at: middle_of(world, :balloon), is_pressed: true })
+  for _ in 0..120 {
+    ghost.step(edit world)
+    world.step()
+    if world.new_track() is not none and not ghost.is_performing() { before += 1 }
+  }
+
+  expect before > 0 and world.photograph.count > 0
+  ghost.stand_back(edit world)
+  expect world.photograph.count == before
 }
 
 test "left alone, the table sparks in every minute, and no piece is lost or tied in a knot" {

@@ -56,6 +56,10 @@ tested claim if @world.hand.is_pressed and not @is_demonstrating {
 // A press that the world has forgotten would begin again wherever the pointer had got to.
 tested claim not @is_pointer_down or @world.hand.is_pressed
 
+// Sparks go on the demonstration's film just while it plays, so the photograph is the visitor's.
+tested claim @world.ticks == 0 or (@world.set_aside is not none) == @is_demonstrating
+tested claim not (@shows_photograph and @is_demonstrating)
+
 fn new_seed() -> u32 { u32(Random.below(1_000_000)) }
 
 fn prefers_less_motion() -> Bool { Window.matches_media("(prefers-reduced-motion: reduce)") }
@@ -69,8 +73,16 @@ fn end_press() {
   @world.move_hand(Hand { ..@world.hand, is_pressed: false })
 }
 
+// It starts its wait again, even if it wasn't playing.
+fn stop_demo() {
+  // The demonstration's last bolts mustn't flare over the visitor's photograph.
+  if @is_demonstrating { @flares.put_out() }
+  @ghost.stand_back(edit @world)
+}
+
 pub fn toggle_photograph() {
   end_press()
+  stop_demo()
   @shows_photograph = not @shows_photograph
 }
 
@@ -78,7 +90,7 @@ pub fn take_up(chosen: Tool) {
   end_press()
   @tool = chosen
   @shows_photograph = false
-  @ghost.stand_back(edit @world)
+  stop_demo()
 }
 
 pub fn load_film() {
@@ -100,8 +112,12 @@ pub fn start_over() {
 
 pub fn toggle_demo() {
   end_press()
+  stop_demo()
   @has_demo = not @has_demo
-  if @has_demo { @ghost.resume() } else { @ghost.stand_back(edit @world) }
+  if @has_demo {
+    @shows_photograph = false
+    @ghost.resume(edit @world)
+  }
 }
 
 // The table has one hand, so a second finger is ignored.
@@ -113,7 +129,7 @@ pub fn follow(event: PointerEvent, is_pressed: Bool) {
   if (@is_demonstrating or @is_steering) and not is_pressed { return }
   stop_steering()
   @control = if is_pressed { :pointer(event.id) } else { :free }
-  @ghost.stand_back(edit @world)
+  stop_demo()
   if is_pressed { @shows_photograph = false }
 
   size = vec2(F32(event.width), F32(event.height)).max(vec2(1, 1))
@@ -131,7 +147,7 @@ pub fn press_key(event: KeyEvent) {
 
   if not @is_steering { @control = :keyboard(Set()) }
   if arrow is some(pressed) and edit @control is :keyboard(held) { held.add(pressed) }
-  @ghost.stand_back(edit @world)
+  stop_demo()
   @shows_photograph = false
   is_pressed = if is_button { not @world.hand.is_pressed } else { @world.hand.is_pressed }
   @world.move_hand(Hand { at: bench.keep_on(@world.hand.at), is_pressed, tool: @tool })
@@ -151,7 +167,7 @@ fn steer() {
   :keyboard(held) = @control else return
   if held.is_empty() { return }
   at = bench.keep_on(@world.hand.at + stride(held).rotate(@framing.right()))
-  @ghost.stand_back(edit @world)
+  stop_demo()
   @world.move_hand(Hand { ..@world.hand, at })
 }
 
@@ -173,8 +189,7 @@ fn step() {
   steer()
 
   // The demonstrator doesn't come back to spoil a photograph that the visitor is looking at.
-  is_admiring = @shows_photograph and not @ghost.is_performing()
-  if @has_demo and not @is_pointer_down and not is_admiring { @ghost.step(edit @world) }
+  if @has_demo and not @is_pointer_down and not @shows_photograph { @ghost.step(edit @world) }
   if @is_demonstrating { stop_steering() }
   @world.step()
   struck = @world.new_track()

@@ -1,5 +1,5 @@
-import test_tabs { css, wait }
-import ./visitor { Visitor, arrive }
+import test_tabs { becomes_true, css, wait }
+import ./visitor { Visitor, arrive, watch }
 
 with test_tabs
 
@@ -57,6 +57,57 @@ test "whenever Save can be pressed, it gives the photograph itself" {
   [first, second, blank] = guest.tab.downloads() else panic("it was saved three times")
   expect second.body == first.body
   expect first.body.size > blank.body.size * 3 / 2
+}
+
+fn shows_tracks(guest: Visitor, left: Int, right: Int, y: F64) -> Bool {
+  guest.scan(left, right, y).any(color => color.r > color.g > color.b and color.g > 70)
+}
+
+test "the table shows the demonstration's tracks, and the visitor's photograph is kept as it was" {
+  set_time_limit(20m)
+  is_gpu_lost = each(false, true)
+  guest = take_photograph()
+  caption = guest.tab.texts(css(".hint"))
+  guest.tab.click("Photograph")
+  guest.look()
+  expect shows_tracks(guest, -24, -8, 6)
+
+  // It begins by peeling the nylon sock off the silk scarf, on the other side of the table.
+  guest.tab.click("Demo")
+  guest.look()
+  expect not shows_tracks(guest, -24, -8, 6)
+  guest.tab.set_gpu_drawing(false)
+  wait(11s)
+  if is_gpu_lost {
+    guest.tab.lose_gpu(missing_for: 1s)
+    guest.look()
+    wait(2200ms)
+    expect shows_tracks(guest, 10, 30, 14) and not shows_tracks(guest, -24, -8, 6)
+
+    // Its next film is blank, even if no frame is drawn in between.
+    guest.tab.click("Demo")
+    guest.tab.click("Demo")
+    guest.look()
+    expect not shows_tracks(guest, 10, 30, 14)
+  }
+
+  guest.tab.click("Photograph")
+  expect guest.tab.texts(css(".hint")) == caption
+  guest.look()
+  guest.tab.click("Save")
+  [before, after] = guest.tab.downloads() else panic("it was saved twice")
+  expect after.body == before.body
+}
+
+test "Photograph stops the demonstration, and someone who has only watched opens a blank film" {
+  set_time_limit(10m)
+  guest = watch(width: 700, height: 400)
+  expect becomes_true(8s, () => guest.tab.texts(css(".news")).any(news => news.contains("leaps")))
+  guest.tab.click("Photograph")
+  expect guest.strike_count() == 0 and guest.tab.attribute("Demo", "aria-pressed") == "true"
+  guest.tab.click("Photograph")
+  wait(1s)
+  expect not guest.tab.is_visible(css(".ghost-hand"))
 }
 
 test "the spray stops when another tool is chosen in the middle of a press" {

@@ -14,12 +14,16 @@ import ./photograph { Photograph, Track }
 import ./rules/ledger { Ledger }
 import ./rules/sites { Site }
 
+// `photograph` is the film that sparks go on. While that's the demonstration's, the visitor's is
+// `set_aside`. `demo_films` counts those that the demonstration has had.
 pub type World {
   pub readonly pile: Pile,
   pub readonly ledger: Ledger,
   pub readonly hand: Hand = Hand {},
   pub readonly ticks: Int = 0,
   pub readonly photograph: Photograph = Photograph(),
+  pub readonly set_aside: Photograph? = none,
+  pub readonly demo_films: Int = 0,
   pub readonly seepage: Seepage = Seepage(),
   pub readonly embroidery: Embroidery,
   pub readonly news: News = News(),
@@ -36,7 +40,7 @@ pub type World {
 
 pub fn World.new(seed: u32) -> World {
   claim every charge in result.ledger.charges { charge == 0 }
-  claim result.photograph.tracks.is_empty()
+  claim result.photograph.tracks.is_empty() and result.set_aside is none
 
   pile = Pile()
   var ledger = Ledger(pile.owners.map(garment => Site { material: garment.material }))
@@ -47,9 +51,9 @@ pub fn World.new(seed: u32) -> World {
 }
 
 pub fn World.move_hand(edit self, moved: Hand) {
-  // The hand itself moves no charge, wets nothing and leaves the photograph alone.
+  // The hand itself moves no charge, wets nothing and leaves both films alone.
   claim @ledger.charges == old @ledger.charges
-  claim identical(@photograph, old @photograph)
+  claim identical(@photograph, old @photograph) and identical(@set_aside, old @set_aside)
   claim every site in 0..@ledger.sites.size {
     was = old @ledger.sites[site]
     @ledger.sites[site] == was
@@ -80,6 +84,32 @@ pub fn World.load_film(edit self) {
   claim identical(self, World { ..old self, photograph: @photograph })
 
   @photograph = Photograph()
+}
+
+pub spec fn World.visitors_film(self) -> Photograph { @set_aside else @photograph }
+
+// Sets the visitor's film aside for a blank one, unless that's been done already.
+pub fn World.load_demo_film(edit self) {
+  claim identical(@set_aside, (old self).visitors_film())
+  claim if old @set_aside is none {
+    @photograph.tracks.is_empty() and @photograph.count == 0 and @demo_films > old @demo_films
+  } else {
+    identical(self, old self)
+  }
+
+  if @set_aside is not none { return }
+  @set_aside = replace(edit @photograph, Photograph())
+  @demo_films += 1
+}
+
+pub fn World.drop_demo_film(edit self) {
+  claim identical(self, World {
+    ..old self,
+    photograph: (old self).visitors_film(),
+    set_aside: none,
+  })
+
+  if @set_aside.take() is some(kept) { @photograph = kept }
 }
 
 spec fn World.is_sprayed(self, site: Size) -> Bool {
@@ -155,6 +185,9 @@ pub fn World.step(edit self) {
   }
 
   claim identical(@photograph, old @photograph) or @photograph.is_one_later_than(old @photograph)
+
+  // No spark goes on a film that's set aside.
+  claim identical(@set_aside, old @set_aside)
 
   @ticks += 1
   @news.step()

@@ -26,12 +26,15 @@ import ./tabletop
 const on_table = rgb(0.75, 0.75, 0.55)
 const on_paper = gray(2.6)
 
-// All that's kept on the GPU from one frame to the next.
+// All that's kept on the GPU from one frame to the next. `film` is the visitor's, which stays as it
+// is while there's a `demo_film`. That one was made when the world had had `demo_films` of them.
 pub type Scene {
   swatches: List<Swatch>,
   speck_squares: Mesh<specks.Corner>,
   fibers: gpu.Buffer<lint.Fiber>,
   film: Film,
+  demo_film: Film? = none,
+  demo_films: Int = 0,
   flash: Flash,
 }
 
@@ -54,7 +57,7 @@ pub fn Scene.draw(
   flares: Flares,
   is_photograph: Bool,
 ) {
-  @film.catch_up(world.photograph)
+  @expose_film(world)
   @flash.catch_up(flares)
 
   var frame = Frame.new(canvas)
@@ -78,6 +81,20 @@ pub fn Scene.draw(
   })
 }
 
+fn Scene.expose_film(edit self, world: World) {
+  if world.set_aside is none {
+    @demo_film = none
+  } else if world.demo_films != @demo_films {
+    (@demo_film, @demo_films) = (Film(), world.demo_films)
+  }
+
+  if edit @demo_film is some(shown) {
+    shown.catch_up(world.photograph)
+  } else {
+    @film.catch_up(world.photograph)
+  }
+}
+
 fn Scene.draw_table(self, edit pass: RenderPass, world: World, framing: Framing, field: Field) {
   pass.fill(pixel => tabletop.color_at(pixel.position_2d(), field))
   lint.draw(edit pass, @fibers, field)
@@ -95,7 +112,7 @@ fn Scene.draw_photograph(self, edit pass: RenderPass) {
 }
 
 fn Scene.draw_tracks(self, edit pass: RenderPass, strength: Rgb) {
-  tracks = @film.texture
+  tracks = if @demo_film is some(shown) { shown.texture } else { @film.texture }
   pass.draw_quads(
     gpu.Buffer.of([strength]),
     :add,
