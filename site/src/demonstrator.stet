@@ -6,22 +6,25 @@ import ./dice { Dice }
 import ./hand { Hand }
 import ./world { World }
 
-// How long it leaves the table to a visitor who has stopped.
+// How long it leaves the table to a visitor who has stopped, or who may be looking at the
+// photograph.
 const patience_ticks = 30 * 60
+const photograph_patience_ticks = 2 * 60 * 60
 
-// It's `ticks` into the first of its gestures, which began at `start`.
+// It's `ticks` into the first of its gestures, which began at `start`. `waited_ticks` is how long
+// it has stood back, and is none while it plays.
 pub type Demonstrator {
   gestures: List<Gesture> = [],
   start: Vec2 = Vec2.zero(),
   ticks: Int = 0,
   acts_begun: Int = 0,
-  waiting_ticks: Int = 0,
+  waited_ticks: Int? = none,
   dice: Dice,
 }
 
 pub fn Demonstrator.new(seed: u32) -> Demonstrator { Demonstrator { dice: Dice(seed) } }
 
-pub fn Demonstrator.is_performing(self) -> Bool { @waiting_ticks == 0 }
+pub fn Demonstrator.is_performing(self) -> Bool { @waited_ticks is none }
 
 // Drops whatever it's holding, gives the visitor's film back, and starts its wait again.
 pub fn Demonstrator.stand_back(edit self, edit world: World) {
@@ -31,24 +34,25 @@ pub fn Demonstrator.stand_back(edit self, edit world: World) {
   if @is_performing() { world.move_hand(Hand { at: world.hand.at }) }
   world.drop_demo_film()
   @gestures.clear()
-  (@ticks, @waiting_ticks) = (0, patience_ticks)
+  @ticks = 0
+  @waited_ticks = 0
 }
 
 pub fn Demonstrator.resume(edit self, edit world: World) {
   claim @is_performing() and identical(world.set_aside, (old world).visitors_film())
 
-  @waiting_ticks = 0
+  @waited_ticks = none
   world.load_demo_film()
 }
 
-pub fn Demonstrator.step(edit self, edit world: World) {
+pub fn Demonstrator.step(edit self, edit world: World, is_photograph_open: Bool = false) {
   // The visitor's film is out of the sparks' way whenever it plays, and it never changes that film.
   claim if @is_performing() { world.set_aside is not none } else { identical(world, old world) }
   claim identical(world.visitors_film(), (old world).visitors_film())
 
-  if not @is_performing() {
-    @waiting_ticks -= 1
-    if @is_performing() { @resume(edit world) }
+  if @waited_ticks is some(waited) {
+    patience = if is_photograph_open { photograph_patience_ticks } else { patience_ticks }
+    if waited + 1 < patience { @waited_ticks = waited + 1 } else { @resume(edit world) }
     return
   }
 

@@ -28,6 +28,17 @@ test "it drops its piece for a visitor, and comes back half a minute later" {
   expect world.pile.held() == :nylon_sock
 }
 
+test "over an open photograph it waits for two minutes" {
+  var world = World(1), ghost = Demonstrator(1)
+  ghost.stand_back(edit world)
+  for _ in 0..2 * 60 * 60 {
+    expect not ghost.is_performing()
+    ghost.step(edit world, is_photograph_open: true)
+  }
+
+  expect ghost.is_performing()
+}
+
 test "it plays on a blank film each time, and gives the visitor's back as it was" {
   set_time_limit(5m)
   var world = World(1), ghost = Demonstrator(1)

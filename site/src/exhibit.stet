@@ -185,12 +185,30 @@ task find_gpu {
   }
 }
 
+// Any input at all, anywhere on the page, shows that someone is still with the photograph.
+task watch_admirer {
+  run while @shows_photograph
+
+  loop {
+    await Window.wait_for(["pointerdown", "pointermove", "click", "keydown", "wheel"])
+
+    // The input may itself have turned Demo on.
+    if @shows_photograph { stop_demo() }
+  }
+}
+
 fn step() {
   steer()
 
-  // The demonstrator doesn't come back to spoil a photograph that the visitor is looking at.
-  if @has_demo and not @is_pointer_down and not @shows_photograph { @ghost.step(edit @world) }
-  if @is_demonstrating { stop_steering() }
+  if @has_demo and not @is_pointer_down {
+    @ghost.step(edit @world, is_photograph_open: @shows_photograph)
+  }
+
+  if @is_demonstrating {
+    stop_steering()
+    @shows_photograph = false
+  }
+
   @world.step()
   struck = @world.new_track()
   if struck is some(track) { crackle.snap(track.strike.branches.size) }

@@ -110,6 +110,60 @@ test "Photograph stops the demonstration, and someone who has only watched opens
   expect not guest.tab.is_visible(css(".ghost-hand"))
 }
 
+fn is_photograph_open(guest: Visitor) -> Bool { guest.tab.is_visible("New film") }
+fn is_demo_playing(guest: Visitor) -> Bool { guest.tab.is_visible(css(".ghost-hand")) }
+
+test "the demonstration closes a photograph that has been left for two minutes" {
+  set_time_limit(20m)
+  guest = watch(width: 700, height: 400)
+  guest.tab.click("Photograph")
+  wait(115s)
+  expect is_photograph_open(guest)
+  wait(10s)
+  expect is_demo_playing(guest) and not is_photograph_open(guest)
+}
+
+type Input = key | pointer | button
+
+test "any input, even away from the table, starts the photograph's two minutes again" {
+  set_time_limit(20m)
+  guest = watch(width: 700, height: 400)
+  guest.tab.click("Photograph")
+  wait(6s)
+  match each(Input.key, :pointer, :button) {
+    :key => guest.tab.press("tab")
+    :pointer => guest.tab.point_at(css("h1"), 5, 5)
+    :button => guest.tab.click("New film")
+  }
+
+  wait(117s)
+  expect is_photograph_open(guest)
+}
+
+test "with Demo off the photograph stays open, and turning it on closes the photograph at once" {
+  set_time_limit(20m)
+  guest = arrive(width: 700, height: 400)
+  guest.tab.click("Photograph")
+  wait(5m)
+  expect is_photograph_open(guest)
+  guest.tab.click("Demo")
+  expect is_demo_playing(guest) and not is_photograph_open(guest)
+  wait(1s)
+  expect is_demo_playing(guest)
+}
+
+test "once the photograph is closed, the wait is half a minute again" {
+  set_time_limit(10m)
+  guest = watch(width: 700, height: 400)
+  guest.tab.click("Photograph")
+  wait(35s)
+  guest.tab.click("Photograph")
+  wait(29s)
+  expect not is_demo_playing(guest)
+  wait(2s)
+  expect is_demo_playing(guest)
+}
+
 test "the spray stops when another tool is chosen in the middle of a press" {
   set_time_limit(10m)
   guest = arrive(width: 700, height: 400)
