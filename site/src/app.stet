@@ -3,9 +3,12 @@ import browser
 import icons { Icon }
 import widgets/tooltips { Tooltips }
 import ./controls { Controls, FilmControls, icon_of }
+import ./crackle { BrowserSpeaker, Speaker }
 import ./exhibit { follow }
 import ./laundry/garments { Garment }
 import ./readouts { Balance, Caption, Series, Tag }
+
+with Speaker = BrowserSpeaker {}
 
 view Page() {
   <main class="dark">

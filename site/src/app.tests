@@ -197,7 +197,7 @@ test "the photograph has the tracks and no laundry, and can be saved or begun ag
   set_time_limit(20m)
   guest = arrive()
 
-  // Nothing can be heard here, but with the sound on, each strike at least runs its code.
+  // Nothing can be heard here, but with the sound on, each strike runs the real speaker's code.
   guest.tab.click("Sound")
   expect guest.tab.attribute("Sound", "aria-pressed") == "true"
   guest.rub((-2, 0), (-25, 30))

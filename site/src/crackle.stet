@@ -8,14 +8,29 @@ const snap_samples = 4000
 var audio: AudioContext? = none
 pub var is_on = false
 
+// Each sound is started through this, so that a test can listen.
+pub port Speaker {
+  play(branches: Int)
+}
+
+pub data BrowserSpeaker {}
+
+pub BrowserSpeaker is Speaker {
+  fn play(self, branches: Int) { burst(branches) }
+}
+
 pub fn toggle() {
   if @audio is none and window.supports("AudioContext") { @audio = AudioContext() }
   @is_on = not @is_on and @audio is not none
 }
 
-// A burst of noise that dies away at once. A strike with more branches is louder and deeper.
 pub fn snap(branches: Int) {
   if not @is_on { return }
+  Speaker.play(branches)
+}
+
+// A burst of noise that dies away at once. A strike with more branches is louder and deeper.
+fn burst(branches: Int) {
   context = @audio else return
   noise = AudioBuffer(length: snap_samples, sample_rate: 48_000 - branches * 4000)
   loudness = 0.1 + F32(branches) * 0.04
