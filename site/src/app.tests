@@ -68,6 +68,28 @@ test "a rubbed balloon glows blue, and the wool glows red only where it was rubb
   expect reds[reds.size - 1] > reds[0] + 20
 }
 
+test "the lint around a charged balloon points at it like spokes" {
+  set_time_limit(10m)
+  guest = arrive()
+  guest.rub((-2, 0), (-62, 26))
+  guest.drag(2, 2)
+  wait(1s)
+  guest.look()
+
+  // The picture changes little along a fiber, and sharply across it.
+  var outward = 0, around = 0
+  for spot in 0..150 {
+    (angle, radius) = (F64(spot) * 2.4, 18 + F64(spot) / 50)
+    (right, down) = (angle.cos(), angle.sin())
+    (x, y) = (2 + right * radius, -1 + down * radius)
+    here = guest.color(x, y).b
+    outward += (guest.color(x + right * 0.4, y + down * 0.4).b - here).abs()
+    around += (guest.color(x - down * 0.4, y + right * 0.4).b - here).abs()
+  }
+
+  expect around > outward * 6 / 5
+}
+
 fn is_gold(color: TestColor) -> Bool { color.r > color.g > color.b and color.g > 70 }
 fn is_dazzling(color: TestColor) -> Bool { color.g > 200 and color.b > 230 }
 
@@ -96,6 +118,54 @@ test "parting the pieces flashes in the gap, and the tracks outlast the flash an
   guest.tab.lose_gpu(missing_for: 1s)
   wait(2200ms)
   expect guest.scan(-24, -10, 14).any(is_gold)
+}
+
+// Rubs the balloon, which is in the hand, on the far end of the silk scarf, and peels it off again.
+fn spark_on_the_right(guest: Visitor) {
+  for x in [46.0, 68.0, 46.0, 68.0] { guest.drag(x, 28) }
+  guest.point(56, -2)
+}
+
+fn brightest_on_the_left(guest: Visitor) -> TestColor {
+  guest.scan(-24, -8, 6).max_by(color => color.r + color.b) else panic("the scan has colors")
+}
+
+test "a gold track dims with each later volley, and is indigo after 300 strikes elsewhere" {
+  set_time_limit(20m)
+  guest = arrive(width: 700, height: 400)
+  guest.rub((-2, 0), (-25, 30))
+  guest.drag(-8, -4)
+  wait(1s)
+  guest.drag(-30, 30)
+  guest.tab.pointer_up()
+  guest.tab.click("Photograph")
+  guest.develop()
+  (first, fresh) = (guest.strike_count(), brightest_on_the_left(guest))
+  expect is_gold(fresh)
+
+  // This volley is laid while the visitor looks on.
+  guest.tab.click("Photograph")
+  guest.press(-30, 30)
+  spark_on_the_right(guest)
+  guest.look()
+  wait(800ms)
+  guest.tab.press_in("Photograph", "enter")
+  guest.look()
+  cooler = brightest_on_the_left(guest)
+  expect cooler.r < fresh.r and cooler.g < fresh.g - 3
+
+  guest.tab.pointer_up()
+  guest.press(56, -2)
+  for _ in 0..20 {
+    spark_on_the_right(guest)
+    wait(1300ms)
+  }
+
+  guest.tab.press_in("Photograph", "enter")
+  expect guest.strike_count() >= first + 300
+  guest.develop()
+  cold = brightest_on_the_left(guest)
+  expect cold.b > cold.r and cold.b > 40 and cold.r < fresh.r / 2
 }
 
 // Peels the balloon off the wool scarf.

@@ -13,11 +13,7 @@ fn take_photograph() -> Visitor {
   guest.tab.pointer_up()
   wait(2s)
   guest.tab.click("Photograph")
-
-  // The test's GPU wasn't drawing when they struck, but a new one lays every track again.
-  guest.tab.lose_gpu(missing_for: 1s)
-  guest.look()
-  wait(2200ms)
+  guest.develop()
   guest.tab.click("Save")
   guest
 }
@@ -79,9 +75,7 @@ test "the table shows the demonstration's tracks, and the visitor's photograph i
   guest.tab.set_gpu_drawing(false)
   wait(11s)
   if is_gpu_lost {
-    guest.tab.lose_gpu(missing_for: 1s)
-    guest.look()
-    wait(2200ms)
+    guest.develop()
     expect shows_tracks(guest, 10, 30, 14) and not shows_tracks(guest, -24, -8, 6)
 
     // Its next film is blank, even if no frame is drawn in between.

@@ -36,6 +36,13 @@ pub fn Visitor.look(self) {
   wait(135ms)
 }
 
+// The test's GPU wasn't drawing when the sparks struck, but a new one lays every track again.
+pub fn Visitor.develop(self) {
+  @tab.lose_gpu(missing_for: 1s)
+  @look()
+  wait(2200ms)
+}
+
 pub fn Visitor.color(self, x: F64, y: F64) -> TestColor {
   (left, top) = @pixel(x, y)
   @tab.color_at(css("canvas"), left, top)
