@@ -19,11 +19,11 @@ var screen: HTMLCanvasElement? = none
 pub var has_gpu: Bool? = none
 pub var world = World(new_seed())
 var ghost = Demonstrator(new_seed())
+pub var shows_photograph = false
+pub var tool = Tool.fingers
 
 // This outlasts the world, so that not even Start over can hurry a flare.
 var flares = Flares()
-pub var shows_photograph = false
-pub var tool = Tool.fingers
 
 // The picture, the tags and the pointer all go by this one, so they agree on which way the table
 // lies.
