@@ -1,10 +1,12 @@
 // The page: the table, with a placard above it and the controls below.
 import browser
 import icons { Icon }
+import shading { Vec2 }
 import widgets/tooltips { Tooltips }
 import ./controls { Controls, FilmControls, icon_of }
 import ./crackle { BrowserSpeaker, Speaker }
-import ./exhibit { follow }
+import ./exhibit
+import ./hand { HandId, Tool }
 import ./laundry/garments { Garment }
 import ./readouts { Balance, Caption, Series, Tag }
 
@@ -26,13 +28,13 @@ view Page() {
   </main>
 }
 
-// Shows the hand when there's no pointer to stand for it.
-view GhostHand() {
-  live hand = exhibit.world.hand
-  live uv = exhibit.framing.to_canvas(@hand.at)
+// Shows a hand that has no pointer to stand for it.
+view GhostHand(id: HandId, at: Vec2, tool: Tool) {
+  live uv = exhibit.framing.to_canvas(at)
+  live is_grabbing = tool == :fingers and exhibit.world.hands.has(id)
 
   <span class="ghost-hand" style.left="{@uv.x * 100}%" style.top="{@uv.y * 100}%">
-    <Icon name={if @hand.is_using(:fingers) { icons.hand_grab } else { icon_of(@hand.tool) }}/>
+    <Icon name={if @is_grabbing { icons.hand_grab } else { icon_of(tool) }}/>
   </span>
 }
 
@@ -43,12 +45,12 @@ view Stage() {
       tabindex="0"
       aria-label="Socks, scarves and a balloon on a dark table."
       aria-describedby="keys"
-      class="tool-{exhibit.tool.name}"
+      class="tool-{exhibit.tool_of(:mouse).name}"
       on.mount={exhibit.show_on(element)}
-      on.pointerdown={follow(event, event.button == 0)}
-      on.pointermove={follow(event, exhibit.is_pointer_down)}
-      on.pointerup={follow(event, false)}
-      on.pointercancel={follow(event, false)}
+      on.pointerdown={exhibit.press_pointer(event)}
+      on.pointermove={exhibit.move_pointer(event)}
+      on.pointerup={exhibit.lift_pointer(event)}
+      on.pointercancel={exhibit.lift_pointer(event)}
       on.keydown={exhibit.press_key(event)}
       on.keyup={exhibit.release_key(event)}
       on.blur={exhibit.stop_steering()}
@@ -57,7 +59,12 @@ view Stage() {
       for garment in Garment.all {
         <Tag garment={garment}/>
       }
-      if exhibit.is_demonstrating or exhibit.is_steering { <GhostHand/> }
+      if exhibit.is_demonstrating {
+        <GhostHand id={:ghost(0)} at={exhibit.ghost.hand.at} tool={exhibit.ghost.hand.tool}/>
+      }
+      if exhibit.is_steering {
+        <GhostHand id={:keyboard} at={exhibit.keyboard_at} tool={exhibit.tool_of(:keyboard)}/>
+      }
     }
     <p id="keys">"The arrow keys move the hand. Space presses it, and then lifts it."</p>
     if exhibit.shows_photograph { <FilmControls/> }

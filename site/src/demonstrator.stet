@@ -3,7 +3,7 @@
 import shading { Vec2, smoothstep }
 import ./acts { Gesture }
 import ./dice { Dice }
-import ./hand { Hand }
+import ./hand { Tool }
 import ./world { World }
 
 // How long it leaves the table to a visitor who has stopped, or who may be looking at the
@@ -11,9 +11,13 @@ import ./world { World }
 const patience_ticks = 30 * 60
 const photograph_patience_ticks = 2 * 60 * 60
 
+// One of its hands, which shows whether or not it's pressed.
+pub data Ghost { at: Vec2 = Vec2.zero(), tool: Tool = :fingers }
+
 // It's `ticks` into the first of its gestures, which began at `start`. `waited_ticks` is how long
 // it has stood back, and is none while it plays.
 pub type Demonstrator {
+  pub readonly hand: Ghost = Ghost {},
   gestures: List<Gesture> = [],
   start: Vec2 = Vec2.zero(),
   ticks: Int = 0,
@@ -31,7 +35,7 @@ pub fn Demonstrator.stand_back(edit self, edit world: World) {
   claim not @is_performing() and world.set_aside is none
   claim identical(world.photograph, (old world).visitors_film())
 
-  if @is_performing() { world.move_hand(Hand { at: world.hand.at }) }
+  if @is_performing() { world.lift(:ghost(0)) }
   world.drop_demo_film()
   @gestures.clear()
   @ticks = 0
@@ -63,11 +67,13 @@ pub fn Demonstrator.step(edit self, edit world: World, is_photograph_open: Bool 
     @acts_begun += 1
   }
 
-  if @ticks == 0 { @start = world.hand.at }
+  if @ticks == 0 { @start = @hand.at }
   @ticks += 1
   gesture = @gestures[0]
   at = @start.mix(gesture.goal.place(world), smoothstep(0, F32(gesture.ticks), F32(@ticks)))
-  world.move_hand(Hand { at, is_pressed: gesture.is_pressed, tool: gesture.tool })
+  @hand = Ghost { at, tool: gesture.tool }
+  if gesture.is_pressed { world.press(:ghost(0), at, gesture.tool) } else { world.lift(:ghost(0)) }
+  world.move_hand(:ghost(0), at)
   if @ticks >= gesture.ticks {
     _ = @gestures.remove(0)
     @ticks = 0

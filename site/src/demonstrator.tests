@@ -20,12 +20,12 @@ test "the first sparks fly within eight seconds" {
 test "it drops its piece for a visitor, and comes back half a minute later" {
   var world = World(1), ghost = Demonstrator(1)
   ghost.run(edit world, 2)
-  expect world.pile.held() == :balloon
+  expect world.pile.held_by(:ghost(0)) == :balloon
   ghost.stand_back(edit world)
   ghost.run(edit world, 29)
-  expect world.pile.held() is none
+  expect world.pile.held_by(:ghost(0)) is none
   ghost.run(edit world, 3)
-  expect world.pile.held() == :nylon_sock
+  expect world.pile.held_by(:ghost(0)) == :nylon_sock
 }
 
 test "over an open photograph it waits for two minutes" {
@@ -67,7 +67,7 @@ test "a spark goes on the visitor's film up to the step in which it comes back, 
   ghost.run(edit world, 29)
   charge_sites(edit world, sites_of(world.pile, :wool_scarf), 12)
   charge_sites(edit world, sites_of(world.pile, :balloon), -12)
-  world.move_hand(Hand { at: middle_of(world, :balloon), is_pressed: true })
+  world.press(:mouse, middle_of(world, :balloon), :fingers)
   for _ in 0..120 {
     ghost.step(edit world)
     world.step()
@@ -89,7 +89,7 @@ test "left alone, the table sparks in every minute, and no piece is lost or tied
     expect world.photograph.count >= before + 20
     for piece in world.pile.pieces {
       expect piece.cloth.places.all(place => place.x.abs() < 96 and place.y.abs() < 52)
-      expect world.pile.held() == piece.garment
+      expect world.pile.is_held(piece.garment)
         or piece.cloth.bunching.all(squeeze => max(squeeze.x, squeeze.y) < 0.8)
     }
   }

@@ -2,14 +2,14 @@
 import browser
 import gpu
 import graphics
-import shading { vec2 }
+import shading { Vec2, vec2 }
 import ./arrows { Arrow, arrow_for, stride }
 import ./crackle
 import ./demonstrator { Demonstrator }
 import ./drawing/framing { Framing }
 import ./drawing/scene { Scene }
 import ./flares { Flares }
-import ./hand { Hand, Tool }
+import ./hand { HandId, Tool }
 import ./laundry/bench
 import ./world { World }
 
@@ -18,7 +18,7 @@ const step_seconds = 1.0 / 60.0
 var screen: HTMLCanvasElement? = none
 pub var has_gpu: Bool? = none
 pub var world = World(new_seed())
-var ghost = Demonstrator(new_seed())
+pub var ghost = Demonstrator(new_seed())
 pub var shows_photograph = false
 pub var tool = Tool.fingers
 
@@ -38,23 +38,27 @@ var films_loaded = 0
 // Saving copies the canvas, so it has to wait until the photograph has been drawn there.
 pub var can_save = false
 
-// What has the table's hand: a pointer that's pressed, or the keyboard with the arrows that are
-// down.
-type Control = free | pointer(id: Int) | keyboard(held: Set<Arrow>)
+// The fingers and the mouse that are down on the table, even those whose presses have been ended.
+var pointers_down = Set<HandId>()
 
-var control = Control.free
+// Where the keyboard's hand is, and the arrows that are down. There are none unless it's in use.
+pub var keyboard_at = Vec2.zero()
+var arrows_down: Set<Arrow>? = none
 
-pub live is_pointer_down = @control is :pointer(_)
-pub live is_steering = @control is :keyboard(_)
+pub live is_steering = @arrows_down is not none
 pub live is_demonstrating = @has_demo and @ghost.is_performing()
 
-// A visitor only ever uses the tool that's shown as chosen, on a table that they can see.
-tested claim if @world.hand.is_pressed and not @is_demonstrating {
-  @world.hand.tool == @tool and not @shows_photograph
-}
+// Nobody plays on a table that they can't see.
+tested claim not @shows_photograph or @world.hands.is_empty()
 
-// A press that the world has forgotten would begin again wherever the pointer had got to.
-tested claim not @is_pointer_down or @world.hand.is_pressed
+// No hand is left pressed once its owner has gone.
+tested claim @world.hands.all((id, _) => match id {
+  :mouse | :finger(_) => @pointers_down.has(id)
+  :keyboard => @is_steering
+  :ghost(_) => @is_demonstrating
+})
+
+tested claim not @is_demonstrating or @pointers_down.is_empty()
 
 // Sparks go on the demonstration's film just while it plays, so the photograph is the visitor's.
 tested claim @world.ticks == 0 or (@world.set_aside is not none) == @is_demonstrating
@@ -66,11 +70,12 @@ fn prefers_less_motion() -> Bool { Window.matches_media("(prefers-reduced-motion
 
 pub fn show_on(canvas: HTMLCanvasElement) { @screen = canvas }
 
-// A key or a second finger can work a button while the table is being pressed.
-fn end_press() {
-  if @control == :free { return }
-  @control = :free
-  @world.move_hand(Hand { ..@world.hand, is_pressed: false })
+// The tool that a hand is using, or would press with.
+pub fn tool_of(id: HandId) -> Tool { @world.hands.get(id)?.tool else @tool }
+
+fn end_presses() {
+  stop_steering()
+  @world.lift_all()
 }
 
 // It starts its wait again, even if it wasn't playing.
@@ -81,13 +86,12 @@ fn stop_demo() {
 }
 
 pub fn toggle_photograph() {
-  end_press()
+  end_presses()
   stop_demo()
   @shows_photograph = not @shows_photograph
 }
 
 pub fn take_up(chosen: Tool) {
-  end_press()
   @tool = chosen
   @shows_photograph = false
   stop_demo()
@@ -105,36 +109,52 @@ pub fn save_photograph() {
 }
 
 pub fn start_over() {
+  end_presses()
   @world = World(new_seed())
+  @keyboard_at = Vec2.zero()
   @films_loaded += 1
   take_up(:fingers)
 }
 
 pub fn toggle_demo() {
-  end_press()
+  end_presses()
   stop_demo()
   @has_demo = not @has_demo
   if @has_demo {
     @shows_photograph = false
-    @ghost.resume(edit @world)
+    if @pointers_down.is_empty() { @ghost.resume(edit @world) }
   }
 }
 
-// The table has one hand, so a second finger is ignored.
-pub fn follow(event: PointerEvent, is_pressed: Bool) {
-  if @control is :pointer(id) and id != event.id { return }
+fn hand_of(event: PointerEvent) -> HandId {
+  if event.touch or event.pen { :finger(event.id) } else { :mouse }
+}
 
-  // A press takes the table from the demonstrator or the keyboard, but a pointer that's only
-  // passing doesn't.
-  if (@is_demonstrating or @is_steering) and not is_pressed { return }
-  stop_steering()
-  @control = if is_pressed { :pointer(event.id) } else { :free }
-  stop_demo()
-  if is_pressed { @shows_photograph = false }
-
+fn place_of(event: PointerEvent) -> Vec2 {
   size = vec2(F32(event.width), F32(event.height)).max(vec2(1, 1))
-  at = @framing.to_table(vec2(F32(event.x), F32(event.y)) / size)
-  @world.move_hand(Hand { at, is_pressed, tool: @tool })
+  @framing.to_table(vec2(F32(event.x), F32(event.y)) / size)
+}
+
+pub fn press_pointer(event: PointerEvent) {
+  if event.button != 0 { return }
+  stop_demo()
+  @shows_photograph = false
+  @pointers_down.add(hand_of(event))
+  @world.press(hand_of(event), place_of(event), @tool)
+}
+
+// A pointer that's only passing keeps the demonstration away, but doesn't stop it.
+pub fn move_pointer(event: PointerEvent) {
+  if @is_demonstrating { return }
+  stop_demo()
+  @world.move_hand(hand_of(event), place_of(event))
+}
+
+pub fn lift_pointer(event: PointerEvent) {
+  if @is_demonstrating { return }
+  stop_demo()
+  _ = @pointers_down.swap_remove(hand_of(event))
+  @world.lift(hand_of(event))
 }
 
 // Space or Enter presses the hand until it's hit again, so that nobody has to hold two keys at
@@ -143,32 +163,37 @@ pub fn press_key(event: KeyEvent) {
   (arrow, is_button) = (arrow_for(event.key), event.key == " " or event.key == "Enter")
   if (arrow is none and not is_button) or event.ctrl or event.alt or event.meta { return }
   event.prevent_default()
-  if @is_pointer_down or event.repeat { return }
+  if event.repeat { return }
 
-  if not @is_steering { @control = :keyboard(Set()) }
-  if arrow is some(pressed) and edit @control is :keyboard(held) { held.add(pressed) }
+  if not @is_steering { @arrows_down = Set() }
   stop_demo()
   @shows_photograph = false
-  is_pressed = if is_button { not @world.hand.is_pressed } else { @world.hand.is_pressed }
-  @world.move_hand(Hand { at: bench.keep_on(@world.hand.at), is_pressed, tool: @tool })
+  if arrow is some(pressed) {
+    if edit @arrows_down is some(held) { held.add(pressed) }
+  } else if @world.hands.has(:keyboard) {
+    @world.lift(:keyboard)
+  } else {
+    @world.press(:keyboard, @keyboard_at, @tool)
+  }
 }
 
 pub fn release_key(event: KeyEvent) {
   arrow = arrow_for(event.key) else return
-  if edit @control is :keyboard(held) { _ = held.swap_remove(arrow) }
+  if edit @arrows_down is some(held) { _ = held.swap_remove(arrow) }
 }
 
 // A key that's let go after the table has lost the focus is never reported.
 pub fn stop_steering() {
-  if @is_steering { end_press() }
+  @arrows_down = none
+  @world.lift(:keyboard)
 }
 
 fn steer() {
-  :keyboard(held) = @control else return
+  held = @arrows_down else return
   if held.is_empty() { return }
-  at = bench.keep_on(@world.hand.at + stride(held).rotate(@framing.right()))
+  @keyboard_at = bench.keep_on(@keyboard_at + stride(held).rotate(@framing.right()))
   stop_demo()
-  @world.move_hand(Hand { ..@world.hand, at })
+  @world.move_hand(:keyboard, @keyboard_at)
 }
 
 // A browser may take its GPU away, as after a long sleep, and then have none for a while.
@@ -200,7 +225,7 @@ task watch_admirer {
 fn step() {
   steer()
 
-  if @has_demo and not @is_pointer_down {
+  if @has_demo and @pointers_down.is_empty() {
     @ghost.step(edit @world, is_photograph_open: @shows_photograph)
   }
 

@@ -158,7 +158,7 @@ test "once the photograph is closed, the wait is half a minute again" {
   expect is_demo_playing(guest)
 }
 
-test "the spray stops when another tool is chosen in the middle of a press" {
+test "the spray goes on when another tool is chosen in the middle of a press" {
   set_time_limit(10m)
   guest = arrive(width: 700, height: 400)
   guest.rub((-2, 0), (-25, 30))
@@ -167,10 +167,10 @@ test "the spray stops when another tool is chosen in the middle of a press" {
   guest.press(-15, 30)
   guest.tab.press_in("Drag", "enter")
   wait(2s)
-  expect guest.tab.texts(css(".balance dd"))[2] == "0"
+  expect guest.tab.texts(css(".balance dd"))[2] != "0"
 }
 
-// This tries exhibit.stet's claims about the hand.
+// This tries exhibit.stet's claims about the hands.
 test "any button can be pressed while any tool is in use" {
   set_time_limit(10m)
   guest = arrive(width: 700, height: 400)

@@ -1,8 +1,7 @@
 import shading { vec2 }
 import ./charge/sparking { Strike, full_spark }
 import ./demonstrator { Demonstrator }
-import ./hand { Hand }
-import ./playing { rub_at }
+import ./playing { hand_at, rub_at }
 import ./world { World }
 
 // The steps in which a strike went off, and those in which the light grew or spread.
@@ -34,9 +33,9 @@ fn Watcher.expect_calm_lightning(self) {
 test "a volley flares at once, and then three times a second, while every strike goes on the film" {
   var world = World(1), watcher = Watcher {}
   rub_at(edit world, :balloon, vec2(-22, 30))
-  from = world.hand.at
+  from = hand_at(world)
   for step in 1..=300 {
-    world.move_hand(Hand { ..world.hand, at: from.mix(vec2(-2, -2), min(F32(step) / 30, 1)) })
+    world.move_hand(:mouse, from.mix(vec2(-2, -2), min(F32(step) / 30, 1)))
     world.step()
     watcher.see(world.new_track(), world.ticks)
   }

@@ -1,4 +1,4 @@
-// The hand that plays with the laundry, and what it's holding.
+// The hands that play with the laundry, and their tools.
 import shading { Vec2 }
 
 pub table Tool | title: Str | hint: Str {
@@ -7,6 +7,10 @@ pub table Tool | title: Str | hint: Str {
   needle       | "Sew"      | "Draw on a sock or a scarf to sew metal thread. Charge races along it."
 }
 
-pub data Hand { at: Vec2 = Vec2.zero(), is_pressed: Bool = false, tool: Tool = :fingers }
+// A finger has the browser's number for it, and the demonstration numbers its own hands.
+pub type HandId = mouse | keyboard | finger(Int) | ghost(Int)
 
-pub fn Hand.is_using(self, tool: Tool) -> Bool { @is_pressed and @tool == tool }
+pub const most_fingers = 10
+
+// A hand that's pressed on the table. `needle` is the site that its needle last went through.
+pub data Hand { at: Vec2, tool: Tool, needle: Size? = none }

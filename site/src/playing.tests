@@ -1,6 +1,6 @@
-// What a visitor's hand does, for tests of the world that need no page.
+// What visitors' hands do, for tests of the world that need no page.
 import shading { Vec2, vec2 }
-import ./hand { Hand, Tool }
+import ./hand { HandId, Tool }
 import ./laundry/garments { Garment }
 import ./laundry/pile { Pile }
 import ./rules/ledger { Ledger }
@@ -14,24 +14,35 @@ pub fn middle_of(world: World, garment: Garment) -> Vec2 {
   world.pile.piece(garment).cloth.center()
 }
 
+// These use the mouse, unless they're given another hand.
+pub fn hand_at(world: World, id: HandId = :mouse) -> Vec2 { world.hands[id].at }
+
 pub fn grab(edit world: World, garment: Garment) {
   let_go(edit world)
-  world.move_hand(Hand { at: middle_of(world, garment), is_pressed: true })
+  world.press(:mouse, middle_of(world, garment), :fingers)
 }
 
-pub fn let_go(edit world: World) { world.move_hand(Hand { at: world.hand.at }) }
+pub fn let_go(edit world: World) { world.lift(:mouse) }
 
-pub fn slide(edit world: World, to: Vec2, steps: Int) {
-  from = world.hand.at
+pub fn slide(edit world: World, to: Vec2, steps: Int, id: HandId = :mouse) {
+  slide_all(edit world, [(id, to)], steps)
+}
+
+// Moves several hands at the same time.
+pub fn slide_all(edit world: World, goals: [(HandId, Vec2)], steps: Int) {
+  starts = goals.map(((id, _)) => hand_at(world, id: id))
   for step in 1..=steps {
-    world.move_hand(Hand { ..world.hand, at: from.mix(to, F32(step) / F32(steps)) })
+    for index, (id, to) in goals {
+      world.move_hand(id, starts[index].mix(to, F32(step) / F32(steps)))
+    }
+
     world.step()
   }
 }
 
 pub fn draw_with(edit world: World, tool: Tool, from: Vec2, to: Vec2, steps: Int) {
   let_go(edit world)
-  world.move_hand(Hand { at: from, is_pressed: true, tool })
+  world.press(:mouse, from, tool)
   slide(edit world, to, steps)
   let_go(edit world)
 }
@@ -39,10 +50,15 @@ pub fn draw_with(edit world: World, tool: Tool, from: Vec2, to: Vec2, steps: Int
 // Picks a piece up, and rubs it from side to side at a place.
 pub fn rub_at(edit world: World, garment: Garment, place: Vec2) {
   grab(edit world, garment)
-  slide(edit world, place, 20)
-  for _ in 0..6 {
-    slide(edit world, place + vec2(8, 0), 10)
-    slide(edit world, place - vec2(8, 0), 10)
+  rub_all(edit world, [(:mouse, place)])
+}
+
+// Each hand carries what it holds to its own place, and rubs it there.
+pub fn rub_all(edit world: World, places: [(HandId, Vec2)]) {
+  slide_all(edit world, places, 20)
+  for stroke in 0..12 {
+    aside = vec2(if stroke % 2 == 0 { 8 } else { -8 }, 0)
+    slide_all(edit world, places.map(((id, place)) => (id, place + aside)), 10)
   }
 }
 
@@ -79,4 +95,10 @@ pub fn give_charge(edit ledger: Ledger, site: Size, units: Int) {
 
   ledger.set_moisture(donor, 0)
   expect ledger.charges[site] == units
+}
+
+// Where the spot that a hand holds lies on the table.
+pub fn held_spot(world: World, id: HandId) -> Vec2 {
+  hold = world.pile.holds[id]
+  world.pile.piece(hold.garment).cloth.places[hold.grip.node]
 }

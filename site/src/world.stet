@@ -1,25 +1,27 @@
 // Everything that happens on the table. None of it is on the GPU, which only draws it.
+import shading { Vec2 }
 import ./charge/cling
 import ./charge/damp { Seepage }
 import ./charge/rubbing
 import ./charge/sparking
 import ./charge/thread { Embroidery }
 import ./dice { Dice }
-import ./hand { Hand }
+import ./hand { Hand, HandId, Tool, most_fingers }
 import ./laundry/garments { Garment }
 import ./laundry/overlaps { Contact, Overlaps, are_in_contact, are_joined }
-import ./laundry/pile { Pile }
+import ./laundry/pile { Pile, reach }
 import ./news { News }
 import ./photograph { Photograph, Track }
 import ./rules/ledger { Ledger }
 import ./rules/sites { Site }
 
-// `photograph` is the film that sparks go on. While that's the demonstration's, the visitor's is
-// `set_aside`. `demo_films` counts those that the demonstration has had.
+// `hands` has just those that are pressed. `photograph` is the film that sparks go on. While that's
+// the demonstration's, the visitor's is `set_aside`. `demo_films` counts those that the
+// demonstration has had.
 pub type World {
   pub readonly pile: Pile,
   pub readonly ledger: Ledger,
-  pub readonly hand: Hand = Hand {},
+  pub readonly hands: Map<HandId, Hand> = Map(),
   pub readonly ticks: Int = 0,
   pub readonly photograph: Photograph = Photograph(),
   pub readonly set_aside: Photograph? = none,
@@ -50,33 +52,70 @@ pub fn World.new(seed: u32) -> World {
   World { overlaps: Overlaps(pile), pile, ledger, embroidery, dice: Dice(seed) }
 }
 
-pub fn World.move_hand(edit self, moved: Hand) {
-  // The hand itself moves no charge, wets nothing and leaves both films alone.
-  claim @ledger.charges == old @ledger.charges
-  claim identical(@photograph, old @photograph) and identical(@set_aside, old @set_aside)
-  claim every site in 0..@ledger.sites.size {
-    was = old @ledger.sites[site]
-    @ledger.sites[site] == was
-      or (moved.is_pressed
-        and moved.tool == :needle
-        and @ledger.sites[site] == Site { ..was, has_thread: true })
-  }
+// A hand that's pressed already stays as it is, and a finger beyond the tenth does nothing.
+pub fn World.press(edit self, id: HandId, at: Vec2, tool: Tool) {
+  claim @keeps_charge_and_films(old self) and @ledger.sites == old @ledger.sites
 
-  touched = if moved.is_pressed and @pile.held() is none { @pile.site_at(moved.at) } else { none }
-  if moved.is_using(:fingers) and not @hand.is_pressed and touched is some(site) {
-    @pile.pick_up(site)
+  fingers = @hands.count((other, _) => other is :finger(_))
+  if @hands.has(id) or (id is :finger(_) and fingers >= most_fingers) { return }
+  @hands[id] = Hand { at, tool }
+  if tool == :fingers and @pile.site_at(at) is some(site) {
+    @pile.pick_up(id, site)
 
     // The piece is now on top, even if it's let go before it has moved.
     @map_overlaps()
   }
+}
 
-  if not moved.is_using(:fingers) { @pile.let_go() }
+// A hand that isn't pressed does nothing.
+pub fn World.move_hand(edit self, id: HandId, to: Vec2) {
+  claim @keeps_charge_and_films(old self)
+  claim every site in 0..@ledger.sites.size {
+    was = old @ledger.sites[site]
+    @ledger.sites[site] == was
+      or ((old @hands).get(id)?.tool == :needle
+        and @ledger.sites[site] == Site { ..was, has_thread: true })
+  }
+
+  hand = @hands.get(id) else return
+  if to == hand.at { return }
+  needle = if hand.tool == :needle { @sew(hand, to) } else { none }
+  @hands[id] = Hand { ..hand, at: to, needle }
+}
+
+// Sews along a hand's move, and returns the site where the needle ends up.
+fn World.sew(edit self, hand: Hand, to: Vec2) -> Size? {
+  end = try @pile.site_at(to)
+
+  // The thread is cut if another hand has pulled the cloth from under the needle.
+  is_threaded = hand.needle is some(last) and (@pile.place_of(last) - hand.at).length() < reach
+  start = (if is_threaded { hand.needle } else { @pile.site_at(hand.at) }) else return end
   stitch_count = @embroidery.stitches.size
-  @embroidery.move_needle(edit @ledger, @pile, if moved.is_using(:needle) { touched } else { none })
+  @embroidery.move_needle(edit @ledger, @pile, start, end)
 
   // New thread may cross another piece's, though nothing has moved.
   if @embroidery.stitches.size > stitch_count { @map_overlaps() }
-  @hand = moved
+  end
+}
+
+pub fn World.lift(edit self, id: HandId) {
+  claim @keeps_charge_and_films(old self) and @ledger.sites == old @ledger.sites
+
+  _ = @hands.swap_remove(id)
+  @pile.let_go(id)
+}
+
+pub fn World.lift_all(edit self) {
+  claim @keeps_charge_and_films(old self) and @ledger.sites == old @ledger.sites
+
+  for id in @hands.keys() { @lift(id) }
+}
+
+// A hand itself moves no charge, and leaves both films alone.
+spec fn World.keeps_charge_and_films(self, earlier: World) -> Bool {
+  @ledger.charges == earlier.ledger.charges
+    and identical(@photograph, earlier.photograph)
+    and identical(@set_aside, earlier.set_aside)
 }
 
 pub fn World.load_film(edit self) {
@@ -113,7 +152,9 @@ pub fn World.drop_demo_film(edit self) {
 }
 
 spec fn World.is_sprayed(self, site: Size) -> Bool {
-  @hand.is_pressed and @hand.tool == :spray and damp.is_misted(@pile, @overlaps, site, @hand.at)
+  any _, hand in @hands {
+    hand.tool == :spray and damp.is_misted(@pile, @overlaps, site, hand.at)
+  }
 }
 
 spec fn World.is_struck(self, site: Size, since: Photograph) -> Bool {
@@ -122,7 +163,7 @@ spec fn World.is_struck(self, site: Size, since: Photograph) -> Bool {
 
 // The page calls this 60 times for each second that passes.
 pub fn World.step(edit self) {
-  claim identical(@hand, old @hand)
+  claim identical(@hands, old @hands)
 
   // No site's material or thread changes, and only the spray makes one wetter.
   claim @ledger.has_same_weave(old @ledger)
@@ -164,7 +205,7 @@ pub fn World.step(edit self) {
   // While nothing is damp or being sprayed, only a spark to the ball reaches the ground.
   claim @ledger.ground == old @ledger.ground
     or (old @ledger).has_damp()
-    or @hand.is_using(:spray)
+    or (any _, hand in @hands { hand.tool == :spray })
     or Ledger.discharge_to_ground returned some(_)
 
   // Sparks keep the rules of sparking.step, for the table as this step leaves it.
@@ -196,7 +237,7 @@ pub fn World.step(edit self) {
 }
 
 fn World.move_laundry(edit self) {
-  @pile.pull_toward(@hand.at)
+  @pile.pull_toward(@hands)
   cling.step(edit @pile, @ledger, @overlaps)
   @pile.step()
   if not @pile.is_still() { @map_overlaps() }
@@ -205,7 +246,10 @@ fn World.move_laundry(edit self) {
 fn World.map_overlaps(edit self) { @overlaps = Overlaps(@pile, stitches: @embroidery.stitches) }
 
 fn World.move_charge(edit self) {
-  if @hand.is_using(:spray) { damp.spray(edit @ledger, @pile, @overlaps, @hand.at) }
+  for _, hand in @hands {
+    if hand.tool == :spray { damp.spray(edit @ledger, @pile, @overlaps, hand.at) }
+  }
+
   if rubbing.step(edit @ledger, @pile, @overlaps.contacts, edit @dice) is some(trade) {
     @news.report(:traded(trade))
   }

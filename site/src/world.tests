@@ -1,8 +1,8 @@
 import shading { vec2 }
 import ./laundry/geometry { expect_true_map }
 import ./playing {
-  draw_with, give_charge, grab, let_go, middle_of, pass_time, put_down, rub_at, site_by, sites_of,
-  slide,
+  draw_with, give_charge, grab, hand_at, let_go, middle_of, pass_time, put_down, rub_at, site_by,
+  sites_of, slide,
 }
 
 // For the tests of other modules, which can't write a World's ledger.
@@ -12,8 +12,8 @@ pub fn charge_sites(edit world: World, sites: [Size], units: Int) {
 
 // Takes hold of a site, even one that's under another piece.
 pub fn take_hold(edit world: World, site: Size) {
-  world.pile.pick_up(site)
-  world.hand = Hand { at: world.pile.place_of(site), is_pressed: true }
+  world.hands[:mouse] = Hand { at: world.pile.place_of(site), tool: :fingers }
+  world.pile.pick_up(:mouse, site)
 }
 
 pub fn neutralize(edit world: World) { world.ledger = Ledger(world.ledger.sites) }
@@ -66,7 +66,7 @@ test "two pieces don't touch through a third" {
   }
 
   under_hand = world.overlaps.contacts.filter(
-    contact => (world.pile.place_of(contact.upper) - world.hand.at).length() < 5
+    contact => (world.pile.place_of(contact.upper) - hand_at(world)).length() < 5
   )
   pairs = Set.of(
     under_hand.map(contact => (world.pile.owners[contact.upper], world.pile.owners[contact.lower]))
@@ -217,7 +217,7 @@ test "a scarf clings only to a piece that touches it, and has the opposite charg
   for site in sites_of(world.pile, :wool_scarf) { give_charge(edit world.ledger, site, on_scarf) }
   before = middle_of(world, :wool_scarf)
   grab(edit world, :wool_sock)
-  slide(edit world, world.hand.at - vec2(10, 0), 5)
+  slide(edit world, hand_at(world) - vec2(10, 0), 5)
   expect (middle_of(world, :wool_scarf) != before) == (is_touching and on_scarf < 0)
 }
 
@@ -238,9 +238,9 @@ test "a strike flashes and makes the news in its own step, and its track outlast
 
 test "a press on the bare table picks up nothing that it then passes over" {
   var world = World(1)
-  world.move_hand(Hand { at: vec2(-15, -30), is_pressed: true })
+  world.press(:mouse, vec2(-15, -30), :fingers)
   slide(edit world, middle_of(world, :balloon), 20)
-  expect world.pile.held() is none
+  expect world.pile.held_by(:mouse) is none
 }
 
 // The picture has 1.5 centimeters to spare around the table.
@@ -253,7 +253,7 @@ test "a piece that's held against the table's edge lies on the table once it's l
   grab(edit world, garment)
   slide(edit world, vec2(each(-200, 0, 200), each(-200, 200)), 60)
   pass_time(edit world, 120)
-  expect world.pile.held() == garment and is_in_view(middle_of(world, garment))
+  expect world.pile.held_by(:mouse) == garment and is_in_view(middle_of(world, garment))
   let_go(edit world)
   pass_time(edit world, 300)
   expect sites_of(world.pile, garment).all(site => is_in_view(world.pile.place_of(site)))
@@ -313,7 +313,7 @@ test "a piece that's only tapped comes to the top, and shields the one below fro
   pass_time(edit world, 300)
 
   // A tap can begin and end between two steps, so that nothing moves.
-  world.move_hand(Hand { at: vec2(-15, 30), is_pressed: true })
+  world.press(:mouse, vec2(-15, 30), :fingers)
   draw_with(edit world, :spray, vec2(-44, 27), vec2(-44, 27), 20)
   aimed_at = List
     .filled_by(world.ledger.sites.size, site => site)
@@ -469,7 +469,7 @@ test "a piece that's pressed on another makes no charge until it slides" {
   before = world.ledger.charges
   pass_time(edit world, 600)
   expect world.ledger.charges == before
-  slide(edit world, world.hand.at + vec2(3, 0), 10)
+  slide(edit world, hand_at(world) + vec2(3, 0), 10)
   expect world.ledger.charges != before
 }
 
@@ -488,14 +488,19 @@ test "each touching site trades about one unit for every 9 centimeters that it s
 
 test "no tool does anything until it's pressed" {
   var world = World(1), untouched = World(1)
-  world.move_hand(Hand { at: vec2(-70, 25), tool: each(hand.Tool.fingers, :spray, :needle) })
-  slide(edit world, vec2(-20, 30), 30)
+  world.press(:mouse, vec2(-70, 10), each(Tool.fingers, :spray, :needle))
+  let_go(edit world)
+  for step in 0..30 {
+    world.move_hand(:mouse, vec2(-70, 25).mix(vec2(-20, 30), F32(step) / 30))
+    world.step()
+  }
+
   pass_time(edit untouched, 30)
   expect world.ledger == untouched.ledger and world.pile == untouched.pile
 }
 
 // The pointer can go well beyond the table, and can move or be lifted between two steps.
-data Stroke { from: Garment, node: u8, x: i8, y: i8, steps: Steps, tool: hand.Tool? }
+data Stroke { from: Garment, node: u8, x: i8, y: i8, steps: Steps, tool: Tool? }
 type Steps = Int where 0 <= it <= 40
 type Strokes = List<Stroke> where it.size <= 10
 
@@ -505,7 +510,7 @@ fn play(strokes: [Stroke]) -> World {
     handles = sites_of(world.pile, stroke.from)
     at = world.pile.place_of(handles[stroke.node % handles.size])
     let_go(edit world)
-    world.move_hand(Hand { at, is_pressed: true, tool: stroke.tool else :fingers })
+    world.press(:mouse, at, stroke.tool else :fingers)
     slide(edit world, vec2(F32(stroke.x), F32(stroke.y)), stroke.steps)
   }
 
@@ -533,7 +538,7 @@ test "however a visitor plays and pauses, each piece comes to rest on the table,
 
 // The charge is taken away once the piece has caught up with the hand, so that none pulls on it.
 fn expect_rest_in_hand(edit world: World) {
-  held = world.pile.held() else return
+  held = world.pile.held_by(:mouse) else return
   pass_time(edit world, 60)
   neutralize(edit world)
   pass_time(edit world, 240)
@@ -545,7 +550,7 @@ test "a piece in a still hand is at rest in five seconds, anywhere on the table"
   var world = World(1)
   grab(edit world, each(Garment.wool_scarf, :silk_scarf, :nylon_sock, :balloon))
   slide(edit world, vec2(each(-90, -40, 0, 60, 90), each(-46, -20, 10, 46)), each(1, 60))
-  expect world.pile.held() is not none
+  expect world.pile.held_by(:mouse) is not none
   expect_rest_in_hand(edit world)
 }
 

@@ -12,13 +12,17 @@ const strongest_cling: F32 = 0.75
 // A held piece with this much charge clings as hard as any can.
 const clingiest_charge: F32 = 600
 
+// A hand keeps the cloth within this many centimeters of it from being tugged away.
+const hand_radius: F32 = 8
+
 // These turn a force into centimeters a step. A weaker pull than the least wouldn't beat friction.
 const pull_per_force: F32 = 0.0003
 const least_pull: F32 = 0.04
 const most_pull: F32 = 0.07
 
 pub fn step(edit pile: Pile, ledger: Ledger, overlaps: Overlaps) {
-  if pile.held() is some(held) {
+  for held in Garment.all {
+    if not pile.is_held(held) { continue }
     for other in Garment.all {
       if other != held and overlaps.are_touching(held, other) {
         tug(edit pile, ledger, held, other)
@@ -37,8 +41,10 @@ fn tug(edit pile: Pile, ledger: Ledger, held: Garment, other: Garment) {
 
   // A piece that glides keeps its speed for longer, so it needs less of a tug or it would outrun
   // the hand.
-  pull = pile.held_move() * (strongest_cling * (1 - other.shape.glide) / other.shape.glide)
+  pull = pile.held_move(held) * (strongest_cling * (1 - other.shape.glide) / other.shape.glide)
+  grips = pile.grips_on(other)
   for site in pile.piece(other).first_site..pile.piece(other).end_site() {
+    if grips.any(grip => (pile.place_of(site) - grip.at).length() < hand_radius) { continue }
     attraction = -grasp * F32(ledger.charges[site]) / capacity
     if attraction > 0 { pile.nudge(site, pull * attraction) }
   }

@@ -121,7 +121,10 @@ pub fn step(edit ledger: Ledger, pile: Pile, overlaps: Overlaps, edit dice: Dice
 
 // Air takes a moment to break down, which spreads a discharge into a volley. It keeps pace with the
 // hand, so that a slow peel ticks and a sharp tug crackles.
-fn breakdown_chance(pile: Pile) -> F32 { 0.16 + pile.held_move().length() * 0.35 }
+fn breakdown_chance(pile: Pile) -> F32 {
+  speeds = pile.stack.map(garment => pile.held_move(garment).length())
+  0.16 + (speeds.max() else 0) * 0.35
+}
 
 // Pieces that still touch have no gap between them, so they only spark once they've been parted.
 fn is_air_between(pile: Pile, overlaps: Overlaps, a: Size, b: Size) -> Bool {

@@ -20,8 +20,7 @@ const afterglow: F32 = 0.88
 // to `b`.
 pub data Stitch { a: Size, b: Size, current: F32 = 0 }
 
-// `needle` is the site that the needle last went through.
-pub type Embroidery { pub readonly stitches: List<Stitch> = [], needle: Size? = none }
+pub type Embroidery { pub readonly stitches: List<Stitch> = [] }
 
 pub fn Embroidery.new() -> Embroidery { Embroidery {} }
 
@@ -55,9 +54,8 @@ spec fn are_added_on(piece: Piece, before: [Stitch], after: [Stitch]) -> Bool {
   }
 }
 
-// Sews on to a site, or cuts the thread if there's none. A needle would burst the balloon.
-pub fn Embroidery.move_needle(edit self, edit ledger: Ledger, pile: Pile, site: Size?) {
-  (some(from), some(to)) = (replace(edit @needle, site), site) else return
+// Sews from one site to another, if they're on the same piece. A needle would burst the balloon.
+pub fn Embroidery.move_needle(edit self, edit ledger: Ledger, pile: Pile, from: Size, to: Size) {
   piece = pile.piece(pile.owners[to])
   if pile.owners[from] != piece.garment or piece.garment == :balloon { return }
   flat = piece.cloth.mesh.rest

@@ -135,5 +135,7 @@ fn Scene.draw_laundry(self, edit pass: RenderPass, world: World, framing: Framin
     motes.draw(edit pass, world.seepage, world.pile, garment)
   }
 
-  if world.hand.is_using(:spray) { mist.draw(edit pass, world.hand.at, time) }
+  for _, hand in world.hands {
+    if hand.tool == :spray { mist.draw(edit pass, hand.at, time) }
+  }
 }

@@ -1,5 +1,6 @@
-// All the pieces on the table, how they're stacked, and the one that's in the hand.
+// All the pieces on the table, how they're stacked, and which hands hold them.
 import shading { Vec2, vec2 }
+import /site/src/hand { Hand, HandId }
 import /site/src/rules/ledger { Charge, Ledger }
 import ./bench
 import ./cloth { Cloth, Grip }
@@ -7,7 +8,7 @@ import ./garments { Garment }
 import ./lattice
 
 // How near to one of a piece's sites a touch has to be.
-const reach: F32 = 3
+pub const reach: F32 = 3
 
 // The farthest that a held piece moves in a step, so that a flick can't tear through the cloth.
 const top_speed: F32 = 5
@@ -28,13 +29,14 @@ pub fn Piece.tag_place(self) -> Vec2 {
   bench.keep_on(place * 1.05) / 1.05
 }
 
-// `stack` runs from the lowest piece to the highest. A piece is lifted to the top when it's picked
-// up, so `grip` is always on the last one. `owners` says which piece each site is on.
+pub data Hold { garment: Garment, grip: Grip }
+
+// `stack` runs from the lowest piece to the highest. `owners` says which piece each site is on.
 pub type Pile {
   pub readonly pieces: List<Piece>,
   pub readonly stack: List<Garment>,
   pub readonly owners: List<Garment>,
-  grip: Grip? = none,
+  pub readonly holds: Map<HandId, Hold> = Map(),
 }
   claim every piece in @pieces { piece.is_listed_in(@owners) }
 
@@ -87,34 +89,42 @@ pub fn Pile.site_at(self, place: Vec2) -> Size? {
   none
 }
 
-pub fn Pile.held(self) -> Garment? {
-  if @grip is none { none } else { @stack[@stack.size - 1] }
+pub fn Pile.held_by(self, id: HandId) -> Garment? { @holds.get(id)?.garment }
+
+pub fn Pile.is_held(self, garment: Garment) -> Bool {
+  @holds.any((_, hold) => hold.garment == garment)
 }
 
-// How far the held piece went in the last step, where the hand has it.
-pub fn Pile.held_move(self) -> Vec2 {
-  (some(garment), some(grip)) = (@held(), @grip) else return Vec2.zero()
+pub fn Pile.grips_on(self, garment: Garment) -> List<Grip> {
+  @holds.filter_map((_, hold) => if hold.garment == garment { hold.grip } else { none })
+}
+
+// How far a piece went in the last step, where a hand has it.
+pub fn Pile.held_move(self, garment: Garment) -> Vec2 {
+  grip = @grips_on(garment).first() else return Vec2.zero()
   @piece(garment).cloth.moves[grip.node]
 }
 
-pub fn Pile.pick_up(edit self, site: Size) {
+// Gives a hand the piece that a site is on, and lifts it to the top, unless it's held already.
+pub fn Pile.pick_up(edit self, id: HandId, site: Size) {
   lifted = @owners[site]
-  @grip = Grip { node: site - @piece(lifted).first_site, at: @place_of(site) }
+  if @is_held(lifted) { return }
+  grip = Grip { node: site - @piece(lifted).first_site, at: @place_of(site) }
+  @holds[id] = Hold { garment: lifted, grip }
   @stack.retain(garment => garment != lifted)
   @stack.push(lifted)
 }
 
-pub fn Pile.pull_toward(edit self, place: Vec2) {
-  if edit @grip is some(held) {
-    pull = (bench.keep_on(place) - held.at) * 0.5
-    held.at += pull.normalize_or_zero() * min(pull.length(), top_speed)
+pub fn Pile.pull_toward(edit self, hands: Map<HandId, Hand>) {
+  for id, edit hold in @holds {
+    pull = (bench.keep_on(hands[id].at) - hold.grip.at) * 0.5
+    hold.grip.at += pull.normalize_or_zero() * min(pull.length(), top_speed)
   }
 }
 
 // A piece that was still in the hand may not be at rest without it.
-pub fn Pile.let_go(edit self) {
-  if @held() is some(garment) { @pieces[Int(garment)].cloth.wake() }
-  @grip = none
+pub fn Pile.let_go(edit self, id: HandId) {
+  if @holds.swap_remove(id) is some(hold) { @pieces[Int(hold.garment)].cloth.wake() }
 }
 
 // Adds to the speed of one site.
@@ -130,9 +140,9 @@ pub fn Pile.push(edit self, garment: Garment, by: Vec2) {
 }
 
 pub fn Pile.step(edit self) {
-  (held, grip) = (@held(), @grip)
-  for edit piece in @pieces {
-    piece.cloth.step(if held == piece.garment { grip } else { none })
+  for garment in Garment.all {
+    grips = @grips_on(garment)
+    @pieces[Int(garment)].cloth.step(grips.first())
   }
 }
 

@@ -1,0 +1,148 @@
+// Several hands on the table at once.
+import shading { Vec2, vec2 }
+import ./hand { HandId, Tool }
+import ./laundry/garments { Garment }
+import ./playing {
+  hand_at, held_spot, middle_of, pass_time, put_down, rub_all, sites_of, slide, slide_all,
+}
+import ./world { World }
+
+const first = HandId.finger(1)
+const second = HandId.finger(2)
+const third = HandId.finger(3)
+
+test "fingers that rest on bare table, or lift from it, make no difference to a rub" {
+  var alone = World(1), crowded = World(1)
+  resting = each(1, 9)
+  for finger in 0..resting {
+    crowded.press(:finger(10 + finger), vec2(20 + F32(finger), -40), :fingers)
+  }
+
+  alone.press(first, vec2(-2, 0), :fingers)
+  crowded.press(first, vec2(-2, 0), :fingers)
+  for stroke in 0..=12 {
+    x: F32 = if stroke == 0 { -22 } else if stroke % 2 == 1 { -14 } else { -30 }
+    slide(edit alone, vec2(x, 30), if stroke == 0 { 20 } else { 10 }, id: first)
+    slide(edit crowded, vec2(x, 30), if stroke == 0 { 20 } else { 10 }, id: first)
+    if stroke >= 6 { crowded.lift(:finger(4 + stroke)) }
+  }
+
+  expect -1000 < crowded.charge_on(:balloon) < -860
+  expect crowded.charge_on(:wool_scarf) == -crowded.charge_on(:balloon)
+  expect crowded.ledger == alone.ledger and crowded.pile == alone.pile
+}
+
+test "an eleventh finger does nothing until it presses again, but the mouse and keyboard still play" {
+  var world = World(1)
+  for finger in 10..20 { world.press(:finger(finger), vec2(20, -40), :fingers) }
+  world.press(first, vec2(-2, 0), :fingers)
+  world.press(:mouse, vec2(33, -8), :fingers)
+  world.press(:keyboard, vec2(-76, -24), :fingers)
+  world.lift(:finger(10))
+  world.move_hand(first, vec2(-2, 1))
+  expect [first, :mouse, :keyboard].map(id => world.pile.held_by(id))
+    == [none, :nylon_sock, :wool_sock]
+  world.press(first, vec2(-2, 0), :fingers)
+  expect world.pile.held_by(first) == :balloon
+}
+
+test "a sock that's held still stays under its finger while the balloon is rubbed on it" {
+  var world = World(u32(each(1..=3)))
+  world.press(first, vec2(-76, -24), :fingers)
+  pass_time(edit world, 10)
+  world.press(second, vec2(-2, 0), :fingers)
+  strokes = List.filled_by(12, stroke => (vec2(if stroke % 2 == 0 { -62 } else { -78 }, -20), 10))
+  for (to, steps) in [(vec2(-70, -20), 30)] + strokes + [(vec2(-2, 0), each(10, 30, 90))] {
+    from = hand_at(world, id: second)
+    for step in 1..=steps {
+      slide(edit world, from.mix(to, F32(step) / F32(steps)), 1, id: second)
+      expect (held_spot(world, first) - vec2(-76, -24)).length() < 1
+    }
+  }
+
+  expect world.charge_on(:wool_sock) > 100
+}
+
+// Holds the wool sock with the first finger, and the balloon on top of it with the second.
+fn hold_balloon_on_sock() -> World {
+  var world = World(1)
+  world.press(first, vec2(-76, -24), :fingers)
+  world.press(second, vec2(-2, 0), :fingers)
+  slide(edit world, vec2(-70, -20), 30, id: second)
+  pass_time(edit world, 60)
+  world
+}
+
+test "a sock slides beneath a balloon that's held on it, and each hand keeps its piece" {
+  var world = hold_balloon_on_sock()
+  before = world.charge_on(:wool_sock)
+  slide(edit world, vec2(-76, -14), 30, id: first)
+  expect (held_spot(world, first) - vec2(-76, -14)).length() < 2
+  slide(edit world, vec2(-76, -24), 30, id: first)
+  expect world.charge_on(:wool_sock) > before + 50
+  expect world.pile.stack[5..] == [:wool_sock, :balloon]
+  expect [first, second].map(id => world.pile.held_by(id)) == [:wool_sock, :balloon]
+}
+
+test "a held piece that's underneath tugs along the one that clings to it" {
+  var world = World(1)
+  world.press(first, vec2(-2, 0), :fingers)
+  rub_all(edit world, [(first, vec2(-22, 30))])
+  world.press(second, vec2(-60, 25), :fingers)
+  world.lift(second)
+  before = middle_of(world, :wool_scarf)
+  slide(edit world, vec2(-5, -10), 40, id: first)
+  expect world.pile.stack.last() == :wool_scarf
+  expect 1.5 < before.y - middle_of(world, :wool_scarf).y < 15
+}
+
+test "each spray wets its own spot, and a hand that carries a piece wets nothing" {
+  var world = World(1)
+  (left, right) = (vec2(-66, 25), vec2(-20, 29))
+  world.press(first, left, :spray)
+  world.press(second, right, :spray)
+  world.press(third, vec2(-76, -24), :fingers)
+  slide(edit world, vec2(-70, -24), 5, id: third)
+  for site in sites_of(world.pile, :wool_scarf) + sites_of(world.pile, :wool_sock) {
+    expect world.ledger.sites[site].is_damp()
+      == [left, right].any(spot => (world.pile.place_of(site) - spot).length() < 7)
+  }
+}
+
+fn thread_on(world: World, garment: Garment) -> List<Vec2> {
+  sites_of(world.pile, garment)
+    .filter(site => world.ledger.sites[site].has_thread)
+    .map(site => world.pile.place_of(site))
+}
+
+test "two needles sew two seams, with no thread between them" {
+  var world = World(1)
+  world.press(first, vec2(-74, 22), :needle)
+  world.press(second, vec2(-30, 30), :needle)
+  slide_all(edit world, [(first, vec2(-60, 24)), (second, vec2(-14, 29))], 30)
+  thread = thread_on(world, :wool_scarf)
+  expect thread.count(place => place.x < -56) >= 7 and thread.count(place => place.x > -34) >= 8
+  expect not thread.any(place => -56 <= place.x <= -34)
+}
+
+test "cloth that's pulled from under a still needle isn't sewn, even once the needle moves" {
+  var world = World(1)
+  world.press(first, vec2(-32, 29), :needle)
+  slide(edit world, vec2(-30, 29), 4, id: first)
+  sewn = thread_on(world, :wool_scarf).size
+  world.press(second, vec2(-14, 29), :fingers)
+  slide_all(edit world, [(first, vec2(-30, 29)), (second, vec2(6, 29))], 40)
+  pass_time(edit world, 120)
+  expect thread_on(world, :wool_scarf).size == sewn
+
+  slide(edit world, vec2(-26, 29), 4, id: first)
+  expect sewn < thread_on(world, :wool_scarf).size <= sewn + 4
+}
+
+test "a needle sews a piece that another hand is holding" {
+  var world = World(1)
+  world.press(first, vec2(-14, 29), :fingers)
+  world.press(second, vec2(-74, 22), :needle)
+  slide(edit world, vec2(-60, 24), 20, id: second)
+  expect thread_on(world, :wool_scarf).size >= 7 and world.pile.held_by(first) == :wool_scarf
+}
