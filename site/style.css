@@ -10,12 +10,12 @@
 }
 
 html, body { margin: 0; height: 100%; overflow: hidden; background: var(--room); }
-main { height: 100dvh; display: flex; flex-direction: column; color: var(--chalk); background: var(--room); user-select: none; }
+main { height: 100dvh; display: flex; flex-direction: column; color: var(--chalk); background: var(--room); user-select: none; touch-action: none; }
 main > header, main > footer { display: flex; align-items: center; justify-content: space-between; gap: 0.4rem 1.5rem; padding: 0.6rem 1.5rem; }
 h1 { margin: 0; font-size: 1.6rem; font-style: italic; font-weight: 400; white-space: nowrap; color: var(--brass); }
 
 .stage { position: relative; flex: 1; min-height: 0; overflow: hidden; container-type: size; }
-.stage canvas { position: absolute; inset: 0; width: 100%; height: 100%; touch-action: none; cursor: crosshair; }
+.stage canvas { position: absolute; inset: 0; width: 100%; height: 100%; cursor: crosshair; }
 .stage canvas.tool-fingers { cursor: grab; }
 .stage canvas.tool-fingers:active { cursor: grabbing; }
 .stage canvas:focus-visible { outline: 1px solid var(--brass); outline-offset: -1px; }

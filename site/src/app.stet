@@ -13,7 +13,13 @@ import ./readouts { Balance, Caption, Series, Tag }
 with Speaker = BrowserSpeaker {}
 
 view Page() {
-  <main class="dark">
+  // The keyboard's hand lifts when the table loses the focus, so nobody else's press may take that.
+  // Nor may a resting finger open a menu, which would cancel every touch.
+  <main
+    class="dark"
+    on.mousedown={if exhibit.is_steering { event.prevent_default() }}
+    on.contextmenu={if event.touch { event.prevent_default() }}
+  >
     <header>
       <h1>"Static in the Laundry"</h1>
       <Series/>

@@ -8,49 +8,69 @@ pub view Controls() {
   <div class="controls">
     <div class="segmented" role="group" aria-label="Tool">
       for tool in Tool.all {
-        <button aria-pressed={exhibit.tool == tool} on.click={exhibit.take_up(tool)}>
+        <Button aria-pressed={exhibit.tool == tool} on.press={exhibit.take_up(tool)}>
           <Icon name={icon_of(tool)}/>
           {tool.title}
-        </button>
+        </Button>
       }
     </div>
-    <button
+    <Button
       class="ghost"
       aria-label="Photograph"
       aria-pressed={exhibit.shows_photograph}
       data-tip="See the sparks' tracks by themselves"
-      on.click={exhibit.toggle_photograph()}
+      on.press={exhibit.toggle_photograph()}
     >
       <Icon name={icons.camera}/>
       <span class="wide-only">"Photograph"</span>
-    </button>
+    </Button>
     <IconButton
       label="Demo"
       icon={icons.sparkles}
       aria-pressed={exhibit.has_demo}
-      on.click={exhibit.toggle_demo()}
+      on.press={exhibit.toggle_demo()}
     />
     <IconButton
       label="Sound"
       icon={if crackle.is_on { icons.volume_2 } else { icons.volume_x }}
       aria-pressed={crackle.is_on}
-      on.click={crackle.toggle()}
+      on.press={crackle.toggle()}
     />
-    <IconButton label="Start over" icon={icons.rotate_ccw} on.click={exhibit.start_over()}/>
+    <IconButton label="Start over" icon={icons.rotate_ccw} on.press={exhibit.start_over()}/>
   </div>
 }
 
 pub view FilmControls() {
   <div class="controls film">
-    <button disabled={not exhibit.can_save} on.click={await exhibit.save_photograph()}>
+    <Button disabled={not exhibit.can_save} on.press={await exhibit.save_photograph()}>
       <Icon name={icons.download}/>"Save"
-    </button>
-    <button on.click={exhibit.load_film()}><Icon name={icons.film}/>"New film"</button>
+    </Button>
+    <Button on.press={exhibit.load_film()}><Icon name={icons.film}/>"New film"</Button>
   </div>
 }
 
-view IconButton(label: Str, icon: icons.Drawing, ...button) {
-  <button class="ghost icon" aria-label={label} data-tip={label} ...><Icon name={icon}/></button>
+view IconButton(label: Str, icon: icons.Drawing, on.press, ...button) {
+  <Button class="ghost icon" aria-label={label} data-tip={label} on.press={on.press()} ...>
+    <Icon name={icon}/>
+  </Button>
+}
+
+// A browser makes no click of a tap while another finger is down. So a finger works this button by
+// lifting from it, and the click that a lone tap would add is prevented.
+view Button(children: view(), on.press, disabled: Bool = false, ...button) {
+  <button
+    disabled={disabled}
+    on.pointerup={if event.touch and is_within(event) and not disabled { await on.press() }}
+    on.touchend={event.prevent_default()}
+    on.click={if not event.touch { await on.press() }}
+    ...
+  >
+    children()
+  </button>
+}
+
+fn is_within(event: PointerEvent) -> Bool {
+  0 <= event.x <= event.width and 0 <= event.y <= event.height
 }
 
 pub fn icon_of(tool: Tool) -> icons.Drawing {

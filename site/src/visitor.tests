@@ -65,6 +65,24 @@ pub fn Visitor.drag(self, x: F64, y: F64) {
   wait(300ms)
 }
 
+pub fn Visitor.touch(self, finger: Int, x: F64, y: F64) {
+  (left, top) = @pixel(x, y)
+  @tab.finger_down(css("canvas"), left, top, finger: finger)
+}
+
+// Moves a finger, and gives whatever it's holding the time to catch up.
+pub fn Visitor.stroke(self, finger: Int, x: F64, y: F64) {
+  (left, top) = @pixel(x, y)
+  @tab.finger_move(css("canvas"), left, top, finger: finger)
+  wait(300ms)
+}
+
+// Taps a button with a finger that's not on the table.
+pub fn Visitor.tap(self, button: Str) {
+  @tab.finger_down(button, 10, 10, finger: 10)
+  @tab.finger_up(finger: 10)
+}
+
 // Picks up whatever is at one place, and rubs it from side to side at another.
 pub fn Visitor.rub(self, from: (F64, F64), on: (F64, F64)) {
   @press(from.0, from.1)

@@ -1,0 +1,140 @@
+// Fingers, the mouse and the keyboard on the page at once.
+import test_tabs { BoundingBox, css, open_tab, wait }
+import ./visitor { Visitor, arrive }
+
+with test_tabs
+
+fn tag_of(guest: Visitor, material: Str) -> BoundingBox {
+  guest.tab.bounding_box(css(".tag", showing: material))
+}
+
+fn is_on(guest: Visitor, button: Str) -> Bool {
+  guest.tab.attribute(button, "aria-pressed") == "true"
+}
+
+test "a lone tap works a button just once, and a finger that slides off it doesn't" {
+  tab = open_tab("/")
+  tab.tap("Demo")
+  expect tab.attribute("Demo", "aria-pressed") == "false"
+  tab.finger_down("Demo", 10, 10)
+  tab.finger_move("Demo", 10, -80)
+  tab.finger_up()
+  expect tab.attribute("Demo", "aria-pressed") == "false"
+}
+
+test "a finger rubs while nine rest on the table, and a canceled touch lets go" {
+  set_time_limit(10m)
+  guest = arrive(width: 700, height: 400)
+  for finger in 1..=9 { guest.touch(finger, 14 + F64(finger) * 6, -42) }
+  guest.touch(10, -2, 0)
+  guest.stroke(10, -14, 30)
+  guest.tab.finger_up(finger: 1)
+  guest.stroke(10, -30, 30)
+  expect guest.tab.texts(css(".news")) == ["The balloon takes electrons from the wool scarf."]
+
+  // The demonstration would wait for any finger that was still down.
+  guest.tab.cancel_touch()
+  guest.tab.click("Demo")
+  expect guest.tab.is_visible(css(".ghost-hand"))
+}
+
+test "a finger works every button while another is on the table" {
+  set_time_limit(10m)
+  guest = arrive(width: 700, height: 400)
+  guest.touch(1, 20, -40)
+  for button in ["Spray", "Sew", "Drag", "Sound", "Demo", "Photograph"] {
+    guest.tap(button)
+    expect is_on(guest, button)
+  }
+
+  guest.look()
+  guest.tap("Save")
+  guest.tap("New film")
+  expect guest.tab.downloads().size == 1
+
+  // It can't work one that's disabled.
+  guest.tab.lose_gpu()
+  wait(500ms)
+  guest.tap(css(".film"))  // Its corner is Save's.
+  expect guest.tab.is_disabled("Save") and guest.tab.downloads().size == 1
+  guest.tap("Start over")
+  expect not is_on(guest, "Photograph")
+}
+
+test "one finger goes on carrying a sock while another sprays it" {
+  set_time_limit(10m)
+  guest = arrive(width: 700, height: 400)
+  guest.look()
+  dry = guest.color(64, -20)
+  guest.tab.set_gpu_drawing(false)
+  guest.touch(1, 64, -30)
+  guest.tap("Spray")
+  guest.touch(2, 64, -20)
+  wait(600ms)
+  guest.tab.finger_up(finger: 2)
+  guest.look()
+  expect guest.color(64, -20).r < dry.r * 3 / 4 and guest.color(63, -31).r > dry.r * 3 / 4
+
+  guest.tab.set_gpu_drawing(false)
+  before = tag_of(guest, "cotton")
+  guest.stroke(1, 78, -30)
+  expect tag_of(guest, "cotton").x > before.x + 20
+}
+
+test "the keyboard and the mouse each move their own piece, and keep it when the other lets go" {
+  set_time_limit(10m)
+  guest = arrive(width: 700, height: 400)
+  tab = guest.tab
+  tab.press_in(css("canvas"), "space")
+  guest.press(33, -8)
+  (balloon, sock) = (tag_of(guest, "rubber"), tag_of(guest, "nylon"))
+  tab.key_down("up")
+  guest.drag(33, 2)
+  tab.key_up("up")
+  expect tag_of(guest, "rubber").y < balloon.y - 20 and tag_of(guest, "nylon").y > sock.y + 20
+
+  // Nor does choosing a tool, by mouse or by finger, take the keyboard's piece.
+  tab.pointer_up()
+  tab.click("Sew")
+  tab.tap("Drag")
+  tab.click(css("h1"))
+  raised = tag_of(guest, "rubber")
+  tab.key_down("down")
+  wait(300ms)
+  tab.key_up("down")
+  expect tag_of(guest, "rubber").y > raised.y + 20
+
+  guest.press(33, 2)
+  tab.press("space")
+  lowered = tag_of(guest, "nylon")
+  guest.drag(33, -12)
+  expect tag_of(guest, "nylon").y < lowered.y - 20
+}
+
+test "Photograph, Demo and Start over end every press, and those hands then do nothing" {
+  set_time_limit(10m)
+  button = each("Photograph", "Demo", "Start over")
+  guest = arrive(width: 700, height: 400)
+  tab = guest.tab
+  tab.press_in(css("canvas"), "space")
+  guest.press(33, -8)
+  guest.touch(1, -76, -24)
+  guest.touch(2, 64, -20)
+  wait(500ms)
+  tags = tab.bounding_boxes(css(".tag"))
+  guest.tap(button)
+  guest.stroke(1, -40, -20)
+  guest.stroke(2, 60, 27)
+  guest.drag(-44, 27)
+  tab.finger_up(finger: 2)
+  expect is_on(guest, "Photograph") == (button == "Photograph")
+
+  // A new press closes the photograph, and the arrows now move an empty hand.
+  guest.touch(2, 20, -40)
+  tab.key_down("up")
+  guest.stroke(1, -2, 0)
+  expect tab.count(css(".tag")) == 7
+  for index, tag in tab.bounding_boxes(css(".tag")) {
+    expect (tag.x - tags[index].x).abs() < 6 and (tag.y - tags[index].y).abs() < 6
+  }
+}
