@@ -31,6 +31,11 @@ canvas:focus-visible ~ #keys { display: block; }
 .tag { padding: 0 0.5em; border-radius: 1em; font-size: 0.8rem; white-space: nowrap; color: #b5b2aa; background: #05070bb0; pointer-events: none; }
 .ghost-hand { position: absolute; translate: -50% -50%; line-height: 0; color: white; filter: drop-shadow(0 0 3px black); pointer-events: none; }
 .ghost-hand svg { width: 2.4rem; height: 2.4rem; stroke-width: 1.4; }
+.mark { position: absolute; top: 0; left: 0; padding: 4px; border: 1px solid; border-radius: 50%; line-height: 0; color: var(--brass); background: #05070b90; pointer-events: none; }
+.mark svg { width: 18px; height: 18px; }
+
+/* --above is where a mark's top would be above the finger. If that's off the stage, it drops 92px, to below the finger. */
+.mark { --above: calc(var(--y) - 60px); translate: clamp(0px, var(--x) - 50%, 100cqw - 100%) min(max(0px, var(--above) + clamp(0px, var(--above) * -1000, 92px)), 100cqh - 100%); }
 .tag b, .balance dd { font-weight: 600; font-variant-numeric: tabular-nums; }
 
 .series, .series ol { display: flex; align-items: center; gap: 0.7em; margin: 0; padding: 0; list-style: none; white-space: nowrap; color: var(--faint); }

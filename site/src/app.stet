@@ -6,7 +6,7 @@ import widgets/tooltips { Tooltips }
 import ./controls { Controls, FilmControls, icon_of }
 import ./crackle { BrowserSpeaker, Speaker }
 import ./exhibit
-import ./hand { HandId, Tool }
+import ./hand { Hand, HandId, Tool }
 import ./laundry/garments { Garment }
 import ./readouts { Balance, Caption, Series, Tag }
 
@@ -44,6 +44,15 @@ view GhostHand(id: HandId, at: Vec2, tool: Tool) {
   </span>
 }
 
+// Shows which tool a visitor's pressed hand has. It's above the fingertip, unless there's no room.
+view Mark(hand: Hand) {
+  live uv = exhibit.framing.to_canvas(hand.at)
+
+  <span class="mark" data-tool={hand.tool.title} style.--x="{@uv.x * 100}cqw" style.--y="{@uv.y * 100}cqh">
+    <Icon name={if hand.tool == :fingers { icons.hand_grab } else { icon_of(hand.tool) }}/>
+  </span>
+}
+
 view Stage() {
   <div class="stage">
     <canvas
@@ -67,6 +76,9 @@ view Stage() {
       }
       if exhibit.is_demonstrating {
         <GhostHand id={:ghost(0)} at={exhibit.ghost.hand.at} tool={exhibit.ghost.hand.tool}/>
+      }
+      for id, hand in exhibit.world.hands {
+        if id is not :ghost(_) { <Mark hand={hand}/> }
       }
       if exhibit.is_steering {
         <GhostHand id={:keyboard} at={exhibit.keyboard_at} tool={exhibit.tool_of(:keyboard)}/>

@@ -72,7 +72,7 @@ const windows = [
   (1024, 1366), (1280, 800), (1920, 1080),
 ]
 
-fn is_inside(box: BoundingBox, frame: BoundingBox) -> Bool {
+pub fn is_inside(box: BoundingBox, frame: BoundingBox) -> Bool {
   frame.x - 0.5 <= box.x <= frame.x + frame.width - box.width + 0.5
     and frame.y - 0.5 <= box.y <= frame.y + frame.height - box.height + 0.5
 }

@@ -1,5 +1,6 @@
 // Fingers, the mouse and the keyboard on the page at once.
 import test_tabs { BoundingBox, css, open_tab, wait }
+import ./readouts { is_inside }
 import ./visitor { Visitor, arrive }
 
 with test_tabs
@@ -137,4 +138,34 @@ test "Photograph, Demo and Start over end every press, and those hands then do n
   for index, tag in tab.bounding_boxes(css(".tag")) {
     expect (tag.x - tags[index].x).abs() < 6 and (tag.y - tags[index].y).abs() < 6
   }
+}
+
+fn square_at(x: F64, y: F64, reach: F64) -> BoundingBox {
+  BoundingBox { x: x - reach, y: y - reach, width: reach * 2, height: reach * 2 }
+}
+
+test "each pressed hand shows the mark of its own tool, whole and clear of the fingertip" {
+  set_time_limit(10m)
+  (width, height) = each((700, 400), (390, 800))
+  guest = arrive(width: width, height: height)
+  table = guest.tab.bounding_box(css("canvas"))
+  places = [(-76.0, -24.0), (-89.0, -45.0), (89.0, 45.0)]
+  for index, tool in ["Drag", "Spray", "Sew"] {
+    guest.tap(tool)
+    guest.touch(index + 1, places[index].0, places[index].1)
+  }
+
+  for index, tool in ["Drag", "Spray", "Sew"] {
+    mark = guest.tab.bounding_box(css(".mark[data-tool={tool}]"))
+    (x, y) = guest.pixel(places[index].0, places[index].1)
+    expect mark.overlaps(square_at(table.x + x, table.y + y, 40))
+    expect not mark.overlaps(square_at(table.x + x, table.y + y, 30))
+    expect is_inside(mark, table)
+  }
+
+  guest.press(0, -20)
+  guest.tab.press_in(css("canvas"), "space")
+  guest.tab.finger_up(finger: 2)
+  expect ["Drag", "Spray", "Sew"].map(tool => guest.tab.count(css(".mark[data-tool={tool}]")))
+    == [1, 0, 3]
 }
