@@ -5,7 +5,7 @@ import ./laundry/garments { Garment }
 import ./playing {
   hand_at, held_spot, middle_of, pass_time, put_down, rub_all, sites_of, slide, slide_all,
 }
-import ./world { World }
+import ./world { World, expect_at_rest, is_in_view, neutralize }
 
 const first = HandId.finger(1)
 const second = HandId.finger(2)
@@ -145,4 +145,168 @@ test "a needle sews a piece that another hand is holding" {
   world.press(second, vec2(-74, 22), :needle)
   slide(edit world, vec2(-60, 24), 20, id: second)
   expect thread_on(world, :wool_scarf).size >= 7 and world.pile.held_by(first) == :wool_scarf
+}
+
+test "two pieces that cling in still hands are at rest within five seconds" {
+  var world = hold_balloon_on_sock()
+  rub_all(edit world, [(second, vec2(-70, -20))])
+  pass_time(edit world, 300)
+  expect world.charge_on(:wool_sock) > 100
+  expect_at_rest(edit world, each(Garment.wool_sock, :balloon))
+}
+
+fn span_of(world: World) -> F32 {
+  (held_spot(world, first) - held_spot(world, second)).length()
+}
+
+fn is_at_hand(world: World, id: HandId) -> Bool {
+  (held_spot(world, id) - hand_at(world, id: id)).length() < 2
+}
+
+test "two fingers turn a scarf and pull it taut, a third gets nothing, and the last carries on" {
+  var world = World(1)
+  world.press(first, vec2(-74, 22), :fingers)
+  world.press(second, vec2(-14, 29), :fingers)
+  slide_all(edit world, [(first, vec2(0, -30)), (second, vec2(0, 30))], 120)
+  expect is_at_hand(world, first) and is_at_hand(world, second)
+  expect sites_of(world.pile, :wool_scarf).all(site => world.pile.place_of(site).x.abs() < 16)
+
+  slide_all(edit world, [(first, vec2(0, -45)), (second, vec2(0, 45))], 30)
+  pass_time(edit world, 300)
+  expect 60 < span_of(world) <= 66
+  expect_at_rest(edit world, :wool_scarf)
+
+  taut = copy world.pile.piece(:wool_scarf).cloth.places
+  world.press(third, middle_of(world, :wool_scarf), :fingers)
+  slide(edit world, vec2(-40, 0), 30, id: third)
+  expect world.pile.piece(:wool_scarf).cloth.places == taut
+
+  spot = world.pile.holds[second].grip.node
+  world.lift(first)
+  slide_all(edit world, [(second, vec2(-50, 30)), (third, vec2(0, 0))], 60)
+  pass_time(edit world, 30)
+  expect world.pile.holds[second].grip.node == spot and is_at_hand(world, second)
+  expect world.pile.held_by(third) is none
+}
+
+test "two fingers bunch a scarf between them" {
+  var world = World(1)
+  world.press(first, vec2(-74, 22), :fingers)
+  world.press(second, vec2(-14, 29), :fingers)
+  slide_all(edit world, [(first, vec2(-54, 25)), (second, vec2(-34, 25))], 60)
+  expect span_of(world) < 26
+}
+
+// The most that any of the balloon's sites is nearer to its first, or farther, than it should be.
+fn distortion_of(world: World) -> F32 {
+  cloth = world.pile.piece(:balloon).cloth
+  var most: F32 = 0
+  for node in 0..cloth.mesh.site_count {
+    flat = (cloth.mesh.rest[node] - cloth.mesh.rest[0]).length()
+    most = max(most, ((cloth.places[node] - cloth.places[0]).length() - flat).abs())
+  }
+
+  most
+}
+
+test "two fingers turn the balloon, and it keeps its shape however near or far they go" {
+  var world = World(1)
+  (start, end): (F32, F32) = (each(2, 8), each(2, 8, 30))
+  world.press(first, vec2(-2 - start, -2), :fingers)
+  world.press(second, vec2(-2 + start, -2), :fingers)
+  for step in 1..=90 {
+    share = min(F32(step) / 60, 1)
+    arm = shading.direction(share * 1.5708) * shading.mix(start, end, share)
+    slide_all(edit world, [(first, vec2(-2, -2) - arm), (second, vec2(-2, -2) + arm)], 1)
+    expect distortion_of(world) < 0.5
+  }
+
+  expect (held_spot(world, second) - held_spot(world, first)).normalize_or_zero().y > 0.95
+}
+
+// A hand presses at a site of a piece, or lifts, or goes somewhere, which may be beyond the table.
+type Deed = press(garment: Garment, node: u8, tool: Tool?) | lift | go(x: i8, y: i8)
+type Player = Int where 0 <= it < 12
+type Steps = Int where 0 <= it <= 20
+data Turn { player: Player, deed: Deed, steps: Steps }
+type Turns = List<Turn> where it.size <= 20
+
+fn place_on(world: World, garment: Garment, node: u8) -> Vec2 {
+  sites = sites_of(world.pile, garment)
+  world.pile.place_of(sites[node % sites.size])
+}
+
+// Takes a step, and expects each piece in two hands to keep within its stretch.
+fn step_within_span(edit world: World) {
+  world.step()
+  for piece in world.pile.pieces {
+    [a, b] = world.pile.grips_on(piece.garment).map(grip => grip.node) else continue
+    (places, flat) = (piece.cloth.places, piece.cloth.mesh.rest)
+    expect (places[a] - places[b]).length() <= (flat[a] - flat[b]).length() * 1.1
+  }
+}
+
+fn take_turn(edit world: World, turn: Turn) {
+  id: HandId = match turn.player {
+    10 => :mouse
+    11 => :keyboard
+    else => :finger(turn.player)
+  }
+
+  match turn.deed {
+    :press(garment, node, tool) =>
+      world.press(id, place_on(world, garment, node), tool else :fingers)
+    :lift => world.lift(id)
+    :go(x, y) => world.move_hand(id, vec2(F32(x), F32(y)))
+  }
+
+  for _ in 0..turn.steps { step_within_span(edit world) }
+}
+
+data Pull { x: i8, y: i8, other_x: i8, other_y: i8, steps: Steps }
+type Pulls = List<Pull> where it.size <= 6
+
+test "however two hands pull a piece, it stretches a tenth at most, and rests in five seconds" (
+  garment: Garment,
+  nodes: (u8, u8),
+  pulls: Pulls,
+) {
+  set_time_limit(5m)
+  var world = World(1)
+  world.press(first, place_on(world, garment, nodes.0), :fingers)
+  world.press(second, place_on(world, garment, nodes.1), :fingers)
+  for pull in pulls {
+    world.move_hand(first, vec2(F32(pull.x), F32(pull.y)))
+    world.move_hand(second, vec2(F32(pull.other_x), F32(pull.other_y)))
+    for _ in 0..pull.steps { step_within_span(edit world) }
+  }
+
+  for _ in 0..300 { step_within_span(edit world) }
+  expect world.pile.held_by(first) == garment and world.pile.held_by(second) == garment
+  expect is_in_view(middle_of(world, garment)) and distortion_of(world) < 1
+  expect_at_rest(edit world, garment)
+}
+
+test "however twelve hands play, their pieces rest when they stop, and the rest when they lift" (
+  starts: [(Garment, u8, i8, i8); 12],
+  turns: Turns,
+) {
+  set_time_limit(5m)
+  var world = World(1)
+  for player in 0..12 {
+    (garment, node, x, y) = starts[player]
+    take_turn(edit world, Turn { player, deed: :press(garment, node, none), steps: 0 })
+    take_turn(edit world, Turn { player, deed: :go(x, y), steps: 2 })
+  }
+
+  for turn in turns { take_turn(edit world, turn) }
+
+  // As with one hand, no charge is left to pull on the balloon.
+  pass_time(edit world, 60)
+  neutralize(edit world)
+  pass_time(edit world, 240)
+  for _, hold in world.pile.holds { expect world.pile.piece(hold.garment).cloth.is_still }
+  world.lift_all()
+  pass_time(edit world, 900)
+  expect world.pile.is_still()
 }

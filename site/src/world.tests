@@ -244,7 +244,7 @@ test "a press on the bare table picks up nothing that it then passes over" {
 }
 
 // The picture has 1.5 centimeters to spare around the table.
-fn is_in_view(place: shading.Vec2) -> Bool { place.x.abs() < 91.5 and place.y.abs() < 47.5 }
+pub fn is_in_view(place: shading.Vec2) -> Bool { place.x.abs() < 91.5 and place.y.abs() < 47.5 }
 
 test "a piece that's held against the table's edge lies on the table once it's let go" {
   set_time_limit(2m)
@@ -260,7 +260,7 @@ test "a piece that's held against the table's edge lies on the table once it's l
 }
 
 // Expects a piece to lie just where it is for the next ten seconds.
-fn expect_at_rest(edit world: World, garment: Garment) {
+pub fn expect_at_rest(edit world: World, garment: Garment) {
   places = copy world.pile.piece(garment).cloth.places
   for _ in 0..600 {
     world.step()

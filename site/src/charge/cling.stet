@@ -37,6 +37,8 @@ pub fn step(edit pile: Pile, ledger: Ledger, overlaps: Overlaps) {
 
 // The held piece draws the other's opposite charges along with it.
 fn tug(edit pile: Pile, ledger: Ledger, held: Garment, other: Garment) {
+  // Two pieces in still hands would otherwise keep each other moving for ever.
+  if pile.is_held(other) and not pile.piece(held).cloth.is_carried { return }
   grasp = (F32(pile.piece(held).charges(ledger).sum()) / clingiest_charge).clamp(-1, 1)
 
   // A piece that glides keeps its speed for longer, so it needs less of a tug or it would outrun

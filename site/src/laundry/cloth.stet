@@ -17,6 +17,9 @@ const untangled_area: F32 = 0.6
 // How far cloth can stretch away from a hand.
 const most_stretch: F32 = 1.04
 
+// How far it can ever stretch between two hands, which leaves a little to spare under a tenth.
+const most_span: F32 = 1.09
+
 // Cloth that's bent, or pressed to the table's edge, can go on pushing itself along. So in a hand
 // that has stopped, it swings freely for the first of these steps, and has died down by the second.
 const swinging_ticks = 45
@@ -26,8 +29,8 @@ const resting_ticks = 120
 pub data Grip { node: Size, at: Vec2 }
 
 // `places` has the place of each of the lattice's nodes, and `moves` how far it went in the last
-// step. `bunching` is how much it's squeezed along the flat piece's x and y, from 0 to 1. A hand
-// has held it at `held_at` for `held_ticks` steps.
+// step. `bunching` is how much it's squeezed along the flat piece's x and y, from 0 to 1. Hands
+// have held it at `held_at` for `held_ticks` steps, and it `is_carried` if one has just moved.
 pub type Cloth {
   shape: Shape,
   pub readonly mesh: Lattice,
@@ -35,8 +38,9 @@ pub type Cloth {
   pub readonly moves: List<Vec2>,
   pub readonly bunching: List<Vec2>,
   pub readonly is_still: Bool = true,
+  pub readonly is_carried: Bool = false,
   is_untangling: Bool = false,
-  held_at: Vec2 = Vec2.zero(),
+  held_at: List<Vec2> = [],
   held_ticks: Int = 0,
 }
 
@@ -76,18 +80,18 @@ pub fn Cloth.nudge(edit self, node: Size, by: Vec2) {
   @wake()
 }
 
-pub fn Cloth.step(edit self, grip: Grip?) {
+pub fn Cloth.step(edit self, grips: [Grip]) {
   claim identical(@mesh, old @mesh)
 
-  if @is_still and grip is none { return }
+  if @is_still and grips.is_empty() { return }
 
-  if grip is some(held) { @time_hold(held.at) }
-  @is_untangling = grip is none and @is_tangled()
+  if not grips.is_empty() { @time_hold(grips) }
+  @is_untangling = grips.is_empty() and @is_tangled()
   stiffness = max(@shape.stiffness, if @is_untangling { untangling } else { 0 })
   before = copy @places
   for node, move in @moves { @places[node] += move * @shape.glide }
   for _ in 0..passes {
-    if grip is some(held) { @follow(held) }
+    for grip in grips { @follow(grip) }
     for brace in @mesh.braces {
       keep_square(edit @places, brace, spacing * brace_squares, 0.22)
     }
@@ -98,13 +102,39 @@ pub fn Cloth.step(edit self, grip: Grip?) {
   }
 
   @settle(before)
+  if grips is [a, b] { @keep_span(a.node, b.node) }
   @bunching = bunching_of(@mesh, @places)
 }
 
 // A hand that has moved less than the friction hasn't moved the cloth, so it counts as still.
-fn Cloth.time_hold(edit self, at: Vec2) {
+fn Cloth.time_hold(edit self, grips: [Grip]) {
   @held_ticks += 1
-  if (at - @held_at).length() > @shape.friction { (@held_at, @held_ticks) = (at, 0) }
+  @is_carried = grips.size != @held_at.size
+    or grips.any(grip => @held_at.all(at => (grip.at - at).length() > @shape.friction))
+  if @is_carried { (@held_at, @held_ticks) = (grips.map(grip => grip.at), 0) }
+}
+
+fn Cloth.flat_distance(self, a: Size, b: Size) -> F32 { (@mesh.rest[a] - @mesh.rest[b]).length() }
+
+// The nearest that one hand's node can come to it, while another hand pulls at the piece too. Cloth
+// goes taut midway between them, and the balloon can't be squeezed either.
+pub fn Cloth.within_span(self, own: Grip, other: Grip) -> Vec2 {
+  flat = @flat_distance(own.node, other.node)
+  apart = own.at - other.at
+  span = if @shape == :balloon { flat } else { min(apart.length(), flat * most_stretch) }
+  heading = apart.normalize() else (@places[own.node] - @places[other.node]).normalize_or_zero()
+  own.at.mix(other.at, 0.5) + heading * (span / 2)
+}
+
+// Cloth that's flung about can overshoot, so this has the last word on two held nodes.
+fn Cloth.keep_span(edit self, a: Size, b: Size) {
+  apart = @places[a] - @places[b]
+  excess = apart.length() - @flat_distance(a, b) * most_span
+  if excess < 0.001 { return }
+  pull = apart.normalize_or_zero() * (excess / 2)
+  @places[a] -= pull
+  @places[b] += pull
+  @is_still = false
 }
 
 fn Cloth.is_tangled(self) -> Bool {

@@ -1,12 +1,12 @@
 fn Cloth.drag(edit self, node: Size, to: Vec2, steps: Int) {
   from = @places[node]
   for step in 1..=steps {
-    @step(Grip { node, at: from.mix(to, F32(step) / F32(steps)) })
+    @step([Grip { node, at: from.mix(to, F32(step) / F32(steps)) }])
   }
 }
 
 fn Cloth.leave(edit self) {
-  for _ in 0..600 { @step(none) }
+  for _ in 0..600 { @step([]) }
 }
 
 test "a piece follows the hand, and comes to rest when it's let go" {
@@ -29,7 +29,7 @@ test "a scarf that has come to rest in the hand follows it again, however slowly
   var scarf = Cloth(:scarf, vec2(0, 20), 0)
   middle = scarf.mesh.site_near(vec2(0, 0))
   scarf.drag(middle, vec2(0, -10), 30)
-  for _ in 0..300 { scarf.step(Grip { node: middle, at: vec2(0, -10) }) }
+  for _ in 0..300 { scarf.step([Grip { node: middle, at: vec2(0, -10) }]) }
   expect scarf.is_still
 
   // As in any drag, the cloth's pull holds the node a little way back from the hand.

@@ -13,6 +13,8 @@ pub const reach: F32 = 3
 // The farthest that a held piece moves in a step, so that a flick can't tear through the cloth.
 const top_speed: F32 = 5
 
+const most_hands_on_piece = 2
+
 // Sites are numbered across the whole table, as in the Ledger. A piece's begin at `first_site`.
 pub data Piece { garment: Garment, first_site: Size, cloth: Cloth }
 
@@ -99,16 +101,16 @@ pub fn Pile.grips_on(self, garment: Garment) -> List<Grip> {
   @holds.filter_map((_, hold) => if hold.garment == garment { hold.grip } else { none })
 }
 
-// How far a piece went in the last step, where a hand has it.
+// How far a piece went in the last step, where a hand has it. Of two hands, the faster counts.
 pub fn Pile.held_move(self, garment: Garment) -> Vec2 {
-  grip = @grips_on(garment).first() else return Vec2.zero()
-  @piece(garment).cloth.moves[grip.node]
+  moves = @grips_on(garment).map(grip => @piece(garment).cloth.moves[grip.node])
+  moves.max_by(move => move.length()) else Vec2.zero()
 }
 
-// Gives a hand the piece that a site is on, and lifts it to the top, unless it's held already.
+// Gives a hand the piece that a site is on, and lifts it to the top, unless two hold it already.
 pub fn Pile.pick_up(edit self, id: HandId, site: Size) {
   lifted = @owners[site]
-  if @is_held(lifted) { return }
+  if @holds.count((_, hold) => hold.garment == lifted) >= most_hands_on_piece { return }
   grip = Grip { node: site - @piece(lifted).first_site, at: @place_of(site) }
   @holds[id] = Hold { garment: lifted, grip }
   @stack.retain(garment => garment != lifted)
@@ -116,10 +118,30 @@ pub fn Pile.pick_up(edit self, id: HandId, site: Size) {
 }
 
 pub fn Pile.pull_toward(edit self, hands: Map<HandId, Hand>) {
-  for id, edit hold in @holds {
-    pull = (bench.keep_on(hands[id].at) - hold.grip.at) * 0.5
-    hold.grip.at += pull.normalize_or_zero() * min(pull.length(), top_speed)
+  goals = @within_spans(Map.of(@holds.keys(), id => (id, bench.keep_on(hands[id].at))))
+  steps = @within_spans(Map.of(@holds.keys(), id => (id, toward(@holds[id].grip.at, goals[id]))))
+  for id, edit hold in @holds { hold.grip.at = steps[id] }
+}
+
+fn toward(from: Vec2, goal: Vec2) -> Vec2 {
+  pull = (goal - from) * 0.5
+  from + pull.normalize_or_zero() * min(pull.length(), top_speed)
+}
+
+// The nearest that each hand's spot can come to its place, since another may hold the piece back.
+fn Pile.within_spans(self, places: Map<HandId, Vec2>) -> Map<HandId, Vec2> {
+  var nearest = copy places
+  for id, hold in @holds {
+    for other_id, other in @holds {
+      if other_id == id or other.garment != hold.garment { continue }
+      nearest[id] = @piece(hold.garment).cloth.within_span(
+        Grip { ..hold.grip, at: places[id] },
+        Grip { ..other.grip, at: places[other_id] },
+      )
+    }
   }
+
+  nearest
 }
 
 // A piece that was still in the hand may not be at rest without it.
@@ -142,7 +164,7 @@ pub fn Pile.push(edit self, garment: Garment, by: Vec2) {
 pub fn Pile.step(edit self) {
   for garment in Garment.all {
     grips = @grips_on(garment)
-    @pieces[Int(garment)].cloth.step(grips.first())
+    @pieces[Int(garment)].cloth.step(grips)
   }
 }
 
