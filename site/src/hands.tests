@@ -224,6 +224,17 @@ test "two fingers turn the balloon, and it keeps its shape however near or far t
   expect (held_spot(world, second) - held_spot(world, first)).normalize_or_zero().y > 0.95
 }
 
+test "the balloon keeps its shape when two hands force it against the table's edge" {
+  var world = World(1)
+  world.press(first, place_on(world, :balloon, 14), :fingers)
+  world.press(second, place_on(world, :balloon, 0), :fingers)
+  slide_all(edit world, [(first, vec2(-78, -44)), (second, vec2(-85, 27))], 1)
+  for _ in 0..300 {
+    world.step()
+    expect distortion_of(world) < 0.5
+  }
+}
+
 // A hand presses at a site of a piece, or lifts, or goes somewhere, which may be beyond the table.
 type Deed = press(garment: Garment, node: u8, tool: Tool?) | lift | go(x: i8, y: i8)
 type Player = Int where 0 <= it < 12
@@ -283,7 +294,7 @@ test "however two hands pull a piece, it stretches a tenth at most, and rests in
 
   for _ in 0..300 { step_within_span(edit world) }
   expect world.pile.held_by(first) == garment and world.pile.held_by(second) == garment
-  expect is_in_view(middle_of(world, garment)) and distortion_of(world) < 1
+  expect is_in_view(middle_of(world, garment)) and distortion_of(world) < 0.5
   expect_at_rest(edit world, garment)
 }
 

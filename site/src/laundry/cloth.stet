@@ -87,7 +87,10 @@ pub fn Cloth.step(edit self, grips: [Grip]) {
 
   if not grips.is_empty() { @time_hold(grips) }
   @is_untangling = grips.is_empty() and @is_tangled()
-  stiffness = max(@shape.stiffness, if @is_untangling { untangling } else { 0 })
+  var stiffness = max(@shape.stiffness, if @is_untangling { untangling } else { 0 })
+
+  // Two hands could otherwise squash the balloon against the table's edge.
+  if @shape == :balloon and grips.size > 1 { stiffness = 1 }
   before = copy @places
   for node, move in @moves { @places[node] += move * @shape.glide }
   for _ in 0..passes {
