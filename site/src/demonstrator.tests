@@ -71,7 +71,7 @@ test "a spark goes on the visitor's film up to the step in which it comes back, 
   for _ in 0..120 {
     ghost.step(edit world)
     world.step()
-    if world.new_track() is not none and not ghost.is_performing() { before += 1 }
+    if not ghost.is_performing() { before += world.new_tracks().size }
   }
 
   expect before > 0 and world.photograph.count > 0

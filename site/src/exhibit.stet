@@ -235,9 +235,9 @@ fn step() {
   }
 
   @world.step()
-  struck = @world.new_track()
-  if struck is some(track) { crackle.snap(track.strike.branches.size) }
-  @flares.step(if struck is none or prefers_less_motion() { none } else { struck })
+  struck = @world.new_tracks()
+  for track in struck { crackle.snap(track.strike.branches.size) }
+  @flares.step(if struck.is_empty() or prefers_less_motion() { [] } else { struck })
 }
 
 task play {

@@ -20,9 +20,9 @@ pub type Flares {
 
 pub fn Flares.new() -> Flares { Flares {} }
 
-// This goes with each step of the world, and is given that step's strike.
-pub fn Flares.step(edit self, struck: Track?) {
-  spec due = old @waiting + (if struck is some(track) { [track] } else { [] })
+// This goes with each step of the world, and is given that step's strikes.
+pub fn Flares.step(edit self, struck: [Track]) {
+  spec due = old @waiting + struck
   spec earlier = old @count
 
   // Four flares span more than a second, even if the first is drawn five steps late.
@@ -39,10 +39,10 @@ pub fn Flares.step(edit self, struck: Track?) {
   }
 
   // After half a second without a flare, a strike flares at once.
-  claim if struck is not none and old @age >= 30 { @count != earlier }
+  claim if not struck.is_empty() and old @age >= 30 { @count != earlier }
 
   @age += 1
-  if struck is some(track) { @waiting.push(track) }
+  @waiting.extend(struck)
   if @age >= lasting_ticks { @lit.clear() }
   if @age >= least_gap_ticks and not @waiting.is_empty() {
     self = Flares { lit: @waiting, count: @count + 1, age: 0 }

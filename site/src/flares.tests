@@ -1,16 +1,17 @@
 import shading { vec2 }
 import ./charge/sparking { Strike, full_spark }
 import ./demonstrator { Demonstrator }
-import ./playing { hand_at, rub_at }
+import ./hands { rub_two_pairs }
+import ./playing { hand_at, rub_at, slide_all }
 import ./world { World }
 
 // The steps in which a strike went off, and those in which the light grew or spread.
 data Watcher { flares: Flares = Flares(), strikes: List<Int> = [], rises: List<Int> = [] }
 
-fn Watcher.see(edit self, struck: Track?, tick: Int) {
+fn Watcher.see(edit self, struck: [Track], tick: Int) {
   before = copy @flares
   @flares.step(struck)
-  if struck is not none { @strikes.push(tick) }
+  for _ in struck { @strikes.push(tick) }
   if @flares.brightness() > before.brightness()
       or @flares.lit.any(track => not before.lit.has(track)) {
     @rises.push(tick)
@@ -37,11 +38,32 @@ test "a volley flares at once, and then three times a second, while every strike
   for step in 1..=300 {
     world.move_hand(:mouse, from.mix(vec2(-2, -2), min(F32(step) / 30, 1)))
     world.step()
-    watcher.see(world.new_track(), world.ticks)
+    watcher.see(world.new_tracks(), world.ticks)
   }
 
   expect watcher.strikes == world.photograph.tracks.map(track => track.tick)
   expect watcher.strikes.size > 30 and most_in_a_second(watcher.strikes) > 12
+  expect most_in_a_second(watcher.rises) == 3
+  watcher.expect_calm_lightning()
+}
+
+test "two volleys at once flare no more than three times a second, and both go on the film" {
+  var world = rub_two_pairs(1), watcher = Watcher {}
+  for step in 1..=300 {
+    share = min(F32(step) / 30, 1)
+    slide_all(
+      edit world,
+      [
+        (:finger(1), vec2(-30, 30).mix(vec2(-2, -2), share)),
+        (:finger(2), vec2(52, 27).mix(vec2(42, -10), share)),
+      ],
+      1,
+    )
+    watcher.see(world.new_tracks(), world.ticks)
+  }
+
+  expect watcher.strikes == world.photograph.tracks.map(track => track.tick)
+  expect Set.of(watcher.strikes).size < watcher.strikes.size
   expect most_in_a_second(watcher.rises) == 3
   watcher.expect_calm_lightning()
 }
@@ -52,11 +74,11 @@ test "no second of five minutes' demonstration has more than three flares" {
   for _ in 0..5 * 60 * 60 {
     ghost.step(edit world)
     world.step()
-    watcher.see(world.new_track(), world.ticks)
+    watcher.see(world.new_tracks(), world.ticks)
   }
 
   // The last strikes are still waiting for their light.
-  for step in 1..=24 { watcher.see(none, world.ticks + step) }
+  for step in 1..=24 { watcher.see([], world.ticks + step) }
   expect most_in_a_second(watcher.strikes) > 15
   watcher.expect_calm_lightning()
 }
@@ -71,7 +93,7 @@ test "however strikes are spaced, the light keeps to its limit, and is gone soon
   for number, pause in pauses + [54] {
     for step in 0..=pause {
       tick += 1
-      watcher.see(if step == 0 { Track { strike, number, tick } } else { none }, tick)
+      watcher.see(if step == 0 { [Track { strike, number, tick }] } else { [] }, tick)
     }
   }
 

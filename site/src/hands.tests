@@ -2,6 +2,7 @@
 import shading { Vec2, vec2 }
 import ./hand { HandId, Tool }
 import ./laundry/garments { Garment }
+import ./photograph { Track }
 import ./playing {
   hand_at, held_spot, middle_of, pass_time, put_down, rub_all, sites_of, slide, slide_all,
 }
@@ -145,6 +146,63 @@ test "a needle sews a piece that another hand is holding" {
   world.press(second, vec2(-74, 22), :needle)
   slide(edit world, vec2(-60, 24), 20, id: second)
   expect thread_on(world, :wool_scarf).size >= 7 and world.pile.held_by(first) == :wool_scarf
+}
+
+// Rubs the balloon on the wool scarf, and the nylon sock on the silk one.
+pub fn rub_two_pairs(seed: u32) -> World {
+  var world = World(seed)
+  world.press(first, vec2(-2, 0), :fingers)
+  world.press(second, vec2(33, -8), :fingers)
+  rub_all(edit world, [(first, vec2(-22, 30)), (second, vec2(60, 27))])
+  world
+}
+
+// Whether a strike had one end on each of two pieces, as they lie now.
+fn joins(world: World, track: Track, pair: [Garment]) -> Bool {
+  ends = [track.strike.trunk.from, track.strike.trunk.to]
+  pair.all(
+    garment => sites_of(world.pile, garment).any(site => ends.has(world.pile.place_of(site)))
+  )
+}
+
+// Pulls both pairs apart in half a second, and counts each one's strikes until a second later.
+fn peel_two_pairs(edit world: World) -> List<Int> {
+  var counts: List<Int> = [0, 0]
+  (left, right) = (hand_at(world, id: first), hand_at(world, id: second))
+  for step in 1..=90 {
+    share = min(F32(step) / 30, 1)
+    goals = [(first, left.mix(vec2(-2, -2), share)), (second, right.mix(vec2(42, -10), share))]
+    slide_all(edit world, goals, 1)
+    counts[0] += world.new_tracks().count(track => joins(world, track, [:balloon, :wool_scarf]))
+    counts[1] += world.new_tracks().count(track => joins(world, track, [:nylon_sock, :silk_scarf]))
+  }
+
+  counts
+}
+
+test "two pairs that are rubbed at once charge as each does alone, and then both strike" {
+  var world = rub_two_pairs(u32(each(1..=5)))
+  expect -1000 < world.charge_on(:balloon) < -860 and 590 < world.charge_on(:nylon_sock) < 710
+  expect peel_two_pairs(edit world).all(count => count >= 5)
+  expect world.ledger.charges.sum() + world.ledger.ground == 0
+}
+
+test "one pair's volley doesn't hold up another's" {
+  set_time_limit(2m)
+  pair = each(0, 1)
+  var together = 0, alone = 0
+  for seed in 0..20 {
+    var both = rub_two_pairs(u32(seed)), one = World(u32(seed))
+    together += peel_two_pairs(edit both)[pair]
+
+    // The other hand makes the same moves, but empty.
+    one.press(first, if pair == 0 { vec2(-2, 0) } else { vec2(20, -40) }, :fingers)
+    one.press(second, if pair == 1 { vec2(33, -8) } else { vec2(20, -40) }, :fingers)
+    rub_all(edit one, [(first, vec2(-22, 30)), (second, vec2(60, 27))])
+    alone += peel_two_pairs(edit one)[pair]
+  }
+
+  expect alone * 85 < together * 100 < alone * 115
 }
 
 test "two pieces that cling in still hands are at rest within five seconds" {

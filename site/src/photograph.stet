@@ -14,36 +14,54 @@ pub type Photograph {
   pub readonly count: Int = 0,
   pub readonly longest: Int = 0,
 }
+  claim @tracks.size <= 800
 
 pub fn Photograph.new() -> Photograph { Photograph {} }
 
-// Whether it has one more strike, after the earlier tracks as they were. Only the oldest of 800
-// makes way for it.
-pub spec fn Photograph.is_one_later_than(self, earlier: Photograph) -> Bool {
-  kept = earlier.tracks[(if earlier.tracks.size < 800 { 0 } else { 1 })..]
-  @count == earlier.count + 1
-    and @tracks.size == kept.size + 1
-    and identical(@tracks[..kept.size], kept)
+// Whether its new tracks, if it has any, come after the earlier ones as they were. Only the oldest
+// make way for them, and only to keep it to 800.
+pub spec fn Photograph.carries_on(self, earlier: Photograph) -> Bool {
+  total = earlier.tracks.size + @count - earlier.count
+  dropped = max(total - 800, 0)
+  @count >= earlier.count
+    and dropped <= earlier.tracks.size
+    and @tracks.size == total - dropped
+    and identical(@tracks[..earlier.tracks.size - dropped], earlier.tracks[dropped..])
 }
 
-// The latest strike, if there has been one since `earlier`.
-pub spec fn Photograph.strike_since(self, earlier: Photograph) -> Strike? {
-  if @count > earlier.count and @tracks.last() is some(track) { track.strike } else { none }
+pub spec fn Photograph.strikes_since(self, earlier: Photograph) -> [Strike] {
+  @tracks[(@tracks.size - (@count - earlier.count)).clamp(0, @tracks.size)..].map(
+    track => track.strike
+  )
 }
 
-pub fn Photograph.add(edit self, take strike: Strike, tick: Int) {
-  claim @is_one_later_than(old self)
-  claim identical(@tracks.last(), Track { strike, number: @count, tick })
-  claim @longest >= old @longest
-    and every channel in strike.channels() { @longest >= channel.spark.gap }
-  claim @longest == old @longest
-    or any channel in strike.channels() { @longest == channel.spark.gap }
+// Adds the strikes of one step.
+pub fn Photograph.add(edit self, strikes: [Strike], tick: Int) {
+  require strikes.size <= most_kept
+  claim @carries_on(old self) and @count == old @count + strikes.size
+  claim identical(@strikes_since(old self), strikes)
+  claim if strikes.is_empty() { identical(self, old self) }
+  claim every index, strike in strikes {
+    track = Track { strike, number: old @count + index + 1, tick }
+    identical(@tracks.get(@tracks.size - strikes.size + index), track)
+  }
 
-  @count += 1
-  @longest = max(@longest, strike.trunk.spark.gap)
-  for branch in strike.branches { @longest = max(@longest, branch.spark.gap) }
-  @tracks.push(Track { strike, number: @count, tick })
-  if @tracks.size > most_kept { _ = @tracks.remove(0) }
+  claim @longest >= old @longest and every strike in strikes {
+    every channel in strike.channels() { @longest >= channel.spark.gap }
+  }
+
+  claim @longest == old @longest or any strike in strikes {
+    any channel in strike.channels() { @longest == channel.spark.gap }
+  }
+
+  for strike in strikes {
+    @count += 1
+    @longest = max(@longest, strike.trunk.spark.gap)
+    for branch in strike.branches { @longest = max(@longest, branch.spark.gap) }
+    @tracks.push(Track { strike, number: @count, tick })
+  }
+
+  if @tracks.size > most_kept { @tracks.remove_range(0, @tracks.size - most_kept) }
 }
 
 pub fn Photograph.title(self) -> Text {

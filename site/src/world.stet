@@ -158,7 +158,7 @@ spec fn World.is_sprayed(self, site: Size) -> Bool {
 }
 
 spec fn World.is_struck(self, site: Size, since: Photograph) -> Bool {
-  @photograph.strike_since(since) is some(strike) and strike.touches(@pile, site)
+  any strike in @photograph.strikes_since(since) { strike.touches(@pile, site) }
 }
 
 // The page calls this 60 times for each second that passes.
@@ -218,14 +218,15 @@ pub fn World.step(edit self) {
   // The photograph gains every spark that moved charge, at the places that it joined, and no
   // others.
   claim if succeeds {
-    sparking.has_every_spark(@photograph.strike_since(old @photograph), @pile)
+    sparking.has_every_spark(@photograph.strikes_since(old @photograph), @pile)
   }
 
   claim if succeeds {
-    sparking.spark_count() == (@photograph.strike_since(old @photograph)?.channels().size else 0)
+    sparking.spark_count() == sparking.channel_count(@photograph.strikes_since(old @photograph))
   }
 
-  claim identical(@photograph, old @photograph) or @photograph.is_one_later_than(old @photograph)
+  claim @photograph.carries_on(old @photograph)
+  claim identical(@photograph, old @photograph) or @photograph.count > old @photograph.count
 
   // No spark goes on a film that's set aside.
   claim identical(@set_aside, old @set_aside)
@@ -256,15 +257,14 @@ fn World.move_charge(edit self) {
 
   @seepage.step(edit @ledger, @pile, @overlaps.contacts, edit @dice)
   @embroidery.step(edit @ledger, @overlaps, edit @dice)
-  if sparking.step(edit @ledger, @pile, @overlaps, edit @dice) is some(strike) {
-    @news.report(:sparked(strike.trunk.spark))
-    @photograph.add(strike, @ticks)
-  }
+  strikes = sparking.step(edit @ledger, @pile, @overlaps, edit @dice)
+  if strikes.first() is some(strike) { @news.report(:sparked(strike.trunk.spark)) }
+  @photograph.add(strikes, @ticks)
 }
 
-// The track of the strike that went off in the latest step, if one did.
-pub fn World.new_track(self) -> Track? {
-  if @photograph.tracks.last() is some(track) and track.tick == @ticks { track } else { none }
+// The tracks of the strikes that went off in the latest steps.
+pub fn World.new_tracks(self, steps: Int = 1) -> [Track] {
+  @photograph.tracks[@photograph.tracks.partition_point(track => track.tick <= @ticks - steps)..]
 }
 
 pub fn World.charge_on(self, garment: Garment) -> Int {

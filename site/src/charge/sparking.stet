@@ -2,13 +2,15 @@
 import shading { Vec2 }
 import /site/src/dice { Dice }
 import /site/src/laundry/bench { ball, ball_radius }
+import /site/src/laundry/garments { Garment }
 import /site/src/laundry/overlaps { Overlaps }
 import /site/src/laundry/pile { Pile }
 import /site/src/rules/air { Gap, Spark }
 import /site/src/rules/ledger { Ledger }
 
-const gaps_tried = 200
-const gaps_tried_to_ball = 20
+// For each pair of pieces, and for each piece and the ball.
+const gaps_tried = 100
+const gaps_tried_to_ball = 10
 
 // A strike draws on the sites within this many centimeters of its ends.
 const branch_reach: F32 = 8
@@ -46,16 +48,33 @@ pub spec fn Strike.shows(self, pile: Pile, spark: Spark, a: Size, b: Size?) -> B
   }
 }
 
-// Whether a strike has every spark that the Ledger has let cross so far.
-pub spec fn has_every_spark(found: Strike?, pile: Pile) -> Bool {
+// Whether these strikes have every spark that the Ledger has let cross so far.
+pub spec fn has_every_spark(strikes: [Strike], pile: Pile) -> Bool {
   (every Ledger.discharge(_, a, b, _) returned crossing {
-    if crossing is some(spark) { found is some(whole) and whole.shows(pile, spark, a, b) }
+    if crossing is some(spark) {
+      any whole in strikes { whole.shows(pile, spark, a, b) }
+    }
   })
     and (every Ledger.discharge_to_ground(_, site, _) returned crossing {
       if crossing is some(spark) {
-        found is some(whole) and whole.shows(pile, spark, site, none)
+        any whole in strikes { whole.shows(pile, spark, site, none) }
       }
     })
+}
+
+pub spec fn channel_count(strikes: [Strike]) -> Int {
+  strikes.sum(whole => 1 + whole.branches.size)
+}
+
+spec fn listed(found: Strike?) -> [Strike] {
+  if found is some(whole) { [whole] } else { [] }
+}
+
+// Whether all that has changed is the charge at the ends of these strikes.
+spec fn changes_only_ends(before: Ledger, after: Ledger, pile: Pile, strikes: [Strike]) -> Bool {
+  after.sites == before.sites and every site in 0..after.sites.size {
+    after.keeps(before, site) or any whole in strikes { whole.touches(pile, site) }
+  }
 }
 
 // How many sparks the Ledger has let cross so far.
@@ -64,18 +83,13 @@ pub spec fn spark_count() -> Int {
     + Ledger.discharge_to_ground.calls.count(call => call.result is some(some(_)))
 }
 
-pub fn step(edit ledger: Ledger, pile: Pile, overlaps: Overlaps, edit dice: Dice) -> Strike? {
-  // The strike has every spark that crossed, and only the sites at its ends change.
+// Each pair of pieces has a turn of its own, so that one's volley doesn't hold up another's.
+pub fn step(edit ledger: Ledger, pile: Pile, overlaps: Overlaps, edit dice: Dice) -> List<Strike> {
+  // The strikes have every spark that crossed, and only the sites at their ends change.
   claim if succeeds { has_every_spark(result, pile) }
-  claim if succeeds {
-    spark_count() == (if result is some(found) { found.channels().size } else { 0 })
-  }
-
-  claim ledger.sites == old ledger.sites
+  claim if succeeds { spark_count() == channel_count(result) }
+  claim changes_only_ends(old ledger, ledger, pile, result)
   claim ledger.ground == old ledger.ground or Ledger.discharge_to_ground returned some(_)
-  claim every site in 0..ledger.sites.size {
-    ledger.keeps(old ledger, site) or (result is some(found) and found.touches(pile, site))
-  }
 
   // No spark starts or ends under another piece, or joins two pieces that touch.
   claim before Ledger.discharge(_, a, b, _) {
@@ -93,37 +107,83 @@ pub fn step(edit ledger: Ledger, pile: Pile, overlaps: Overlaps, edit dice: Dice
     }
   }
 
-  if not dice.chance(breakdown_chance(pile)) { return none }
+  luck = dice.roll()
+  ready = Garment.all.filter(garment => luck < breakdown_chance(pile, garment))
+  if ready.is_empty() { return [] }
 
-  var charged = List<Size>()
-  for site, charge in ledger.charges {
-    invariant every found in charged { overlaps.is_on_top(pile, found) }
-
-    if charge != 0 and overlaps.is_exposed(pile, site) { charged.push(site) }
+  charged = Garment.all.map(garment => charged_on(ledger, pile, overlaps, garment))
+  var strikes = List<Strike>(), struck = Set<Garment>()
+  for one in ready {
+    for other in Garment.all {
+      has_had_turn = Int(other) < Int(one) and ready.has(other)
+      if has_had_turn or overlaps.are_touching(one, other) { continue }
+      (near, far) = (charged[Int(one)], charged[Int(other)])
+      found = strike_between(edit ledger, pile, overlaps, near, far, edit dice) else continue
+      strikes.push(found)
+      struck.add(one)
+      struck.add(other)
+    }
   }
 
-  if charged.is_empty() { return none }
+  // A piece only turns to the ball when no other will take its charge.
+  for one in ready {
+    if struck.has(one) { continue }
+    found = strike_ball(edit ledger, pile, charged[Int(one)], edit dice) else continue
+    strikes.push(found)
+  }
+
+  strikes
+}
+
+// Air takes a moment to break down, which spreads a discharge into a volley. It keeps pace with the
+// hand that has the piece, so that a slow peel ticks and a sharp tug crackles.
+fn breakdown_chance(pile: Pile, garment: Garment) -> F32 {
+  0.16 + pile.held_move(garment).length() * 0.35
+}
+
+// The sites of a piece that have charge, and nothing over them.
+fn charged_on(ledger: Ledger, pile: Pile, overlaps: Overlaps, garment: Garment) -> List<Size> {
+  claim every site in result { overlaps.is_on_top(pile, site) }
+
+  var charged = List<Size>()
+  for site in pile.piece(garment).first_site..pile.piece(garment).end_site() {
+    invariant every found in charged { overlaps.is_on_top(pile, found) }
+
+    if ledger.charges[site] != 0 and overlaps.is_exposed(pile, site) { charged.push(site) }
+  }
+
+  charged
+}
+
+fn strike_between(
+  edit ledger: Ledger,
+  pile: Pile,
+  overlaps: Overlaps,
+  near: [Size],
+  far: [Size],
+  edit dice: Dice,
+) -> Strike? {
+  if near.is_empty() or far.is_empty() { return none }
+  charged = near + far
   for _ in 0..gaps_tried {
-    (a, b) = (dice.pick(charged), dice.pick(charged))
+    (a, b) = (dice.pick(near), dice.pick(far))
     if is_air_between(pile, overlaps, a, b)
         and strike(edit ledger, pile, charged, a, b, edit dice) is some(found) {
       return found
     }
   }
 
+  none
+}
+
+fn strike_ball(edit ledger: Ledger, pile: Pile, charged: [Size], edit dice: Dice) -> Strike? {
+  if charged.is_empty() { return none }
   for _ in 0..gaps_tried_to_ball {
     site = dice.pick(charged)
     if strike(edit ledger, pile, charged, site, none, edit dice) is some(found) { return found }
   }
 
   none
-}
-
-// Air takes a moment to break down, which spreads a discharge into a volley. It keeps pace with the
-// hand, so that a slow peel ticks and a sharp tug crackles.
-fn breakdown_chance(pile: Pile) -> F32 {
-  speeds = pile.stack.map(garment => pile.held_move(garment).length())
-  0.16 + (speeds.max() else 0) * 0.35
 }
 
 // Pieces that still touch have no gap between them, so they only spark once they've been parted.
@@ -141,22 +201,16 @@ fn strike(
   b: Size?,
   edit dice: Dice,
 ) -> Strike? {
-  claim if succeeds { has_every_spark(result, pile) }
-  claim if succeeds {
-    spark_count() == (if result is some(found) { found.channels().size } else { 0 })
-  }
-
-  claim ledger.sites == old ledger.sites
+  claim if succeeds { has_every_spark(listed(result), pile) }
+  claim if succeeds { spark_count() == channel_count(listed(result)) }
+  claim changes_only_ends(old ledger, ledger, pile, listed(result))
   claim ledger.ground == old ledger.ground or Ledger.discharge_to_ground returned some(_)
-  claim every site in 0..ledger.sites.size {
-    ledger.keeps(old ledger, site) or (result is some(found) and found.touches(pile, site))
-  }
 
   trunk = try cross(edit ledger, pile, a, b)
   (near_a, near_b) = (around(pile, charged, a), b.map(site => around(pile, charged, site)))
   var branches = List<Channel>()
   for _ in 0..most_branches {
-    invariant has_every_spark(Strike { trunk, branches }, pile)
+    invariant has_every_spark([Strike { trunk, branches }], pile)
     invariant spark_count() == 1 + branches.size
 
     far_end = if near_b is some(sites) { dice.pick(sites) } else { none }

@@ -12,9 +12,7 @@ pub fn full_spark(from: Vec2, to: Vec2) -> Channel {
 fn volley(edit ledger: Ledger, pile: Pile) -> List<Strike> {
   overlaps = Overlaps(pile)
   var dice = Dice(1), strikes = List<Strike>()
-  for _ in 0..120 {
-    if step(edit ledger, pile, overlaps, edit dice) is some(found) { strikes.push(found) }
-  }
+  for _ in 0..120 { strikes.append(step(edit ledger, pile, overlaps, edit dice)) }
 
   strikes
 }
