@@ -16,10 +16,17 @@ pub fn Goal.place(self, world: World) -> Vec2 {
   }
 }
 
-pub data Gesture { goal: Goal, ticks: Int, is_pressed: Bool = true, tool: Tool = :fingers }
+// If there's a `second` goal, a second hand goes there, and presses when the first does.
+pub data Gesture {
+  goal: Goal,
+  second: Goal? = none,
+  ticks: Int,
+  is_pressed: Bool = true,
+  tool: Tool = :fingers,
+}
 
 // It opens with the classic balloon on wool, and then shows off the thread. After that it
-// improvises.
+// improvises, and two acts in every six take both hands.
 pub fn choose(number: Int, world: World, edit dice: Dice) -> List<Gesture> {
   if number == 0 {
     return rub_and_peel(world, :balloon, site_on(world, :wool_scarf, vec2(18, 0)), edit dice)
@@ -30,6 +37,8 @@ pub fn choose(number: Int, world: World, edit dice: Dice) -> List<Gesture> {
   }
 
   if number % 6 == 2 { return spray(world) }
+  if number % 6 == 3 { return hold_and_peel(world, edit dice) }
+  if number % 6 == 5 { return stretch(world, dice.pick([Garment.wool_scarf, :silk_scarf])) }
 
   held = dice.pick(Garment.all)
   other = dice.pick(Garment.all.filter(garment => garment.material != held.material))
@@ -67,6 +76,42 @@ fn rub_and_peel(world: World, wanted: Garment, target: Size, edit dice: Dice) ->
 
   // Putting each piece back keeps the table from ending up as one heap.
   gestures.push(Gesture { goal: :fixed(vec2(held.x, held.y)), ticks: 80 })
+  gestures
+}
+
+// One hand holds a sock by its cuff, while the other rubs something on its foot and peels that off.
+fn hold_and_peel(world: World, edit dice: Dice) -> List<Gesture> {
+  (held, rubbed) = dice.pick([(Garment.wool_sock, Garment.polyester_sock), (:nylon_sock, :balloon)])
+  cuff = site_on(world, held, vec2(-6, -16))
+  var gestures = rub_and_peel(world, rubbed, site_on(world, held, vec2(-4, 6)), edit dice)
+  for edit gesture in gestures {
+    gesture.second = if gesture.is_pressed { :fixed(world.pile.place_of(cuff)) } else { :site(cuff) }
+  }
+
+  gestures
+}
+
+// Takes a scarf by both ends, bunches it, pulls it taut, turns it each way and lays it back.
+fn stretch(world: World, scarf: Garment) -> List<Gesture> {
+  [left, right] = [vec2(-28, 0), vec2(28, 0)]
+    .map(flat => site_on(world, scarf, flat))
+    .sorted_by(site => world.pile.place_of(site).x.to_int_clamped(-100, 100))
+    else panic("a scarf has two ends")
+  var gestures: List<Gesture> = [
+    Gesture { goal: :site(left), second: :site(right), ticks: 50, is_pressed: false },
+  ]
+
+  (home, lifted) = (vec2(scarf.x, scarf.y), vec2(scarf.x, scarf.y - 8))
+  for (middle, arm) in [
+    (home, vec2(14, 0)),
+    (lifted, vec2(31, 0)),
+    (lifted, vec2(26, -15)),
+    (lifted, vec2(26, 15)),
+    (home, vec2(28, 0)),
+  ] {
+    gestures.push(Gesture { goal: :fixed(middle - arm), second: :fixed(middle + arm), ticks: 65 })
+  }
+
   gestures
 }
 

@@ -75,7 +75,9 @@ view Stage() {
         <Tag garment={garment}/>
       }
       if exhibit.is_demonstrating {
-        <GhostHand id={:ghost(0)} at={exhibit.ghost.hand.at} tool={exhibit.ghost.hand.tool}/>
+        for index, hand in exhibit.ghost.hands key index {
+          <GhostHand id={:ghost(index)} at={hand.at} tool={hand.tool}/>
+        }
       }
       for id, hand in exhibit.world.hands {
         if id is not :ghost(_) { <Mark hand={hand}/> }

@@ -1,9 +1,10 @@
-// A ghostly hand that plays with the laundry while nobody else does. It can do only what a visitor
-// can.
-import shading { Vec2, smoothstep }
+// A ghost that plays with the laundry while nobody else does, with one hand or two. It can do only
+// what a visitor can.
+import shading { Vec2, smoothstep, vec2 }
 import ./acts { Gesture }
 import ./dice { Dice }
 import ./hand { Tool }
+import ./laundry/bench
 import ./world { World }
 
 // How long it leaves the table to a visitor who has stopped, or who may be looking at the
@@ -11,15 +12,14 @@ import ./world { World }
 const patience_ticks = 30 * 60
 const photograph_patience_ticks = 2 * 60 * 60
 
-// One of its hands, which shows whether or not it's pressed.
-pub data Ghost { at: Vec2 = Vec2.zero(), tool: Tool = :fingers }
+// One of its hands, which shows whether or not it's pressed. Its gesture began at `start`.
+pub data Ghost { at: Vec2, start: Vec2, tool: Tool = :fingers }
 
-// It's `ticks` into the first of its gestures, which began at `start`. `waited_ticks` is how long
-// it has stood back, and is none while it plays.
+// It's `ticks` into the first of its gestures. `waited_ticks` is how long it has stood back, and is
+// none while it plays.
 pub type Demonstrator {
-  pub readonly hand: Ghost = Ghost {},
+  pub readonly hands: List<Ghost> = [Ghost { at: Vec2.zero(), start: Vec2.zero() }],
   gestures: List<Gesture> = [],
-  start: Vec2 = Vec2.zero(),
   ticks: Int = 0,
   acts_begun: Int = 0,
   waited_ticks: Int? = none,
@@ -35,7 +35,9 @@ pub fn Demonstrator.stand_back(edit self, edit world: World) {
   claim not @is_performing() and world.set_aside is none
   claim identical(world.photograph, (old world).visitors_film())
 
-  if @is_performing() { world.lift(:ghost(0)) }
+  world.lift(:ghost(0))
+  world.lift(:ghost(1))
+  @hands.truncate(1)
   world.drop_demo_film()
   @gestures.clear()
   @ticks = 0
@@ -67,15 +69,38 @@ pub fn Demonstrator.step(edit self, edit world: World, is_photograph_open: Bool 
     @acts_begun += 1
   }
 
-  if @ticks == 0 { @start = @hand.at }
-  @ticks += 1
   gesture = @gestures[0]
-  at = @start.mix(gesture.goal.place(world), smoothstep(0, F32(gesture.ticks), F32(@ticks)))
-  @hand = Ghost { at, tool: gesture.tool }
-  if gesture.is_pressed { world.press(:ghost(0), at, gesture.tool) } else { world.lift(:ghost(0)) }
-  world.move_hand(:ghost(0), at)
+  @ticks += 1
+
+  // The second hand presses first, so that the first one's piece is on top.
+  if gesture.second is some(goal) {
+    @reach(edit world, 1, goal.place(world), gesture)
+  } else {
+    world.lift(:ghost(1))
+    @hands.truncate(1)
+  }
+
+  @reach(edit world, 0, gesture.goal.place(world), gesture)
   if @ticks >= gesture.ticks {
     _ = @gestures.remove(0)
     @ticks = 0
   }
+}
+
+// Takes one hand a step farther toward its goal.
+fn Demonstrator.reach(edit self, edit world: World, index: Int, goal: Vec2, gesture: Gesture) {
+  // The second hand comes in from the table's edge.
+  edge = vec2(goal.x, bench.size.y / 2)
+  if index == @hands.size { @hands.push(Ghost { at: edge, start: edge }) }
+
+  start = if @ticks == 1 { @hands[index].at } else { @hands[index].start }
+  at = start.mix(goal, smoothstep(0, F32(gesture.ticks), F32(@ticks)))
+  @hands[index] = Ghost { at, start, tool: gesture.tool }
+  if gesture.is_pressed {
+    world.press(:ghost(index), at, gesture.tool)
+  } else {
+    world.lift(:ghost(index))
+  }
+
+  world.move_hand(:ghost(index), at)
 }

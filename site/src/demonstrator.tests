@@ -28,6 +28,20 @@ test "it drops its piece for a visitor, and comes back half a minute later" {
   expect world.pile.held_by(:ghost(0)) == :nylon_sock
 }
 
+test "within a minute of whichever act it begins with, two hands hold something, and both let go" {
+  set_time_limit(2m)
+  var world = World(1), ghost = Demonstrator(u32(each(1..=3)))
+  ghost.acts_begun = each(0..6)
+  while world.pile.holds.size < 2 and world.ticks < 60 * 60 {
+    ghost.step(edit world)
+    world.step()
+  }
+
+  expect world.pile.holds.size == 2 and ghost.hands.size == 2
+  ghost.stand_back(edit world)
+  expect world.hands.is_empty() and world.pile.holds.is_empty() and world.photograph.count == 0
+}
+
 test "over an open photograph it waits for two minutes" {
   var world = World(1), ghost = Demonstrator(1)
   ghost.stand_back(edit world)

@@ -1,7 +1,7 @@
 // Fingers, the mouse and the keyboard on the page at once.
-import test_tabs { BoundingBox, css, open_tab, wait }
+import test_tabs { BoundingBox, becomes_true, css, open_tab, wait }
 import ./readouts { is_inside }
-import ./visitor { Visitor, arrive }
+import ./visitor { Visitor, arrive, watch }
 
 with test_tabs
 
@@ -168,4 +168,37 @@ test "each pressed hand shows the mark of its own tool, whole and clear of the f
   guest.tab.finger_up(finger: 2)
   expect ["Drag", "Spray", "Sew"].map(tool => guest.tab.count(css(".mark[data-tool={tool}]")))
     == [1, 0, 3]
+}
+
+test "two ghostly hands give way to a press, and wait until half a minute after the last finger" {
+  set_time_limit(20m)
+  guest = watch(width: 700, height: 400)
+  (tab, ghosts) = (guest.tab, css(".ghost-hand"))
+  expect becomes_true(1m, () => tab.count(ghosts) == 2)
+  wait(2s)
+  guest.touch(1, 20, -40)
+  expect tab.count(ghosts) == 0
+  guest.touch(2, 30, -40)
+  tab.finger_up(finger: 1)
+  wait(1m)
+  expect tab.count(ghosts) == 0
+  tab.finger_up(finger: 2)
+  wait(25s)
+  expect tab.count(ghosts) == 0
+  wait(10s)
+  expect tab.count(ghosts) > 0
+}
+
+test "turning Demo on waits for a finger that's down, though it has ended that finger's press" {
+  set_time_limit(10m)
+  guest = arrive(width: 700, height: 400)
+  guest.touch(1, -2, 0)
+  guest.tap("Demo")
+  wait(35s)
+  expect guest.tab.count(css(".ghost-hand, .mark")) == 0
+  guest.tab.finger_up(finger: 1)
+  wait(29s)
+  expect guest.tab.count(css(".ghost-hand")) == 0
+  wait(2s)
+  expect guest.tab.count(css(".ghost-hand")) == 1
 }
