@@ -6,17 +6,46 @@ const least_ticks = 70
 const most_ticks = 300
 
 pub type Happening = traded(Trade) | sparked(Spark)
-pub type News { pub readonly latest: Happening? = none, age: Int = 0 }
+
+// The `latest` sentence has been up for `shown` steps, and was last renewed `age` steps ago. A
+// spark that came too soon after news of rubbing is `waiting` for that to be read.
+pub type News {
+  pub readonly latest: Happening? = none,
+  shown: Int = 0,
+  age: Int = 0,
+  waiting: Spark? = none,
+}
+  claim 0 <= @age <= @shown
 
 pub fn News.new() -> News { News {} }
 
 pub fn News.report(edit self, happening: Happening) {
-  if @latest is none or @age >= least_ticks { self = News { latest: happening } }
+  // A sentence stays until it can have been read, and more of the same doesn't put a spark off.
+  claim if old @latest is not none and old @shown < 70 { @latest == old @latest }
+  claim if old @latest == happening { @latest == happening and @shown == old @shown }
+  claim if old @latest is some(:traded(_)) and old @shown >= 70 and happening is :sparked(_) {
+    @latest == happening
+  }
+
+  if @latest is some(:traded(_)) and happening is :sparked(spark) {
+    @waiting = spark
+    @tell_of_spark()
+  } else if @latest is none or @age >= least_ticks {
+    self = News { latest: happening, shown: if @latest == happening { @shown } else { 0 } }
+  }
 }
 
 pub fn News.step(edit self) {
+  claim if old @shown + 1 < 70 { @latest == old @latest }
+
+  @shown += 1
   @age += 1
+  @tell_of_spark()
   if @age >= most_ticks { self = News() }
+}
+
+fn News.tell_of_spark(edit self) {
+  if @shown >= least_ticks and @waiting is some(spark) { self = News { latest: :sparked(spark) } }
 }
 
 pub fn Happening.sentence(self) -> Text {
@@ -45,4 +74,18 @@ test "a report stays long enough to be read, and then gives way or fades" {
 
   for _ in 0..300 { news.step() }
   expect news.latest is none
+}
+
+test "a spark replaces news of rubbing as soon as that has been read, though the rubbing goes on" {
+  spark = air.spark_across(283, 21) else panic("21 units should cross 28 centimeters")
+  struck_at = each(1..400)
+  var news = News()
+  for tick in 0..=max(struck_at, 70) {
+    expect news.latest != :sparked(spark)
+    news.step()
+    if tick == struck_at { news.report(:sparked(spark)) }
+    news.report(:traded(Trade { positive: :wool_sock, negative: :balloon }))
+  }
+
+  expect news.latest == :sparked(spark)
 }

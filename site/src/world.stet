@@ -251,15 +251,15 @@ fn World.move_charge(edit self) {
     if hand.tool == :spray { damp.spray(edit @ledger, @pile, @overlaps, hand.at) }
   }
 
-  if rubbing.step(edit @ledger, @pile, @overlaps.contacts, edit @dice) is some(trade) {
-    @news.report(:traded(trade))
-  }
-
+  trade = rubbing.step(edit @ledger, @pile, @overlaps.contacts, edit @dice)
   @seepage.step(edit @ledger, @pile, @overlaps.contacts, edit @dice)
   @embroidery.step(edit @ledger, @overlaps, edit @dice)
   strikes = sparking.step(edit @ledger, @pile, @overlaps, edit @dice)
-  if strikes.first() is some(strike) { @news.report(:sparked(strike.trunk.spark)) }
   @photograph.add(strikes, @ticks)
+
+  // A spark is reported first, so that it's ahead of any rubbing elsewhere.
+  if strikes.first() is some(strike) { @news.report(:sparked(strike.trunk.spark)) }
+  if trade is some(latest) { @news.report(:traded(latest)) }
 }
 
 // The tracks of the strikes that went off in the latest steps.

@@ -236,6 +236,17 @@ test "a strike flashes and makes the news in its own step, and its track outlast
   expect world.news.latest is none and world.photograph.tracks == tracks
 }
 
+test "the news tells of a peel's first spark as soon as it strikes" {
+  var world = World(u32(each(1..=10)))
+  rub_at(edit world, :balloon, vec2(-22, 30))
+  for step in 1..=60 {
+    slide(edit world, vec2(-30, 30).mix(vec2(-2, -2), min(F32(step) / 30, 1)), 1)
+    expect (world.news.latest is some(:sparked(_))) == (world.photograph.count > 0)
+  }
+
+  expect world.photograph.count > 0
+}
+
 test "a press on the bare table picks up nothing that it then passes over" {
   var world = World(1)
   world.press(:mouse, vec2(-15, -30), :fingers)
