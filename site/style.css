@@ -26,9 +26,16 @@ canvas:focus-visible ~ #keys { display: block; }
 .positive { color: #ff7a68; }
 .negative { color: #74abff; }
 
-/* A tag is centered on its place, unless that would take part of it off the stage. */
-.tag { position: absolute; top: 0; left: 0; translate: clamp(0px, var(--x) - 50%, 100cqw - 100%) clamp(0px, var(--y) - 50%, 100cqh - 100%); }
-.tag { padding: 0 0.5em; border-radius: 1em; font-size: 0.8rem; white-space: nowrap; color: #b5b2aa; background: #05070bb0; pointer-events: none; }
+/* A label is centered on its place, unless that would take part of it off the stage. */
+.label { position: absolute; top: 0; left: 0; translate: clamp(0px, var(--x) - 50%, 100cqw - 100%) clamp(0px, var(--y) - 50%, 100cqh - 100%); }
+.label { padding: 0 0.5em; border-radius: 1em; font-size: 0.8rem; white-space: nowrap; color: #b5b2aa; background: #05070bb0; pointer-events: none; }
+
+/* The ball's label begins at its rim, whichever way the table is turned. */
+.ball-label { transform: translateX(55%); }
+@container (orientation: portrait) { .ball-label { transform: translateY(60%); } }
+
+/* This one only adds a little light to what's behind it, so it can't hide a spark. */
+.label.sheer { background: none; mix-blend-mode: screen; opacity: 0.75; }
 .ghost-hand { position: absolute; translate: -50% -50%; line-height: 0; color: white; filter: drop-shadow(0 0 3px black); pointer-events: none; }
 .ghost-hand svg { width: 2.4rem; height: 2.4rem; stroke-width: 1.4; }
 .mark { position: absolute; top: 0; left: 0; padding: 4px; border: 1px solid; border-radius: 50%; line-height: 0; color: var(--brass); background: #05070b90; pointer-events: none; }
@@ -55,7 +62,9 @@ canvas:focus-visible ~ #keys { display: block; }
 .caption p { margin: 0; }
 .news { font-style: italic; color: #b4a4e0; }
 .controls { display: flex; flex: none; align-items: center; gap: 0.3rem; }
-.controls.film { position: absolute; bottom: 1.2rem; left: 50%; translate: -50%; }
+
+/* These lie inside the photograph's frame, which is --x from the stage's side and --y from its foot. */
+.controls.film { position: absolute; inset: auto calc(var(--x) + 0.6rem) calc(var(--y) + 0.8rem); width: fit-content; margin: auto; flex-wrap: wrap; justify-content: center; }
 .controls [aria-pressed="true"] { color: var(--brass); }
 
 @media (max-width: 1020px) {
@@ -65,7 +74,7 @@ canvas:focus-visible ~ #keys { display: block; }
   .balance div { width: 3.9rem; }
   .controls .segmented button { padding-inline: 0.45rem; }
   .series, .series small { font-size: 0.72rem; }
-  .tag { font-size: 0.68rem; }
+  .label { font-size: 0.68rem; }
   .caption { font-size: 0.85rem; }
 }
 

@@ -8,7 +8,7 @@ import ./crackle { BrowserSpeaker, Speaker }
 import ./exhibit
 import ./hand { Hand, HandId, Tool }
 import ./laundry/garments { Garment }
-import ./readouts { Balance, Caption, Series, Tag }
+import ./readouts { Balance, BallLabel, Caption, Series, Tag }
 
 with Speaker = BrowserSpeaker {}
 
@@ -71,6 +71,7 @@ view Stage() {
       on.blur={exhibit.stop_steering()}
     ></canvas>
     if exhibit.has_gpu == true and not exhibit.shows_photograph {
+      <BallLabel/>
       for garment in Garment.all {
         <Tag garment={garment}/>
       }

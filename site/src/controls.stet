@@ -1,8 +1,10 @@
 // The buttons below the table.
 import icons { Icon }
+import shading { vec2 }
 import ./crackle
 import ./exhibit
 import ./hand { Tool }
+import ./laundry/bench
 
 pub view Controls() {
   <div class="controls">
@@ -41,7 +43,10 @@ pub view Controls() {
 }
 
 pub view FilmControls() {
-  <div class="controls film">
+  live corner = exhibit.framing.to_canvas(bench.size / 2)
+  live margin = @corner.min(vec2(1, 1) - @corner)
+
+  <div class="controls film" style.--x="{@margin.x * 100}cqw" style.--y="{@margin.y * 100}cqh">
     <Button disabled={not exhibit.can_save} on.press={await exhibit.save_photograph()}>
       <Icon name={icons.download}/>"Save"
     </Button>

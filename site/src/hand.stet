@@ -2,7 +2,7 @@
 import shading { Vec2 }
 
 pub table Tool | title: Str | hint: Str {
-  fingers      | "Drag"     | "Rub one piece on another, then peel them slowly apart."
+  fingers      | "Drag"     | "Rub one piece on another, then pull them right apart. Several hands can play."
   spray        | "Spray"    | "Hold to mist the cloth. Charge creeps through damp patches, and leaks to the ground."
   needle       | "Sew"      | "Draw on a sock or a scarf to sew metal thread. Charge races along it."
 }

@@ -1,11 +1,20 @@
 // The words and numbers around the table.
+import shading { Vec2, vec2 }
 import ./exhibit
 import ./hand { Tool }
+import ./laundry/bench
 import ./laundry/garments { Garment }
+import ./laundry/shapes { line_distance }
 import ./news
 import ./rules/materials { Material }
 
-live trade = if exhibit.world.news.latest is some(:traded(latest)) { latest } else { none }
+// Sparks show through a label that's within this many centimeters, for this many steps.
+const spark_room: F32 = 25
+const spark_ticks = 120
+
+// The news is of the laundry, which the photograph doesn't show.
+live happening = if exhibit.shows_photograph { none } else { exhibit.world.news.latest }
+live trade = if @happening is some(:traded(latest)) { latest } else { none }
 
 // The triboelectric series, with the two materials that are being rubbed picked out.
 pub view Series() {
@@ -39,21 +48,39 @@ pub view Balance() {
 // A laundry tag that follows a piece, and gives its material and its charge.
 pub view Tag(garment: Garment) {
   live charge = exhibit.world.charge_on(garment)
-  live uv = exhibit.framing.to_canvas(exhibit.world.pile.piece(garment).tag_place())
 
-  <span class="tag" style.--x="{@uv.x * 100}cqw" style.--y="{@uv.y * 100}cqh">
+  <Label class="tag" place={exhibit.world.pile.piece(garment).tag_place()}>
     {garment.material.name}
     if @charge != 0 {
       <b class={if @charge > 0 { "positive" } else { "negative" }}>
         " {signed(@charge)}"
       </b>
     }
+  </Label>
+}
+
+pub view BallLabel() {
+  <Label class="ball-label" place={bench.ball + vec2(bench.ball_radius, 0)}>"ground"</Label>
+}
+
+// Words that lie on the table.
+view Label(place: Vec2, children: view(), ...span) {
+  live uv = exhibit.framing.to_canvas(place)
+  live is_among_sparks = exhibit.world.new_tracks(steps: spark_ticks)
+    .any(track => line_distance(place, track.strike.trunk.from, track.strike.trunk.to) < spark_room)
+
+  <span
+    class="label"
+    class.sheer={@is_among_sparks}
+    style.--x="{@uv.x * 100}cqw"
+    style.--y="{@uv.y * 100}cqh"
+    ...
+  >
+    children()
   </span>
 }
 
 pub view Caption() {
-  live happening = exhibit.world.news.latest
-
   <div class="caption">
     <div>
       <p class="hint">

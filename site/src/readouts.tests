@@ -126,3 +126,64 @@ test "every tag is whole, whichever corner its piece is taken to" with test_tabs
     for tag in guest.tab.bounding_boxes(css(".tag")) { expect is_inside(tag, table) }
   }
 }
+
+test "a volley shows through the balloon's tag, and is in the news but not under the photograph"
+    with test_tabs {
+  set_time_limit(10m)
+  guest = arrive(width: 700, height: 400)
+  tab = guest.tab
+  guest.rub((-2, 0), (-22, 30))
+  expect tab.count(css(".sheer")) == 0 and tab.texts(css(".series li.positive")) == ["wool"]
+  tab.tap("Photograph")
+  expect tab.count(css(".news, .series li.positive, .series li.negative")) == 0
+
+  tab.pointer_up()
+  tab.tap("Photograph")
+  guest.press(-12, 30)
+  guest.drag(-2, -2)
+  wait(500ms)
+  expect tab.has_text(css(".news"), "leaps") and tab.has_text(css(".tag.sheer"), "rubber")
+  expect not tab.has_text(css(".tag.sheer"), "cotton")
+  tab.tap("Photograph")
+  expect guest.strike_count() > 0 and tab.count(css(".news")) == 0
+}
+
+test "the ball is labeled, the hint is whole, and the film's buttons are inside its frame"
+    with test_tabs {
+  set_time_limit(10m)
+  start = arrive()
+  tab = start.tab
+  expect tab.texts(css(".ball-label")) == ["ground"]
+  expect tab.texts(css(".hint"))
+    == ["Rub one piece on another, then pull them right apart. Several hands can play."]
+  for (width, height) in windows[..] + [(390, 800)] {
+    tab.resize(width, height)
+    wait(135ms)
+    stage = tab.bounding_box(css("canvas"))
+    guest = Visitor { tab, width: stage.width, height: stage.height }
+    (label, hint) = (tab.bounding_box(css(".ball-label")), tab.bounding_box(css(".hint")))
+    expect is_inside(label, stage) and label.overlaps(box_on(guest, (-4, -39), (8, -27)))
+    expect not label.overlaps(box_on(guest, (-1.6, -36.6), (5.6, -29.4)))
+    expect is_inside(hint, BoundingBox { x: 0, y: 0, width: F64(width), height: F64(height) })
+    expect not tab.bounding_boxes(css("canvas, .controls")).any(other => other.overlaps(hint))
+
+    tab.click("Photograph")
+    for button in ["Save", "New film"] {
+      expect is_inside(tab.bounding_box(button), box_on(guest, (-89, -45), (89, 45)))
+    }
+
+    tab.click("Photograph")
+  }
+}
+
+// The part of the window that's between two corners on the table.
+fn box_on(guest: Visitor, from: (F64, F64), to: (F64, F64)) -> BoundingBox {
+  stage = guest.tab.bounding_box(css("canvas"))
+  (a, b) = (guest.pixel(from.0, from.1), guest.pixel(to.0, to.1))
+  BoundingBox {
+    x: stage.x + min(a.0, b.0),
+    y: stage.y + min(a.1, b.1),
+    width: (a.0 - b.0).abs(),
+    height: (a.1 - b.1).abs(),
+  }
+}
