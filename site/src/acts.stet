@@ -38,7 +38,9 @@ pub fn choose(number: Int, world: World, edit dice: Dice) -> List<Gesture> {
 
   if number % 6 == 2 { return spray(world) }
   if number % 6 == 3 { return hold_and_peel(world, edit dice) }
-  if number % 6 == 5 { return stretch(world, dice.pick([Garment.wool_scarf, :silk_scarf])) }
+  if number % 6 == 5 {
+    return stretch(world, dice.pick([Garment.wool_scarf, :silk_scarf]))
+  }
 
   held = dice.pick(Garment.all)
   other = dice.pick(Garment.all.filter(garment => garment.material != held.material))
@@ -85,7 +87,11 @@ fn hold_and_peel(world: World, edit dice: Dice) -> List<Gesture> {
   cuff = site_on(world, held, vec2(-6, -16))
   var gestures = rub_and_peel(world, rubbed, site_on(world, held, vec2(-4, 6)), edit dice)
   for edit gesture in gestures {
-    gesture.second = if gesture.is_pressed { :fixed(world.pile.place_of(cuff)) } else { :site(cuff) }
+    gesture.second = if gesture.is_pressed {
+      :fixed(world.pile.place_of(cuff))
+    } else {
+      :site(cuff)
+    }
   }
 
   gestures
@@ -94,8 +100,8 @@ fn hold_and_peel(world: World, edit dice: Dice) -> List<Gesture> {
 // Takes a scarf by both ends, bunches it, pulls it taut, turns it each way and lays it back.
 fn stretch(world: World, scarf: Garment) -> List<Gesture> {
   [left, right] = [vec2(-28, 0), vec2(28, 0)]
-    .map(flat => site_on(world, scarf, flat))
-    .sorted_by(site => world.pile.place_of(site).x.to_int_clamped(-100, 100))
+      .map(flat => site_on(world, scarf, flat))
+      .sorted_by(site => world.pile.place_of(site).x.to_int_clamped(-100, 100))
     else panic("a scarf has two ends")
   var gestures: List<Gesture> = [
     Gesture { goal: :site(left), second: :site(right), ticks: 50, is_pressed: false },

@@ -48,7 +48,12 @@ view GhostHand(id: HandId, at: Vec2, tool: Tool) {
 view Mark(hand: Hand) {
   live uv = exhibit.framing.to_canvas(hand.at)
 
-  <span class="mark" data-tool={hand.tool.title} style.--x="{@uv.x * 100}cqw" style.--y="{@uv.y * 100}cqh">
+  <span
+    class="mark"
+    data-tool={hand.tool.title}
+    style.--x="{@uv.x * 100}cqw"
+    style.--y="{@uv.y * 100}cqh"
+  >
     <Icon name={if hand.tool == :fingers { icons.hand_grab } else { icon_of(hand.tool) }}/>
   </span>
 }

@@ -33,6 +33,7 @@ pub fn Demonstrator.is_performing(self) -> Bool { @waited_ticks is none }
 // Drops whatever it's holding, gives the visitor's film back, and starts its wait again.
 pub fn Demonstrator.stand_back(edit self, edit world: World) {
   claim not @is_performing() and world.set_aside is none
+  claim not world.hands.has(:ghost(0)) and not world.hands.has(:ghost(1))
   claim identical(world.photograph, (old world).visitors_film())
 
   world.lift(:ghost(0))

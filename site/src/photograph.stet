@@ -46,22 +46,25 @@ pub fn Photograph.add(edit self, strikes: [Strike], tick: Int) {
     identical(@tracks.get(@tracks.size - strikes.size + index), track)
   }
 
-  claim @longest >= old @longest and every strike in strikes {
-    every channel in strike.channels() { @longest >= channel.spark.gap }
-  }
-
-  claim @longest == old @longest or any strike in strikes {
-    any channel in strike.channels() { @longest == channel.spark.gap }
-  }
+  claim @longest >= old @longest and every strike in strikes { @longest >= widest_gap(strike) }
+  claim @longest == old @longest or any strike in strikes { @longest == widest_gap(strike) }
 
   for strike in strikes {
     @count += 1
-    @longest = max(@longest, strike.trunk.spark.gap)
-    for branch in strike.branches { @longest = max(@longest, branch.spark.gap) }
+    @longest = max(@longest, widest_gap(strike))
     @tracks.push(Track { strike, number: @count, tick })
   }
 
   if @tracks.size > most_kept { @tracks.remove_range(0, @tracks.size - most_kept) }
+}
+
+fn widest_gap(strike: Strike) -> Int {
+  claim every channel in strike.channels() { result >= channel.spark.gap }
+  claim any channel in strike.channels() { result == channel.spark.gap }
+
+  var widest = Int(strike.trunk.spark.gap)
+  for branch in strike.branches { widest = max(widest, branch.spark.gap) }
+  widest
 }
 
 pub fn Photograph.title(self) -> Text {

@@ -39,6 +39,9 @@ pub type World {
     owner != :balloon or not @ledger.sites[site].has_thread
   }
   claim @embroidery.joins_no_pieces(@pile.owners)
+  // Only a pressed Drag hand holds a piece, and ten fingers at most are in play.
+  claim every id, _ in @pile.holds { @hands.get(id)?.tool == :fingers }
+  claim @finger_count() <= 10
 
 pub fn World.new(seed: u32) -> World {
   claim every charge in result.ledger.charges { charge == 0 }
@@ -52,12 +55,30 @@ pub fn World.new(seed: u32) -> World {
   World { overlaps: Overlaps(pile), pile, ledger, embroidery, dice: Dice(seed) }
 }
 
+fn World.finger_count(self) -> Int { @hands.keys().count(id => id is :finger(_)) }
+
 // A hand that's pressed already stays as it is, and a finger beyond the tenth does nothing.
 pub fn World.press(edit self, id: HandId, at: Vec2, tool: Tool) {
   claim @keeps_charge_and_films(old self) and @ledger.sites == old @ledger.sites
+  claim @keeps_other_hands(old self, id)
 
-  fingers = @hands.count((other, _) => other is :finger(_))
-  if @hands.has(id) or (id is :finger(_) and fingers >= most_fingers) { return }
+  spec is_refused = old @hands.has(id) or (id is :finger(_) and (old self).finger_count() >= 10)
+  claim if is_refused {
+    identical(self, old self)
+  } else {
+    identical(@hands.get(id), Hand { at, tool })
+  }
+
+  // A Drag hand takes the piece that it lands on, and lifts it, unless two hands have it already.
+  claim if not is_refused and tool == :fingers {
+    if (old @pile).site_at(at) is some(site) and (old @pile).hands_on(@pile.owners[site]) < 2 {
+      @pile.held_by(id) == @pile.owners[site] and @pile.stack.last() == @pile.owners[site]
+    } else {
+      identical(@pile, old @pile)
+    }
+  }
+
+  if @hands.has(id) or (id is :finger(_) and @finger_count() >= most_fingers) { return }
   @hands[id] = Hand { at, tool }
   if tool == :fingers and @pile.site_at(at) is some(site) {
     @pile.pick_up(id, site)
@@ -69,11 +90,17 @@ pub fn World.press(edit self, id: HandId, at: Vec2, tool: Tool) {
 
 // A hand that isn't pressed does nothing.
 pub fn World.move_hand(edit self, id: HandId, to: Vec2) {
-  claim @keeps_charge_and_films(old self)
+  claim @keeps_charge_and_films(old self) and @keeps_other_hands(old self, id)
+  claim identical(@pile, old @pile) and @hands.get(id)?.tool == (old @hands).get(id)?.tool
+  claim if not old @hands.has(id) { identical(self, old self) }
+
+  // Only a needle that has moved adds thread.
   claim every site in 0..@ledger.sites.size {
     was = old @ledger.sites[site]
     @ledger.sites[site] == was
-      or ((old @hands).get(id)?.tool == :needle
+      or ((old @hands).get(id) is some(hand)
+        and hand.tool == :needle
+        and hand.at != to
         and @ledger.sites[site] == Site { ..was, has_thread: true })
   }
 
@@ -100,6 +127,7 @@ fn World.sew(edit self, hand: Hand, to: Vec2) -> Size? {
 
 pub fn World.lift(edit self, id: HandId) {
   claim @keeps_charge_and_films(old self) and @ledger.sites == old @ledger.sites
+  claim @keeps_other_hands(old self, id) and not @hands.has(id)
 
   _ = @hands.swap_remove(id)
   @pile.let_go(id)
@@ -107,8 +135,18 @@ pub fn World.lift(edit self, id: HandId) {
 
 pub fn World.lift_all(edit self) {
   claim @keeps_charge_and_films(old self) and @ledger.sites == old @ledger.sites
+  claim @hands.is_empty() and @pile.holds.is_empty()
 
-  for id in @hands.keys() { @lift(id) }
+  while not @hands.is_empty() { @lift(@hands.key_at(0)) }
+}
+
+// Whether every hand but one is where it was, with the same tool and the same hold.
+spec fn World.keeps_other_hands(self, earlier: World, id: HandId) -> Bool {
+  every other: HandId {
+    other == id
+      or (identical(@hands.get(other), earlier.hands.get(other))
+        and identical(@pile.holds.get(other), earlier.pile.holds.get(other)))
+  }
 }
 
 // A hand itself moves no charge, and leaves both films alone.
@@ -163,7 +201,8 @@ spec fn World.is_struck(self, site: Size, since: Photograph) -> Bool {
 
 // The page calls this 60 times for each second that passes.
 pub fn World.step(edit self) {
-  claim identical(@hands, old @hands)
+  // Whatever is laid over a piece or clings to it, each hand keeps its tool and its spot.
+  claim identical(@hands, old @hands) and @pile.has_same_holds(old @pile)
 
   // No site's material or thread changes, and only the spray makes one wetter.
   claim @ledger.has_same_weave(old @ledger)

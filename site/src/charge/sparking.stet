@@ -114,7 +114,13 @@ pub fn step(edit ledger: Ledger, pile: Pile, overlaps: Overlaps, edit dice: Dice
   charged = Garment.all.map(garment => charged_on(ledger, pile, overlaps, garment))
   var strikes = List<Strike>(), struck = Set<Garment>()
   for one in ready {
+    invariant has_every_spark(strikes, pile) and spark_count() == channel_count(strikes)
+    invariant changes_only_ends(old ledger, ledger, pile, strikes)
+
     for other in Garment.all {
+      invariant has_every_spark(strikes, pile) and spark_count() == channel_count(strikes)
+      invariant changes_only_ends(old ledger, ledger, pile, strikes)
+
       has_had_turn = Int(other) < Int(one) and ready.has(other)
       if has_had_turn or overlaps.are_touching(one, other) { continue }
       (near, far) = (charged[Int(one)], charged[Int(other)])
@@ -127,6 +133,9 @@ pub fn step(edit ledger: Ledger, pile: Pile, overlaps: Overlaps, edit dice: Dice
 
   // A piece only turns to the ball when no other will take its charge.
   for one in ready {
+    invariant has_every_spark(strikes, pile) and spark_count() == channel_count(strikes)
+    invariant changes_only_ends(old ledger, ledger, pile, strikes)
+
     if struck.has(one) { continue }
     found = strike_ball(edit ledger, pile, charged[Int(one)], edit dice) else continue
     strikes.push(found)
@@ -163,6 +172,11 @@ fn strike_between(
   far: [Size],
   edit dice: Dice,
 ) -> Strike? {
+  claim if succeeds { has_every_spark(listed(result), pile) }
+  claim if succeeds { spark_count() == channel_count(listed(result)) }
+  claim changes_only_ends(old ledger, ledger, pile, listed(result))
+  claim ledger.ground == old ledger.ground or Ledger.discharge_to_ground returned some(_)
+
   if near.is_empty() or far.is_empty() { return none }
   charged = near + far
   for _ in 0..gaps_tried {
@@ -177,6 +191,11 @@ fn strike_between(
 }
 
 fn strike_ball(edit ledger: Ledger, pile: Pile, charged: [Size], edit dice: Dice) -> Strike? {
+  claim if succeeds { has_every_spark(listed(result), pile) }
+  claim if succeeds { spark_count() == channel_count(listed(result)) }
+  claim changes_only_ends(old ledger, ledger, pile, listed(result))
+  claim ledger.ground == old ledger.ground or Ledger.discharge_to_ground returned some(_)
+
   if charged.is_empty() { return none }
   for _ in 0..gaps_tried_to_ball {
     site = dice.pick(charged)

@@ -41,6 +41,7 @@ pub type Pile {
   pub readonly holds: Map<HandId, Hold> = Map(),
 }
   claim every piece in @pieces { piece.is_listed_in(@owners) }
+  claim every garment: Garment { @holds.values().count(hold => hold.garment == garment) <= 2 }
 
 // Whether `owners` gives each of the piece's sites to it.
 pub spec fn Piece.is_listed_in(self, owners: [Garment]) -> Bool {
@@ -93,8 +94,18 @@ pub fn Pile.site_at(self, place: Vec2) -> Size? {
 
 pub fn Pile.held_by(self, id: HandId) -> Garment? { @holds.get(id)?.garment }
 
-pub fn Pile.is_held(self, garment: Garment) -> Bool {
-  @holds.any((_, hold) => hold.garment == garment)
+pub fn Pile.hands_on(self, garment: Garment) -> Int {
+  @holds.values().count(hold => hold.garment == garment)
+}
+
+pub fn Pile.is_held(self, garment: Garment) -> Bool { @hands_on(garment) > 0 }
+
+// Whether the same hands hold the same spots of the same pieces.
+pub spec fn Pile.has_same_holds(self, earlier: Pile) -> Bool {
+  every id: HandId {
+    @held_by(id) == earlier.held_by(id)
+      and @holds.get(id)?.grip.node == earlier.holds.get(id)?.grip.node
+  }
 }
 
 pub fn Pile.grips_on(self, garment: Garment) -> List<Grip> {
@@ -110,7 +121,7 @@ pub fn Pile.held_move(self, garment: Garment) -> Vec2 {
 // Gives a hand the piece that a site is on, and lifts it to the top, unless two hold it already.
 pub fn Pile.pick_up(edit self, id: HandId, site: Size) {
   lifted = @owners[site]
-  if @holds.count((_, hold) => hold.garment == lifted) >= most_hands_on_piece { return }
+  if @hands_on(lifted) >= most_hands_on_piece { return }
   grip = Grip { node: site - @piece(lifted).first_site, at: @place_of(site) }
   @holds[id] = Hold { garment: lifted, grip }
   @stack.retain(garment => garment != lifted)
