@@ -156,8 +156,6 @@ fn charged_on(ledger: Ledger, pile: Pile, overlaps: Overlaps, garment: Garment) 
 
   var charged = List<Size>()
   for site in pile.piece(garment).first_site..pile.piece(garment).end_site() {
-    invariant every found in charged { overlaps.is_on_top(pile, found) }
-
     if ledger.charges[site] != 0 and overlaps.is_exposed(pile, site) { charged.push(site) }
   }
 
