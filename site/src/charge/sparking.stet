@@ -179,7 +179,8 @@ fn strike_between(
   charged = near + far
   for _ in 0..gaps_tried {
     (a, b) = (dice.pick(near), dice.pick(far))
-    if is_air_between(pile, overlaps, a, b)
+    if could_spark(ledger, pile, a, b)
+        and is_air_between(pile, overlaps, a, b)
         and strike(edit ledger, pile, charged, a, b, edit dice) is some(found) {
       return found
     }
@@ -201,6 +202,12 @@ fn strike_ball(edit ledger: Ledger, pile: Pile, charged: [Size], edit dice: Dice
   }
 
   none
+}
+
+// Most gaps are far too wide, or have too little across them, and this is the quickest way to tell.
+fn could_spark(ledger: Ledger, pile: Pile, a: Size, b: Size) -> Bool {
+  ledger.spark_between(a, b, 0) is not none
+    and ledger.spark_between(a, b, gap_between(pile.place_of(a), pile.place_of(b))) is not none
 }
 
 // Pieces that still touch have no gap between them, so they only spark once they've been parted.
