@@ -185,17 +185,23 @@ test "a volley's light flares three times a second, on the table and on the phot
   set_time_limit(20m)
   is_photograph = each(false, true)
   guest = arrive(width: 700, height: 400)
-  start_volley(guest)
   if is_photograph {
+    // Photograph lets go of the piece. The balloon would drift back and end its volley, but a sock
+    // stays where it is.
+    guest.rub((-44, -14), (-22, 30))
+    guest.point(-14, -8)
     wait(200ms)
     guest.tab.press_in("Photograph", "enter")
+  } else {
+    start_volley(guest)
   }
 
-  // The slate is lit beside the gap, and the bolts dazzle in it.
+  // The slate is lit beside the gap, where no track is laid, and the bolts dazzle in it.
+  beside = if is_photograph { -48.0 } else { -32.0 }
   guest.look()
   var slate = List<Int>(), bolts = List<Int>()
   for _ in 0..24 {
-    slate.push(guest.color(-32, 8).b)
+    slate.push(guest.color(beside, 8).b)
     bolts.push(guest.scan(-26, -2, 16).count(is_dazzling))
     wait(67ms)
   }
@@ -315,8 +321,18 @@ test "a little charge shows as separate specks, and creeps as beads where the cl
   guest.look()
   nylon = guest.scan(9, 17, -6)
   expect nylon.any(color => color.r > 190) and nylon.any(color => color.r < 140)
-  wet_heel = List.filled_by(11, row => F64(row) / 2 - 12).flat_map(y => guest.scan(58, 68, y))
-  expect wet_heel.count(color => color.b > 235) >= 9  // The specks alone give about 3.
+
+  // Beads come and go by chance, so they're counted in six pictures.
+  var bright = 0
+  for _ in 0..6 {
+    wet_heel = List.filled_by(11, row => F64(row) / 2 - 12).flat_map(y => guest.scan(58, 68, y))
+    bright += wet_heel.count(color => color.b > 235)
+    guest.tab.set_gpu_drawing(false)
+    wait(200ms)
+    guest.look()
+  }
+
+  expect bright >= 36  // The specks alone give about 12.
 }
 
 test "a second finger doesn't take the piece from the first" {
