@@ -166,6 +166,20 @@ pub fn Ledger.add_thread(edit self, site: Size) {
   @sites[site].has_thread = true
 }
 
+// Drains all of a site's charge to the ground, and leaves it with this much damp and thread.
+pub fn Ledger.wash(edit self, site: Size, moisture: Moisture, has_thread: Bool) {
+  require site < @sites.size
+  claim is_treatment(old self, self, site, Site { ..old @sites[site], moisture, has_thread })
+  claim @ground == old @ground + old @charges[site]
+  claim every other in 0..@charges.size {
+    @charges[other] == (if other == site { 0 } else { old @charges[other] })
+  }
+
+  @ground += @charges[site]
+  @charges[site] = 0
+  @sites[site] = Site { ..@sites[site], moisture, has_thread }
+}
+
 // Whether a site is as it was, in its charge too.
 pub spec fn Ledger.keeps(self, earlier: Ledger, site: Int) -> Bool {
   @sites.get(site) == earlier.sites.get(site) and @charges.get(site) == earlier.charges.get(site)

@@ -78,3 +78,12 @@ test "a spark to the ground takes all of a site's charge, of either sign" {
   expect ledger.discharge_to_ground(0, 74) is not none
   expect ledger.tally() == Tally {}
 }
+
+test "a wash drains one site of either sign, even a dry one, and sets its damp and thread" {
+  var ledger = charged_pair(thread, thread)
+  ledger.wash(0, 1, false)
+  expect ledger.sites[..2] == [damp, thread]
+  expect ledger.tally() == Tally { positive: 0, negative: -9, ground: 9 }
+  ledger.wash(2, 0, false)
+  expect ledger.tally() == Tally {}
+}
