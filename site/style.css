@@ -87,3 +87,9 @@ canvas:focus-visible ~ #keys { display: block; }
   main > header { display: grid; grid-template-columns: auto auto; row-gap: 0; }
   .balance { grid-area: 1 / 2 / span 2; }
 }
+
+/* On a phone each tool's icon goes above its name, or the four would take room from the table. */
+@media (max-width: 480px), (max-width: 900px) and (orientation: landscape) {
+  .controls .segmented button { flex-direction: column; gap: 0; height: auto; min-width: 2.8rem; padding: 0.15rem 0.3rem; font-size: 0.78rem; line-height: 1.1; }
+  .controls .segmented svg { width: 1.15rem; height: 1.15rem; }
+}

@@ -83,5 +83,6 @@ pub fn icon_of(tool: Tool) -> icons.Drawing {
     :fingers => icons.hand
     :spray => icons.spray_can
     :needle => icons.spool
+    :wash => icons.washing_machine
   }
 }

@@ -1,4 +1,5 @@
-import test_tabs { css, open_blank_tab, open_tab }
+import test_tabs { BoundingBox, css, open_blank_tab, open_tab }
+import ./readouts { is_inside }
 
 with test_tabs
 
@@ -16,4 +17,29 @@ test "the demonstration is off at first for someone who prefers less motion" {
   tab.set_reduced_motion(is_reduced)
   tab.visit("/")
   expect tab.attribute("Demo", "aria-pressed") == "{not is_reduced}"
+}
+
+test "every button can be seen and pressed, and the whole of Wash's hint can be read" {
+  set_time_limit(10m)
+  (width, height) = each((1280, 800), (390, 800), (320, 568), (667, 375))
+  tab = open_tab("/")
+  tab.resize(width, height)
+  table = tab.bounding_box(css("canvas"))
+  for tool in ["Drag", "Spray", "Sew", "Wash"] {
+    tab.click(tool)
+    expect tab.texts(css(".segmented [aria-pressed=true]")) == [tool]
+  }
+
+  expect tab.texts(css(".hint"))
+    == ["Press a piece to wash it as good as new. Its charge drains to the ground."]
+  expect tab.bounding_box(css("canvas")) == table
+  boxes = tab.bounding_boxes(css("canvas, .hint, footer button"))
+  expect boxes.size == 10
+  for index, box in boxes {
+    expect is_inside(box, BoundingBox { x: 0, y: 0, width: F64(width), height: F64(height) })
+    expect not boxes[..index].any(other => other.overlaps(box))
+  }
+
+  for button in ["Photograph", "Demo", "Sound", "Start over"] { tab.click(button) }
+  expect tab.texts(css(".segmented [aria-pressed=true]")) == ["Drag"]
 }

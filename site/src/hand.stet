@@ -5,6 +5,7 @@ pub table Tool | title: Str | hint: Str {
   fingers      | "Drag"     | "Rub one piece on another, then pull them right apart. Several hands can play."
   spray        | "Spray"    | "Hold to mist the cloth. Charge creeps through damp patches, and leaks to the ground."
   needle       | "Sew"      | "Draw on a sock or a scarf to sew metal thread. Charge races along it."
+  wash         | "Wash"     | "Press a piece to wash it as good as new. Its charge drains to the ground."
 }
 
 // A finger has the browser's number for it, and the demonstration numbers its own hands.

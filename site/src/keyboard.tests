@@ -41,8 +41,9 @@ test "every tool works from the keyboard, whichever way the table is turned" {
   guest.tab.focus(css("canvas"))
   steer(guest, 30, -15)
 
-  // Each one is drawn along the leg of the nylon sock, and off its cuff. The sock is dragged last.
-  for tool in Tool.all.reversed() {
+  // Each one is drawn along the leg of the nylon sock, and off its cuff. The wash undoes the first
+  // two, and the sock is dragged last.
+  for tool in [Tool.needle, :spray, :wash, :fingers] {
     guest.tab.press_in(tool.title, "enter")
     guest.tab.press_in(css("canvas"), "enter")
     steer(guest, 0, -21)
@@ -52,6 +53,8 @@ test "every tool works from the keyboard, whichever way the table is turned" {
     expect match tool {
       :needle => guest.scan(26, 34, -18).any(color => color.b > 125)
       :spray => guest.color(33, -18).r < dry.r * 9 / 10
+      :wash => guest.color(33, -18).r >= dry.r - 2
+        and not guest.scan(26, 34, -18).any(color => color.b > 125)
       :fingers => guest.scan(44, 48, 0).all(color => color.r < 45)
     }
   }

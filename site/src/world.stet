@@ -15,6 +15,9 @@ import ./photograph { Photograph, Track }
 import ./rules/ledger { Ledger }
 import ./rules/sites { Site }
 
+// The laundry as it was at the start, which is what a wash brings a piece back to.
+data Start { pile: Pile, sites: List<Site>, embroidery: Embroidery }
+
 // `hands` has just those that are pressed. `photograph` is the film that sparks go on. While that's
 // the demonstration's, the visitor's is `set_aside`. `demo_films` counts those that the
 // demonstration has had.
@@ -29,6 +32,7 @@ pub type World {
   pub readonly seepage: Seepage = Seepage(),
   pub readonly embroidery: Embroidery,
   pub readonly news: News = News(),
+  start: Start,
   overlaps: Overlaps,
   dice: Dice,
 }
@@ -52,14 +56,18 @@ pub fn World.new(seed: u32) -> World {
   damp.wet_the_cotton(edit ledger, pile)
   var embroidery = Embroidery()
   embroidery.sew_zigzag(edit ledger, pile.piece(:silk_scarf))
-  World { overlaps: Overlaps(pile), pile, ledger, embroidery, dice: Dice(seed) }
+  start = Start { pile, sites: ledger.sites, embroidery }
+  World { overlaps: Overlaps(pile), pile, ledger, embroidery, start, dice: Dice(seed) }
 }
 
 fn World.finger_count(self) -> Int { @hands.keys().count(id => id is :finger(_)) }
 
 // A hand that's pressed already stays as it is, and a finger beyond the tenth does nothing.
 pub fn World.press(edit self, id: HandId, at: Vec2, tool: Tool) {
-  claim @keeps_charge_and_films(old self) and @ledger.sites == old @ledger.sites
+  claim if tool != :wash {
+    @keeps_charge_and_films(old self) and @ledger.sites == old @ledger.sites
+  }
+
   claim @keeps_other_hands(old self, id)
 
   spec is_refused = old @hands.has(id) or (id is :finger(_) and (old self).finger_count() >= 10)
@@ -85,7 +93,22 @@ pub fn World.press(edit self, id: HandId, at: Vec2, tool: Tool) {
 
     // The piece is now on top, even if it's let go before it has moved.
     @map_overlaps()
+  } else if tool == :wash and @pile.site_at(at) is some(site) {
+    @wash(@pile.owners[site])
   }
+}
+
+fn World.wash(edit self, garment: Garment) {
+  for site, fresh in @start.sites {
+    if @pile.owners[site] == garment { @ledger.wash(site, fresh.moisture, fresh.has_thread) }
+  }
+
+  @embroidery.restore(garment, @pile.owners, @start.embroidery)
+  @seepage.forget(garment, @pile.owners)
+
+  // No hand may take a piece from another, so one that's held is washed where it is.
+  if not @pile.is_held(garment) { @pile.put_back(garment, @start.pile) }
+  @map_overlaps()
 }
 
 // A hand that isn't pressed does nothing.

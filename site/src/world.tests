@@ -499,7 +499,7 @@ test "each touching site trades about one unit for every 9 centimeters that it s
 
 test "no tool does anything until it's pressed" {
   var world = World(1), untouched = World(1)
-  world.press(:mouse, vec2(-70, 10), each(Tool.fingers, :spray, :needle))
+  world.press(:mouse, vec2(-70, 10), each(Tool.fingers, :spray, :needle, :wash))
   let_go(edit world)
   for step in 0..30 {
     world.move_hand(:mouse, vec2(-70, 25).mix(vec2(-20, 30), F32(step) / 30))

@@ -1,6 +1,7 @@
 // Damp cloth, through which charge creeps and leaks to the ground until it dries.
 import shading { Vec2 }
 import /site/src/dice { Dice }
+import /site/src/laundry/garments { Garment }
 import /site/src/laundry/overlaps { Contact, Overlaps, are_in_contact, are_joined }
 import /site/src/laundry/pile { Pile }
 import /site/src/rules/ledger { Ledger }
@@ -24,6 +25,11 @@ pub fn Seepage.new() -> Seepage { Seepage {} }
 
 // How far along its way a hop is, from 0 to 1.
 pub fn Seepage.progress(self, hop: Hop) -> F32 { F32(@tick - hop.tick) / hop_ticks }
+
+// Stops showing the units that are on their way to or from a piece.
+pub fn Seepage.forget(edit self, garment: Garment, owners: [Garment]) {
+  @hops.retain(hop => owners[hop.from] != garment and owners[hop.to else hop.from] != garment)
+}
 
 spec fn is_no_wetter(ledger: Ledger, earlier: Ledger) -> Bool {
   ledger.sites.size == earlier.sites.size and every site in 0..ledger.sites.size {

@@ -123,6 +123,12 @@ pub fn Embroidery.sew_zigzag(edit self, edit ledger: Ledger, scarf: Piece) {
   }
 }
 
+// Takes out a piece's stitches, and gives it those that it had at the start.
+pub fn Embroidery.restore(edit self, garment: Garment, owners: [Garment], start: Embroidery) {
+  @stitches.retain(stitch => owners[stitch.a] != garment)
+  @stitches.append(start.stitches.filter(stitch => owners[stitch.a] == garment))
+}
+
 pub fn Embroidery.step(edit self, edit ledger: Ledger, overlaps: Overlaps, edit dice: Dice) {
   claim ledger.sites == old ledger.sites and ledger.ground == old ledger.ground
   claim ledger.keeps_dry_cloth(old ledger)

@@ -124,8 +124,18 @@ pub fn Pile.pick_up(edit self, id: HandId, site: Size) {
   if @hands_on(lifted) >= most_hands_on_piece { return }
   grip = Grip { node: site - @piece(lifted).first_site, at: @place_of(site) }
   @holds[id] = Hold { garment: lifted, grip }
+  @raise(lifted)
+}
+
+fn Pile.raise(edit self, lifted: Garment) {
   @stack.retain(garment => garment != lifted)
   @stack.push(lifted)
+}
+
+// Lays a piece on top, just as it lay at the start. It doesn't travel there, so it rubs nothing.
+pub fn Pile.put_back(edit self, garment: Garment, start: Pile) {
+  @pieces[Int(garment)] = start.piece(garment)
+  @raise(garment)
 }
 
 pub fn Pile.pull_toward(edit self, hands: Map<HandId, Hand>) {
