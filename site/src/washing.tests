@@ -1,10 +1,13 @@
 // Washing one piece, on the world without a page.
 import shading { Vec2, vec2 }
 import ./charge/thread { Stitch }
+import ./hand { HandId, Tool }
 import ./laundry/garments { Garment }
-import ./playing { draw_with, let_go, middle_of, pass_time, rub_all, sites_of, slide }
+import ./playing {
+  draw_with, held_spot, let_go, middle_of, pass_time, put_down, rub_all, site_by, sites_of, slide,
+}
 import ./rules/ledger { Tally }
-import ./world { World, charge_sites }
+import ./world { World, charge_sites, expect_fresh_map, share_luck }
 
 fn wash_at(edit world: World, place: Vec2) {
   world.press(:mouse, place, :wash)
@@ -161,4 +164,142 @@ test "a hand washes only where it lands, and carries nothing" {
   draw_with(edit world, :wash, vec2(33, -8), vec2(64, -20), 20)
   expect socks.map(sock => world.charge_on(sock)) == [0, 10]
   expect world.pile.pieces == before.pile.pieces
+}
+
+const washer = HandId.finger(1)
+
+test "a piece that's held is washed where it is, and stays in the hand or hands" {
+  var world = World(1)
+  rub_balloon(edit world)
+  if each(false, true) { world.press(:keyboard, vec2(-26, 28), :fingers) }
+  before = copy world
+  world.press(washer, vec2(-30, 30), :wash)
+  expect_alike(world, World(1), :balloon)
+  expect_alike(world, before, :wool_scarf)
+  expect world.pile == before.pile
+
+  world.lift(:keyboard)
+  slide(edit world, vec2(-20, -10), 30)
+  pass_time(edit world, 30)
+  expect (held_spot(world, :mouse) - vec2(-20, -10)).length() < 1
+}
+
+test "a washed piece lands on one that's held, which stays in its hand" {
+  var world = World(1)
+  put_down(edit world, :balloon, vec2(15, -25))
+  world.press(:mouse, vec2(-44, -14), :fingers)
+  slide(edit world, vec2(-2, -4), 60)
+  pass_time(edit world, 300)
+  world.press(washer, middle_of(world, :balloon), :wash)
+  pass_time(edit world, 60)
+  expect_as_new(world, :balloon)
+  expect world.pile.stack.last() == :balloon and world.pile.held_by(:mouse) == :polyester_sock
+}
+
+test "a needle whose scarf is washed in the middle of a seam sews on from where it is" {
+  var world = World(1)
+  world.press(:mouse, vec2(-74, 22), :needle)
+  slide(edit world, vec2(-60, 24), 20)
+  world.press(washer, vec2(-30, 30), :wash)
+  pass_time(edit world, 10)
+  expect_as_new(world, :wool_scarf)
+  slide(edit world, vec2(-50, 26), 20)
+  seam = stitches_on(world, :wool_scarf)
+  expect seam.size >= 4 and seam.all(stitch => world.pile.place_of(stitch.a).x > -63)
+}
+
+test "no bead of charge follows a washed piece across the table, and other pieces keep theirs" {
+  var world = World(1)
+  put_down(edit world, :wool_sock, vec2(-62, 24))
+  draw_with(edit world, :spray, vec2(-76, 24), vec2(-50, 24), 120)
+  sock = sites_of(world.pile, :wool_sock)
+  charge_sites(edit world, sites_of(world.pile, :wool_scarf), 12)
+  draw_with(edit world, :fingers, vec2(-30, 30), vec2(-30, 30), 0)
+  draw_with(edit world, :spray, vec2(-76, 24), vec2(-50, 24), 120)
+  hops = copy world.seepage.hops
+  expect hops.any(hop => sock.has(hop.from))
+  expect hops.any(hop => not sock.has(hop.from) and hop.to is some(site) and sock.has(site))
+
+  wash_at(edit world, world.pile.place_of(world.pile.piece(:wool_sock).first_site))
+  expect_as_new(world, :wool_sock)
+  expect not world.seepage.hops.is_empty()
+  expect world.seepage.hops
+    == hops.filter(hop => not sock.has(hop.from) and not sock.any(site => hop.to == site))
+}
+
+// A hand draws a tool from the middle of a piece to somewhere else, and may stay pressed there.
+data Stroke { from: Garment, tool: Tool?, x: i8, y: i8, stays: Bool }
+type Strokes = List<Stroke> where it.size <= 8
+
+fn play(strokes: [Stroke]) -> World {
+  var world = World(1)
+  for index, stroke in strokes {
+    id = HandId.finger(10 + index)
+    world.press(id, middle_of(world, stroke.from), stroke.tool else :fingers)
+    slide(edit world, vec2(F32(stroke.x), F32(stroke.y)) / 2, 15, id: id)
+    if not stroke.stays { world.lift(id) }
+  }
+
+  world
+}
+
+test "however hands have played, a wash makes the top piece new and changes no other" (
+  strokes: Strokes,
+  aimed_at: Garment,
+) {
+  set_time_limit(5m)
+  var world = play(strokes)
+  before = copy world
+  place = world.pile.place_of(site_by(world.pile, aimed_at, middle_of(world, aimed_at)))
+  washed = world.pile.stack.last_where(
+    garment => (world.pile.place_of(site_by(world.pile, garment, place)) - place).length() < 3
+  ) else panic("a piece lies there")
+
+  world.press(washer, place, :wash)
+  if before.pile.is_held(washed) {
+    expect_alike(world, World(1), washed)
+    expect world.pile == before.pile
+  } else {
+    expect_as_new(world, washed)
+    expect world.pile.stack == before.pile.stack.filter(garment => garment != washed) + [washed]
+  }
+
+  for other in Garment.all.filter(garment => garment != washed) {
+    expect_alike(world, before, other)
+    expect world.pile.piece(other) == before.pile.piece(other)
+  }
+
+  expect world.ledger.ground == before.ledger.ground + before.charge_on(washed)
+  expect world.photograph == before.photograph and world.news == before.news
+  expect_fresh_map(world)
+}
+
+// Rubs the balloon on both scarves and the wet sock, and peels it off each.
+fn experiment(edit world: World) {
+  world.press(:mouse, vec2(-2, 0), :fingers)
+  for place in [vec2(-22, 30), vec2(30, 30), vec2(68, -6)] {
+    rub_all(edit world, [(:mouse, place)])
+    slide(edit world, vec2(place.x / 2, -2), 40)
+  }
+}
+
+test "pieces that have all been washed rub, conduct and spark just as on a fresh table" {
+  var used = World(1), fresh = World(2)
+  draw_with(edit used, :needle, vec2(20, 31), vec2(70, 27), 60)
+  draw_with(edit used, :spray, vec2(-50, 25), vec2(-20, 30), 60)
+  experiment(edit used)
+  let_go(edit used)
+  put_down(edit used, :wool_sock, vec2(-44, 27))
+  for _ in 0..2 {
+    for garment in Garment.all { wash(edit used, garment) }
+  }
+
+  (ground, struck) = (used.ledger.ground, used.photograph.count)
+  share_luck(edit fresh, used)
+  experiment(edit used)
+  experiment(edit fresh)
+  expect ground == 0 and struck > 5 and fresh.photograph.count > 5
+  expect used.ledger == fresh.ledger and used.pile == fresh.pile
+  expect used.photograph.tracks[struck..].map(track => track.strike)
+    == fresh.photograph.tracks.map(track => track.strike)
 }

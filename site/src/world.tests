@@ -18,6 +18,15 @@ pub fn take_hold(edit world: World, site: Size) {
 
 pub fn neutralize(edit world: World) { world.ledger = Ledger(world.ledger.sites) }
 
+// From now on it rolls the same dice as another world, and its damp takes the same turns.
+pub fn share_luck(edit world: World, other: World) {
+  (world.dice, world.seepage) = (other.dice, other.seepage)
+}
+
+pub fn expect_fresh_map(world: World) {
+  expect world.overlaps == Overlaps(world.pile, stitches: world.embroidery.stitches)
+}
+
 test "the pieces are laid out apart, and neutral" {
   world = World(1)
   expect world.overlaps.contacts.is_empty()
