@@ -135,12 +135,18 @@ fn place_of(event: PointerEvent) -> Vec2 {
   @framing.to_table(vec2(F32(event.x), F32(event.y)) / size)
 }
 
+fn press(id: HandId, at: Vec2) {
+  washes = @world.washes
+  @world.press(id, at, @tool)
+  if @world.washes > washes { @tool = :fingers }
+}
+
 pub fn press_pointer(event: PointerEvent) {
   if event.button != 0 { return }
   stop_demo()
   @shows_photograph = false
   @pointers_down.add(hand_of(event))
-  @world.press(hand_of(event), place_of(event), @tool)
+  press(hand_of(event), place_of(event))
 }
 
 // A pointer that's only passing keeps the demonstration away, but doesn't stop it.
@@ -173,7 +179,7 @@ pub fn press_key(event: KeyEvent) {
   } else if @world.hands.has(:keyboard) {
     @world.lift(:keyboard)
   } else {
-    @world.press(:keyboard, @keyboard_at, @tool)
+    press(:keyboard, @keyboard_at)
   }
 }
 

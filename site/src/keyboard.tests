@@ -25,7 +25,7 @@ test "a visitor with only a keyboard can rub the balloon on a scarf, and peel of
 
 // Moves the hand some centimeters across the table, by the arrows that point that way on the
 // screen.
-fn steer(guest: Visitor, x: Int, y: Int) {
+pub fn steer(guest: Visitor, x: Int, y: Int) {
   guest.tab.set_gpu_drawing(false)
   (right, down) = if guest.height > guest.width { (-y, x) } else { (x, y) }
   hold(guest, if right < 0 { "left" } else { "right" }, 1s * right.abs() / 45)

@@ -5,11 +5,11 @@ import ./visitor { Visitor, arrive, watch }
 
 with test_tabs
 
-fn tag_of(guest: Visitor, material: Str) -> BoundingBox {
+pub fn tag_of(guest: Visitor, material: Str) -> BoundingBox {
   guest.tab.bounding_box(css(".tag", showing: material))
 }
 
-fn is_on(guest: Visitor, button: Str) -> Bool {
+pub fn is_on(guest: Visitor, button: Str) -> Bool {
   guest.tab.attribute(button, "aria-pressed") == "true"
 }
 
@@ -43,7 +43,7 @@ test "a finger works every button while another is on the table" {
   set_time_limit(10m)
   guest = arrive(width: 700, height: 400)
   guest.touch(1, 20, -40)
-  for button in ["Spray", "Sew", "Drag", "Sound", "Demo", "Photograph"] {
+  for button in ["Spray", "Sew", "Wash", "Drag", "Sound", "Demo", "Photograph"] {
     guest.tap(button)
     expect is_on(guest, button)
   }

@@ -20,7 +20,7 @@ data Start { pile: Pile, sites: List<Site>, embroidery: Embroidery }
 
 // `hands` has just those that are pressed. `photograph` is the film that sparks go on. While that's
 // the demonstration's, the visitor's is `set_aside`. `demo_films` counts those that the
-// demonstration has had.
+// demonstration has had, and `washes` the presses that have washed a piece.
 pub type World {
   pub readonly pile: Pile,
   pub readonly ledger: Ledger,
@@ -29,6 +29,7 @@ pub type World {
   pub readonly photograph: Photograph = Photograph(),
   pub readonly set_aside: Photograph? = none,
   pub readonly demo_films: Int = 0,
+  pub readonly washes: Int = 0,
   pub readonly seepage: Seepage = Seepage(),
   pub readonly embroidery: Embroidery,
   pub readonly news: News = News(),
@@ -109,6 +110,7 @@ fn World.wash(edit self, garment: Garment) {
   // No hand may take a piece from another, so one that's held is washed where it is.
   if not @pile.is_held(garment) { @pile.put_back(garment, @start.pile) }
   @map_overlaps()
+  @washes += 1
 }
 
 // A hand that isn't pressed does nothing.

@@ -1,0 +1,124 @@
+// Wash on the page, by the mouse, a finger and the keyboard.
+import test_tabs { css, wait }
+import ./keyboard { steer }
+import ./touch { is_on, tag_of }
+import ./visitor { Visitor, arrive }
+
+with test_tabs
+
+type Washer = mouse | finger | keyboard
+
+fn totals(guest: Visitor) -> List<Text> { guest.tab.texts(css(".balance dd")) }
+
+test "any hand washes the balloon off the scarf that it has rubbed, and then has Drag again" {
+  set_time_limit(20m)
+  washer = each(Washer.mouse, :finger, :keyboard)
+  guest = arrive(width: 700, height: 400)
+  tab = guest.tab
+  home = tag_of(guest, "rubber")
+  guest.rub((-2, 0), (-22, 30))
+  guest.drag(-30, 30)
+  tab.pointer_up()
+  wait(2s)
+  [positive, negative, _, _] = totals(guest) else panic("there are four figures")
+  expect positive != "0"
+
+  tab.click("Wash")
+  match washer {
+    :mouse => guest.press(-30, 30)
+    :finger => guest.touch(1, -30, 30)
+    :keyboard => {
+      tab.focus(css("canvas"))
+      steer(guest, -30, 30)
+      tab.press("space")
+    }
+  }
+
+  wait(1s)
+  expect totals(guest) == [positive, "0", negative, "0"]
+  expect tab.texts(css(".tag"))
+    == ["wool {positive}", "silk", "cotton", "wool", "polyester", "nylon", "rubber"]
+  expect tag_of(guest, "rubber") == home
+  expect is_on(guest, "Drag") and tab.count(css(".mark[data-tool=Wash]")) == 1
+
+  match washer {
+    :mouse => tab.pointer_up()
+    :finger => tab.finger_up(finger: 1)
+    :keyboard => tab.press("space")
+  }
+
+  expect tab.count(css(".mark")) == 0
+  guest.press(-2, 0)
+  guest.drag(-2, -12)
+  expect tag_of(guest, "rubber").y < home.y - 20
+  guest.tap("Photograph")
+  expect guest.strike_count() == 0
+}
+
+test "a press on bare table leaves Wash chosen, and one on a sock washes only that sock" {
+  set_time_limit(10m)
+  guest = arrive(width: 700, height: 400)
+  tab = guest.tab
+  guest.look()
+  (nylon, cotton) = (guest.color(30, -18), guest.color(64, -20))
+  tab.click("Spray")
+  guest.press(30, -18)
+  for (x, y) in [(30.0, -18.0), (30.0, -18.0), (64.0, -20.0), (64.0, -20.0)] { guest.drag(x, y) }
+  tab.pointer_up()
+  tags = tab.bounding_boxes(css(".tag"))
+
+  tab.click("Wash")
+  guest.press(20, -40)
+  guest.drag(33, -8)
+  tab.pointer_up()
+  guest.look()
+  expect is_on(guest, "Wash") and guest.color(30, -18).r < nylon.r * 9 / 10
+
+  guest.press(33, -8)
+  guest.drag(64, -20)
+  tab.pointer_up()
+  guest.look()
+  expect (guest.color(30, -18).r - nylon.r).abs() <= 2 and guest.color(64, -20).r < cotton.r * 3 / 4
+  expect is_on(guest, "Drag") and tab.bounding_boxes(css(".tag")) == tags
+}
+
+test "a wash takes no piece or tool from another finger, and the next finger drags" {
+  set_time_limit(10m)
+  guest = arrive(width: 700, height: 400)
+  tab = guest.tab
+  guest.rub((-2, 0), (-45, 27))
+  guest.tap("Spray")
+  guest.touch(1, 20, -40)
+  guest.tap("Wash")
+  guest.touch(2, 30, -40)
+  wait(2s)
+  expect is_on(guest, "Wash") and tab.count(css(".tag", showing: "rubber −")) == 1
+  held = tag_of(guest, "rubber")
+
+  guest.touch(3, -35, 27)
+  guest.touch(4, 64, -20)
+  wait(300ms)
+  expect tab.texts(css(".tag", showing: "rubber")) == ["rubber"]
+  expect tag_of(guest, "rubber").y == held.y
+  expect ["Drag", "Spray", "Wash"].map(tool => tab.count(css(".mark[data-tool={tool}]")))
+    == [2, 1, 2]
+  guest.drag(-20, 0)
+  expect tag_of(guest, "rubber").y < held.y - 20
+}
+
+test "a wash stops the demonstration, and sends back the piece that it was holding" {
+  set_time_limit(10m)
+  guest = arrive(width: 700, height: 400)
+  home = tag_of(guest, "nylon")
+  guest.tab.click("Wash")
+  guest.tab.click("Demo")
+  wait(3s)
+  expect is_on(guest, "Wash") and guest.tab.count(css(".tag", showing: "nylon +")) == 1
+
+  hand = guest.tab.bounding_box(css(".ghost-hand"))
+  table = guest.tab.bounding_box(css("canvas"))
+  (left, top) = (hand.x + hand.width / 2 - table.x, hand.y + hand.height / 2 - table.y)
+  guest.tab.finger_down(css("canvas"), left, top)
+  wait(1s)
+  expect tag_of(guest, "nylon") == home and not guest.tab.is_visible(css(".ghost-hand"))
+}
