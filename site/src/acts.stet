@@ -23,7 +23,7 @@ pub data Gesture {
   ticks: Int,
   is_pressed: Bool = true,
   tool: Tool = :fingers,
-}
+} where tool != :wash
 
 // It opens with the classic balloon on wool, and then shows off the thread. After that it
 // improvises, and two acts in every six take both hands.

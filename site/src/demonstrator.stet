@@ -57,6 +57,9 @@ pub fn Demonstrator.step(edit self, edit world: World, is_photograph_open: Bool 
   claim if @is_performing() { world.set_aside is not none } else { identical(world, old world) }
   claim identical(world.visitors_film(), (old world).visitors_film())
 
+  // It never washes a piece.
+  claim before World.press(_, _, _, tool) { tool != :wash }
+
   if @waited_ticks is some(waited) {
     patience = if is_photograph_open { photograph_patience_ticks } else { patience_ticks }
     if waited + 1 < patience { @waited_ticks = waited + 1 } else { @resume(edit world) }

@@ -175,7 +175,9 @@ test "any button can be pressed while any tool is in use" {
   set_time_limit(10m)
   guest = arrive(width: 700, height: 400)
   for held in ["Drag", "Spray", "Sew", "Wash"] {
-    for button in ["Drag", "Spray", "Sew", "Wash", "Photograph", "Demo", "Demo", "Sound", "Start over"] {
+    for button in [
+      "Drag", "Spray", "Sew", "Wash", "Photograph", "Demo", "Demo", "Sound", "Start over",
+    ] {
       guest.tab.click(held)
       guest.press(-2, 0)
       guest.tab.press_in(button, "enter")

@@ -16,7 +16,11 @@ import ./rules/ledger { Ledger }
 import ./rules/sites { Site }
 
 // The laundry as it was at the start, which is what a wash brings a piece back to.
-data Start { pile: Pile, sites: List<Site>, embroidery: Embroidery }
+type Start { pile: Pile, sites: List<Site>, embroidery: Embroidery }
+  claim @sites.size == @pile.owners.size and @embroidery.joins_no_pieces(@pile.owners)
+  claim every site, owner in @pile.owners {
+    @sites[site].material == owner.material and (owner != :balloon or not @sites[site].has_thread)
+  }
 
 // `hands` has just those that are pressed. `photograph` is the film that sparks go on. While that's
 // the demonstration's, the visitor's is `set_aside`. `demo_films` counts those that the
@@ -44,6 +48,7 @@ pub type World {
     owner != :balloon or not @ledger.sites[site].has_thread
   }
   claim @embroidery.joins_no_pieces(@pile.owners)
+  claim @start.pile.owners == @pile.owners
   // Only a pressed Drag hand holds a piece, and ten fingers at most are in play.
   claim every id, _ in @pile.holds { @hands.get(id)?.tool == :fingers }
   claim @finger_count() <= 10
@@ -51,6 +56,8 @@ pub type World {
 pub fn World.new(seed: u32) -> World {
   claim every charge in result.ledger.charges { charge == 0 }
   claim result.photograph.tracks.is_empty() and result.set_aside is none
+  claim identical(result.start.pile, result.pile) and result.start.sites == result.ledger.sites
+  claim identical(result.start.embroidery, result.embroidery)
 
   pile = Pile()
   var ledger = Ledger(pile.owners.map(garment => Site { material: garment.material }))
@@ -65,11 +72,7 @@ fn World.finger_count(self) -> Int { @hands.keys().count(id => id is :finger(_))
 
 // A hand that's pressed already stays as it is, and a finger beyond the tenth does nothing.
 pub fn World.press(edit self, id: HandId, at: Vec2, tool: Tool) {
-  claim if tool != :wash {
-    @keeps_charge_and_films(old self) and @ledger.sites == old @ledger.sites
-  }
-
-  claim @keeps_other_hands(old self, id)
+  claim @keeps_start_and_films(old self) and @keeps_other_hands(old self, id)
 
   spec is_refused = old @hands.has(id) or (id is :finger(_) and (old self).finger_count() >= 10)
   claim if is_refused {
@@ -87,6 +90,16 @@ pub fn World.press(edit self, id: HandId, at: Vec2, tool: Tool) {
     }
   }
 
+  // A Wash hand washes the piece that it lands on, and no other press moves charge, damp or thread.
+  claim if not is_refused and tool == :wash and (old @pile).site_at(at) is some(site) {
+    @has_washed(old self, @pile.owners[site]) and @washes == old @washes + 1
+  } else {
+    identical(@ledger, old @ledger)
+      and identical(@embroidery, old @embroidery)
+      and @washes == old @washes
+      and (tool == :fingers or identical(@pile, old @pile))
+  }
+
   if @hands.has(id) or (id is :finger(_) and @finger_count() >= most_fingers) { return }
   @hands[id] = Hand { at, tool }
   if tool == :fingers and @pile.site_at(at) is some(site) {
@@ -99,7 +112,38 @@ pub fn World.press(edit self, id: HandId, at: Vec2, tool: Tool) {
   }
 }
 
+// Whether one piece is as it was at the start, and every other is as it was just before.
+spec fn World.has_washed(self, earlier: World, garment: Garment) -> Bool {
+  has_right_sites = every site, owner in @pile.owners {
+    if owner == garment {
+      @ledger.charges.get(site) == 0 and @ledger.sites.get(site) == @start.sites.get(site)
+    } else {
+      @ledger.keeps(earlier.ledger, site)
+    }
+  }
+
+  has_right_stitches = every a, owner in @pile.owners {
+    source = if owner == garment { @start.embroidery } else { earlier.embroidery }
+    every b: Int { @embroidery.joins(a, b) == source.joins(a, b) }
+  }
+
+  has_right_places = if earlier.pile.is_held(garment) {
+    identical(@pile, earlier.pile)
+  } else {
+    @pile.stack.last() == garment and every other: Garment {
+      source = if other == garment { @start.pile } else { earlier.pile }
+      identical(@pile.pieces.get(Int(other)), source.pieces.get(Int(other)))
+    }
+  }
+
+  has_right_sites and has_right_stitches and has_right_places
+}
+
 fn World.wash(edit self, garment: Garment) {
+  claim @has_washed(old self, garment) and @washes == old @washes + 1
+  claim @keeps_start_and_films(old self)
+  claim identical(@hands, old @hands) and identical(@pile.holds, old @pile.holds)
+
   for site, fresh in @start.sites {
     if @pile.owners[site] == garment { @ledger.wash(site, fresh.moisture, fresh.has_thread) }
   }
@@ -174,9 +218,13 @@ spec fn World.keeps_other_hands(self, earlier: World, id: HandId) -> Bool {
   }
 }
 
-// A hand itself moves no charge, and leaves both films alone.
+// Unless it washes, a hand itself moves no charge.
 spec fn World.keeps_charge_and_films(self, earlier: World) -> Bool {
-  @ledger.charges == earlier.ledger.charges
+  @ledger.charges == earlier.ledger.charges and @keeps_start_and_films(earlier)
+}
+
+spec fn World.keeps_start_and_films(self, earlier: World) -> Bool {
+  identical(@start, earlier.start)
     and identical(@photograph, earlier.photograph)
     and identical(@set_aside, earlier.set_aside)
 }
@@ -294,6 +342,9 @@ pub fn World.step(edit self) {
 
   // No spark goes on a film that's set aside.
   claim identical(@set_aside, old @set_aside)
+
+  // What a wash goes back to never changes.
+  claim identical(@start, old @start)
 
   @ticks += 1
   @news.step()

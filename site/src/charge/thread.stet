@@ -125,6 +125,11 @@ pub fn Embroidery.sew_zigzag(edit self, edit ledger: Ledger, scarf: Piece) {
 
 // Takes out a piece's stitches, and gives it those that it had at the start.
 pub fn Embroidery.restore(edit self, garment: Garment, owners: [Garment], start: Embroidery) {
+  claim every a, owner in owners {
+    source = if owner == garment { start } else { old self }
+    every b: Int { @joins(a, b) == source.joins(a, b) }
+  }
+
   @stitches.retain(stitch => owners[stitch.a] != garment)
   @stitches.append(start.stitches.filter(stitch => owners[stitch.a] == garment))
 }

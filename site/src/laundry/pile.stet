@@ -134,6 +134,8 @@ fn Pile.raise(edit self, lifted: Garment) {
 
 // Lays a piece on top, just as it lay at the start. It doesn't travel there, so it rubs nothing.
 pub fn Pile.put_back(edit self, garment: Garment, start: Pile) {
+  proved require start.owners == @owners
+
   @pieces[Int(garment)] = start.piece(garment)
   @raise(garment)
 }
