@@ -636,3 +636,21 @@ test "a heap that's sewn all over is one conductor, and the world knows what tou
   pass_time(edit world, 60)
   expect sewn.all(garment => world.charge_on(garment) > sites_of(world.pile, garment).size)
 }
+
+test "a heap that's sewn all over is washed from the top down, until the table is as it began" {
+  set_time_limit(5m)
+  var world = World(1)
+  sew_everything(edit world)
+  for garment in Garment.all.reversed() { put_down(edit world, garment, vec2(0, -5)) }
+  expect world.pile.stack == Garment.all.reversed() and world.embroidery.stitches.size > 3000
+  for garment in Garment.all {
+    world.press(:mouse, middle_of(world, garment), :wash)
+    let_go(edit world)
+    expect world.pile.stack.last() == garment
+    expect_true_map(world.overlaps, world.pile)
+  }
+
+  fresh = World(1)
+  expect world.ledger == fresh.ledger and world.embroidery == fresh.embroidery
+  expect world.pile == fresh.pile
+}
