@@ -240,7 +240,7 @@ pub spec fn World.visitors_film(self) -> Photograph { @set_aside else @photograp
 
 // Sets the visitor's film aside for a blank one, unless that's been done already.
 pub fn World.load_demo_film(edit self) {
-  claim identical(@set_aside, (old self).visitors_film())
+  claim identical(@set_aside, (old self).visitors_film()) and identical(@start, old @start)
   claim if old @set_aside is none {
     @photograph.tracks.is_empty() and @photograph.count == 0 and @demo_films > old @demo_films
   } else {
