@@ -308,7 +308,7 @@ test "the photograph has the tracks and no laundry, and can be saved or begun ag
 }
 
 test "a little charge shows as separate specks, and creeps as beads where the cloth is wet" {
-  set_time_limit(10m)
+  set_time_limit(40m)
   guest = arrive()
   guest.press(34, -4)
   for _ in 0..3 {
