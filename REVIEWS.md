@@ -26,3 +26,32 @@ These two showed only with input that I scripted, so they aren't counted as bugs
 - **On the page, in Chromium with a software GPU:** 350 random moves of three fingers, the mouse, the keyboard and the buttons, with the totals and tags adding up after each. Washing a pair that had sparked, washing again and running the demonstration, after which Save gave the same file. Shrinking the table to nothing and back. Two mouse buttons at once, and a release off the table. Thirty windows from 320 by 568 to 3840 by 2160, where the only flaw was that the totals' box is 2 pixels too wide at 568 by 320.
 - **On the world without a page:** 150 random games of three hands with every tool, which all came to rest. 400 two-handed pulls, which never stretched a piece by more than 9.1%. Every pair of unlike pieces rubbed hard and peeled, fast and slowly, which always sparked. Two hours of the demonstration, which sparked in every minute.
 - **Not tried:** a real GPU, touch table or pen, any other browser, and the sound.
+
+## 2027-01-08, a second look
+This one looked at what the first didn't: a piece that's folded onto itself, the keyboard's focus, the sound, memory and a very full film. Places and starts are as above. All three bugs were seen on the page, in Chromium at 1280 by 800 with simulated fingers. The counts of stitches, and of charge on a seam, are from the same moves on the world without a page.
+
+### Bug 1: a short stroke across a folded scarf sews its whole length
+- **Input.** Take the wool scarf with two fingers, at (−74, 22) and (−14, 29). Carry them to (−48, 25) and (−40, 26) in a second, and hold them there for two. The scarf makes a U whose ends touch. With a third finger, tap Sew, and draw from (−46, 22) to (−42, 22) in a second.
+- **Right answer.** A stitch or two on each end, where the needle went. It moved 4 cm, and never came near the rest of the scarf.
+- **What it did.** It sewed 34 stitches, about 68 cm of thread, all round the inside of the U and up to 15 cm from the needle. Only a wash takes that out.
+- **Also seen.** A stroke from (−48, 23) to (−40, 23) does the same. Once that scarf is spread out, charge that's rubbed onto one end races to the other, over cloth that nobody sewed. With the holding fingers at (−44, 25) and (−44, 26), so that the ends overlap, a stroke from (−48, 25) to (−40, 27) sews several seams from end to end.
+
+### Bug 2: another's click takes the keyboard's focus, and Space then wipes the table
+- **Input.** Tab to the table, press Space to take the balloon, and move it with an arrow. With the mouse, click Photograph and then Start over. With a finger, rub the balloon on the wool scarf and pull it away, which put 31 strikes on the film. Now press an arrow, and then Space.
+- **Right answer.** The arrow moves the keyboard's hand, and Space presses it. The keyboard never left the table, and README.md says that "nobody else's click or tap takes that focus from it", and that hands whose presses were ended do nothing "until they press again".
+- **What it did.** The arrow did nothing, and Space worked Start over. The charge and the 31 strikes were gone.
+- **Also seen** after two clicks on Photograph, when Space opened the photograph again, and after one click on Start over when the keyboard had just tabbed to the table. A click on New film takes the focus too.
+
+### Bug 3: two seams on one scarf share nothing where they cross
+- **Input.** Sew the wool scarf from (−70, 18) to (−70, 28), and from (−12, 29) to (−30, 31). Rub the balloon on it as in the ticket's case 1, and wash the balloon. Take the scarf at (−74, 22) and (−14, 29), carry those fingers to (−40, 25) and (−47, 24) in a second, and hold them for ten. One end lies on the other, and the picture shows the two seams crossing. Spread the scarf out again.
+- **Right answer.** About 45 of the second seam's 120 units go to the first, which has 6 of their 16 sites. README.md says that charge races "into any thread that it meets", and that "threads which meet share their charge at once". They would if the seams were on two pieces.
+- **What it did.** The first seam got none.
+
+### For the owner to decide
+1. **Someone who has only watched can get a photograph with strikes on it.** Turn Demo on, and press Photograph as soon as the caption tells of a spark. The film opens blank, but the pieces that the demonstration dropped go on sparking, and 20 seconds later it had 5 strikes. That keeps to README.md, since the demonstration has stopped, but those strikes would also go on a photograph that a visitor meant to save.
+2. **The first review's bug and questions are still open,** since no code has changed.
+
+### Tried, and found nothing
+- **On the page:** With Sound on, each strike started just one sound, which wasn't silent, at 30, 60 and 144 frames a second. Memory leveled off over 60 presses of Start over and ten minutes of the demonstration, with the drawing calls left out. On a film of 859 strikes, the first 31 had all but vanished. A heap of six sewn pieces was dragged about with no error. In 25 windows with a touch screen's larger buttons, no tool's hint made the table jump, and nothing was cut off but the 2 pixels that are noted above. While the keyboard's hand was pressed, taps, clicks and a right click left it its focus.
+- **On the world without a page:** 96 one-handed drags of the wool scarf, none of which left it folded, so bugs 1 and 3 seem to need two hands on the piece. 48 two-handed bends and pulls, none of which opened a hole for spray or sparks to pass through. A charged balloon held still in 18 ways near the scarf that it had rubbed, which was always at rest within two seconds.
+- **Not tried:** a real GPU, touch table or pen, any other browser, and listening to the sound.
