@@ -71,6 +71,15 @@ pub fn put_down(edit world: World, garment: Garment, place: Vec2) {
   pass_time(edit world, 200)
 }
 
+// Lays the polyester sock across the wool scarf, which charges both on the way.
+pub fn lay_sock(edit world: World) {
+  world.press(:mouse, vec2(-44, -14), :fingers)
+  for y in [10, 27] { slide(edit world, vec2(-44, F32(y)), 30) }
+  pass_time(edit world, 60)
+  let_go(edit world)
+  pass_time(edit world, 180)
+}
+
 pub fn sites_of(pile: Pile, garment: Garment) -> List<Size> {
   piece = pile.piece(garment)
   List.filled_by(piece.site_count(), node => Size(piece.first_site + node))

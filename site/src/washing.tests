@@ -9,7 +9,7 @@ import ./playing {
 import ./rules/ledger { Tally }
 import ./world { World, charge_sites, expect_fresh_map, share_luck }
 
-fn wash_at(edit world: World, place: Vec2) {
+pub fn wash_at(edit world: World, place: Vec2) {
   world.press(:mouse, place, :wash)
   let_go(edit world)
 }
@@ -22,12 +22,12 @@ fn rub_balloon(edit world: World, place: Vec2 = vec2(-22, 30)) {
   rub_all(edit world, [(:mouse, place)])
 }
 
-fn stitches_on(world: World, garment: Garment) -> List<Stitch> {
+pub fn stitches_on(world: World, garment: Garment) -> List<Stitch> {
   world.embroidery.stitches.filter(stitch => world.pile.owners[stitch.a] == garment)
 }
 
 // Expects a piece to have the same charge, damp and thread on two tables.
-fn expect_alike(world: World, other: World, garment: Garment) {
+pub fn expect_alike(world: World, other: World, garment: Garment) {
   for site in sites_of(world.pile, garment) {
     expect world.ledger.sites[site] == other.ledger.sites[site]
     expect world.ledger.charges[site] == other.ledger.charges[site]
@@ -36,7 +36,7 @@ fn expect_alike(world: World, other: World, garment: Garment) {
   expect stitches_on(world, garment) == stitches_on(other, garment)
 }
 
-fn expect_as_new(world: World, garment: Garment) {
+pub fn expect_as_new(world: World, garment: Garment) {
   fresh = World(1)
   expect_alike(world, fresh, garment)
   expect world.pile.piece(garment) == fresh.pile.piece(garment)

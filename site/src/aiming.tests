@@ -1,0 +1,43 @@
+// Which piece a hand finds.
+import shading { Vec2, vec2 }
+import ./laundry/garments { Garment }
+import ./playing { draw_with, lay_sock }
+import ./washing { expect_alike, expect_as_new, stitches_on, wash_at }
+import ./world { World }
+
+fn sewn_sock_on_scarf() -> World {
+  var world = World(1)
+  lay_sock(edit world)
+  draw_with(edit world, :needle, vec2(-42, 14), vec2(-45, 27), 30)
+  expect -110 < world.charge_on(:polyester_sock) < -50
+  expect stitches_on(world, :polyester_sock).size >= 6
+  world
+}
+
+fn taken_at(world: World, place: Vec2) -> Garment? {
+  var tried = copy world
+  tried.press(:mouse, place, :fingers)
+  tried.pile.held_by(:mouse)
+}
+
+test "Drag and Wash find the scarf just beside a sock that lies across it, and the sock on it" {
+  (place, found, spared) = each(
+    (vec2(-52.5, 26), Garment.wool_scarf, Garment.polyester_sock),
+    (vec2(-34, 35.5), Garment.wool_scarf, Garment.polyester_sock),
+    (vec2(-44, 22), Garment.polyester_sock, Garment.wool_scarf),
+  )
+  var world = sewn_sock_on_scarf()
+  before = copy world
+  expect taken_at(world, place) == found
+  wash_at(edit world, place)
+  expect_as_new(world, found)
+  expect_alike(world, before, spared)
+  expect world.pile.piece(spared) == before.pile.piece(spared)
+}
+
+test "on bare table a press finds a scarf from just off its edge, but not from 4 centimeters" {
+  var world = World(1)
+  expect taken_at(world, vec2(-44, 18.5)) == :wool_scarf
+  wash_at(edit world, vec2(-44, 15))
+  expect world.washes == 0
+}
