@@ -1,7 +1,9 @@
 // Which piece a hand finds.
 import shading { Vec2, vec2 }
+import ./dice { Dice }
 import ./laundry/garments { Garment }
-import ./playing { draw_with, lay_sock }
+import ./laundry/geometry { fair_finds }
+import ./playing { Carries, draw_with, heap_up, lay_sock }
 import ./washing { expect_alike, expect_as_new, stitches_on, wash_at }
 import ./world { World }
 
@@ -40,4 +42,21 @@ test "on bare table a press finds a scarf from just off its edge, but not from 4
   expect taken_at(world, vec2(-44, 18.5)) == :wool_scarf
   wash_at(edit world, vec2(-44, 15))
   expect world.washes == 0
+}
+
+// World.press claims that Drag and Wash go by site_at.
+test "however the laundry is heaped, a press finds the piece that shows there" (
+  carries: Carries,
+  seed: u32,
+) {
+  set_time_limit(5m)
+  var world = World(1), dice = Dice(seed)
+  heap_up(edit world, carries)
+  pile = world.pile
+
+  // A mesh has some nodes beyond its outline, so many of these places are near an edge.
+  for _ in 0..40 {
+    place = dice.pick(pile.piece(dice.pick(pile.stack)).cloth.places) + dice.heading() * dice.roll()
+    expect fair_finds(pile, place).has(pile.site_at(place).map(site => pile.owners[site]))
+  }
 }

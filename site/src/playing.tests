@@ -80,6 +80,31 @@ pub fn lay_sock(edit world: World) {
   pass_time(edit world, 180)
 }
 
+// A hand takes a site of a piece to somewhere in the middle of the table.
+pub data Pinch { node: u8, x: i8, y: i8 }
+
+// One or two hands carry a piece, which bunches or folds it, and they may go on holding it.
+pub data Carry { garment: Garment, first: Pinch, second: Pinch?, stays: Bool }
+pub type Carries = List<Carry> where 1 <= it.size <= 5
+
+pub fn heap_up(edit world: World, carries: [Carry]) {
+  for index, carry in carries {
+    sites = sites_of(world.pile, carry.garment)
+    var goals = List<(HandId, Vec2)>()
+    for pinch in [some(carry.first), carry.second].filter_map(used => used) {
+      id = HandId.finger(10 + index * 2 + goals.size)
+      world.press(id, world.pile.place_of(sites[pinch.node % sites.size]), :fingers)
+      goals.push((id, vec2(F32(pinch.x), F32(pinch.y)) / 8))
+    }
+
+    slide_all(edit world, goals, 30)
+    pass_time(edit world, 20)
+    for (id, _) in goals {
+      if not carry.stays { world.lift(id) }
+    }
+  }
+}
+
 pub fn sites_of(pile: Pile, garment: Garment) -> List<Size> {
   piece = pile.piece(garment)
   List.filled_by(piece.site_count(), node => Size(piece.first_site + node))

@@ -3,7 +3,7 @@
 import shading { Vec2, vec2 }
 import ./garments { Garment }
 import ./overlaps { Overlaps }
-import ./pile { Pile }
+import ./pile { Piece, Pile }
 
 const near: F32 = 0.95
 const far: F32 = 2.9
@@ -68,4 +68,51 @@ pub fn expect_true_map(map: Overlaps, pile: Pile) {
       expect_agrees(not map.is_bare(place), distance_to(pile, pile.stack, place))
     }
   }
+}
+
+// Dots all over the cloth that's within 3 centimeters of a place, the nearest first. Each is carried
+// from the flat piece to the table on its triangle, as it is in the picture.
+fn dots_around(piece: Piece, place: Vec2) -> List<Vec2> {
+  var dots = List<Vec2>()
+  for square in piece.cloth.mesh.squares {
+    [a, b, c, d] = square.map(node => piece.cloth.places[node]) else panic("there are four corners")
+    if [a, b, c, d].all(corner => (corner - place).length() > 6) { continue }
+    for index in 0..256 {
+      (x, y) = ((F32(index % 16) + 0.5) / 16, (F32(index / 16) + 0.5) / 16)
+      dot = if x + y < 1 {
+        a + (b - a) * x + (c - a) * y
+      } else {
+        d + (c - d) * (1 - x) + (b - d) * (1 - y)
+      }
+
+      flat = piece.cloth.mesh.rest[square[0]] + vec2(x, y) * 2
+      if (dot - place).length() < 3 and piece.garment.shape.distance(flat) < 0 { dots.push(dot) }
+    }
+  }
+
+  dots.sorted_by(dot => ((dot - place).length() * 100).to_int_clamped(0, 300))
+}
+
+// Whether there's cloth on every side of a place, to about half a centimeter.
+fn do_cover(dots: [Vec2], place: Vec2) -> Bool {
+  ring = List.filled_by(8, turn => place + shading.direction(F32(turn) * 0.7854) * 0.35)
+  ring.all(point => dots.any(dot => (dot - point).length() < 0.15))
+}
+
+// The pieces that a hand may find: those that show within half a centimeter of it, or within 2.5
+// where the table is bare. None is among them unless there's cloth within half a centimeter.
+pub fn fair_finds(pile: Pile, place: Vec2) -> List<Garment?> {
+  layers = pile.stack.map(garment => dots_around(pile.piece(garment), place))
+  limit: F32 = if layers.any(dots => do_cover(dots, place)) { 0.5 } else { 2.5 }
+  var finds = List<Garment?>()
+  for level, dots in layers {
+    shows = dots.any(
+      dot => (dot - place).length() <= limit
+        and not layers[level + 1..].any(above => do_cover(above, dot))
+    )
+    if shows { finds.push(pile.stack[level]) }
+  }
+
+  if layers.all(dots => dots.all(dot => (dot - place).length() > 0.5)) { finds.push(none) }
+  finds
 }
