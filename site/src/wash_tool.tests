@@ -122,3 +122,25 @@ test "a wash stops the demonstration, and sends back the piece that it was holdi
   wait(1s)
   expect tag_of(guest, "nylon") == home and not guest.tab.is_visible(css(".ghost-hand"))
 }
+
+test "a click on the scarf's yellow diamond, just beside a sock, washes the scarf" {
+  set_time_limit(10m)
+  guest = arrive(width: 1280, height: 800)
+  tab = guest.tab
+  guest.press(-44, -14)
+  for y in [-2.0, 10.0, 18.0, 27.0] { guest.drag(-44, y) }
+  wait(1s)
+  tab.pointer_up()
+  wait(3s)
+  sock = css(".tag", showing: "polyester −")
+  (label, place) = (tab.texts(sock), tab.bounding_box(sock))
+  guest.look()
+  diamond = guest.color(-52.5, 26)
+  expect diamond.r > diamond.g > diamond.b + 25 and tab.count(css(".tag", showing: "wool +")) == 1
+
+  tab.click("Wash")
+  guest.press(-52.5, 26)
+  wait(300ms)
+  expect tab.count(css(".tag", showing: "wool +")) == 0
+  expect tab.texts(sock) == label and tab.bounding_box(sock) == place
+}

@@ -3,6 +3,7 @@ import shading { Vec2, vec2 }
 import ./charge/thread { Stitch }
 import ./hand { HandId, Tool }
 import ./laundry/garments { Garment }
+import ./laundry/geometry { fair_finds }
 import ./playing {
   draw_with, held_spot, let_go, middle_of, pass_time, put_down, rub_all, site_by, sites_of, slide,
 }
@@ -251,9 +252,8 @@ test "however hands have played, a wash makes the top piece new and changes no o
   var world = play(strokes)
   before = copy world
   place = world.pile.place_of(site_by(world.pile, aimed_at, middle_of(world, aimed_at)))
-  washed = world.pile.stack.last_where(
-    garment => (world.pile.place_of(site_by(world.pile, garment, place)) - place).length() < 3
-  ) else panic("a piece lies there")
+  washed = world.pile.owners[world.pile.site_at(place) else panic("a piece lies there")]
+  expect fair_finds(world.pile, place).has(washed)
 
   world.press(washer, place, :wash)
   if before.pile.is_held(washed) {

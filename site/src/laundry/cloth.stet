@@ -2,6 +2,7 @@
 import shading { Vec2, direction, smoothstep, vec2 }
 import ./bench
 import ./lattice { Lattice, Square, brace_squares, spacing }
+import ./patches { Patch }
 import ./shapes { Shape }
 
 const passes = 2
@@ -69,6 +70,22 @@ fn mean(places: [Vec2]) -> Vec2 {
   var total = Vec2.zero()
   for place in places { total += place }
   total / F32(places.size)
+}
+
+pub fn Cloth.patch(self, square: Square) -> Patch {
+  [a, b, c, d] = square
+  corners = [@places[a], @places[b], @places[c], @places[d]]
+  Patch { corners, flat: @mesh.rest[a], shape: @shape }
+}
+
+// The place on the flat piece that lies at a place on the table. Where the piece lies on itself,
+// it's on the layer that's drawn last.
+pub fn Cloth.flat_at(self, place: Vec2) -> Vec2? {
+  for square in reverse @mesh.squares {
+    if @patch(square).flat_at(place) is some(flat) { return flat }
+  }
+
+  none
 }
 
 // Still cloth isn't stepped until it's held or woken.

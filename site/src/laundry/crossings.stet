@@ -2,10 +2,9 @@
 import shading { Vec2, vec2 }
 import /site/src/charge/thread { Stitch }
 import ./cloth { Cloth }
-import ./lattice { spacing }
 import ./overlaps { Contact }
+import ./patches { Patch, side_of }
 import ./pile { Pile }
-import ./shapes { Shape }
 
 // The table is divided into plots this wide, so that only neighboring stitches are compared.
 const plot_size: F32 = 2
@@ -14,11 +13,10 @@ const plots_in_row = 128
 // A stitch as it lies on the table. `level` is its piece's place in the stack.
 data Wire { a: Size, b: Size, from: Vec2, to: Vec2, level: Int }
 
-// A square of a piece's mesh as it lies on the table. `flat` is its top left on the flat piece.
-data Patch { corners: [Vec2; 4], flat: Vec2, shape: Shape, level: Int }
+data Cover { patch: Patch, level: Int }
 
 // The stitches that reach into a plot, and the cloth that lies over them, from the lowest up.
-data Plot { wires: List<Wire> = [], patches: List<Patch> = [] }
+data Plot { wires: List<Wire> = [], covers: List<Cover> = [] }
 
 // For each crossing that has no third piece in between, gives the nearer end of each stitch.
 pub fn find(pile: Pile, stitches: [Stitch]) -> List<Contact> {
@@ -34,10 +32,7 @@ pub fn find(pile: Pile, stitches: [Stitch]) -> List<Contact> {
       lay_wire(edit plots, Wire { a: stitch.a, b: stitch.b, from, to, level }, edit found)
     }
 
-    piece = pile.piece(pile.stack[level])
-    if lowest < level < highest {
-      lay_cloth(edit plots, piece.cloth, piece.garment.shape, level)
-    }
+    if lowest < level < highest { lay_cloth(edit plots, pile.piece(pile.stack[level]).cloth, level) }
   }
 
   found.keys()
@@ -62,12 +57,11 @@ fn lay_wire(edit plots: Map<Int, Plot>, upper: Wire, edit found: Set<Contact>) {
   }
 }
 
-fn lay_cloth(edit plots: Map<Int, Plot>, cloth: Cloth, shape: Shape, level: Int) {
-  for [a, b, c, d] in cloth.mesh.squares {
-    corners = [cloth.places[a], cloth.places[b], cloth.places[c], cloth.places[d]]
-    patch = Patch { corners, flat: cloth.mesh.rest[a], shape, level }
-    for key in plots_around(corners) {
-      if edit plots.get(key) is some(plot) { plot.patches.push(patch) }
+fn lay_cloth(edit plots: Map<Int, Plot>, cloth: Cloth, level: Int) {
+  for square in cloth.mesh.squares {
+    patch = cloth.patch(square)
+    for key in plots_around(patch.corners) {
+      if edit plots.get(key) is some(plot) { plot.covers.push(Cover { patch, level }) }
     }
   }
 
@@ -82,7 +76,7 @@ fn lay_cloth(edit plots: Map<Int, Plot>, cloth: Cloth, shape: Shape, level: Int)
 }
 
 fn Plot.is_covered(self, level: Int, place: Vec2) -> Bool {
-  @patches.any(patch => patch.level > level and patch.covers(place))
+  @covers.any(cover => cover.level > level and cover.patch.flat_at(place) is not none)
 }
 
 // The plots that a box around some places reaches into, with a hair to spare for rounding.
@@ -111,24 +105,4 @@ fn Wire.share_before(self, other: Wire) -> F32? {
 
 fn Wire.end_by(self, share: F32) -> Size {
   if share < 0.5 { @a } else { @b }
-}
-
-// Whether a place is in one of the square's two triangles, and inside the piece's outline.
-fn Patch.covers(self, place: Vec2) -> Bool {
-  [a, b, c, d] = @corners
-  shares = shares_in(a, b, c, place) else (shares_in(d, c, b, place).map(back => back * -1 + 1))
-  shares is some(across) and @shape.distance(@flat + across * spacing) < 0
-}
-
-// How far a place is from a triangle's first corner toward each of the others, if it's inside.
-fn shares_in(a: Vec2, b: Vec2, c: Vec2, place: Vec2) -> Vec2? {
-  area = side_of(a, b, c)
-  (to_b, to_c) = (side_of(a, place, c) / area, side_of(a, b, place) / area)
-  if to_b >= 0 and to_c >= 0 and to_b + to_c <= 1 { vec2(to_b, to_c) } else { none }
-}
-
-// Twice a triangle's area, whose sign says which side of a line a place is on. It's written without
-// vectors, which a browser would have to allocate.
-fn side_of(from: Vec2, to: Vec2, place: Vec2) -> F32 {
-  (to.x - from.x) * (place.y - from.y) - (to.y - from.y) * (place.x - from.x)
 }

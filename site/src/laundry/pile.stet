@@ -7,8 +7,12 @@ import ./cloth { Cloth, Grip }
 import ./garments { Garment }
 import ./lattice
 
-// How near to one of a piece's sites a touch has to be.
+// How near to a site a hand has to be, to find its piece from bare table.
 pub const reach: F32 = 3
+
+// A hand on bare table feels for cloth at these distances. They stop short of 2.5 centimeters,
+// since wool's edge is fuzzy.
+const feelers: List<F32> = List.filled_by(9, step => F32(step + 1) / 4)
 
 // The farthest that a held piece moves in a step, so that a flick can't tear through the cloth.
 const top_speed: F32 = 5
@@ -23,6 +27,11 @@ pub fn Piece.end_site(self) -> Size { @first_site + @site_count() }
 
 pub fn Piece.charges(self, ledger: Ledger) -> [Charge] { ledger.charges[@first_site..@end_site()] }
 
+// The piece's site that's nearest to a place on the table.
+fn Piece.site_by(self, place: Vec2) -> Size {
+  @first_site + lattice.nearest(@cloth.places[..@site_count()], place)
+}
+
 // Where the piece's tag hangs, just beyond its edge.
 pub fn Piece.tag_place(self) -> Vec2 {
   (edge, inside) = @garment.shape.tag_seam()
@@ -30,6 +39,9 @@ pub fn Piece.tag_place(self) -> Vec2 {
     @cloth.places[@cloth.mesh.site_near(edge)] * 2 - @cloth.places[@cloth.mesh.site_near(inside)]
   bench.keep_on(place * 1.05) / 1.05
 }
+
+// A bit of a piece's cloth, which is at `flat` when the piece lies flat.
+pub data Spot { garment: Garment, flat: Vec2 }
 
 pub data Hold { garment: Garment, grip: Grip }
 
@@ -81,15 +93,32 @@ pub fn Pile.move_of(self, site: Size) -> Vec2 {
   owner.cloth.moves[site - owner.first_site]
 }
 
-// The site that a touch lands on, which is on the highest piece there.
-pub fn Pile.site_at(self, place: Vec2) -> Size? {
+// The cloth that shows at a place.
+fn Pile.top_at(self, place: Vec2) -> Spot? {
   for garment in reverse @stack {
-    piece = @piece(garment)
-    site = piece.first_site + lattice.nearest(piece.cloth.places[..piece.site_count()], place)
-    if (@place_of(site) - place).length() < reach { return site }
+    if @piece(garment).cloth.flat_at(place) is some(flat) { return Spot { garment, flat } }
   }
 
   none
+}
+
+// The cloth that a hand finds, which is what shows where it is. On bare table, it's the first that
+// shows on the way to the nearest site.
+pub fn Pile.spot_at(self, place: Vec2) -> Spot? {
+  if @top_at(place) is some(spot) { return spot }
+  offsets = @pieces.map(piece => @place_of(piece.site_by(place)) - place)
+  way = try offsets.min_by(offset => offset.length())
+  if way.length() >= reach { return none }
+  for distance in feelers {
+    if @top_at(place + way.normalize_or_zero() * distance) is some(spot) { return spot }
+  }
+
+  none
+}
+
+// The nearest site of the piece that a hand finds.
+pub fn Pile.site_at(self, place: Vec2) -> Size? {
+  @piece((try @spot_at(place)).garment).site_by(place)
 }
 
 pub fn Pile.held_by(self, id: HandId) -> Garment? { @holds.get(id)?.garment }
