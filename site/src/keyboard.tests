@@ -90,3 +90,45 @@ test "the demonstration comes back half a minute after the last key" {
   wait(4s)
   expect guest.tab.texts(css(".series li.positive")) == ["nylon"]
 }
+
+test "after the mouse clicks Photograph and Start over, the keys still play and the film is kept" {
+  set_time_limit(10m)
+  guest = arrive(width: 700, height: 400)
+  (tab, hand) = (guest.tab, css(".ghost-hand"))
+  tab.press_in(css("canvas"), "space")
+  hold(guest, "up", 200ms)
+  tab.click("Photograph")
+  tab.click("Start over")
+
+  guest.touch(1, -2, 0)
+  for stroke in 0..8 {
+    guest.stroke(1, if stroke % 2 == 0 { -30 } else { -14 }, 30)
+  }
+
+  guest.stroke(1, -2, -2)
+  tab.finger_up()
+  wait(5s)
+  tab.click("Photograph")
+  strikes = guest.strike_count()
+  tab.click("Photograph")
+
+  hold(guest, "up", 400ms)
+  expect tab.is_visible(hand)
+  raised = tab.bounding_box(hand)
+  hold(guest, "up", 400ms)
+  expect tab.bounding_box(hand).y < raised.y - 20
+  tab.press("space")
+  expect tab.count(css(".mark")) == 1
+  tab.click("Photograph")
+  expect strikes > 0 and guest.strike_count() == strikes
+
+  // Tab goes past Save, New film, the tools, Photograph, Demo and Sound.
+  for _ in 0..12 {
+    if not tab.is_focused("Start over") { tab.press("tab") }
+  }
+
+  tab.press("space")
+  expect tab.texts(css(".balance dd")) == ["0", "0", "0", "0"]
+  tab.click("Photograph")
+  expect guest.strike_count() == 0
+}
