@@ -122,7 +122,6 @@ test "after the mouse clicks Photograph and Start over, the keys still play and 
   tab.click("Photograph")
   expect strikes > 0 and guest.strike_count() == strikes
 
-  // Tab goes past Save, New film, the tools, Photograph, Demo and Sound.
   for _ in 0..12 {
     if not tab.is_focused("Start over") { tab.press("tab") }
   }
@@ -131,4 +130,47 @@ test "after the mouse clicks Photograph and Start over, the keys still play and 
   expect tab.texts(css(".balance dd")) == ["0", "0", "0", "0"]
   tab.click("Photograph")
   expect guest.strike_count() == 0
+}
+
+// What the table is like just before someone else's press.
+type Setting = no_key_yet | key_pressed | photograph | photograph_without_gpu
+
+fn set_up(guest: Visitor, setting: Setting) {
+  tab = guest.tab
+  tab.press_in("Start over", "enter")
+  if setting is :photograph | :photograph_without_gpu {
+    tab.press_in("Photograph", "enter")
+    wait(140ms)
+    expect tab.is_disabled("Save") == (setting == :photograph_without_gpu)
+  }
+
+  tab.focus(css("canvas"))
+  if setting == :key_pressed { tab.press("space") }
+}
+
+test "no click or tap on any part of the page takes the focus from the table" {
+  set_time_limit(10m)
+  setting = each(Setting.no_key_yet, :key_pressed, :photograph, :photograph_without_gpu)
+  guest = arrive(width: 700, height: 400)
+  (tab, page) = (guest.tab, css("main"))
+  if setting == :photograph_without_gpu { tab.lose_gpu(missing_for: 1h) }
+  set_up(guest, setting)
+  parts = tab.bounding_boxes(css("button, canvas, header > *, .hint, footer"))
+  expect parts.size >= 14
+  for part in parts {
+    (x, y) = (part.x + part.width / 2, part.y + part.height / 2)
+    set_up(guest, setting)
+    tab.point_at(page, x, y)
+    tab.pointer_down()
+    tab.pointer_up()
+    expect tab.is_focused(css("canvas"))
+
+    set_up(guest, setting)
+    tab.finger_down(page, x, y)
+    tab.finger_up()
+    expect tab.is_focused(css("canvas"))
+  }
+
+  tab.press("tab")
+  expect not tab.is_focused(css("canvas"))
 }
