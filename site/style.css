@@ -67,6 +67,9 @@ canvas:focus-visible ~ #keys { display: block; }
 .controls.film { position: absolute; inset: auto calc(var(--x) + 0.6rem) calc(var(--y) + 0.8rem); width: fit-content; margin: auto; flex-wrap: wrap; justify-content: center; }
 .controls [aria-pressed="true"] { color: var(--brass); }
 
+/* A press on a disabled button would take the table's focus, and the page would never hear of it. */
+button:disabled { pointer-events: none; }
+
 @media (max-width: 1020px) {
   main > header, main > footer { gap: 0.3rem 0.6rem; padding: 0.4rem 0.75rem; }
   main > header { flex-wrap: wrap; }

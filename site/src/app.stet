@@ -13,11 +13,11 @@ import ./readouts { Balance, BallLabel, Caption, Series, Tag }
 with Speaker = BrowserSpeaker {}
 
 view Page() {
-  // The keyboard's hand lifts when the table loses the focus, so nobody else's press may take that.
+  // The keys would work a button if it took the table's focus, so nobody else's press may take that.
   // Nor may a resting finger open a menu, which would cancel every touch.
   <main
     class="dark"
-    on.mousedown={if exhibit.is_steering { event.prevent_default() }}
+    on.mousedown={if exhibit.has_focus() { event.prevent_default() }}
     on.contextmenu={if event.touch { event.prevent_default() }}
   >
     <header>

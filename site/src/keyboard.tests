@@ -123,7 +123,7 @@ test "after the mouse clicks Photograph and Start over, the keys still play and 
   expect strikes > 0 and guest.strike_count() == strikes
 
   for _ in 0..12 {
-    if not tab.is_focused("Start over") { tab.press("tab") }
+    if not tab.is_focused(css("[aria-label='Start over']")) { tab.press("tab") }
   }
 
   tab.press("space")
@@ -137,7 +137,7 @@ type Setting = no_key_yet | key_pressed | photograph | photograph_without_gpu
 
 fn set_up(guest: Visitor, setting: Setting) {
   tab = guest.tab
-  tab.press_in("Start over", "enter")
+  tab.press_in("Drag", "enter")
   if setting is :photograph | :photograph_without_gpu {
     tab.press_in("Photograph", "enter")
     wait(140ms)
