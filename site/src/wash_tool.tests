@@ -144,3 +144,23 @@ test "a click on the scarf's yellow diamond, just beside a sock, washes the scar
   expect tab.count(css(".tag", showing: "wool +")) == 0
   expect tab.texts(sock) == label and tab.bounding_box(sock) == place
 }
+
+test "a press that closes the photograph washes nothing, and the next one does" {
+  set_time_limit(10m)
+  guest = arrive(width: 700, height: 400)
+  tab = guest.tab
+  guest.rub((-2, 0), (-22, 30))
+  tab.pointer_up()
+  wait(2s)
+  tab.click("Wash")
+  tab.click("Photograph")
+  wait(300ms)
+  before = totals(guest)
+  guest.press(-70, 23)
+  expect totals(guest) == before and before[0] != "0"
+  expect is_on(guest, "Wash") and not is_on(guest, "Photograph")
+
+  tab.pointer_up()
+  guest.press(-70, 23)
+  expect totals(guest)[0] == "0" and is_on(guest, "Drag")
+}
