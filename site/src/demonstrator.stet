@@ -58,7 +58,7 @@ pub fn Demonstrator.step(edit self, edit world: World, is_photograph_open: Bool 
   claim identical(world.visitors_film(), (old world).visitors_film())
 
   // It never washes a piece.
-  claim before World.press(_, _, _, tool) { tool != :wash }
+  claim before World.press(_, _, _, tool, _) { tool != :wash }
 
   if @waited_ticks is some(waited) {
     patience = if is_photograph_open { photograph_patience_ticks } else { patience_ticks }

@@ -137,18 +137,24 @@ fn place_of(event: PointerEvent) -> Vec2 {
   @framing.to_table(vec2(F32(event.x), F32(event.y)) / size)
 }
 
+// The canvas has the photograph until the next frame, so a hand that lands along with the finger
+// that closes it hasn't seen the table either.
+fn is_table_hidden() -> Bool {
+  @shows_photograph or (@can_save and not @pointers_down.is_empty()) or @has_gpu != true
+}
+
 fn press(id: HandId, at: Vec2) {
   washes = @world.washes
-  @world.press(id, at, @tool)
+  @world.press(id, at, @tool, is_blind: is_table_hidden())
+  @shows_photograph = false
   if @world.washes > washes { @tool = :fingers }
 }
 
 pub fn press_pointer(event: PointerEvent) {
   if event.button != 0 { return }
   stop_demo()
-  @shows_photograph = false
-  @pointers_down.add(hand_of(event))
   press(hand_of(event), place_of(event))
+  @pointers_down.add(hand_of(event))
 }
 
 // A pointer that's only passing keeps the demonstration away, but doesn't stop it.
@@ -175,8 +181,8 @@ pub fn press_key(event: KeyEvent) {
 
   if not @is_steering { @arrows_down = Set() }
   stop_demo()
-  @shows_photograph = false
   if arrow is some(pressed) {
+    @shows_photograph = false
     if edit @arrows_down is some(held) { held.add(pressed) }
   } else if @world.hands.has(:keyboard) {
     @world.lift(:keyboard)

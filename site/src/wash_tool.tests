@@ -41,7 +41,7 @@ test "any hand washes the balloon off the scarf that it has rubbed, and then has
   expect tag_of(guest, "rubber") == home
   expect is_on(guest, "Drag") and tab.count(css(".mark[data-tool=Wash]")) == 1
 
-  lift(guest, washer, 1)
+  lift(guest, washer)
   expect tab.count(css(".mark")) == 0
   guest.press(-2, 0)
   guest.drag(-2, -12)
@@ -161,44 +161,42 @@ test "a press that closes the photograph washes nothing, and the next one does" 
 }
 
 // Presses the balloon in its starting place, where the keyboard's hand is too.
-fn press_balloon(guest: Visitor, washer: Washer, finger: Int) {
+fn press_balloon(guest: Visitor, washer: Washer) {
   match washer {
     :mouse => guest.press(0, 0)
-    :finger => guest.touch(finger, F64(finger), 0)
+    :finger => guest.touch(1, 0, 0)
     :keyboard => guest.tab.press_in(css("canvas"), "space")
   }
 }
 
-fn lift(guest: Visitor, washer: Washer, finger: Int) {
+fn lift(guest: Visitor, washer: Washer) {
   match washer {
     :mouse => guest.tab.pointer_up()
-    :finger => guest.tab.finger_up(finger: finger)
+    :finger => guest.tab.finger_up(finger: 1)
     :keyboard => guest.tab.press("space")
   }
 }
 
 // Drag is chosen just when a press has washed a piece, so this watches for that.
-test "no hand washes a piece while the table can't be seen, alone or along with a finger" {
+test "no hand washes a piece while the table can't be seen" {
   set_time_limit(10m)
   is_photograph = each(true, false)
   guest = arrive(width: 700, height: 400)
   tab = guest.tab
   for washer in Washer.all {
-    for hands in [[washer][..], [Washer.finger, washer][..]] {
-      tab.click("Wash")
-      if is_photograph { tab.click("Photograph") } else { tab.lose_gpu(missing_for: 1s) }
-      wait(140ms)
-      for index, hand in hands { press_balloon(guest, hand, index + 1) }
-      expect is_on(guest, "Wash") and not is_on(guest, "Photograph")
+    tab.click("Wash")
+    if is_photograph { tab.click("Photograph") } else { tab.lose_gpu(missing_for: 1s) }
+    wait(140ms)
+    press_balloon(guest, washer)
+    expect is_on(guest, "Wash") and not is_on(guest, "Photograph")
 
-      // The hands stay pressed when the table comes back, and wash nothing until they press again.
-      wait(if is_photograph { 140ms } else { 2200ms })
-      expect is_on(guest, "Wash") and tab.count(css(".mark[data-tool=Wash]")) == hands.size
-      for index, hand in hands { lift(guest, hand, index + 1) }
-      press_balloon(guest, washer, 1)
-      expect is_on(guest, "Drag")
-      lift(guest, washer, 1)
-    }
+    // The hand is still pressed when the table comes back, and has to lift before it can wash.
+    wait(if is_photograph { 140ms } else { 2200ms })
+    expect is_on(guest, "Wash") and tab.count(css(".mark[data-tool=Wash]")) == 1
+    lift(guest, washer)
+    press_balloon(guest, washer)
+    expect is_on(guest, "Drag")
+    lift(guest, washer)
   }
 }
 

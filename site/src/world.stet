@@ -71,7 +71,8 @@ pub fn World.new(seed: u32) -> World {
 fn World.finger_count(self) -> Int { @hands.keys().count(id => id is :finger(_)) }
 
 // A hand that's pressed already stays as it is, and a finger beyond the tenth does nothing.
-pub fn World.press(edit self, id: HandId, at: Vec2, tool: Tool) {
+// `is_blind` says that the visitor couldn't see the table.
+pub fn World.press(edit self, id: HandId, at: Vec2, tool: Tool, is_blind: Bool = false) {
   claim @keeps_start_and_films(old self) and @keeps_other_hands(old self, id)
 
   spec is_refused = old @hands.has(id) or (id is :finger(_) and (old self).finger_count() >= 10)
@@ -90,8 +91,9 @@ pub fn World.press(edit self, id: HandId, at: Vec2, tool: Tool) {
     }
   }
 
-  // A Wash hand washes the piece that it lands on, and no other press moves charge, damp or thread.
-  claim if not is_refused and tool == :wash and (old @pile).site_at(at) is some(site) {
+  // A Wash hand washes the piece that it lands on, if that could be seen. No other press moves
+  // charge, damp or thread.
+  claim if not is_refused and tool == :wash and not is_blind and (old @pile).site_at(at) is some(site) {
     @has_washed(old self, @pile.owners[site]) and @washes == old @washes + 1
   } else {
     identical(@ledger, old @ledger)
@@ -107,7 +109,7 @@ pub fn World.press(edit self, id: HandId, at: Vec2, tool: Tool) {
 
     // The piece is now on top, even if it's let go before it has moved.
     @map_overlaps()
-  } else if tool == :wash and @pile.site_at(at) is some(site) {
+  } else if tool == :wash and not is_blind and @pile.site_at(at) is some(site) {
     @wash(@pile.owners[site])
   }
 }
