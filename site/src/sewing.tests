@@ -1,0 +1,90 @@
+// Where a needle's thread goes.
+import shading { Vec2, vec2 }
+import ./charge/thread { Stitch }
+import ./hand { HandId }
+import ./laundry/garments { Garment }
+import ./laundry/shapes { line_distance }
+import ./playing { draw_with, lay_sock, let_go, pass_time, rub_all, sites_of, slide_all }
+import ./washing { stitches_on }
+import ./world { World }
+
+const left_hand = HandId.finger(1)
+const right_hand = HandId.finger(2)
+const left_end = vec2(-74, 22)
+const right_end = vec2(-14, 29)
+
+// Takes the wool scarf by its ends, carries them to two places in a second, and holds them for two.
+pub fn bend_scarf(edit world: World, left: Vec2, right: Vec2) {
+  world.press(left_hand, left_end, :fingers)
+  world.press(right_hand, right_end, :fingers)
+  slide_all(edit world, [(left_hand, left), (right_hand, right)], 60)
+  pass_time(edit world, 120)
+}
+
+pub fn spread_scarf(edit world: World) {
+  slide_all(edit world, [(left_hand, left_end), (right_hand, right_end)], 60)
+  pass_time(edit world, 120)
+  world.lift_all()
+}
+
+// A stitch is straight, so it's no farther from a stroke than its ends are.
+fn expect_by_stroke(world: World, stitches: [Stitch], from: Vec2, to: Vec2) {
+  for site in stitches.flat_map(stitch => [stitch.a, stitch.b]) {
+    expect line_distance(world.pile.place_of(site), from, to) <= 3
+  }
+}
+
+// The sites of each run of stitches that hangs together.
+pub fn seams_on(world: World, garment: Garment) -> List<List<Size>> {
+  var seams = List<List<Size>>()
+  for stitch in stitches_on(world, garment) {
+    joined = seams.filter(seam => seam.has(stitch.a) or seam.has(stitch.b))
+    seams.retain(seam => not joined.has(seam))
+    seams.push(Set.of(joined.flat_map(seam => seam) + [stitch.a, stitch.b]).keys())
+  }
+
+  seams
+}
+
+test "a short stroke across the ends of a bent scarf sews just there, and joins neither to the other" {
+  var world = World(1)
+  bend_scarf(edit world, vec2(-48, 25), vec2(-40, 26))
+  draw_with(edit world, :needle, vec2(-46, 22), vec2(-42, 22), 60)
+  expect not stitches_on(world, :wool_scarf).is_empty()
+  expect_by_stroke(world, stitches_on(world, :wool_scarf), vec2(-46, 22), vec2(-42, 22))
+
+  spread_scarf(edit world)
+  world.press(:mouse, vec2(-2, 0), :fingers)
+  rub_all(edit world, [(:mouse, vec2(-18, 27))])
+  expect world.charge_on(:wool_scarf) > 300
+  for site in sites_of(world.pile, :wool_scarf) {
+    expect world.pile.place_of(site).x > -50 or world.ledger.charges[site] == 0
+  }
+}
+
+test "a stroke across a scarf's overlapping ends sews one of them, just there" {
+  var world = World(1)
+  bend_scarf(edit world, vec2(-44, 25), vec2(-44, 26))
+  draw_with(edit world, :needle, vec2(-48, 25), vec2(-40, 27), each(1, 8, 60))
+  expect stitches_on(world, :wool_scarf).size >= 3
+  expect_by_stroke(world, stitches_on(world, :wool_scarf), vec2(-48, 25), vec2(-40, 27))
+}
+
+test "a stroke right across a scarf sews one seam from edge to edge, in however many moves" {
+  var world = World(1)
+  draw_with(edit world, :needle, vec2(-44, 5), vec2(-44, 45), each(1, 2, 3, 120))
+  [seam] = seams_on(world, :wool_scarf) else panic("there should be one seam")
+  heights = seam.map(site => world.pile.place_of(site).y)
+  expect heights.any(y => y < 22) and heights.any(y => y > 32)
+}
+
+test "a stroke along a scarf sews the sock that lies across it, and not the scarf beneath" {
+  var world = World(1)
+  lay_sock(edit world)
+  draw_with(edit world, :needle, vec2(-66, 24), vec2(-16, 29), each(1, 2, 120))
+  [on_sock] = seams_on(world, :polyester_sock) else panic("the sock should have one seam")
+  [left, right] = seams_on(world, :wool_scarf) else panic("the scarf should have two seams")
+  expect on_sock.size >= 5 and left.size >= 5 and right.size >= 5
+  expect left.all(site => world.pile.place_of(site).x < -48)
+  expect right.all(site => world.pile.place_of(site).x > -42)
+}
