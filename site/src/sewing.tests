@@ -4,7 +4,7 @@ import ./charge/thread { Stitch }
 import ./hand { HandId }
 import ./laundry/garments { Garment }
 import ./laundry/shapes { line_distance }
-import ./playing { draw_with, lay_sock, let_go, pass_time, rub_all, sites_of, slide_all }
+import ./playing { Carries, heap_up, draw_with, lay_sock, pass_time, rub_all, sites_of, slide_all }
 import ./washing { stitches_on }
 import ./world { World }
 
@@ -87,4 +87,56 @@ test "a stroke along a scarf sews the sock that lies across it, and not the scar
   expect on_sock.size >= 5 and left.size >= 5 and right.size >= 5
   expect left.all(site => world.pile.place_of(site).x < -48)
   expect right.all(site => world.pile.place_of(site).x > -42)
+}
+
+// The piece that a hand finds at each quarter of a centimeter along a stroke.
+fn pieces_along(world: World, from: Vec2, to: Vec2) -> List<(Vec2, Garment?)> {
+  count = ((to - from).length() * 4).to_int_clamped(1, 10_000)
+  List.filled_by(count + 1, index => {
+    place = from.mix(to, F32(index) / F32(count))
+    (place, world.pile.site_at(place).map(site => world.pile.owners[site]))
+  })
+}
+
+fn is_within(world: World, site: Size, distance: F32, place: Vec2) -> Bool {
+  (world.pile.place_of(site) - place).length() <= distance
+}
+
+// A needle goes to a place in one move, and then some steps pass.
+data Move { x: i8, y: i8, steps: Steps }
+type Steps = Int where 0 <= it <= 5
+type Moves = List<Move> where 1 <= it.size <= 4
+
+test "however the laundry is heaped, a needle sews the top cloth along its path, and nothing else" (
+  carries: Carries,
+  start: (i8, i8),
+  moves: Moves,
+) {
+  set_time_limit(5m)
+  var world = World(1), from = vec2(F32(start.0), F32(start.1)) / 3
+  heap_up(edit world, carries)
+  world.press(:mouse, from, :needle)
+  for move in moves {
+    (to, count) = (vec2(F32(move.x), F32(move.y)) / 3, world.embroidery.stitches.size)
+    world.move_hand(:mouse, to)
+    path = pieces_along(world, from, to)
+    for stitch in world.embroidery.stitches[count..] {
+      expect path.any(
+        ((place, top)) => top == world.pile.owners[stitch.a]
+          and [stitch.a, stitch.b].all(site => is_within(world, site, 3, place))
+      )
+    }
+
+    // Wherever the needle is well inside a stretch of one piece, that piece has thread by it.
+    for index in 16..path.size - 16 {
+      (place, some(top)) = path[index] else continue
+      if top == :balloon or path[index - 16..index + 17].any(other => other.1 != top) { continue }
+      if world.pile.piece(top).cloth.flat_at(place) is none { continue }
+      expect stitches_on(world, top)
+        .any(stitch => [stitch.a, stitch.b].any(site => is_within(world, site, 3, place)))
+    }
+
+    pass_time(edit world, move.steps)
+    from = to
+  }
 }

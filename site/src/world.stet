@@ -175,6 +175,14 @@ pub fn World.move_hand(edit self, id: HandId, to: Vec2) {
         and @ledger.sites[site] == Site { ..was, has_thread: true })
   }
 
+  // New thread lies only where that needle went.
+  claim every stitch in @embroidery.stitches {
+    (old @embroidery).joins(stitch.a, stitch.b)
+      or ((old @hands).get(id) is some(hand)
+        and hand.tool == :needle
+        and thread.is_by_path(@pile, stitch.a, stitch.b, hand.at, to))
+  }
+
   hand = @hands.get(id) else return
   if to == hand.at { return }
   needle = if hand.tool == :needle { @sew(hand, to) } else { none }

@@ -33,6 +33,21 @@ pub spec fn Embroidery.joins(self, a: Int, b: Int) -> Bool {
   any stitch in @stitches { stitch.a == a and stitch.b == b }
 }
 
+// Whether a site lies within 3 centimeters of a needle.
+spec fn is_by_needle(pile: Pile, site: Size, needle: Vec2) -> Bool {
+  opaque
+  pile.place_of(site) returns _ and (pile.place_of(site) - needle).length() < 3
+}
+
+// Whether both of a stitch's ends are by some one place on a needle's straight path.
+pub spec fn is_by_path(pile: Pile, a: Size, b: Size, from: Vec2, to: Vec2) -> Bool {
+  any share: F32 {
+    0 <= share <= 1
+      and is_by_needle(pile, a, from.mix(to, share))
+      and is_by_needle(pile, b, from.mix(to, share))
+  }
+}
+
 spec fn is_on(piece: Piece, site: Int) -> Bool {
   piece.first_site <= site < piece.first_site + piece.cloth.mesh.site_count
 }
