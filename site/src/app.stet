@@ -13,8 +13,8 @@ import ./readouts { Balance, BallLabel, Caption, Series, Tag }
 with Speaker = BrowserSpeaker {}
 
 view Page() {
-  // The keys would work a button if it took the table's focus, so nobody else's press may take that.
-  // Nor may a resting finger open a menu, which would cancel every touch.
+  // The keys would work a button if it took the table's focus, so nobody else's press may take
+  // that. Nor may a resting finger open a menu, which would cancel every touch.
   <main
     class="dark"
     on.mousedown={if exhibit.has_focus() { event.prevent_default() }}

@@ -70,7 +70,9 @@ fn prefers_less_motion() -> Bool { Window.matches_media("(prefers-reduced-motion
 
 pub fn show_on(canvas: HTMLCanvasElement) { @screen = canvas }
 
-pub fn has_focus() -> Bool { @screen is some(canvas) and canvas.is_same_node(document.active_element) }
+pub fn has_focus() -> Bool {
+  @screen is some(canvas) and canvas.is_same_node(document.active_element)
+}
 
 // The tool that a hand is using, or would press with.
 pub fn tool_of(id: HandId) -> Tool { @world.hands.get(id)?.tool else @tool }

@@ -84,7 +84,7 @@ test "a stroke along a scarf sews the sock that lies across it, and not the scar
   draw_with(edit world, :needle, vec2(-66, 24), vec2(-16, 29), each(1, 2, 120))
   [on_sock] = seams_on(world, :polyester_sock) else panic("the sock should have one seam")
   [left, right] = seams_on(world, :wool_scarf) else panic("the scarf should have two seams")
-  expect on_sock.size >= 5 and left.size >= 5 and right.size >= 5
+  expect on_sock.size >= 5 and left.size >= 5 and right.size >= 3
   expect left.all(site => world.pile.place_of(site).x < -48)
   expect right.all(site => world.pile.place_of(site).x > -42)
 }

@@ -9,7 +9,7 @@ import ./dice { Dice }
 import ./hand { Hand, HandId, Tool, most_fingers }
 import ./laundry/garments { Garment }
 import ./laundry/overlaps { Contact, Overlaps, are_in_contact, are_joined }
-import ./laundry/pile { Pile, reach }
+import ./laundry/pile { Pile }
 import ./news { News }
 import ./photograph { Photograph, Track }
 import ./rules/ledger { Ledger }
@@ -93,7 +93,10 @@ pub fn World.press(edit self, id: HandId, at: Vec2, tool: Tool, is_blind: Bool =
 
   // A Wash hand washes the piece that it lands on, if that could be seen. No other press moves
   // charge, damp or thread.
-  claim if not is_refused and tool == :wash and not is_blind and (old @pile).site_at(at) is some(site) {
+  claim if not is_refused
+      and tool == :wash
+      and not is_blind
+      and (old @pile).site_at(at) is some(site) {
     @has_washed(old self, @pile.owners[site]) and @washes == old @washes + 1
   } else {
     identical(@ledger, old @ledger)
@@ -191,13 +194,8 @@ pub fn World.move_hand(edit self, id: HandId, to: Vec2) {
 
 // Sews along a hand's move, and returns the site where the needle ends up.
 fn World.sew(edit self, hand: Hand, to: Vec2) -> Size? {
-  end = try @pile.site_at(to)
-
-  // The thread is cut if another hand has pulled the cloth from under the needle.
-  is_threaded = hand.needle is some(last) and (@pile.place_of(last) - hand.at).length() < reach
-  start = (if is_threaded { hand.needle } else { @pile.site_at(hand.at) }) else return end
   stitch_count = @embroidery.stitches.size
-  @embroidery.move_needle(edit @ledger, @pile, start, end)
+  end = @embroidery.move_needle(edit @ledger, @pile, hand.needle, hand.at, to)
 
   // New thread may cross another piece's, though nothing has moved.
   if @embroidery.stitches.size > stitch_count { @map_overlaps() }

@@ -378,8 +378,16 @@ test "the needle won't sew the balloon, or join two pieces" {
   var world = World(1)
   before = world.embroidery.stitches.size
   draw_with(edit world, :needle, vec2(-6, 0), vec2(6, 0), 10)
-  draw_with(edit world, :needle, vec2(-76, -20), vec2(-44, -20), 1)
   expect world.embroidery.stitches.size == before
+
+  draw_with(edit world, :needle, vec2(-76, -20), vec2(-44, -20), 1)
+  ends = world.embroidery.stitches[before..].map(
+    stitch => (world.pile.owners[stitch.a], world.pile.owners[stitch.b])
+  )
+  expect Set.of(ends) == Set.of([
+    (Garment.wool_sock, Garment.wool_sock),
+    (Garment.polyester_sock, Garment.polyester_sock),
+  ])
 }
 
 test "the balloon doesn't shoot out from under a sock that's rubbed on it" {

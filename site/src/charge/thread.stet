@@ -8,6 +8,10 @@ import /site/src/laundry/pile { Piece, Pile }
 import /site/src/rules/ledger { Ledger }
 import /site/src/rules/sites { Site }
 
+// A needle looks at the cloth this often along its path, and sews no site that's out of its reach.
+const looks_per_centimeter: F32 = 4
+const needle_reach: F32 = 3
+
 const round_trips = 4
 
 // A lone unit would be swept to the end of the thread on each trip, unless it sometimes stayed put.
@@ -61,45 +65,105 @@ spec fn is_sewing(before: Ledger, after: Ledger, piece: Piece) -> Bool {
   }
 }
 
-// Whether every new stitch is on a piece.
-spec fn are_added_on(piece: Piece, before: [Stitch], after: [Stitch]) -> Bool {
+// Whether every new stitch is one of a line's.
+spec fn are_added_from(line: [Stitch], before: [Stitch], after: [Stitch]) -> Bool {
   every stitch in after {
-    (is_on(piece, stitch.a) and is_on(piece, stitch.b))
+    (any wanted in line { identical(stitch, wanted) })
       or any earlier in before { identical(stitch, earlier) }
   }
 }
 
+// Sews the cloth that a needle finds on its way from one place to another. `threaded` is the site
+// that it last went through, and the result is that for its next move.
+pub fn Embroidery.move_needle(
+  edit self,
+  edit ledger: Ledger,
+  pile: Pile,
+  threaded: Size?,
+  from: Vec2,
+  to: Vec2,
+) -> Size? {
+  claim every stitch in @stitches {
+    (old self).joins(stitch.a, stitch.b) or is_by_path(pile, stitch.a, stitch.b, from, to)
+  }
+
+  steps = ((to - from).length() * looks_per_centimeter).to_int_clamped(1, 1_000_000)
+  var last = threaded
+  for step in 0..=steps {
+    invariant every stitch in @stitches {
+      (old self).joins(stitch.a, stitch.b) or is_by_path(pile, stitch.a, stitch.b, from, to)
+    }
+
+    share = F32(step) / F32(steps)
+    prove 0 <= share <= 1
+    needle = from.mix(to, share)
+    next = pile.spot_at(needle).map(spot => pile.site_of(spot))
+    if last is some(start) and next is some(end) and start != end {
+      @join(edit ledger, pile, start, end, needle)
+    }
+
+    last = next
+  }
+
+  last
+}
+
 // Sews from one site to another, if they're on the same piece. A needle would burst the balloon.
-pub fn Embroidery.move_needle(edit self, edit ledger: Ledger, pile: Pile, from: Size, to: Size) {
+fn Embroidery.join(edit self, edit ledger: Ledger, pile: Pile, from: Size, to: Size, needle: Vec2) {
+  claim every stitch in @stitches {
+    (old self).joins(stitch.a, stitch.b)
+      or (is_by_needle(pile, stitch.a, needle) and is_by_needle(pile, stitch.b, needle))
+  }
+
   piece = pile.piece(pile.owners[to])
   if pile.owners[from] != piece.garment or piece.garment == :balloon { return }
   flat = piece.cloth.mesh.rest
-  @sew(edit ledger, piece, flat[from - piece.first_site], flat[to - piece.first_site])
+  line = @line_between(piece, flat[from - piece.first_site], flat[to - piece.first_site])
+
+  // The thread is cut if the cloth between the two isn't all by the needle. That's so when it goes
+  // from one fold to another, or another hand has pulled the cloth from under it.
+  if line.all(
+    stitch => is_in_reach(pile, stitch.a, needle) and is_in_reach(pile, stitch.b, needle)
+  ) {
+    @sew(edit ledger, piece, line)
+  }
 }
 
-// Sews a line of stitches between two places on the flat piece.
-fn Embroidery.sew(edit self, edit ledger: Ledger, piece: Piece, from: Vec2, to: Vec2) {
+fn Embroidery.sew(edit self, edit ledger: Ledger, piece: Piece, line: [Stitch]) {
+  proved require every stitch in line { is_on(piece, stitch.a) and is_on(piece, stitch.b) }
   claim is_sewing(old ledger, ledger, piece)
-  claim are_added_on(piece, old @stitches, @stitches)
+  claim are_added_from(line, old @stitches, @stitches)
+
+  for stitch in line { @add(edit ledger, stitch) }
+}
+
+fn is_in_reach(pile: Pile, site: Size, needle: Vec2) -> Bool {
+  claim result == is_by_needle(pile, site, needle)
+
+  (pile.place_of(site) - needle).length() < needle_reach
+}
+
+// The stitches that would join two places on the flat piece.
+fn Embroidery.line_between(self, piece: Piece, from: Vec2, to: Vec2) -> List<Stitch> {
+  claim every stitch in result { is_on(piece, stitch.a) and is_on(piece, stitch.b) }
 
   steps = ((to - from).length() * 2).to_int_clamped(1, 1000)
-  var last = piece.cloth.mesh.site_near(from)
+  var line = List<Stitch>(), last = piece.cloth.mesh.site_near(from)
   for step in 1..=steps {
-    invariant is_sewing(old ledger, ledger, piece) and are_added_on(piece, old @stitches, @stitches)
     invariant last < piece.site_count()
 
     next = piece.cloth.mesh.site_near(from.mix(to, F32(step) / F32(steps)))
 
     // A line that leaves the piece and comes back mustn't be stitched across the air.
     if 0 < (piece.cloth.mesh.rest[next] - piece.cloth.mesh.rest[last]).length() < spacing * 1.5 {
-      @add(edit ledger, stitch_on(piece, last, next))
-      if @crossed_by(piece, last, next) is some(other) {
-        @add(edit ledger, stitch_on(piece, last, other))
-      }
+      line.push(stitch_on(piece, last, next))
+      if @crossed_by(piece, last, next) is some(other) { line.push(stitch_on(piece, last, other)) }
     }
 
     last = next
   }
+
+  line
 }
 
 // Two slanting stitches can cross without sharing a site, and then have to be tied together. This
@@ -134,7 +198,8 @@ fn Embroidery.add(edit self, edit ledger: Ledger, stitch: Stitch) {
 pub fn Embroidery.sew_zigzag(edit self, edit ledger: Ledger, scarf: Piece) {
   for turn in -4..4 {
     side: F32 = if turn % 2 == 0 { 4 } else { -4 }
-    @sew(edit ledger, scarf, vec2(F32(turn) * 8, side), vec2(F32(turn + 1) * 8, -side))
+    (from, to) = (vec2(F32(turn) * 8, side), vec2(F32(turn + 1) * 8, -side))
+    @sew(edit ledger, scarf, @line_between(scarf, from, to))
   }
 }
 

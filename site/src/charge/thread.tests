@@ -2,11 +2,20 @@ import /site/src/laundry/overlaps { Overlaps }
 import /site/src/playing { draw_with, let_go, pass_time, put_down, sites_of, slide }
 import /site/src/world { World, charge_sites, neutralize, take_hold }
 
-// Draws the needle between two places on the flat piece.
+// Draws the needle from site to site, along a line on the flat piece, which may be curved on the
+// table.
 fn sew_on(edit world: World, garment: Garment, from: Vec2, to: Vec2) {
   cloth = world.pile.piece(garment).cloth
-  ends = [from, to].map(flat => cloth.places[cloth.mesh.site_near(flat)])
-  draw_with(edit world, :needle, ends[0], ends[1], 1)
+  [first, last] = [from, to].map(flat => cloth.mesh.rest[cloth.mesh.site_near(flat)])
+    else panic("a line has two ends")
+  steps = ((last - first).length() * 2).to_int_clamped(1, 1000)
+  places = List.filled_by(
+    steps + 1,
+    step => cloth.places[cloth.mesh.site_near(first.mix(last, F32(step) / F32(steps)))],
+  )
+  world.press(:mouse, places[0], :needle)
+  for place in places { world.move_hand(:mouse, place) }
+  let_go(edit world)
 }
 
 fn thread_on(world: World, garment: Garment) -> List<Size> {

@@ -32,7 +32,9 @@ pub fn find(pile: Pile, stitches: [Stitch]) -> List<Contact> {
       lay_wire(edit plots, Wire { a: stitch.a, b: stitch.b, from, to, level }, edit found)
     }
 
-    if lowest < level < highest { lay_cloth(edit plots, pile.piece(pile.stack[level]).cloth, level) }
+    if lowest < level < highest {
+      lay_cloth(edit plots, pile.piece(pile.stack[level]).cloth, level)
+    }
   }
 
   found.keys()

@@ -70,8 +70,8 @@ pub fn expect_true_map(map: Overlaps, pile: Pile) {
   }
 }
 
-// Dots all over the cloth that's within 3 centimeters of a place, the nearest first. Each is carried
-// from the flat piece to the table on its triangle, as it is in the picture.
+// Dots all over the cloth that's within 3 centimeters of a place, the nearest first. Each is
+// carried from the flat piece to the table on its triangle, as it is in the picture.
 fn dots_around(piece: Piece, place: Vec2) -> List<Vec2> {
   var dots = List<Vec2>()
   for square in piece.cloth.mesh.squares {

@@ -8,7 +8,7 @@ import ./garments { Garment }
 import ./lattice
 
 // How near to a site a hand has to be, to find its piece from bare table.
-pub const reach: F32 = 3
+const reach: F32 = 3
 
 // A hand on bare table feels for cloth at these distances. They stop short of 2.5 centimeters,
 // since wool's edge is fuzzy.
@@ -114,6 +114,12 @@ pub fn Pile.spot_at(self, place: Vec2) -> Spot? {
   }
 
   none
+}
+
+// The site that's nearest to a spot along the cloth, and so is on the same layer of a fold.
+pub fn Pile.site_of(self, spot: Spot) -> Size {
+  piece = @piece(spot.garment)
+  piece.first_site + piece.cloth.mesh.site_near(spot.flat)
 }
 
 // The nearest site of the piece that a hand finds.
