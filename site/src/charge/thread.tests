@@ -1,5 +1,7 @@
 import /site/src/laundry/overlaps { Overlaps }
-import /site/src/playing { draw_with, let_go, pass_time, put_down, sites_of, slide }
+import /site/src/playing { draw_with, let_go, pass_time, put_down, rub_all, sites_of, slide }
+import /site/src/sewing { bend_scarf, seams_on, spread_scarf }
+import /site/src/washing { wash_at }
 import /site/src/world { World, charge_sites, neutralize, take_hold }
 
 // Draws the needle from site to site, along a line on the flat piece, which may be curved on the
@@ -208,4 +210,31 @@ test "a thread keeps its charge from another that runs beside it, across dry clo
   // Water between them lets it over.
   draw_with(edit world, :spray, vec2(-60, 24), vec2(-60, 24), 60)
   expect world.charge_on(:wool_scarf) - charge_at(world, first) > 10
+}
+
+// Rubs the balloon on the wool scarf's right end, and washes it off again.
+fn charge_right_end(edit world: World) {
+  world.press(:mouse, vec2(-2, 0), :fingers)
+  rub_all(edit world, [(:mouse, vec2(-22, 30))])
+  let_go(edit world)
+  wash_at(edit world, vec2(-30, 30))
+}
+
+test "two seams on a folded scarf share their charge where they cross, until it's spread out" {
+  var world = World(u32(each(1..=3)))
+  draw_with(edit world, :needle, vec2(-76, 24), vec2(-56, 24), 60)
+  draw_with(edit world, :needle, vec2(-12, 30), vec2(-32, 30), 60)
+  [left, right] = seams_on(world, :wool_scarf) else panic("there should be two seams")
+  charge_right_end(edit world)
+  (total, ground) = (charge_at(world, right), world.ledger.ground)
+  expect 100 <= total <= 145 and charge_at(world, left) == 0
+
+  bend_scarf(edit world, vec2(-40, 15), vec2(-48, 15))
+  spread_scarf(edit world)
+  shared = charge_at(world, left)
+  expect 50 <= shared <= 75 and 50 <= charge_at(world, right) <= 75
+  expect world.ledger.ground == ground
+
+  charge_right_end(edit world)
+  expect charge_at(world, left) == shared and charge_at(world, right) > 100
 }
