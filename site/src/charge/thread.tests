@@ -238,3 +238,38 @@ test "two seams on a folded scarf share their charge where they cross, until it'
   charge_right_end(edit world)
   expect charge_at(world, left) == shared and charge_at(world, right) > 100
 }
+
+test "threads on one scarf are level at once wherever its folds cross them, and only then" {
+  set_time_limit(5m)
+  is_on_top = each(true, false)
+  var dice = Dice(1), meetings = List<Meeting>()
+  for angles in 0..16 {
+    var world = World(1)
+    left = sew_seam(edit world, :wool_scarf, vec2(-24, 0), angles / 4 * 2)
+    right = sew_seam(edit world, :wool_scarf, vec2(24, 0), angles % 4 * 2 + 1)
+
+    // Each fold follows from the last, so threads that have met must part again.
+    for trial in 0..8 {
+      aside = dice.heading() * F32(trial * trial) / 4
+      bend_scarf(edit world, vec2(-40, 15) + dice.heading() * 2, vec2(-48, 15) + aside)
+      if not is_on_top {
+        draw_with(edit world, :fingers, vec2(45, 29), vec2(45, 29), 1)
+      }
+
+      neutralize(edit world)
+      charged = ends_of(if trial % 2 == 0 { left } else { right })
+      charge_sites(edit world, charged, 12)
+      pass_time(edit world, 10)
+      meeting = meeting_of(world.pile, left, right)
+      levels = ends_of(left + right).map(site => world.ledger.charges[site]).sorted()
+      if meeting == :crossed { expect levels[levels.size - 1] - levels[0] <= 2 }
+      if meeting == :far_apart { expect charge_at(world, charged) == 12 * charged.size }
+
+      meetings.push(meeting)
+    }
+  }
+
+  for kind in [Meeting.crossed, :far_apart] {
+    expect meetings.count(meeting => meeting == kind) >= 10
+  }
+}
