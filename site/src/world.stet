@@ -314,7 +314,7 @@ pub fn World.step(edit self) {
     are_joined(@pile, @overlaps.contacts, a, b) or are_in_contact(@overlaps.crossings, a, b)
   }
 
-  // Where they don't, it takes a stitch to carry it, or water between two neighboring sites.
+  // Anywhere else, it takes a stitch to carry it, or water between two neighboring sites.
   claim every Ledger.flow(ledger, a, b) returned _ {
     are_in_contact(@overlaps.contacts, a, b)
       or are_in_contact(@overlaps.crossings, a, b)

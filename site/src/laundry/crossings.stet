@@ -1,4 +1,4 @@
-// Finds where one piece's thread crosses another's, which is seldom right at a site.
+// Finds where thread crosses thread, on two pieces or on one, which is seldom right at a site.
 import shading { Vec2, vec2 }
 import /site/src/charge/thread { Stitch }
 import ./cloth { Cloth }
@@ -23,7 +23,6 @@ pub fn find(pile: Pile, stitches: [Stitch]) -> List<Contact> {
   sewn = pile.stack.map(garment => stitches.filter(stitch => pile.owners[stitch.a] == garment))
   lowest = sewn.find_where(own => not own.is_empty()) else return []
   highest = sewn.find_last_where(own => not own.is_empty()) else return []
-  if lowest == highest { return [] }
 
   var plots = Map<Int, Plot>(), found = Set<Contact>()
   for level in lowest..=highest {
@@ -44,7 +43,7 @@ fn lay_wire(edit plots: Map<Int, Plot>, upper: Wire, edit found: Set<Contact>) {
   for key in plots_around([upper.from, upper.to]) {
     edit plot = plots.get_or_insert(key, Plot {})
     for lower in plot.wires {
-      if lower.level == upper.level { break }
+      if upper.has_end(lower.a) or upper.has_end(lower.b) { continue }
       along_upper = upper.share_before(lower) else continue
       along_lower = lower.share_before(upper) else continue
 
@@ -104,6 +103,8 @@ fn Wire.share_before(self, other: Wire) -> F32? {
   (start, end) = (side_of(other.from, other.to, @from), side_of(other.from, other.to, @to))
   if (start < 0) == (end < 0) { none } else { start / (start - end) }
 }
+
+fn Wire.has_end(self, site: Size) -> Bool { @a == site or @b == site }
 
 fn Wire.end_by(self, share: F32) -> Size {
   if share < 0.5 { @a } else { @b }

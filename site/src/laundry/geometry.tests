@@ -47,10 +47,10 @@ pub fn expect_true_map(map: Overlaps, pile: Pile) {
     touching.add((pile.stack[high], pile.stack[low]))
   }
 
-  // Crossed threads touch somewhere between their sites.
+  // Crossed threads touch somewhere between their sites, and may be on one piece.
   for crossing in map.crossings {
     (low, high) = (level_of(pile, crossing.lower), level_of(pile, crossing.upper))
-    expect low < high
+    expect low <= high and crossing.lower != crossing.upper
     expect (pile.place_of(crossing.lower) - pile.place_of(crossing.upper)).length() < far
     touching.add((pile.stack[low], pile.stack[high]))
     touching.add((pile.stack[high], pile.stack[low]))
