@@ -82,10 +82,19 @@ pub fn Cloth.patch(self, square: Square) -> Patch {
 // it's on the layer that's drawn last.
 pub fn Cloth.flat_at(self, place: Vec2) -> Vec2? {
   for square in reverse @mesh.squares {
-    if @patch(square).flat_at(place) is some(flat) { return flat }
+    if not @is_beside(square, place) and @patch(square).flat_at(place) is some(flat) { return flat }
   }
 
   none
+}
+
+// Whether a square is wholly to the left or the right of a place, which quickly rules most out.
+fn Cloth.is_beside(self, square: Square, place: Vec2) -> Bool {
+  [a, b, c, d] = square
+  is_left = @places[a].x < place.x
+  (@places[b].x < place.x) == is_left
+    and (@places[c].x < place.x) == is_left
+    and (@places[d].x < place.x) == is_left
 }
 
 // Still cloth isn't stepped until it's held or woken.

@@ -105,9 +105,11 @@ pub fn Lattice.site_near(self, place: Vec2) -> Size { nearest(@rest[..@site_coun
 pub fn nearest(places: [Vec2], goal: Vec2) -> Size {
   claim result < places.size or places.is_empty()
 
-  var best: Size = 0
+  // This is written without vectors, which a browser would have to allocate.
+  var best: Size = 0, least = F32.infinity()
   for index, place in places {
-    if (place - goal).length_squared() < (places[best] - goal).length_squared() { best = index }
+    (x, y) = (place.x - goal.x, place.y - goal.y)
+    if x * x + y * y < least { (best, least) = (index, x * x + y * y) }
   }
 
   best
