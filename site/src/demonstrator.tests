@@ -93,6 +93,19 @@ test "a spark goes on the visitor's film up to the step in which it comes back, 
   expect world.photograph.count == before
 }
 
+test "pieces that it drops in the middle of a volley go on sparking, onto the visitor's film" {
+  var world = World(1), ghost = Demonstrator(1)
+  while world.photograph.count == 0 {
+    ghost.step(edit world)
+    world.step()
+  }
+
+  ghost.stand_back(edit world)
+  expect world.photograph.count == 0
+  ghost.run(edit world, 20)
+  expect world.photograph.count > 0 and not ghost.is_performing()
+}
+
 test "left alone, the table sparks in every minute, and no piece is lost or tied in a knot" {
   set_time_limit(10m)
   seed = u32(each(1..=2))
