@@ -1,4 +1,5 @@
 # Reviews
+The bugs in these two reviews have since been fixed, and their questions for the owner settled. README.md has the rules as they now stand.
 
 ## 2027-01-08, after Wash
 Places are in centimeters from the table's center, with y downward. Each case starts on a fresh table with Demo off.

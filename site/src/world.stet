@@ -197,7 +197,7 @@ fn World.sew(edit self, hand: Hand, to: Vec2) -> Size? {
   stitch_count = @embroidery.stitches.size
   end = @embroidery.move_needle(edit @ledger, @pile, hand.needle, hand.at, to)
 
-  // New thread may cross another piece's, though nothing has moved.
+  // New thread may cross other thread, though nothing has moved.
   if @embroidery.stitches.size > stitch_count { @map_overlaps() }
   end
 }

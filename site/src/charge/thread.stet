@@ -224,7 +224,7 @@ pub fn Embroidery.step(edit self, edit ledger: Ledger, overlaps: Overlaps, edit 
 
   for edit stitch in @stitches { stitch.current *= afterglow }
 
-  // Thread that lies on or across another piece's thread is as good as sewn to it.
+  // Thread that crosses any other, or lies on another piece's, is as good as sewn to it.
   junctions = overlaps.crossings + overlaps.contacts.filter(
     contact => ledger.sites[contact.upper].has_thread and ledger.sites[contact.lower].has_thread
   )
