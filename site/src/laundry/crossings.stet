@@ -50,6 +50,9 @@ fn lay_wire(edit plots: Map<Int, Plot>, upper: Wire, edit found: Set<Contact>) {
       // Two wires may share several plots, but they cross in just one.
       place = upper.from.mix(upper.to, along_upper)
       if line_of(place.y) * plots_in_row + line_of(place.x) != key { continue }
+
+      // Rounding can make two that lie in one line seem to cut each other, at different places.
+      if (lower.from.mix(lower.to, along_lower) - place).length() > 0.1 { continue }
       if plot.is_covered(lower.level, place) { continue }
       found.add(Contact { upper: upper.end_by(along_upper), lower: lower.end_by(along_lower) })
     }
