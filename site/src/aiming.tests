@@ -2,9 +2,10 @@
 import shading { Vec2, vec2 }
 import ./dice { Dice }
 import ./laundry/garments { Garment }
-import ./laundry/geometry { fair_finds }
-import ./playing { Carries, draw_with, heap_up, lay_sock }
-import ./washing { expect_alike, expect_as_new, stitches_on, wash_at }
+import ./testing/games { Carries, heap_up }
+import ./testing/geometry { fair_finds }
+import ./testing/inspecting { expect_alike, expect_as_new, stitches_on }
+import ./testing/playing { draw_with, lay_sock, wash_at }
 import ./world { World }
 
 fn sewn_sock_on_scarf() -> World {

@@ -1,6 +1,7 @@
 import shading { vec2 }
 import ./photograph { Photograph }
-import ./playing { middle_of, put_down, rub_at, sites_of, slide }
+import ./testing/inspecting { middle_of, sites_of }
+import ./testing/playing { put_down, rub_at, slide }
 import ./world { charge_sites }
 
 fn Demonstrator.run(edit self, edit world: World, seconds: Int) {

@@ -1,8 +1,7 @@
 import shading { vec2 }
 import ./charge/sparking { Strike, full_spark }
 import ./demonstrator { Demonstrator }
-import ./hands { rub_two_pairs }
-import ./playing { hand_at, rub_at, slide_all }
+import ./testing/playing { first_finger, hand_at, rub_at, rub_two_pairs, second_finger, slide_all }
 import ./world { World }
 
 // The steps in which a strike went off, and those in which the light grew or spread.
@@ -54,8 +53,8 @@ test "two volleys at once flare no more than three times a second, and both go o
     slide_all(
       edit world,
       [
-        (:finger(1), vec2(-30, 30).mix(vec2(-2, -2), share)),
-        (:finger(2), vec2(52, 27).mix(vec2(42, -10), share)),
+        (first_finger, vec2(-30, 30).mix(vec2(-2, -2), share)),
+        (second_finger, vec2(52, 27).mix(vec2(42, -10), share)),
       ],
       1,
     )

@@ -1,16 +1,16 @@
 // Several hands on the table at once.
-import shading { Vec2, vec2 }
+import shading { vec2 }
 import ./hand { HandId, Tool }
 import ./laundry/garments { Garment }
 import ./photograph { Track }
-import ./playing {
-  hand_at, held_spot, middle_of, pass_time, put_down, rub_all, sites_of, slide, slide_all,
+import ./testing/inspecting {
+  held_spot, is_in_view, middle_of, place_on, places_of, sites_of, thread_on,
 }
-import ./world { World, expect_at_rest, is_in_view, neutralize }
-
-const first = HandId.finger(1)
-const second = HandId.finger(2)
-const third = HandId.finger(3)
+import ./testing/playing {
+  expect_at_rest, first_finger, hand_at, pass_time, rub_all, rub_two_pairs, second_finger, slide,
+  slide_all, third_finger,
+}
+import ./world { World, neutralize }
 
 test "fingers that rest on bare table, or lift from it, make no difference to a rub" {
   var alone = World(1), crowded = World(1)
@@ -19,12 +19,12 @@ test "fingers that rest on bare table, or lift from it, make no difference to a 
     crowded.press(:finger(10 + finger), vec2(20 + F32(finger), -40), :fingers)
   }
 
-  alone.press(first, vec2(-2, 0), :fingers)
-  crowded.press(first, vec2(-2, 0), :fingers)
+  alone.press(first_finger, vec2(-2, 0), :fingers)
+  crowded.press(first_finger, vec2(-2, 0), :fingers)
   for stroke in 0..=12 {
     x: F32 = if stroke == 0 { -22 } else if stroke % 2 == 1 { -14 } else { -30 }
-    slide(edit alone, vec2(x, 30), if stroke == 0 { 20 } else { 10 }, id: first)
-    slide(edit crowded, vec2(x, 30), if stroke == 0 { 20 } else { 10 }, id: first)
+    slide(edit alone, vec2(x, 30), if stroke == 0 { 20 } else { 10 }, id: first_finger)
+    slide(edit crowded, vec2(x, 30), if stroke == 0 { 20 } else { 10 }, id: first_finger)
     if stroke >= 6 { crowded.lift(:finger(4 + stroke)) }
   }
 
@@ -36,28 +36,28 @@ test "fingers that rest on bare table, or lift from it, make no difference to a 
 test "an eleventh finger does nothing until it presses again, but the mouse and keyboard still play" {
   var world = World(1)
   for finger in 10..20 { world.press(:finger(finger), vec2(20, -40), :fingers) }
-  world.press(first, vec2(-2, 0), :fingers)
+  world.press(first_finger, vec2(-2, 0), :fingers)
   world.press(:mouse, vec2(33, -8), :fingers)
   world.press(:keyboard, vec2(-76, -24), :fingers)
   world.lift(:finger(10))
-  world.move_hand(first, vec2(-2, 1))
-  expect [first, :mouse, :keyboard].map(id => world.pile.held_by(id))
+  world.move_hand(first_finger, vec2(-2, 1))
+  expect [first_finger, :mouse, :keyboard].map(id => world.pile.held_by(id))
     == [none, :nylon_sock, :wool_sock]
-  world.press(first, vec2(-2, 0), :fingers)
-  expect world.pile.held_by(first) == :balloon
+  world.press(first_finger, vec2(-2, 0), :fingers)
+  expect world.pile.held_by(first_finger) == :balloon
 }
 
 test "a sock that's held still stays under its finger while the balloon is rubbed on it" {
   var world = World(u32(each(1..=3)))
-  world.press(first, vec2(-76, -24), :fingers)
+  world.press(first_finger, vec2(-76, -24), :fingers)
   pass_time(edit world, 10)
-  world.press(second, vec2(-2, 0), :fingers)
+  world.press(second_finger, vec2(-2, 0), :fingers)
   strokes = List.filled_by(12, stroke => (vec2(if stroke % 2 == 0 { -62 } else { -78 }, -20), 10))
   for (to, steps) in [(vec2(-70, -20), 30)] + strokes + [(vec2(-2, 0), each(10, 30, 90))] {
-    from = hand_at(world, id: second)
+    from = hand_at(world, id: second_finger)
     for step in 1..=steps {
-      slide(edit world, from.mix(to, F32(step) / F32(steps)), 1, id: second)
-      expect (held_spot(world, first) - vec2(-76, -24)).length() < 1
+      slide(edit world, from.mix(to, F32(step) / F32(steps)), 1, id: second_finger)
+      expect (held_spot(world, first_finger) - vec2(-76, -24)).length() < 1
     }
   }
 
@@ -67,9 +67,9 @@ test "a sock that's held still stays under its finger while the balloon is rubbe
 // Holds the wool sock with the first finger, and the balloon on top of it with the second.
 fn hold_balloon_on_sock() -> World {
   var world = World(1)
-  world.press(first, vec2(-76, -24), :fingers)
-  world.press(second, vec2(-2, 0), :fingers)
-  slide(edit world, vec2(-70, -20), 30, id: second)
+  world.press(first_finger, vec2(-76, -24), :fingers)
+  world.press(second_finger, vec2(-2, 0), :fingers)
+  slide(edit world, vec2(-70, -20), 30, id: second_finger)
   pass_time(edit world, 60)
   world
 }
@@ -77,22 +77,22 @@ fn hold_balloon_on_sock() -> World {
 test "a sock slides beneath a balloon that's held on it, and each hand keeps its piece" {
   var world = hold_balloon_on_sock()
   before = world.charge_on(:wool_sock)
-  slide(edit world, vec2(-76, -14), 30, id: first)
-  expect (held_spot(world, first) - vec2(-76, -14)).length() < 2
-  slide(edit world, vec2(-76, -24), 30, id: first)
+  slide(edit world, vec2(-76, -14), 30, id: first_finger)
+  expect (held_spot(world, first_finger) - vec2(-76, -14)).length() < 2
+  slide(edit world, vec2(-76, -24), 30, id: first_finger)
   expect world.charge_on(:wool_sock) > before + 50
   expect world.pile.stack[5..] == [:wool_sock, :balloon]
-  expect [first, second].map(id => world.pile.held_by(id)) == [:wool_sock, :balloon]
+  expect [first_finger, second_finger].map(id => world.pile.held_by(id)) == [:wool_sock, :balloon]
 }
 
 test "a held piece that's underneath tugs along the one that clings to it" {
   var world = World(1)
-  world.press(first, vec2(-2, 0), :fingers)
-  rub_all(edit world, [(first, vec2(-22, 30))])
-  world.press(second, vec2(-60, 25), :fingers)
-  world.lift(second)
+  world.press(first_finger, vec2(-2, 0), :fingers)
+  rub_all(edit world, [(first_finger, vec2(-22, 30))])
+  world.press(second_finger, vec2(-60, 25), :fingers)
+  world.lift(second_finger)
   before = middle_of(world, :wool_scarf)
-  slide(edit world, vec2(-5, -10), 40, id: first)
+  slide(edit world, vec2(-5, -10), 40, id: first_finger)
   expect world.pile.stack.last() == :wool_scarf
   expect 1.5 < before.y - middle_of(world, :wool_scarf).y < 15
 }
@@ -100,61 +100,46 @@ test "a held piece that's underneath tugs along the one that clings to it" {
 test "each spray wets its own spot, and a hand that carries a piece wets nothing" {
   var world = World(1)
   (left, right) = (vec2(-66, 25), vec2(-20, 29))
-  world.press(first, left, :spray)
-  world.press(second, right, :spray)
-  world.press(third, vec2(-76, -24), :fingers)
-  slide(edit world, vec2(-70, -24), 5, id: third)
+  world.press(first_finger, left, :spray)
+  world.press(second_finger, right, :spray)
+  world.press(third_finger, vec2(-76, -24), :fingers)
+  slide(edit world, vec2(-70, -24), 5, id: third_finger)
   for site in sites_of(world.pile, :wool_scarf) + sites_of(world.pile, :wool_sock) {
     expect world.ledger.sites[site].is_damp()
       == [left, right].any(spot => (world.pile.place_of(site) - spot).length() < 7)
   }
 }
 
-fn thread_on(world: World, garment: Garment) -> List<Vec2> {
-  sites_of(world.pile, garment)
-    .filter(site => world.ledger.sites[site].has_thread)
-    .map(site => world.pile.place_of(site))
-}
-
 test "two needles sew two seams, with no thread between them" {
   var world = World(1)
-  world.press(first, vec2(-74, 22), :needle)
-  world.press(second, vec2(-30, 30), :needle)
-  slide_all(edit world, [(first, vec2(-60, 24)), (second, vec2(-14, 29))], 30)
-  thread = thread_on(world, :wool_scarf)
+  world.press(first_finger, vec2(-74, 22), :needle)
+  world.press(second_finger, vec2(-30, 30), :needle)
+  slide_all(edit world, [(first_finger, vec2(-60, 24)), (second_finger, vec2(-14, 29))], 30)
+  thread = places_of(world, thread_on(world, :wool_scarf))
   expect thread.count(place => place.x < -56) >= 7 and thread.count(place => place.x > -34) >= 8
   expect not thread.any(place => -56 <= place.x <= -34)
 }
 
 test "cloth that's pulled from under a still needle isn't sewn, even once the needle moves" {
   var world = World(1)
-  world.press(first, vec2(-32, 29), :needle)
-  slide(edit world, vec2(-30, 29), 4, id: first)
+  world.press(first_finger, vec2(-32, 29), :needle)
+  slide(edit world, vec2(-30, 29), 4, id: first_finger)
   sewn = thread_on(world, :wool_scarf).size
-  world.press(second, vec2(-14, 29), :fingers)
-  slide_all(edit world, [(first, vec2(-30, 29)), (second, vec2(6, 29))], 40)
+  world.press(second_finger, vec2(-14, 29), :fingers)
+  slide_all(edit world, [(first_finger, vec2(-30, 29)), (second_finger, vec2(6, 29))], 40)
   pass_time(edit world, 120)
   expect thread_on(world, :wool_scarf).size == sewn
 
-  slide(edit world, vec2(-26, 29), 4, id: first)
+  slide(edit world, vec2(-26, 29), 4, id: first_finger)
   expect sewn < thread_on(world, :wool_scarf).size <= sewn + 4
 }
 
 test "a needle sews a piece that another hand is holding" {
   var world = World(1)
-  world.press(first, vec2(-14, 29), :fingers)
-  world.press(second, vec2(-74, 22), :needle)
-  slide(edit world, vec2(-60, 24), 20, id: second)
-  expect thread_on(world, :wool_scarf).size >= 7 and world.pile.held_by(first) == :wool_scarf
-}
-
-// Rubs the balloon on the wool scarf, and the nylon sock on the silk one.
-pub fn rub_two_pairs(seed: u32) -> World {
-  var world = World(seed)
-  world.press(first, vec2(-2, 0), :fingers)
-  world.press(second, vec2(33, -8), :fingers)
-  rub_all(edit world, [(first, vec2(-22, 30)), (second, vec2(60, 27))])
-  world
+  world.press(first_finger, vec2(-14, 29), :fingers)
+  world.press(second_finger, vec2(-74, 22), :needle)
+  slide(edit world, vec2(-60, 24), 20, id: second_finger)
+  expect thread_on(world, :wool_scarf).size >= 7 and world.pile.held_by(first_finger) == :wool_scarf
 }
 
 // Whether a strike had one end on each of two pieces, as they lie now.
@@ -168,10 +153,13 @@ fn joins(world: World, track: Track, pair: [Garment]) -> Bool {
 // Pulls both pairs apart in half a second, and counts each one's strikes until a second later.
 fn peel_two_pairs(edit world: World) -> List<Int> {
   var counts: List<Int> = [0, 0]
-  (left, right) = (hand_at(world, id: first), hand_at(world, id: second))
+  (left, right) = (hand_at(world, id: first_finger), hand_at(world, id: second_finger))
   for step in 1..=90 {
     share = min(F32(step) / 30, 1)
-    goals = [(first, left.mix(vec2(-2, -2), share)), (second, right.mix(vec2(42, -10), share))]
+    goals = [
+      (first_finger, left.mix(vec2(-2, -2), share)),
+      (second_finger, right.mix(vec2(42, -10), share)),
+    ]
     slide_all(edit world, goals, 1)
     counts[0] += world.new_tracks().count(track => joins(world, track, [:balloon, :wool_scarf]))
     counts[1] += world.new_tracks().count(track => joins(world, track, [:nylon_sock, :silk_scarf]))
@@ -196,9 +184,9 @@ test "one pair's volley doesn't hold up another's" {
     together += peel_two_pairs(edit both)[pair]
 
     // The other hand makes the same moves, but empty.
-    one.press(first, if pair == 0 { vec2(-2, 0) } else { vec2(20, -40) }, :fingers)
-    one.press(second, if pair == 1 { vec2(33, -8) } else { vec2(20, -40) }, :fingers)
-    rub_all(edit one, [(first, vec2(-22, 30)), (second, vec2(60, 27))])
+    one.press(first_finger, if pair == 0 { vec2(-2, 0) } else { vec2(20, -40) }, :fingers)
+    one.press(second_finger, if pair == 1 { vec2(33, -8) } else { vec2(20, -40) }, :fingers)
+    rub_all(edit one, [(first_finger, vec2(-22, 30)), (second_finger, vec2(60, 27))])
     alone += peel_two_pairs(edit one)[pair]
   }
 
@@ -207,14 +195,14 @@ test "one pair's volley doesn't hold up another's" {
 
 test "two pieces that cling in still hands are at rest within five seconds" {
   var world = hold_balloon_on_sock()
-  rub_all(edit world, [(second, vec2(-70, -20))])
+  rub_all(edit world, [(second_finger, vec2(-70, -20))])
   pass_time(edit world, 300)
   expect world.charge_on(:wool_sock) > 100
   expect_at_rest(edit world, each(Garment.wool_sock, :balloon))
 }
 
 fn span_of(world: World) -> F32 {
-  (held_spot(world, first) - held_spot(world, second)).length()
+  (held_spot(world, first_finger) - held_spot(world, second_finger)).length()
 }
 
 fn is_at_hand(world: World, id: HandId) -> Bool {
@@ -223,35 +211,35 @@ fn is_at_hand(world: World, id: HandId) -> Bool {
 
 test "two fingers turn a scarf and pull it taut, a third gets nothing, and the last carries on" {
   var world = World(1)
-  world.press(first, vec2(-74, 22), :fingers)
-  world.press(second, vec2(-14, 29), :fingers)
-  slide_all(edit world, [(first, vec2(0, -30)), (second, vec2(0, 30))], 120)
-  expect is_at_hand(world, first) and is_at_hand(world, second)
+  world.press(first_finger, vec2(-74, 22), :fingers)
+  world.press(second_finger, vec2(-14, 29), :fingers)
+  slide_all(edit world, [(first_finger, vec2(0, -30)), (second_finger, vec2(0, 30))], 120)
+  expect is_at_hand(world, first_finger) and is_at_hand(world, second_finger)
   expect sites_of(world.pile, :wool_scarf).all(site => world.pile.place_of(site).x.abs() < 16)
 
-  slide_all(edit world, [(first, vec2(0, -45)), (second, vec2(0, 45))], 30)
+  slide_all(edit world, [(first_finger, vec2(0, -45)), (second_finger, vec2(0, 45))], 30)
   pass_time(edit world, 300)
   expect 60 < span_of(world) <= 66
   expect_at_rest(edit world, :wool_scarf)
 
   taut = copy world.pile.piece(:wool_scarf).cloth.places
-  world.press(third, middle_of(world, :wool_scarf), :fingers)
-  slide(edit world, vec2(-40, 0), 30, id: third)
+  world.press(third_finger, middle_of(world, :wool_scarf), :fingers)
+  slide(edit world, vec2(-40, 0), 30, id: third_finger)
   expect world.pile.piece(:wool_scarf).cloth.places == taut
 
-  spot = world.pile.holds[second].grip.node
-  world.lift(first)
-  slide_all(edit world, [(second, vec2(-50, 30)), (third, vec2(0, 0))], 60)
+  spot = world.pile.holds[second_finger].grip.node
+  world.lift(first_finger)
+  slide_all(edit world, [(second_finger, vec2(-50, 30)), (third_finger, vec2(0, 0))], 60)
   pass_time(edit world, 30)
-  expect world.pile.holds[second].grip.node == spot and is_at_hand(world, second)
-  expect world.pile.held_by(third) is none
+  expect world.pile.holds[second_finger].grip.node == spot and is_at_hand(world, second_finger)
+  expect world.pile.held_by(third_finger) is none
 }
 
 test "two fingers bunch a scarf between them" {
   var world = World(1)
-  world.press(first, vec2(-74, 22), :fingers)
-  world.press(second, vec2(-14, 29), :fingers)
-  slide_all(edit world, [(first, vec2(-54, 25)), (second, vec2(-34, 25))], 60)
+  world.press(first_finger, vec2(-74, 22), :fingers)
+  world.press(second_finger, vec2(-14, 29), :fingers)
+  slide_all(edit world, [(first_finger, vec2(-54, 25)), (second_finger, vec2(-34, 25))], 60)
   expect span_of(world) < 26
 }
 
@@ -270,23 +258,28 @@ fn distortion_of(world: World) -> F32 {
 test "two fingers turn the balloon, and it keeps its shape however near or far they go" {
   var world = World(1)
   (start, end): (F32, F32) = (each(2, 8), each(2, 8, 30))
-  world.press(first, vec2(-2 - start, -2), :fingers)
-  world.press(second, vec2(-2 + start, -2), :fingers)
+  world.press(first_finger, vec2(-2 - start, -2), :fingers)
+  world.press(second_finger, vec2(-2 + start, -2), :fingers)
   for step in 1..=90 {
     share = min(F32(step) / 60, 1)
     arm = shading.direction(share * 1.5708) * shading.mix(start, end, share)
-    slide_all(edit world, [(first, vec2(-2, -2) - arm), (second, vec2(-2, -2) + arm)], 1)
+    slide_all(
+      edit world,
+      [(first_finger, vec2(-2, -2) - arm), (second_finger, vec2(-2, -2) + arm)],
+      1,
+    )
     expect distortion_of(world) < 0.5
   }
 
-  expect (held_spot(world, second) - held_spot(world, first)).normalize_or_zero().y > 0.95
+  expect (held_spot(world, second_finger) - held_spot(world, first_finger)).normalize_or_zero().y
+    > 0.95
 }
 
 test "the balloon keeps its shape when two hands force it against the table's edge" {
   var world = World(1)
-  world.press(first, place_on(world, :balloon, 14), :fingers)
-  world.press(second, place_on(world, :balloon, 0), :fingers)
-  slide_all(edit world, [(first, vec2(-78, -44)), (second, vec2(-85, 27))], 1)
+  world.press(first_finger, place_on(world, :balloon, 14), :fingers)
+  world.press(second_finger, place_on(world, :balloon, 0), :fingers)
+  slide_all(edit world, [(first_finger, vec2(-78, -44)), (second_finger, vec2(-85, 27))], 1)
   for _ in 0..300 {
     world.step()
     expect distortion_of(world) < 0.5
@@ -299,11 +292,6 @@ type Player = Int where 0 <= it < 12
 type Steps = Int where 0 <= it <= 20
 data Turn { player: Player, deed: Deed, steps: Steps }
 type Turns = List<Turn> where it.size <= 20
-
-fn place_on(world: World, garment: Garment, node: u8) -> Vec2 {
-  sites = sites_of(world.pile, garment)
-  world.pile.place_of(sites[node % sites.size])
-}
 
 // Takes a step, and expects each piece in two hands to keep within its stretch.
 fn step_within_span(edit world: World) {
@@ -342,16 +330,17 @@ test "however two hands pull a piece, it stretches a tenth at most, and rests in
 ) {
   set_time_limit(5m)
   var world = World(1)
-  world.press(first, place_on(world, garment, nodes.0), :fingers)
-  world.press(second, place_on(world, garment, nodes.1), :fingers)
+  world.press(first_finger, place_on(world, garment, nodes.0), :fingers)
+  world.press(second_finger, place_on(world, garment, nodes.1), :fingers)
   for pull in pulls {
-    world.move_hand(first, vec2(F32(pull.x), F32(pull.y)))
-    world.move_hand(second, vec2(F32(pull.other_x), F32(pull.other_y)))
+    world.move_hand(first_finger, vec2(F32(pull.x), F32(pull.y)))
+    world.move_hand(second_finger, vec2(F32(pull.other_x), F32(pull.other_y)))
     for _ in 0..pull.steps { step_within_span(edit world) }
   }
 
   for _ in 0..300 { step_within_span(edit world) }
-  expect world.pile.held_by(first) == garment and world.pile.held_by(second) == garment
+  expect world.pile.held_by(first_finger) == garment
+    and world.pile.held_by(second_finger) == garment
   expect is_in_view(middle_of(world, garment)) and distortion_of(world) < 0.5
   expect_at_rest(edit world, garment)
 }

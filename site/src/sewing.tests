@@ -1,49 +1,18 @@
 // Where a needle's thread goes.
 import shading { Vec2, vec2 }
 import ./charge/thread { Stitch }
-import ./hand { HandId }
 import ./laundry/garments { Garment }
 import ./laundry/shapes { line_distance }
-import ./playing { Carries, heap_up, draw_with, lay_sock, pass_time, rub_all, sites_of, slide_all }
-import ./washing { stitches_on }
+import ./testing/games { Carries, heap_up }
+import ./testing/inspecting { seams_on, sites_of, stitches_on }
+import ./testing/playing { bend_scarf, draw_with, lay_sock, pass_time, rub_at, spread_scarf }
 import ./world { World }
-
-const left_hand = HandId.finger(1)
-const right_hand = HandId.finger(2)
-const left_end = vec2(-74, 22)
-const right_end = vec2(-14, 29)
-
-// Takes the wool scarf by its ends, carries them to two places in a second, and holds them for two.
-pub fn bend_scarf(edit world: World, left: Vec2, right: Vec2) {
-  world.press(left_hand, left_end, :fingers)
-  world.press(right_hand, right_end, :fingers)
-  slide_all(edit world, [(left_hand, left), (right_hand, right)], 60)
-  pass_time(edit world, 120)
-}
-
-pub fn spread_scarf(edit world: World) {
-  slide_all(edit world, [(left_hand, left_end), (right_hand, right_end)], 60)
-  pass_time(edit world, 120)
-  world.lift_all()
-}
 
 // A stitch is straight, so it's no farther from a stroke than its ends are.
 fn expect_by_stroke(world: World, stitches: [Stitch], from: Vec2, to: Vec2) {
   for site in stitches.flat_map(stitch => [stitch.a, stitch.b]) {
     expect line_distance(world.pile.place_of(site), from, to) <= 3
   }
-}
-
-// The sites of each run of stitches that hangs together.
-pub fn seams_on(world: World, garment: Garment) -> List<List<Size>> {
-  var seams = List<List<Size>>()
-  for stitch in stitches_on(world, garment) {
-    joined = seams.filter(seam => seam.has(stitch.a) or seam.has(stitch.b))
-    seams.retain(seam => not joined.has(seam))
-    seams.push(Set.of(joined.flat_map(seam => seam) + [stitch.a, stitch.b]).keys())
-  }
-
-  seams
 }
 
 test "a short stroke across the ends of a bent scarf sews just there, and joins neither to the other" {
@@ -54,8 +23,7 @@ test "a short stroke across the ends of a bent scarf sews just there, and joins 
   expect_by_stroke(world, stitches_on(world, :wool_scarf), vec2(-46, 22), vec2(-42, 22))
 
   spread_scarf(edit world)
-  world.press(:mouse, vec2(-2, 0), :fingers)
-  rub_all(edit world, [(:mouse, vec2(-18, 27))])
+  rub_at(edit world, :balloon, vec2(-18, 27))
   expect world.charge_on(:wool_scarf) > 300
   for site in sites_of(world.pile, :wool_scarf) {
     expect world.pile.place_of(site).x > -50 or world.ledger.charges[site] == 0

@@ -1,51 +1,21 @@
 // Washing one piece, on the world without a page.
-import shading { Vec2, vec2 }
-import ./charge/thread { Stitch }
-import ./hand { HandId, Tool }
+import shading { vec2 }
+import ./hand { HandId }
 import ./laundry/garments { Garment }
-import ./laundry/geometry { fair_finds }
-import ./playing {
-  draw_with, held_spot, let_go, middle_of, pass_time, put_down, rub_all, site_by, sites_of, slide,
-}
 import ./rules/ledger { Tally }
+import ./testing/games { Touches, play_with_fingers }
+import ./testing/geometry { fair_finds }
+import ./testing/inspecting {
+  expect_alike, expect_as_new, held_spot, middle_of, site_by, sites_of, stitches_on,
+}
+import ./testing/playing {
+  draw_with, let_go, pass_time, put_down, rub_all, rub_at, slide, wash, wash_at,
+}
 import ./world { World, charge_sites, expect_fresh_map, share_luck }
-
-pub fn wash_at(edit world: World, place: Vec2) {
-  world.press(:mouse, place, :wash)
-  let_go(edit world)
-}
-
-fn wash(edit world: World, garment: Garment) { wash_at(edit world, middle_of(world, garment)) }
-
-// Takes the balloon from its starting place, and rubs it at another.
-fn rub_balloon(edit world: World, place: Vec2 = vec2(-22, 30)) {
-  world.press(:mouse, vec2(-2, 0), :fingers)
-  rub_all(edit world, [(:mouse, place)])
-}
-
-pub fn stitches_on(world: World, garment: Garment) -> List<Stitch> {
-  world.embroidery.stitches.filter(stitch => world.pile.owners[stitch.a] == garment)
-}
-
-// Expects a piece to have the same charge, damp and thread on two tables.
-pub fn expect_alike(world: World, other: World, garment: Garment) {
-  for site in sites_of(world.pile, garment) {
-    expect world.ledger.sites[site] == other.ledger.sites[site]
-    expect world.ledger.charges[site] == other.ledger.charges[site]
-  }
-
-  expect stitches_on(world, garment) == stitches_on(other, garment)
-}
-
-pub fn expect_as_new(world: World, garment: Garment) {
-  fresh = World(1)
-  expect_alike(world, fresh, garment)
-  expect world.pile.piece(garment) == fresh.pile.piece(garment)
-}
 
 test "a washed balloon is back in its place with no charge, and the scarf beneath keeps its own" {
   var world = World(u32(each(1..=3)))
-  rub_balloon(edit world)
+  rub_at(edit world, :balloon, vec2(-22, 30))
   let_go(edit world)
   before = copy world
   charge = world.charge_on(:wool_scarf)
@@ -62,7 +32,7 @@ test "a washed balloon is back in its place with no charge, and the scarf beneat
 
 test "washing both of a pair that has sparked leaves no charge, and the same photograph" {
   var world = World(u32(each(1..=3)))
-  rub_balloon(edit world)
+  rub_at(edit world, :balloon, vec2(-22, 30))
   slide(edit world, vec2(-2, -2), 30)
   let_go(edit world)
   pass_time(edit world, 600)
@@ -73,7 +43,7 @@ test "washing both of a pair that has sparked leaves no charge, and the same pho
   wash_at(edit world, vec2(-60, 25))
   pass_time(edit world, 60)
   expect world.ledger.tally() == Tally {} and world.photograph == noted
-  rub_balloon(edit world)
+  rub_at(edit world, :balloon, vec2(-22, 30))
   expect -1000 < world.charge_on(:balloon) < -860
 }
 
@@ -97,11 +67,13 @@ fn spoil_and_wash_scarves() -> World {
 
 test "charge stays put on a washed scarf where its seam and its damp were, until it's sewn again" {
   var world = spoil_and_wash_scarves()
-  rub_balloon(edit world, place: vec2(-70, 24))
+  rub_at(edit world, :balloon, vec2(-70, 24))
   rub_all(edit world, [(:mouse, vec2(-30, 30))])
   let_go(edit world)
   pass_time(edit world, 120)
-  wash(edit world, :balloon)
+
+  // The balloon brushed the polyester sock on its way, and either could draw a spark.
+  for other in [Garment.balloon, :polyester_sock] { wash(edit world, other) }
   rubbed = copy world
   pass_time(edit world, 600)
   expect world.charge_on(:wool_scarf) > 600
@@ -118,7 +90,7 @@ test "charge stays put on a washed scarf where its seam and its damp were, until
 test "charge races along a washed silk scarf's zigzag, and not along its lost seam" {
   var world = spoil_and_wash_scarves()
   fresh = World(1)
-  rub_balloon(edit world, place: vec2(16, 30))
+  rub_at(edit world, :balloon, vec2(16, 30))
   far_end = sites_of(world.pile, :silk_scarf).filter(site => world.pile.place_of(site).x > 50)
   expect far_end.count(site => world.ledger.charges[site] > 0) >= 12
   expect far_end.all(site => fresh.ledger.sites[site].has_thread or world.ledger.charges[site] == 0)
@@ -171,7 +143,7 @@ const washer = HandId.finger(1)
 
 test "a piece that's held is washed where it is, and stays in the hand or hands" {
   var world = World(1)
-  rub_balloon(edit world)
+  rub_at(edit world, :balloon, vec2(-22, 30))
   if each(false, true) { world.press(:keyboard, vec2(-26, 28), :fingers) }
   before = copy world
   world.press(washer, vec2(-30, 30), :wash)
@@ -228,28 +200,12 @@ test "no bead of charge follows a washed piece across the table, and other piece
     == hops.filter(hop => not sock.has(hop.from) and not sock.any(site => hop.to == site))
 }
 
-// A hand draws a tool from the middle of a piece to somewhere else, and may stay pressed there.
-data Stroke { from: Garment, tool: Tool?, x: i8, y: i8, stays: Bool }
-type Strokes = List<Stroke> where it.size <= 8
-
-fn play(strokes: [Stroke]) -> World {
-  var world = World(1)
-  for index, stroke in strokes {
-    id = HandId.finger(10 + index)
-    world.press(id, middle_of(world, stroke.from), stroke.tool else :fingers)
-    slide(edit world, vec2(F32(stroke.x), F32(stroke.y)) / 2, 15, id: id)
-    if not stroke.stays { world.lift(id) }
-  }
-
-  world
-}
-
 test "however hands have played, a wash makes the top piece new and changes no other" (
-  strokes: Strokes,
+  touches: Touches,
   aimed_at: Garment,
 ) {
   set_time_limit(5m)
-  var world = play(strokes)
+  var world = play_with_fingers(touches)
   before = copy world
   place = world.pile.place_of(site_by(world.pile, aimed_at, middle_of(world, aimed_at)))
   washed = world.pile.owners[world.pile.site_at(place) else panic("a piece lies there")]

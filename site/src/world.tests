@@ -1,8 +1,9 @@
 import shading { vec2 }
-import ./laundry/geometry { expect_true_map }
-import ./playing {
-  draw_with, give_charge, grab, hand_at, let_go, middle_of, pass_time, put_down, rub_at, site_by,
-  sites_of, slide,
+import ./testing/games { Stroke, Strokes, play_with_mouse }
+import ./testing/geometry { expect_true_map }
+import ./testing/inspecting { is_in_view, middle_of, site_by, sites_of }
+import ./testing/playing {
+  draw_with, expect_at_rest, give_charge, grab, hand_at, let_go, pass_time, put_down, rub_at, slide,
 }
 
 // For the tests of other modules, which can't write a World's ledger.
@@ -263,9 +264,6 @@ test "a press on the bare table picks up nothing that it then passes over" {
   expect world.pile.held_by(:mouse) is none
 }
 
-// The picture has 1.5 centimeters to spare around the table.
-pub fn is_in_view(place: shading.Vec2) -> Bool { place.x.abs() < 91.5 and place.y.abs() < 47.5 }
-
 test "a piece that's held against the table's edge lies on the table once it's let go" {
   set_time_limit(2m)
   var world = World(1)
@@ -277,16 +275,6 @@ test "a piece that's held against the table's edge lies on the table once it's l
   let_go(edit world)
   pass_time(edit world, 300)
   expect sites_of(world.pile, garment).all(site => is_in_view(world.pile.place_of(site)))
-}
-
-// Expects a piece to lie just where it is for the next ten seconds.
-pub fn expect_at_rest(edit world: World, garment: Garment) {
-  places = copy world.pile.piece(garment).cloth.places
-  for _ in 0..600 {
-    world.step()
-    cloth = world.pile.piece(garment).cloth
-    expect cloth.is_still and cloth.places == places
-  }
 }
 
 test "a scarf that's held still at the table's edge stops in five seconds, and rubs up no more" {
@@ -527,30 +515,12 @@ test "no tool does anything until it's pressed" {
   expect world.ledger == untouched.ledger and world.pile == untouched.pile
 }
 
-// The pointer can go well beyond the table, and can move or be lifted between two steps.
-data Stroke { from: Garment, node: u8, x: i8, y: i8, steps: Steps, tool: Tool? }
-type Steps = Int where 0 <= it <= 40
-type Strokes = List<Stroke> where it.size <= 10
-
-fn play(strokes: [Stroke]) -> World {
-  var world = World(1)
-  for stroke in strokes {
-    handles = sites_of(world.pile, stroke.from)
-    at = world.pile.place_of(handles[stroke.node % handles.size])
-    let_go(edit world)
-    world.press(:mouse, at, stroke.tool else :fingers)
-    slide(edit world, vec2(F32(stroke.x), F32(stroke.y)), stroke.steps)
-  }
-
-  world
-}
-
 test "however a visitor plays and pauses, each piece comes to rest on the table, right side out" (
   strokes: Strokes,
   pause: u8,
 ) {
   set_time_limit(5m)
-  var world = play(strokes)
+  var world = play_with_mouse(strokes)
   pass_time(edit world, pause)
   let_go(edit world)
   pass_time(edit world, 900)
@@ -587,12 +557,13 @@ test "however a visitor plays, the piece in their hand is at rest five seconds a
   last: Stroke,
 ) {
   set_time_limit(5m)
-  var world = play(strokes + [Stroke { ..last, tool: :fingers }])
+  var world = play_with_mouse(strokes + [Stroke { ..last, tool: :fingers }])
   expect_rest_in_hand(edit world)
 }
 
 test "a scarf that's dropped with a twist in it doesn't tremble for ever" {
-  var world = play([Stroke { from: :wool_scarf, node: 15, x: 22, y: 0, steps: 30, tool: none }])
+  var world =
+    play_with_mouse([Stroke { from: :wool_scarf, node: 15, x: 22, y: 0, steps: 30, tool: none }])
   let_go(edit world)
   pass_time(edit world, 300)
   expect world.pile.is_still()
@@ -604,7 +575,7 @@ test "however a visitor plays, the world knows which pieces touch and which lie 
   rest: u8,
 ) {
   set_time_limit(5m)
-  var world = play(strokes)
+  var world = play_with_mouse(strokes)
   if not is_still_pressed { let_go(edit world) }
   pass_time(edit world, rest)
   expect world.pile.stack.size == 7 and Set.of(world.pile.stack).size == 7

@@ -1,5 +1,6 @@
 import shading { vec2 }
-import /site/src/playing { give_charge, put_down, site_by, sites_of }
+import /site/src/testing/inspecting { site_by, sites_of }
+import /site/src/testing/playing { give_charge, put_down }
 import /site/src/world { World }
 
 // A spark between two full sites, for the tests of other modules, which can't make one.

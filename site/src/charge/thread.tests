@@ -1,7 +1,7 @@
-import /site/src/laundry/overlaps { Overlaps }
-import /site/src/playing { draw_with, let_go, pass_time, put_down, rub_all, sites_of, slide }
-import /site/src/sewing { bend_scarf, seams_on, spread_scarf }
-import /site/src/washing { wash_at }
+import /site/src/testing/inspecting { charge_at, seams_on, thread_on }
+import /site/src/testing/playing {
+  bend_scarf, draw_with, let_go, pass_time, put_down, rub_at, slide, spread_scarf, wash,
+}
 import /site/src/world { World, charge_sites, neutralize, take_hold }
 
 // Draws the needle from site to site, along a line on the flat piece, which may be curved on the
@@ -19,12 +19,6 @@ fn sew_on(edit world: World, garment: Garment, from: Vec2, to: Vec2) {
   for place in places { world.move_hand(:mouse, place) }
   let_go(edit world)
 }
-
-fn thread_on(world: World, garment: Garment) -> List<Size> {
-  sites_of(world.pile, garment).filter(site => world.ledger.sites[site].has_thread)
-}
-
-fn charge_at(world: World, sites: [Size]) -> Int { sites.sum(site => world.ledger.charges[site]) }
 
 test "charge races from one thread into another that crosses it between two sites" {
   var world = World(1)
@@ -212,20 +206,13 @@ test "a thread keeps its charge from another that runs beside it, across dry clo
   expect world.charge_on(:wool_scarf) - charge_at(world, first) > 10
 }
 
-// Rubs the balloon on the wool scarf's right end, and washes it off again.
-fn charge_right_end(edit world: World) {
-  world.press(:mouse, vec2(-2, 0), :fingers)
-  rub_all(edit world, [(:mouse, vec2(-22, 30))])
-  let_go(edit world)
-  wash_at(edit world, vec2(-30, 30))
-}
-
 test "two seams on a folded scarf share their charge where they cross, until it's spread out" {
   var world = World(u32(each(1..=3)))
   draw_with(edit world, :needle, vec2(-76, 24), vec2(-56, 24), 60)
   draw_with(edit world, :needle, vec2(-12, 30), vec2(-32, 30), 60)
   [left, right] = seams_on(world, :wool_scarf) else panic("there should be two seams")
-  charge_right_end(edit world)
+  rub_at(edit world, :balloon, vec2(-22, 30))
+  wash(edit world, :balloon)
   (total, ground) = (charge_at(world, right), world.ledger.ground)
   expect 100 <= total <= 145 and charge_at(world, left) == 0
 
@@ -235,7 +222,8 @@ test "two seams on a folded scarf share their charge where they cross, until it'
   expect 50 <= shared <= 75 and 50 <= charge_at(world, right) <= 75
   expect world.ledger.ground == ground
 
-  charge_right_end(edit world)
+  rub_at(edit world, :balloon, vec2(-22, 30))
+  wash(edit world, :balloon)
   expect charge_at(world, left) == shared and charge_at(world, right) > 100
 }
 

@@ -1,17 +1,17 @@
 // What visitors' hands do, for tests of the world that need no page.
 import shading { Vec2, vec2 }
-import ./hand { HandId, Tool }
-import ./laundry/garments { Garment }
-import ./laundry/pile { Pile }
-import ./rules/ledger { Ledger }
-import ./world { World }
+import /site/src/hand { HandId, Tool }
+import /site/src/laundry/garments { Garment }
+import /site/src/rules/ledger { Ledger }
+import /site/src/world { World }
+import ./inspecting { middle_of }
+
+pub const first_finger = HandId.finger(1)
+pub const second_finger = HandId.finger(2)
+pub const third_finger = HandId.finger(3)
 
 pub fn pass_time(edit world: World, steps: Int) {
   for _ in 0..steps { world.step() }
-}
-
-pub fn middle_of(world: World, garment: Garment) -> Vec2 {
-  world.pile.piece(garment).cloth.center()
 }
 
 // These use the mouse, unless they're given another hand.
@@ -71,6 +71,10 @@ pub fn put_down(edit world: World, garment: Garment, place: Vec2) {
   pass_time(edit world, 200)
 }
 
+pub fn wash_at(edit world: World, place: Vec2) { draw_with(edit world, :wash, place, place, 0) }
+
+pub fn wash(edit world: World, garment: Garment) { wash_at(edit world, middle_of(world, garment)) }
+
 // Lays the polyester sock across the wool scarf, which charges both on the way.
 pub fn lay_sock(edit world: World) {
   world.press(:mouse, vec2(-44, -14), :fingers)
@@ -80,40 +84,30 @@ pub fn lay_sock(edit world: World) {
   pass_time(edit world, 180)
 }
 
-// A hand takes a site of a piece to somewhere in the middle of the table.
-pub data Pinch { node: u8, x: i8, y: i8 }
-
-// One or two hands carry a piece, which bunches or folds it, and they may go on holding it.
-pub data Carry { garment: Garment, first: Pinch, second: Pinch?, stays: Bool }
-pub type Carries = List<Carry> where 1 <= it.size <= 5
-
-pub fn heap_up(edit world: World, carries: [Carry]) {
-  for index, carry in carries {
-    sites = sites_of(world.pile, carry.garment)
-    var goals = List<(HandId, Vec2)>()
-    for pinch in [some(carry.first), carry.second].filter_map(used => used) {
-      id = HandId.finger(10 + index * 2 + goals.size)
-      world.press(id, world.pile.place_of(sites[pinch.node % sites.size]), :fingers)
-      goals.push((id, vec2(F32(pinch.x), F32(pinch.y)) / 8))
-    }
-
-    slide_all(edit world, goals, 30)
-    pass_time(edit world, 20)
-    for (id, _) in goals {
-      if not carry.stays { world.lift(id) }
-    }
-  }
+// Rubs the balloon on the wool scarf, and the nylon sock on the silk one.
+pub fn rub_two_pairs(seed: u32) -> World {
+  var world = World(seed)
+  world.press(first_finger, vec2(-2, 0), :fingers)
+  world.press(second_finger, vec2(33, -8), :fingers)
+  rub_all(edit world, [(first_finger, vec2(-22, 30)), (second_finger, vec2(60, 27))])
+  world
 }
 
-pub fn sites_of(pile: Pile, garment: Garment) -> List<Size> {
-  piece = pile.piece(garment)
-  List.filled_by(piece.site_count(), node => Size(piece.first_site + node))
+const left_end = vec2(-74, 22)
+const right_end = vec2(-14, 29)
+
+// Takes the wool scarf by its ends, carries them to two places in a second, and holds them for two.
+pub fn bend_scarf(edit world: World, left: Vec2, right: Vec2) {
+  world.press(first_finger, left_end, :fingers)
+  world.press(second_finger, right_end, :fingers)
+  slide_all(edit world, [(first_finger, left), (second_finger, right)], 60)
+  pass_time(edit world, 120)
 }
 
-// The site of a piece that's nearest to a place on the table.
-pub fn site_by(pile: Pile, garment: Garment, place: Vec2) -> Size {
-  sites_of(pile, garment).min_by(site => (pile.place_of(site) - place).length())
-    else panic("a piece has sites")
+pub fn spread_scarf(edit world: World) {
+  slide_all(edit world, [(first_finger, left_end), (second_finger, right_end)], 60)
+  pass_time(edit world, 120)
+  world.lift_all()
 }
 
 // Charges just one site, by rubbing it on a sock from the end of the series and draining that.
@@ -131,8 +125,12 @@ pub fn give_charge(edit ledger: Ledger, site: Size, units: Int) {
   expect ledger.charges[site] == units
 }
 
-// Where the spot that a hand holds lies on the table.
-pub fn held_spot(world: World, id: HandId) -> Vec2 {
-  hold = world.pile.holds[id]
-  world.pile.piece(hold.garment).cloth.places[hold.grip.node]
+// Expects a piece to lie just where it is for the next ten seconds.
+pub fn expect_at_rest(edit world: World, garment: Garment) {
+  places = copy world.pile.piece(garment).cloth.places
+  for _ in 0..600 {
+    world.step()
+    cloth = world.pile.piece(garment).cloth
+    expect cloth.is_still and cloth.places == places
+  }
 }

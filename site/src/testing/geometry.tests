@@ -1,9 +1,9 @@
 // What lies on what, worked out slowly from the distances between sites. The map of Overlaps is in
 // whole centimeters, so it may answer either way for a distance between `near` and `far`.
 import shading { Vec2, vec2 }
-import ./garments { Garment }
-import ./overlaps { Overlaps }
-import ./pile { Piece, Pile }
+import /site/src/laundry/garments { Garment }
+import /site/src/laundry/overlaps { Overlaps }
+import /site/src/laundry/pile { Piece, Pile }
 
 const near: F32 = 0.95
 const far: F32 = 2.9
