@@ -3,9 +3,7 @@ import shading { vec2 }
 import ./hand { HandId, Tool }
 import ./laundry/garments { Garment }
 import ./photograph { Track }
-import ./testing/inspecting {
-  held_spot, is_in_view, middle_of, place_on, places_of, sites_of, thread_on,
-}
+import ./testing/inspecting { held_spot, is_in_view, middle_of, place_on, sites_of }
 import ./testing/playing {
   expect_at_rest, first_finger, hand_at, pass_time, rub_all, rub_two_pairs, second_finger, slide,
   slide_all, third_finger,
@@ -108,38 +106,6 @@ test "each spray wets its own spot, and a hand that carries a piece wets nothing
     expect world.ledger.sites[site].is_damp()
       == [left, right].any(spot => (world.pile.place_of(site) - spot).length() < 7)
   }
-}
-
-test "two needles sew two seams, with no thread between them" {
-  var world = World(1)
-  world.press(first_finger, vec2(-74, 22), :needle)
-  world.press(second_finger, vec2(-30, 30), :needle)
-  slide_all(edit world, [(first_finger, vec2(-60, 24)), (second_finger, vec2(-14, 29))], 30)
-  thread = places_of(world, thread_on(world, :wool_scarf))
-  expect thread.count(place => place.x < -56) >= 7 and thread.count(place => place.x > -34) >= 8
-  expect not thread.any(place => -56 <= place.x <= -34)
-}
-
-test "cloth that's pulled from under a still needle isn't sewn, even once the needle moves" {
-  var world = World(1)
-  world.press(first_finger, vec2(-32, 29), :needle)
-  slide(edit world, vec2(-30, 29), 4, id: first_finger)
-  sewn = thread_on(world, :wool_scarf).size
-  world.press(second_finger, vec2(-14, 29), :fingers)
-  slide_all(edit world, [(first_finger, vec2(-30, 29)), (second_finger, vec2(6, 29))], 40)
-  pass_time(edit world, 120)
-  expect thread_on(world, :wool_scarf).size == sewn
-
-  slide(edit world, vec2(-26, 29), 4, id: first_finger)
-  expect sewn < thread_on(world, :wool_scarf).size <= sewn + 4
-}
-
-test "a needle sews a piece that another hand is holding" {
-  var world = World(1)
-  world.press(first_finger, vec2(-14, 29), :fingers)
-  world.press(second_finger, vec2(-74, 22), :needle)
-  slide(edit world, vec2(-60, 24), 20, id: second_finger)
-  expect thread_on(world, :wool_scarf).size >= 7 and world.pile.held_by(first_finger) == :wool_scarf
 }
 
 // Whether a strike had one end on each of two pieces, as they lie now.

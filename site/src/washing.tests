@@ -1,15 +1,15 @@
 // Washing one piece, on the world without a page.
 import shading { vec2 }
-import ./hand { HandId }
 import ./laundry/garments { Garment }
 import ./rules/ledger { Tally }
 import ./testing/games { Touches, play_with_fingers }
-import ./testing/geometry { fair_finds }
+import ./testing/geometry { expect_true_map, fair_finds }
 import ./testing/inspecting {
   expect_alike, expect_as_new, held_spot, middle_of, site_by, sites_of, stitches_on,
 }
 import ./testing/playing {
-  draw_with, let_go, pass_time, put_down, rub_all, rub_at, slide, wash, wash_at,
+  draw_with, first_finger, let_go, pass_time, put_down, rub_all, rub_at, sew_everything, slide,
+  wash, wash_at,
 }
 import ./world { World, charge_sites, expect_fresh_map, share_luck }
 
@@ -139,14 +139,12 @@ test "a hand washes only where it lands, and carries nothing" {
   expect world.pile.pieces == before.pile.pieces
 }
 
-const washer = HandId.finger(1)
-
 test "a piece that's held is washed where it is, and stays in the hand or hands" {
   var world = World(1)
   rub_at(edit world, :balloon, vec2(-22, 30))
   if each(false, true) { world.press(:keyboard, vec2(-26, 28), :fingers) }
   before = copy world
-  world.press(washer, vec2(-30, 30), :wash)
+  world.press(first_finger, vec2(-30, 30), :wash)
   expect_alike(world, World(1), :balloon)
   expect_alike(world, before, :wool_scarf)
   expect world.pile == before.pile
@@ -163,22 +161,10 @@ test "a washed piece lands on one that's held, which stays in its hand" {
   world.press(:mouse, vec2(-44, -14), :fingers)
   slide(edit world, vec2(-2, -4), 60)
   pass_time(edit world, 300)
-  world.press(washer, middle_of(world, :balloon), :wash)
+  world.press(first_finger, middle_of(world, :balloon), :wash)
   pass_time(edit world, 60)
   expect_as_new(world, :balloon)
   expect world.pile.stack.last() == :balloon and world.pile.held_by(:mouse) == :polyester_sock
-}
-
-test "a needle whose scarf is washed in the middle of a seam sews on from where it is" {
-  var world = World(1)
-  world.press(:mouse, vec2(-74, 22), :needle)
-  slide(edit world, vec2(-60, 24), 20)
-  world.press(washer, vec2(-30, 30), :wash)
-  pass_time(edit world, 10)
-  expect_as_new(world, :wool_scarf)
-  slide(edit world, vec2(-50, 26), 20)
-  seam = stitches_on(world, :wool_scarf)
-  expect seam.size >= 4 and seam.all(stitch => world.pile.place_of(stitch.a).x > -63)
 }
 
 test "no bead of charge follows a washed piece across the table, and other pieces keep theirs" {
@@ -211,7 +197,7 @@ test "however hands have played, a wash makes the top piece new and changes no o
   washed = world.pile.owners[world.pile.site_at(place) else panic("a piece lies there")]
   expect fair_finds(world.pile, place).has(washed)
 
-  world.press(washer, place, :wash)
+  world.press(first_finger, place, :wash)
   if before.pile.is_held(washed) {
     expect_alike(world, World(1), washed)
     expect world.pile == before.pile
@@ -258,4 +244,22 @@ test "pieces that have all been washed rub, conduct and spark just as on a fresh
   expect used.ledger == fresh.ledger and used.pile == fresh.pile
   expect used.photograph.tracks[struck..].map(track => track.strike)
     == fresh.photograph.tracks.map(track => track.strike)
+}
+
+test "a heap that's sewn all over is washed from the top down, until the table is as it began" {
+  set_time_limit(5m)
+  var world = World(1)
+  sew_everything(edit world)
+  for garment in Garment.all.reversed() { put_down(edit world, garment, vec2(0, -5)) }
+  expect world.pile.stack == Garment.all.reversed() and world.embroidery.stitches.size > 3000
+  for garment in Garment.all {
+    world.press(:mouse, middle_of(world, garment), :wash)
+    let_go(edit world)
+    expect world.pile.stack.last() == garment
+    expect_true_map(world.overlaps, world.pile)
+  }
+
+  fresh = World(1)
+  expect world.ledger == fresh.ledger and world.embroidery == fresh.embroidery
+  expect world.pile == fresh.pile
 }

@@ -37,8 +37,8 @@ pub type World {
   pub readonly seepage: Seepage = Seepage(),
   pub readonly embroidery: Embroidery,
   pub readonly news: News = News(),
+  pub readonly overlaps: Overlaps,
   start: Start,
-  overlaps: Overlaps,
   dice: Dice,
 }
   // Each site is of its piece's material, and the balloon has no thread.

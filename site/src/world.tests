@@ -157,18 +157,6 @@ test "wet cloth dries in about two minutes" {
   expect world.ledger.sites.all(site => not site.is_damp())
 }
 
-test "charge races to the far end of the silk scarf, along its thread and nowhere else" {
-  var world = World(1)
-  rub_at(edit world, :balloon, vec2(16, 30))
-  far_end = List
-    .filled_by(world.ledger.sites.size, site => site)
-    .filter(site => world.pile.owners[site] == :silk_scarf and world.pile.place_of(site).x > 60)
-  expect far_end.count(site => world.ledger.charges[site] > 0) >= 6
-  for site in far_end {
-    expect world.ledger.sites[site].has_thread or world.ledger.charges[site] == 0
-  }
-}
-
 test "even a sharp tug gives a volley" {
   var world = World(u32(each(1..=5)))
   rub_at(edit world, :balloon, vec2(-22, 30))
@@ -330,52 +318,6 @@ test "a piece that's only tapped comes to the top, and shields the one below fro
   for site in aimed_at {
     expect world.ledger.sites[site].is_damp() == (world.pile.owners[site] == :wool_scarf)
   }
-}
-
-test "a quick stroke of the needle sews an unbroken thread, and leaves the piece where it is" {
-  var world = World(1)
-  (before, center) = (world.embroidery.stitches.size, middle_of(world, :wool_sock))
-  for _ in 0..2 {
-    draw_with(edit world, :needle, vec2(-77.5, -32.3), vec2(-75.5, -12.4), 1)
-  }
-
-  sewn = world.embroidery.stitches[before..]
-  expect sewn.size == 10
-  for index in 1..sewn.size { expect sewn[index].a == sewn[index - 1].b }
-  expect middle_of(world, :wool_sock) == center
-}
-
-test "a stroke from a sock's cuff to its toe sews both, but not the air between them" {
-  var world = World(1)
-  before = world.embroidery.stitches.size
-  draw_with(edit world, :needle, vec2(-76, -34), vec2(-58, -4), 1)
-  expect world.embroidery.stitches.size > before + 5
-
-  // The thread that's drawn is just the thread that conducts.
-  var stitched = Set<Size>()
-  for stitch in world.embroidery.stitches {
-    expect (world.pile.place_of(stitch.a) - world.pile.place_of(stitch.b)).length() < 3.2
-    stitched.add(stitch.a)
-    stitched.add(stitch.b)
-  }
-
-  for index, site in world.ledger.sites { expect site.has_thread == stitched.has(index) }
-}
-
-test "the needle won't sew the balloon, or join two pieces" {
-  var world = World(1)
-  before = world.embroidery.stitches.size
-  draw_with(edit world, :needle, vec2(-6, 0), vec2(6, 0), 10)
-  expect world.embroidery.stitches.size == before
-
-  draw_with(edit world, :needle, vec2(-76, -20), vec2(-44, -20), 1)
-  ends = world.embroidery.stitches[before..].map(
-    stitch => (world.pile.owners[stitch.a], world.pile.owners[stitch.b])
-  )
-  expect Set.of(ends) == Set.of([
-    (Garment.wool_sock, Garment.wool_sock),
-    (Garment.polyester_sock, Garment.polyester_sock),
-  ])
 }
 
 test "the balloon doesn't shoot out from under a sock that's rubbed on it" {
@@ -587,49 +529,4 @@ test "in a heap of all seven pieces, each touches only what's just above and bel
   for garment in Garment.all.reversed() { put_down(edit world, garment, vec2(0, -5)) }
   expect world.pile.stack == Garment.all.reversed() and world.overlaps.contacts.size > 500
   expect_true_map(world.overlaps, world.pile)
-}
-
-// Sews each site of every piece but the balloon to all eight of its neighbors.
-fn sew_everything(edit world: World) {
-  for garment in Garment.all {
-    places = sites_of(world.pile, garment).map(site => world.pile.place_of(site))
-    for index, from in places {
-      for to in places[..index] {
-        if (to - from).length() < 3.3 { draw_with(edit world, :needle, from, to, 1) }
-      }
-    }
-  }
-}
-
-test "a heap that's sewn all over is one conductor, and the world knows what touches in it" {
-  set_time_limit(2m)
-  var world = World(1)
-  sew_everything(edit world)
-  sewn = Garment.all.filter(garment => garment != :balloon)
-  for garment in sewn { put_down(edit world, garment, vec2(-20, 0)) }
-  expect world.embroidery.stitches.size > 3000 and world.overlaps.crossings.size > 1000
-  expect_true_map(world.overlaps, world.pile)
-
-  neutralize(edit world)
-  charge_sites(edit world, sites_of(world.pile, :wool_scarf), 6)
-  pass_time(edit world, 60)
-  expect sewn.all(garment => world.charge_on(garment) > sites_of(world.pile, garment).size)
-}
-
-test "a heap that's sewn all over is washed from the top down, until the table is as it began" {
-  set_time_limit(5m)
-  var world = World(1)
-  sew_everything(edit world)
-  for garment in Garment.all.reversed() { put_down(edit world, garment, vec2(0, -5)) }
-  expect world.pile.stack == Garment.all.reversed() and world.embroidery.stitches.size > 3000
-  for garment in Garment.all {
-    world.press(:mouse, middle_of(world, garment), :wash)
-    let_go(edit world)
-    expect world.pile.stack.last() == garment
-    expect_true_map(world.overlaps, world.pile)
-  }
-
-  fresh = World(1)
-  expect world.ledger == fresh.ledger and world.embroidery == fresh.embroidery
-  expect world.pile == fresh.pile
 }

@@ -1,6 +1,8 @@
-import /site/src/testing/inspecting { charge_at, seams_on, thread_on }
+import /site/src/testing/geometry { expect_true_map }
+import /site/src/testing/inspecting { charge_at, seams_on, sites_of, thread_on }
 import /site/src/testing/playing {
-  bend_scarf, draw_with, let_go, pass_time, put_down, rub_at, slide, spread_scarf, wash,
+  bend_scarf, draw_with, let_go, pass_time, put_down, rub_at, sew_everything, slide, spread_scarf,
+  wash,
 }
 import /site/src/world { World, charge_sites, neutralize, take_hold }
 
@@ -18,6 +20,18 @@ fn sew_on(edit world: World, garment: Garment, from: Vec2, to: Vec2) {
   world.press(:mouse, places[0], :needle)
   for place in places { world.move_hand(:mouse, place) }
   let_go(edit world)
+}
+
+test "charge races to the far end of the silk scarf, along its thread and nowhere else" {
+  var world = World(1)
+  rub_at(edit world, :balloon, vec2(16, 30))
+  far_end = List
+    .filled_by(world.ledger.sites.size, site => site)
+    .filter(site => world.pile.owners[site] == :silk_scarf and world.pile.place_of(site).x > 60)
+  expect far_end.count(site => world.ledger.charges[site] > 0) >= 6
+  for site in far_end {
+    expect world.ledger.sites[site].has_thread or world.ledger.charges[site] == 0
+  }
 }
 
 test "charge races from one thread into another that crosses it between two sites" {
@@ -260,4 +274,19 @@ test "threads on one scarf are level at once wherever its folds cross them, and 
   for kind in [Meeting.crossed, :far_apart] {
     expect meetings.count(meeting => meeting == kind) >= 10
   }
+}
+
+test "a heap that's sewn all over is one conductor, and the world knows what touches in it" {
+  set_time_limit(2m)
+  var world = World(1)
+  sew_everything(edit world)
+  sewn = Garment.all.filter(garment => garment != :balloon)
+  for garment in sewn { put_down(edit world, garment, vec2(-20, 0)) }
+  expect world.embroidery.stitches.size > 3000 and world.overlaps.crossings.size > 1000
+  expect_true_map(world.overlaps, world.pile)
+
+  neutralize(edit world)
+  charge_sites(edit world, sites_of(world.pile, :wool_scarf), 6)
+  pass_time(edit world, 60)
+  expect sewn.all(garment => world.charge_on(garment) > sites_of(world.pile, garment).size)
 }

@@ -4,7 +4,7 @@ import /site/src/hand { HandId, Tool }
 import /site/src/laundry/garments { Garment }
 import /site/src/rules/ledger { Ledger }
 import /site/src/world { World }
-import ./inspecting { middle_of }
+import ./inspecting { middle_of, places_of, sites_of }
 
 pub const first_finger = HandId.finger(1)
 pub const second_finger = HandId.finger(2)
@@ -82,6 +82,18 @@ pub fn lay_sock(edit world: World) {
   pass_time(edit world, 60)
   let_go(edit world)
   pass_time(edit world, 180)
+}
+
+// Sews each site of every piece but the balloon to all eight of its neighbors.
+pub fn sew_everything(edit world: World) {
+  for garment in Garment.all {
+    places = places_of(world, sites_of(world.pile, garment))
+    for index, from in places {
+      for to in places[..index] {
+        if (to - from).length() < 3.3 { draw_with(edit world, :needle, from, to, 1) }
+      }
+    }
+  }
 }
 
 // Rubs the balloon on the wool scarf, and the nylon sock on the silk one.

@@ -1,18 +1,69 @@
 // Where a needle's thread goes.
 import shading { Vec2, vec2 }
-import ./charge/thread { Stitch }
-import ./laundry/garments { Garment }
-import ./laundry/shapes { line_distance }
-import ./testing/games { Carries, heap_up }
-import ./testing/inspecting { seams_on, sites_of, stitches_on }
-import ./testing/playing { bend_scarf, draw_with, lay_sock, pass_time, rub_at, spread_scarf }
-import ./world { World }
+import /site/src/laundry/garments { Garment }
+import /site/src/laundry/shapes { line_distance }
+import /site/src/testing/games { Carries, heap_up }
+import /site/src/testing/inspecting {
+  expect_as_new, middle_of, places_of, seams_on, sites_of, stitches_on, thread_on,
+}
+import /site/src/testing/playing {
+  bend_scarf, draw_with, first_finger, lay_sock, pass_time, rub_at, second_finger, slide, slide_all,
+  spread_scarf,
+}
+import /site/src/world { World }
+import ./thread { Stitch }
 
 // A stitch is straight, so it's no farther from a stroke than its ends are.
 fn expect_by_stroke(world: World, stitches: [Stitch], from: Vec2, to: Vec2) {
   for site in stitches.flat_map(stitch => [stitch.a, stitch.b]) {
     expect line_distance(world.pile.place_of(site), from, to) <= 3
   }
+}
+
+test "a quick stroke of the needle sews an unbroken thread, and leaves the piece where it is" {
+  var world = World(1)
+  (before, center) = (world.embroidery.stitches.size, middle_of(world, :wool_sock))
+  for _ in 0..2 {
+    draw_with(edit world, :needle, vec2(-77.5, -32.3), vec2(-75.5, -12.4), 1)
+  }
+
+  sewn = world.embroidery.stitches[before..]
+  expect sewn.size == 10
+  for index in 1..sewn.size { expect sewn[index].a == sewn[index - 1].b }
+  expect middle_of(world, :wool_sock) == center
+}
+
+test "a stroke from a sock's cuff to its toe sews both, but not the air between them" {
+  var world = World(1)
+  before = world.embroidery.stitches.size
+  draw_with(edit world, :needle, vec2(-76, -34), vec2(-58, -4), 1)
+  expect world.embroidery.stitches.size > before + 5
+
+  // The thread that's drawn is just the thread that conducts.
+  var stitched = Set<Size>()
+  for stitch in world.embroidery.stitches {
+    expect (world.pile.place_of(stitch.a) - world.pile.place_of(stitch.b)).length() < 3.2
+    stitched.add(stitch.a)
+    stitched.add(stitch.b)
+  }
+
+  for index, site in world.ledger.sites { expect site.has_thread == stitched.has(index) }
+}
+
+test "the needle won't sew the balloon, or join two pieces" {
+  var world = World(1)
+  before = world.embroidery.stitches.size
+  draw_with(edit world, :needle, vec2(-6, 0), vec2(6, 0), 10)
+  expect world.embroidery.stitches.size == before
+
+  draw_with(edit world, :needle, vec2(-76, -20), vec2(-44, -20), 1)
+  ends = world.embroidery.stitches[before..].map(
+    stitch => (world.pile.owners[stitch.a], world.pile.owners[stitch.b])
+  )
+  expect Set.of(ends) == Set.of([
+    (Garment.wool_sock, Garment.wool_sock),
+    (Garment.polyester_sock, Garment.polyester_sock),
+  ])
 }
 
 test "a short stroke across the ends of a bent scarf sews just there, and joins neither to the other" {
@@ -55,6 +106,50 @@ test "a stroke along a scarf sews the sock that lies across it, and not the scar
   expect on_sock.size >= 5 and left.size >= 5 and right.size >= 3
   expect left.all(site => world.pile.place_of(site).x < -48)
   expect right.all(site => world.pile.place_of(site).x > -42)
+}
+
+test "two needles sew two seams, with no thread between them" {
+  var world = World(1)
+  world.press(first_finger, vec2(-74, 22), :needle)
+  world.press(second_finger, vec2(-30, 30), :needle)
+  slide_all(edit world, [(first_finger, vec2(-60, 24)), (second_finger, vec2(-14, 29))], 30)
+  thread = places_of(world, thread_on(world, :wool_scarf))
+  expect thread.count(place => place.x < -56) >= 7 and thread.count(place => place.x > -34) >= 8
+  expect not thread.any(place => -56 <= place.x <= -34)
+}
+
+test "cloth that's pulled from under a still needle isn't sewn, even once the needle moves" {
+  var world = World(1)
+  world.press(first_finger, vec2(-32, 29), :needle)
+  slide(edit world, vec2(-30, 29), 4, id: first_finger)
+  sewn = thread_on(world, :wool_scarf).size
+  world.press(second_finger, vec2(-14, 29), :fingers)
+  slide_all(edit world, [(first_finger, vec2(-30, 29)), (second_finger, vec2(6, 29))], 40)
+  pass_time(edit world, 120)
+  expect thread_on(world, :wool_scarf).size == sewn
+
+  slide(edit world, vec2(-26, 29), 4, id: first_finger)
+  expect sewn < thread_on(world, :wool_scarf).size <= sewn + 4
+}
+
+test "a needle sews a piece that another hand is holding" {
+  var world = World(1)
+  world.press(first_finger, vec2(-14, 29), :fingers)
+  world.press(second_finger, vec2(-74, 22), :needle)
+  slide(edit world, vec2(-60, 24), 20, id: second_finger)
+  expect thread_on(world, :wool_scarf).size >= 7 and world.pile.held_by(first_finger) == :wool_scarf
+}
+
+test "a needle whose scarf is washed in the middle of a seam sews on from where it is" {
+  var world = World(1)
+  world.press(:mouse, vec2(-74, 22), :needle)
+  slide(edit world, vec2(-60, 24), 20)
+  world.press(first_finger, vec2(-30, 30), :wash)
+  pass_time(edit world, 10)
+  expect_as_new(world, :wool_scarf)
+  slide(edit world, vec2(-50, 26), 20)
+  seam = stitches_on(world, :wool_scarf)
+  expect seam.size >= 4 and seam.all(stitch => world.pile.place_of(stitch.a).x > -63)
 }
 
 // The piece that a hand finds at each quarter of a centimeter along a stroke.
