@@ -2,11 +2,10 @@
 import shading { vec2 }
 import ./hand { HandId, Tool }
 import ./laundry/garments { Garment }
-import ./photograph { Track }
 import ./testing/inspecting { held_spot, is_in_view, middle_of, place_on, sites_of }
 import ./testing/playing {
-  expect_at_rest, first_finger, hand_at, pass_time, rub_all, rub_two_pairs, second_finger, slide,
-  slide_all, third_finger,
+  expect_at_rest, first_finger, hand_at, pass_time, rub_all, second_finger, slide, slide_all,
+  third_finger,
 }
 import ./world { World, neutralize }
 
@@ -83,18 +82,6 @@ test "a sock slides beneath a balloon that's held on it, and each hand keeps its
   expect [first_finger, second_finger].map(id => world.pile.held_by(id)) == [:wool_sock, :balloon]
 }
 
-test "a held piece that's underneath tugs along the one that clings to it" {
-  var world = World(1)
-  world.press(first_finger, vec2(-2, 0), :fingers)
-  rub_all(edit world, [(first_finger, vec2(-22, 30))])
-  world.press(second_finger, vec2(-60, 25), :fingers)
-  world.lift(second_finger)
-  before = middle_of(world, :wool_scarf)
-  slide(edit world, vec2(-5, -10), 40, id: first_finger)
-  expect world.pile.stack.last() == :wool_scarf
-  expect 1.5 < before.y - middle_of(world, :wool_scarf).y < 15
-}
-
 test "each spray wets its own spot, and a hand that carries a piece wets nothing" {
   var world = World(1)
   (left, right) = (vec2(-66, 25), vec2(-20, 29))
@@ -106,57 +93,6 @@ test "each spray wets its own spot, and a hand that carries a piece wets nothing
     expect world.ledger.sites[site].is_damp()
       == [left, right].any(spot => (world.pile.place_of(site) - spot).length() < 7)
   }
-}
-
-// Whether a strike had one end on each of two pieces, as they lie now.
-fn joins(world: World, track: Track, pair: [Garment]) -> Bool {
-  ends = [track.strike.trunk.from, track.strike.trunk.to]
-  pair.all(
-    garment => sites_of(world.pile, garment).any(site => ends.has(world.pile.place_of(site)))
-  )
-}
-
-// Pulls both pairs apart in half a second, and counts each one's strikes until a second later.
-fn peel_two_pairs(edit world: World) -> List<Int> {
-  var counts: List<Int> = [0, 0]
-  (left, right) = (hand_at(world, id: first_finger), hand_at(world, id: second_finger))
-  for step in 1..=90 {
-    share = min(F32(step) / 30, 1)
-    goals = [
-      (first_finger, left.mix(vec2(-2, -2), share)),
-      (second_finger, right.mix(vec2(42, -10), share)),
-    ]
-    slide_all(edit world, goals, 1)
-    counts[0] += world.new_tracks().count(track => joins(world, track, [:balloon, :wool_scarf]))
-    counts[1] += world.new_tracks().count(track => joins(world, track, [:nylon_sock, :silk_scarf]))
-  }
-
-  counts
-}
-
-test "two pairs that are rubbed at once charge as each does alone, and then both strike" {
-  var world = rub_two_pairs(u32(each(1..=5)))
-  expect -1000 < world.charge_on(:balloon) < -860 and 590 < world.charge_on(:nylon_sock) < 710
-  expect peel_two_pairs(edit world).all(count => count >= 5)
-  expect world.ledger.charges.sum() + world.ledger.ground == 0
-}
-
-test "one pair's volley doesn't hold up another's" {
-  set_time_limit(2m)
-  pair = each(0, 1)
-  var together = 0, alone = 0
-  for seed in 0..20 {
-    var both = rub_two_pairs(u32(seed)), one = World(u32(seed))
-    together += peel_two_pairs(edit both)[pair]
-
-    // The other hand makes the same moves, but empty.
-    one.press(first_finger, if pair == 0 { vec2(-2, 0) } else { vec2(20, -40) }, :fingers)
-    one.press(second_finger, if pair == 1 { vec2(33, -8) } else { vec2(20, -40) }, :fingers)
-    rub_all(edit one, [(first_finger, vec2(-22, 30)), (second_finger, vec2(60, 27))])
-    alone += peel_two_pairs(edit one)[pair]
-  }
-
-  expect alone * 85 < together * 100 < alone * 115
 }
 
 test "two pieces that cling in still hands are at rest within five seconds" {

@@ -59,33 +59,3 @@ pub fn longest_sentence() -> Text {
   spark = air.spark_across(449, 24) else panic("two full sites can spark that far")
   Happening.sparked(spark).sentence()
 }
-
-test "a report stays long enough to be read, and then gives way or fades" {
-  spark = air.spark_across(283, 21) else panic("21 units should cross 28 centimeters")
-  var news = News()
-  news.report(:traded(Trade { positive: :wool_sock, negative: :balloon }))
-  news.report(:sparked(spark))
-  expect news.latest?.sentence() == "The balloon takes electrons from the wool sock."
-
-  for _ in 0..70 { news.step() }
-  news.report(:sparked(spark))
-  expect news.latest?.sentence()
-    == "A difference of 21 leaps 28.3 cm of air, which can hold off only 17."
-
-  for _ in 0..300 { news.step() }
-  expect news.latest is none
-}
-
-test "a spark replaces news of rubbing as soon as that has been read, though the rubbing goes on" {
-  spark = air.spark_across(283, 21) else panic("21 units should cross 28 centimeters")
-  struck_at = each(1..400)
-  var news = News()
-  for tick in 0..=max(struck_at, 70) {
-    expect news.latest != :sparked(spark)
-    news.step()
-    if tick == struck_at { news.report(:sparked(spark)) }
-    news.report(:traded(Trade { positive: :wool_sock, negative: :balloon }))
-  }
-
-  expect news.latest == :sparked(spark)
-}

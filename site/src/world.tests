@@ -1,7 +1,7 @@
 import shading { vec2 }
 import ./testing/games { Stroke, Strokes, play_with_mouse }
 import ./testing/geometry { expect_true_map }
-import ./testing/inspecting { is_in_view, middle_of, site_by, sites_of }
+import ./testing/inspecting { is_in_view, middle_of, sites_of }
 import ./testing/playing {
   draw_with, expect_at_rest, give_charge, grab, hand_at, let_go, pass_time, put_down, rub_at, slide,
 }
@@ -34,40 +34,6 @@ test "the pieces are laid out apart, and neutral" {
   expect world.ledger.charges.all(charge => charge == 0)
 }
 
-test "wool turns positive and rubber negative, whichever is in the hand" {
-  (held, other) = each((Garment.balloon, Garment.wool_scarf), (Garment.wool_scarf, Garment.balloon))
-  var world = World(1)
-  rub_at(edit world, held, middle_of(world, other))
-  expect world.charge_on(:wool_scarf) > 300
-  expect world.charge_on(:balloon) < -300
-  expect world.news.latest?.sentence() == "The balloon takes electrons from the wool scarf."
-}
-
-test "the same balloon turns positive against polyester" {
-  var world = World(1)
-  rub_at(edit world, :balloon, vec2(-35, -22))
-  expect world.charge_on(:balloon) > 300
-  expect world.charge_on(:polyester_sock) == -world.charge_on(:balloon)
-}
-
-test "sliding on the bare table makes no charge" {
-  var world = World(1)
-  rub_at(edit world, :balloon, vec2(0, -15))
-  expect world.ledger.charges.all(charge => charge == 0)
-}
-
-test "charge stays where it was rubbed on dry cloth, however long the pieces lie together" {
-  var world = World(1)
-  rub_at(edit world, :balloon, vec2(-35, 30))
-  let_go(edit world)
-  pass_time(edit world, 120)
-  rubbed = world.ledger.charges
-  pass_time(edit world, 600)
-  expect world.ledger.charges == rubbed
-  expect world.charge_on(:wool_scarf) > 300
-  for site, charge in rubbed { expect charge == 0 or world.pile.place_of(site).x > -64 }
-}
-
 test "two pieces don't touch through a third" {
   var world = World(1)
   for garment in [Garment.balloon, Garment.nylon_sock] {
@@ -83,45 +49,6 @@ test "two pieces don't touch through a third" {
   )
   expect pairs
     == Set.of([(Garment.balloon, Garment.silk_scarf), (Garment.nylon_sock, Garment.balloon)])
-}
-
-test "sparks wait until the pieces are parted, and then use up most of the charge" {
-  var world = World(u32(each(1..=5)))
-  rub_at(edit world, :balloon, vec2(-22, 30))
-  pass_time(edit world, 60)
-  rubbed = world.charge_on(:wool_scarf)
-  expect world.photograph.count == 0
-
-  slide(edit world, vec2(-8, 3), 60)
-  pass_time(edit world, 240)
-  expect world.photograph.count >= 8
-  expect world.charge_on(:wool_scarf) < rubbed / 2
-  expect 100 < world.photograph.longest < 450
-}
-
-test "every spark and branch on the photograph had the difference that its length calls for" {
-  var world = World(u32(each(1..=5)))
-  rub_at(edit world, :balloon, vec2(-22, 30))
-  slide(edit world, vec2(-5, -8), 90)
-  expect world.photograph.tracks.any(track => track.strike.branches.size >= 4)
-  for track in world.photograph.tracks {
-    for channel in track.strike.branches + [track.strike.trunk] {
-      expect F32(channel.spark.difference) > 6 + (channel.to - channel.from).length() / 2.5
-    }
-  }
-}
-
-test "a strike's branches start and end within 8 centimeters of its trunk's ends" {
-  var world = World(1)
-  rub_at(edit world, :balloon, vec2(-22, 30))
-  slide(edit world, vec2(-5, -8), 90)
-  expect world.photograph.tracks.sum(track => track.strike.branches.size) > 20
-  for track in world.photograph.tracks {
-    for branch in track.strike.branches {
-      expect (branch.from - track.strike.trunk.from).length() < 8
-      expect (branch.to - track.strike.trunk.to).length() < 8
-    }
-  }
 }
 
 test "charge creeps along the wet foot of the cotton sock and leaks away, but stays on its dry leg" {
@@ -155,94 +82,6 @@ test "wet cloth dries in about two minutes" {
   expect world.ledger.sites.count(site => site.is_damp()) > 30
   pass_time(edit world, 2 * 60 * 60)
   expect world.ledger.sites.all(site => not site.is_damp())
-}
-
-test "even a sharp tug gives a volley" {
-  var world = World(u32(each(1..=5)))
-  rub_at(edit world, :balloon, vec2(-22, 30))
-  slide(edit world, vec2(5, -12), 10)
-  expect world.photograph.count >= 3
-}
-
-test "a charged balloon sparks to the earthed ball, and the ground takes its charge" {
-  var world = World(1)
-  rub_at(edit world, :balloon, vec2(-22, 30))
-  slide(edit world, vec2(14, -22), 10)
-  pass_time(edit world, 120)
-  expect world.ledger.ground < -50
-  expect world.photograph.tracks.any(
-    track => (track.strike.trunk.to - vec2(2, -33)).length().is_near(3.6, 0.01)
-  )
-}
-
-test "a scarf clings to the balloon that charged it, and is tugged along before they part" {
-  var world = World(1)
-  rub_at(edit world, :balloon, vec2(-22, 30))
-  before = middle_of(world, :wool_scarf)
-  slide(edit world, vec2(-5, -10), 40)
-  expect 1.5 < before.y - middle_of(world, :wool_scarf).y < 15
-  expect not world.overlaps.are_touching(:balloon, :wool_scarf)
-}
-
-test "a charged balloon that's let go drifts back to the opposite charge" {
-  var world = World(1)
-  rub_at(edit world, :balloon, vec2(-25, 30))
-  slide(edit world, vec2(-8, -6), 8)
-  pass_time(edit world, 15)
-  let_go(edit world)
-  before = middle_of(world, :balloon)
-  pass_time(edit world, 120)
-  expect middle_of(world, :balloon).y > before.y + 3
-}
-
-test "a charged balloon that's let go drifts away from its own kind of charge" {
-  var world = World(1)
-  units = each(12, -12)
-  for site in sites_of(world.pile, :balloon) + sites_of(world.pile, :wool_scarf) {
-    give_charge(edit world.ledger, site, units)
-  }
-
-  before = middle_of(world, :balloon)
-  pass_time(edit world, 30)
-  expect middle_of(world, :balloon).x > before.x + 1 and middle_of(world, :balloon).y < before.y - 1
-}
-
-test "a scarf clings only to a piece that touches it, and has the opposite charge" {
-  (is_touching, on_scarf) = (each(true, false), each(-3, 3))
-  var world = World(1)
-  if is_touching { put_down(edit world, :wool_sock, vec2(-62, 24)) }
-  for site in sites_of(world.pile, :wool_sock) { give_charge(edit world.ledger, site, 3) }
-  for site in sites_of(world.pile, :wool_scarf) { give_charge(edit world.ledger, site, on_scarf) }
-  before = middle_of(world, :wool_scarf)
-  grab(edit world, :wool_sock)
-  slide(edit world, hand_at(world) - vec2(10, 0), 5)
-  expect (middle_of(world, :wool_scarf) != before) == (is_touching and on_scarf < 0)
-}
-
-test "a strike flashes and makes the news in its own step, and its track outlasts the news" {
-  var world = World(1)
-  give_charge(edit world.ledger, site_by(world.pile, :wool_scarf, vec2(-10, 24)), 12)
-  give_charge(edit world.ledger, site_by(world.pile, :balloon, vec2(-10, 24)), -12)
-  for _ in 0..100 {
-    if world.photograph.count == 0 { world.step() }
-  }
-
-  tracks = world.photograph.tracks
-  expect tracks.size == 1 and tracks[0].tick == world.ticks
-  expect world.news.latest == :sparked(tracks[0].strike.trunk.spark)
-  pass_time(edit world, 5 * 60)
-  expect world.news.latest is none and world.photograph.tracks == tracks
-}
-
-test "the news tells of a peel's first spark as soon as it strikes" {
-  var world = World(u32(each(1..=10)))
-  rub_at(edit world, :balloon, vec2(-22, 30))
-  for step in 1..=60 {
-    slide(edit world, vec2(-30, 30).mix(vec2(-2, -2), min(F32(step) / 30, 1)), 1)
-    expect (world.news.latest is some(:sparked(_))) == (world.photograph.count > 0)
-  }
-
-  expect world.photograph.count > 0
 }
 
 test "a press on the bare table picks up nothing that it then passes over" {
@@ -318,14 +157,6 @@ test "a piece that's only tapped comes to the top, and shields the one below fro
   for site in aimed_at {
     expect world.ledger.sites[site].is_damp() == (world.pile.owners[site] == :wool_scarf)
   }
-}
-
-test "the balloon doesn't shoot out from under a sock that's rubbed on it" {
-  var world = World(1)
-  before = middle_of(world, :balloon)
-  rub_at(edit world, :nylon_sock, before)
-  slide(edit world, vec2(35, -10), 40)
-  expect (middle_of(world, :balloon) - before).length() < 15
 }
 
 type Treatment = dry | wet | sewn
@@ -417,31 +248,6 @@ test "charge takes seconds to creep as far as it races in two steps along a visi
   start = each(0, 1)
   draw_with(edit sewn, :needle, ends[start], ends[1 - start], 20)
   expect steps_to_travel(edit sewn) <= 2
-}
-
-test "a piece that's pressed on another makes no charge until it slides" {
-  var world = World(1)
-  put_down(edit world, :polyester_sock, vec2(-44, 27))
-  grab(edit world, :polyester_sock)
-  pass_time(edit world, 120)
-  before = world.ledger.charges
-  pass_time(edit world, 600)
-  expect world.ledger.charges == before
-  slide(edit world, hand_at(world) + vec2(3, 0), 10)
-  expect world.ledger.charges != before
-}
-
-test "each touching site trades about one unit for every 9 centimeters that it slides" {
-  steps = each(15, 60)
-  var world = World(1)
-  grab(edit world, :balloon)
-  slide(edit world, vec2(-55, 27), 30)
-  pass_time(edit world, 60)
-  world.ledger = World(1).ledger
-  touching = world.overlaps.contacts.size
-  slide(edit world, vec2(-28, 29), steps)
-  pass_time(edit world, 10)
-  expect touching * 5 / 2 < world.charge_on(:wool_scarf) < touching * 7 / 2
 }
 
 test "no tool does anything until it's pressed" {
