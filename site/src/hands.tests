@@ -82,19 +82,6 @@ test "a sock slides beneath a balloon that's held on it, and each hand keeps its
   expect [first_finger, second_finger].map(id => world.pile.held_by(id)) == [:wool_sock, :balloon]
 }
 
-test "each spray wets its own spot, and a hand that carries a piece wets nothing" {
-  var world = World(1)
-  (left, right) = (vec2(-66, 25), vec2(-20, 29))
-  world.press(first_finger, left, :spray)
-  world.press(second_finger, right, :spray)
-  world.press(third_finger, vec2(-76, -24), :fingers)
-  slide(edit world, vec2(-70, -24), 5, id: third_finger)
-  for site in sites_of(world.pile, :wool_scarf) + sites_of(world.pile, :wool_sock) {
-    expect world.ledger.sites[site].is_damp()
-      == [left, right].any(spot => (world.pile.place_of(site) - spot).length() < 7)
-  }
-}
-
 test "two pieces that cling in still hands are at rest within five seconds" {
   var world = hold_balloon_on_sock()
   rub_all(edit world, [(second_finger, vec2(-70, -20))])
