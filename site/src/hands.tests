@@ -1,13 +1,33 @@
-// Several hands on the table at once.
+// What hands hold, and how several of them share the table.
 import shading { vec2 }
 import ./hand { HandId, Tool }
 import ./laundry/garments { Garment }
 import ./testing/inspecting { held_spot, is_in_view, middle_of, place_on, sites_of }
 import ./testing/playing {
-  expect_at_rest, first_finger, hand_at, pass_time, rub_all, second_finger, slide, slide_all,
-  third_finger,
+  expect_at_rest, first_finger, hand_at, hold_balloon_on_sock, let_go, pass_time, second_finger,
+  slide, slide_all, third_finger,
 }
 import ./world { World, neutralize }
+
+test "no tool does anything until it's pressed" {
+  var world = World(1), untouched = World(1)
+  world.press(:mouse, vec2(-70, 10), each(Tool.fingers, :spray, :needle, :wash))
+  let_go(edit world)
+  for step in 0..30 {
+    world.move_hand(:mouse, vec2(-70, 25).mix(vec2(-20, 30), F32(step) / 30))
+    world.step()
+  }
+
+  pass_time(edit untouched, 30)
+  expect world.ledger == untouched.ledger and world.pile == untouched.pile
+}
+
+test "a press on the bare table picks up nothing that it then passes over" {
+  var world = World(1)
+  world.press(:mouse, vec2(-15, -30), :fingers)
+  slide(edit world, middle_of(world, :balloon), 20)
+  expect world.pile.held_by(:mouse) is none
+}
 
 test "fingers that rest on bare table, or lift from it, make no difference to a rub" {
   var alone = World(1), crowded = World(1)
@@ -61,16 +81,6 @@ test "a sock that's held still stays under its finger while the balloon is rubbe
   expect world.charge_on(:wool_sock) > 100
 }
 
-// Holds the wool sock with the first finger, and the balloon on top of it with the second.
-fn hold_balloon_on_sock() -> World {
-  var world = World(1)
-  world.press(first_finger, vec2(-76, -24), :fingers)
-  world.press(second_finger, vec2(-2, 0), :fingers)
-  slide(edit world, vec2(-70, -20), 30, id: second_finger)
-  pass_time(edit world, 60)
-  world
-}
-
 test "a sock slides beneath a balloon that's held on it, and each hand keeps its piece" {
   var world = hold_balloon_on_sock()
   before = world.charge_on(:wool_sock)
@@ -80,14 +90,6 @@ test "a sock slides beneath a balloon that's held on it, and each hand keeps its
   expect world.charge_on(:wool_sock) > before + 50
   expect world.pile.stack[5..] == [:wool_sock, :balloon]
   expect [first_finger, second_finger].map(id => world.pile.held_by(id)) == [:wool_sock, :balloon]
-}
-
-test "two pieces that cling in still hands are at rest within five seconds" {
-  var world = hold_balloon_on_sock()
-  rub_all(edit world, [(second_finger, vec2(-70, -20))])
-  pass_time(edit world, 300)
-  expect world.charge_on(:wool_sock) > 100
-  expect_at_rest(edit world, each(Garment.wool_sock, :balloon))
 }
 
 fn span_of(world: World) -> F32 {

@@ -5,13 +5,14 @@ import ./rules/ledger { Tally }
 import ./testing/games { Touches, play_with_fingers }
 import ./testing/geometry { expect_true_map, fair_finds }
 import ./testing/inspecting {
-  expect_alike, expect_as_new, held_spot, middle_of, site_by, sites_of, stitches_on,
+  expect_alike, expect_as_new, expect_fresh_map, held_spot, middle_of, site_by, sites_of,
+  stitches_on,
 }
 import ./testing/playing {
   draw_with, first_finger, let_go, pass_time, put_down, rub_all, rub_at, sew_everything, slide,
   wash, wash_at,
 }
-import ./world { World, charge_sites, expect_fresh_map, share_luck }
+import ./world { World, charge_sites, share_luck }
 
 test "a washed balloon is back in its place with no charge, and the scarf beneath keeps its own" {
   var world = World(u32(each(1..=3)))

@@ -3,6 +3,7 @@ import shading { Vec2 }
 import /site/src/charge/thread { Stitch }
 import /site/src/hand { HandId }
 import /site/src/laundry/garments { Garment }
+import /site/src/laundry/overlaps { Overlaps }
 import /site/src/laundry/pile { Pile }
 import /site/src/world { World }
 
@@ -63,6 +64,10 @@ pub fn seams_on(world: World, garment: Garment) -> List<List<Size>> {
   }
 
   seams
+}
+
+pub fn expect_fresh_map(world: World) {
+  expect world.overlaps == Overlaps(world.pile, stitches: world.embroidery.stitches)
 }
 
 // Expects a piece to have the same charge, damp and thread on two tables.

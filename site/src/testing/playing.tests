@@ -84,6 +84,16 @@ pub fn lay_sock(edit world: World) {
   pass_time(edit world, 180)
 }
 
+// Holds the wool sock with the first finger, and the balloon on top of it with the second.
+pub fn hold_balloon_on_sock() -> World {
+  var world = World(1)
+  world.press(first_finger, vec2(-76, -24), :fingers)
+  world.press(second_finger, vec2(-2, 0), :fingers)
+  slide(edit world, vec2(-70, -20), 30, id: second_finger)
+  pass_time(edit world, 60)
+  world
+}
+
 // Sews each site of every piece but the balloon to all eight of its neighbors.
 pub fn sew_everything(edit world: World) {
   for garment in Garment.all {

@@ -1,12 +1,12 @@
 // Which piece a hand finds.
 import shading { Vec2, vec2 }
-import ./dice { Dice }
-import ./laundry/garments { Garment }
-import ./testing/games { Carries, heap_up }
-import ./testing/geometry { fair_finds }
-import ./testing/inspecting { expect_alike, expect_as_new, stitches_on }
-import ./testing/playing { draw_with, lay_sock, wash_at }
-import ./world { World }
+import /site/src/dice { Dice }
+import /site/src/testing/games { Carries, heap_up }
+import /site/src/testing/geometry { fair_finds }
+import /site/src/testing/inspecting { expect_alike, expect_as_new, stitches_on }
+import /site/src/testing/playing { draw_with, lay_sock, wash_at }
+import /site/src/world { World }
+import ./garments { Garment }
 
 fn sewn_sock_on_scarf() -> World {
   var world = World(1)
