@@ -3,12 +3,12 @@ import browser
 import icons { Icon }
 import shading { Vec2 }
 import widgets/tooltips { Tooltips }
-import ./controls { Controls, FilmControls, icon_of }
-import ./crackle { BrowserSpeaker, Speaker }
-import ./exhibit
 import ./hand { Hand, HandId, Tool }
 import ./laundry/garments { Garment }
-import ./readouts { Balance, BallLabel, Caption, Series, Tag }
+import ./page/controls { Controls, FilmControls, icon_of }
+import ./page/crackle { BrowserSpeaker, Speaker }
+import ./page/exhibit
+import ./page/readouts { Balance, BallLabel, Caption, Series, Tag }
 
 with Speaker = BrowserSpeaker {}
 

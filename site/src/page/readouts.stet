@@ -1,12 +1,12 @@
 // The words and numbers around the table.
 import shading { Vec2, vec2 }
+import /site/src/hand { Tool }
+import /site/src/laundry/bench
+import /site/src/laundry/garments { Garment }
+import /site/src/laundry/shapes { line_distance }
+import /site/src/news
+import /site/src/rules/materials { Material }
 import ./exhibit
-import ./hand { Tool }
-import ./laundry/bench
-import ./laundry/garments { Garment }
-import ./laundry/shapes { line_distance }
-import ./news
-import ./rules/materials { Material }
 
 // Sparks show through a label that's within this many centimeters, for this many steps.
 const spark_room: F32 = 25

@@ -1,5 +1,6 @@
-import test_tabs { BoundingBox, css, open_blank_tab, open_tab }
-import ./readouts { is_inside }
+import test_tabs { css, open_blank_tab, open_tab }
+import /site/src/testing/boxes { is_inside, window_of }
+import /site/src/testing/visitor { is_on }
 
 with test_tabs
 
@@ -16,7 +17,7 @@ test "the demonstration is off at first for someone who prefers less motion" {
   tab = open_blank_tab()
   tab.set_reduced_motion(is_reduced)
   tab.visit("/")
-  expect tab.attribute("Demo", "aria-pressed") == "{not is_reduced}"
+  expect is_on(tab, "Demo") == (not is_reduced)
 }
 
 test "every button can be seen and pressed, and the whole of Wash's hint can be read" {
@@ -36,7 +37,7 @@ test "every button can be seen and pressed, and the whole of Wash's hint can be 
   boxes = tab.bounding_boxes(css("canvas, .hint, footer button"))
   expect boxes.size == 10
   for index, box in boxes {
-    expect is_inside(box, BoundingBox { x: 0, y: 0, width: F64(width), height: F64(height) })
+    expect is_inside(box, window_of(width, height))
     expect not boxes[..index].any(other => other.overlaps(box))
   }
 

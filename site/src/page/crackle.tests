@@ -1,5 +1,5 @@
 import test_tabs { wait }
-import ./visitor { Visitor, arrive }
+import /site/src/testing/visitor { Visitor, arrive }
 
 type SilentSpeaker {}
 

@@ -1,6 +1,6 @@
 // What a visitor does and sees in the page's tests. Places are in centimeters from the table's
 // center, and are turned into pixels here without the help of the page's own Framing.
-import test_tabs { BrowserTab, TestColor, css, open_blank_tab, wait }
+import test_tabs { BoundingBox, BrowserTab, TestColor, css, open_blank_tab, wait }
 
 pub data Visitor { tab: BrowserTab, width: F64, height: F64 }
 
@@ -83,6 +83,21 @@ pub fn Visitor.tap(self, button: Str) {
   @tab.finger_up(finger: 10)
 }
 
+pub fn Visitor.hold(self, key: Str, time: Duration) {
+  @tab.key_down(key)
+  wait(time)
+  @tab.key_up(key)
+}
+
+// Moves the keyboard's hand some centimeters across the table, by the arrows that point that way on
+// the screen.
+pub fn Visitor.steer(self, x: Int, y: Int) {
+  @tab.set_gpu_drawing(false)
+  (right, down) = if @height > @width { (-y, x) } else { (x, y) }
+  @hold(if right < 0 { "left" } else { "right" }, 1s * right.abs() / 45)
+  @hold(if down < 0 { "up" } else { "down" }, 1s * down.abs() / 45)
+}
+
 // Picks up whatever is at one place, and rubs it from side to side at another.
 pub fn Visitor.rub(self, from: (F64, F64), on: (F64, F64)) {
   @press(from.0, from.1)
@@ -103,4 +118,26 @@ pub fn Visitor.strike_count(self) -> Int {
   if caption == "The film is blank. Make some sparks." { return 0 }
   count = caption.strip_prefix("A long exposure of ") else panic("the photograph should be open")
   count.cut(' ').0.to_int() else panic("the caption should give a count")
+}
+
+// The figures for positive charge, negative charge, the ground and their sum.
+pub fn Visitor.totals(self) -> List<Text> { @tab.texts(css(".balance dd")) }
+
+pub fn Visitor.tag_of(self, material: Str) -> BoundingBox {
+  @tab.bounding_box(css(".tag", showing: material))
+}
+
+// How many pressed hands show a tool's mark.
+pub fn Visitor.marks_of(self, tool: Str) -> Int { @tab.count(css(".mark[data-tool={tool}]")) }
+
+pub fn Visitor.is_photograph_open(self) -> Bool { @tab.is_visible("New film") }
+
+// The demonstration's hands are ghostly, and so is the keyboard's.
+pub fn Visitor.sees_ghost_hand(self) -> Bool { @tab.is_visible(css(".ghost-hand")) }
+
+// This takes a tab, since some tests of the buttons have no GPU, and so no Visitor.
+pub fn is_on(tab: BrowserTab, button: Str) -> Bool {
+  state = tab.attribute(button, "aria-pressed")
+  expect state == "true" or state == "false"
+  state == "true"
 }

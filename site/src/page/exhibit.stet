@@ -3,15 +3,15 @@ import browser
 import gpu
 import graphics
 import shading { Vec2, vec2 }
+import /site/src/demonstrator { Demonstrator }
+import /site/src/drawing/framing { Framing }
+import /site/src/drawing/scene { Scene }
+import /site/src/flares { Flares }
+import /site/src/hand { HandId, Tool }
+import /site/src/laundry/bench
+import /site/src/world { World }
 import ./arrows { Arrow, arrow_for, stride }
 import ./crackle
-import ./demonstrator { Demonstrator }
-import ./drawing/framing { Framing }
-import ./drawing/scene { Scene }
-import ./flares { Flares }
-import ./hand { HandId, Tool }
-import ./laundry/bench
-import ./world { World }
 
 const step_seconds = 1.0 / 60.0
 

@@ -1,26 +1,18 @@
 // Fingers, the mouse and the keyboard on the page at once.
-import test_tabs { BoundingBox, becomes_true, css, open_tab, wait }
-import ./readouts { is_inside }
-import ./visitor { Visitor, arrive, watch }
+import test_tabs { becomes_true, css, open_tab, wait }
+import /site/src/testing/boxes { is_inside, square_at }
+import /site/src/testing/visitor { arrive, is_on, watch }
 
 with test_tabs
-
-pub fn tag_of(guest: Visitor, material: Str) -> BoundingBox {
-  guest.tab.bounding_box(css(".tag", showing: material))
-}
-
-pub fn is_on(guest: Visitor, button: Str) -> Bool {
-  guest.tab.attribute(button, "aria-pressed") == "true"
-}
 
 test "a lone tap works a button just once, and a finger that slides off it doesn't" {
   tab = open_tab("/")
   tab.tap("Demo")
-  expect tab.attribute("Demo", "aria-pressed") == "false"
+  expect not is_on(tab, "Demo")
   tab.finger_down("Demo", 10, 10)
   tab.finger_move("Demo", 10, -80)
   tab.finger_up()
-  expect tab.attribute("Demo", "aria-pressed") == "false"
+  expect not is_on(tab, "Demo")
 }
 
 test "a finger rubs while nine rest on the table, and a canceled touch lets go" {
@@ -36,7 +28,7 @@ test "a finger rubs while nine rest on the table, and a canceled touch lets go" 
   // The demonstration would wait for any finger that was still down.
   guest.tab.cancel_touch()
   guest.tab.click("Demo")
-  expect guest.tab.is_visible(css(".ghost-hand"))
+  expect guest.sees_ghost_hand()
 }
 
 test "a finger works every button while another is on the table" {
@@ -45,7 +37,7 @@ test "a finger works every button while another is on the table" {
   guest.touch(1, 20, -40)
   for button in ["Spray", "Sew", "Wash", "Drag", "Sound", "Demo", "Photograph"] {
     guest.tap(button)
-    expect is_on(guest, button)
+    expect is_on(guest.tab, button)
   }
 
   guest.look()
@@ -59,7 +51,7 @@ test "a finger works every button while another is on the table" {
   guest.tap(css(".film"))  // Its corner is Save's.
   expect guest.tab.is_disabled("Save") and guest.tab.downloads().size == 1
   guest.tap("Start over")
-  expect not is_on(guest, "Photograph")
+  expect not is_on(guest.tab, "Photograph")
 }
 
 test "one finger goes on carrying a sock while another sprays it" {
@@ -77,9 +69,9 @@ test "one finger goes on carrying a sock while another sprays it" {
   expect guest.color(64, -20).r < dry.r * 3 / 4 and guest.color(63, -31).r > dry.r * 3 / 4
 
   guest.tab.set_gpu_drawing(false)
-  before = tag_of(guest, "cotton")
+  before = guest.tag_of("cotton")
   guest.stroke(1, 78, -30)
-  expect tag_of(guest, "cotton").x > before.x + 20
+  expect guest.tag_of("cotton").x > before.x + 20
 }
 
 test "the keyboard and the mouse each move their own piece, and keep it when the other lets go" {
@@ -88,28 +80,28 @@ test "the keyboard and the mouse each move their own piece, and keep it when the
   tab = guest.tab
   tab.press_in(css("canvas"), "space")
   guest.press(33, -8)
-  (balloon, sock) = (tag_of(guest, "rubber"), tag_of(guest, "nylon"))
+  (balloon, sock) = (guest.tag_of("rubber"), guest.tag_of("nylon"))
   tab.key_down("up")
   guest.drag(33, 2)
   tab.key_up("up")
-  expect tag_of(guest, "rubber").y < balloon.y - 20 and tag_of(guest, "nylon").y > sock.y + 20
+  expect guest.tag_of("rubber").y < balloon.y - 20 and guest.tag_of("nylon").y > sock.y + 20
 
   // Nor does choosing a tool, by mouse or by finger, take the keyboard's piece.
   tab.pointer_up()
   tab.click("Sew")
   tab.tap("Drag")
   tab.click(css("h1"))
-  raised = tag_of(guest, "rubber")
+  raised = guest.tag_of("rubber")
   tab.key_down("down")
   wait(300ms)
   tab.key_up("down")
-  expect tag_of(guest, "rubber").y > raised.y + 20
+  expect guest.tag_of("rubber").y > raised.y + 20
 
   guest.press(33, 2)
   tab.press("space")
-  lowered = tag_of(guest, "nylon")
+  lowered = guest.tag_of("nylon")
   guest.drag(33, -12)
-  expect tag_of(guest, "nylon").y < lowered.y - 20
+  expect guest.tag_of("nylon").y < lowered.y - 20
 }
 
 test "Photograph, Demo and Start over end every press, and those hands then do nothing" {
@@ -128,7 +120,7 @@ test "Photograph, Demo and Start over end every press, and those hands then do n
   guest.stroke(2, 60, 27)
   guest.drag(-44, 27)
   tab.finger_up(finger: 2)
-  expect is_on(guest, "Photograph") == (button == "Photograph")
+  expect is_on(guest.tab, "Photograph") == (button == "Photograph")
 
   // A new press closes the photograph, and the arrows now move an empty hand.
   guest.touch(2, 20, -40)
@@ -138,10 +130,6 @@ test "Photograph, Demo and Start over end every press, and those hands then do n
   for index, tag in tab.bounding_boxes(css(".tag")) {
     expect (tag.x - tags[index].x).abs() < 6 and (tag.y - tags[index].y).abs() < 6
   }
-}
-
-fn square_at(x: F64, y: F64, reach: F64) -> BoundingBox {
-  BoundingBox { x: x - reach, y: y - reach, width: reach * 2, height: reach * 2 }
 }
 
 test "each pressed hand shows the mark of its own tool, whole and clear of the fingertip" {
@@ -166,8 +154,7 @@ test "each pressed hand shows the mark of its own tool, whole and clear of the f
   guest.press(0, -20)
   guest.tab.press_in(css("canvas"), "space")
   guest.tab.finger_up(finger: 2)
-  expect ["Drag", "Spray", "Sew"].map(tool => guest.tab.count(css(".mark[data-tool={tool}]")))
-    == [1, 0, 3]
+  expect ["Drag", "Spray", "Sew"].map(tool => guest.marks_of(tool)) == [1, 0, 3]
 }
 
 test "two ghostly hands give way to a press, and wait until half a minute after the last finger" {

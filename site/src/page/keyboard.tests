@@ -1,35 +1,20 @@
 import test_tabs { css, wait }
-import ./hand { Tool }
-import ./visitor { Visitor, arrive, watch }
+import /site/src/hand { Tool }
+import /site/src/testing/visitor { Visitor, arrive, watch }
 
 with test_tabs
-
-fn hold(guest: Visitor, key: Str, time: Duration) {
-  guest.tab.key_down(key)
-  wait(time)
-  guest.tab.key_up(key)
-}
 
 test "a visitor with only a keyboard can rub the balloon on a scarf, and peel off sparks" {
   set_time_limit(10m)
   guest = watch(width: 700, height: 400)
   guest.tab.press("tab")
   guest.tab.press("space")
-  hold(guest, "down", 550ms)
-  for key in ["left", "right", "left", "right", "left"] { hold(guest, key, 1s) }
+  guest.hold("down", 550ms)
+  for key in ["left", "right", "left", "right", "left"] { guest.hold(key, 1s) }
   expect guest.tab.texts(css(".news")) == ["The balloon takes electrons from the wool scarf."]
-  hold(guest, "up", 700ms)
+  guest.hold("up", 700ms)
   guest.tab.press_in("Photograph", "enter")
   expect guest.tab.has_text(css(".hint"), "A long exposure of")
-}
-
-// Moves the hand some centimeters across the table, by the arrows that point that way on the
-// screen.
-pub fn steer(guest: Visitor, x: Int, y: Int) {
-  guest.tab.set_gpu_drawing(false)
-  (right, down) = if guest.height > guest.width { (-y, x) } else { (x, y) }
-  hold(guest, if right < 0 { "left" } else { "right" }, 1s * right.abs() / 45)
-  hold(guest, if down < 0 { "up" } else { "down" }, 1s * down.abs() / 45)
 }
 
 test "every tool works from the keyboard, whichever way the table is turned" {
@@ -39,16 +24,16 @@ test "every tool works from the keyboard, whichever way the table is turned" {
   guest.look()
   dry = guest.color(33, -18)
   guest.tab.focus(css("canvas"))
-  steer(guest, 30, -15)
+  guest.steer(30, -15)
 
   // Each one is drawn along the leg of the nylon sock, and off its cuff. The wash undoes the first
   // two, and the sock is dragged last.
   for tool in [Tool.needle, :spray, :wash, :fingers] {
     guest.tab.press_in(tool.title, "enter")
     guest.tab.press_in(css("canvas"), "enter")
-    steer(guest, 0, -21)
+    guest.steer(0, -21)
     guest.tab.press("enter")
-    steer(guest, 0, 21)
+    guest.steer(0, 21)
     guest.look()
     expect match tool {
       :needle => guest.scan(26, 34, -18).any(color => color.b > 125)
@@ -63,22 +48,20 @@ test "every tool works from the keyboard, whichever way the table is turned" {
 test "the keyboard keeps its piece from a passing pointer, and drops it when the focus leaves" {
   set_time_limit(10m)
   guest = arrive(width: 700, height: 400)
-  (tab, tag) = (guest.tab, css(".tag", showing: "rubber"))
-  start = tab.bounding_box(tag)
+  tab = guest.tab
+  start = guest.tag_of("rubber")
   expect not tab.is_visible(css("#keys, .ghost-hand"))
   tab.press_in(css("canvas"), "space")
   guest.point(60, 0)
-  hold(guest, "up", 400ms)
+  guest.hold("up", 400ms)
   wait(2s)
-  held = tab.bounding_box(tag)
-  expect held.y < start.y - 20
-    and tab.is_visible(css("#keys"))
-    and tab.is_visible(css(".ghost-hand"))
+  held = guest.tag_of("rubber")
+  expect held.y < start.y - 20 and tab.is_visible(css("#keys")) and guest.sees_ghost_hand()
 
   tab.key_down("left")
   tab.press("tab")
   wait(1s)
-  expect (tab.bounding_box(tag).x - held.x).abs() < 1 and not tab.is_visible(css(".ghost-hand"))
+  expect (guest.tag_of("rubber").x - held.x).abs() < 1 and not guest.sees_ghost_hand()
 }
 
 test "the demonstration comes back half a minute after the last key" {
@@ -86,7 +69,7 @@ test "the demonstration comes back half a minute after the last key" {
   guest = watch(width: 700, height: 400)
   guest.tab.press_in(css("canvas"), "space")
   wait(29s)
-  expect guest.tab.texts(css(".balance dd"))[0] == "0"
+  expect guest.totals()[0] == "0"
   wait(4s)
   expect guest.tab.texts(css(".series li.positive")) == ["nylon"]
 }
@@ -96,7 +79,7 @@ test "after the mouse clicks Photograph and Start over, the keys still play and 
   guest = arrive(width: 700, height: 400)
   (tab, hand) = (guest.tab, css(".ghost-hand"))
   tab.press_in(css("canvas"), "space")
-  hold(guest, "up", 200ms)
+  guest.hold("up", 200ms)
   tab.click("Photograph")
   tab.click("Start over")
 
@@ -112,10 +95,10 @@ test "after the mouse clicks Photograph and Start over, the keys still play and 
   strikes = guest.strike_count()
   tab.click("Photograph")
 
-  hold(guest, "up", 400ms)
+  guest.hold("up", 400ms)
   expect tab.is_visible(hand)
   raised = tab.bounding_box(hand)
-  hold(guest, "up", 400ms)
+  guest.hold("up", 400ms)
   expect tab.bounding_box(hand).y < raised.y - 20
   tab.press("space")
   expect tab.count(css(".mark")) == 1
@@ -127,7 +110,7 @@ test "after the mouse clicks Photograph and Start over, the keys still play and 
   }
 
   tab.press("space")
-  expect tab.texts(css(".balance dd")) == ["0", "0", "0", "0"]
+  expect guest.totals() == ["0", "0", "0", "0"]
   tab.click("Photograph")
   expect guest.strike_count() == 0
 }

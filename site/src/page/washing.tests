@@ -1,26 +1,23 @@
 // Wash on the page, by the mouse, a finger and the keyboard.
 import test_tabs { css, wait }
-import ./keyboard { steer }
-import ./touch { is_on, tag_of }
-import ./visitor { Visitor, arrive }
+import /site/src/testing/colors { is_yellow }
+import /site/src/testing/visitor { Visitor, arrive, is_on }
 
 with test_tabs
 
 type Washer = mouse | finger | keyboard
-
-fn totals(guest: Visitor) -> List<Text> { guest.tab.texts(css(".balance dd")) }
 
 test "any hand washes the balloon off the scarf that it has rubbed, and then has Drag again" {
   set_time_limit(20m)
   washer = each(Washer.mouse, :finger, :keyboard)
   guest = arrive(width: 700, height: 400)
   tab = guest.tab
-  home = tag_of(guest, "rubber")
+  home = guest.tag_of("rubber")
   guest.rub((-2, 0), (-22, 30))
   guest.drag(-30, 30)
   tab.pointer_up()
   wait(2s)
-  [positive, negative, _, _] = totals(guest) else panic("there are four figures")
+  [positive, negative, _, _] = guest.totals() else panic("there are four figures")
   expect positive != "0"
 
   tab.click("Wash")
@@ -29,23 +26,23 @@ test "any hand washes the balloon off the scarf that it has rubbed, and then has
     :finger => guest.touch(1, -30, 30)
     :keyboard => {
       tab.focus(css("canvas"))
-      steer(guest, -30, 30)
+      guest.steer(-30, 30)
       tab.press("space")
     }
   }
 
   wait(1s)
-  expect totals(guest) == [positive, "0", negative, "0"]
+  expect guest.totals() == [positive, "0", negative, "0"]
   expect tab.texts(css(".tag"))
     == ["wool {positive}", "silk", "cotton", "wool", "polyester", "nylon", "rubber"]
-  expect tag_of(guest, "rubber") == home
-  expect is_on(guest, "Drag") and tab.count(css(".mark[data-tool=Wash]")) == 1
+  expect guest.tag_of("rubber") == home
+  expect is_on(tab, "Drag") and guest.marks_of("Wash") == 1
 
   lift(guest, washer)
   expect tab.count(css(".mark")) == 0
   guest.press(-2, 0)
   guest.drag(-2, -12)
-  expect tag_of(guest, "rubber").y < home.y - 20
+  expect guest.tag_of("rubber").y < home.y - 20
   guest.tap("Photograph")
   expect guest.strike_count() == 0
 }
@@ -67,14 +64,14 @@ test "a press on bare table leaves Wash chosen, and one on a sock washes only th
   guest.drag(33, -8)
   tab.pointer_up()
   guest.look()
-  expect is_on(guest, "Wash") and guest.color(30, -18).r < nylon.r * 9 / 10
+  expect is_on(tab, "Wash") and guest.color(30, -18).r < nylon.r * 9 / 10
 
   guest.press(33, -8)
   guest.drag(64, -20)
   tab.pointer_up()
   guest.look()
   expect (guest.color(30, -18).r - nylon.r).abs() <= 2 and guest.color(64, -20).r < cotton.r * 3 / 4
-  expect is_on(guest, "Drag") and tab.bounding_boxes(css(".tag")) == tags
+  expect is_on(tab, "Drag") and tab.bounding_boxes(css(".tag")) == tags
 }
 
 test "a wash takes no piece or tool from another finger, and the next finger drags" {
@@ -87,35 +84,34 @@ test "a wash takes no piece or tool from another finger, and the next finger dra
   guest.tap("Wash")
   guest.touch(2, 30, -40)
   wait(2s)
-  expect is_on(guest, "Wash") and tab.count(css(".tag", showing: "rubber −")) == 1
-  held = tag_of(guest, "rubber")
+  expect is_on(tab, "Wash") and tab.count(css(".tag", showing: "rubber −")) == 1
+  held = guest.tag_of("rubber")
 
   guest.touch(3, -35, 27)
   guest.touch(4, 64, -20)
   wait(300ms)
   expect tab.texts(css(".tag", showing: "rubber")) == ["rubber"]
-  expect tag_of(guest, "rubber").y == held.y
-  expect ["Drag", "Spray", "Wash"].map(tool => tab.count(css(".mark[data-tool={tool}]")))
-    == [2, 1, 2]
+  expect guest.tag_of("rubber").y == held.y
+  expect ["Drag", "Spray", "Wash"].map(tool => guest.marks_of(tool)) == [2, 1, 2]
   guest.drag(-20, 0)
-  expect tag_of(guest, "rubber").y < held.y - 20
+  expect guest.tag_of("rubber").y < held.y - 20
 }
 
 test "a wash stops the demonstration, and sends back the piece that it was holding" {
   set_time_limit(10m)
   guest = arrive(width: 700, height: 400)
-  home = tag_of(guest, "nylon")
+  home = guest.tag_of("nylon")
   guest.tab.click("Wash")
   guest.tab.click("Demo")
   wait(3s)
-  expect is_on(guest, "Wash") and guest.tab.count(css(".tag", showing: "nylon +")) == 1
+  expect is_on(guest.tab, "Wash") and guest.tab.count(css(".tag", showing: "nylon +")) == 1
 
   hand = guest.tab.bounding_box(css(".ghost-hand"))
   table = guest.tab.bounding_box(css("canvas"))
   (left, top) = (hand.x + hand.width / 2 - table.x, hand.y + hand.height / 2 - table.y)
   guest.tab.finger_down(css("canvas"), left, top)
   wait(1s)
-  expect tag_of(guest, "nylon") == home and not guest.tab.is_visible(css(".ghost-hand"))
+  expect guest.tag_of("nylon") == home and not guest.sees_ghost_hand()
 }
 
 test "a click on the scarf's yellow diamond, just beside a sock, washes the scarf" {
@@ -130,8 +126,7 @@ test "a click on the scarf's yellow diamond, just beside a sock, washes the scar
   sock = css(".tag", showing: "polyester −")
   (label, place) = (tab.texts(sock), tab.bounding_box(sock))
   guest.look()
-  diamond = guest.color(-52.5, 26)
-  expect diamond.r > diamond.g > diamond.b + 25 and tab.count(css(".tag", showing: "wool +")) == 1
+  expect is_yellow(guest.color(-52.5, 26)) and tab.count(css(".tag", showing: "wool +")) == 1
 
   tab.click("Wash")
   guest.press(-52.5, 26)
@@ -150,14 +145,14 @@ test "a press that closes the photograph washes nothing, and the next one does" 
   tab.click("Wash")
   tab.click("Photograph")
   wait(300ms)
-  before = totals(guest)
+  before = guest.totals()
   guest.press(-70, 23)
-  expect totals(guest) == before and before[0] != "0"
-  expect is_on(guest, "Wash") and not is_on(guest, "Photograph")
+  expect guest.totals() == before and before[0] != "0"
+  expect is_on(tab, "Wash") and not is_on(tab, "Photograph")
 
   tab.pointer_up()
   guest.press(-70, 23)
-  expect totals(guest)[0] == "0" and is_on(guest, "Drag")
+  expect guest.totals()[0] == "0" and is_on(tab, "Drag")
 }
 
 // Presses the balloon in its starting place, where the keyboard's hand is too.
@@ -188,14 +183,14 @@ test "no hand washes a piece while the table can't be seen" {
     if is_photograph { tab.click("Photograph") } else { tab.lose_gpu(missing_for: 1s) }
     wait(140ms)
     press_balloon(guest, washer)
-    expect is_on(guest, "Wash") and not is_on(guest, "Photograph")
+    expect is_on(tab, "Wash") and not is_on(tab, "Photograph")
 
     // The hand is still pressed when the table comes back, and has to lift before it can wash.
     wait(if is_photograph { 140ms } else { 2200ms })
-    expect is_on(guest, "Wash") and tab.count(css(".mark[data-tool=Wash]")) == 1
+    expect is_on(tab, "Wash") and guest.marks_of("Wash") == 1
     lift(guest, washer)
     press_balloon(guest, washer)
-    expect is_on(guest, "Drag")
+    expect is_on(tab, "Drag")
     lift(guest, washer)
   }
 }
@@ -203,9 +198,9 @@ test "no hand washes a piece while the table can't be seen" {
 test "a Drag press that closes the photograph takes the piece that's behind it" {
   set_time_limit(10m)
   guest = arrive(width: 700, height: 400)
-  home = tag_of(guest, "rubber")
+  home = guest.tag_of("rubber")
   guest.tab.click("Photograph")
   guest.press(-2, 0)
   guest.drag(-2, -12)
-  expect tag_of(guest, "rubber").y < home.y - 20
+  expect guest.tag_of("rubber").y < home.y - 20
 }

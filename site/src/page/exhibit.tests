@@ -1,5 +1,6 @@
 import test_tabs { becomes_true, css, wait }
-import ./visitor { Visitor, arrive, watch }
+import /site/src/testing/colors { is_gold, is_yellow }
+import /site/src/testing/visitor { Visitor, arrive, is_on, watch }
 
 with test_tabs
 
@@ -56,7 +57,7 @@ test "whenever Save can be pressed, it gives the photograph itself" {
 }
 
 fn shows_tracks(guest: Visitor, left: Int, right: Int, y: F64) -> Bool {
-  guest.scan(left, right, y).any(color => color.r > color.g > color.b and color.g > 70)
+  guest.scan(left, right, y).any(is_gold)
 }
 
 test "the table shows the demonstration's tracks, and the visitor's photograph is kept as it was" {
@@ -98,23 +99,20 @@ test "Photograph stops the demonstration, and someone who has only watched opens
   guest = watch(width: 700, height: 400)
   expect becomes_true(8s, () => guest.tab.texts(css(".news")).any(news => news.contains("leaps")))
   guest.tab.click("Photograph")
-  expect guest.strike_count() == 0 and guest.tab.attribute("Demo", "aria-pressed") == "true"
+  expect guest.strike_count() == 0 and is_on(guest.tab, "Demo")
   guest.tab.click("Photograph")
   wait(1s)
-  expect not guest.tab.is_visible(css(".ghost-hand"))
+  expect not guest.sees_ghost_hand()
 }
-
-fn is_photograph_open(guest: Visitor) -> Bool { guest.tab.is_visible("New film") }
-fn is_demo_playing(guest: Visitor) -> Bool { guest.tab.is_visible(css(".ghost-hand")) }
 
 test "the demonstration closes a photograph that has been left for two minutes" {
   set_time_limit(20m)
   guest = watch(width: 700, height: 400)
   guest.tab.click("Photograph")
   wait(115s)
-  expect is_photograph_open(guest)
+  expect guest.is_photograph_open()
   wait(10s)
-  expect is_demo_playing(guest) and not is_photograph_open(guest)
+  expect guest.sees_ghost_hand() and not guest.is_photograph_open()
 }
 
 type Input = key | pointer | button
@@ -131,7 +129,7 @@ test "any input, even away from the table, starts the photograph's two minutes a
   }
 
   wait(117s)
-  expect is_photograph_open(guest)
+  expect guest.is_photograph_open()
 }
 
 test "with Demo off the photograph stays open, and turning it on closes the photograph at once" {
@@ -139,11 +137,11 @@ test "with Demo off the photograph stays open, and turning it on closes the phot
   guest = arrive(width: 700, height: 400)
   guest.tab.click("Photograph")
   wait(5m)
-  expect is_photograph_open(guest)
+  expect guest.is_photograph_open()
   guest.tab.click("Demo")
-  expect is_demo_playing(guest) and not is_photograph_open(guest)
+  expect guest.sees_ghost_hand() and not guest.is_photograph_open()
   wait(1s)
-  expect is_demo_playing(guest)
+  expect guest.sees_ghost_hand()
 }
 
 test "once the photograph is closed, the wait is half a minute again" {
@@ -153,9 +151,9 @@ test "once the photograph is closed, the wait is half a minute again" {
   wait(35s)
   guest.tab.click("Photograph")
   wait(29s)
-  expect not is_demo_playing(guest)
+  expect not guest.sees_ghost_hand()
   wait(2s)
-  expect is_demo_playing(guest)
+  expect guest.sees_ghost_hand()
 }
 
 test "the spray goes on when another tool is chosen in the middle of a press" {
@@ -167,7 +165,7 @@ test "the spray goes on when another tool is chosen in the middle of a press" {
   guest.press(-15, 30)
   guest.tab.press_in("Drag", "enter")
   wait(2s)
-  expect guest.tab.texts(css(".balance dd"))[2] != "0"
+  expect guest.totals()[2] != "0"
 }
 
 // This tries exhibit.stet's claims about the hands.
@@ -183,7 +181,7 @@ test "any button can be pressed while any tool is in use" {
       guest.tab.press_in(button, "enter")
       guest.drag(-4, 0)
       guest.tab.pointer_up()
-      expect guest.tab.attribute("Photograph", "aria-pressed") == "{button == "Photograph"}"
+      expect is_on(guest.tab, "Photograph") == (button == "Photograph")
     }
   }
 }
@@ -206,7 +204,7 @@ fn does_balloon_follow(guest: Visitor, extra_height: Int, pixel_ratio: F64) -> B
   tab.point_at(canvas, 225, 225)
   wait(300ms)
   tab.pointer_up()
-  color.r > color.g > color.b + 25
+  is_yellow(color)
 }
 
 test "a piece goes with the pointer when the canvas is a shade taller than it's wide" {

@@ -1,20 +1,10 @@
 import test_tabs { TestColor, css, open_tab, wait }
-import ./visitor { Visitor, arrive, watch }
+import /site/src/testing/colors {
+  is_blue, is_dark, is_dazzling, is_gold, is_green, is_red, is_silver, is_tan, is_white, is_yellow,
+}
+import /site/src/testing/visitor { Visitor, arrive, is_on, watch }
 
 with test_tabs
-
-fn is_dark(color: TestColor) -> Bool { max(color.r, max(color.g, color.b)) < 45 }
-fn is_yellow(color: TestColor) -> Bool { color.r > color.g > color.b + 25 }
-fn is_green(color: TestColor) -> Bool { color.g > color.r + 10 and color.g > color.b }
-fn is_white(color: TestColor) -> Bool { color.b > 70 and (color.r - color.b).abs() < 12 }
-fn is_silver(color: TestColor) -> Bool { color.b > 125 and is_white(color) }
-fn is_tan(color: TestColor) -> Bool { color.r > color.g > color.b > 35 }
-
-fn is_red(color: TestColor) -> Bool {
-  color.r > 110 and color.r > 2 * color.g and color.r > 2 * color.b
-}
-
-fn is_blue(color: TestColor) -> Bool { color.b > 110 and color.b > color.g > color.r }
 
 test "a browser with no GPU is told so" {
   expect open_tab("/").is_visible("This exhibit needs a browser with WebGPU.")
@@ -89,9 +79,6 @@ test "the lint around a charged balloon points at it like spokes" {
 
   expect around > outward * 6 / 5
 }
-
-fn is_gold(color: TestColor) -> Bool { color.r > color.g > color.b and color.g > 70 }
-fn is_dazzling(color: TestColor) -> Bool { color.g > 200 and color.b > 230 }
 
 test "parting the pieces flashes in the gap, and the tracks outlast the flash and even the GPU" {
   set_time_limit(20m)
@@ -275,7 +262,7 @@ test "the photograph has the tracks and no laundry, and can be saved or begun ag
 
   // Nothing can be heard here, but with the sound on, each strike runs the real speaker's code.
   guest.tab.click("Sound")
-  expect guest.tab.attribute("Sound", "aria-pressed") == "true"
+  expect is_on(guest.tab, "Sound")
   guest.rub((-2, 0), (-25, 30))
   guest.point(-8, -4)
   guest.look()
@@ -299,12 +286,12 @@ test "the photograph has the tracks and no laundry, and can be saved or begun ag
   guest.look()
   expect guest.scan(-24, -10, 14).all(is_dark)
   expect guest.tab.is_visible("The film is blank. Make some sparks.")
-  expect guest.tab.texts(css(".balance dd"))[0] != "0"
+  expect guest.totals()[0] != "0"
 
   guest.tab.click("Start over")
   guest.look()
   expect is_yellow(guest.color(-2, 0))
-  expect guest.tab.texts(css(".balance dd")) == ["0", "0", "0", "0"]
+  expect guest.totals() == ["0", "0", "0", "0"]
 }
 
 test "a little charge shows as separate specks, and creeps as beads where the cloth is wet" {

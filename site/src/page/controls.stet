@@ -1,10 +1,10 @@
 // The buttons below the table.
 import icons { Icon }
 import shading { vec2 }
+import /site/src/hand { Tool }
+import /site/src/laundry/bench
 import ./crackle
 import ./exhibit
-import ./hand { Tool }
-import ./laundry/bench
 
 pub view Controls() {
   <div class="controls">

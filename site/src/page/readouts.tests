@@ -1,15 +1,18 @@
-import test_tabs { BoundingBox, css, wait }
-import ./visitor { Visitor, arrive, watch }
+import test_tabs { css, wait }
+import /site/src/testing/boxes { box_on, is_inside, window_of }
+import /site/src/testing/visitor { Visitor, arrive, watch }
+
+with test_tabs
 
 fn number_in(text: Str) -> Int {
   text.replace("−", "-").replace(",", "").to_int() else panic("{text} should be a number")
 }
 
-test "the balance, the tags, the series and the caption all tell of the same rub" with test_tabs {
+test "the balance, the tags, the series and the caption all tell of the same rub" {
   set_time_limit(10m)
   guest = arrive()
   expect guest.tab.texts(css(".balance dt")) == ["positive", "negative", "ground", "sum"]
-  expect guest.tab.texts(css(".balance dd")) == ["0", "0", "0", "0"]
+  expect guest.totals() == ["0", "0", "0", "0"]
   expect guest.tab.texts(css(".series li"))
     == ["nylon", "wool", "silk", "cotton", "rubber", "polyester"]
   tag = guest.tab.bounding_box(css(".tag", text: "cotton"))
@@ -20,7 +23,7 @@ test "the balance, the tags, the series and the caption all tell of the same rub
   guest.press(-2, 0)
   guest.drag(-20, 30)
   guest.drag(-30, 30)
-  [positive, negative, ground, sum] = guest.tab.texts(css(".balance dd")) else panic("four figures")
+  [positive, negative, ground, sum] = guest.totals() else panic("four figures")
   expect number_in(positive) > 50 and number_in(negative) == -number_in(positive)
   expect (ground, sum) == ("0", "0")
   expect guest.tab.texts(css(".tag"))
@@ -34,19 +37,19 @@ test "the balance, the tags, the series and the caption all tell of the same rub
   guest.tab.click("Spray")
   guest.press(-30, 30)
   for _ in 0..4 { guest.drag(-30, 30) }
-  figures = guest.tab.texts(css(".balance dd")).map(text => number_in(text))
+  figures = guest.totals().map(text => number_in(text))
   expect figures[2] < 0 and figures[3] == 0 and figures.sum() == 0
 }
 
-test "the demonstration plays by itself until the table is pressed" with test_tabs {
+test "the demonstration plays by itself until the table is pressed" {
   set_time_limit(10m)
   guest = watch()
   guest.point(-15, -30)
   wait(3s)
-  expect guest.tab.is_visible(css(".ghost-hand"))
+  expect guest.sees_ghost_hand()
   expect guest.tab.texts(css(".series li.negative")) == ["rubber"]
   guest.tab.pointer_down()
-  expect not guest.tab.is_visible(css(".ghost-hand"))
+  expect not guest.sees_ghost_hand()
 }
 
 // Brings up the longest hint and the news of a spark.
@@ -59,7 +62,7 @@ fn fill_caption(guest: Visitor) {
   expect guest.tab.has_text(css(".news"), "hold off only")
 }
 
-test "the news of a spark isn't cut off on a tablet" with test_tabs {
+test "the news of a spark isn't cut off on a tablet" {
   set_time_limit(10m)
   guest = arrive(width: 1024, height: 768)
   fill_caption(guest)
@@ -72,12 +75,7 @@ const windows = [
   (1024, 1366), (1280, 800), (1920, 1080),
 ]
 
-pub fn is_inside(box: BoundingBox, frame: BoundingBox) -> Bool {
-  frame.x - 0.5 <= box.x <= frame.x + frame.width - box.width + 0.5
-    and frame.y - 0.5 <= box.y <= frame.y + frame.height - box.height + 0.5
-}
-
-test "in any window, the placard, the caption and the buttons are whole and apart" with test_tabs {
+test "in any window, the placard, the caption and the buttons are whole and apart" {
   set_time_limit(10m)
   guest = arrive()
   fill_caption(guest)
@@ -85,7 +83,7 @@ test "in any window, the placard, the caption and the buttons are whole and apar
     guest.tab.resize(width, height)
     boxes = guest.tab.bounding_boxes(css("h1, .series, .balance, canvas, .hint, .news, .controls"))
     for index, box in boxes {
-      expect is_inside(box, BoundingBox { x: 0, y: 0, width: F64(width), height: F64(height) })
+      expect is_inside(box, window_of(width, height))
       expect not boxes[..index].any(other => other.overlaps(box))
     }
 
@@ -104,17 +102,17 @@ fn hold_widest_tag(guest: Visitor) {
   guest.press(-40, -34)
 }
 
-test "a tag's figure isn't cut short at the end of the table" with test_tabs {
+test "a tag's figure isn't cut short at the end of the table" {
   set_time_limit(10m)
   guest = arrive()
   hold_widest_tag(guest)
   guest.drag(90, -40)
   wait(1s)
-  tag = guest.tab.bounding_box(css(".tag", showing: "polyester −"))
+  tag = guest.tag_of("polyester −")
   expect tag.x + tag.width <= 960
 }
 
-test "every tag is whole, whichever corner its piece is taken to" with test_tabs {
+test "every tag is whole, whichever corner its piece is taken to" {
   set_time_limit(10m)
   (width, height) = each((360, 900), (667, 375))
   guest = arrive(width: width, height: height)
@@ -127,8 +125,7 @@ test "every tag is whole, whichever corner its piece is taken to" with test_tabs
   }
 }
 
-test "a volley shows through the balloon's tag, and is in the news but not under the photograph"
-    with test_tabs {
+test "a volley shows through the balloon's tag, and is in the news but not under the photograph" {
   set_time_limit(10m)
   guest = arrive(width: 700, height: 400)
   tab = guest.tab
@@ -148,8 +145,7 @@ test "a volley shows through the balloon's tag, and is in the news but not under
   expect guest.strike_count() > 0 and tab.count(css(".news")) == 0
 }
 
-test "the ball is labeled, the hint is whole, and the film's buttons are inside its frame"
-    with test_tabs {
+test "the ball is labeled, the hint is whole, and the film's buttons are inside its frame" {
   set_time_limit(10m)
   start = arrive()
   tab = start.tab
@@ -164,7 +160,7 @@ test "the ball is labeled, the hint is whole, and the film's buttons are inside 
     (label, hint) = (tab.bounding_box(css(".ball-label")), tab.bounding_box(css(".hint")))
     expect is_inside(label, stage) and label.overlaps(box_on(guest, (-4, -39), (8, -27)))
     expect not label.overlaps(box_on(guest, (-1.6, -36.6), (5.6, -29.4)))
-    expect is_inside(hint, BoundingBox { x: 0, y: 0, width: F64(width), height: F64(height) })
+    expect is_inside(hint, window_of(width, height))
     expect not tab.bounding_boxes(css("canvas, .controls")).any(other => other.overlaps(hint))
 
     tab.click("Photograph")
@@ -173,17 +169,5 @@ test "the ball is labeled, the hint is whole, and the film's buttons are inside 
     }
 
     tab.click("Photograph")
-  }
-}
-
-// The part of the window that's between two corners on the table.
-fn box_on(guest: Visitor, from: (F64, F64), to: (F64, F64)) -> BoundingBox {
-  stage = guest.tab.bounding_box(css("canvas"))
-  (a, b) = (guest.pixel(from.0, from.1), guest.pixel(to.0, to.1))
-  BoundingBox {
-    x: stage.x + min(a.0, b.0),
-    y: stage.y + min(a.1, b.1),
-    width: (a.0 - b.0).abs(),
-    height: (a.1 - b.1).abs(),
   }
 }
