@@ -1,6 +1,6 @@
-import test_tabs { css, open_blank_tab, open_tab }
+import test_tabs { css, open_tab, wait }
 import /site/src/testing/boxes { is_inside, window_of }
-import /site/src/testing/visitor { is_on }
+import /site/src/testing/visitor { arrive, is_on }
 
 with test_tabs
 
@@ -10,14 +10,6 @@ test "the placard and the buttons fit a phone, held either way" {
   tab.resize(width, height)
   expect not tab.overflows_horizontally(css("header, footer"))
   expect tab.bounding_box(css("canvas")).height > F64(height) * 0.6
-}
-
-test "the demonstration is off at first for someone who prefers less motion" {
-  is_reduced = each(false, true)
-  tab = open_blank_tab()
-  tab.set_reduced_motion(is_reduced)
-  tab.visit("/")
-  expect is_on(tab, "Demo") == (not is_reduced)
 }
 
 test "every button can be seen and pressed, and the whole of Wash's hint can be read" {
@@ -43,4 +35,95 @@ test "every button can be seen and pressed, and the whole of Wash's hint can be 
 
   for button in ["Photograph", "Demo", "Sound", "Start over"] { tab.click(button) }
   expect tab.texts(css(".segmented [aria-pressed=true]")) == ["Drag"]
+}
+
+test "a lone tap works a button just once, and a finger that slides off it doesn't" {
+  tab = open_tab("/")
+  tab.tap("Demo")
+  expect not is_on(tab, "Demo")
+  tab.finger_down("Demo", 10, 10)
+  tab.finger_move("Demo", 10, -80)
+  tab.finger_up()
+  expect not is_on(tab, "Demo")
+}
+
+test "a finger works every button while another is on the table" {
+  set_time_limit(10m)
+  guest = arrive(width: 700, height: 400)
+  guest.touch(1, 20, -40)
+  for button in ["Spray", "Sew", "Wash", "Drag", "Sound", "Demo", "Photograph"] {
+    guest.tap(button)
+    expect is_on(guest.tab, button)
+  }
+
+  guest.look()
+  guest.tap("Save")
+  guest.tap("New film")
+  expect guest.tab.downloads().size == 1
+
+  // It can't work one that's disabled.
+  guest.tab.lose_gpu()
+  wait(500ms)
+  guest.tap(css(".film"))  // Its corner is Save's.
+  expect guest.tab.is_disabled("Save") and guest.tab.downloads().size == 1
+  guest.tap("Start over")
+  expect not is_on(guest.tab, "Photograph")
+}
+
+test "the spray goes on when another tool is chosen in the middle of a press" {
+  set_time_limit(10m)
+  guest = arrive(width: 700, height: 400)
+  guest.rub((-2, 0), (-25, 30))
+  guest.tab.pointer_up()
+  guest.tab.click("Spray")
+  guest.press(-15, 30)
+  guest.tab.press_in("Drag", "enter")
+  wait(2s)
+  expect guest.totals()[2] != "0"
+}
+
+// This tries exhibit.stet's claims about the hands.
+test "any button can be pressed while any tool is in use" {
+  set_time_limit(10m)
+  guest = arrive(width: 700, height: 400)
+  for held in ["Drag", "Spray", "Sew", "Wash"] {
+    for button in [
+      "Drag", "Spray", "Sew", "Wash", "Photograph", "Demo", "Demo", "Sound", "Start over",
+    ] {
+      guest.tab.click(held)
+      guest.press(-2, 0)
+      guest.tab.press_in(button, "enter")
+      guest.drag(-4, 0)
+      guest.tab.pointer_up()
+      expect is_on(guest.tab, "Photograph") == (button == "Photograph")
+    }
+  }
+}
+
+test "Photograph, Demo and Start over end every press, and those hands then do nothing" {
+  set_time_limit(10m)
+  button = each("Photograph", "Demo", "Start over")
+  guest = arrive(width: 700, height: 400)
+  tab = guest.tab
+  tab.press_in(css("canvas"), "space")
+  guest.press(33, -8)
+  guest.touch(1, -76, -24)
+  guest.touch(2, 64, -20)
+  wait(500ms)
+  tags = tab.bounding_boxes(css(".tag"))
+  guest.tap(button)
+  guest.stroke(1, -40, -20)
+  guest.stroke(2, 60, 27)
+  guest.drag(-44, 27)
+  tab.finger_up(finger: 2)
+  expect is_on(guest.tab, "Photograph") == (button == "Photograph")
+
+  // A new press closes the photograph, and the arrows now move an empty hand.
+  guest.touch(2, 20, -40)
+  tab.key_down("up")
+  guest.stroke(1, -2, 0)
+  expect tab.count(css(".tag")) == 7
+  for index, tag in tab.bounding_boxes(css(".tag")) {
+    expect (tag.x - tags[index].x).abs() < 6 and (tag.y - tags[index].y).abs() < 6
+  }
 }

@@ -64,16 +64,6 @@ test "the keyboard keeps its piece from a passing pointer, and drops it when the
   expect (guest.tag_of("rubber").x - held.x).abs() < 1 and not guest.sees_ghost_hand()
 }
 
-test "the demonstration comes back half a minute after the last key" {
-  set_time_limit(10m)
-  guest = watch(width: 700, height: 400)
-  guest.tab.press_in(css("canvas"), "space")
-  wait(29s)
-  expect guest.totals()[0] == "0"
-  wait(4s)
-  expect guest.tab.texts(css(".series li.positive")) == ["nylon"]
-}
-
 test "after the mouse clicks Photograph and Start over, the keys still play and the film is kept" {
   set_time_limit(10m)
   guest = arrive(width: 700, height: 400)

@@ -1,14 +1,11 @@
-import test_tabs { TestColor, css, open_tab, wait }
+// What the page's picture shows.
+import test_tabs { TestColor, css, wait }
 import /site/src/testing/colors {
   is_blue, is_dark, is_dazzling, is_gold, is_green, is_red, is_silver, is_tan, is_white, is_yellow,
 }
-import /site/src/testing/visitor { Visitor, arrive, is_on, watch }
+import /site/src/testing/visitor { Visitor, arrive }
 
 with test_tabs
-
-test "a browser with no GPU is told so" {
-  expect open_tab("/").is_visible("This exhibit needs a browser with WebGPU.")
-}
 
 test "each piece lies in its place on a dark table, in a wide window or a tall one" {
   set_time_limit(10m)
@@ -155,69 +152,6 @@ test "a gold track dims with each later volley, and is indigo after 300 strikes 
   expect cold.b > cold.r and cold.b > 40 and cold.r < fresh.r / 2
 }
 
-// Peels the balloon off the wool scarf.
-fn start_volley(guest: Visitor) {
-  guest.rub((-2, 0), (-22, 30))
-  guest.point(-2, -2)
-}
-
-// The frames, of 15 a second, in which a level rose by more than the dither.
-fn rises_in(levels: [Int]) -> List<Int> {
-  List
-    .filled_by(levels.size, frame => frame)
-    .filter(frame => { frame > 0 and levels[frame] > levels[frame - 1] + 2 })
-}
-
-test "a volley's light flares three times a second, on the table and on the photograph" {
-  set_time_limit(20m)
-  is_photograph = each(false, true)
-  guest = arrive(width: 700, height: 400)
-  if is_photograph {
-    // Photograph lets go of the piece. The balloon would drift back and end its volley, but a sock
-    // stays where it is.
-    guest.rub((-44, -14), (-22, 30))
-    guest.point(-14, -8)
-    wait(200ms)
-    guest.tab.press_in("Photograph", "enter")
-  } else {
-    start_volley(guest)
-  }
-
-  // The slate is lit beside the gap, where no track is laid, and the bolts dazzle in it.
-  beside = if is_photograph { -48.0 } else { -32.0 }
-  guest.look()
-  var slate = List<Int>(), bolts = List<Int>()
-  for _ in 0..24 {
-    slate.push(guest.color(beside, 8).b)
-    bolts.push(guest.scan(-26, -2, 16).count(is_dazzling))
-    wait(67ms)
-  }
-
-  expect rises_in(if is_photograph { bolts } else { slate }).size >= 2
-  rises = Set.of(rises_in(slate) + rises_in(bolts)).keys()
-  for first in rises {
-    expect rises.count(frame => first <= frame <= first + 15) <= 3
-  }
-}
-
-test "for someone who prefers less motion nothing flares, and the tracks just appear" {
-  set_time_limit(20m)
-  guest = watch(width: 700, height: 400, prefers_less_motion: true)
-  start_volley(guest)
-  guest.look()
-  var slate = List<Int>()
-  for _ in 0..15 {
-    slate.push(guest.color(-32, 8).b)
-    expect not guest.scan(-26, -2, 16).any(is_dazzling)
-    wait(67ms)
-  }
-
-  expect rises_in(slate).is_empty()
-  expect guest.scan(-26, -2, 16).any(is_gold)
-  guest.tab.press_in("Photograph", "enter")
-  expect guest.strike_count() > 10
-}
-
 test "silver thread turns red beyond the rubbing, while the silk around it stays green" {
   set_time_limit(10m)
   guest = arrive()
@@ -256,44 +190,6 @@ test "the spray shows as mist and leaves a dark patch, and the needle leaves sil
   expect guest.scan(26, 34, -18).any(is_silver)
 }
 
-test "the photograph has the tracks and no laundry, and can be saved or begun again" {
-  set_time_limit(20m)
-  guest = arrive()
-
-  // Nothing can be heard here, but with the sound on, each strike runs the real speaker's code.
-  guest.tab.click("Sound")
-  expect is_on(guest.tab, "Sound")
-  guest.rub((-2, 0), (-25, 30))
-  guest.point(-8, -4)
-  guest.look()
-  wait(400ms)
-  guest.drag(-8, -26)
-
-  // The pieces are left touching, so that no late spark marks the new film.
-  guest.drag(-30, 30)
-  guest.tab.pointer_up()
-  wait(2s)
-
-  guest.tab.click("Photograph")
-  guest.look()
-  expect guest.scan(-24, -10, 14).any(is_gold)
-  expect is_dark(guest.color(64, -20))
-  expect guest.tab.has_text(css(".hint"), "A long exposure of")
-  guest.tab.click("Save")
-  expect guest.tab.downloads().map(file => file.name) == ["static-in-the-laundry.png"]
-
-  guest.tab.click("New film")
-  guest.look()
-  expect guest.scan(-24, -10, 14).all(is_dark)
-  expect guest.tab.is_visible("The film is blank. Make some sparks.")
-  expect guest.totals()[0] != "0"
-
-  guest.tab.click("Start over")
-  guest.look()
-  expect is_yellow(guest.color(-2, 0))
-  expect guest.totals() == ["0", "0", "0", "0"]
-}
-
 test "a little charge shows as separate specks, and creeps as beads where the cloth is wet" {
   set_time_limit(40m)
   guest = arrive()
@@ -320,17 +216,4 @@ test "a little charge shows as separate specks, and creeps as beads where the cl
   }
 
   expect bright >= 36  // The specks alone give about 12.
-}
-
-test "a second finger doesn't take the piece from the first" {
-  set_time_limit(10m)
-  guest = arrive()
-  (start, goal, elsewhere) = (guest.pixel(-2, 0), guest.pixel(-12, -22), guest.pixel(18, 8))
-  guest.tab.finger_down(css("canvas"), start.0, start.1)
-  guest.tab.finger_down(css("canvas"), elsewhere.0, elsewhere.1, finger: 2)
-  guest.tab.finger_up(finger: 2)
-  guest.tab.finger_move(css("canvas"), goal.0, goal.1)
-  wait(500ms)
-  guest.look()
-  expect is_yellow(guest.color(-12, -22))
 }

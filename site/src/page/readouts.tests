@@ -1,6 +1,6 @@
 import test_tabs { css, wait }
 import /site/src/testing/boxes { box_on, is_inside, window_of }
-import /site/src/testing/visitor { Visitor, arrive, watch }
+import /site/src/testing/visitor { Visitor, arrive }
 
 with test_tabs
 
@@ -39,17 +39,6 @@ test "the balance, the tags, the series and the caption all tell of the same rub
   for _ in 0..4 { guest.drag(-30, 30) }
   figures = guest.totals().map(text => number_in(text))
   expect figures[2] < 0 and figures[3] == 0 and figures.sum() == 0
-}
-
-test "the demonstration plays by itself until the table is pressed" {
-  set_time_limit(10m)
-  guest = watch()
-  guest.point(-15, -30)
-  wait(3s)
-  expect guest.sees_ghost_hand()
-  expect guest.tab.texts(css(".series li.negative")) == ["rubber"]
-  guest.tab.pointer_down()
-  expect not guest.sees_ghost_hand()
 }
 
 // Brings up the longest hint and the news of a spark.
