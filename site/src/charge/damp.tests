@@ -1,8 +1,8 @@
 import shading { vec2 }
 import /site/src/testing/inspecting { sites_of }
 import /site/src/testing/playing {
-  draw_with, first_finger, grab, let_go, pass_time, put_down, rub_at, second_finger, slide,
-  third_finger,
+  bend_scarf, draw_with, first_finger, grab, let_go, pass_time, put_down, rub_at, second_finger,
+  slide, third_finger, wash,
 }
 import /site/src/world { Treatment, World, charge_sites, rub_sites, treat }
 
@@ -114,6 +114,20 @@ test "charge passes between two pieces just when they touch, and each is damp or
   } else {
     expect world.charge_on(neutral) == 0
   }
+}
+
+test "no charge creeps between the wet ends of a folded scarf, though one lies on the other" {
+  var world = World(1)
+  left = sites_of(world.pile, :wool_scarf).filter(site => world.pile.place_of(site).x < -50)
+  rub_at(edit world, :balloon, vec2(-22, 30))
+  let_go(edit world)
+  pass_time(edit world, 60)
+  wash(edit world, :balloon)
+  for end in [vec2(-70, 23), vec2(-18, 29)] { draw_with(edit world, :spray, end, end, 60) }
+  bend_scarf(edit world, vec2(-44, 25), vec2(-44, 26))
+  pass_time(edit world, 180)
+  expect left.all(site => world.ledger.charges[site] == 0)
+  expect 700 < world.charge_on(:wool_scarf) < 800
 }
 
 test "wet cloth loses half of its charge in about eight seconds, of either sign" {

@@ -7,8 +7,8 @@ import /site/src/testing/inspecting {
   expect_as_new, middle_of, places_of, seams_on, sites_of, stitches_on, thread_on,
 }
 import /site/src/testing/playing {
-  bend_scarf, draw_with, first_finger, lay_sock, pass_time, rub_at, second_finger, slide, slide_all,
-  spread_scarf,
+  bend_scarf, draw_with, first_finger, lay_sock, pass_time, put_down, rub_at, second_finger, slide,
+  slide_all, spread_scarf,
 }
 import /site/src/world { World }
 import ./thread { Stitch }
@@ -106,6 +106,23 @@ test "a stroke along a scarf sews the sock that lies across it, and not the scar
   expect on_sock.size >= 5 and left.size >= 5 and right.size >= 3
   expect left.all(site => world.pile.place_of(site).x < -48)
   expect right.all(site => world.pile.place_of(site).x > -42)
+}
+
+test "a stroke along a scarf sews each side of the balloon that lies on it, and not the balloon" {
+  var world = World(1)
+  put_down(edit world, :balloon, vec2(-44, 27))
+  draw_with(edit world, :needle, vec2(-74, 22), vec2(-14, 29), each(1, 60))
+  thread = places_of(world, thread_on(world, :wool_scarf))
+  expect thread.any(place => place.x < -55) and thread.any(place => place.x > -33)
+  expect not thread.any(place => -55 <= place.x <= -33)
+  expect thread_on(world, :balloon).is_empty()
+}
+
+test "a stroke just off a scarf's edge sews that edge, and one that's 4 centimeters off doesn't" {
+  (y, sewn): (F32, Int) = each((F32(18.5), 4), (F32(15), 0))
+  var world = World(1)
+  draw_with(edit world, :needle, vec2(-48, y), vec2(-42, y), each(1, 60))
+  expect thread_on(world, :wool_scarf).size == sewn
 }
 
 test "two needles sew two seams, with no thread between them" {

@@ -1,5 +1,5 @@
 import test_tabs { css, open_tab, wait }
-import /site/src/testing/boxes { is_inside, window_of }
+import /site/src/testing/boxes { box_on, is_inside, window_of }
 import /site/src/testing/visitor { arrive, is_on }
 
 with test_tabs
@@ -126,4 +126,20 @@ test "Photograph, Demo and Start over end every press, and those hands then do n
   for index, tag in tab.bounding_boxes(css(".tag")) {
     expect (tag.x - tags[index].x).abs() < 6 and (tag.y - tags[index].y).abs() < 6
   }
+}
+
+test "Start over chooses Drag and centers the keyboard's hand, but leaves Sound and Demo alone" {
+  set_time_limit(10m)
+  guest = arrive(width: 700, height: 400)
+  tab = guest.tab
+  for button in ["Sound", "Sew"] { tab.click(button) }
+  tab.focus(css("canvas"))
+  guest.hold("right", 800ms)
+  center = box_on(guest, (-1, -1), (1, 1))
+  expect not tab.bounding_box(css(".ghost-hand")).overlaps(center)
+
+  tab.click("Start over")
+  expect is_on(tab, "Drag") and is_on(tab, "Sound") and not is_on(tab, "Demo")
+  tab.press("space")
+  expect guest.marks_of("Drag") == 1 and tab.bounding_box(css(".ghost-hand")).overlaps(center)
 }

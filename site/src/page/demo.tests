@@ -15,6 +15,15 @@ test "the demonstration plays by itself until the table is pressed" {
   expect not guest.sees_ghost_hand()
 }
 
+test "a right click on the table doesn't stop the demonstration" {
+  set_time_limit(10m)
+  guest = watch(width: 700, height: 400)
+  wait(1s)
+  guest.tab.right_click(css("canvas"))
+  wait(140ms)
+  expect guest.sees_ghost_hand() and guest.tab.count(css(".mark")) == 0
+}
+
 test "the demonstration is off at first for someone who prefers less motion" {
   is_reduced = each(false, true)
   tab = open_blank_tab()

@@ -132,3 +132,27 @@ test "the table shows the demonstration's tracks, and the visitor's photograph i
   [before, after] = guest.tab.downloads() else panic("it was saved twice")
   expect after.body == before.body
 }
+
+test "a Drag press that closes the photograph takes the piece that's behind it" {
+  set_time_limit(10m)
+  guest = arrive(width: 700, height: 400)
+  home = guest.tag_of("rubber")
+  guest.tab.click("Photograph")
+  guest.press(-2, 0)
+  guest.drag(-2, -12)
+  expect guest.tag_of("rubber").y < home.y - 20
+}
+
+test "a Spray press that closes the photograph wets the piece that's behind it" {
+  set_time_limit(10m)
+  guest = arrive(width: 700, height: 400)
+  guest.rub((-2, 0), (-22, 30))
+  guest.tab.pointer_up()
+  wait(2s)
+  for button in ["Spray", "Photograph"] { guest.tab.click(button) }
+  expect guest.totals()[2] == "0"
+  guest.press(-30, 22)
+  wait(2s)
+  expect not guest.is_photograph_open() and guest.marks_of("Spray") == 1
+  expect guest.totals()[2] != "0"
+}

@@ -195,12 +195,29 @@ test "no hand washes a piece while the table can't be seen" {
   }
 }
 
-test "a Drag press that closes the photograph takes the piece that's behind it" {
+// The balloon begins under the table's center, which is where these all land.
+test "neither a right click nor a key with Ctrl or Alt presses a hand, but a plain Space washes" {
   set_time_limit(10m)
   guest = arrive(width: 700, height: 400)
-  home = guest.tag_of("rubber")
-  guest.tab.click("Photograph")
-  guest.press(-2, 0)
-  guest.drag(-2, -12)
-  expect guest.tag_of("rubber").y < home.y - 20
+  tab = guest.tab
+  tab.click("Wash")
+  tab.right_click(css("canvas"))
+  for key in ["ctrl+space", "alt+enter"] { tab.press_in(css("canvas"), key) }
+  expect tab.count(css(".ghost-hand, .mark")) == 0 and is_on(tab, "Wash")
+  tab.press("space")
+  expect guest.marks_of("Wash") == 1 and is_on(tab, "Drag")
+}
+
+test "an arrow closes the photograph with no press, so the next Space washes" {
+  set_time_limit(10m)
+  guest = arrive(width: 700, height: 400)
+  tab = guest.tab
+  tab.click("Wash")
+  tab.click("Photograph")
+  wait(140ms)
+  tab.press_in(css("canvas"), "left")
+  expect not guest.is_photograph_open() and tab.count(css(".mark")) == 0 and is_on(tab, "Wash")
+  wait(140ms)
+  tab.press("space")
+  expect is_on(tab, "Drag")
 }
