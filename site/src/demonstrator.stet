@@ -45,6 +45,13 @@ pub fn Demonstrator.stand_back(edit self, edit world: World) {
   @waited_ticks = 0
 }
 
+// This puts its return off, but doesn't stop it if it's playing.
+pub fn Demonstrator.restart_wait(edit self) {
+  claim @is_performing() == old @is_performing()
+
+  if not @is_performing() { @waited_ticks = 0 }
+}
+
 pub fn Demonstrator.resume(edit self, edit world: World) {
   claim @is_performing() and identical(world.set_aside, (old world).visitors_film())
 

@@ -29,6 +29,19 @@ test "it drops its piece for a visitor, and comes back half a minute later" {
   expect world.pile.held_by(:ghost(0)) == :nylon_sock
 }
 
+test "restarting its wait puts it off for another half a minute, but doesn't stop it" {
+  var world = World(1), ghost = Demonstrator(1)
+  ghost.restart_wait()
+  expect ghost.is_performing()
+  ghost.stand_back(edit world)
+  ghost.run(edit world, 20)
+  ghost.restart_wait()
+  ghost.run(edit world, 29)
+  expect not ghost.is_performing()
+  ghost.run(edit world, 1)
+  expect ghost.is_performing()
+}
+
 test "within a minute of whichever act it begins with, two hands hold something, and both let go" {
   set_time_limit(2m)
   var world = World(1), ghost = Demonstrator(u32(each(1..=3)))

@@ -24,7 +24,7 @@ type Start { pile: Pile, sites: List<Site>, embroidery: Embroidery }
 
 // `hands` has just those that are pressed. `photograph` is the film that sparks go on. While that's
 // the demonstration's, the visitor's is `set_aside`. `demo_films` counts those that the
-// demonstration has had, and `washes` the presses that have washed a piece.
+// demonstration has had.
 pub type World {
   pub readonly pile: Pile,
   pub readonly ledger: Ledger,
@@ -33,7 +33,6 @@ pub type World {
   pub readonly photograph: Photograph = Photograph(),
   pub readonly set_aside: Photograph? = none,
   pub readonly demo_films: Int = 0,
-  pub readonly washes: Int = 0,
   pub readonly seepage: Seepage = Seepage(),
   pub readonly embroidery: Embroidery,
   pub readonly news: News = News(),
@@ -71,8 +70,14 @@ pub fn World.new(seed: u32) -> World {
 fn World.finger_count(self) -> Int { @hands.keys().count(id => id is :finger(_)) }
 
 // A hand that's pressed already stays as it is, and a finger beyond the tenth does nothing.
-// `is_blind` says that the visitor couldn't see the table.
-pub fn World.press(edit self, id: HandId, at: Vec2, tool: Tool, is_blind: Bool = false) {
+// `is_blind` says that the visitor couldn't see the table. Returns the piece that the press washed.
+pub fn World.press(
+  edit self,
+  id: HandId,
+  at: Vec2,
+  tool: Tool,
+  is_blind: Bool = false,
+) -> ignorable Garment? {
   claim @keeps_start_and_films(old self) and @keeps_other_hands(old self, id)
 
   spec is_refused = old @hands.has(id) or (id is :finger(_) and (old self).finger_count() >= 10)
@@ -97,15 +102,15 @@ pub fn World.press(edit self, id: HandId, at: Vec2, tool: Tool, is_blind: Bool =
       and tool == :wash
       and not is_blind
       and (old @pile).site_at(at) is some(site) {
-    @has_washed(old self, @pile.owners[site]) and @washes == old @washes + 1
+    @has_washed(old self, @pile.owners[site]) and result == @pile.owners[site]
   } else {
     identical(@ledger, old @ledger)
       and identical(@embroidery, old @embroidery)
-      and @washes == old @washes
+      and result is none
       and (tool == :fingers or identical(@pile, old @pile))
   }
 
-  if @hands.has(id) or (id is :finger(_) and @finger_count() >= most_fingers) { return }
+  if @hands.has(id) or (id is :finger(_) and @finger_count() >= most_fingers) { return none }
   @hands[id] = Hand { at, tool }
   if tool == :fingers and @pile.site_at(at) is some(site) {
     @pile.pick_up(id, site)
@@ -114,7 +119,10 @@ pub fn World.press(edit self, id: HandId, at: Vec2, tool: Tool, is_blind: Bool =
     @map_overlaps()
   } else if tool == :wash and not is_blind and @pile.site_at(at) is some(site) {
     @wash(@pile.owners[site])
+    return @pile.owners[site]
   }
+
+  none
 }
 
 // Whether one piece is as it was at the start, and every other is as it was just before.
@@ -145,7 +153,7 @@ spec fn World.has_washed(self, earlier: World, garment: Garment) -> Bool {
 }
 
 fn World.wash(edit self, garment: Garment) {
-  claim @has_washed(old self, garment) and @washes == old @washes + 1
+  claim @has_washed(old self, garment)
   claim @keeps_start_and_films(old self)
   claim identical(@hands, old @hands) and identical(@pile.holds, old @pile.holds)
 
@@ -159,7 +167,6 @@ fn World.wash(edit self, garment: Garment) {
   // No hand may take a piece from another, so one that's held is washed where it is.
   if not @pile.is_held(garment) { @pile.put_back(garment, @start.pile) }
   @map_overlaps()
-  @washes += 1
 }
 
 // A hand that isn't pressed does nothing.

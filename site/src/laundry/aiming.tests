@@ -41,8 +41,7 @@ test "Drag and Wash find the scarf just beside a sock that lies across it, and t
 test "on bare table a press finds a scarf from just off its edge, but not from 4 centimeters" {
   var world = World(1)
   expect taken_at(world, vec2(-44, 18.5)) == :wool_scarf
-  wash_at(edit world, vec2(-44, 15))
-  expect world.washes == 0
+  expect world.press(:mouse, vec2(-44, 15), :wash) is none
 }
 
 // World.press claims that Drag and Wash go by site_at.

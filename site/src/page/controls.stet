@@ -47,7 +47,7 @@ pub view FilmControls() {
   live margin = @corner.min(vec2(1, 1) - @corner)
 
   <div class="controls film" style.--x="{@margin.x * 100}cqw" style.--y="{@margin.y * 100}cqh">
-    <Button disabled={not exhibit.can_save} on.press={await exhibit.save_photograph()}>
+    <Button disabled={not exhibit.canvas_has_photograph} on.press={await exhibit.save_photograph()}>
       <Icon name={icons.download}/>"Save"
     </Button>
     <Button on.press={exhibit.load_film()}><Icon name={icons.film}/>"New film"</Button>

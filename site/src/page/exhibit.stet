@@ -35,17 +35,18 @@ pub var has_demo = not prefers_less_motion()
 // The Scene holds the exposed film, so it's made again whenever this changes.
 var films_loaded = 0
 
-// Saving copies the canvas, so it has to wait until the photograph has been drawn there.
-pub var can_save = false
+// Whether the canvas's latest frame is of the photograph, which lags a frame behind
+// `shows_photograph`.
+pub var canvas_has_photograph = false
 
 // The fingers and the mouse that are down on the table, even those whose presses have been ended.
 var pointers_down = Set<HandId>()
 
-// Where the keyboard's hand is, and the arrows that are down. There are none unless it's in use.
+// The keyboard's hand shows from the first key until it's put away.
+pub var is_steering = false
 pub var keyboard_at = Vec2.zero()
-var arrows_down: Set<Arrow>? = none
+var arrows_down = Set<Arrow>()
 
-pub live is_steering = @arrows_down is not none
 pub live is_demonstrating = @has_demo and @ghost.is_performing()
 
 // Nobody plays on a table that they can't see.
@@ -82,7 +83,7 @@ fn end_presses() {
   @world.lift_all()
 }
 
-// It starts its wait again, even if it wasn't playing.
+// It then waits from the beginning, even if it wasn't playing.
 fn stop_demo() {
   // The demonstration's last bolts mustn't flare over the visitor's photograph.
   if @is_demonstrating { @flares.put_out() }
@@ -139,36 +140,34 @@ fn place_of(event: PointerEvent) -> Vec2 {
   @framing.to_table(vec2(F32(event.x), F32(event.y)) / size)
 }
 
-// The canvas has the photograph until the next frame, so a hand that lands along with the finger
-// that closes it hasn't seen the table either.
-fn is_table_hidden() -> Bool {
-  @shows_photograph or (@can_save and not @pointers_down.is_empty()) or @has_gpu != true
-}
-
-fn press(id: HandId, at: Vec2) {
-  washes = @world.washes
-  @world.press(id, at, @tool, is_blind: is_table_hidden())
+// `joins_pointer` says that a finger or the mouse was down already. The canvas keeps the photograph
+// until the next frame, so a hand that lands along with the one that closed it is blind too.
+fn press(id: HandId, at: Vec2, joins_pointer: Bool) {
+  is_blind = @shows_photograph or (@canvas_has_photograph and joins_pointer) or @has_gpu != true
+  washed = @world.press(id, at, @tool, is_blind: is_blind)
   @shows_photograph = false
-  if @world.washes > washes { @tool = :fingers }
+  if washed is not none { @tool = :fingers }
 }
 
 pub fn press_pointer(event: PointerEvent) {
   if event.button != 0 { return }
   stop_demo()
-  press(hand_of(event), place_of(event))
+  press(hand_of(event), place_of(event), not @pointers_down.is_empty())
   @pointers_down.add(hand_of(event))
 }
 
 // A pointer that's only passing keeps the demonstration away, but doesn't stop it.
 pub fn move_pointer(event: PointerEvent) {
   if @is_demonstrating { return }
-  stop_demo()
+  @ghost.restart_wait()
   @world.move_hand(hand_of(event), place_of(event))
 }
 
 pub fn lift_pointer(event: PointerEvent) {
+  // No pointer is down while the demonstration plays. This is then the end of a right click, or of
+  // a press that began off the table, and there's no hand to lift.
   if @is_demonstrating { return }
-  stop_demo()
+  @ghost.restart_wait()
   _ = @pointers_down.swap_remove(hand_of(event))
   @world.lift(hand_of(event))
 }
@@ -181,34 +180,34 @@ pub fn press_key(event: KeyEvent) {
   event.prevent_default()
   if event.repeat { return }
 
-  if not @is_steering { @arrows_down = Set() }
+  @is_steering = true
   stop_demo()
   if arrow is some(pressed) {
     @shows_photograph = false
-    if edit @arrows_down is some(held) { held.add(pressed) }
+    @arrows_down.add(pressed)
   } else if @world.hands.has(:keyboard) {
     @world.lift(:keyboard)
   } else {
-    press(:keyboard, @keyboard_at)
+    press(:keyboard, @keyboard_at, not @pointers_down.is_empty())
   }
 }
 
 pub fn release_key(event: KeyEvent) {
   arrow = arrow_for(event.key) else return
-  if edit @arrows_down is some(held) { _ = held.swap_remove(arrow) }
+  _ = @arrows_down.swap_remove(arrow)
 }
 
 // A key that's let go after the table has lost the focus is never reported.
 pub fn stop_steering() {
-  @arrows_down = none
+  @is_steering = false
+  @arrows_down.clear()
   @world.lift(:keyboard)
 }
 
 fn steer() {
-  held = @arrows_down else return
-  if held.is_empty() { return }
-  @keyboard_at = bench.keep_on(@keyboard_at + stride(held).rotate(@framing.right()))
-  stop_demo()
+  if @arrows_down.is_empty() { return }
+  @keyboard_at = bench.keep_on(@keyboard_at + stride(@arrows_down).rotate(@framing.right()))
+  @ghost.restart_wait()
   @world.move_hand(:keyboard, @keyboard_at)
 }
 
@@ -219,7 +218,7 @@ task find_gpu {
     if @has_gpu == true {
       await gpu.lost()
       @has_gpu = none
-      @can_save = false
+      @canvas_has_photograph = false
     }
 
     await sleep(2s)
@@ -232,9 +231,7 @@ task watch_admirer {
 
   loop {
     await Window.wait_for(["pointerdown", "pointermove", "click", "keydown", "wheel"])
-
-    // The input may itself have turned Demo on.
-    if @shows_photograph { stop_demo() }
+    @ghost.restart_wait()
   }
 }
 
@@ -278,6 +275,6 @@ task play {
     graphics.resize_to_display(canvas)
     @framing = Framing(F32(canvas.width), F32(canvas.height))
     scene.draw(canvas, @framing, @world, @flares, @shows_photograph)
-    @can_save = @shows_photograph
+    @canvas_has_photograph = @shows_photograph
   }
 }
