@@ -7,17 +7,37 @@ import ./hand { Hand, HandId, Tool }
 import ./laundry/garments { Garment }
 import ./page/controls { Controls, FilmControls, icon_of }
 import ./page/crackle { BrowserSpeaker, Speaker }
+import ./page/demo
 import ./page/exhibit
+import ./page/frames
+import ./page/keyboard
+import ./page/photograph
+import ./page/pointers
 import ./page/readouts { Balance, BallLabel, Caption, Series, Tag }
+import ./page/screen
 
 with Speaker = BrowserSpeaker {}
+
+// No hand is left pressed once its owner has gone.
+tested claim exhibit.world.hands.all((id, _) => match id {
+  :mouse | :finger(_) => pointers.down.has(id)
+  :keyboard => keyboard.is_in_use
+  :ghost(_) => demo.is_playing
+})
+
+task play {
+  run while screen.has_gpu == true and screen.canvas is some(canvas)
+  restart on exhibit.films_loaded
+
+  await frames.play(canvas)
+}
 
 view Page() {
   // The keys would work a button if it took the table's focus, so nobody else's press may take
   // that. Nor may a resting finger open a menu, which would cancel every touch.
   <main
     class="dark"
-    on.mousedown={if exhibit.has_focus() { event.prevent_default() }}
+    on.mousedown={if screen.has_focus() { event.prevent_default() }}
     on.contextmenu={if event.touch { event.prevent_default() }}
   >
     <header>
@@ -36,7 +56,7 @@ view Page() {
 
 // Shows a hand that has no pointer to stand for it.
 view GhostHand(id: HandId, at: Vec2, tool: Tool) {
-  live uv = exhibit.framing.to_canvas(at)
+  live uv = screen.framing.to_canvas(at)
   live is_grabbing = tool == :fingers and exhibit.world.hands.has(id)
 
   <span class="ghost-hand" style.left="{@uv.x * 100}%" style.top="{@uv.y * 100}%">
@@ -46,7 +66,7 @@ view GhostHand(id: HandId, at: Vec2, tool: Tool) {
 
 // Shows which tool a visitor's pressed hand has. It's above the fingertip, unless there's no room.
 view Mark(hand: Hand) {
-  live uv = exhibit.framing.to_canvas(hand.at)
+  live uv = screen.framing.to_canvas(hand.at)
 
   <span
     class="mark"
@@ -66,35 +86,35 @@ view Stage() {
       aria-label="Socks, scarves and a balloon on a dark table."
       aria-describedby="keys"
       class="tool-{exhibit.tool_of(:mouse).name}"
-      on.mount={exhibit.show_on(element)}
-      on.pointerdown={exhibit.press_pointer(event)}
-      on.pointermove={exhibit.move_pointer(event)}
-      on.pointerup={exhibit.lift_pointer(event)}
-      on.pointercancel={exhibit.lift_pointer(event)}
-      on.keydown={exhibit.press_key(event)}
-      on.keyup={exhibit.release_key(event)}
-      on.blur={exhibit.stop_steering()}
+      on.mount={screen.show_on(element)}
+      on.pointerdown={pointers.press(event)}
+      on.pointermove={pointers.move(event)}
+      on.pointerup={pointers.lift(event)}
+      on.pointercancel={pointers.lift(event)}
+      on.keydown={keyboard.press_key(event)}
+      on.keyup={keyboard.release_key(event)}
+      on.blur={keyboard.put_away()}
     ></canvas>
-    if exhibit.has_gpu == true and not exhibit.shows_photograph {
+    if screen.has_gpu == true and not photograph.is_open {
       <BallLabel/>
       for garment in Garment.all {
         <Tag garment={garment}/>
       }
-      if exhibit.is_demonstrating {
-        for index, hand in exhibit.ghost.hands key index {
+      if demo.is_playing {
+        for index, hand in demo.ghost.hands key index {
           <GhostHand id={:ghost(index)} at={hand.at} tool={hand.tool}/>
         }
       }
       for id, hand in exhibit.world.hands {
         if id is not :ghost(_) { <Mark hand={hand}/> }
       }
-      if exhibit.is_steering {
-        <GhostHand id={:keyboard} at={exhibit.keyboard_at} tool={exhibit.tool_of(:keyboard)}/>
+      if keyboard.is_in_use {
+        <GhostHand id={:keyboard} at={keyboard.at} tool={exhibit.tool_of(:keyboard)}/>
       }
     }
     <p id="keys">"The arrow keys move the hand. Space presses it, and then lifts it."</p>
-    if exhibit.shows_photograph { <FilmControls/> }
-    if exhibit.has_gpu == false {
+    if photograph.is_open { <FilmControls/> }
+    if screen.has_gpu == false {
       <p class="alert">"This exhibit needs a browser with WebGPU."</p>
     }
   </div>

@@ -4,7 +4,12 @@ import shading { vec2 }
 import /site/src/hand { Tool }
 import /site/src/laundry/bench
 import ./crackle
+import ./demo
 import ./exhibit
+import ./keyboard
+import ./photograph
+import ./pointers
+import ./screen
 
 pub view Controls() {
   <div class="controls">
@@ -19,9 +24,9 @@ pub view Controls() {
     <Button
       class="ghost"
       aria-label="Photograph"
-      aria-pressed={exhibit.shows_photograph}
+      aria-pressed={photograph.is_open}
       data-tip="See the sparks' tracks by themselves"
-      on.press={exhibit.toggle_photograph()}
+      on.press={toggle_photograph()}
     >
       <Icon name={icons.camera}/>
       <span class="wide-only">"Photograph"</span>
@@ -29,8 +34,8 @@ pub view Controls() {
     <IconButton
       label="Demo"
       icon={icons.sparkles}
-      aria-pressed={exhibit.has_demo}
-      on.press={exhibit.toggle_demo()}
+      aria-pressed={demo.is_on}
+      on.press={toggle_demo()}
     />
     <IconButton
       label="Sound"
@@ -38,16 +43,32 @@ pub view Controls() {
       aria-pressed={crackle.is_on}
       on.press={crackle.toggle()}
     />
-    <IconButton label="Start over" icon={icons.rotate_ccw} on.press={exhibit.start_over()}/>
+    <IconButton label="Start over" icon={icons.rotate_ccw} on.press={start_over()}/>
   </div>
 }
 
+// These three end every press, and the keyboard's hand is then hidden until its next key.
+fn toggle_photograph() {
+  keyboard.put_away()
+  exhibit.toggle_photograph()
+}
+
+fn toggle_demo() {
+  keyboard.put_away()
+  exhibit.toggle_demo(pointers.is_any_down)
+}
+
+fn start_over() {
+  keyboard.start_over()
+  exhibit.start_over()
+}
+
 pub view FilmControls() {
-  live corner = exhibit.framing.to_canvas(bench.size / 2)
+  live corner = screen.framing.to_canvas(bench.size / 2)
   live margin = @corner.min(vec2(1, 1) - @corner)
 
   <div class="controls film" style.--x="{@margin.x * 100}cqw" style.--y="{@margin.y * 100}cqh">
-    <Button disabled={not exhibit.canvas_has_photograph} on.press={await exhibit.save_photograph()}>
+    <Button disabled={not screen.shows_photograph} on.press={await screen.save_picture()}>
       <Icon name={icons.download}/>"Save"
     </Button>
     <Button on.press={exhibit.load_film()}><Icon name={icons.film}/>"New film"</Button>

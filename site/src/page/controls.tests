@@ -82,7 +82,7 @@ test "the spray goes on when another tool is chosen in the middle of a press" {
   expect guest.totals()[2] != "0"
 }
 
-// This tries exhibit.stet's claims about the hands.
+// This tries the page's claims about the hands.
 test "any button can be pressed while any tool is in use" {
   set_time_limit(10m)
   guest = arrive(width: 700, height: 400)

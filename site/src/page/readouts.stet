@@ -7,13 +7,15 @@ import /site/src/laundry/shapes { line_distance }
 import /site/src/news
 import /site/src/rules/materials { Material }
 import ./exhibit
+import ./photograph
+import ./screen
 
 // Sparks show through a label that's within this many centimeters, for this many steps.
 const spark_room: F32 = 25
 const spark_ticks = 120
 
 // The news is of the laundry, which the photograph doesn't show.
-live happening = if exhibit.shows_photograph { none } else { exhibit.world.news.latest }
+live happening = if photograph.is_open { none } else { exhibit.world.news.latest }
 live trade = if @happening is some(:traded(latest)) { latest } else { none }
 
 // The triboelectric series, with the two materials that are being rubbed picked out.
@@ -65,7 +67,7 @@ pub view BallLabel() {
 
 // Words that lie on the table.
 view Label(place: Vec2, children: view(), ...span) {
-  live uv = exhibit.framing.to_canvas(place)
+  live uv = screen.framing.to_canvas(place)
   live is_among_sparks = exhibit.world.new_tracks(steps: spark_ticks)
     .any(track => line_distance(place, track.strike.trunk.from, track.strike.trunk.to) < spark_room)
 
@@ -84,11 +86,7 @@ pub view Caption() {
   <div class="caption">
     <div>
       <p class="hint">
-        if exhibit.shows_photograph {
-          {exhibit.world.photograph.title()}
-        } else {
-          {exhibit.tool.hint}
-        }
+        if photograph.is_open { {exhibit.world.photograph.title()} } else { {exhibit.tool.hint} }
       </p>
       if @happening is some(latest) { <p class="news">{latest.sentence()}</p> }
     </div>

@@ -12,19 +12,19 @@ test "a browser with no GPU is told so" {
 // Makes the canvas about square, and drags the balloon 14 centimeters up the screen from the middle
 // and back. The table may be turned either way.
 fn does_balloon_follow(guest: Visitor, extra_height: Int, pixel_ratio: F64) -> Bool {
-  (tab, canvas) = (guest.tab, css("canvas"))
+  (tab, table) = (guest.tab, css("canvas"))
   margins = (700 - guest.height).to_int_clamped(0, 700)
   tab.resize(450, 450 + margins + extra_height, pixel_ratio: pixel_ratio)
   wait(200ms)
-  tab.point_at(canvas, 225, 225)
+  tab.point_at(table, 225, 225)
   tab.pointer_down()
-  tab.point_at(canvas, 225, 190)
+  tab.point_at(table, 225, 190)
   wait(300ms)
   guest.look()
-  color = tab.color_at(canvas, 225, 190)
+  color = tab.color_at(table, 225, 190)
 
   tab.set_gpu_drawing(false)
-  tab.point_at(canvas, 225, 225)
+  tab.point_at(table, 225, 225)
   wait(300ms)
   tab.pointer_up()
   is_yellow(color)
