@@ -16,8 +16,8 @@ h1 { margin: 0; font-size: 1.6rem; font-style: italic; font-weight: 400; white-s
 
 .stage { position: relative; flex: 1; min-height: 0; overflow: hidden; container-type: size; }
 .stage canvas { position: absolute; inset: 0; width: 100%; height: 100%; cursor: crosshair; }
-.stage canvas.tool-fingers { cursor: grab; }
-.stage canvas.tool-fingers:active { cursor: grabbing; }
+.stage canvas.tool-drag { cursor: grab; }
+.stage canvas.tool-drag:active { cursor: grabbing; }
 .stage canvas:focus-visible { outline: 1px solid var(--brass); outline-offset: -1px; }
 #keys { display: none; position: absolute; inset: auto 0 0.3rem; width: fit-content; margin: auto; padding: 0 0.6em; border-radius: 1em; text-align: center; color: var(--brass); background: #05070bd0; pointer-events: none; }
 canvas:focus-visible ~ #keys { display: block; }

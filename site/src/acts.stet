@@ -22,7 +22,7 @@ pub data Gesture {
   second: Goal? = none,
   ticks: Int,
   is_pressed: Bool = true,
-  tool: Tool = :fingers,
+  tool: Tool = :drag,
 } where tool != :wash
 
 // It opens with the classic balloon on wool, and then shows off the thread. After that it

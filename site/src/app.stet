@@ -57,7 +57,7 @@ view Page() {
 // Shows a hand that has no pointer to stand for it.
 view GhostHand(id: HandId, at: Vec2, tool: Tool) {
   live uv = screen.framing.to_canvas(at)
-  live is_grabbing = tool == :fingers and exhibit.world.hands.has(id)
+  live is_grabbing = tool == :drag and exhibit.world.hands.has(id)
 
   <span class="ghost-hand" style.left="{@uv.x * 100}%" style.top="{@uv.y * 100}%">
     <Icon name={if @is_grabbing { icons.hand_grab } else { icon_of(tool) }}/>
@@ -74,7 +74,7 @@ view Mark(hand: Hand) {
     style.--x="{@uv.x * 100}cqw"
     style.--y="{@uv.y * 100}cqh"
   >
-    <Icon name={if hand.tool == :fingers { icons.hand_grab } else { icon_of(hand.tool) }}/>
+    <Icon name={if hand.tool == :drag { icons.hand_grab } else { icon_of(hand.tool) }}/>
   </span>
 }
 

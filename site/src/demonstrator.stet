@@ -13,7 +13,7 @@ const patience_ticks = 30 * 60
 const photograph_patience_ticks = 2 * 60 * 60
 
 // One of its hands, which shows whether or not it's pressed. Its gesture began at `start`.
-pub data Ghost { at: Vec2, start: Vec2, tool: Tool = :fingers }
+pub data Ghost { at: Vec2, start: Vec2, tool: Tool = :drag }
 
 // It's `ticks` into the first of its gestures. `waited_ticks` is how long it has stood back, and is
 // none while it plays.

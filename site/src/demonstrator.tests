@@ -95,7 +95,7 @@ test "a spark goes on the visitor's film up to the step in which it comes back, 
   ghost.run(edit world, 29)
   charge_sites(edit world, sites_of(world.pile, :wool_scarf), 12)
   charge_sites(edit world, sites_of(world.pile, :balloon), -12)
-  world.press(:mouse, middle_of(world, :balloon), :fingers)
+  world.press(:mouse, middle_of(world, :balloon), :drag)
   for _ in 0..120 {
     ghost.step(edit world)
     world.step()

@@ -11,7 +11,7 @@ import ./world { World, neutralize }
 
 test "no tool does anything until it's pressed" {
   var world = World(1), untouched = World(1)
-  world.press(:mouse, vec2(-70, 10), each(Tool.fingers, :spray, :needle, :wash))
+  world.press(:mouse, vec2(-70, 10), each(Tool.drag, :spray, :sew, :wash))
   let_go(edit world)
   for step in 0..30 {
     world.move_hand(:mouse, vec2(-70, 25).mix(vec2(-20, 30), F32(step) / 30))
@@ -24,7 +24,7 @@ test "no tool does anything until it's pressed" {
 
 test "a press on the bare table picks up nothing that it then passes over" {
   var world = World(1)
-  world.press(:mouse, vec2(-15, -30), :fingers)
+  world.press(:mouse, vec2(-15, -30), :drag)
   slide(edit world, middle_of(world, :balloon), 20)
   expect world.pile.held_by(:mouse) is none
 }
@@ -33,11 +33,11 @@ test "fingers that rest on bare table, or lift from it, make no difference to a 
   var alone = World(1), crowded = World(1)
   resting = each(1, 9)
   for finger in 0..resting {
-    crowded.press(:finger(10 + finger), vec2(20 + F32(finger), -40), :fingers)
+    crowded.press(:finger(10 + finger), vec2(20 + F32(finger), -40), :drag)
   }
 
-  alone.press(first_finger, vec2(-2, 0), :fingers)
-  crowded.press(first_finger, vec2(-2, 0), :fingers)
+  alone.press(first_finger, vec2(-2, 0), :drag)
+  crowded.press(first_finger, vec2(-2, 0), :drag)
   for stroke in 0..=12 {
     x: F32 = if stroke == 0 { -22 } else if stroke % 2 == 1 { -14 } else { -30 }
     slide(edit alone, vec2(x, 30), if stroke == 0 { 20 } else { 10 }, id: first_finger)
@@ -52,23 +52,23 @@ test "fingers that rest on bare table, or lift from it, make no difference to a 
 
 test "an eleventh finger does nothing until it presses again, but the mouse and keyboard still play" {
   var world = World(1)
-  for finger in 10..20 { world.press(:finger(finger), vec2(20, -40), :fingers) }
-  world.press(first_finger, vec2(-2, 0), :fingers)
-  world.press(:mouse, vec2(33, -8), :fingers)
-  world.press(:keyboard, vec2(-76, -24), :fingers)
+  for finger in 10..20 { world.press(:finger(finger), vec2(20, -40), :drag) }
+  world.press(first_finger, vec2(-2, 0), :drag)
+  world.press(:mouse, vec2(33, -8), :drag)
+  world.press(:keyboard, vec2(-76, -24), :drag)
   world.lift(:finger(10))
   world.move_hand(first_finger, vec2(-2, 1))
   expect [first_finger, :mouse, :keyboard].map(id => world.pile.held_by(id))
     == [none, :nylon_sock, :wool_sock]
-  world.press(first_finger, vec2(-2, 0), :fingers)
+  world.press(first_finger, vec2(-2, 0), :drag)
   expect world.pile.held_by(first_finger) == :balloon
 }
 
 test "a sock that's held still stays under its finger while the balloon is rubbed on it" {
   var world = World(u32(each(1..=3)))
-  world.press(first_finger, vec2(-76, -24), :fingers)
+  world.press(first_finger, vec2(-76, -24), :drag)
   pass_time(edit world, 10)
-  world.press(second_finger, vec2(-2, 0), :fingers)
+  world.press(second_finger, vec2(-2, 0), :drag)
   strokes = List.filled_by(12, stroke => (vec2(if stroke % 2 == 0 { -62 } else { -78 }, -20), 10))
   for (to, steps) in [(vec2(-70, -20), 30)] + strokes + [(vec2(-2, 0), each(10, 30, 90))] {
     from = hand_at(world, id: second_finger)
@@ -102,8 +102,8 @@ fn is_at_hand(world: World, id: HandId) -> Bool {
 
 test "two fingers turn a scarf and pull it taut, a third gets nothing, and the last carries on" {
   var world = World(1)
-  world.press(first_finger, vec2(-74, 22), :fingers)
-  world.press(second_finger, vec2(-14, 29), :fingers)
+  world.press(first_finger, vec2(-74, 22), :drag)
+  world.press(second_finger, vec2(-14, 29), :drag)
   slide_all(edit world, [(first_finger, vec2(0, -30)), (second_finger, vec2(0, 30))], 120)
   expect is_at_hand(world, first_finger) and is_at_hand(world, second_finger)
   expect sites_of(world.pile, :wool_scarf).all(site => world.pile.place_of(site).x.abs() < 16)
@@ -114,7 +114,7 @@ test "two fingers turn a scarf and pull it taut, a third gets nothing, and the l
   expect_at_rest(edit world, :wool_scarf)
 
   taut = copy world.pile.piece(:wool_scarf).cloth.places
-  world.press(third_finger, middle_of(world, :wool_scarf), :fingers)
+  world.press(third_finger, middle_of(world, :wool_scarf), :drag)
   slide(edit world, vec2(-40, 0), 30, id: third_finger)
   expect world.pile.piece(:wool_scarf).cloth.places == taut
 
@@ -128,8 +128,8 @@ test "two fingers turn a scarf and pull it taut, a third gets nothing, and the l
 
 test "two fingers bunch a scarf between them" {
   var world = World(1)
-  world.press(first_finger, vec2(-74, 22), :fingers)
-  world.press(second_finger, vec2(-14, 29), :fingers)
+  world.press(first_finger, vec2(-74, 22), :drag)
+  world.press(second_finger, vec2(-14, 29), :drag)
   slide_all(edit world, [(first_finger, vec2(-54, 25)), (second_finger, vec2(-34, 25))], 60)
   expect span_of(world) < 26
 }
@@ -149,8 +149,8 @@ fn distortion_of(world: World) -> F32 {
 test "two fingers turn the balloon, and it keeps its shape however near or far they go" {
   var world = World(1)
   (start, end): (F32, F32) = (each(2, 8), each(2, 8, 30))
-  world.press(first_finger, vec2(-2 - start, -2), :fingers)
-  world.press(second_finger, vec2(-2 + start, -2), :fingers)
+  world.press(first_finger, vec2(-2 - start, -2), :drag)
+  world.press(second_finger, vec2(-2 + start, -2), :drag)
   for step in 1..=90 {
     share = min(F32(step) / 60, 1)
     arm = shading.direction(share * 1.5708) * shading.mix(start, end, share)
@@ -168,8 +168,8 @@ test "two fingers turn the balloon, and it keeps its shape however near or far t
 
 test "the balloon keeps its shape when two hands force it against the table's edge" {
   var world = World(1)
-  world.press(first_finger, place_on(world, :balloon, 14), :fingers)
-  world.press(second_finger, place_on(world, :balloon, 0), :fingers)
+  world.press(first_finger, place_on(world, :balloon, 14), :drag)
+  world.press(second_finger, place_on(world, :balloon, 0), :drag)
   slide_all(edit world, [(first_finger, vec2(-78, -44)), (second_finger, vec2(-85, 27))], 1)
   for _ in 0..300 {
     world.step()
@@ -202,8 +202,7 @@ fn take_turn(edit world: World, turn: Turn) {
   }
 
   match turn.deed {
-    :press(garment, node, tool) =>
-      world.press(id, place_on(world, garment, node), tool else :fingers)
+    :press(garment, node, tool) => world.press(id, place_on(world, garment, node), tool else :drag)
     :lift => world.lift(id)
     :go(x, y) => world.move_hand(id, vec2(F32(x), F32(y)))
   }
@@ -221,8 +220,8 @@ test "however two hands pull a piece, it stretches a tenth at most, and rests in
 ) {
   set_time_limit(5m)
   var world = World(1)
-  world.press(first_finger, place_on(world, garment, nodes.0), :fingers)
-  world.press(second_finger, place_on(world, garment, nodes.1), :fingers)
+  world.press(first_finger, place_on(world, garment, nodes.0), :drag)
+  world.press(second_finger, place_on(world, garment, nodes.1), :drag)
   for pull in pulls {
     world.move_hand(first_finger, vec2(F32(pull.x), F32(pull.y)))
     world.move_hand(second_finger, vec2(F32(pull.other_x), F32(pull.other_y)))

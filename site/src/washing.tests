@@ -53,9 +53,9 @@ const wool_seam = (vec2(-74, 22), vec2(-60, 24))
 // Sews and sprays the wool scarf, sews the silk one, and washes both.
 fn spoil_and_wash_scarves() -> World {
   var world = World(1)
-  draw_with(edit world, :needle, wool_seam.0, wool_seam.1, 20)
+  draw_with(edit world, :sew, wool_seam.0, wool_seam.1, 20)
   draw_with(edit world, :spray, vec2(-30, 30), vec2(-30, 30), 60)
-  draw_with(edit world, :needle, vec2(20, 31), vec2(70, 27), 60)
+  draw_with(edit world, :sew, vec2(20, 31), vec2(70, 27), 60)
   expect stitches_on(world, :wool_scarf).size >= 7
   expect stitches_on(world, :silk_scarf).size > stitches_on(World(1), :silk_scarf).size + 15
   for scarf in [Garment.wool_scarf, :silk_scarf] {
@@ -81,7 +81,7 @@ test "charge stays put on a washed scarf where its seam and its damp were, until
   expect_alike(world, rubbed, :wool_scarf)
 
   wash(edit world, :wool_scarf)
-  draw_with(edit world, :needle, wool_seam.0, wool_seam.1, 20)
+  draw_with(edit world, :sew, wool_seam.0, wool_seam.1, 20)
   seam = sites_of(world.pile, :wool_scarf).filter(site => world.ledger.sites[site].has_thread)
   charge_sites(edit world, seam[..2], 12)
   pass_time(edit world, 10)
@@ -115,8 +115,8 @@ test "the cotton sock's foot is wet again after a wash, and dries in the same ti
 
 test "a washed balloon lands on a sock that's in its place, and neither moves nor rubs it" {
   var world = World(1)
-  draw_with(edit world, :fingers, vec2(-2, 0), vec2(0, 36), 60)
-  draw_with(edit world, :fingers, vec2(-44, -14), vec2(-2, -4), 60)
+  draw_with(edit world, :drag, vec2(-2, 0), vec2(0, 36), 60)
+  draw_with(edit world, :drag, vec2(-44, -14), vec2(-2, -4), 60)
   pass_time(edit world, 60)
   sock = copy world.pile.piece(:polyester_sock)
   wash_at(edit world, vec2(0, 36))
@@ -124,7 +124,7 @@ test "a washed balloon lands on a sock that's in its place, and neither moves no
   pass_time(edit world, 300)
   expect_as_new(world, :balloon)
   expect world.pile.piece(:polyester_sock) == sock and world.charge_on(:polyester_sock) == 0
-  world.press(:mouse, vec2(-2, 0), :fingers)
+  world.press(:mouse, vec2(-2, 0), :drag)
   expect world.pile.held_by(:mouse) == :balloon
 }
 
@@ -143,7 +143,7 @@ test "a hand washes only where it lands, and carries nothing" {
 test "a piece that's held is washed where it is, and stays in the hand or hands" {
   var world = World(1)
   rub_at(edit world, :balloon, vec2(-22, 30))
-  if each(false, true) { world.press(:keyboard, vec2(-26, 28), :fingers) }
+  if each(false, true) { world.press(:keyboard, vec2(-26, 28), :drag) }
   before = copy world
   world.press(first_finger, vec2(-30, 30), :wash)
   expect_alike(world, World(1), :balloon)
@@ -159,7 +159,7 @@ test "a piece that's held is washed where it is, and stays in the hand or hands"
 test "a washed piece lands on one that's held, which stays in its hand" {
   var world = World(1)
   put_down(edit world, :balloon, vec2(15, -25))
-  world.press(:mouse, vec2(-44, -14), :fingers)
+  world.press(:mouse, vec2(-44, -14), :drag)
   slide(edit world, vec2(-2, -4), 60)
   pass_time(edit world, 300)
   world.press(first_finger, middle_of(world, :balloon), :wash)
@@ -174,7 +174,7 @@ test "no bead of charge follows a washed piece across the table, and other piece
   draw_with(edit world, :spray, vec2(-76, 24), vec2(-50, 24), 120)
   sock = sites_of(world.pile, :wool_sock)
   charge_sites(edit world, sites_of(world.pile, :wool_scarf), 12)
-  draw_with(edit world, :fingers, vec2(-30, 30), vec2(-30, 30), 0)
+  draw_with(edit world, :drag, vec2(-30, 30), vec2(-30, 30), 0)
   draw_with(edit world, :spray, vec2(-76, 24), vec2(-50, 24), 120)
   hops = copy world.seepage.hops
   expect hops.any(hop => sock.has(hop.from))
@@ -219,7 +219,7 @@ test "however hands have played, a wash makes the top piece new and changes no o
 
 // Rubs the balloon on both scarves and the wet sock, and peels it off each.
 fn experiment(edit world: World) {
-  world.press(:mouse, vec2(-2, 0), :fingers)
+  world.press(:mouse, vec2(-2, 0), :drag)
   for place in [vec2(-22, 30), vec2(30, 30), vec2(68, -6)] {
     rub_all(edit world, [(:mouse, place)])
     slide(edit world, vec2(place.x / 2, -2), 40)
@@ -228,7 +228,7 @@ fn experiment(edit world: World) {
 
 test "pieces that have all been washed rub, conduct and spark just as on a fresh table" {
   var used = World(1), fresh = World(2)
-  draw_with(edit used, :needle, vec2(20, 31), vec2(70, 27), 60)
+  draw_with(edit used, :sew, vec2(20, 31), vec2(70, 27), 60)
   draw_with(edit used, :spray, vec2(-50, 25), vec2(-20, 30), 60)
   experiment(edit used)
   let_go(edit used)

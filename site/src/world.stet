@@ -49,7 +49,7 @@ pub type World {
   claim @embroidery.joins_no_pieces(@pile.owners)
   claim @start.pile.owners == @pile.owners
   // Only a pressed Drag hand holds a piece, and ten fingers at most are in play.
-  claim every id, _ in @pile.holds { @hands.get(id)?.tool == :fingers }
+  claim every id, _ in @pile.holds { @hands.get(id)?.tool == :drag }
   claim @finger_count() <= 10
 
 pub fn World.new(seed: u32) -> World {
@@ -88,7 +88,7 @@ pub fn World.press(
   }
 
   // A Drag hand takes the piece that it lands on, and lifts it, unless two hands have it already.
-  claim if not is_refused and tool == :fingers {
+  claim if not is_refused and tool == :drag {
     if (old @pile).site_at(at) is some(site) and (old @pile).hands_on(@pile.owners[site]) < 2 {
       @pile.held_by(id) == @pile.owners[site] and @pile.stack.last() == @pile.owners[site]
     } else {
@@ -107,12 +107,12 @@ pub fn World.press(
     identical(@ledger, old @ledger)
       and identical(@embroidery, old @embroidery)
       and result is none
-      and (tool == :fingers or identical(@pile, old @pile))
+      and (tool == :drag or identical(@pile, old @pile))
   }
 
   if @hands.has(id) or (id is :finger(_) and @finger_count() >= most_fingers) { return none }
   @hands[id] = Hand { at, tool }
-  if tool == :fingers and @pile.site_at(at) is some(site) {
+  if tool == :drag and @pile.site_at(at) is some(site) {
     @pile.pick_up(id, site)
 
     // The piece is now on top, even if it's let go before it has moved.
@@ -180,7 +180,7 @@ pub fn World.move_hand(edit self, id: HandId, to: Vec2) {
     was = old @ledger.sites[site]
     @ledger.sites[site] == was
       or ((old @hands).get(id) is some(hand)
-        and hand.tool == :needle
+        and hand.tool == :sew
         and hand.at != to
         and @ledger.sites[site] == Site { ..was, has_thread: true })
   }
@@ -189,20 +189,20 @@ pub fn World.move_hand(edit self, id: HandId, to: Vec2) {
   claim every stitch in @embroidery.stitches {
     (old @embroidery).joins(stitch.a, stitch.b)
       or ((old @hands).get(id) is some(hand)
-        and hand.tool == :needle
+        and hand.tool == :sew
         and thread.is_by_path(@pile, stitch.a, stitch.b, hand.at, to))
   }
 
   hand = @hands.get(id) else return
   if to == hand.at { return }
-  needle = if hand.tool == :needle { @sew(hand, to) } else { none }
-  @hands[id] = Hand { ..hand, at: to, needle }
+  last_site = if hand.tool == :sew { @sew(hand, to) } else { none }
+  @hands[id] = Hand { ..hand, at: to, last_site }
 }
 
 // Sews along a hand's move, and returns the site where the needle ends up.
 fn World.sew(edit self, hand: Hand, to: Vec2) -> Size? {
   stitch_count = @embroidery.stitches.size
-  end = @embroidery.move_needle(edit @ledger, @pile, hand.needle, hand.at, to)
+  end = @embroidery.move_needle(edit @ledger, @pile, hand.last_site, hand.at, to)
 
   // New thread may cross other thread, though nothing has moved.
   if @embroidery.stitches.size > stitch_count { @map_overlaps() }

@@ -20,7 +20,7 @@ pub fn treat(edit world: World, garment: Garment, treatment: Treatment) {
 
 // Takes hold of a site, even one that's under another piece.
 pub fn take_hold(edit world: World, site: Size) {
-  world.hands[:mouse] = Hand { at: world.pile.place_of(site), tool: :fingers }
+  world.hands[:mouse] = Hand { at: world.pile.place_of(site), tool: :drag }
   world.pile.pick_up(:mouse, site)
 }
 

@@ -28,9 +28,9 @@ test "a scarf clings only to a piece that touches it, and has the opposite charg
 
 test "a held piece that's underneath tugs along the one that clings to it" {
   var world = World(1)
-  world.press(first_finger, vec2(-2, 0), :fingers)
+  world.press(first_finger, vec2(-2, 0), :drag)
   rub_all(edit world, [(first_finger, vec2(-22, 30))])
-  world.press(second_finger, vec2(-60, 25), :fingers)
+  world.press(second_finger, vec2(-60, 25), :drag)
   world.lift(second_finger)
   before = middle_of(world, :wool_scarf)
   slide(edit world, vec2(-5, -10), 40, id: first_finger)

@@ -20,7 +20,7 @@ test "each spray wets its own spot, and a hand that carries a piece wets nothing
   (left, right) = (vec2(-66, 25), vec2(-20, 29))
   world.press(first_finger, left, :spray)
   world.press(second_finger, right, :spray)
-  world.press(third_finger, vec2(-76, -24), :fingers)
+  world.press(third_finger, vec2(-76, -24), :drag)
   slide(edit world, vec2(-70, -24), 5, id: third_finger)
   for site in sites_of(world.pile, :wool_scarf) + sites_of(world.pile, :wool_sock) {
     expect world.ledger.sites[site].is_damp()
@@ -52,7 +52,7 @@ test "a piece that's only tapped comes to the top, and shields the one below fro
   pass_time(edit world, 300)
 
   // A tap can begin and end between two steps, so that nothing moves.
-  world.press(:mouse, vec2(-15, 30), :fingers)
+  world.press(:mouse, vec2(-15, 30), :drag)
   draw_with(edit world, :spray, vec2(-44, 27), vec2(-44, 27), 20)
   aimed_at = List
     .filled_by(world.ledger.sites.size, site => site)
@@ -182,6 +182,6 @@ test "charge takes seconds to creep as far as it races in two steps along a visi
 
   ends = [vec2(-76, 24), vec2(-40, 28)]
   start = each(0, 1)
-  draw_with(edit sewn, :needle, ends[start], ends[1 - start], 20)
+  draw_with(edit sewn, :sew, ends[start], ends[1 - start], 20)
   expect steps_to_travel(edit sewn) <= 2
 }

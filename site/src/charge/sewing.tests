@@ -24,7 +24,7 @@ test "a quick stroke of the needle sews an unbroken thread, and leaves the piece
   var world = World(1)
   (before, center) = (world.embroidery.stitches.size, middle_of(world, :wool_sock))
   for _ in 0..2 {
-    draw_with(edit world, :needle, vec2(-77.5, -32.3), vec2(-75.5, -12.4), 1)
+    draw_with(edit world, :sew, vec2(-77.5, -32.3), vec2(-75.5, -12.4), 1)
   }
 
   sewn = world.embroidery.stitches[before..]
@@ -36,7 +36,7 @@ test "a quick stroke of the needle sews an unbroken thread, and leaves the piece
 test "a stroke from a sock's cuff to its toe sews both, but not the air between them" {
   var world = World(1)
   before = world.embroidery.stitches.size
-  draw_with(edit world, :needle, vec2(-76, -34), vec2(-58, -4), 1)
+  draw_with(edit world, :sew, vec2(-76, -34), vec2(-58, -4), 1)
   expect world.embroidery.stitches.size > before + 5
 
   // The thread that's drawn is just the thread that conducts.
@@ -53,10 +53,10 @@ test "a stroke from a sock's cuff to its toe sews both, but not the air between 
 test "the needle won't sew the balloon, or join two pieces" {
   var world = World(1)
   before = world.embroidery.stitches.size
-  draw_with(edit world, :needle, vec2(-6, 0), vec2(6, 0), 10)
+  draw_with(edit world, :sew, vec2(-6, 0), vec2(6, 0), 10)
   expect world.embroidery.stitches.size == before
 
-  draw_with(edit world, :needle, vec2(-76, -20), vec2(-44, -20), 1)
+  draw_with(edit world, :sew, vec2(-76, -20), vec2(-44, -20), 1)
   ends = world.embroidery.stitches[before..].map(
     stitch => (world.pile.owners[stitch.a], world.pile.owners[stitch.b])
   )
@@ -69,7 +69,7 @@ test "the needle won't sew the balloon, or join two pieces" {
 test "a short stroke across the ends of a bent scarf sews just there, and joins neither to the other" {
   var world = World(1)
   bend_scarf(edit world, vec2(-48, 25), vec2(-40, 26))
-  draw_with(edit world, :needle, vec2(-46, 22), vec2(-42, 22), 60)
+  draw_with(edit world, :sew, vec2(-46, 22), vec2(-42, 22), 60)
   expect not stitches_on(world, :wool_scarf).is_empty()
   expect_by_stroke(world, stitches_on(world, :wool_scarf), vec2(-46, 22), vec2(-42, 22))
 
@@ -84,14 +84,14 @@ test "a short stroke across the ends of a bent scarf sews just there, and joins 
 test "a stroke across a scarf's overlapping ends sews one of them, just there" {
   var world = World(1)
   bend_scarf(edit world, vec2(-44, 25), vec2(-44, 26))
-  draw_with(edit world, :needle, vec2(-48, 25), vec2(-40, 27), each(1, 8, 60))
+  draw_with(edit world, :sew, vec2(-48, 25), vec2(-40, 27), each(1, 8, 60))
   expect stitches_on(world, :wool_scarf).size >= 3
   expect_by_stroke(world, stitches_on(world, :wool_scarf), vec2(-48, 25), vec2(-40, 27))
 }
 
 test "a stroke right across a scarf sews one seam from edge to edge, in however many moves" {
   var world = World(1)
-  draw_with(edit world, :needle, vec2(-44, 5), vec2(-44, 45), each(1, 2, 3, 120))
+  draw_with(edit world, :sew, vec2(-44, 5), vec2(-44, 45), each(1, 2, 3, 120))
   [seam] = seams_on(world, :wool_scarf) else panic("there should be one seam")
   heights = seam.map(site => world.pile.place_of(site).y)
   expect heights.any(y => y < 22) and heights.any(y => y > 32)
@@ -100,7 +100,7 @@ test "a stroke right across a scarf sews one seam from edge to edge, in however 
 test "a stroke along a scarf sews the sock that lies across it, and not the scarf beneath" {
   var world = World(1)
   lay_sock(edit world)
-  draw_with(edit world, :needle, vec2(-66, 24), vec2(-16, 29), each(1, 2, 120))
+  draw_with(edit world, :sew, vec2(-66, 24), vec2(-16, 29), each(1, 2, 120))
   [on_sock] = seams_on(world, :polyester_sock) else panic("the sock should have one seam")
   [left, right] = seams_on(world, :wool_scarf) else panic("the scarf should have two seams")
   expect on_sock.size >= 5 and left.size >= 5 and right.size >= 3
@@ -111,7 +111,7 @@ test "a stroke along a scarf sews the sock that lies across it, and not the scar
 test "a stroke along a scarf sews each side of the balloon that lies on it, and not the balloon" {
   var world = World(1)
   put_down(edit world, :balloon, vec2(-44, 27))
-  draw_with(edit world, :needle, vec2(-74, 22), vec2(-14, 29), each(1, 60))
+  draw_with(edit world, :sew, vec2(-74, 22), vec2(-14, 29), each(1, 60))
   thread = places_of(world, thread_on(world, :wool_scarf))
   expect thread.any(place => place.x < -55) and thread.any(place => place.x > -33)
   expect not thread.any(place => -55 <= place.x <= -33)
@@ -121,14 +121,14 @@ test "a stroke along a scarf sews each side of the balloon that lies on it, and 
 test "a stroke just off a scarf's edge sews that edge, and one that's 4 centimeters off doesn't" {
   (y, sewn): (F32, Int) = each((F32(18.5), 4), (F32(15), 0))
   var world = World(1)
-  draw_with(edit world, :needle, vec2(-48, y), vec2(-42, y), each(1, 60))
+  draw_with(edit world, :sew, vec2(-48, y), vec2(-42, y), each(1, 60))
   expect thread_on(world, :wool_scarf).size == sewn
 }
 
 test "two needles sew two seams, with no thread between them" {
   var world = World(1)
-  world.press(first_finger, vec2(-74, 22), :needle)
-  world.press(second_finger, vec2(-30, 30), :needle)
+  world.press(first_finger, vec2(-74, 22), :sew)
+  world.press(second_finger, vec2(-30, 30), :sew)
   slide_all(edit world, [(first_finger, vec2(-60, 24)), (second_finger, vec2(-14, 29))], 30)
   thread = places_of(world, thread_on(world, :wool_scarf))
   expect thread.count(place => place.x < -56) >= 7 and thread.count(place => place.x > -34) >= 8
@@ -137,10 +137,10 @@ test "two needles sew two seams, with no thread between them" {
 
 test "cloth that's pulled from under a still needle isn't sewn, even once the needle moves" {
   var world = World(1)
-  world.press(first_finger, vec2(-32, 29), :needle)
+  world.press(first_finger, vec2(-32, 29), :sew)
   slide(edit world, vec2(-30, 29), 4, id: first_finger)
   sewn = thread_on(world, :wool_scarf).size
-  world.press(second_finger, vec2(-14, 29), :fingers)
+  world.press(second_finger, vec2(-14, 29), :drag)
   slide_all(edit world, [(first_finger, vec2(-30, 29)), (second_finger, vec2(6, 29))], 40)
   pass_time(edit world, 120)
   expect thread_on(world, :wool_scarf).size == sewn
@@ -151,15 +151,15 @@ test "cloth that's pulled from under a still needle isn't sewn, even once the ne
 
 test "a needle sews a piece that another hand is holding" {
   var world = World(1)
-  world.press(first_finger, vec2(-14, 29), :fingers)
-  world.press(second_finger, vec2(-74, 22), :needle)
+  world.press(first_finger, vec2(-14, 29), :drag)
+  world.press(second_finger, vec2(-74, 22), :sew)
   slide(edit world, vec2(-60, 24), 20, id: second_finger)
   expect thread_on(world, :wool_scarf).size >= 7 and world.pile.held_by(first_finger) == :wool_scarf
 }
 
 test "a needle whose scarf is washed in the middle of a seam sews on from where it is" {
   var world = World(1)
-  world.press(:mouse, vec2(-74, 22), :needle)
+  world.press(:mouse, vec2(-74, 22), :sew)
   slide(edit world, vec2(-60, 24), 20)
   world.press(first_finger, vec2(-30, 30), :wash)
   pass_time(edit world, 10)
@@ -195,7 +195,7 @@ test "however the laundry is heaped, a needle sews the top cloth along its path,
   set_time_limit(5m)
   var world = World(1), from = vec2(F32(start.0), F32(start.1)) / 3
   heap_up(edit world, carries)
-  world.press(:mouse, from, :needle)
+  world.press(:mouse, from, :sew)
   for move in moves {
     (to, count) = (vec2(F32(move.x), F32(move.y)) / 3, world.embroidery.stitches.size)
     world.move_hand(:mouse, to)

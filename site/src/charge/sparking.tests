@@ -191,8 +191,8 @@ test "one pair's volley doesn't hold up another's" {
     together += peel_two_pairs(edit both)[pair]
 
     // The other hand makes the same moves, but empty.
-    one.press(first_finger, if pair == 0 { vec2(-2, 0) } else { vec2(20, -40) }, :fingers)
-    one.press(second_finger, if pair == 1 { vec2(33, -8) } else { vec2(20, -40) }, :fingers)
+    one.press(first_finger, if pair == 0 { vec2(-2, 0) } else { vec2(20, -40) }, :drag)
+    one.press(second_finger, if pair == 1 { vec2(33, -8) } else { vec2(20, -40) }, :drag)
     rub_all(edit one, [(first_finger, vec2(-22, 30)), (second_finger, vec2(60, 27))])
     alone += peel_two_pairs(edit one)[pair]
   }

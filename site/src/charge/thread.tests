@@ -17,7 +17,7 @@ fn sew_on(edit world: World, garment: Garment, from: Vec2, to: Vec2) {
     steps + 1,
     step => cloth.places[cloth.mesh.site_near(first.mix(last, F32(step) / F32(steps)))],
   )
-  world.press(:mouse, places[0], :needle)
+  world.press(:mouse, places[0], :sew)
   for place in places { world.move_hand(:mouse, place) }
   let_go(edit world)
 }
@@ -222,8 +222,8 @@ test "a thread keeps its charge from another that runs beside it, across dry clo
 
 test "two seams on a folded scarf share their charge where they cross, until it's spread out" {
   var world = World(u32(each(1..=3)))
-  draw_with(edit world, :needle, vec2(-76, 24), vec2(-56, 24), 60)
-  draw_with(edit world, :needle, vec2(-12, 30), vec2(-32, 30), 60)
+  draw_with(edit world, :sew, vec2(-76, 24), vec2(-56, 24), 60)
+  draw_with(edit world, :sew, vec2(-12, 30), vec2(-32, 30), 60)
   [left, right] = seams_on(world, :wool_scarf) else panic("there should be two seams")
   rub_at(edit world, :balloon, vec2(-22, 30))
   wash(edit world, :balloon)
@@ -254,9 +254,7 @@ test "threads on one scarf are level at once wherever its folds cross them, and 
     for trial in 0..8 {
       aside = dice.heading() * F32(trial * trial) / 4
       bend_scarf(edit world, vec2(-40, 15) + dice.heading() * 2, vec2(-48, 15) + aside)
-      if not is_on_top {
-        draw_with(edit world, :fingers, vec2(45, 29), vec2(45, 29), 1)
-      }
+      if not is_on_top { draw_with(edit world, :drag, vec2(45, 29), vec2(45, 29), 1) }
 
       neutralize(edit world)
       charged = ends_of(if trial % 2 == 0 { left } else { right })

@@ -11,7 +11,7 @@ import ./garments { Garment }
 fn sewn_sock_on_scarf() -> World {
   var world = World(1)
   lay_sock(edit world)
-  draw_with(edit world, :needle, vec2(-42, 14), vec2(-45, 27), 30)
+  draw_with(edit world, :sew, vec2(-42, 14), vec2(-45, 27), 30)
   expect -110 < world.charge_on(:polyester_sock) < -50
   expect stitches_on(world, :polyester_sock).size >= 6
   world
@@ -19,7 +19,7 @@ fn sewn_sock_on_scarf() -> World {
 
 fn taken_at(world: World, place: Vec2) -> Garment? {
   var tried = copy world
-  tried.press(:mouse, place, :fingers)
+  tried.press(:mouse, place, :drag)
   tried.pile.held_by(:mouse)
 }
 

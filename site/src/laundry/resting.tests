@@ -82,7 +82,7 @@ test "however a visitor plays, the piece in their hand is at rest five seconds a
   last: Stroke,
 ) {
   set_time_limit(5m)
-  var world = play_with_mouse(strokes + [Stroke { ..last, tool: :fingers }])
+  var world = play_with_mouse(strokes + [Stroke { ..last, tool: :drag }])
   expect_rest_in_hand(edit world)
 }
 

@@ -101,9 +101,9 @@ fn is_within(event: PointerEvent) -> Bool {
 
 pub fn icon_of(tool: Tool) -> icons.Drawing {
   match tool {
-    :fingers => icons.hand
+    :drag => icons.hand
     :spray => icons.spray_can
-    :needle => icons.spool
+    :sew => icons.spool
     :wash => icons.washing_machine
   }
 }

@@ -10,7 +10,7 @@ import ./photograph
 import ./screen
 
 pub var world = World(new_seed())
-pub var tool = Tool.fingers
+pub var tool = Tool.drag
 
 // This outlasts the world, so that not even Start over can hurry a flare.
 pub var flares = Flares()
@@ -40,7 +40,7 @@ pub fn press(id: HandId, at: Vec2, joins_pointer: Bool) {
     photograph.is_open or (screen.shows_photograph and joins_pointer) or screen.has_gpu != true
   washed = @world.press(id, at, @tool, is_blind: is_blind)
   photograph.close()
-  if washed is not none { @tool = :fingers }
+  if washed is not none { @tool = :drag }
 }
 
 pub fn move_hand(id: HandId, to: Vec2) { @world.move_hand(id, to) }
@@ -72,7 +72,7 @@ pub fn load_film() {
 pub fn start_over() {
   @world = World(new_seed())
   @films_loaded += 1
-  take_up(:fingers)
+  take_up(:drag)
 }
 
 pub fn put_out_flares() { @flares.put_out() }

@@ -28,7 +28,7 @@ test "every tool works from the keyboard, whichever way the table is turned" {
 
   // Each one is drawn along the leg of the nylon sock, and off its cuff. The wash undoes the first
   // two, and the sock is dragged last.
-  for tool in [Tool.needle, :spray, :wash, :fingers] {
+  for tool in [Tool.sew, :spray, :wash, :drag] {
     guest.tab.press_in(tool.title, "enter")
     guest.tab.press_in(css("canvas"), "enter")
     guest.steer(0, -21)
@@ -36,11 +36,11 @@ test "every tool works from the keyboard, whichever way the table is turned" {
     guest.steer(0, 21)
     guest.look()
     expect match tool {
-      :needle => guest.scan(26, 34, -18).any(color => color.b > 125)
+      :sew => guest.scan(26, 34, -18).any(color => color.b > 125)
       :spray => guest.color(33, -18).r < dry.r * 9 / 10
       :wash => guest.color(33, -18).r >= dry.r - 2
         and not guest.scan(26, 34, -18).any(color => color.b > 125)
-      :fingers => guest.scan(44, 48, 0).all(color => color.r < 45)
+      :drag => guest.scan(44, 48, 0).all(color => color.r < 45)
     }
   }
 }

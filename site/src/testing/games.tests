@@ -17,7 +17,7 @@ pub fn play_with_mouse(strokes: [Stroke]) -> World {
   var world = World(1)
   for stroke in strokes {
     let_go(edit world)
-    world.press(:mouse, place_on(world, stroke.from, stroke.node), stroke.tool else :fingers)
+    world.press(:mouse, place_on(world, stroke.from, stroke.node), stroke.tool else :drag)
     slide(edit world, vec2(F32(stroke.x), F32(stroke.y)), stroke.steps)
   }
 
@@ -33,7 +33,7 @@ pub fn play_with_fingers(touches: [Touch]) -> World {
   var world = World(1)
   for index, touch in touches {
     id = HandId.finger(10 + index)
-    world.press(id, middle_of(world, touch.from), touch.tool else :fingers)
+    world.press(id, middle_of(world, touch.from), touch.tool else :drag)
     slide(edit world, vec2(F32(touch.x), F32(touch.y)) / 2, 15, id: id)
     if not touch.stays { world.lift(id) }
   }
@@ -53,7 +53,7 @@ pub fn heap_up(edit world: World, carries: [Carry]) {
     var goals = List<(HandId, Vec2)>()
     for pinch in [some(carry.first), carry.second].filter_map(used => used) {
       id = HandId.finger(10 + index * 2 + goals.size)
-      world.press(id, place_on(world, carry.garment, pinch.node), :fingers)
+      world.press(id, place_on(world, carry.garment, pinch.node), :drag)
       goals.push((id, vec2(F32(pinch.x), F32(pinch.y)) / 8))
     }
 

@@ -19,7 +19,7 @@ pub fn hand_at(world: World, id: HandId = :mouse) -> Vec2 { world.hands[id].at }
 
 pub fn grab(edit world: World, garment: Garment) {
   let_go(edit world)
-  world.press(:mouse, middle_of(world, garment), :fingers)
+  world.press(:mouse, middle_of(world, garment), :drag)
 }
 
 pub fn let_go(edit world: World) { world.lift(:mouse) }
@@ -77,7 +77,7 @@ pub fn wash(edit world: World, garment: Garment) { wash_at(edit world, middle_of
 
 // Lays the polyester sock across the wool scarf, which charges both on the way.
 pub fn lay_sock(edit world: World) {
-  world.press(:mouse, vec2(-44, -14), :fingers)
+  world.press(:mouse, vec2(-44, -14), :drag)
   for y in [10, 27] { slide(edit world, vec2(-44, F32(y)), 30) }
   pass_time(edit world, 60)
   let_go(edit world)
@@ -87,8 +87,8 @@ pub fn lay_sock(edit world: World) {
 // Holds the wool sock with the first finger, and the balloon on top of it with the second.
 pub fn hold_balloon_on_sock() -> World {
   var world = World(1)
-  world.press(first_finger, vec2(-76, -24), :fingers)
-  world.press(second_finger, vec2(-2, 0), :fingers)
+  world.press(first_finger, vec2(-76, -24), :drag)
+  world.press(second_finger, vec2(-2, 0), :drag)
   slide(edit world, vec2(-70, -20), 30, id: second_finger)
   pass_time(edit world, 60)
   world
@@ -100,7 +100,7 @@ pub fn sew_everything(edit world: World) {
     places = places_of(world, sites_of(world.pile, garment))
     for index, from in places {
       for to in places[..index] {
-        if (to - from).length() < 3.3 { draw_with(edit world, :needle, from, to, 1) }
+        if (to - from).length() < 3.3 { draw_with(edit world, :sew, from, to, 1) }
       }
     }
   }
@@ -109,8 +109,8 @@ pub fn sew_everything(edit world: World) {
 // Rubs the balloon on the wool scarf, and the nylon sock on the silk one.
 pub fn rub_two_pairs(seed: u32) -> World {
   var world = World(seed)
-  world.press(first_finger, vec2(-2, 0), :fingers)
-  world.press(second_finger, vec2(33, -8), :fingers)
+  world.press(first_finger, vec2(-2, 0), :drag)
+  world.press(second_finger, vec2(33, -8), :drag)
   rub_all(edit world, [(first_finger, vec2(-22, 30)), (second_finger, vec2(60, 27))])
   world
 }
@@ -120,8 +120,8 @@ const right_end = vec2(-14, 29)
 
 // Takes the wool scarf by its ends, carries them to two places in a second, and holds them for two.
 pub fn bend_scarf(edit world: World, left: Vec2, right: Vec2) {
-  world.press(first_finger, left_end, :fingers)
-  world.press(second_finger, right_end, :fingers)
+  world.press(first_finger, left_end, :drag)
+  world.press(second_finger, right_end, :drag)
   slide_all(edit world, [(first_finger, left), (second_finger, right)], 60)
   pass_time(edit world, 120)
 }
