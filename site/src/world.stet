@@ -3,12 +3,14 @@ import shading { Vec2 }
 import ./charge/cling
 import ./charge/damp { Seepage }
 import ./charge/rubbing
+import ./charge/sewing
 import ./charge/sparking
 import ./charge/thread { Embroidery }
 import ./dice { Dice }
 import ./hand { Hand, HandId, Tool, most_fingers }
+import ./laundry/contact { Contact, are_in_contact }
 import ./laundry/garments { Garment }
-import ./laundry/overlaps { Contact, Overlaps, are_in_contact, are_joined }
+import ./laundry/overlaps { Overlaps, are_joined }
 import ./laundry/pile { Pile }
 import ./news { News }
 import ./photograph { Photograph, Track }
@@ -17,7 +19,7 @@ import ./rules/sites { Site }
 
 // The laundry as it was at the start, which is what a wash brings a piece back to.
 type Start { pile: Pile, sites: List<Site>, embroidery: Embroidery }
-  claim @sites.size == @pile.owners.size and @embroidery.joins_no_pieces(@pile.owners)
+  claim @sites.size == @pile.owners.size and @embroidery.keeps_within_pieces(@pile.owners)
   claim every site, owner in @pile.owners {
     @sites[site].material == owner.material and (owner != :balloon or not @sites[site].has_thread)
   }
@@ -46,7 +48,7 @@ pub type World {
   claim every site, owner in @pile.owners {
     owner != :balloon or not @ledger.sites[site].has_thread
   }
-  claim @embroidery.joins_no_pieces(@pile.owners)
+  claim @embroidery.keeps_within_pieces(@pile.owners)
   claim @start.pile.owners == @pile.owners
   // Only a pressed Drag hand holds a piece, and ten fingers at most are in play.
   claim every id, _ in @pile.holds { @hands.get(id)?.tool == :drag }
@@ -62,7 +64,7 @@ pub fn World.new(seed: u32) -> World {
   var ledger = Ledger(pile.owners.map(garment => Site { material: garment.material }))
   damp.wet_the_cotton(edit ledger, pile)
   var embroidery = Embroidery()
-  embroidery.sew_zigzag(edit ledger, pile.piece(:silk_scarf))
+  sewing.sew_zigzag(edit embroidery, edit ledger, pile.piece(:silk_scarf))
   start = Start { pile, sites: ledger.sites, embroidery }
   World { overlaps: Overlaps(pile), pile, ledger, embroidery, start, dice: Dice(seed) }
 }
@@ -137,7 +139,7 @@ spec fn World.has_washed(self, earlier: World, garment: Garment) -> Bool {
 
   has_right_stitches = every a, owner in @pile.owners {
     source = if owner == garment { @start.embroidery } else { earlier.embroidery }
-    every b: Int { @embroidery.joins(a, b) == source.joins(a, b) }
+    every b: Int { @embroidery.has_stitch(a, b) == source.has_stitch(a, b) }
   }
 
   has_right_places = if earlier.pile.is_held(garment) {
@@ -187,22 +189,22 @@ pub fn World.move_hand(edit self, id: HandId, to: Vec2) {
 
   // New thread lies only where that needle went.
   claim every stitch in @embroidery.stitches {
-    (old @embroidery).joins(stitch.a, stitch.b)
+    (old @embroidery).has_stitch(stitch.a, stitch.b)
       or ((old @hands).get(id) is some(hand)
         and hand.tool == :sew
-        and thread.is_by_path(@pile, stitch.a, stitch.b, hand.at, to))
+        and sewing.is_by_path(@pile, stitch.a, stitch.b, hand.at, to))
   }
 
   hand = @hands.get(id) else return
   if to == hand.at { return }
-  last_site = if hand.tool == :sew { @sew(hand, to) } else { none }
+  last_site = if hand.tool == :sew { @move_needle(hand, to) } else { none }
   @hands[id] = Hand { ..hand, at: to, last_site }
 }
 
 // Sews along a hand's move, and returns the site where the needle ends up.
-fn World.sew(edit self, hand: Hand, to: Vec2) -> Size? {
+fn World.move_needle(edit self, hand: Hand, to: Vec2) -> Size? {
   stitch_count = @embroidery.stitches.size
-  end = @embroidery.move_needle(edit @ledger, @pile, hand.last_site, hand.at, to)
+  end = sewing.sew_along(edit @embroidery, edit @ledger, @pile, hand.last_site, hand.at, to)
 
   // New thread may cross other thread, though nothing has moved.
   if @embroidery.stitches.size > stitch_count { @map_overlaps() }
@@ -325,7 +327,7 @@ pub fn World.step(edit self) {
   claim every Ledger.flow(ledger, a, b) returned _ {
     are_in_contact(@overlaps.contacts, a, b)
       or are_in_contact(@overlaps.crossings, a, b)
-      or (old @embroidery).joins(a, b)
+      or (old @embroidery).has_stitch(a, b)
       or damp.is_wet_link(ledger, @pile, a, b)
   }
 

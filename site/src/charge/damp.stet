@@ -1,8 +1,9 @@
 // Damp cloth, through which charge creeps and leaks to the ground until it dries.
 import shading { Vec2 }
 import /site/src/dice { Dice }
+import /site/src/laundry/contact { Contact, are_in_contact }
 import /site/src/laundry/garments { Garment }
-import /site/src/laundry/overlaps { Contact, Overlaps, are_in_contact, are_joined }
+import /site/src/laundry/overlaps { Overlaps, are_joined }
 import /site/src/laundry/pile { Pile }
 import /site/src/rules/ledger { Ledger }
 import /site/src/rules/sites { soaked }

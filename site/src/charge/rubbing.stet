@@ -1,7 +1,7 @@
 // Decides which sites are rubbed, and leaves what comes of it to the Ledger.
 import /site/src/dice { Dice }
+import /site/src/laundry/contact { Contact }
 import /site/src/laundry/garments { Garment }
-import /site/src/laundry/overlaps { Contact }
 import /site/src/laundry/pile { Pile }
 import /site/src/rules/ledger { Ledger }
 import /site/src/rules/sites { Site }

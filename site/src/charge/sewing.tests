@@ -11,7 +11,6 @@ import /site/src/testing/playing {
   slide_all, spread_scarf,
 }
 import /site/src/world { World }
-import ./thread { Stitch }
 
 // A stitch is straight, so it's no farther from a stroke than its ends are.
 fn expect_by_stroke(world: World, stitches: [Stitch], from: Vec2, to: Vec2) {

@@ -1,3 +1,5 @@
+import shading { Vec2, vec2 }
+import /site/src/laundry/pile { Pile }
 import /site/src/testing/geometry { expect_true_map }
 import /site/src/testing/inspecting { charge_at, seams_on, sites_of, thread_on }
 import /site/src/testing/playing {

@@ -1,10 +1,10 @@
 // Finds where thread crosses thread, on two pieces or on one, which is seldom right at a site.
 import shading { Vec2, vec2 }
-import /site/src/charge/thread { Stitch }
 import ./cloth { Cloth }
-import ./overlaps { Contact }
+import ./contact { Contact }
 import ./patches { Patch, side_of }
 import ./pile { Pile }
+import ./stitch { Stitch }
 
 // The table is divided into plots this wide, so that only neighboring stitches are compared.
 const plot_size: F32 = 2

@@ -1,21 +1,15 @@
 // Finds where one piece lies on another, and where the table is bare.
 import shading { Vec2 }
-import /site/src/charge/thread { Stitch }
+import ./contact { Contact, are_in_contact }
 import ./crossings
 import ./garments { Garment }
 import ./pile { Pile }
+import ./stitch { Stitch }
 
 // The table is mapped in cells of one centimeter, with some to spare all around.
 const columns = 192
 const rows = 104
 const bare = -1
-
-pub data Contact { upper: Size, lower: Size }
-
-// Whether one of two sites lies on the other.
-pub spec fn are_in_contact(contacts: [Contact], a: Size, b: Size) -> Bool {
-  contacts.has(Contact { upper: a, lower: b }) or contacts.has(Contact { upper: b, lower: a })
-}
 
 // Whether two sites are on the same piece, or one lies on the other.
 pub spec fn are_joined(pile: Pile, contacts: [Contact], a: Size, b: Size) -> Bool {

@@ -25,6 +25,10 @@ pub data Piece { garment: Garment, first_site: Size, cloth: Cloth }
 pub fn Piece.site_count(self) -> Size { @cloth.mesh.site_count }
 pub fn Piece.end_site(self) -> Size { @first_site + @site_count() }
 
+pub spec fn Piece.has_site(self, site: Int) -> Bool {
+  @first_site <= site < @first_site + @cloth.mesh.site_count
+}
+
 pub fn Piece.charges(self, ledger: Ledger) -> [Charge] { ledger.charges[@first_site..@end_site()] }
 
 // The piece's site that's nearest to a place on the table.

@@ -1,10 +1,10 @@
 // What's where on the table, for tests of the world that need no page.
 import shading { Vec2 }
-import /site/src/charge/thread { Stitch }
 import /site/src/hand { HandId }
 import /site/src/laundry/garments { Garment }
 import /site/src/laundry/overlaps { Overlaps }
 import /site/src/laundry/pile { Pile }
+import /site/src/laundry/stitch { Stitch }
 import /site/src/world { World }
 
 pub fn middle_of(world: World, garment: Garment) -> Vec2 {
