@@ -10,8 +10,15 @@ import ./stitch { Stitch }
 const plot_size: F32 = 2
 const plots_in_row = 128
 
+// Rounding can make two wires in one line seem to cut each other, but at different places. They
+// cross only if those are within this many centimeters.
+const crossing_tolerance: F32 = 0.1
+
 // A stitch as it lies on the table. `level` is its piece's place in the stack.
 data Wire { a: Size, b: Size, from: Vec2, to: Vec2, level: Int }
+
+// `contact` has the end of each wire that's nearer to the place.
+data Crossing { place: Vec2, contact: Contact }
 
 data Cover { patch: Patch, level: Int }
 
@@ -43,18 +50,12 @@ fn lay_wire(edit plots: Map<Int, Plot>, upper: Wire, edit found: Set<Contact>) {
   for key in plots_around([upper.from, upper.to]) {
     edit plot = plots.get_or_insert(key, Plot {})
     for lower in plot.wires {
-      if upper.has_end(lower.a) or upper.has_end(lower.b) { continue }
-      along_upper = upper.share_before(lower) else continue
-      along_lower = lower.share_before(upper) else continue
+      crossing = upper.crossing_over(lower) else continue
 
       // Two wires may share several plots, but they cross in just one.
-      place = upper.from.mix(upper.to, along_upper)
-      if line_of(place.y) * plots_in_row + line_of(place.x) != key { continue }
-
-      // Rounding can make two that lie in one line seem to cut each other, at different places.
-      if (lower.from.mix(lower.to, along_lower) - place).length() > 0.1 { continue }
-      if plot.is_covered(lower.level, place) { continue }
-      found.add(Contact { upper: upper.end_by(along_upper), lower: lower.end_by(along_lower) })
+      if key_at(crossing.place) == key and not plot.is_covered(lower.level, crossing.place) {
+        found.add(crossing.contact)
+      }
     }
 
     plot.wires.push(upper)
@@ -71,7 +72,7 @@ fn lay_cloth(edit plots: Map<Int, Plot>, cloth: Cloth, level: Int) {
 
   // Thread that's buried can't meet any that's laid later, and in a heap that's most of it.
   for key, edit plot in plots {
-    corner = (vec2(F32(key % plots_in_row), F32(key / plots_in_row)) - plots_in_row / 2) * plot_size
+    corner = corner_of(key)
     shares = [vec2(0, 0), vec2(1, 0), vec2(0, 1), vec2(1, 1)]
     if shares.all(share => plot.is_covered(level - 1, corner + share * plot_size)) {
       plot = Plot { wires: plot.wires.filter(wire => wire.level == level) }
@@ -88,17 +89,38 @@ fn plots_around(places: [Vec2]) -> List<Int> {
   var low = places[0], high = places[0], keys = List<Int>()
   for place in places { (low, high) = (low.min(place), high.max(place)) }
   for row in line_of(low.y - 0.01)..=line_of(high.y + 0.01) {
-    for column in line_of(low.x - 0.01)..=line_of(high.x + 0.01) {
-      keys.push(row * plots_in_row + column)
-    }
+    for column in line_of(low.x - 0.01)..=line_of(high.x + 0.01) { keys.push(key_of(column, row)) }
   }
 
   keys
 }
 
+fn key_of(column: Int, row: Int) -> Int { row * plots_in_row + column }
+fn key_at(place: Vec2) -> Int { key_of(line_of(place.x), line_of(place.y)) }
+
+// The top left corner of the plot that has a key.
+fn corner_of(key: Int) -> Vec2 {
+  (vec2(F32(key % plots_in_row), F32(key / plots_in_row)) - plots_in_row / 2) * plot_size
+}
+
+expect corner_of(key_at(vec2(-44.5, 27))) == vec2(-46, 26)
+
 // The row of plots for a y, or the column for an x.
 fn line_of(at: F32) -> Int {
   (at / plot_size + plots_in_row / 2).to_int_clamped(0, plots_in_row - 1)
+}
+
+// Two wires that share an end are joined already, and don't count as crossing.
+fn Wire.crossing_over(self, lower: Wire) -> Crossing? {
+  if @has_end(lower.a) or @has_end(lower.b) { return none }
+  along_upper = try @share_before(lower)
+  along_lower = try lower.share_before(self)
+  place = @from.mix(@to, along_upper)
+  if (lower.from.mix(lower.to, along_lower) - place).length() > crossing_tolerance { return none }
+  Crossing {
+    place,
+    contact: Contact { upper: @end_by(along_upper), lower: lower.end_by(along_lower) },
+  }
 }
 
 // How far along a wire the other's line cuts it, from 0 to 1, if it does.
