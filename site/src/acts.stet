@@ -2,6 +2,7 @@
 import shading { Vec2, vec2 }
 import ./dice { Dice }
 import ./hand { Tool }
+import ./laundry/aiming
 import ./laundry/bench
 import ./laundry/garments { Garment }
 import ./world { World }
@@ -29,11 +30,16 @@ pub data Gesture {
 // improvises, and two acts in every six take both hands.
 pub fn choose(number: Int, world: World, edit dice: Dice) -> List<Gesture> {
   if number == 0 {
-    return rub_and_peel(world, :balloon, site_on(world, :wool_scarf, vec2(18, 0)), edit dice)
+    return rub_and_peel(world, :balloon, world.pile.site_of(:wool_scarf, vec2(18, 0)), edit dice)
   }
 
   if number == 1 {
-    return rub_and_peel(world, :nylon_sock, site_on(world, :silk_scarf, vec2(-22, 0)), edit dice)
+    return rub_and_peel(
+      world,
+      :nylon_sock,
+      world.pile.site_of(:silk_scarf, vec2(-22, 0)),
+      edit dice,
+    )
   }
 
   if number % 6 == 2 { return spray(world) }
@@ -45,18 +51,13 @@ pub fn choose(number: Int, world: World, edit dice: Dice) -> List<Gesture> {
   held = dice.pick(Garment.all)
   other = dice.pick(Garment.all.filter(garment => garment.material != held.material))
   flat = vec2(dice.between(-0.25, 0.25) * other.shape.width, 0)
-  rub_and_peel(world, held, site_on(world, other, flat), edit dice)
-}
-
-fn site_on(world: World, garment: Garment, flat: Vec2) -> Size {
-  piece = world.pile.piece(garment)
-  piece.first_site + piece.cloth.mesh.site_near(flat)
+  rub_and_peel(world, held, world.pile.site_of(other, flat), edit dice)
 }
 
 fn rub_and_peel(world: World, wanted: Garment, target: Size, edit dice: Dice) -> List<Gesture> {
   // If another piece lies over the one that's wanted, that's the one that the hand will get.
-  handle = site_on(world, wanted, vec2(-2, 0))
-  held = world.pile.owners[world.pile.site_at(world.pile.place_of(handle)) else handle]
+  handle = world.pile.site_of(wanted, vec2(-2, 0))
+  held = aiming.spot_at(world.pile, world.pile.place_of(handle))?.garment else wanted
   spot = world.pile.place_of(target)
   var gestures: List<Gesture> = [
     Gesture { goal: :site(handle), ticks: 45, is_pressed: false },
@@ -84,8 +85,8 @@ fn rub_and_peel(world: World, wanted: Garment, target: Size, edit dice: Dice) ->
 // One hand holds a sock by its cuff, while the other rubs something on its foot and peels that off.
 fn hold_and_peel(world: World, edit dice: Dice) -> List<Gesture> {
   (held, rubbed) = dice.pick([(Garment.wool_sock, Garment.polyester_sock), (:nylon_sock, :balloon)])
-  cuff = site_on(world, held, vec2(-6, -16))
-  var gestures = rub_and_peel(world, rubbed, site_on(world, held, vec2(-4, 6)), edit dice)
+  cuff = world.pile.site_of(held, vec2(-6, -16))
+  var gestures = rub_and_peel(world, rubbed, world.pile.site_of(held, vec2(-4, 6)), edit dice)
   for edit gesture in gestures {
     gesture.second = if gesture.is_pressed {
       :fixed(world.pile.place_of(cuff))
@@ -100,7 +101,7 @@ fn hold_and_peel(world: World, edit dice: Dice) -> List<Gesture> {
 // Takes a scarf by both ends, bunches it, pulls it taut, turns it each way and lays it back.
 fn stretch(world: World, scarf: Garment) -> List<Gesture> {
   [left, right] = [vec2(-28, 0), vec2(28, 0)]
-      .map(flat => site_on(world, scarf, flat))
+      .map(flat => world.pile.site_of(scarf, flat))
       .sorted_by(site => world.pile.place_of(site).x.to_int_clamped(-100, 100))
     else panic("a scarf has two ends")
   var gestures: List<Gesture> = [
@@ -152,12 +153,12 @@ fn spray(world: World) -> List<Gesture> {
   reach = vec2(garment.shape.width * 0.3, 2)
   [
     Gesture {
-      goal: :site(site_on(world, garment, reach)),
+      goal: :site(world.pile.site_of(garment, reach)),
       ticks: 60,
       is_pressed: false,
       tool: :spray,
     },
-    Gesture { goal: :site(site_on(world, garment, reach * -0.5)), ticks: 130, tool: :spray },
+    Gesture { goal: :site(world.pile.site_of(garment, reach * -0.5)), ticks: 130, tool: :spray },
     Gesture { goal: :fixed(vec2(-12, -20)), ticks: 120, is_pressed: false, tool: :spray },
   ]
 }

@@ -1,5 +1,6 @@
 // Washing one piece, on the world without a page.
 import shading { vec2 }
+import ./laundry/aiming
 import ./laundry/garments { Garment }
 import ./rules/ledger { Tally }
 import ./testing/games { Touches, play_with_fingers }
@@ -195,7 +196,7 @@ test "however hands have played, a wash makes the top piece new and changes no o
   var world = play_with_fingers(touches)
   before = copy world
   place = world.pile.place_of(site_by(world.pile, aimed_at, middle_of(world, aimed_at)))
-  washed = world.pile.owners[world.pile.site_at(place) else panic("a piece lies there")]
+  washed = aiming.spot_at(world.pile, place)?.garment else panic("a piece lies there")
   expect fair_finds(world.pile, place).has(washed)
 
   world.press(first_finger, place, :wash)

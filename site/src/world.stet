@@ -8,6 +8,7 @@ import ./charge/sparking
 import ./charge/thread { Embroidery }
 import ./dice { Dice }
 import ./hand { Hand, HandId, Tool, most_fingers }
+import ./laundry/aiming
 import ./laundry/contact { Contact, are_in_contact }
 import ./laundry/garments { Garment }
 import ./laundry/overlaps { Overlaps, are_joined }
@@ -91,8 +92,8 @@ pub fn World.press(
 
   // A Drag hand takes the piece that it lands on, and lifts it, unless two hands have it already.
   claim if not is_refused and tool == :drag {
-    if (old @pile).site_at(at) is some(site) and (old @pile).hands_on(@pile.owners[site]) < 2 {
-      @pile.held_by(id) == @pile.owners[site] and @pile.stack.last() == @pile.owners[site]
+    if aiming.spot_at(old @pile, at) is some(spot) and (old @pile).hands_on(spot.garment) < 2 {
+      @pile.held_by(id) == spot.garment and @pile.stack.last() == spot.garment
     } else {
       identical(@pile, old @pile)
     }
@@ -103,8 +104,8 @@ pub fn World.press(
   claim if not is_refused
       and tool == :wash
       and not is_blind
-      and (old @pile).site_at(at) is some(site) {
-    @has_washed(old self, @pile.owners[site]) and result == @pile.owners[site]
+      and aiming.spot_at(old @pile, at) is some(spot) {
+    @has_washed(old self, spot.garment) and result == spot.garment
   } else {
     identical(@ledger, old @ledger)
       and identical(@embroidery, old @embroidery)
@@ -114,14 +115,14 @@ pub fn World.press(
 
   if @hands.has(id) or (id is :finger(_) and @finger_count() >= most_fingers) { return none }
   @hands[id] = Hand { at, tool }
-  if tool == :drag and @pile.site_at(at) is some(site) {
-    @pile.pick_up(id, site)
+  if tool == :drag and aiming.spot_at(@pile, at) is some(spot) {
+    @pile.pick_up(id, spot.site_to_hold(@pile))
 
     // The piece is now on top, even if it's let go before it has moved.
     @map_overlaps()
-  } else if tool == :wash and not is_blind and @pile.site_at(at) is some(site) {
-    @wash(@pile.owners[site])
-    return @pile.owners[site]
+  } else if tool == :wash and not is_blind and aiming.spot_at(@pile, at) is some(spot) {
+    @wash(spot.garment)
+    return spot.garment
   }
 
   none

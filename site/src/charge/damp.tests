@@ -73,11 +73,9 @@ test "wet cloth dries in about two minutes" {
 
 test "charge creeps along the wet foot of the cotton sock and leaks away, but stays on its dry leg" {
   var world = World(1)
-  sock = world.pile.piece(:cotton_sock)
-  site_near = [vec2(-6, -12), vec2(-2, 8), vec2(4, 12)].map(
-    flat => sock.first_site + sock.cloth.mesh.site_near(flat)
-  )
-  [leg, instep, toe] = site_near else panic("there are three")
+  [leg, instep, toe] = [vec2(-6, -12), vec2(-2, 8), vec2(4, 12)].map(
+    flat => world.pile.site_of(:cotton_sock, flat)
+  ) else panic("there are three")
   for wool in 0..12 {
     for site in [leg, instep, instep + 1, instep + 2] { rub_sites(edit world, site, wool) }
   }

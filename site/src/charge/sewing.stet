@@ -1,5 +1,6 @@
 // Works out where a needle's stitches go. thread.stet keeps them, and carries charge along them.
 import shading { Vec2, vec2 }
+import /site/src/laundry/aiming
 import /site/src/laundry/lattice { spacing }
 import /site/src/laundry/pile { Piece, Pile }
 import /site/src/laundry/stitch { Stitch }
@@ -51,7 +52,7 @@ pub fn sew_along(
     share = F32(step) / F32(steps)
     prove 0 <= share <= 1
     tip = from.mix(to, share)
-    next = pile.spot_at(tip).map(spot => pile.site_of(spot))
+    next = aiming.spot_at(pile, tip).map(spot => spot.site_to_sew(pile))
     if last is some(start) and next is some(end) and start != end {
       sew_between(edit embroidery, edit ledger, pile, start, end, tip)
     }

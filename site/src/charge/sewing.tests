@@ -173,7 +173,7 @@ fn pieces_along(world: World, from: Vec2, to: Vec2) -> List<(Vec2, Garment?)> {
   count = ((to - from).length() * 4).to_int_clamped(1, 10_000)
   List.filled_by(count + 1, index => {
     place = from.mix(to, F32(index) / F32(count))
-    (place, world.pile.site_at(place).map(site => world.pile.owners[site]))
+    (place, aiming.spot_at(world.pile, place)?.garment)
   })
 }
 

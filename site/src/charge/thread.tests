@@ -1,7 +1,7 @@
 import shading { Vec2, vec2 }
 import /site/src/laundry/pile { Pile }
 import /site/src/testing/geometry { expect_true_map }
-import /site/src/testing/inspecting { charge_at, seams_on, sites_of, thread_on }
+import /site/src/testing/inspecting { charge_at, places_of, seams_on, sites_of, thread_on }
 import /site/src/testing/playing {
   bend_scarf, draw_with, let_go, pass_time, put_down, rub_at, sew_everything, slide, spread_scarf,
   wash,
@@ -15,10 +15,11 @@ fn sew_on(edit world: World, garment: Garment, from: Vec2, to: Vec2) {
   [first, last] = [from, to].map(flat => cloth.mesh.rest[cloth.mesh.site_near(flat)])
     else panic("a line has two ends")
   steps = ((last - first).length() * 2).to_int_clamped(1, 1000)
-  places = List.filled_by(
+  sites = List.filled_by(
     steps + 1,
-    step => cloth.places[cloth.mesh.site_near(first.mix(last, F32(step) / F32(steps)))],
+    step => world.pile.site_of(garment, first.mix(last, F32(step) / F32(steps))),
   )
+  places = places_of(world, sites)
   world.press(:mouse, places[0], :sew)
   for place in places { world.move_hand(:mouse, place) }
   let_go(edit world)
@@ -161,8 +162,7 @@ fn meeting_of(pile: Pile, upper: [Stitch], lower: [Stitch]) -> Meeting {
 
 // Lays a piece down with a place of its flat shape at about a place on the table.
 fn lay(edit world: World, garment: Garment, flat: Vec2, place: Vec2) {
-  piece = world.pile.piece(garment)
-  take_hold(edit world, piece.first_site + piece.cloth.mesh.site_near(flat))
+  take_hold(edit world, world.pile.site_of(garment, flat))
   slide(edit world, place, 30)
   pass_time(edit world, 15)
   let_go(edit world)

@@ -1,12 +1,10 @@
-// Which piece a hand finds.
 import shading { Vec2, vec2 }
 import /site/src/dice { Dice }
 import /site/src/testing/games { Carries, heap_up }
 import /site/src/testing/geometry { fair_finds }
-import /site/src/testing/inspecting { expect_alike, expect_as_new, stitches_on }
-import /site/src/testing/playing { draw_with, lay_sock, wash_at }
+import /site/src/testing/inspecting { expect_alike, expect_as_new, site_by, stitches_on }
+import /site/src/testing/playing { bend_scarf, draw_with, lay_sock, wash_at }
 import /site/src/world { World }
-import ./garments { Garment }
 
 fn sewn_sock_on_scarf() -> World {
   var world = World(1)
@@ -44,7 +42,7 @@ test "on bare table a press finds a scarf from just off its edge, but not from 4
   expect world.press(:mouse, vec2(-44, 15), :wash) is none
 }
 
-// World.press claims that Drag and Wash go by site_at.
+// World.press claims that Drag and Wash go by spot_at.
 test "however the laundry is heaped, a press finds the piece that shows there" (
   carries: Carries,
   seed: u32,
@@ -57,6 +55,28 @@ test "however the laundry is heaped, a press finds the piece that shows there" (
   // A mesh has some nodes beyond its outline, so many of these places are near an edge.
   for _ in 0..40 {
     place = dice.pick(pile.piece(dice.pick(pile.stack)).cloth.places) + dice.heading() * dice.roll()
-    expect fair_finds(pile, place).has(pile.site_at(place).map(site => pile.owners[site]))
+    found = spot_at(pile, place)
+    expect fair_finds(pile, place).has(found?.garment)
+    spot = found else continue
+    expect [spot.site_to_hold(pile), spot.site_to_sew(pile)].all(
+      site => pile.owners[site] == spot.garment
+    )
   }
+}
+
+test "on a fold, Sew keeps to the layer that shows, while Drag holds the nearest site on either" {
+  var world = World(1)
+  bend_scarf(edit world, vec2(-44, 25), vec2(-44, 26))
+  pile = world.pile
+  var layers_apart = 0
+  for step in 0..40 {
+    place = vec2(-46 + F32(step) / 10, 25.5)
+    spot = spot_at(pile, place) else panic("the scarf's ends lie there")
+    (held, sewn) = (spot.site_to_hold(pile), spot.site_to_sew(pile))
+    flat = pile.piece(:wool_scarf).cloth.mesh.rest
+    expect held == site_by(pile, :wool_scarf, place) and (flat[sewn] - spot.flat).length() < 1.5
+    if (flat[held] - flat[sewn]).length() > 40 { layers_apart += 1 }
+  }
+
+  expect 0 < layers_apart < 40
 }

@@ -5,6 +5,9 @@ import ./shapes { Shape }
 
 pub const spacing: F32 = 2
 
+// A site lies more than this far inside the outline.
+pub const site_inset: F32 = 0.5
+
 // The mesh reaches past the outline, which leaves room to draw a soft edge.
 const margin: F32 = 2.2
 
@@ -32,7 +35,7 @@ data Point { column: Int, row: Int }
 fn Point.place(self) -> Vec2 { vec2(F32(@column), F32(@row)) * spacing }
 fn Point.right(self, steps: Int) -> Point { Point { column: @column + steps, row: @row } }
 fn Point.down(self, steps: Int) -> Point { Point { column: @column, row: @row + steps } }
-fn Point.is_site(self, shape: Shape) -> Bool { shape.distance(@place()) < -0.5 }
+fn Point.is_site(self, shape: Shape) -> Bool { shape.distance(@place()) < -site_inset }
 
 fn Point.corners(self, side: Int) -> [Point; 4] {
   [self, @right(side), @down(side), @right(side).down(side)]

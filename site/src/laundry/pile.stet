@@ -5,14 +5,6 @@ import /site/src/rules/ledger { Charge, Ledger }
 import ./bench
 import ./cloth { Cloth, Grip }
 import ./garments { Garment }
-import ./lattice
-
-// How near to a site a hand has to be, to find its piece from bare table.
-const reach: F32 = 3
-
-// A hand on bare table feels for cloth at these distances. They stop short of 2.5 centimeters,
-// since wool's edge is fuzzy.
-const feelers: List<F32> = List.filled_by(9, step => F32(step + 1) / 4)
 
 // The farthest that a held piece moves in a step, so that a flick can't tear through the cloth.
 const top_speed: F32 = 5
@@ -31,11 +23,6 @@ pub spec fn Piece.has_site(self, site: Int) -> Bool {
 
 pub fn Piece.charges(self, ledger: Ledger) -> [Charge] { ledger.charges[@first_site..@end_site()] }
 
-// The piece's site that's nearest to a place on the table.
-fn Piece.site_by(self, place: Vec2) -> Size {
-  @first_site + lattice.nearest(@cloth.places[..@site_count()], place)
-}
-
 // Where the piece's tag hangs, just beyond its edge.
 pub fn Piece.tag_place(self) -> Vec2 {
   (edge, inside) = @garment.shape.tag_seam()
@@ -43,9 +30,6 @@ pub fn Piece.tag_place(self) -> Vec2 {
     @cloth.places[@cloth.mesh.site_near(edge)] * 2 - @cloth.places[@cloth.mesh.site_near(inside)]
   bench.keep_on(place * 1.05) / 1.05
 }
-
-// A bit of a piece's cloth, which is at `flat` when the piece lies flat.
-pub data Spot { garment: Garment, flat: Vec2 }
 
 pub data Hold { garment: Garment, grip: Grip }
 
@@ -57,6 +41,7 @@ pub type Pile {
   pub readonly holds: Map<HandId, Hold> = Map(),
 }
   claim every piece in @pieces { piece.is_listed_in(@owners) }
+  claim every index, piece in @pieces { Int(piece.garment) == index }
   claim every garment: Garment { @holds.values().count(hold => hold.garment == garment) <= 2 }
 
 // Whether `owners` gives each of the piece's sites to it.
@@ -86,6 +71,12 @@ pub fn Pile.new() -> Pile {
 
 pub fn Pile.piece(self, garment: Garment) -> read Piece { @pieces[Int(garment)] }
 
+// The site that's nearest to a place on a piece, when it lies flat.
+pub fn Pile.site_of(self, garment: Garment, flat: Vec2) -> Size {
+  piece = @piece(garment)
+  piece.first_site + piece.cloth.mesh.site_near(flat)
+}
+
 pub fn Pile.place_of(self, site: Size) -> Vec2 {
   owner = @piece(@owners[site])
   owner.cloth.places[site - owner.first_site]
@@ -95,40 +86,6 @@ pub fn Pile.place_of(self, site: Size) -> Vec2 {
 pub fn Pile.move_of(self, site: Size) -> Vec2 {
   owner = @piece(@owners[site])
   owner.cloth.moves[site - owner.first_site]
-}
-
-// The cloth that shows at a place.
-fn Pile.top_at(self, place: Vec2) -> Spot? {
-  for garment in reverse @stack {
-    if @piece(garment).cloth.flat_at(place) is some(flat) { return Spot { garment, flat } }
-  }
-
-  none
-}
-
-// The cloth that a hand finds, which is what shows where it is. On bare table, it's the first that
-// shows on the way to the nearest site.
-pub fn Pile.spot_at(self, place: Vec2) -> Spot? {
-  if @top_at(place) is some(spot) { return spot }
-  offsets = @pieces.map(piece => @place_of(piece.site_by(place)) - place)
-  way = try offsets.min_by(offset => offset.length())
-  if way.length() >= reach { return none }
-  for distance in feelers {
-    if @top_at(place + way.normalize_or_zero() * distance) is some(spot) { return spot }
-  }
-
-  none
-}
-
-// The site that's nearest to a spot along the cloth, and so is on the same layer of a fold.
-pub fn Pile.site_of(self, spot: Spot) -> Size {
-  piece = @piece(spot.garment)
-  piece.first_site + piece.cloth.mesh.site_near(spot.flat)
-}
-
-// The nearest site of the piece that a hand finds.
-pub fn Pile.site_at(self, place: Vec2) -> Size? {
-  @piece((try @spot_at(place)).garment).site_by(place)
 }
 
 pub fn Pile.held_by(self, id: HandId) -> Garment? { @holds.get(id)?.garment }
