@@ -1,5 +1,5 @@
 import shading { vec2 }
-import ./photograph { Photograph }
+import ./film { Film }
 import ./testing/inspecting { middle_of, sites_of }
 import ./testing/playing { put_down, rub_at, slide }
 import ./world { charge_sites }
@@ -80,7 +80,7 @@ test "it plays on a blank film each time, and gives the visitor's back as it was
   for seconds in [5 * 60, 20] {
     ghost.resume(edit world)
     began = world.ticks
-    expect world.photograph == Photograph()
+    expect world.photograph == Film()
     ghost.run(edit world, seconds)
     expect world.photograph.count > seconds / 3
     expect world.photograph.tracks.all(track => track.tick > began)

@@ -1,7 +1,7 @@
 // When the sparks' light flares. Strikes can come in every step, but a passer-by may be shown only
 // three flares in a second, so those that come too soon wait and share the next.
 import shading { exp }
-import ./photograph { Track }
+import ./film { Track }
 
 // Three of these gaps are a fifth over a second, since a frame may show a step a little late.
 const least_gap_ticks = 24

@@ -14,7 +14,7 @@ import ./laundry/garments { Garment }
 import ./laundry/overlaps { Overlaps, are_joined }
 import ./laundry/pile { Pile }
 import ./news { News }
-import ./photograph { Photograph, Track }
+import ./film { Film, Track }
 import ./rules/ledger { Ledger }
 import ./rules/sites { Site }
 
@@ -33,8 +33,8 @@ pub type World {
   pub readonly ledger: Ledger,
   pub readonly hands: Map<HandId, Hand> = Map(),
   pub readonly ticks: Int = 0,
-  pub readonly photograph: Photograph = Photograph(),
-  pub readonly set_aside: Photograph? = none,
+  pub readonly photograph: Film = Film(),
+  pub readonly set_aside: Film? = none,
   pub readonly demo_films: Int = 0,
   pub readonly seepage: Seepage = Seepage(),
   pub readonly embroidery: Embroidery,
@@ -251,10 +251,10 @@ pub fn World.load_film(edit self) {
   claim @photograph.tracks.is_empty() and @photograph.count == 0
   claim identical(self, World { ..old self, photograph: @photograph })
 
-  @photograph = Photograph()
+  @photograph = Film()
 }
 
-pub spec fn World.visitors_film(self) -> Photograph { @set_aside else @photograph }
+pub spec fn World.visitors_film(self) -> Film { @set_aside else @photograph }
 
 // Sets the visitor's film aside for a blank one, unless that's been done already.
 pub fn World.load_demo_film(edit self) {
@@ -266,7 +266,7 @@ pub fn World.load_demo_film(edit self) {
   }
 
   if @set_aside is not none { return }
-  @set_aside = replace(edit @photograph, Photograph())
+  @set_aside = replace(edit @photograph, Film())
   @demo_films += 1
 }
 
@@ -286,7 +286,7 @@ spec fn World.is_sprayed(self, site: Size) -> Bool {
   }
 }
 
-spec fn World.is_struck(self, site: Size, since: Photograph) -> Bool {
+spec fn World.is_struck(self, site: Size, since: Film) -> Bool {
   any strike in @photograph.strikes_since(since) { strike.touches(@pile, site) }
 }
 

@@ -1,5 +1,5 @@
 import shading { vec2 }
-import /site/src/photograph { Track }
+import /site/src/film { Track }
 import /site/src/testing/inspecting { site_by, sites_of }
 import /site/src/testing/playing {
   first_finger, give_charge, hand_at, pass_time, put_down, rub_all, rub_at, rub_two_pairs,

@@ -2,7 +2,7 @@
 // its mark on the film agree.
 import shading { Vec2, direction }
 import /site/src/dice { Dice }
-import /site/src/photograph { Track }
+import /site/src/film { Track }
 
 // A crooked line is broken up until its parts are this many centimeters long.
 const finest: F32 = 0.9

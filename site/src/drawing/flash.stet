@@ -3,7 +3,7 @@ import gpu
 import graphics { RenderPass }
 import /site/src/flares { Flares }
 import ./bolts { Stroke, strokes_of }
-import ./film { light_of, quad_of }
+import ./exposure { light_of, quad_of }
 
 // `strokes` are those of the flare that has this `number`.
 pub type Flash { strokes: gpu.Buffer<Stroke>, number: Int }

@@ -9,7 +9,7 @@ import /site/src/laundry/garments { Garment }
 import /site/src/world { World }
 import ./earthed_ball
 import ./field { Field }
-import ./film { Film }
+import ./exposure { Exposure }
 import ./flash { Flash }
 import ./framing { Framing }
 import ./lens { Halo }
@@ -32,8 +32,8 @@ pub type Scene {
   swatches: List<Swatch>,
   speck_squares: Mesh<specks.Corner>,
   fibers: gpu.Buffer<lint.Fiber>,
-  film: Film,
-  demo_film: Film? = none,
+  film: Exposure,
+  demo_film: Exposure? = none,
   demo_films: Int = 0,
   flash: Flash,
 }
@@ -43,7 +43,7 @@ pub fn Scene.new() -> Scene {
     swatches: Garment.all.map(garment => Swatch(garment)),
     speck_squares: specks.squares(),
     fibers: lint.scatter(),
-    film: Film(),
+    film: Exposure(),
     flash: Flash(Flares()),
   }
 }
@@ -85,7 +85,7 @@ fn Scene.expose_film(edit self, world: World) {
   if world.set_aside is none {
     @demo_film = none
   } else if world.demo_films != @demo_films {
-    (@demo_film, @demo_films) = (Film(), world.demo_films)
+    (@demo_film, @demo_films) = (Exposure(), world.demo_films)
   }
 
   if edit @demo_film is some(shown) {

@@ -1,10 +1,10 @@
-// The long exposure that keeps each strike's track.
+// A film's tracks as a picture, which is kept on the GPU.
 import gpu
 import graphics { Sampler, Texture }
 import shading { Camera2d, Quad, Rgb, Vec2, black, exp, rgb }
 import /site/src/laundry/bench
 import /site/src/laundry/shapes { line_distance }
-import /site/src/photograph { Photograph }
+import /site/src/film { Film }
 import ./bolts { Stroke, strokes_of }
 
 const texels_per_centimeter: F32 = 14
@@ -16,9 +16,9 @@ const sensitivity = rgb(2, 1.9, 0.36)
 const aging = rgb(0.989, 0.98, 0.995)
 
 // `exposed` counts the tracks that are already on the texture.
-pub type Film { pub readonly texture: Texture, exposed: Int = 0 }
+pub type Exposure { pub readonly texture: Texture, exposed: Int = 0 }
 
-pub fn Film.new() -> Film {
+pub fn Exposure.new() -> Exposure {
   size = bench.size * texels_per_centimeter
   texture = graphics.create_texture_by_drawing(
     size.x.to_int_clamped(1, 4096),
@@ -27,30 +27,30 @@ pub fn Film.new() -> Film {
     (edit _) => {},
     sampler: Sampler { repeats: false, most_mipmaps: 5 },
   )
-  Film { texture }
+  Exposure { texture }
 }
 
 // A stroke as it's laid on the film.
 data Mark { stroke: Stroke, tint: Rgb }
 
 // Adds the tracks that are new since the last frame. After a GPU is lost, that's all of them.
-pub fn Film.catch_up(edit self, photograph: Photograph) {
-  if photograph.count == @exposed { return }
+pub fn Exposure.catch_up(edit self, film: Film) {
+  if film.count == @exposed { return }
 
   var marks = List<Mark>()
-  for track in photograph.tracks {
+  for track in film.tracks {
     if track.number <= @exposed { continue }
-    tint = sensitivity * aged_by(photograph.count - track.number)
+    tint = sensitivity * aged_by(film.count - track.number)
     for stroke in strokes_of(track) { marks.push(Mark { stroke, tint }) }
   }
 
-  @expose(marks, aged_by(photograph.count - @exposed))
-  @exposed = photograph.count
+  @expose(marks, aged_by(film.count - @exposed))
+  @exposed = film.count
 }
 
 fn aged_by(strikes: Int) -> Rgb { aging.map(share => share.pow(F32(strikes))) }
 
-fn Film.expose(self, marks: [Mark], kept: Rgb) {
+fn Exposure.expose(self, marks: [Mark], kept: Rgb) {
   @texture.redraw(none, (edit pass) => {
     pass.camera = Camera2d { top_left: bench.size * -0.5, size: bench.size }
     pass.fill_with_alpha(:multiply, _ => kept.opaque())

@@ -9,18 +9,18 @@ const most_kept = 800
 pub data Track { strike: Strike, number: Int, tick: Int }
 
 // `longest` is the widest gap that any of the sparks crossed, in millimeters.
-pub type Photograph {
+pub type Film {
   pub readonly tracks: List<Track> = [],
   pub readonly count: Int = 0,
   pub readonly longest: Int = 0,
 }
   claim @tracks.size <= 800
 
-pub fn Photograph.new() -> Photograph { Photograph {} }
+pub fn Film.new() -> Film { Film {} }
 
 // Whether its new tracks, if it has any, come after the earlier ones as they were. Only the oldest
 // make way for them, and only to keep it to 800.
-pub spec fn Photograph.carries_on(self, earlier: Photograph) -> Bool {
+pub spec fn Film.carries_on(self, earlier: Film) -> Bool {
   total = earlier.tracks.size + @count - earlier.count
   dropped = max(total - 800, 0)
   @count >= earlier.count
@@ -29,14 +29,14 @@ pub spec fn Photograph.carries_on(self, earlier: Photograph) -> Bool {
     and identical(@tracks[..earlier.tracks.size - dropped], earlier.tracks[dropped..])
 }
 
-pub spec fn Photograph.strikes_since(self, earlier: Photograph) -> [Strike] {
+pub spec fn Film.strikes_since(self, earlier: Film) -> [Strike] {
   @tracks[(@tracks.size - (@count - earlier.count)).clamp(0, @tracks.size)..].map(
     track => track.strike
   )
 }
 
 // Adds the strikes of one step.
-pub fn Photograph.add(edit self, strikes: [Strike], tick: Int) {
+pub fn Film.add(edit self, strikes: [Strike], tick: Int) {
   require strikes.size <= most_kept
   claim @carries_on(old self) and @count == old @count + strikes.size
   claim identical(@strikes_since(old self), strikes)
@@ -67,7 +67,7 @@ fn widest_gap(strike: Strike) -> Int {
   widest
 }
 
-pub fn Photograph.title(self) -> Text {
+pub fn Film.title(self) -> Text {
   if @count == 0 { return "The film is blank. Make some sparks." }
   "A long exposure of {@count.with_noun("strike", "strikes")}. The longest crossed {@longest / 10} cm."
 }
