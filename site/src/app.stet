@@ -27,7 +27,6 @@ tested claim exhibit.world.hands.all((id, _) => match id {
 
 task play {
   run while screen.has_gpu == true and screen.canvas is some(canvas)
-  restart on exhibit.films_loaded
 
   await frames.play(canvas)
 }

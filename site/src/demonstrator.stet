@@ -30,11 +30,11 @@ pub fn Demonstrator.new(seed: u32) -> Demonstrator { Demonstrator { dice: Dice(s
 
 pub fn Demonstrator.is_performing(self) -> Bool { @waited_ticks is none }
 
-// Drops whatever it's holding, gives the visitor's film back, and starts its wait again.
+// Drops whatever it's holding, throws its film away, and starts its wait again.
 pub fn Demonstrator.stand_back(edit self, edit world: World) {
-  claim not @is_performing() and world.set_aside is none
+  claim not @is_performing() and world.camera.demo_film is none
   claim not world.hands.has(:ghost(0)) and not world.hands.has(:ghost(1))
-  claim identical(world.photograph, (old world).visitors_film())
+  claim identical(world.camera.photograph, old world.camera.photograph)
 
   world.lift(:ghost(0))
   world.lift(:ghost(1))
@@ -53,7 +53,8 @@ pub fn Demonstrator.restart_wait(edit self) {
 }
 
 pub fn Demonstrator.resume(edit self, edit world: World) {
-  claim @is_performing() and identical(world.set_aside, (old world).visitors_film())
+  claim @is_performing() and world.camera.demo_film is not none
+  claim identical(world.camera.photograph, old world.camera.photograph)
 
   @waited_ticks = none
   world.load_demo_film()
@@ -61,8 +62,13 @@ pub fn Demonstrator.resume(edit self, edit world: World) {
 
 pub fn Demonstrator.step(edit self, edit world: World, is_photograph_open: Bool = false) {
   // The visitor's film is out of the sparks' way whenever it plays, and it never changes that film.
-  claim if @is_performing() { world.set_aside is not none } else { identical(world, old world) }
-  claim identical(world.visitors_film(), (old world).visitors_film())
+  claim if @is_performing() {
+    world.camera.demo_film is not none
+  } else {
+    identical(world, old world)
+  }
+
+  claim identical(world.camera.photograph, old world.camera.photograph)
 
   // It never washes a piece.
   claim before World.press(_, _, _, tool, _) { tool != :wash }

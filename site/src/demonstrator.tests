@@ -15,7 +15,7 @@ test "the first sparks fly within eight seconds" {
   seed = u32(each(1..=5))
   var world = World(seed), ghost = Demonstrator(seed)
   ghost.run(edit world, 8)
-  expect world.photograph.count >= 8
+  expect world.camera.loaded().count >= 8
 }
 
 test "it drops its piece for a visitor, and comes back half a minute later" {
@@ -53,7 +53,7 @@ test "within a minute of whichever act it begins with, two hands hold something,
 
   expect world.pile.holds.size == 2 and ghost.hands.size == 2
   ghost.stand_back(edit world)
-  expect world.hands.is_empty() and world.pile.holds.is_empty() and world.photograph.count == 0
+  expect world.hands.is_empty() and world.pile.holds.is_empty() and world.camera.loaded().count == 0
 }
 
 test "over an open photograph it waits for two minutes" {
@@ -74,18 +74,19 @@ test "it plays on a blank film each time, and gives the visitor's back as it was
   rub_at(edit world, :balloon, vec2(-22, 30))
   slide(edit world, vec2(-2, -2), 30)
   put_down(edit world, :balloon, vec2(-30, 30))
-  noted = copy world.photograph
+  noted = copy world.camera.photograph
   expect noted.count > 5
 
   for seconds in [5 * 60, 20] {
     ghost.resume(edit world)
     began = world.ticks
-    expect world.photograph == Film()
+    expect world.camera.loaded() == Film(world.camera.loaded().serial)
     ghost.run(edit world, seconds)
-    expect world.photograph.count > seconds / 3
-    expect world.photograph.tracks.all(track => track.tick > began)
+    expect world.camera.loaded().count > seconds / 3
+    expect world.camera.loaded().tracks.all(track => track.tick > began)
+    expect world.camera.photograph == noted
     ghost.stand_back(edit world)
-    expect world.photograph == noted
+    expect world.camera.loaded() == noted
   }
 }
 
@@ -102,22 +103,22 @@ test "a spark goes on the visitor's film up to the step in which it comes back, 
     if not ghost.is_performing() { before += world.new_tracks().size }
   }
 
-  expect before > 0 and world.photograph.count > 0
+  expect before > 0 and world.camera.loaded().count > 0
   ghost.stand_back(edit world)
-  expect world.photograph.count == before
+  expect world.camera.loaded().count == before
 }
 
 test "pieces that it drops in the middle of a volley go on sparking, onto the visitor's film" {
   var world = World(1), ghost = Demonstrator(1)
-  while world.photograph.count == 0 {
+  while world.camera.loaded().count == 0 {
     ghost.step(edit world)
     world.step()
   }
 
   ghost.stand_back(edit world)
-  expect world.photograph.count == 0
+  expect world.camera.loaded().count == 0
   ghost.run(edit world, 20)
-  expect world.photograph.count > 0 and not ghost.is_performing()
+  expect world.camera.loaded().count > 0 and not ghost.is_performing()
 }
 
 test "left alone, the table sparks in every minute, and no piece is lost or tied in a knot" {
@@ -125,9 +126,9 @@ test "left alone, the table sparks in every minute, and no piece is lost or tied
   seed = u32(each(1..=2))
   var world = World(seed), ghost = Demonstrator(seed)
   for _ in 0..8 {
-    before = world.photograph.count
+    before = world.camera.loaded().count
     ghost.run(edit world, 60)
-    expect world.photograph.count >= before + 20
+    expect world.camera.loaded().count >= before + 20
     for piece in world.pile.pieces {
       expect piece.cloth.places.all(place => place.x.abs() < 96 and place.y.abs() < 52)
       expect world.pile.is_held(piece.garment)

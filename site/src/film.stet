@@ -8,22 +8,27 @@ const most_kept = 800
 // off.
 pub data Track { strike: Strike, number: Int, tick: Int }
 
-// `longest` is the widest gap that any of the sparks crossed, in millimeters.
+// `serial` tells it from the films before and after it. `longest` is the widest gap that any of the
+// sparks crossed, in millimeters.
 pub type Film {
+  pub readonly serial: Int,
   pub readonly tracks: List<Track> = [],
   pub readonly count: Int = 0,
   pub readonly longest: Int = 0,
 }
   claim @tracks.size <= 800
 
-pub fn Film.new() -> Film { Film {} }
+pub fn Film.new(serial: Int) -> Film { Film { serial } }
+
+pub spec fn Film.is_blank(self) -> Bool { @tracks.is_empty() and @count == 0 and @longest == 0 }
 
 // Whether its new tracks, if it has any, come after the earlier ones as they were. Only the oldest
 // make way for them, and only to keep it to 800.
 pub spec fn Film.carries_on(self, earlier: Film) -> Bool {
   total = earlier.tracks.size + @count - earlier.count
   dropped = max(total - 800, 0)
-  @count >= earlier.count
+  @serial == earlier.serial
+    and @count >= earlier.count
     and dropped <= earlier.tracks.size
     and @tracks.size == total - dropped
     and identical(@tracks[..earlier.tracks.size - dropped], earlier.tracks[dropped..])

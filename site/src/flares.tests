@@ -40,7 +40,7 @@ test "a volley flares at once, and then three times a second, while every strike
     watcher.see(world.new_tracks(), world.ticks)
   }
 
-  expect watcher.strikes == world.photograph.tracks.map(track => track.tick)
+  expect watcher.strikes == world.camera.photograph.tracks.map(track => track.tick)
   expect watcher.strikes.size > 30 and most_in_a_second(watcher.strikes) > 12
   expect most_in_a_second(watcher.rises) == 3
   watcher.expect_calm_lightning()
@@ -61,7 +61,7 @@ test "two volleys at once flare no more than three times a second, and both go o
     watcher.see(world.new_tracks(), world.ticks)
   }
 
-  expect watcher.strikes == world.photograph.tracks.map(track => track.tick)
+  expect watcher.strikes == world.camera.photograph.tracks.map(track => track.tick)
   expect Set.of(watcher.strikes).size < watcher.strikes.size
   expect most_in_a_second(watcher.rises) == 3
   watcher.expect_calm_lightning()

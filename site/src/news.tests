@@ -38,14 +38,14 @@ test "a strike flashes and makes the news in its own step, and its track outlast
   charge_sites(edit world, [site_by(world.pile, :wool_scarf, vec2(-10, 24))], 12)
   charge_sites(edit world, [site_by(world.pile, :balloon, vec2(-10, 24))], -12)
   for _ in 0..100 {
-    if world.photograph.count == 0 { world.step() }
+    if world.camera.photograph.count == 0 { world.step() }
   }
 
-  tracks = world.photograph.tracks
+  tracks = world.camera.photograph.tracks
   expect tracks.size == 1 and tracks[0].tick == world.ticks
   expect world.news.latest == :sparked(tracks[0].strike.trunk.spark)
   pass_time(edit world, 5 * 60)
-  expect world.news.latest is none and world.photograph.tracks == tracks
+  expect world.news.latest is none and world.camera.photograph.tracks == tracks
 }
 
 test "the news tells of a peel's first spark as soon as it strikes" {
@@ -53,8 +53,8 @@ test "the news tells of a peel's first spark as soon as it strikes" {
   rub_at(edit world, :balloon, vec2(-22, 30))
   for step in 1..=60 {
     slide(edit world, vec2(-30, 30).mix(vec2(-2, -2), min(F32(step) / 30, 1)), 1)
-    expect (world.news.latest is some(:sparked(_))) == (world.photograph.count > 0)
+    expect (world.news.latest is some(:sparked(_))) == (world.camera.photograph.count > 0)
   }
 
-  expect world.photograph.count > 0
+  expect world.camera.photograph.count > 0
 }

@@ -29,7 +29,7 @@ test "a washed balloon is back in its place with no charge, and the scarf beneat
   expect (middle_of(world, :balloon) - vec2(-1.5, 1)).length() < 1
   expect_alike(world, before, :wool_scarf)
   expect world.ledger.tally() == Tally { positive: charge, negative: 0, ground: -charge }
-  expect world.photograph.count == 0
+  expect world.camera.photograph.count == 0
 }
 
 test "washing both of a pair that has sparked leaves no charge, and the same photograph" {
@@ -38,13 +38,13 @@ test "washing both of a pair that has sparked leaves no charge, and the same pho
   slide(edit world, vec2(-2, -2), 30)
   let_go(edit world)
   pass_time(edit world, 600)
-  noted = copy world.photograph
+  noted = copy world.camera.photograph
   expect noted.count > 5 and world.ledger.tally().positive > 0
 
   wash(edit world, :balloon)
   wash_at(edit world, vec2(-60, 25))
   pass_time(edit world, 60)
-  expect world.ledger.tally() == Tally {} and world.photograph == noted
+  expect world.ledger.tally() == Tally {} and world.camera.photograph == noted
   rub_at(edit world, :balloon, vec2(-22, 30))
   expect -1000 < world.charge_on(:balloon) < -860
 }
@@ -214,7 +214,7 @@ test "however hands have played, a wash makes the top piece new and changes no o
   }
 
   expect world.ledger.ground == before.ledger.ground + before.charge_on(washed)
-  expect world.photograph == before.photograph and world.news == before.news
+  expect world.camera.photograph == before.camera.photograph and world.news == before.news
   expect_fresh_map(world)
 }
 
@@ -238,14 +238,14 @@ test "pieces that have all been washed rub, conduct and spark just as on a fresh
     for garment in Garment.all { wash(edit used, garment) }
   }
 
-  (ground, struck) = (used.ledger.ground, used.photograph.count)
+  (ground, struck) = (used.ledger.ground, used.camera.photograph.count)
   share_luck(edit fresh, used)
   experiment(edit used)
   experiment(edit fresh)
-  expect ground == 0 and struck > 5 and fresh.photograph.count > 5
+  expect ground == 0 and struck > 5 and fresh.camera.photograph.count > 5
   expect used.ledger == fresh.ledger and used.pile == fresh.pile
-  expect used.photograph.tracks[struck..].map(track => track.strike)
-    == fresh.photograph.tracks.map(track => track.strike)
+  expect used.camera.photograph.tracks[struck..].map(track => track.strike)
+    == fresh.camera.photograph.tracks.map(track => track.strike)
 }
 
 test "a heap that's sewn all over is washed from the top down, until the table is as it began" {

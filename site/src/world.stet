@@ -1,5 +1,6 @@
 // Everything that happens on the table. None of it is on the GPU, which only draws it.
 import shading { Vec2 }
+import ./camera { Camera }
 import ./charge/cling
 import ./charge/damp { Seepage }
 import ./charge/rubbing
@@ -25,17 +26,13 @@ type Start { pile: Pile, sites: List<Site>, embroidery: Embroidery }
     @sites[site].material == owner.material and (owner != :balloon or not @sites[site].has_thread)
   }
 
-// `hands` has just those that are pressed. `photograph` is the film that sparks go on. While that's
-// the demonstration's, the visitor's is `set_aside`. `demo_films` counts those that the
-// demonstration has had.
+// `hands` has just those that are pressed.
 pub type World {
   pub readonly pile: Pile,
   pub readonly ledger: Ledger,
   pub readonly hands: Map<HandId, Hand> = Map(),
   pub readonly ticks: Int = 0,
-  pub readonly photograph: Film = Film(),
-  pub readonly set_aside: Film? = none,
-  pub readonly demo_films: Int = 0,
+  pub readonly camera: Camera = Camera(),
   pub readonly seepage: Seepage = Seepage(),
   pub readonly embroidery: Embroidery,
   pub readonly news: News = News(),
@@ -57,7 +54,7 @@ pub type World {
 
 pub fn World.new(seed: u32) -> World {
   claim every charge in result.ledger.charges { charge == 0 }
-  claim result.photograph.tracks.is_empty() and result.set_aside is none
+  claim result.camera.photograph.is_blank() and result.camera.demo_film is none
   claim identical(result.start.pile, result.pile) and result.start.sites == result.ledger.sites
   claim identical(result.start.embroidery, result.embroidery)
 
@@ -68,6 +65,15 @@ pub fn World.new(seed: u32) -> World {
   sewing.sew_zigzag(edit embroidery, edit ledger, pile.piece(:silk_scarf))
   start = Start { pile, sites: ledger.sites, embroidery }
   World { overlaps: Overlaps(pile), pile, ledger, embroidery, start, dice: Dice(seed) }
+}
+
+// Only the camera is kept, so that the new film's serial follows the old ones'.
+pub fn World.start_over(edit self, seed: u32) {
+  claim (old @camera).would_be_new(@camera.photograph) and @camera.demo_film is none
+
+  self = World { ..World(seed), camera: @camera }
+  @drop_demo_film()
+  @wipe_photograph()
 }
 
 fn World.finger_count(self) -> Int { @hands.keys().count(id => id is :finger(_)) }
@@ -242,42 +248,34 @@ spec fn World.keeps_charge_and_films(self, earlier: World) -> Bool {
 }
 
 spec fn World.keeps_start_and_films(self, earlier: World) -> Bool {
-  identical(@start, earlier.start)
-    and identical(@photograph, earlier.photograph)
-    and identical(@set_aside, earlier.set_aside)
+  identical(@start, earlier.start) and identical(@camera, earlier.camera)
 }
 
-pub fn World.load_film(edit self) {
-  claim @photograph.tracks.is_empty() and @photograph.count == 0
-  claim identical(self, World { ..old self, photograph: @photograph })
+pub fn World.wipe_photograph(edit self) {
+  claim (old @camera).would_be_new(@camera.photograph)
+  claim identical(@camera.demo_film, old @camera.demo_film)
+  claim identical(self, World { ..old self, camera: @camera })
 
-  @photograph = Film()
+  @camera.wipe_photograph()
 }
 
-pub spec fn World.visitors_film(self) -> Film { @set_aside else @photograph }
-
-// Sets the visitor's film aside for a blank one, unless that's been done already.
+// Gives the demonstration a blank film, unless it has one already.
 pub fn World.load_demo_film(edit self) {
-  claim identical(@set_aside, (old self).visitors_film()) and identical(@start, old @start)
-  claim if old @set_aside is none {
-    @photograph.tracks.is_empty() and @photograph.count == 0 and @demo_films > old @demo_films
+  claim identical(@camera.photograph, old @camera.photograph) and identical(@start, old @start)
+  claim if old @camera.demo_film is none {
+    @camera.demo_film is some(film) and (old @camera).would_be_new(film)
   } else {
     identical(self, old self)
   }
 
-  if @set_aside is not none { return }
-  @set_aside = replace(edit @photograph, Film())
-  @demo_films += 1
+  @camera.load_demo_film()
 }
 
 pub fn World.drop_demo_film(edit self) {
-  claim identical(self, World {
-    ..old self,
-    photograph: (old self).visitors_film(),
-    set_aside: none,
-  })
+  claim @camera.demo_film is none and identical(@camera.photograph, old @camera.photograph)
+  claim identical(self, World { ..old self, camera: @camera })
 
-  if @set_aside.take() is some(kept) { @photograph = kept }
+  @camera.drop_demo_film()
 }
 
 spec fn World.is_sprayed(self, site: Size) -> Bool {
@@ -287,7 +285,7 @@ spec fn World.is_sprayed(self, site: Size) -> Bool {
 }
 
 spec fn World.is_struck(self, site: Size, since: Film) -> Bool {
-  any strike in @photograph.strikes_since(since) { strike.touches(@pile, site) }
+  any strike in @camera.loaded().strikes_since(since) { strike.touches(@pile, site) }
 }
 
 // The page calls this 60 times for each second that passes.
@@ -307,7 +305,7 @@ pub fn World.step(edit self) {
     change = @ledger.charges[site] - old @ledger.charges[site]
     if old @ledger.sites[site].is_dry_cloth()
         and not @is_sprayed(site)
-        and not @is_struck(site, old @photograph) {
+        and not @is_struck(site, (old @camera).loaded()) {
       change == 0
         or rubbing.is_rubbed(@ledger.sites, @pile, @overlaps.contacts, site, change.clamp(-1, 1))
     }
@@ -345,21 +343,23 @@ pub fn World.step(edit self) {
     identical(laundry, @pile) and identical(map, @overlaps)
   }
 
-  // The photograph gains every spark that moved charge, at the places that it joined, and no
-  // others.
+  // The film that's loaded gains every spark that moved charge, at the places that it joined, and
+  // no others.
   claim if succeeds {
-    sparking.has_every_spark(@photograph.strikes_since(old @photograph), @pile)
+    sparking.has_every_spark(@camera.loaded().strikes_since((old @camera).loaded()), @pile)
   }
 
   claim if succeeds {
-    sparking.spark_count() == sparking.channel_count(@photograph.strikes_since(old @photograph))
+    sparking.spark_count()
+      == sparking.channel_count(@camera.loaded().strikes_since((old @camera).loaded()))
   }
 
-  claim @photograph.carries_on(old @photograph)
-  claim identical(@photograph, old @photograph) or @photograph.count > old @photograph.count
+  claim @camera.loaded().carries_on((old @camera).loaded())
+  claim identical(@camera.loaded(), (old @camera).loaded())
+    or @camera.loaded().count > (old @camera).loaded().count
 
-  // No spark goes on a film that's set aside.
-  claim identical(@set_aside, old @set_aside)
+  // No spark goes on the visitor's film while the demonstration has its own.
+  claim @camera.keeps_its_films(old @camera)
 
   // What a wash goes back to never changes.
   claim identical(@start, old @start)
@@ -388,7 +388,7 @@ fn World.move_charge(edit self) {
   @seepage.step(edit @ledger, @pile, @overlaps.contacts, edit @dice)
   @embroidery.step(edit @ledger, @overlaps, edit @dice)
   strikes = sparking.step(edit @ledger, @pile, @overlaps, edit @dice)
-  @photograph.add(strikes, @ticks)
+  @camera.record(strikes, @ticks)
 
   // A spark is reported first, so that it's ahead of any rubbing elsewhere.
   if strikes.first() is some(strike) { @news.report(:sparked(strike.trunk.spark)) }
@@ -397,7 +397,8 @@ fn World.move_charge(edit self) {
 
 // The tracks of the strikes that went off in the latest steps.
 pub fn World.new_tracks(self, steps: Int = 1) -> [Track] {
-  @photograph.tracks[@photograph.tracks.partition_point(track => track.tick <= @ticks - steps)..]
+  tracks = @camera.loaded().tracks
+  tracks[tracks.partition_point(track => track.tick <= @ticks - steps)..]
 }
 
 pub fn World.charge_on(self, garment: Garment) -> Int {

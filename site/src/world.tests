@@ -1,6 +1,7 @@
-// The helpers that write a World's fields, and so can't be in testing/.
+// How a World begins, and the helpers that write its fields, which can't be in testing/.
+import shading { vec2 }
 import ./testing/inspecting { sites_of }
-import ./testing/playing { give_charge }
+import ./testing/playing { give_charge, rub_at, slide }
 
 pub fn charge_sites(edit world: World, sites: [Size], units: Int) {
   for site in sites { give_charge(edit world.ledger, site, units) }
@@ -35,4 +36,17 @@ test "the pieces are laid out apart, and neutral" {
   world = World(1)
   expect world.overlaps.contacts.is_empty()
   expect world.ledger.charges.all(charge => charge == 0)
+}
+
+test "Start over gives a fresh table, on a blank film that can't be taken for an earlier one" {
+  var world = World(1)
+  rub_at(edit world, :balloon, vec2(-22, 30))
+  slide(edit world, vec2(-2, -2), 30)
+  world.load_demo_film()
+  before = copy world.camera
+  world.start_over(2)
+  serial = world.camera.loaded().serial
+  expect before.photograph.count > 0 and world.camera.loaded() == Film(serial)
+  expect serial != before.photograph.serial and serial != before.loaded().serial
+  expect world == World { ..World(2), camera: world.camera }
 }

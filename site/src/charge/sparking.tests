@@ -97,21 +97,21 @@ test "sparks wait until the pieces are parted, and then use up most of the charg
   rub_at(edit world, :balloon, vec2(-22, 30))
   pass_time(edit world, 60)
   rubbed = world.charge_on(:wool_scarf)
-  expect world.photograph.count == 0
+  expect world.camera.photograph.count == 0
 
   slide(edit world, vec2(-8, 3), 60)
   pass_time(edit world, 240)
-  expect world.photograph.count >= 8
+  expect world.camera.photograph.count >= 8
   expect world.charge_on(:wool_scarf) < rubbed / 2
-  expect 100 < world.photograph.longest < 450
+  expect 100 < world.camera.photograph.longest < 450
 }
 
 test "every spark and branch on the photograph had the difference that its length calls for" {
   var world = World(u32(each(1..=5)))
   rub_at(edit world, :balloon, vec2(-22, 30))
   slide(edit world, vec2(-5, -8), 90)
-  expect world.photograph.tracks.any(track => track.strike.branches.size >= 4)
-  for track in world.photograph.tracks {
+  expect world.camera.photograph.tracks.any(track => track.strike.branches.size >= 4)
+  for track in world.camera.photograph.tracks {
     for channel in track.strike.branches + [track.strike.trunk] {
       expect F32(channel.spark.difference) > 6 + (channel.to - channel.from).length() / 2.5
     }
@@ -122,8 +122,8 @@ test "a strike's branches start and end within 8 centimeters of its trunk's ends
   var world = World(1)
   rub_at(edit world, :balloon, vec2(-22, 30))
   slide(edit world, vec2(-5, -8), 90)
-  expect world.photograph.tracks.sum(track => track.strike.branches.size) > 20
-  for track in world.photograph.tracks {
+  expect world.camera.photograph.tracks.sum(track => track.strike.branches.size) > 20
+  for track in world.camera.photograph.tracks {
     for branch in track.strike.branches {
       expect (branch.from - track.strike.trunk.from).length() < 8
       expect (branch.to - track.strike.trunk.to).length() < 8
@@ -135,7 +135,7 @@ test "even a sharp tug gives a volley" {
   var world = World(u32(each(1..=5)))
   rub_at(edit world, :balloon, vec2(-22, 30))
   slide(edit world, vec2(5, -12), 10)
-  expect world.photograph.count >= 3
+  expect world.camera.photograph.count >= 3
 }
 
 test "a charged balloon sparks to the earthed ball, and the ground takes its charge" {
@@ -144,7 +144,7 @@ test "a charged balloon sparks to the earthed ball, and the ground takes its cha
   slide(edit world, vec2(14, -22), 10)
   pass_time(edit world, 120)
   expect world.ledger.ground < -50
-  expect world.photograph.tracks.any(
+  expect world.camera.photograph.tracks.any(
     track => (track.strike.trunk.to - vec2(2, -33)).length().is_near(3.6, 0.01)
   )
 }

@@ -15,10 +15,10 @@ const violet = rgb(0.4, 0.2, 1.1)
 const sensitivity = rgb(2, 1.9, 0.36)
 const aging = rgb(0.989, 0.98, 0.995)
 
-// `exposed` counts the tracks that are already on the texture.
-pub type Exposure { pub readonly texture: Texture, exposed: Int = 0 }
+// It's of the film that has this `serial`, and `exposed` counts the tracks that are already on it.
+pub type Exposure { pub readonly texture: Texture, serial: Int, exposed: Int = 0 }
 
-pub fn Exposure.new() -> Exposure {
+pub fn Exposure.new(film: Film) -> Exposure {
   size = bench.size * texels_per_centimeter
   texture = graphics.create_texture_by_drawing(
     size.x.to_int_clamped(1, 4096),
@@ -27,14 +27,16 @@ pub fn Exposure.new() -> Exposure {
     (edit _) => {},
     sampler: Sampler { repeats: false, most_mipmaps: 5 },
   )
-  Exposure { texture }
+  Exposure { texture, serial: film.serial }
 }
 
 // A stroke as it's laid on the film.
 data Mark { stroke: Stroke, tint: Rgb }
 
-// Adds the tracks that are new since the last frame. After a GPU is lost, that's all of them.
+// Adds the tracks that are new since the last frame. For another film, or after a GPU is lost,
+// that's all of them.
 pub fn Exposure.catch_up(edit self, film: Film) {
+  if film.serial != @serial { self = Exposure(film) }
   if film.count == @exposed { return }
 
   var marks = List<Mark>()

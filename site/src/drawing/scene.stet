@@ -3,6 +3,7 @@ import browser
 import gpu
 import graphics { Frame, Mesh, RenderPass }
 import shading { Quad, Rgb, Vec2, black, gray, rgb }
+import /site/src/camera { Camera }
 import /site/src/flares { Flares }
 import /site/src/laundry/bench
 import /site/src/laundry/garments { Garment }
@@ -26,24 +27,23 @@ import ./tabletop
 const on_table = rgb(0.75, 0.75, 0.55)
 const on_paper = gray(2.6)
 
-// All that's kept on the GPU from one frame to the next. `film` is the visitor's, which stays as it
-// is while there's a `demo_film`. That one was made when the world had had `demo_films` of them.
+// All that's kept on the GPU from one frame to the next, with an Exposure for each of the camera's
+// films.
 pub type Scene {
   swatches: List<Swatch>,
   speck_squares: Mesh<specks.Corner>,
   fibers: gpu.Buffer<lint.Fiber>,
-  film: Exposure,
+  photograph: Exposure,
   demo_film: Exposure? = none,
-  demo_films: Int = 0,
   flash: Flash,
 }
 
-pub fn Scene.new() -> Scene {
+pub fn Scene.new(camera: Camera) -> Scene {
   Scene {
     swatches: Garment.all.map(garment => Swatch(garment)),
     speck_squares: specks.squares(),
     fibers: lint.scatter(),
-    film: Exposure(),
+    photograph: Exposure(camera.photograph),
     flash: Flash(Flares()),
   }
 }
@@ -57,7 +57,7 @@ pub fn Scene.draw(
   flares: Flares,
   is_photograph: Bool,
 ) {
-  @expose_film(world)
+  @expose_film(world.camera)
   @flash.catch_up(flares)
 
   var frame = Frame.new(canvas)
@@ -81,17 +81,14 @@ pub fn Scene.draw(
   })
 }
 
-fn Scene.expose_film(edit self, world: World) {
-  if world.set_aside is none {
-    @demo_film = none
-  } else if world.demo_films != @demo_films {
-    (@demo_film, @demo_films) = (Exposure(), world.demo_films)
-  }
-
-  if edit @demo_film is some(shown) {
-    shown.catch_up(world.photograph)
+// Only the film that's loaded is shown, so the photograph can wait while there's another.
+fn Scene.expose_film(edit self, camera: Camera) {
+  if camera.demo_film is some(film) {
+    if @demo_film is none { @demo_film = Exposure(film) }
+    if edit @demo_film is some(shown) { shown.catch_up(film) }
   } else {
-    @film.catch_up(world.photograph)
+    @demo_film = none
+    @photograph.catch_up(camera.photograph)
   }
 }
 
@@ -112,7 +109,7 @@ fn Scene.draw_photograph(self, edit pass: RenderPass) {
 }
 
 fn Scene.draw_tracks(self, edit pass: RenderPass, strength: Rgb) {
-  tracks = if @demo_film is some(shown) { shown.texture } else { @film.texture }
+  tracks = if @demo_film is some(shown) { shown.texture } else { @photograph.texture }
   pass.draw_quads(
     gpu.Buffer.of([strength]),
     :add,

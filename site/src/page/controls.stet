@@ -71,7 +71,7 @@ pub view FilmControls() {
     <Button disabled={not screen.shows_photograph} on.press={await screen.save_picture()}>
       <Icon name={icons.download}/>"Save"
     </Button>
-    <Button on.press={exhibit.load_film()}><Icon name={icons.film}/>"New film"</Button>
+    <Button on.press={exhibit.wipe_photograph()}><Icon name={icons.film}/>"New film"</Button>
   </div>
 }
 

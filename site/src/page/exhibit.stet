@@ -15,14 +15,11 @@ pub var tool = Tool.drag
 // This outlasts the world, so that not even Start over can hurry a flare.
 pub var flares = Flares()
 
-// The Scene holds the exposed film, so it's made again whenever this changes.
-pub var films_loaded = 0
-
 // Nobody plays on a table that they can't see.
 tested claim not photograph.is_open or @world.hands.is_empty()
 
-// Sparks go on the demonstration's film just while it plays, so the photograph is the visitor's.
-tested claim @world.ticks == 0 or (@world.set_aside is not none) == demo.is_playing
+// Sparks go on the demonstration's film just while it plays.
+tested claim @world.ticks == 0 or (@world.camera.demo_film is not none) == demo.is_playing
 
 // The tool that a hand is using, or would press with.
 pub fn tool_of(id: HandId) -> Tool { @world.hands.get(id)?.tool else @tool }
@@ -64,14 +61,14 @@ pub fn toggle_photograph() {
   photograph.toggle()
 }
 
-pub fn load_film() {
-  @world.load_film()
-  @films_loaded += 1
+pub fn wipe_photograph() {
+  @world.wipe_photograph()
+  @flares.put_out()
 }
 
 pub fn start_over() {
-  @world = World(new_seed())
-  @films_loaded += 1
+  @world.start_over(new_seed())
+  @flares.put_out()
   take_up(:drag)
 }
 

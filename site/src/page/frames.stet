@@ -12,7 +12,7 @@ const step_seconds = 1.0 / 60.0
 pub fn play(canvas: HTMLCanvasElement) {
   // A new scene begins dark, or an old flare would be seen to come up again.
   exhibit.put_out_flares()
-  var scene = Scene()
+  var scene = Scene(exhibit.world.camera)
   var last_frame = await Window.next_frame(), unspent = step_seconds / 4.0
   loop {
     now = await Window.next_frame()

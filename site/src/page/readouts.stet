@@ -86,7 +86,11 @@ pub view Caption() {
   <div class="caption">
     <div>
       <p class="hint">
-        if photograph.is_open { {exhibit.world.photograph.title()} } else { {exhibit.tool.hint} }
+        if photograph.is_open {
+          {exhibit.world.camera.photograph.title()}
+        } else {
+          {exhibit.tool.hint}
+        }
       </p>
       if @happening is some(latest) { <p class="news">{latest.sentence()}</p> }
     </div>
