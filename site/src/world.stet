@@ -8,14 +8,14 @@ import ./charge/sewing
 import ./charge/sparking
 import ./charge/thread { Embroidery }
 import ./dice { Dice }
+import ./film { Film, Track }
 import ./hand { Hand, HandId, Tool, most_fingers }
 import ./laundry/aiming
 import ./laundry/contact { Contact, are_in_contact }
 import ./laundry/garments { Garment }
-import ./laundry/overlaps { Overlaps, are_joined }
+import ./laundry/overlaps { Overlaps }
 import ./laundry/pile { Pile }
 import ./news { News }
-import ./film { Film, Track }
 import ./rules/ledger { Ledger }
 import ./rules/sites { Site }
 
@@ -288,19 +288,16 @@ spec fn World.is_struck(self, site: Size, since: Film) -> Bool {
   any strike in @camera.loaded().strikes_since(since) { strike.touches(@pile, site) }
 }
 
-// The page calls this 60 times for each second that passes.
+// The page calls this 60 times for each second that passes. Its claims come in groups, which have
+// the names and the order of README.md's rules.
 pub fn World.step(edit self) {
-  // Whatever is laid over a piece or clings to it, each hand keeps its tool and its spot.
-  claim identical(@hands, old @hands) and @pile.has_same_holds(old @pile)
-
-  // No site's material or thread changes, and only the spray makes one wetter.
-  claim @ledger.has_same_weave(old @ledger)
-  claim every site in 0..@ledger.sites.size {
-    @ledger.sites[site].moisture <= old @ledger.sites[site].moisture or @is_sprayed(site)
+  // Rubbing. Only sites that slide on each other are rubbed. Dry cloth that isn't sprayed or struck
+  // keeps its charge but for that, and then the two materials decide which way it changes.
+  claim every Ledger.rub(_, upper, lower) returned _ {
+    contact = Contact { upper, lower }
+    @overlaps.contacts.has(contact) and rubbing.is_sliding(@pile, contact)
   }
 
-  // Dry cloth that isn't sprayed or struck keeps its charge, unless it slides on another piece.
-  // Then the two materials decide which way it changes.
   claim every site in 0..@ledger.sites.size {
     change = @ledger.charges[site] - old @ledger.charges[site]
     if old @ledger.sites[site].is_dry_cloth()
@@ -311,18 +308,14 @@ pub fn World.step(edit self) {
     }
   }
 
-  // Damp and sewn sites, too, are only rubbed where one slides on the other.
-  claim every Ledger.rub(_, upper, lower) returned _ {
-    contact = Contact { upper, lower }
-    @overlaps.contacts.has(contact) and rubbing.is_sliding(@pile, contact)
+  // Damp and thread. No site's material or thread changes, and only the spray makes one wetter.
+  claim @ledger.has_same_weave(old @ledger)
+  claim every site in 0..@ledger.sites.size {
+    @ledger.sites[site].moisture <= old @ledger.sites[site].moisture or @is_sprayed(site)
   }
 
-  // Charge flows only within a piece, or where two of them touch, at sites or crossed threads.
-  claim every Ledger.flow(_, a, b) returned _ {
-    are_joined(@pile, @overlaps.contacts, a, b) or are_in_contact(@overlaps.crossings, a, b)
-  }
-
-  // Anywhere else, it takes a stitch to carry it, or water between two neighboring sites.
+  // Charge flows only where two sites touch or two threads cross, along a stitch, or through water
+  // between neighbors. The lemma below shows that those last two stay within a piece.
   claim every Ledger.flow(ledger, a, b) returned _ {
     are_in_contact(@overlaps.contacts, a, b)
       or are_in_contact(@overlaps.crossings, a, b)
@@ -336,38 +329,52 @@ pub fn World.step(edit self) {
     or (any _, hand in @hands { hand.tool == :spray })
     or Ledger.discharge_to_ground returned some(_)
 
-  // Sparks keep the rules of sparking.step, for the table as this step leaves it.
+  // Sparks. They keep the rules of sparking.step, for the table as this step leaves it.
   claim never uses Ledger.discharge except [sparking.step]
   claim never uses Ledger.discharge_to_ground except [sparking.step]
   claim every sparking.step(_, laundry, map, _) returned _ {
     identical(laundry, @pile) and identical(map, @overlaps)
   }
 
-  // The film that's loaded gains every spark that moved charge, at the places that it joined, and
-  // no others.
+  // The film. The one that's loaded gains every spark that moved charge, at the places that it
+  // joined, and no others.
+  spec earlier = (old @camera).loaded()
   claim if succeeds {
-    sparking.has_every_spark(@camera.loaded().strikes_since((old @camera).loaded()), @pile)
+    sparking.has_every_spark(@camera.loaded().strikes_since(earlier), @pile)
   }
 
   claim if succeeds {
-    sparking.spark_count()
-      == sparking.channel_count(@camera.loaded().strikes_since((old @camera).loaded()))
+    sparking.spark_count() == sparking.channel_count(@camera.loaded().strikes_since(earlier))
   }
 
-  claim @camera.loaded().carries_on((old @camera).loaded())
-  claim identical(@camera.loaded(), (old @camera).loaded())
-    or @camera.loaded().count > (old @camera).loaded().count
-
-  // No spark goes on the visitor's film while the demonstration has its own.
+  // Its tracks stay as they were, and so does the photograph while the demonstration has a film.
+  claim @camera.loaded().carries_on(earlier)
+  claim identical(@camera.loaded(), earlier) or @camera.loaded().count > earlier.count
   claim @camera.keeps_its_films(old @camera)
 
-  // What a wash goes back to never changes.
+  // Hands. Whatever is laid over a piece or clings to it, each hand keeps its tool and its spot.
+  claim identical(@hands, old @hands) and @pile.has_same_holds(old @pile)
+
+  // Washing. What a wash goes back to never changes.
   claim identical(@start, old @start)
 
   @ticks += 1
   @news.step()
   @move_laundry()
   @move_charge()
+}
+
+// With World.step's claim of where charge flows, this says that it passes from one piece to another
+// only where they touch.
+pub proof fn stitches_and_water_stay_within_a_piece(
+  world: World,
+  ledger: Ledger,
+  a: Size,
+  b: Size,
+) {
+  claim if world.embroidery.has_stitch(a, b) or damp.is_wet_link(ledger, world.pile, a, b) {
+    world.pile.owners.get(a) == world.pile.owners.get(b)
+  }
 }
 
 fn World.move_laundry(edit self) {

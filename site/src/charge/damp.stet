@@ -3,7 +3,7 @@ import shading { Vec2 }
 import /site/src/dice { Dice }
 import /site/src/laundry/contact { Contact, are_in_contact }
 import /site/src/laundry/garments { Garment }
-import /site/src/laundry/overlaps { Overlaps, are_joined }
+import /site/src/laundry/overlaps { Overlaps }
 import /site/src/laundry/pile { Pile }
 import /site/src/rules/ledger { Ledger }
 import /site/src/rules/sites { soaked }
@@ -52,7 +52,6 @@ pub fn Seepage.step(
   edit dice: Dice,
 ) {
   claim ledger.has_same_weave(old ledger) and ledger.keeps_dry_cloth(old ledger)
-  claim every Ledger.flow(_, a, b) returned _ { are_joined(pile, contacts, a, b) }
   claim every Ledger.flow(then, a, b) returned _ {
     are_in_contact(contacts, a, b) or is_wet_link(then, pile, a, b)
   }

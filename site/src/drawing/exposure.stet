@@ -2,9 +2,9 @@
 import gpu
 import graphics { Sampler, Texture }
 import shading { Camera2d, Quad, Rgb, Vec2, black, exp, rgb }
+import /site/src/film { Film }
 import /site/src/laundry/bench
 import /site/src/laundry/shapes { line_distance }
-import /site/src/film { Film }
 import ./bolts { Stroke, strokes_of }
 
 const texels_per_centimeter: F32 = 14

@@ -9,8 +9,8 @@ import /site/src/laundry/bench
 import /site/src/laundry/garments { Garment }
 import /site/src/world { World }
 import ./earthed_ball
-import ./field { Field }
 import ./exposure { Exposure }
+import ./field { Field }
 import ./flash { Flash }
 import ./framing { Framing }
 import ./lens { Halo }

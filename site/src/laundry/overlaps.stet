@@ -1,6 +1,6 @@
 // Finds where one piece lies on another, and where the table is bare.
 import shading { Vec2 }
-import ./contact { Contact, are_in_contact }
+import ./contact { Contact }
 import ./crossings
 import ./garments { Garment }
 import ./pile { Pile }
@@ -10,11 +10,6 @@ import ./stitch { Stitch }
 const columns = 192
 const rows = 104
 const bare = -1
-
-// Whether two sites are on the same piece, or one lies on the other.
-pub spec fn are_joined(pile: Pile, contacts: [Contact], a: Size, b: Size) -> Bool {
-  pile.owners.get(a) == pile.owners.get(b) or are_in_contact(contacts, a, b)
-}
 
 // `crossings` are where thread lies across thread, and `highest` has the site that's on top in each
 // cell.
