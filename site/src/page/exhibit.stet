@@ -21,6 +21,9 @@ tested claim not photograph.is_open or @world.hands.is_empty()
 // Sparks go on the demonstration's film just while it plays.
 tested claim @world.ticks == 0 or (@world.camera.demo_film is not none) == demo.is_playing
 
+// No light is left over from a film that has gone.
+tested claim demo.is_playing or @flares.lit.is_empty() or @world.camera.photograph.count > 0
+
 // The tool that a hand is using, or would press with.
 pub fn tool_of(id: HandId) -> Tool { @world.hands.get(id)?.tool else @tool }
 

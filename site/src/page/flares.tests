@@ -1,5 +1,5 @@
 // The sparks' light in the page's picture.
-import test_tabs { wait }
+import test_tabs { becomes_true, css, wait }
 import /site/src/testing/colors { is_dazzling, is_gold }
 import /site/src/testing/visitor { Visitor, arrive, watch }
 
@@ -66,4 +66,17 @@ test "for someone who prefers less motion nothing flares, and the tracks just ap
   expect guest.scan(-26, -2, 16).any(is_gold)
   guest.tab.press_in("Photograph", "enter")
   expect guest.strike_count() > 10
+}
+
+// This tries exhibit.stet's claim that no light is left over.
+test "New film and Start over can be pressed in the middle of a flare" {
+  set_time_limit(10m)
+  guest = arrive(width: 700, height: 400)
+  start_volley(guest)
+  expect becomes_true(2s, () => guest.tab.texts(css(".news")).any(news => news.contains("leaps")))
+  guest.tab.press_in("Photograph", "enter")
+  expect guest.strike_count() > 0
+  guest.tab.press_in(each("New film", "Start over"), "enter")
+  if not guest.is_photograph_open() { guest.tab.press_in("Photograph", "enter") }
+  expect guest.strike_count() == 0
 }
