@@ -5,8 +5,6 @@ import shading { Vec2, direction }
 
 pub type Dice { state: u32 }
 
-pub fn new_seed() -> u32 { u32(Random.below(1_000_000)) }
-
 pub fn Dice.new(seed: u32) -> Dice { Dice { state: seed } }
 
 // A number that's at least 0 and less than 1. This is the Mulberry32 generator.

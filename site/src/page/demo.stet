@@ -1,11 +1,11 @@
 // When the demonstration plays.
 import /site/src/demonstrator { Demonstrator }
-import /site/src/dice { new_seed }
 import /site/src/world { World }
 import ./photograph
 import ./screen
+import ./seeds
 
-pub var ghost = Demonstrator(new_seed())
+pub var ghost = Demonstrator(seeds.demonstration)
 
 // Nothing flashes unasked at someone who prefers less motion.
 pub var is_on = not screen.prefers_less_motion()

@@ -1,6 +1,5 @@
 // The world that's on show, and all that the page may do to it.
 import shading { Vec2 }
-import /site/src/dice { new_seed }
 import /site/src/flares { Flares }
 import /site/src/hand { HandId, Tool }
 import /site/src/world { World }
@@ -8,8 +7,9 @@ import ./crackle
 import ./demo
 import ./photograph
 import ./screen
+import ./seeds
 
-pub var world = World(new_seed())
+pub var world = World(seeds.first_world)
 pub var tool = Tool.drag
 
 // This outlasts the world, so that not even Start over can hurry a flare.
@@ -70,7 +70,7 @@ pub fn wipe_photograph() {
 }
 
 pub fn start_over() {
-  @world.start_over(new_seed())
+  @world.start_over(seeds.fresh())
   @flares.put_out()
   take_up(:drag)
 }
